@@ -1,0 +1,49 @@
+// Days, and the weeks in which nobody is at home. Nothing is used up during those weeks.
+import json { Json }
+import time
+
+// A date, counted in days from January 1, 1970.
+pub type Day = Int
+
+pub data Calendar { away_mondays: List<Day> = [] }
+Calendar is Json
+
+pub fn date_of(day: Day) -> time.Date { time.Date.from_day_number(day) }
+
+// Day 0 was a Thursday.
+pub fn monday_of(day: Day) -> Day { day - (day + 3).floor_mod(7) }
+
+pub fn Calendar.is_home(self, day: Day) -> Bool {
+  not @away_mondays.any(monday => monday <= day and day - monday < 7)
+}
+
+// Marks the week that `day` is in, from Monday to Sunday.
+pub fn Calendar.set_away(edit self, day: Day, is_away: Bool) {
+  monday = monday_of(day)
+  @away_mondays.retain(other => other != monday)
+  if is_away { @away_mondays.push(monday) }
+}
+
+// Counts the days at home, including `from` but not `to`.
+pub fn Calendar.home_days(self, from: Day, to: Day) -> Size {
+  claim result == range_list(from, to).count(day => @is_home(day))
+
+  var days = 0
+  for day in from..to {
+    if @is_home(day) { days += 1 }
+  }
+
+  days
+}
+
+// Returns the first day at home that isn't covered by a supply that lasts for `days` days at home.
+pub fn Calendar.first_day_without(self, from: Day, days: Size) -> Day {
+  home_for_good = (@away_mondays.max() else from) + 7
+  var day = from, remaining: Int = days
+  while day < home_for_good and (remaining > 0 or not @is_home(day)) {
+    if @is_home(day) { remaining -= 1 }
+    day += 1
+  }
+
+  day + remaining
+}
