@@ -1,0 +1,104 @@
+// Gathers the lines of past orders into products, each of which is one supply at home.
+import ./calendar { Day }
+import ./sizes { Amount, PackSize }
+
+pub type Money = Decimal(2)
+
+// One line of a past order.
+pub data Purchase {
+  day: Day,
+  // Identifies the product. It never includes the size.
+  product: Text,
+  name: Text,
+  size: PackSize,
+  packs: Size,
+  // The price of one pack.
+  price: Money,
+} where packs > 0
+
+// A size that can go in the basket, at the price that was last paid for it.
+pub data Pack { label: Text, amount: Amount, price: Money } where amount > 0
+
+// The purchases are in order, oldest first.
+pub type Product {
+  pub readonly key: Text,
+  pub readonly purchases: List<Purchase>,
+  // The size that the others are measured against.
+  pub readonly reference: PackSize,
+} where purchases.size > 0
+
+// Puts every purchase with the others of its product, whatever their sizes.
+fn group(purchases: [Purchase]) -> Map<Text, List<Purchase>> {
+  claim every purchase in purchases { result.has(purchase.product) }
+  claim every key, own in result { own == purchases.filter(purchase => purchase.product == key) }
+
+  var groups = Map<Text, List<Purchase>>()
+  for purchase in purchases { groups.get_or_insert(purchase.product, []).push(purchase) }
+
+  groups
+}
+
+pub fn Product.new(key: Str, purchases: [Purchase]) -> Product {
+  require purchases.size > 0
+  claim is_permutation(result.purchases, purchases)
+
+  // The latest of the sizes that say the most is the best one to measure by.
+  clearest = purchases.max_by(purchase => (Int(purchase.size.unit.scale), purchase.day))
+    else panic("a product has a purchase")
+  Product {
+    key,
+    purchases: purchases.sorted_by(purchase => purchase.day),
+    reference: clearest.size,
+  }
+}
+
+pub fn gather(purchases: [Purchase]) -> List<Product> {
+  group(purchases).map((key, own) => Product(key, own))
+}
+
+pub fn Product.latest(self) -> read Purchase { @purchases[@purchases.size - 1] }
+
+pub fn Product.name(self) -> Str { @latest().name }
+
+// Several packs or several sizes in one day's order still make a single occasion.
+pub fn Product.is_bought_once(self) -> Bool {
+  claim result == every a in @purchases {
+    every b in @purchases { a.day == b.day }
+  }
+
+  @purchases.all(purchase => purchase.day == @purchases[0].day)
+}
+
+pub fn Product.pack_of(self, purchase: Purchase) -> Pack {
+  Pack {
+    label: purchase.size.label,
+    amount: purchase.size.amount_like(@reference),
+    price: purchase.price,
+  }
+}
+
+// Returns what a purchase added to the supply.
+pub fn Product.amount_of(self, purchase: Purchase) -> Amount {
+  claim result > 0
+  claim if purchase.size.unit.scale == @reference.unit.scale {
+    result == purchase.packs * purchase.size.amount
+  }
+
+  purchase.packs * purchase.size.amount_like(@reference)
+}
+
+// Whether a pack had to be counted as the reference size, because its own says too little.
+pub fn Product.has_guessed_size(self) -> Bool {
+  @purchases.any(purchase => purchase.size.measured_like(@reference) is none)
+}
+
+// Returns the days on which something was ordered, oldest first.
+pub fn order_days(purchases: [Purchase]) -> List<Day> {
+  var seen = Set<Day>(), days = List<Day>()
+  for purchase in purchases {
+    if seen.add(purchase.day) { days.push(purchase.day) }
+  }
+
+  days.sort()
+  days
+}
