@@ -3,7 +3,7 @@ import json { Json }
 import time
 
 // A date, counted in days from January 1, 1970.
-pub type Day = Int
+pub type Day = time.DayNumber
 
 pub data Calendar { away_mondays: List<Day> = [] }
 Calendar is Json

@@ -1,6 +1,8 @@
 // Short ways to write the values that the rules' tests need.
-import ./calendar { Day }
-import ./products { Money, Purchase }
+import ./calendar { Calendar, Day }
+import ./forecast { Timeline }
+import ./lines { Choice, Item, Line, Period, ShelfLife }
+import ./products { Money, Product, Purchase }
 import ./sizes { PackSize }
 
 pub fn grams(count: Size) -> PackSize {
@@ -15,4 +17,26 @@ pub fn bought(
   name: Str = "coffee",
 ) -> Purchase {
   Purchase { day, product: name, name, size, packs, price }
+}
+
+// This is a Monday.
+pub const today = 32
+
+// The household uses 10 g a day, and has 100 g left today.
+pub fn ten_grams_a_day(price: Money = 5, name: Str = "coffee") -> List<Purchase> {
+  [2, 22].map(day => bought(day, grams(200), price: price, name: name))
+}
+
+// Returns the line for a basket that has to last this many days from today.
+pub fn line_for(
+  purchases: [Purchase],
+  days: Int,
+  away: List<Day> = [],
+  shelf_life: ShelfLife? = none,
+  choice: Choice = Choice {},
+) -> Line {
+  weeks = Calendar { away_mondays: away }
+  timeline = Timeline { calendar: weeks, today, last_order: today }
+  item = Item(Product(purchases[0].product, purchases), none, shelf_life, timeline)
+  Line(item, Period { calendar: weeks, today, until: today + days }, choice)
 }

@@ -1,0 +1,119 @@
+// One product's line in the basket. The rules for what the page may add by itself are claims on
+// Line, so that no other file can make a line that breaks them.
+import json { Json }
+import ./calendar { Calendar, Day }
+import ./forecast { Count, Outlook, Timeline }
+import ./products { Money, Pack, Product }
+import ./supply { Supply, lasts }
+
+// The number of days for which a product keeps once it is delivered.
+pub type ShelfLife = Int where 1 <= it <= 3_650, "Enter from 1 to 3,650 days."
+
+// All that is known about a product, whichever date the basket is for.
+pub type Item {
+  pub readonly product: Product,
+  pub readonly outlook: Outlook,
+  pub readonly shelf_life: ShelfLife?,
+  // The sizes in recent orders, with the latest first.
+  pub readonly packs: List<Pack>,
+}
+  claim if @product.is_bought_once() { @outlook is :unknown(_) }
+
+pub fn Item.new(
+  product: Product,
+  count: Count?,
+  shelf_life: ShelfLife?,
+  timeline: Timeline,
+) -> Item {
+  var packs = List<Pack>()
+  for purchase in reverse forecast.recent_purchases(product) {
+    if not packs.any(pack => pack.label == purchase.size.label) {
+      packs.push(product.pack_of(purchase))
+    }
+  }
+
+  Item { product, outlook: forecast.estimate(product, count, timeline), shelf_life, packs }
+}
+
+pub fn Item.supply(self) -> Supply? {
+  if @outlook is :known(found) { found.supply } else { none }
+}
+
+// The basket arrives `today`, and has to last until the next delivery arrives on `until`.
+pub data Period { calendar: Calendar, today: Day, until: Day }
+
+pub fn Period.home_days(self) -> Size { @calendar.home_days(@today, @until) }
+
+// Counts the days at home before something that arrives today expires. It also ages while nobody is
+// there to use it.
+pub fn Period.fresh_days(self, shelf_life: ShelfLife) -> Size {
+  claim result == range_list(@today, @today + shelf_life).count(day => @calendar.is_home(day))
+
+  @calendar.home_days(@today, @today + shelf_life)
+}
+
+// What the customer has set by hand for one product. `size` is a pack's label.
+pub data Choice { size: Text? = none, packs: Size? = none }
+Choice is Json
+
+pub type Line {
+  pub readonly item: Item,
+  pub readonly period: Period,
+  pub readonly pack: Pack,
+  pub readonly needed: Size,
+  pub readonly chosen: Size?,
+}
+  // A product that was bought only once is in the basket only if she put it there.
+  claim if @item.product.is_bought_once() { @needed == 0 }
+  // The packs that are needed last until the next delivery, and one fewer wouldn't.
+  claim if @item.supply() is some(at_home) {
+    days = @period.home_days()
+    lasts(at_home, @needed * @pack.amount, days)
+      and (@needed == 0 or not lasts(at_home, (@needed - 1) * @pack.amount, days))
+  } else {
+    @needed == 0
+  }
+
+fn Item.packs_to_last(self, pack: Pack, days: Size) -> Size {
+  at_home = @supply() else return 0
+  at_home.packs_to_last(pack.amount, days)
+}
+
+// Unless she has picked a size, the line takes the one that lasts the period for the least money.
+pub fn Line.new(item: Item, period: Period, choice: Choice) -> Line {
+  claim result.chosen is none or result.chosen == choice.packs
+
+  days = period.home_days()
+  cheapest = item.packs.min_by(pack => pack.price * item.packs_to_last(pack, days))
+    else panic("a product has been bought in some size")
+  pack = item.packs.first_where(pack => choice.size == pack.label) else cheapest
+
+  // A quantity means nothing once the size that it was set for has left the history.
+  chosen = if choice.size is none or choice.size == pack.label { choice.packs } else { none }
+  Line { item, period, pack, needed: item.packs_to_last(pack, days), chosen }
+}
+
+pub fn Line.key(self) -> Str { @item.product.key }
+
+pub fn Line.name(self) -> Str { @item.product.name() }
+
+pub fn Line.packs(self) -> Size {
+  claim if @item.product.is_bought_once() { result == (@chosen else 0) }
+
+  @chosen else @needed
+}
+
+pub fn Line.cost(self) -> Money { @pack.price * @packs() }
+
+// Returns the first day at home without the product, if this many packs were bought.
+pub fn Line.runs_out(self, packs: Size) -> Day? {
+  at_home = try @item.supply()
+  days = at_home.pace.days_from(at_home.left + packs * @pack.amount)
+  @period.calendar.first_day_without(@period.today, days)
+}
+
+// Returns the most packs that would be finished before they expire, or none if that isn't known.
+pub fn Line.packs_that_keep(self) -> Size? {
+  at_home = try @item.supply()
+  at_home.packs_used_up(@pack.amount, @period.fresh_days(try @item.shelf_life))
+}

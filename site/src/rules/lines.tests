@@ -1,0 +1,52 @@
+import ./fixtures { bought, grams, line_for, ten_grams_a_day, today }
+
+test "a pack is added on the first day that the supply wouldn't cover" {
+  expect [10, 11, 30, 31].map(days => line_for(ten_grams_a_day(), days).packs()) == [0, 1, 1, 2]
+
+  line = line_for(ten_grams_a_day(price: 4.25), 31)
+  expect line.cost() == 8.50
+  expect line.runs_out(0) == today + 10 and line.runs_out(2) == today + 50
+}
+
+test "nothing is bought for a week away" {
+  expect [17, 18].map(days => line_for(ten_grams_a_day(), days, away: [today + 7]).packs())
+    == [0, 1]
+}
+
+test "a product that was bought once is added only by hand" {
+  once = [bought(0, grams(10))]
+  expect line_for(once, 70).packs() == 0
+  expect line_for(once, 70, choice: Choice { packs: 2 }).cost() == 10
+}
+
+// The household uses 50 g a day, and has run out.
+fn two_sizes() -> List<products.Purchase> {
+  [
+    bought(0, grams(250), price: 4),
+    bought(5, grams(1000), price: 16),
+    bought(25, grams(250), price: 5),
+  ]
+}
+
+test "the size is the one that lasts for the least money, at its latest price" {
+  short = line_for(two_sizes(), 15)
+  expect (short.pack.label, short.packs(), short.cost()) == ("250 g", 3, 15)
+  long = line_for(two_sizes(), 16)
+  expect (long.pack.label, long.packs(), long.cost()) == ("1000 g", 1, 16)
+}
+
+test "a size that she picks is used, for as long as it is in the history" {
+  expect line_for(two_sizes(), 16, choice: Choice { size: "250 g" }).packs() == 4
+  expect line_for(two_sizes(), 16, choice: Choice { size: "9 g" }).pack.label == "1000 g"
+}
+
+test "a quantity that was set for a size that has gone isn't applied to another" {
+  expect line_for(two_sizes(), 16, choice: Choice { size: "9 g", packs: 30 }).packs() == 1
+}
+
+test "packs keep only if they are finished after what is at home, and around weeks away" {
+  expect line_for(ten_grams_a_day(), 5).packs_that_keep() is none
+  expect line_for(ten_grams_a_day(), 5, shelf_life: 29).packs_that_keep() == 0
+  expect line_for(ten_grams_a_day(), 5, shelf_life: 30).packs_that_keep() == 1
+  expect line_for(ten_grams_a_day(), 5, away: [today + 21], shelf_life: 30).packs_that_keep() == 0
+}
