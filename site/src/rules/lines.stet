@@ -4,7 +4,13 @@ import json { Json }
 import ./calendar { Calendar, Day }
 import ./forecast { Count, Outlook, Timeline }
 import ./products { Money, Pack, Product }
-import ./supply { Supply, lasts }
+import ./supply { Supply, is_used_up, lasts }
+
+// Goods count as long-lasting if they keep for at least this many days.
+pub const long_lasting_days = 60
+
+// A pack is brought forward only if it would be opened within this many more days at home.
+const look_ahead_days = 60
 
 // The number of days for which a product keeps once it is delivered.
 pub type ShelfLife = Int where 1 <= it <= 3_650, "Enter from 1 to 3,650 days."
@@ -61,10 +67,13 @@ pub type Line {
   pub readonly period: Period,
   pub readonly pack: Pack,
   pub readonly needed: Size,
+  // Packs that are bought early to earn free delivery.
+  pub readonly forward: Size = 0,
+  // A quantity that was set by hand, in place of the other two.
   pub readonly chosen: Size?,
 }
   // A product that was bought only once is in the basket only if she put it there.
-  claim if @item.product.is_bought_once() { @needed == 0 }
+  claim if @item.product.is_bought_once() { @needed == 0 and @forward == 0 }
   // The packs that are needed last until the next delivery, and one fewer wouldn't.
   claim if @item.supply() is some(at_home) {
     days = @period.home_days()
@@ -73,6 +82,14 @@ pub type Line {
   } else {
     @needed == 0
   }
+  // Only long-lasting goods are brought forward, and then what is at home and the whole line are
+  // expected to be finished before the line expires.
+  claim @forward == 0
+    or (@item.supply() is some(at_home)
+      and @item.shelf_life is some(shelf_life)
+      and shelf_life >= long_lasting_days
+      and is_used_up(at_home, (@needed + @forward) * @pack.amount, @period.fresh_days(shelf_life)))
+  claim @forward == 0 or @chosen is none
 
 fn Item.packs_to_last(self, pack: Pack, days: Size) -> Size {
   at_home = @supply() else return 0
@@ -99,8 +116,9 @@ pub fn Line.name(self) -> Str { @item.product.name() }
 
 pub fn Line.packs(self) -> Size {
   claim if @item.product.is_bought_once() { result == (@chosen else 0) }
+  claim if @chosen is some(packs) { result == packs } else { result == @needed + @forward }
 
-  @chosen else @needed
+  @chosen else (@needed + @forward)
 }
 
 pub fn Line.cost(self) -> Money { @pack.price * @packs() }
@@ -116,4 +134,20 @@ pub fn Line.runs_out(self, packs: Size) -> Day? {
 pub fn Line.packs_that_keep(self) -> Size? {
   at_home = try @item.supply()
   at_home.packs_used_up(@pack.amount, @period.fresh_days(try @item.shelf_life))
+}
+
+// Returns how many packs may be brought forward, on top of those that are needed.
+pub fn Line.forward_limit(self) -> Size {
+  at_home = @item.supply() else return 0
+  shelf_life = @item.shelf_life else return 0
+  if @chosen is not none or shelf_life < long_lasting_days { return 0 }
+
+  due_soon = at_home.packs_to_last(@pack.amount, @period.home_days() + look_ahead_days)
+  max(0, min(due_soon, @packs_that_keep() else 0) - @needed)
+}
+
+pub fn Line.bring_forward(edit self, packs: Size) {
+  claim identical(self, Line { ..old self, forward: @forward })
+
+  @forward = min(packs, @forward_limit())
 }

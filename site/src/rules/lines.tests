@@ -1,4 +1,5 @@
 import ./fixtures { bought, grams, line_for, ten_grams_a_day, today }
+import ./products { Purchase }
 
 test "a pack is added on the first day that the supply wouldn't cover" {
   expect [10, 11, 30, 31].map(days => line_for(ten_grams_a_day(), days).packs()) == [0, 1, 1, 2]
@@ -20,7 +21,7 @@ test "a product that was bought once is added only by hand" {
 }
 
 // The household uses 50 g a day, and has run out.
-fn two_sizes() -> List<products.Purchase> {
+fn two_sizes() -> List<Purchase> {
   [
     bought(0, grams(250), price: 4),
     bought(5, grams(1000), price: 16),

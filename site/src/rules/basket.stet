@@ -1,0 +1,49 @@
+// The whole order: its lines, what it costs, and how it can earn free delivery.
+import json { Json }
+import ./cover
+import ./lines { Line }
+import ./products { Money }
+
+pub type Charge = Money where 0 <= it <= 500, "Enter an amount from 0 to 500."
+
+// The shop charges `fee` for delivery, unless the goods come to `free_from` or more.
+pub data Terms { fee: Charge = 6.95, free_from: Charge = 100 }
+Terms is Json
+
+// Every product has a line, even if it has no packs.
+pub data Basket { lines: List<Line>, terms: Terms }
+
+pub fn Basket.packs(self) -> Int { @lines.sum(line => line.packs()) }
+
+pub fn Basket.goods(self) -> Money { @lines.sum(line => line.cost()) }
+
+pub fn Basket.forward_cost(self) -> Money { @lines.sum(line => line.pack.price * line.forward) }
+
+pub fn Basket.delivery(self) -> Money {
+  if @packs() == 0 or @goods() >= @terms.free_from { 0 } else { @terms.fee }
+}
+
+pub fn Basket.total(self) -> Money { @goods() + @delivery() }
+
+// Returns the basket with the cheapest set of packs brought forward that makes delivery free.
+// Returns none if there is no fee to save, or too little that may be brought forward.
+pub fn Basket.topped_up(self) -> Basket? {
+  // She is never made to buy early for nothing.
+  claim if result is some(topped) { @delivery() > 0 and topped.delivery() == 0 }
+
+  if @delivery() == 0 { return none }
+
+  // Each pack on offer is listed by the position of its line.
+  var offers = List<Size>()
+  for position, line in @lines { offers.grow_by(line.forward_limit(), position) }
+
+  prices = offers.map(position => Size(@lines[position].pack.price.units))
+  picked = try cover.cheapest(prices, (@terms.free_from - @goods()).units)
+
+  var topped = self
+  for position, edit line in topped.lines {
+    line.bring_forward(picked.count(offer => offers[offer] == position))
+  }
+
+  if topped.delivery() == 0 { topped } else { none }
+}

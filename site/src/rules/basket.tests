@@ -1,0 +1,70 @@
+import ./fixtures { bought, grams, line_for, ten_grams_a_day, today }
+import ./lines { Choice, ShelfLife }
+import ./calendar
+
+// One pack is needed for the 20 days, and each further pack lasts 20 more.
+fn line(price: Money, shelf_life: ShelfLife? = none, choice: Choice = Choice {}) -> Line {
+  line_for(ten_grams_a_day(price: price), 20, shelf_life: shelf_life, choice: choice)
+}
+
+fn basket(lines: List<Line>, free_from: Charge) -> Basket {
+  Basket { lines, terms: Terms { fee: 4, free_from } }
+}
+
+fn forward(lines: List<Line>, free_from: Charge) -> List<Size>? {
+  topped = try basket(lines, free_from).topped_up()
+  topped.lines.map(each => each.forward)
+}
+
+test "delivery is free from the threshold on, and an empty basket costs nothing" {
+  expect basket([line(6), line(4)], 10).total() == 10
+  expect basket([line(6), line(4)], 10.01).total() == 14
+  expect basket([], 10).total() == 0
+}
+
+test "the cheapest packs that reach free delivery are brought forward" {
+  goods = [line(9, shelf_life: 365), line(4, shelf_life: 365)]
+  expect forward(goods, 20) == [0, 2]
+  expect forward(goods, 22) == [1, 0]
+  expect forward(goods, 26) == [1, 1]
+}
+
+test "nothing is brought forward unless that saves the fee" {
+  expect forward([line(9, shelf_life: 365)], 9) is none
+  expect forward([line(9, shelf_life: 365)], 36) == [3]
+  expect forward([line(9, shelf_life: 365)], 37) is none
+  expect forward([line_for(ten_grams_a_day(), 1, shelf_life: 365)], 5) is none
+}
+
+test "only goods that are known to keep are brought forward" {
+  expect forward([line(5)], 10) is none
+  expect forward([line(5, shelf_life: 59)], 10) is none
+  expect forward([line(5, shelf_life: 60)], 10) == [1]
+  expect forward([line(5, shelf_life: 69)], 15) is none
+  expect forward([line(5, shelf_life: 70)], 15) == [2]
+}
+
+test "a product that was bought once or set by hand is left alone" {
+  expect forward([line(5), line_for([bought(0, grams(9))], 20, shelf_life: 365)], 10) is none
+  expect forward([line(5, shelf_life: 365, choice: Choice { packs: 1 })], 10) is none
+}
+
+type Week = Int where 0 <= it < 20
+type Months = Int where 60 <= it <= 140
+
+test "living through the days finishes what was brought forward in time" (
+  weeks_away: List<Week>,
+  shelf_life: Months,
+  weeks: Week,
+) {
+  away = weeks_away.map(week => calendar.Day(today + 7 * week))
+  var stocked = line_for(ten_grams_a_day(), 7 * weeks, away: away, shelf_life: shelf_life)
+  stocked.bring_forward(99)
+
+  var grams_left = 100 + 200 * stocked.packs()
+  for day in 0..shelf_life {
+    if not weeks_away.has(day / 7) { grams_left -= 10 }
+  }
+
+  expect stocked.forward == 0 or grams_left <= 0
+}
