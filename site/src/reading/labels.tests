@@ -1,0 +1,59 @@
+// Returns the name, the size as it's shown, and the whole grams, milliliters or items.
+fn summary(text: Str) -> Text {
+  label = read(text) else return "unread"
+  "{label.name}|{label.size.label}|{label.size.amount / 1_000}"
+}
+
+test "weights and volumes" {
+  expect summary(each("Coffee 250g", "Coffee, 250 G", "250g Coffee", "Coffee (250 g)"))
+    == "Coffee|250 g|250"
+  expect summary(each("Rice - 1.5kg bag", "1,5 kg bag of Rice")) == "Rice|1.5 kg|1500"
+  expect summary("Coffee 12 oz. (340 g)") == "Coffee|12 oz|340"
+  expect summary("Soap 16 fl. oz") == "Soap|16 fl oz|473"
+  expect summary(each("2% Milk half gallon", "2% Milk 1/2 gal")) == "2% Milk|0.5 gal|1892"
+  expect summary("Crème 20cl") == "Crème|20 cl|200"
+}
+
+test "multipacks" {
+  labels = ["12x85g", "12 × 85 g pouches", "85g x 12", "85 g (Pack of 12)", "12-pack, 85g"]
+  for label in labels {
+    expect summary("Cat food {label}") == "Cat food|12 × 85 g|1020"
+  }
+
+  expect summary("Tea 80 bags 250 g") == "Tea|250 g|250"
+}
+
+test "counts" {
+  expect summary("Toilet paper 9 rolls") == "Toilet paper|9 rolls|9"
+  expect summary(each("Eggs 12", "12 Eggs", "Eggs, dozen", "Eggs x12", "Eggs 12 pack"))
+    == "Eggs|12 ct|12"
+}
+
+test "a number that is part of the name stays there" {
+  name = each("Diapers size 4", "7 Up", "Vitamin B12", "Trash bags", "Cream of wheat")
+  expect summary(name) == "{name}||1"
+}
+
+test "a label needs a name and a possible size" {
+  expect summary(each("", "250 g", "Rice 101 kg", "Rice 999999 x 999999 gal", "Rice 0 x 1 kg"))
+    == "unread"
+}
+
+test "no label makes the reader panic" (picks: List<u8>, noise: Text) {
+  words = [
+    "2",
+    "0",
+    "999999",
+    ".001",
+    "x",
+    "gal",
+    "pack",
+    "of",
+    "bags",
+    "dozen",
+    "()",
+    "é",
+    noise[..],
+  ]
+  _ = read(picks.map(pick => words[pick % words.size]).join(" "))
+}
