@@ -1,0 +1,68 @@
+// Finds dates as people and shops write them.
+import time
+import unicode
+import ../rules/calendar { Day }
+
+// A date, the position of its first word, and the position after its last.
+pub data Found { day: Day, start: Size, end: Size }
+
+fn month_named(word: Str) -> Int? {
+  if word.size < 3 { return none }
+  name = word.lower_ascii()
+  1 + try time.month_names.find_where(month => month.lower_ascii().starts_with(name))
+}
+
+// Reads 3, 03 or 3rd.
+fn number_in(word: Str) -> Int? {
+  (digits, suffix) = unicode.split_prefix_where(word, c => c is '0'..='9')
+  if suffix is "" | "st" | "nd" | "rd" | "th" { digits.parse_digits(10) } else { none }
+}
+
+fn day_of(year: Str, month: Int, day: Str) -> Day? {
+  number = try year.parse_digits(10)
+  full_year = if year.size == 2 { 2000 + number } else { number }
+  if full_year < 2000 { return none }
+  time.Date.of(full_year, month, try number_in(day))?.day_number()
+}
+
+fn pieces_of(text: Str) -> List<Str> {
+  pieces = unicode.split_where(text, c => c is ' ' | '-' | '/' | '.' | ',' | ':' | '(' | ')')
+  pieces.filter(piece => not piece.is_empty())
+}
+
+fn read_exactly(text: Str, is_day_first: Bool) -> Day? {
+  is_timestamp = text.size > 10 and text[10] == 'T' and text[4] == '-'
+  [a, b, c] = pieces_of(if is_timestamp { text[..10] } else { text }) else return none
+  if month_named(a) is some(month) { return day_of(c, month, b) }
+  if month_named(b) is some(month) { return day_of(c, month, a) }
+
+  // Three numbers with spaces or colons between them are something else, such as a time.
+  if text.has(' ') or text[a.size] == ':' { return none }
+  if a.size == 4 { return day_of(a, try number_in(b), c) }
+  if is_day_first { day_of(c, try number_in(b), a) } else { day_of(c, try number_in(a), b) }
+}
+
+// Returns the first date in these words. `is_day_first` says how to read one such as 3/4/2027.
+pub fn find(words: [Str], is_day_first: Bool) -> Found? {
+  for start in 0..words.size {
+    for end in [start + 1, start + 3] {
+      if end > words.size { break }
+      day = read_exactly(words[start..end].join(" "), is_day_first) else continue
+      return Found { day, start, end }
+    }
+  }
+
+  none
+}
+
+// Whether these words seem to be meant as a date, even an impossible one or one with no year.
+pub fn resembles(words: [Str]) -> Bool {
+  text = words.join(" ")
+  pieces = pieces_of(text)
+  names_month = pieces.any(piece => month_named(piece) is not none)
+  (names_month and pieces.any(piece => number_in(piece) is not none))
+    or words.any(word => pieces_of(word).count(piece => number_in(piece) is not none) >= 3)
+    or words.any(
+      word => word.has('/') and pieces_of(word).all(piece => number_in(piece) is not none)
+    )
+}
