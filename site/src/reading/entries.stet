@@ -1,0 +1,48 @@
+// What one line of a history says, whichever way it is laid out, and how that becomes a purchase.
+import ../rules/calendar { Day }
+import ../rules/products { Money, Purchase }
+import ./kinds
+import ./labels
+
+const max_packs = 999
+
+// The reasons for leaving a line out.
+pub table Problem | message: Str {
+  no_date         | "It has no date that can be read. Try 2027-01-31 or Jan 31, 2027."
+  future          | "Its date is after today."
+  no_price        | "It has no price that can be read."
+  bad_quantity    | "Its quantity isn't a whole number from 1 to 999."
+  bad_label       | "It has no name, or a size that no pack could be."
+  extra_cells     | "It has more cells than the header. A name with a comma needs quotes."
+  not_goods       | "It looks like a charge or a total."
+}
+
+pub type Price = each(Money) | total(Money)
+
+pub data Entry { day: Day?, label: Text, packs: Int?, price: Price? }
+
+// A name made of these words alone isn't a product, though "Total yogurt" is.
+const charge_words = [
+  "total", "subtotal", "sub", "grand", "order", "item", "delivery", "shipping", "handling",
+  "service", "fee", "charge", "sale", "tax", "vat", "tip", "discount", "saving",
+]
+
+pub fn Entry.purchase(self, today: Day) -> Purchase {
+  label = labels.read(@label) else fail Problem.bad_label
+  words = kinds.plain_words(label.name)
+  if words.is_empty() { fail Problem.bad_label }
+  if words.all(word => charge_words.has(word)) { fail Problem.not_goods }
+
+  paid = @price else fail Problem.no_price
+  day = @day else fail Problem.no_date
+  if day > today { fail Problem.future }
+  packs = @packs else fail Problem.bad_quantity
+  if not 1 <= packs <= max_packs { fail Problem.bad_quantity }
+
+  price = match paid {
+    :each(amount) => amount
+    :total(amount) => amount.div(packs, :half_up)
+  }
+
+  Purchase { day, product: words.join(" "), name: label.name, size: label.size, packs, price }
+}

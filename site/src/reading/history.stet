@@ -1,0 +1,62 @@
+// Reads a pasted order history. A line that can't be used is reported, and the rest are still read.
+import ../rules/calendar { Day }
+import ../rules/products { Purchase }
+import ./entries { Entry, Problem }
+import ./numbers
+import ./tables { Layout }
+
+pub data Skipped { key line: Int, text: Text, problem: Problem }
+
+pub data History {
+  purchases: List<Purchase> = [],
+  skipped: List<Skipped> = [],
+  currency: Text,
+  // Whether the dates make as much sense with the day first as with the month first.
+  has_unclear_dates: Bool = false,
+}
+
+// What the lines so far say about those that follow.
+type Reader { is_day_first: Bool, layout: Layout? = none, day: Day? = none }
+
+// Returns none for a header.
+fn Reader.read(edit self, line: Str) -> Entry? {
+  if tables.header(line) is some(announced) {
+    @layout = announced
+    return none
+  }
+
+  layout = if @layout?.fits(line) else false { @layout } else { tables.plain_layout(line) }
+  entry = (layout else fail Problem.no_date).read(line, @day, @is_day_first)
+  @day = entry.day
+  entry
+}
+
+fn currency_of(text: Str) -> Text {
+  numbers.currencies.first_where(sign => text.contains(sign)) else "$"
+}
+
+fn read_as(text: Str, today: Day, is_day_first: Bool) -> History {
+  var reader = Reader { is_day_first }, history = History { currency: currency_of(text) }
+  for index, line in text.lines() {
+    if line.is_blank() { continue }
+    purchase = (reader.read(line)?.purchase(today)) catch problem {
+      history.skipped.push(Skipped { line: index + 1, text: line.trim(), problem })
+      continue
+    }
+
+    history.purchases.push(purchase else continue)
+  }
+
+  history
+}
+
+// A date such as 25/1/2027 shows which way round they all are. If none does, `is_day_first`
+// decides.
+pub fn read(text: Str, today: Day, is_day_first: Bool) -> History {
+  preferred = read_as(text, today, is_day_first)
+  other = read_as(text, today, not is_day_first)
+  if other.purchases.size > preferred.purchases.size { return other }
+
+  is_tied = other.purchases.size == preferred.purchases.size
+  History { ..preferred, has_unclear_dates: is_tied and other.purchases != preferred.purchases }
+}

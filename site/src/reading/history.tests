@@ -1,0 +1,91 @@
+import ../rules/calendar
+
+// This is March 1, 2027.
+const today = 20_878
+
+fn purchases(text: Str, is_day_first: Bool = false) -> List<Text> {
+  read(text, today, is_day_first).purchases.map(it => {
+    "{calendar.date_of(it.day)}|{it.product}|{it.size.label}|{it.packs}|{it.price}"
+  })
+}
+
+fn problems(text: Str) -> List<(Int, Problem)> {
+  read(text, today, false).skipped.map(skipped => (skipped.line, skipped.problem))
+}
+
+test "a table's columns are found by their titles, or by their usual order" {
+  text = each(
+    "Date,Item,Qty,Price\n2027-01-05,Coffee 250g,2,8.50",
+    "\u{feff}Order ID\tProduct Name\tSize\tOrder Date\tQuantity\tTotal\r\n7\tCOFFEE\t250 g\tJan 5, 2027\t2\t$17.00\r\n",
+    "date;item;qty;unit price;total\n5 Jan 2027;\"Coffee, 250 g\";2;8,50 €;99",
+    "2027-01-05, Coffee 250 g, 2, 8.50",
+  )
+
+  expect purchases(text) == ["2027-01-05|coffee|250 g|2|8.50"]
+  expect problems(text) == []
+}
+
+test "a row with no date belongs to the order above" {
+  text = "Date,Item,Price\n2027-01-05,Soap,2\n,12\" pizza,3"
+  expect purchases(text) == ["2027-01-05|soap||1|2.00", "2027-01-05|12 pizza||1|3.00"]
+}
+
+test "each line that can't be used is reported with its reason" {
+  text = """
+    Date,Item,Qty,Price
+    2027-02-30,Soap,1,2
+    2027-03-02,Soap,1,2
+
+    2027-03-01,Soap,1,-2
+    2027-03-01,Soap,0,2
+    2027-03-01,,1,2
+    2027-03-01,Soap, lemon,1,2
+    2027-03-01,Delivery fee,1,2
+    2027-03-01,Total yogurt,1,2
+    """
+
+  expect purchases(text) == ["2027-03-01|total yogurt||1|2.00"]
+  expect problems(text) == [
+    (2, :no_date), (3, :future), (5, :no_price), (6, :bad_quantity), (7, :bad_label),
+    (8, :extra_cells), (9, :not_goods),
+  ]
+}
+
+test "one clear date settles which way round the others are" {
+  unclear = "1/2/2027,Soap,£2"
+  expect purchases(unclear) == ["2027-01-02|soap||1|2.00"]
+  expect purchases(unclear, is_day_first: true) == ["2027-02-01|soap||1|2.00"]
+  expect read(unclear, today, false) is History { has_unclear_dates: true, currency: "£", .. }
+
+  settled = "{unclear}\n25/1/2027,Tea,3"
+  expect purchases(settled)[0] == "2027-02-01|soap||1|2.00"
+  expect not read(settled, today, each(true, false)).has_unclear_dates
+}
+
+test "any two sizes of a product are one product" (first: u8, second: u8, picks: (u8, u8)) {
+  units = ["g", " oz", " ml", " fl oz", " x 85 g", " pack", "-pack", " rolls", "cl bottle"]
+  text = "2027-01-05,Cat food {Int(first) + 1}{units[picks.0 % units.size]},1\n"
+    + "2027-02-05,cat food ({Int(second) + 1}{units[picks.1 % units.size]}),1"
+  expect read(text, today, false).purchases.map(it => it.product) == ["cat food", "cat food"]
+}
+
+test "no text makes the reader panic" (picks: List<u8>, noise: Text) {
+  bits = [
+    "\n",
+    ",",
+    " ",
+    "\t",
+    "\"",
+    "date",
+    "item",
+    "1/2/27",
+    "May",
+    "2",
+    "x",
+    "@",
+    "$1",
+    "é",
+    noise[..],
+  ]
+  _ = read(picks.map(pick => bits[pick % bits.size]).join(""), today, false)
+}

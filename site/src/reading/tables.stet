@@ -1,0 +1,93 @@
+// Reads rows that were exported as CSV, or copied from a spreadsheet.
+import csv
+import unicode
+import ../rules/calendar { Day }
+import ./dates
+import ./entries { Entry, Price, Problem }
+import ./kinds
+import ./numbers
+
+pub type Column = date | item | size | quantity | price | total | other
+
+table column_named(title: Str) -> Column {
+  "date" or "order date" or "ordered" or "purchase date" or "delivery date" => :date
+  "item" or "product" or "name" or "description" or "title" => :item
+  "item name" or "product name"           => :item
+  "size" or "pack size" or "package size" => :size
+  "qty" or "quantity" or "pack"           => :quantity
+  "price" or "unit price" or "price each" or "each" or "item price" => :price
+  "total" or "line total" or "item total" or "total price" or "amount" or "cost" => :total
+  else                                    => :other
+}
+
+pub data Layout { separator: csv.Separator, columns: List<Column> }
+
+const separators: List<csv.Separator> = ['\t', ';', '|', ',']
+
+fn cells_of(line: Str, separator: csv.Separator) -> List<Text> {
+  // A stray quote, as in 12" pizza, isn't CSV's quoting, so such a line is split as it stands.
+  rows = csv.rows(line, separator) catch _ {
+    [line.split(separator).list().map(cell => Text(cell))]
+  }
+
+  rows.flat_map(row => row.map(cell => Text(unicode.trim(cell))))
+}
+
+// Returns the layout that this line announces, if it is a header.
+pub fn header(line: Str) -> Layout? {
+  if not line.lower_ascii().contains("date") and not line.lower_ascii().contains("ordered") {
+    return none
+  }
+
+  for separator in separators {
+    columns = cells_of(line, separator).map(cell => column_named(kinds.plain_words(cell).join(" ")))
+    if columns.has(:date) and columns.has(:item) { return Layout { separator, columns } }
+  }
+
+  none
+}
+
+// Without a header, a row has to be a date, an item, perhaps a quantity, and a price.
+pub fn plain_layout(line: Str) -> Layout? {
+  for separator in separators {
+    cells = cells_of(line, separator)
+    if cells.size is not 3 | 4 or numbers.read_price(cells[cells.size - 1]) is none { continue }
+    if day_in(cells[0], true) is none and day_in(cells[0], false) is none { continue }
+    if cells.size == 3 { return Layout { separator, columns: [:date, :item, :price] } }
+    return Layout { separator, columns: [:date, :item, :quantity, :price] }
+  }
+
+  none
+}
+
+fn day_in(cell: Str, is_day_first: Bool) -> Day? {
+  dates.find(unicode.words(cell), is_day_first)?.day
+}
+
+// Whether this line has enough cells to be a row. A row may leave off some at the end.
+pub fn Layout.fits(self, line: Str) -> Bool {
+  cells_of(line, @separator).size >= min(3, @columns.size)
+}
+
+fn Layout.cell(self, cells: [Text], column: Column) -> Text {
+  position = @columns.find(column) else return ""
+  cells.get(position) else ""
+}
+
+// A row whose date is blank belongs to the order above it, which was on `last_day`.
+pub fn Layout.read(self, line: Str, last_day: Day?, is_day_first: Bool) -> Entry {
+  cells = cells_of(line, @separator)
+  if cells[min(cells.size, @columns.size)..].any(cell => not cell.is_empty()) {
+    fail Problem.extra_cells
+  }
+
+  (date, quantity) = (@cell(cells, :date), @cell(cells, :quantity))
+  price_each = numbers.read_price(@cell(cells, :price)).map(price => Price.each(price))
+  total = numbers.read_price(@cell(cells, :total)).map(price => Price.total(price))
+  Entry {
+    day: if date.is_empty() { last_day } else { day_in(date, is_day_first) },
+    label: "{@cell(cells, :item)} {@cell(cells, :size)}",
+    packs: if quantity.is_empty() { 1 } else { numbers.read_whole(quantity) },
+    price: if price_each is none { total } else { price_each },
+  }
+}
