@@ -14,7 +14,7 @@ pub table Problem | message: Str {
   bad_quantity    | "Its quantity isn't a whole number from 1 to 999."
   bad_label       | "It has no name, or a size that no pack could be."
   extra_cells     | "It has more cells than the header. A name with a comma needs quotes."
-  not_goods       | "It looks like a charge or a total."
+  not_goods       | "It looks like a heading, a charge or a total."
 }
 
 pub type Price = each(Money) | total(Money)

@@ -3,6 +3,7 @@ import ../rules/calendar { Day }
 import ../rules/products { Purchase }
 import ./entries { Entry, Problem }
 import ./numbers
+import ./receipts
 import ./tables { Layout }
 
 pub data Skipped { key line: Int, text: Text, problem: Problem }
@@ -18,15 +19,16 @@ pub data History {
 // What the lines so far say about those that follow.
 type Reader { is_day_first: Bool, layout: Layout? = none, day: Day? = none }
 
-// Returns none for a header.
+// Returns none for a table's header, and for the line that starts an order.
 fn Reader.read(edit self, line: Str) -> Entry? {
   if tables.header(line) is some(announced) {
     @layout = announced
     return none
   }
 
-  layout = if @layout?.fits(line) else false { @layout } else { tables.plain_layout(line) }
-  entry = (layout else fail Problem.no_date).read(line, @day, @is_day_first)
+  found = if @layout?.fits(line) else false { @layout } else { tables.plain_layout(line) }
+  layout = found else return receipts.read(line, edit @day, @is_day_first)
+  entry = layout.read(line, @day, @is_day_first)
   @day = entry.day
   entry
 }

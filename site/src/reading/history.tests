@@ -89,3 +89,35 @@ test "no text makes the reader panic" (picks: List<u8>, noise: Text) {
   ]
   _ = read(picks.map(pick => bits[pick % bits.size]).join(""), today, false)
 }
+
+test "orders copied from emails" {
+  text = """
+    Order placed January 5, 2027 for $31.00
+    2 x Coffee 250 g   $17.00
+    3 Soap 100 g @ 2.00 6.00
+    12 Eggs 4,00 €
+    Total $27.00
+
+    Tuesday, 2 Feb 2027
+    2x 2% Milk 1 L 1.50 each
+    2 kg Rice $5
+    Eggs 12
+    2027-02-09 Tea 3.00
+    """
+
+  expect purchases(text) == [
+    "2027-01-05|coffee|250 g|2|8.50",
+    "2027-01-05|soap|100 g|3|2.00",
+    "2027-01-05|egg|12 ct|1|4.00",
+    "2027-02-02|2 milk|1 L|2|1.50",
+    "2027-02-02|rice|2 kg|1|5.00",
+    "2027-02-09|tea||1|3.00",
+  ]
+  expect problems(text) == [(5, :not_goods), (10, :no_price)]
+}
+
+test "items under a date that can't be read don't join the order before" {
+  text = "Jan 5, 2027\nSoap $2\nFebruary 2\nSoap $2"
+  expect purchases(text).size == 1
+  expect problems(text) == [(3, :no_date), (4, :no_date)]
+}

@@ -1,0 +1,78 @@
+// Reads orders that were copied from an email or a shop's page, where a line with a date is
+// followed by lines such as "2 x Coffee 250 g $17.00".
+import unicode
+import ../rules/calendar { Day }
+import ../rules/sizes
+import ./dates
+import ./entries { Entry, Price, Problem }
+import ./labels
+import ./numbers
+
+// Returns the words before the price that ends a line, and that price. As on a till receipt, it is
+// for the whole line, unless it says "each" or follows an "@".
+fn split_price(words: [Str]) -> (List<Text>, Price)? {
+  var rest = words.filter(word => not numbers.currencies.has(word)).map(word => Text(word))
+  says_each = rest.last() == "each"
+  if says_each { _ = rest.pop() }
+
+  // A bare whole number, as in "Eggs 12", is no price.
+  last = try rest.pop()
+  has_sign = words.any(word => numbers.currencies.has(word))
+  if last.parse_digits(10) is not none and not has_sign { return none }
+  amount = try numbers.read_price(last)
+
+  if rest.find("@") is some(at) {
+    return (rest[..at], :each(numbers.read_price(rest.get(at + 1) else "") else amount))
+  }
+
+  (rest, if says_each { :each(amount) } else { :total(amount) })
+}
+
+// Takes the quantity from the front of "2 x Soap", "2x Soap" or "2 Soap 100 g". The number in
+// "2 kg Rice" or "12 Eggs" is part of the size.
+fn split_quantity(label: Str) -> (Int, Str) {
+  (digits, after) = unicode.split_prefix_where(label, c => c is '0'..='9')
+  quantity = digits.parse_digits(10) else return (1, label)
+  rest = after.trim()
+  for sign in ["x ", "× "] {
+    if rest.strip_prefix(sign) is some(name) { return (quantity, name) }
+  }
+
+  size = labels.read(rest)?.size
+  is_quantity =
+    after.starts_with(" ") and size != sizes.unlabeled and size == labels.read(label)?.size
+  if is_quantity { (quantity, rest) } else { (1, label) }
+}
+
+fn read_item(words: [Str], day: Day?) -> Entry? {
+  (rest, price) = try split_price(words)
+  text = rest.join(" ")
+  (packs, label) = split_quantity(text)
+  Entry { day, label, packs, price }
+}
+
+// Returns none for a line that starts a new order, whose date it stores in `day`.
+pub fn read(line: Str, edit day: Day?, is_day_first: Bool) -> Entry? {
+  words = unicode.words(line)
+  date = dates.find(words, is_day_first)
+  if date is some(found) and found.start == 0 {
+    day = found.day
+    if found.end == words.size { return none }
+    return read_item(words[found.end..], day) else fail Problem.no_price
+  }
+
+  is_heading = line.trim().lower_ascii().starts_with("order")
+  if not is_heading and read_item(words, day) is some(entry) { return entry }
+  if date is some(found) {
+    day = found.day
+    return none
+  }
+
+  // The items under a date that can't be read mustn't join the order before.
+  if dates.resembles(words) {
+    day = none
+    fail Problem.no_date
+  }
+
+  fail if is_heading { Problem.not_goods } else { Problem.no_price }
+}
