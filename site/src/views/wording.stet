@@ -1,0 +1,114 @@
+// Puts dates, amounts and the reasons for a quantity into words.
+import locale
+import ../rules/calendar { Day, date_of }
+import ../rules/forecast { Doubt }
+import ../rules/lines { Line }
+import ../rules/products { Product }
+import ../rules/sizes { Amount, PackSize, Unit }
+import ../rules/supply { Pace, Supply }
+
+// A date that's further than this from today is given with its year.
+const days_without_year = 180
+
+pub fn date(day: Day, today: Day) -> Text {
+  locale.date(
+    date_of(day),
+    if (day - today).abs() > days_without_year { :medium } else { :month_and_day },
+  )
+}
+
+// Returns the word that follows a number of this product, such as "g" or "rolls".
+pub fn unit_name(size: PackSize) -> Text {
+  match size.unit {
+    :pack => "packs"
+    :item => size.label.cut_last(' ').1
+        .map(noun => Text(if noun is "ct" | "count" { "" } else { noun }))
+      else ""
+    else => size.unit.symbol
+  }
+}
+
+table handiest_unit(unit: Unit, is_large: Bool) -> Unit {
+  :gram or :kilogram                   | true  => :kilogram
+  :gram or :kilogram                   | false => :gram
+  :milliliter or :centiliter or :liter | true  => :liter
+  :milliliter or :centiliter or :liter | false => :milliliter
+  _                                    | _     => unit
+}
+
+pub fn amount(value: Amount, product: Product) -> Text {
+  unit = handiest_unit(product.reference.unit, value >= Unit.kilogram.amount)
+  quantity = F64(value) / F64(unit.amount)
+  decimals = if quantity >= 10.0 {
+    0
+  } else if quantity >= 1.0 and unit.scale != :measured {
+    1
+  } else {
+    2
+  }
+
+  number = locale.number(quantity, max_decimals: decimals)
+  plural = unit_name(PackSize { ..product.reference, unit })
+  noun = if number == "1" { plural.strip_suffix("s") else plural } else { plural }
+  "{number} {noun}".trim()
+}
+
+pub fn pace(of: Pace, product: Product) -> Text {
+  weekly = of.used_in(7)
+  if weekly >= sizes.one_item { return "{amount(weekly, product)} a week" }
+  "{amount(of.used_in(30), product)} a month"
+}
+
+// Explains a line's quantity, even if that is none.
+pub fn reason(line: Line) -> Text {
+  match line.item.outlook {
+    :known(forecast) =>
+      "{usage(line, forecast.supply)} {stock(line, forecast.supply)} {outcome(line)}".trim()
+    :unknown(why) => doubt(line, why)
+  }
+}
+
+fn usage(line: Line, supply: Supply) -> Text {
+  (product, days) = (line.item.product, line.period.home_days())
+  habit = "You use about {pace(supply.pace, product)}"
+  if days == 0 { return "{habit}, but you're away until the next delivery." }
+  "{habit}, which is {amount(supply.pace.used_in(days), product)} for {days.with_noun("day", "days")} at home."
+}
+
+fn stock(line: Line, supply: Supply) -> Text {
+  if supply.left == 0 { return "There's none left." }
+  if supply.pace.days_from(supply.left) == 0 { return "There's less than a day's worth left." }
+  "What's left lasts until {end_with(line, 0)}."
+}
+
+fn outcome(line: Line) -> Text {
+  packs = line.packs()
+  if line.chosen == 0 { return "You've left it out." }
+  if packs == 0 { return "" }
+
+  reach = "to {end_with(line, packs)}"
+  if line.chosen is not none {
+    return "You chose {packs_text(packs)}, which gets you {reach}."
+  }
+
+  if line.forward == 0 { return "Buying {packs_text(packs)} gets you {reach}." }
+  if line.needed == 0 { return "Buying {packs_text(packs)} early gets you {reach}." }
+  "You need {packs_text(line.needed)}, and buying {line.forward} more early gets you {reach}."
+}
+
+fn doubt(line: Line, why: Doubt) -> Text {
+  last_bought = date(line.item.product.latest().day, line.period.today)
+  cause = match why {
+    :bought_once => "Bought only once, on {last_bought}, so there's no pace to go by."
+    :too_soon => "Its orders span less than a week at home, so there's no pace to go by."
+    :lapsed => "Not ordered since {last_bought}, so you seem to have stopped using it."
+  }
+
+  if line.packs() == 0 { cause } else { "{cause} You added {packs_text(line.packs())} yourself." }
+}
+
+pub fn packs_text(packs: Int) -> Text { packs.with_noun("pack", "packs") }
+
+fn end_with(line: Line, packs: Size) -> Text {
+  date(line.runs_out(packs) else panic("the line has a forecast"), line.period.today)
+}
