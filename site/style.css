@@ -17,5 +17,8 @@
 }
 
 body { background: var(--paper); }
-h2 { font-size: 1.3125rem; }
+h2 { font: 700 1.375rem var(--font-heading); }
 .panel { border: 1px solid var(--border); border-radius: 16px; background: var(--card); }
+
+dialog.roomy { width: 46rem; }
+dialog.roomy form { max-width: none; grid-template-columns: minmax(0, 1fr); }

@@ -2,7 +2,7 @@
 header { display: flex; flex-wrap: wrap; gap: 0.75rem 1rem; align-items: center; margin-bottom: 1.25rem; }
 hgroup { flex: 1 1 14rem; }
 h1 { margin: 0; font-size: 1.625rem; }
-hgroup p { margin: 0; color: var(--muted-foreground); }
+header p { margin: 0; color: var(--muted-foreground); }
 
 .logo {
   display: grid;

@@ -1,8 +1,13 @@
 import icons { Icon }
+import widgets/dialog
+import ./state
+import ./views/history_dialog { HistoryDialog }
 import ./views/line_list { LineList }
 import ./views/receipt { Receipt }
 
 view Page() {
+  var is_pasting = false
+
   <div class="page">
     <header>
       <span class="logo"><Icon name={icons.shopping_basket}/></span>
@@ -10,6 +15,17 @@ view Page() {
         <h1>"Buy It Again Basket"</h1>
         <p>"What you're running out of, in the amounts that last until your next delivery."</p>
       </hgroup>
+      <p id="source" class="muted">
+        if state.is_sample {
+          "This is a sample household."
+        } else {
+          "Based on {state.order_days.size.with_noun("order", "orders")}"
+        }
+      </p>
+      <button class.primary={state.is_sample} on.click={@is_pasting = true}>
+        <Icon name={icons.clipboard_paste}/>
+        if state.is_sample { "Paste your orders" } else { "Update your orders" }
+      </button>
     </header>
     <main>
       <div class="order">
@@ -17,5 +33,7 @@ view Page() {
         <Receipt/>
       </div>
     </main>
+    if @is_pasting { <HistoryDialog on.close={@is_pasting = false}/> }
+    <dialog.ConfirmDialog/>
   </div>
 }

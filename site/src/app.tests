@@ -1,4 +1,5 @@
 import test_tabs { css, open_tab }
+import ./visits { open_with, ordered, sums }
 
 with test_tabs
 
@@ -6,4 +7,28 @@ test "the first visit shows a sample household's basket" {
   tab = open_tab("/")
   expect tab.texts(css("#basket h3")).has("Coffee beans")
   expect tab.texts(css("#unknown h3")) == ["Ginger tea", "Birthday candles", "Truffle oil"]
+}
+
+test "each line is priced and explained" {
+  tab = open_with()
+  expect ordered(tab) == ["6 × Milk", "1 × Coffee"]
+  expect tab.texts(css("#basket .pack")) == ["1 L at $1.50", "0.5 kg at $11.00"]
+  expect tab.texts(css(each("#basket .cost", "#ordered dd"))) == ["$9.00", "$11.00"]
+  expect sums(tab) == ["$20.00", "$6.95", "$26.95"]
+  expect tab.texts(css("#stocked h3")) == ["Soap"]
+  expect tab.texts(css(".reason")) == [
+    "You use about 1.4 L a week, which is 5.6 L for 28 days at home. There's none left. "
+      + "Buying 6 packs gets you to Mar 31.",
+    "You use about 175 g a week, which is 700 g for 28 days at home. "
+      + "What's left lasts until Mar 11. Buying 1 pack gets you to Mar 31.",
+    "You use about 70 ml a week, which is 280 ml for 28 days at home. "
+      + "What's left lasts until Apr 10.",
+    "Bought only once, on Jan 30, so there's no pace to go by.",
+  ]
+}
+
+test "a single order makes an empty basket, with no fee" {
+  tab = open_with("Jan 5, 2026\n2 x Coffee 250 g £12.00\nCoffee 1 kg £20.00")
+  expect tab.texts(css("#unknown h3")) == ["Coffee"]
+  expect sums(tab) == ["£0.00", "£0.00", "£0.00"]
 }

@@ -1,5 +1,7 @@
 // What the page knows, and the basket that follows from it.
+import json { Json }
 import locale
+import storage
 import ./reading/history
 import ./reading/kinds
 import ./rules/basket { Basket, Terms }
@@ -10,9 +12,19 @@ import ./rules/lines { Choice, Item, Line, Period }
 import ./rules/products
 import ./sample
 
+// The history is saved as it was pasted, so that she can go on editing it.
+pub data Orders { text: Text = "", is_day_first: Bool = false }
+Orders is Json
+
+live saved_orders = storage.slot("orders", Orders {})
+
 pub var today = local_today()
 
-pub live past = history.read(sample.orders(@today), @today, false)
+pub live orders = @saved_orders.value
+pub live is_sample = @orders.text.is_empty()
+live text = if @is_sample { sample.orders(@today) } else { @orders.text }
+
+pub live past = history.read(@text, @today, @orders.is_day_first)
 pub live order_days = products.order_days(@past.purchases)
 pub live strip = Horizon { today: @today }
 pub live until = @strip.next_delivery(none, @order_days)
@@ -37,6 +49,18 @@ pub live order = Basket { lines: @all_lines, terms: Terms {} }
 fn local_today() -> Day {
   locale.local_date(Clock.now())?.day_number() else panic("the clock gives no date")
 }
+
+// A tab that's left open overnight moves on to the new day.
+task follow_the_date {
+  loop {
+    await sleep(1m)
+    @today = local_today()
+  }
+}
+
+pub fn use_orders(pasted: Orders) { @saved_orders.set(pasted) }
+
+pub fn forget_everything() { @saved_orders.set(Orders {}) }
 
 // Writes a sum in the currency of the history.
 pub fn money(sum: products.Money) -> Text { "{@past.currency}{sum}" }

@@ -12,6 +12,7 @@ pub data History {
   purchases: List<Purchase> = [],
   skipped: List<Skipped> = [],
   currency: Text,
+  is_day_first: Bool,
   // Whether the dates make as much sense with the day first as with the month first.
   has_unclear_dates: Bool = false,
 }
@@ -38,7 +39,8 @@ fn currency_of(text: Str) -> Text {
 }
 
 fn read_as(text: Str, today: Day, is_day_first: Bool) -> History {
-  var reader = Reader { is_day_first }, history = History { currency: currency_of(text) }
+  var reader = Reader { is_day_first }
+  var history = History { currency: currency_of(text), is_day_first }
   for index, line in text.lines() {
     if line.is_blank() { continue }
     purchase = (reader.read(line)?.purchase(today)) catch problem {

@@ -60,6 +60,7 @@ test "one clear date settles which way round the others are" {
   settled = "{unclear}\n25/1/2027,Tea,3"
   expect purchases(settled)[0] == "2027-02-01|soap||1|2.00"
   expect not read(settled, today, each(true, false)).has_unclear_dates
+  expect read("12/1/2027,Tea,3", today, false).is_day_first
 }
 
 test "any two sizes of a product are one product" (first: u8, second: u8, picks: (u8, u8)) {

@@ -1,0 +1,65 @@
+import test_tabs { css, open_tab, role }
+import ../visits { open_with, ordered }
+
+with test_tabs
+
+test "the preview shows what was read and what was left out" {
+  tab = open_tab("/")
+  tab.click("Paste your orders")
+  tab.type("Order history", "hello")
+  expect tab.is_disabled("Use these orders")
+
+  tab.type("Order history", "1/2/2027\n2 x Tea 80 bags $7.00\nhello")
+  expect tab.texts(css("#found")) == ["Found 1 purchase of 1 product in 1 order."]
+  expect tab.texts(css("#skipped li")) == ["Line 3: hello It has no price that can be read."]
+  expect tab.texts(css("td")) == ["Tea", "Jan 2, 2027", "80 bags", "2", "3.50"]
+
+  tab.click("The day comes first, so 1/2 is February 1")
+  tab.click("Use these orders")
+  tab.reload()
+  expect tab.has_text(css(".reason"), "on Feb 1,")
+}
+
+test "orders are kept until she has them forgotten" {
+  tab = open_with()
+  tab.reload()
+  expect tab.is_visible("Based on 3 orders")
+  tab.click("Update your orders")
+  tab.click("Forget everything")
+  tab.click("Forget")
+  expect tab.count(css("dialog")) == 0
+  tab.reload()
+  expect tab.is_visible("This is a sample household.")
+}
+
+test "Escape keeps an unfinished edit and Cancel drops it, and neither changes the basket" {
+  tab = open_with()
+  tab.click("Update your orders")
+  tab.type("Order history", "half done")
+  tab.press("escape")
+  tab.click("Update your orders")
+  expect tab.value("Order history") == "half done"
+
+  tab.click("Cancel")
+  expect ordered(tab) == ["6 × Milk", "1 × Coffee"]
+  tab.click("Update your orders")
+  expect tab.value("Order history") == visits.orders
+}
+
+test "a file adds to the history, if it is text" {
+  tab = open_with()
+  tab.add_file("photo.csv", "text/csv", [255, 254, 200])
+  tab.add_file("more.csv", "text/csv", "Item;Price;Date\nRice 1 kg;4,00;2027-02-27".bytes)
+  tab.click("Update your orders")
+  tab.drop_files(css(".drop-zone"), ["photo.csv"])
+  expect tab.has_text(css(".alert"), "isn't plain text")
+  tab.drop_files(css(".drop-zone"), ["more.csv"])
+  expect tab.texts(css("#found")) == ["Found 9 purchases of 4 products in 4 orders."]
+}
+
+test "a history that's too long to keep is refused" {
+  tab = open_tab("/")
+  tab.click("Paste your orders")
+  tab.paste("Order history", visits.orders.pad_end(500_001))
+  expect tab.is_visible(too_long) and tab.is_disabled("Use these orders")
+}

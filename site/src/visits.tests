@@ -1,0 +1,29 @@
+// A household whose figures are easy to work out by hand. In a test, today is Monday, March 1,
+// 2027.
+import json
+import test_tabs { BrowserTab, css, open_tab }
+
+// Coffee goes at 25 g a day, and 250 g is left. Milk goes at 200 ml a day, and none is left. Soap
+// goes at 10 ml a day, and 400 ml is left. Orders come about 4 weeks apart.
+pub const orders = """
+  Date,Item,Quantity,Price
+  2026-12-31,Coffee 250 g,3,6.00
+  2026-12-31,Soap 500 ml,1,3.00
+  2027-01-30,Coffee 0.5 kg,1,11.00
+  2027-01-30,Milk 1 L,4,1.50
+  2027-01-30,Rice 1 kg,2,4.00
+  2027-02-19,Coffee 250 g,2,6.50
+  2027-02-19,Milk 1 L,2,1.50
+  2027-02-19,Soap 500 ml,1,3.00
+  """
+
+pub fn open_with(text: Str = orders) -> BrowserTab {
+  tab = open_tab("/")
+  tab.store(:local, "orders", json.fill(`{"text": ?}`, text))
+  tab
+}
+
+pub fn ordered(tab: BrowserTab) -> List<Text> { tab.texts(css("#ordered dt")) }
+
+// Returns the goods, the delivery and the total.
+pub fn sums(tab: BrowserTab) -> List<Text> { tab.texts(css("#sums dd")) }
