@@ -1,6 +1,8 @@
 import icons { Icon }
 import widgets/dialog
+import widgets/tooltips
 import ./state
+import ./views/calendar_strip { CalendarStrip }
 import ./views/history_dialog { HistoryDialog }
 import ./views/line_list { LineList }
 import ./views/receipt { Receipt }
@@ -28,6 +30,7 @@ view Page() {
       </button>
     </header>
     <main>
+      <CalendarStrip/>
       <div class="order">
         <LineList/>
         <Receipt/>
@@ -35,5 +38,6 @@ view Page() {
     </main>
     if @is_pasting { <HistoryDialog on.close={@is_pasting = false}/> }
     <dialog.ConfirmDialog/>
+    <tooltips.Tooltips/>
   </div>
 }

@@ -5,9 +5,10 @@ import storage
 import ./reading/history
 import ./reading/kinds
 import ./rules/basket { Basket, Terms }
-import ./rules/calendar { Calendar, Day }
+import ./rules/calendar { Day }
 import ./rules/forecast { Timeline }
 import ./rules/horizon { Horizon }
+import ./rules/household { Household }
 import ./rules/lines { Choice, Item, Line, Period }
 import ./rules/products
 import ./sample
@@ -17,6 +18,7 @@ pub data Orders { text: Text = "", is_day_first: Bool = false }
 Orders is Json
 
 live saved_orders = storage.slot("orders", Orders {})
+live saved = storage.slot("household", Household {})
 
 pub var today = local_today()
 
@@ -26,12 +28,13 @@ live text = if @is_sample { sample.orders(@today) } else { @orders.text }
 
 pub live past = history.read(@text, @today, @orders.is_day_first)
 pub live order_days = products.order_days(@past.purchases)
+live absences = @saved.value.calendar
 pub live strip = Horizon { today: @today }
-pub live until = @strip.next_delivery(none, @order_days)
-pub live period = Period { calendar: Calendar {}, today: @today, until: @until }
+pub live until = @strip.next_delivery(@saved.value.next_delivery, @order_days)
+pub live period = Period { calendar: @absences, today: @today, until: @until }
 
 live timeline = Timeline {
-  calendar: Calendar {},
+  calendar: @absences,
   today: @today,
   last_order: @order_days.last() else @today,
 }
@@ -58,9 +61,20 @@ task follow_the_date {
   }
 }
 
-pub fn use_orders(pasted: Orders) { @saved_orders.set(pasted) }
+pub fn use_orders(pasted: Orders) {
+  // Whatever she tried out on the sample says nothing about her own household.
+  if @is_sample { @saved.set(Household {}) }
+  @saved_orders.set(pasted)
+}
 
-pub fn forget_everything() { @saved_orders.set(Orders {}) }
+pub fn forget_everything() {
+  @saved_orders.set(Orders {})
+  @saved.set(Household {})
+}
+
+pub fn set_next_delivery(day: Day) { @saved.change(it => it.next_delivery = day) }
+
+pub fn set_away(day: Day, is_away: Bool) { @saved.change(it => it.calendar.set_away(day, is_away)) }
 
 // Writes a sum in the currency of the history.
 pub fn money(sum: products.Money) -> Text { "{@past.currency}{sum}" }

@@ -17,6 +17,10 @@ pub fn date(day: Day, today: Day) -> Text {
   )
 }
 
+pub fn weekday_and_date(day: Day) -> Text {
+  "{locale.date(date_of(day), :weekday)}, {locale.date(date_of(day), :month_and_day)}"
+}
+
 // Returns the word that follows a number of this product, such as "g" or "rolls".
 pub fn unit_name(size: PackSize) -> Text {
   match size.unit {

@@ -1,0 +1,119 @@
+.planner { display: grid; grid-template-columns: 100%; gap: 0.75rem; padding: 1.25rem 1.5rem; }
+header { display: flex; flex-wrap: wrap; gap: 0.5rem; align-items: center; }
+h2 { flex: 1 1 24rem; margin: 0; font-size: clamp(1.375rem, 3vw, 2rem); }
+h2 em { color: var(--delivery); white-space: nowrap; }
+p { margin: 0; color: var(--muted-foreground); }
+#span { margin-inline-end: auto; padding-inline-end: 0.5rem; }
+.hint { font-size: 0.875rem; }
+
+/* The strip has 70 days, as rules/horizon.stet says. */
+.strip { container-type: inline-size; --day: calc(100cqw / 70); --handle: 2.5rem; }
+
+.pins { position: relative; height: 4.25em; font-size: clamp(0.875rem, 2cqw, 1.25rem); }
+
+.pin {
+  position: absolute;
+  bottom: 0;
+  display: flex;
+  flex-direction: column;
+  align-items: center;
+  width: var(--day);
+  line-height: 1.2;
+  cursor: default;
+  transition: filter 150ms, opacity 150ms;
+}
+
+.pin::after { content: ""; width: 1px; height: 0.5em; background: var(--muted-foreground); }
+.pin.later { filter: grayscale(1); opacity: 0.55; }
+.pin small { font-size: 0.75rem; font-weight: 600; }
+
+.track { position: relative; }
+.days { display: flex; overflow: hidden; border-radius: 10px; background: var(--paper); }
+
+.day {
+  flex: 1 1 0;
+  min-width: 0;
+  height: 3rem;
+  color: var(--muted-foreground);
+  font-size: 0.625rem;
+  line-height: 3rem;
+  text-align: center;
+}
+
+.day:nth-child(7n + 8) { box-shadow: inset 2px 0 var(--card); }
+.day.covered { background: var(--primary); color: var(--primary-foreground); }
+.day.away { background: var(--away); color: var(--foreground); }
+.day.past { opacity: 0.35; }
+
+/* The margins put the middle of the slider's thumb on the middle of each day. */
+.slider { position: absolute; inset: 0; margin: 0 calc((var(--day) - var(--handle)) / 2); }
+
+input {
+  width: 100%;
+  height: 100%;
+  margin: 0;
+  padding: 0;
+  border: 0;
+  appearance: none;
+  opacity: 0;
+  cursor: ew-resize;
+  touch-action: pan-y;
+}
+
+input::-webkit-slider-thumb { appearance: none; width: var(--handle); height: 3rem; }
+input::-moz-range-thumb { width: var(--handle); height: 3rem; border: 0; }
+
+.handle {
+  position: absolute;
+  inset-block: -0.3rem;
+  display: grid;
+  place-items: center;
+  width: 2rem;
+  margin-left: calc(var(--day) / 2 - 1rem);
+  border: 2px solid var(--card);
+  border-radius: 12px;
+  background: var(--delivery);
+  box-shadow: 0 2px 6px rgb(0 0 0 / 25%);
+  color: var(--card);
+  font-size: 1.125rem;
+  pointer-events: none;
+}
+
+input:active + .handle { scale: 1.1; }
+input:focus-visible + .handle { outline: 2px solid var(--ring); outline-offset: 1px; }
+
+.weeks { display: grid; grid-auto-flow: column; grid-auto-columns: minmax(0, 1fr); margin-top: 0.625rem; }
+.earlier { display: grid; grid-template-columns: repeat(auto-fill, minmax(6rem, 1fr)); row-gap: 4px; }
+
+.week {
+  display: grid;
+  justify-content: center;
+  justify-items: center;
+  gap: 0;
+  width: auto;
+  margin: 0 2px;
+  padding: 0.3rem 0;
+  border: 1px solid var(--border);
+  border-radius: 8px;
+  font-size: 0.8125rem;
+  text-align: center;
+}
+
+.week:hover { border-color: var(--input); }
+.week[aria-pressed="true"] { border-color: #5b93c4; background: var(--away); color: var(--foreground); }
+.where { display: flex; gap: 0.25rem; align-items: center; }
+.week[aria-pressed="false"] .where { color: var(--muted-foreground); }
+
+@container (width < 60rem) {
+  .day { font-size: 0; }
+}
+
+@container (width < 38rem) {
+  .week { margin: 0 1px; gap: 0.25rem; font-size: 0.6875rem; line-height: 1.2; }
+  .week b { width: min-content; white-space: normal; }
+  .where span { display: none; }
+}
+
+@media (width < 40rem) {
+  .planner { padding: 1rem; }
+}

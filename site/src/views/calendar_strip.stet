@@ -1,0 +1,165 @@
+// The coming weeks, with the next delivery to drag along them and the weeks away to mark.
+import icons { Icon }
+import ../reading/kinds
+import ../rules/calendar { Day, date_of, monday_of }
+import ../rules/lines { Line }
+import ../state
+import ./wording
+
+const max_pins_a_day = 3
+const max_earlier_weeks = 52
+
+pub view CalendarStrip() {
+  (strip, until) = (state.strip, state.until)
+
+  <section class="panel planner" aria-label="Next delivery">
+    <Heading/>
+    <div class="strip">
+      <Pins/>
+      <div class="track">
+        <Days/>
+        // The browser's own slider lies unseen over the days, and brings its keys and its touch.
+        <div class="slider" style.left="{strip.percent_at(state.today + 1)}%">
+          <input
+            type="range"
+            aria-label="Next delivery date"
+            aria-valuetext={wording.weekday_and_date(until)}
+            min="1"
+            max={strip.last() - state.today}
+            value={until - state.today}
+            on.input={state.set_next_delivery(state.today + value)}
+          />
+        </div>
+        <div class="handle" style.left="{strip.percent_at(until)}%"><Icon name={icons.truck}/></div>
+      </div>
+      <div class="weeks">
+        for monday in strip.first()..strip.last() by 7 { <WeekButton monday={monday}/> }
+      </div>
+    </div>
+    <EarlierWeeks/>
+  </section>
+}
+
+view Heading() {
+  days = state.until - state.today
+  away = days - state.period.home_days()
+
+  <header>
+    <h2>"Make it last until " <em id="until">{wording.weekday_and_date(state.until)}</em></h2>
+    <p id="span">
+      {days.with_noun("day", "days")}
+      if away > 0 { ", {away} of them away" }
+    </p>
+    <button
+      class="icon"
+      aria-label="A day earlier"
+      disabled={days == 1}
+      on.click={state.set_next_delivery(state.until - 1)}
+    >
+      <Icon name={icons.chevron_left}/>
+    </button>
+    <button
+      class="icon"
+      aria-label="A day later"
+      disabled={state.until == state.strip.last()}
+      on.click={state.set_next_delivery(state.until + 1)}
+    >
+      <Icon name={icons.chevron_right}/>
+    </button>
+  </header>
+}
+
+view Days() {
+  <div class="days" aria-hidden="true">
+    for day in state.strip.first()..=state.strip.last() {
+      <span
+        class="day"
+        class.past={day < state.today}
+        class.covered={state.today <= day < state.until}
+        class.away={not state.period.calendar.is_home(day)}
+      >
+        "{date_of(day).day}"
+      </span>
+    }
+  </div>
+}
+
+// Returns the names of the products that run out on each day, if nothing is bought.
+fn running_out(all_lines: [Line], last: Day) -> Map<Day, List<Text>> {
+  var names = Map<Day, List<Text>>()
+  for line in all_lines {
+    day = line.runs_out(0) else continue
+    if day <= last { names.get_or_insert(day, []).push(line.name()) }
+  }
+
+  names
+}
+
+view Pins() {
+  <div class="pins">
+    for day, names in running_out(state.order.lines, state.strip.last()) {
+      <Pin day={day} names={names}/>
+    }
+  </div>
+}
+
+view Pin(day: Day, names: List<Text>) {
+  live shown = if names.size > max_pins_a_day { max_pins_a_day - 1 } else { names.size }
+  live pictures = names[..@shown].map(name => kinds.guess(name).emoji)
+  live label = "Out by {wording.date(day, state.today)}: {names.join(", ")}"
+
+  <div
+    class="pin"
+    class.later={day >= state.until}
+    role="img"
+    aria-label={@label}
+    data-tip={@label}
+    style.left="{state.strip.percent_at(day)}%"
+  >
+    if names.size > @shown { <small>"+{names.size - @shown}"</small> }
+    for i, picture in @pictures key i { <span>{picture}</span> }
+  </div>
+}
+
+view WeekButton(monday: Day) {
+  is_away = not state.period.calendar.is_home(monday)
+  date = wording.date(monday, state.today)
+
+  <button
+    class="plain week"
+    aria-label="Away in the week of {date}"
+    aria-pressed={is_away}
+    on.click={state.set_away(monday, not is_away)}
+  >
+    <b>{date}</b>
+    <span class="where">
+      <Icon name={if is_away { icons.plane } else { icons.house }}/>
+      <span>
+        if is_away { "Away" } else { "Home" }
+      </span>
+    </span>
+  </button>
+}
+
+// A past holiday would otherwise make everything seem to last longer than it does.
+view EarlierWeeks() {
+  var is_open = false
+
+  this_week = state.strip.first()
+  since = max(monday_of(state.order_days.first() else this_week), this_week - 7 * max_earlier_weeks)
+
+  <p class="hint">
+    "Drag the van to your next delivery. Each picture marks when something runs out. "
+    "Press a week if you'll be away. "
+    if since < this_week {
+      <button class="link" aria-expanded={@is_open} on.click={@is_open = not @is_open}>
+        "Were you away earlier?"
+      </button>
+    }
+  </p>
+  if @is_open {
+    <div class="earlier">
+      for monday in since..this_week by 7 { <WeekButton monday={monday}/> }
+    </div>
+  }
+}

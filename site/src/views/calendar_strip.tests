@@ -1,0 +1,87 @@
+import test_tabs { css, open_tab, role, wait }
+import ../visits { open_with, ordered, sums }
+
+with test_tabs
+
+test "the basket follows the date, which is kept" {
+  tab = open_with()
+  expect tab.texts(css("#until, #span")) == ["Monday, Mar 29", "28 days"]
+  tab.type("Next delivery date", "10")
+  expect ordered(tab) == ["2 × Milk"]
+  expect tab.count(css(".day.covered")) == 10
+
+  tab.click("A day later")
+  tab.reload()
+  expect tab.texts(css("#until, #span")) == ["Friday, Mar 12", "11 days"]
+  expect ordered(tab) == ["3 × Milk", "1 × Coffee"]
+  expect sums(tab)[0] == "$11.00"
+}
+
+test "the van lands on the day that it's dragged to, and stops at the ends" {
+  tab = open_with()
+
+  // By Thursday, the strip begins with days that have passed.
+  wait(72h)
+  day_width = tab.bounding_box(css(".days")).width / 70.0
+  tab.point_at(css(".track"), day_width * 31.5, 20.0)
+  tab.pointer_down()
+  for (position, date) in [
+    (9.2, "Wednesday, Mar 10"), (60.8, "Friday, Apr 30"), (69.9, "Sunday, May 9"),
+    (0.5, "Friday, Mar 5"),
+  ] {
+    tab.point_at(css(".track"), day_width * position, 20.0)
+    expect tab.texts(css("#until")) == [date]
+  }
+
+  tab.pointer_up()
+  expect tab.is_disabled("A day earlier")
+  tab.press("right")
+  expect tab.texts(css("#until")) == ["Saturday, Mar 6"]
+}
+
+test "a week away takes less, and puts off running out" {
+  tab = open_with()
+  expect tab.is_visible(role(:img, "Out by Mar 11: Coffee"))
+  tab.click("Away in the week of Mar 8")
+  expect tab.texts(css("#span")) == ["28 days, 7 of them away"]
+  expect tab.texts(css(".day.away")) == ["8", "9", "10", "11", "12", "13", "14"]
+  expect ordered(tab) == ["5 × Milk", "1 × Coffee"]
+  expect tab.is_visible(role(:img, "Out by Mar 18: Coffee"))
+
+  tab.click("Away in the week of Mar 8")
+  expect ordered(tab) == ["6 × Milk", "1 × Coffee"]
+}
+
+test "an earlier week away quickens the pace" {
+  tab = open_with()
+  tab.click("Were you away earlier?")
+  tab.click("Away in the week of Feb 1")
+
+  // 4 L went in 13 days, so 28 days take 8.6 L.
+  expect ordered(tab)[0] == "9 × Milk"
+}
+
+test "being away until the delivery empties the basket" {
+  tab = open_with()
+  tab.type("Next delivery date", "7")
+  tab.click("Away in the week of Mar 1")
+  expect sums(tab) == ["$0.00", "$0.00", "$0.00"]
+}
+
+test "a date that comes while the tab is open gives way to the usual gap" {
+  tab = open_with()
+  tab.type("Next delivery date", "1")
+  wait(24h)
+  expect tab.texts(css("#until")) == ["Tuesday, Mar 30"]
+}
+
+test "two tabs keep each other's changes" {
+  first = open_with()
+  second = open_tab("/")
+  first.click("Away in the week of Mar 8")
+  second.click("Away in the week of Mar 15")
+  first.click("A day later")
+  for tab in [first, second] {
+    expect tab.texts(css("#span")) == ["29 days, 14 of them away"]
+  }
+}
