@@ -5,15 +5,18 @@ with test_tabs
 
 test "the first visit shows a sample household's basket" {
   tab = open_tab("/")
-  expect tab.texts(css("#basket h3")).has("Coffee beans")
+  expect tab.texts(css("#needed h3")).has("Coffee beans")
   expect tab.texts(css("#unknown h3")) == ["Ginger tea", "Birthday candles", "Truffle oil"]
 }
 
 test "each line is priced and explained" {
   tab = open_with()
   expect ordered(tab) == ["6 × Milk", "1 × Coffee"]
-  expect tab.texts(css("#basket .pack")) == ["1 L at $1.50", "0.5 kg at $11.00"]
-  expect tab.texts(css(each("#basket .cost", "#ordered dd"))) == ["$9.00", "$11.00"]
+  expect tab.texts(css("#needed span.pack, #needed option"))
+    == ["1 L at $1.50", "250 g at $6.50", "0.5 kg at $11.00"]
+  expect tab.value("Size of Coffee") == "0.5 kg"
+  expect tab.texts(css(".packs")) == ["6", "1", "0", "0"]
+  expect tab.texts(css(each("#needed .cost", "#ordered dd"))) == ["$9.00", "$11.00"]
   expect sums(tab) == ["$20.00", "$6.95", "$26.95"]
   expect tab.texts(css("#stocked h3")) == ["Soap"]
   expect tab.texts(css(".reason")) == [

@@ -29,6 +29,7 @@ live text = if @is_sample { sample.orders(@today) } else { @orders.text }
 pub live past = history.read(@text, @today, @orders.is_day_first)
 pub live order_days = products.order_days(@past.purchases)
 live absences = @saved.value.calendar
+pub live choices = @saved.value.choices
 pub live strip = Horizon { today: @today }
 pub live until = @strip.next_delivery(@saved.value.next_delivery, @order_days)
 pub live period = Period { calendar: @absences, today: @today, until: @until }
@@ -44,7 +45,7 @@ live items = products.gather(@past.purchases)
 
 // What runs out first comes first, so a later date adds lines at the bottom.
 live all_lines = @items
-  .map(item => Line(item, @period, Choice {}))
+  .map(item => Line(item, @period, @choices.get(item.product.key) else Choice {}))
   .sorted_by(line => line.runs_out(0) else Int.max_value())
 
 pub live order = Basket { lines: @all_lines, terms: Terms {} }
@@ -64,7 +65,12 @@ task follow_the_date {
 pub fn use_orders(pasted: Orders) {
   // Whatever she tried out on the sample says nothing about her own household.
   if @is_sample { @saved.set(Household {}) }
+
+  last_order = @order_days.last()
   @saved_orders.set(pasted)
+
+  // Quantities that were set by hand were for the basket that has now been ordered.
+  if @order_days.last() != last_order { @saved.change(it => it.choices.clear()) }
 }
 
 pub fn forget_everything() {
@@ -75,6 +81,10 @@ pub fn forget_everything() {
 pub fn set_next_delivery(day: Day) { @saved.change(it => it.next_delivery = day) }
 
 pub fn set_away(day: Day, is_away: Bool) { @saved.change(it => it.calendar.set_away(day, is_away)) }
+
+pub fn choose(product: Str, choice: Choice) { @saved.change(it => it.choices[product] = choice) }
+
+pub fn use_suggestion(product: Str) { @saved.change(it => _ = it.choices.swap_remove(product)) }
 
 // Writes a sum in the currency of the history.
 pub fn money(sum: products.Money) -> Text { "{@past.currency}{sum}" }

@@ -1,6 +1,13 @@
 // Everything that the customer has told the page, apart from her orders.
 import json { Json }
 import ./calendar { Calendar, Day }
+import ./lines { Choice }
 
-pub data Household { next_delivery: Day? = none, calendar: Calendar = Calendar {} }
+// The maps are keyed by product.
+pub data Household {
+  next_delivery: Day? = none,
+  calendar: Calendar = Calendar {},
+  choices: Map<Text, Choice> = Map(),
+}
+
 Household is Json

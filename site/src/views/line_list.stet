@@ -1,57 +1,43 @@
-// The basket's lines, and below them the products that were left out.
+// Every product's line, with those that are running out first.
 import ../rules/lines { Line }
-import ../reading/kinds
 import ../state
-import ./wording
+import ./line_row { LineRow }
+import ./supply_bar { Legend }
 
-fn is_in_basket(line: Line) -> Bool { line.packs() > 0 or line.needed > 0 }
-
+// A line's group doesn't depend on its quantity, so it never moves from under a button being
+// pressed.
 pub view LineList() {
-  live included = state.order.lines.filter(is_in_basket)
-  live others = state.order.lines.filter(line => not is_in_basket(line))
+  live needed = state.order.lines.filter(line => line.needed > 0)
+  live stocked =
+    state.order.lines.filter(line => line.needed == 0 and line.item.outlook is :known(_))
+  live unknown = state.order.lines.filter(line => line.item.outlook is :unknown(_))
 
   <div class="groups">
-    <Group id="basket" title="In your basket" lines={@included}/>
-    if @included.is_empty() {
-      <p class="empty">"Nothing is expected to run out by then. Try a later date."</p>
+    <Group id="needed" title="Running out" lines={@needed} has_legend={true}/>
+    if @needed.is_empty() {
+      <p class="panel empty">
+        if @stocked.is_empty() {
+          "There's no pace to go by yet. Paste some more orders, so that products appear twice."
+        } else {
+          "Nothing is expected to run out by then. Try a later date."
+        }
+      </p>
     }
-    <Group
-      id="stocked"
-      title="Enough at home"
-      lines={@others.filter(line => line.item.outlook is :known(_))}
-    />
-    <Group
-      id="unknown"
-      title="Not added on a guess"
-      lines={@others.filter(line => line.item.outlook is :unknown(_))}
-    />
+    <Group id="stocked" title="Enough at home" lines={@stocked} has_legend={@needed.is_empty()}/>
+    <Group id="unknown" title="Never added on a guess" lines={@unknown}/>
   </div>
 }
 
-view Group(id: HtmlName, title: Str, lines: [Line]) {
+view Group(id: HtmlName, title: Str, lines: [Line], has_legend: Bool = false) {
   if lines.is_empty() { return }
 
   <section id={id} aria-label={title}>
-    <h2>{title}</h2>
+    <header>
+      <h2>{title}</h2>
+      if has_legend { <Legend/> }
+    </header>
     <ul class="panel">
-      for line in lines key line.key() { <Row line={line}/> }
+      for line in lines key line.key() { <LineRow line={line}/> }
     </ul>
   </section>
-}
-
-view Row(line: Line) {
-  live name = Text(line.name())
-  live emoji = kinds.guess(@name).emoji
-
-  <li class="line" class.idle={line.packs() == 0}>
-    <span class="picture" aria-hidden="true">{@emoji}</span>
-    <div class="title">
-      <h3>{@name}</h3>
-      <span class="pack">{state.pack_text(line.pack)}</span>
-    </div>
-    if line.packs() > 0 { <strong class="cost">{state.money(line.cost())}</strong> }
-    <div class="details">
-      <p class="reason">{wording.reason(line)}</p>
-    </div>
-  </li>
 }

@@ -4,8 +4,8 @@ import ../state { money }
 pub view Receipt() {
   order = state.order
 
-  <aside aria-label="Your order">
-    <h2>"Your order"</h2>
+  <aside aria-label="Your basket">
+    <h2>"Your basket"</h2>
     <div class="panel receipt">
       <dl id="ordered">
         for line in order.lines if line.packs() > 0 key line.key() {

@@ -1,0 +1,106 @@
+// One product: its quantity, its price and the reason for them.
+import icons { Icon }
+import ../reading/kinds
+import ../rules/lines { Choice, Line }
+import ../state
+import ./supply_bar { SupplyBar }
+import ./wording
+
+pub view LineRow(line: Line) {
+  live name = Text(line.name())
+  live emoji = kinds.guess(@name).emoji
+
+  <li class="line" class.idle={line.packs() == 0}>
+    <span class="picture" aria-hidden="true">{@emoji}</span>
+    <div class="title">
+      <h3>{@name}</h3>
+      <SizePicker line={line}/>
+    </div>
+    <Stepper line={line}/>
+    <strong class="cost">
+      if line.packs() > 0 { {state.money(line.cost())} }
+    </strong>
+    <div class="details">
+      <p class="reason">{wording.reason(line)}</p>
+      <Caution line={line}/>
+      <SupplyBar line={line}/>
+      <div class="links">
+        if state.choices.has(line.key()) and line.item.outlook is :known(_) {
+          <button
+            class="link"
+            aria-label="Use the suggestion for {@name}"
+            on.click={state.use_suggestion(line.key())}
+          >
+            "Use the suggestion"
+          </button>
+        }
+      </div>
+    </div>
+  </li>
+}
+
+view SizePicker(line: Line) {
+  if line.item.packs.size == 1 {
+    <span class="pack">{state.pack_text(line.pack)}</span>
+  } else {
+    <select
+      class="pack"
+      aria-label="Size of {line.name()}"
+      value={line.pack.label}
+      on.change={state.choose(line.key(), Choice { size: value })}
+    >
+      for pack in line.item.packs key pack.label {
+        <option value={pack.label}>{state.pack_text(pack)}</option>
+      }
+    </select>
+  }
+}
+
+// The size is fixed along with the quantity, or moving the date could change what she had counted.
+fn set_packs(line: Line, packs: Size) {
+  state.choose(line.key(), Choice { size: line.pack.label, packs })
+}
+
+view Stepper(line: Line) {
+  <div class="stepper">
+    <button
+      class="icon ghost"
+      aria-label="Less {line.name()}"
+      disabled={line.packs() == 0}
+      on.click={set_packs(line, line.packs() - 1)}
+    >
+      <Icon name={icons.minus}/>
+    </button>
+    <span class="packs">"{line.packs()}"</span>
+    <button
+      class="icon ghost"
+      aria-label="More {line.name()}"
+      on.click={set_packs(line, line.packs() + 1)}
+    >
+      <Icon name={icons.plus}/>
+    </button>
+  </div>
+}
+
+// A shelf life may be a guess, so it warns about packs that are needed, and doesn't remove them.
+view Caution(line: Line) {
+  if line.item.shelf_life is some(days)
+      and line.packs_that_keep() is some(keep)
+      and line.packs() > keep {
+    <p class="caution">
+      "It keeps for about {days.with_noun("day", "days")}, so some may expire before you use it. "
+      if keep > 0 {
+        <button
+          class="link"
+          aria-label="Buy just {keep} of {line.name()}"
+          on.click={set_packs(line, keep)}
+        >
+          "Buy just {keep}"
+        </button>
+      }
+    </p>
+  }
+  if line.packs() < line.needed {
+    <p class="caution">"This will run out before the next delivery."</p>
+  }
+}

@@ -1,0 +1,56 @@
+import test_tabs { css }
+import ../visits { open_with, ordered, sums }
+
+with test_tabs
+
+test "a quantity set by hand stays as the date moves, until she takes the suggestion" {
+  tab = open_with()
+  tab.click("More Coffee")
+  tab.type("Next delivery date", "11")
+  expect ordered(tab) == ["3 × Milk", "2 × Coffee"] and sums(tab)[0] == "$26.50"
+  expect tab.texts(css(".reason"))[1].ends_with("You chose 2 packs, which gets you to Apr 20.")
+
+  tab.click("Use the suggestion for Coffee")
+  expect ordered(tab) == ["3 × Milk", "1 × Coffee"] and sums(tab)[0] == "$11.00"
+}
+
+test "another size is counted out afresh" {
+  tab = open_with()
+  tab.type("Size of Coffee", "250 g at $6.50")
+  expect ordered(tab) == ["6 × Milk", "2 × Coffee"] and sums(tab)[0] == "$22.00"
+}
+
+test "a product that was bought once stays out at any date, until she adds it" {
+  tab = open_with()
+  tab.type("Next delivery date", "69")
+  expect tab.texts(css("#unknown h3")) == ["Rice"]
+  tab.click("More Rice")
+  expect ordered(tab).last() == "1 × Rice"
+  expect tab.is_focused("More Rice")
+  tab.click("Less Rice")
+  expect tab.texts(css("#unknown h3")) == ["Rice"] and tab.is_disabled("Less Rice")
+}
+
+test "milk that wouldn't keep can be cut to what would" {
+  tab = open_with()
+  tab.click("Buy just 2 of Milk")
+  expect ordered(tab)[0] == "2 × Milk"
+  expect tab.texts(css(".caution")) == ["This will run out before the next delivery."]
+}
+
+test "a new order clears the quantities that were set by hand" {
+  tab = open_with()
+  tab.click("More Rice")
+  tab.click("Update your orders")
+  tab.type("Order history", "{visits.orders}\n2027-03-01,Milk 1 L,9,1.50")
+  tab.click("Use these orders")
+  expect tab.texts(css("#unknown h3")) == ["Rice"]
+}
+
+test "a bar shows 10 of the 70 days from home, 20 from the order, and the delivery after 28" {
+  tab = open_with()
+  styles = [".at-home", ".bought", ".delivery"].map(
+    part => tab.attribute(css("#needed li:last-child {part}"), "style") else ""
+  )
+  expect styles == ["left: 0%; width: 14.3%;", "left: 14.3%; width: 28.6%;", "left: 40%;"]
+}
