@@ -18,5 +18,5 @@ header p { margin: 0; color: var(--muted-foreground); }
 main, .order { display: grid; grid-template-columns: minmax(0, 1fr); gap: 1.75rem; align-items: start; }
 
 @media (width >= 60rem) {
-  .order { grid-template-columns: minmax(0, 1fr) 21rem; }
+  .order { grid-template-columns: minmax(0, 1fr) 23rem; }
 }

@@ -1,11 +1,12 @@
 import icons { Icon }
 import widgets/dialog
+import widgets/toasts
 import widgets/tooltips
 import ./state
 import ./views/calendar_strip { CalendarStrip }
 import ./views/history_dialog { HistoryDialog }
 import ./views/line_list { LineList }
-import ./views/receipt { Receipt }
+import ./views/receipt { Receipt, TotalBar }
 
 view Page() {
   var is_pasting = false
@@ -32,12 +33,13 @@ view Page() {
     <main>
       <CalendarStrip/>
       <div class="order">
-        <LineList/>
+        <div><LineList/><TotalBar/></div>
         <Receipt/>
       </div>
     </main>
     if @is_pasting { <HistoryDialog on.close={@is_pasting = false}/> }
     <dialog.ConfirmDialog/>
+    <toasts.ToastList/>
     <tooltips.Tooltips/>
   </div>
 }

@@ -48,7 +48,12 @@ live all_lines = @items
   .map(item => Line(item, @period, @choices.get(item.product.key) else Choice {}))
   .sorted_by(line => line.runs_out(0) else Int.max_value())
 
-pub live order = Basket { lines: @all_lines, terms: Terms {} }
+// What's brought forward is never saved. It's worked out afresh after each change, so a new week
+// away or a correction can't leave something in the basket that would now expire.
+live plain_order = Basket { lines: @all_lines, terms: @saved.value.terms }
+pub live topped_up = @plain_order.topped_up()
+pub live brings_forward = @saved.value.brings_forward
+pub live order = if @brings_forward and @topped_up is some(topped) { topped } else { @plain_order }
 
 fn local_today() -> Day {
   locale.local_date(Clock.now())?.day_number() else panic("the clock gives no date")
@@ -81,6 +86,10 @@ pub fn forget_everything() {
 pub fn set_next_delivery(day: Day) { @saved.change(it => it.next_delivery = day) }
 
 pub fn set_away(day: Day, is_away: Bool) { @saved.change(it => it.calendar.set_away(day, is_away)) }
+
+pub fn set_terms(terms: Terms) { @saved.change(it => it.terms = terms) }
+
+pub fn set_brings_forward(is_on: Bool) { @saved.change(it => it.brings_forward = is_on) }
 
 pub fn choose(product: Str, choice: Choice) { @saved.change(it => it.choices[product] = choice) }
 

@@ -27,3 +27,17 @@ pub fn ordered(tab: BrowserTab) -> List<Text> { tab.texts(css("#ordered dt")) }
 
 // Returns the goods, the delivery and the total.
 pub fn sums(tab: BrowserTab) -> List<Text> { tab.texts(css("#sums dd")) }
+
+pub fn set_terms(tab: BrowserTab, fee: Str, free_from: Str) {
+  tab.click("Change the delivery terms")
+  tab.type("Delivery fee", fee)
+  tab.type("Free from", free_from)
+  tab.click("Save the terms")
+}
+
+pub fn open_topped_up(free_from: Str) -> BrowserTab {
+  tab = open_with()
+  set_terms(tab, "5", free_from)
+  tab.click("Bring long-lasting goods forward")
+  tab
+}

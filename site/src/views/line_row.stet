@@ -15,6 +15,9 @@ pub view LineRow(line: Line) {
     <div class="title">
       <h3>{@name}</h3>
       <SizePicker line={line}/>
+      if line.forward > 0 {
+        <span class="badge warning">"{line.forward} brought forward"</span>
+      }
     </div>
     <Stepper line={line}/>
     <strong class="cost">

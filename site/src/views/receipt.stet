@@ -1,15 +1,41 @@
 // What the basket comes to.
+import icons { Icon }
+import widgets/toasts
+import ../rules/lines { Line }
 import ../state { money }
+import ./free_delivery { FreeDelivery }
+import ./wording
+
+fn list_entry(line: Line) -> Text { "{line.packs()} × {line.name()} {line.pack.label}".trim() }
+
+action copy_list() {
+  skip if running
+
+  list = state.order.lines.filter(line => line.packs() > 0).map(list_entry).join("\n")
+  if await Clipboard.write(list) {
+    toasts.show("Shopping list copied", kind: :success)
+  } else {
+    toasts.show("This browser wouldn't copy the list.", kind: :error)
+  }
+}
 
 pub view Receipt() {
   order = state.order
 
-  <aside aria-label="Your basket">
+  <aside id="basket" aria-label="Your basket">
     <h2>"Your basket"</h2>
     <div class="panel receipt">
       <dl id="ordered">
         for line in order.lines if line.packs() > 0 key line.key() {
-          <div><dt>"{line.packs()} × {line.name()}"</dt><dd>{money(line.cost())}</dd></div>
+          <div>
+            <dt>
+              "{line.packs()} × {line.name()}"
+              if line.forward > 0 {
+                " " <span class="badge warning">"{line.forward} early"</span>
+              }
+            </dt>
+            <dd>{money(line.cost())}</dd>
+          </div>
         }
       </dl>
       <dl id="sums">
@@ -26,6 +52,22 @@ pub view Receipt() {
         </div>
         <div class="total"><dt>"Total"</dt><dd>{money(order.total())}</dd></div>
       </dl>
+      <FreeDelivery/>
+      <button
+        class.primary={not state.is_sample}
+        disabled={order.packs() == 0}
+        on.click={copy_list()}
+      >
+        <Icon name={icons.clipboard_list}/>"Copy shopping list"
+      </button>
     </div>
   </aside>
+}
+
+// On a narrow screen the receipt is at the end of the page, so this keeps its total in sight.
+pub view TotalBar() {
+  <button class="primary total-bar" on.click={Window.scroll_to("basket")}>
+    <span>"Your basket: {wording.packs_text(state.order.packs())}"</span>
+    <strong>{money(state.order.total())}</strong>
+  </button>
 }

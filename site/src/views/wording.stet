@@ -96,8 +96,11 @@ fn outcome(line: Line) -> Text {
   }
 
   if line.forward == 0 { return "Buying {packs_text(packs)} gets you {reach}." }
-  if line.needed == 0 { return "Buying {packs_text(packs)} early gets you {reach}." }
-  "You need {packs_text(line.needed)}, and buying {line.forward} more early gets you {reach}."
+
+  shelf_life = line.item.shelf_life else panic("what's brought forward has a shelf life")
+  benefit = "early gets you {reach}. It should keep until {date(line.period.today + shelf_life, line.period.today)}."
+  if line.needed == 0 { return "Buying {packs_text(packs)} {benefit}" }
+  "You need {packs_text(line.needed)}, and buying {line.forward} more {benefit}"
 }
 
 fn doubt(line: Line, why: Doubt) -> Text {

@@ -1,0 +1,92 @@
+// How close the basket is to free delivery, and the offer to close the gap.
+import locale
+import ../rules/basket { Basket, Charge, Terms }
+import ../rules/products { Money }
+import ../state { money }
+
+fn early_goods(order: Basket) -> Text {
+  locale.list(
+    order.lines.filter(line => line.forward > 0).map(line => "{line.forward} × {line.name()}")
+  )
+}
+
+fn advice(order: Basket, topped_up: Basket?) -> Text {
+  (fee, free_from) = (money(order.terms.fee), money(order.terms.free_from))
+  if order.packs() == 0 { return "Delivery is free from {free_from}." }
+  if order.forward_cost() > 0 {
+    return "Buying {money(order.forward_cost())} of goods early saves the {fee} fee."
+  }
+
+  if order.delivery() == 0 {
+    return "Delivery is already free, so nothing is brought forward."
+  }
+
+  gap = "You're {money(order.terms.free_from - order.goods())} short of free delivery"
+  topped = topped_up
+    else return "{gap}. Too little is both needed soon and known to keep, so nothing is brought forward."
+  "{gap}. Adding {early_goods(topped)} for {money(topped.forward_cost())} would get you there."
+}
+
+fn percent_of_goal(sum: Money, terms: Terms) -> F64 {
+  if sum >= terms.free_from { return 100.0 }
+  (F64(sum.units) * 100.0 / F64(terms.free_from.units)).round_to(1)
+}
+
+pub view FreeDelivery() {
+  var is_editing = false
+
+  order = state.order
+
+  <section aria-label="Free delivery">
+    <div class="meter" aria-hidden="true">
+      <i class="forward" style.width="{percent_of_goal(order.goods(), order.terms)}%"></i>
+      <i
+        class="bought"
+        style.width="{percent_of_goal(order.goods() - order.forward_cost(), order.terms)}%"
+      ></i>
+    </div>
+    <label>
+      <input
+        type="checkbox"
+        role="switch"
+        checked={state.brings_forward}
+        on.change={state.set_brings_forward(checked)}
+      />
+      "Bring long-lasting goods forward"
+    </label>
+    <p id="advice">{advice(order, state.topped_up)}</p>
+    <button
+      id="edit-terms"
+      class="link"
+      aria-expanded={@is_editing}
+      on.click={@is_editing = not @is_editing}
+    >
+      "Change the delivery terms"
+    </button>
+    if @is_editing {
+      <TermsForm
+        terms={order.terms}
+        on.done={
+          @is_editing = false
+          Window.focus("edit-terms")
+        }
+      />
+    }
+  </section>
+}
+
+view TermsForm(terms: Terms, on.done) {
+  var fee: Charge? = terms.fee
+  var free_from: Charge? = terms.free_from
+
+  fn save() {
+    state.set_terms(Terms { fee: @fee else return, free_from: @free_from else return })
+    on.done()
+  }
+
+  <form on.submit={save()}>
+    <label>"Delivery fee" <input required inputmode="decimal" value={edit @fee}/></label>
+    <label>"Free from" <input required inputmode="decimal" value={edit @free_from}/></label>
+    <button>"Save the terms"</button>
+  </form>
+}
