@@ -20,7 +20,7 @@ test "each line is priced and explained" {
   expect sums(tab) == ["$20.00", "$6.95", "$26.95"]
   expect tab.texts(css("#stocked h3")) == ["Soap"]
   expect tab.texts(css(".reason")) == [
-    "You use about 1.4 L a week, which is 5.6 L for 28 days at home. There's none left. "
+    "You use about 1.4 L a week, which is 5.6 L for 28 days at home. There should be none left. "
       + "Buying 6 packs gets you to Mar 31.",
     "You use about 175 g a week, which is 700 g for 28 days at home. "
       + "What's left lasts until Mar 11. Buying 1 pack gets you to Mar 31.",

@@ -3,14 +3,14 @@ import json { Json }
 import locale
 import storage
 import ./reading/history
-import ./reading/kinds
 import ./rules/basket { Basket, Terms }
 import ./rules/calendar { Day }
 import ./rules/forecast { Timeline }
 import ./rules/horizon { Horizon }
 import ./rules/household { Household }
-import ./rules/lines { Choice, Item, Line, Period }
-import ./rules/products
+import ./rules/lines { Choice, Line, Period, ShelfLife }
+import ./rules/products { Money, Pack, Product }
+import ./rules/sizes { Amount }
 import ./sample
 
 // The history is saved as it was pasted, so that she can go on editing it.
@@ -29,6 +29,7 @@ live text = if @is_sample { sample.orders(@today) } else { @orders.text }
 pub live past = history.read(@text, @today, @orders.is_day_first)
 pub live order_days = products.order_days(@past.purchases)
 live absences = @saved.value.calendar
+pub live corrected = @saved.value.corrections
 pub live choices = @saved.value.choices
 pub live strip = Horizon { today: @today }
 pub live until = @strip.next_delivery(@saved.value.next_delivery, @order_days)
@@ -40,8 +41,7 @@ live timeline = Timeline {
   last_order: @order_days.last() else @today,
 }
 
-live items = products.gather(@past.purchases)
-  .map(product => Item(product, none, kinds.guess(product.name()).shelf_life, @timeline))
+live items = @corrected.items(@past.purchases, @timeline)
 
 // What runs out first comes first, so a later date adds lines at the bottom.
 live all_lines = @items
@@ -95,10 +95,23 @@ pub fn choose(product: Str, choice: Choice) { @saved.change(it => it.choices[pro
 
 pub fn use_suggestion(product: Str) { @saved.change(it => _ = it.choices.swap_remove(product)) }
 
-// Writes a sum in the currency of the history.
-pub fn money(sum: products.Money) -> Text { "{@past.currency}{sum}" }
+pub fn count(product: Product, amount: Amount) {
+  day = @today
+  @saved.change(it => it.corrections.count(product, amount, day))
+}
 
-pub fn pack_text(pack: products.Pack) -> Text {
+pub fn forget_count(product: Str) {
+  @saved.change(it => _ = it.corrections.counts.swap_remove(product))
+}
+
+pub fn set_shelf_life(product: Str, days: ShelfLife?) {
+  @saved.change(it => it.corrections.set_shelf_life(product, days))
+}
+
+// Writes a sum in the currency of the history.
+pub fn money(sum: Money) -> Text { "{@past.currency}{sum}" }
+
+pub fn pack_text(pack: Pack) -> Text {
   if pack.label.is_empty() {
     "{money(pack.price)} each"
   } else {

@@ -7,7 +7,7 @@ import ./products { Money }
 pub type Charge = Money where 0 <= it <= 500, "Enter an amount from 0 to 500."
 
 // The shop charges `fee` for delivery, unless the goods come to `free_from` or more.
-pub data Terms { fee: Charge = 6.95, free_from: Charge = 100 }
+pub data Terms { fee: Charge = 6.95, free_from: Charge = 80 }
 Terms is Json
 
 // Every product has a line, even if it has no packs.

@@ -2,7 +2,7 @@
 import json { Json }
 import ./calendar { Calendar, Day }
 import ./products { Product, Purchase }
-import ./sizes { Amount }
+import ./sizes { Amount, Scale }
 import ./supply { Pace, Supply }
 
 // Habits change, so only this many of a product's latest orders count.
@@ -19,6 +19,7 @@ const min_days_lapsed = 60
 pub data Count {
   day: Day,
   amount: Amount,
+  scale: Scale = :measured,
   // Whether the history already had an order of the product on that day. If it didn't, one that is
   // pasted later came after the count, and adds to it.
   includes_days_order: Bool = false,
@@ -68,6 +69,12 @@ fn Count.includes(self, purchase: Purchase) -> Bool {
   purchase.day < @day or (purchase.day == @day and @includes_days_order)
 }
 
+// A count is dropped once it's older than the recent orders, or if new orders have changed what the
+// product is measured in.
+fn Count.applies_to(self, product: Product, recent: [Purchase]) -> Bool {
+  @includes(recent[0]) and @scale == product.reference.unit.scale
+}
+
 // Each purchase goes on top of what was left by then, so that an early order carries over.
 fn restock(
   edit levels: List<Level>,
@@ -108,13 +115,14 @@ fn has_lapsed(latest: Level, pace: Pace, timeline: Timeline) -> Bool {
   days_without >= min_days_lapsed and days_without > 2 * days_lasted
 }
 
-pub fn estimate(product: Product, count: Count?, timeline: Timeline) -> Outlook {
+pub fn estimate(product: Product, last_count: Count?, timeline: Timeline) -> Outlook {
   claim (result is :unknown(:bought_once)) == product.is_bought_once()
 
   if product.is_bought_once() { return :unknown(:bought_once) }
   recent = recent_purchases(product)
   pace = pace_of(product, recent, timeline.calendar) else return :unknown(:too_soon)
 
+  count = if last_count is some(it) and it.applies_to(product, recent) { last_count } else { none }
   levels = levels_of(product, recent, count, pace, timeline.calendar)
   latest = levels[levels.size - 1]
   if has_lapsed(latest, pace, timeline) { return :unknown(:lapsed) }

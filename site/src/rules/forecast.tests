@@ -81,6 +81,11 @@ test "an order that comes after a count adds to it, even on the same day" {
   expect figures(outlook(steady(), 20, count: after_unpacking)) == (25, 150)
 }
 
+test "a count in packs isn't taken for a weight" {
+  expect figures(outlook(steady(), 24, count: Count { day: 24, amount: 2_000, scale: :unlabeled }))
+    == (25, 400)
+}
+
 test "a product lapses when orders go on without it, until it is counted" {
   expect outlook(steady(), 400, last_order: 99) is :known(_)
   expect outlook(steady(), 400, last_order: 100) == :unknown(:lapsed)

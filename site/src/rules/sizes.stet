@@ -1,4 +1,5 @@
 // Package sizes, put on one scale so that they can be added up.
+import json { Json }
 
 // An amount of a product, in thousandths of a gram, of a milliliter or of an item.
 pub type Amount = Size
@@ -8,6 +9,7 @@ pub const one_item = 1_000
 // Weights and volumes share a scale, on which a milliliter is a gram. Shops label the same yogurt
 // or shampoo both ways, and such things weigh about as much as water.
 pub type Scale = unlabeled | counted | measured
+pub Scale is Json
 
 // Gallons, quarts, pints and fluid ounces are the American ones.
 pub table Unit | symbol: Str | amount: Amount | scale: Scale {

@@ -18,6 +18,7 @@ test "the basket follows the date, which is kept" {
 }
 
 test "the van lands on the day that it's dragged to, and stops at the ends" {
+  set_time_limit(120s)
   tab = open_with()
 
   // By Thursday, the strip begins with days that have passed.

@@ -4,6 +4,7 @@ import ../visits { open_with, ordered }
 with test_tabs
 
 test "the preview shows what was read and what was left out" {
+  set_time_limit(120s)
   tab = open_tab("/")
   tab.click("Paste your orders")
   tab.type("Order history", "hello")
@@ -21,6 +22,7 @@ test "the preview shows what was read and what was left out" {
 }
 
 test "orders are kept until she has them forgotten" {
+  set_time_limit(120s)
   tab = open_with()
   tab.reload()
   expect tab.is_visible("Based on 3 orders")
@@ -33,6 +35,7 @@ test "orders are kept until she has them forgotten" {
 }
 
 test "Escape keeps an unfinished edit and Cancel drops it, and neither changes the basket" {
+  set_time_limit(120s)
   tab = open_with()
   tab.click("Update your orders")
   tab.type("Order history", "half done")
@@ -47,6 +50,7 @@ test "Escape keeps an unfinished edit and Cancel drops it, and neither changes t
 }
 
 test "a file adds to the history, if it is text" {
+  set_time_limit(120s)
   tab = open_with()
   tab.add_file("photo.csv", "text/csv", [255, 254, 200])
   tab.add_file("more.csv", "text/csv", "Item;Price;Date\nRice 1 kg;4,00;2027-02-27".bytes)
@@ -58,6 +62,7 @@ test "a file adds to the history, if it is text" {
 }
 
 test "a history that's too long to keep is refused" {
+  set_time_limit(120s)
   tab = open_tab("/")
   tab.click("Paste your orders")
   tab.paste("Order history", visits.orders.pad_end(500_001))

@@ -2,7 +2,18 @@
 import ../rules/lines { Line }
 import ../state
 import ./line_row { LineRow }
+import ./product_dialog { ProductDialog }
 import ./supply_bar { Legend }
+
+// The key of the product whose dialog is open.
+var open_product: Text? = none
+
+// A correction may have moved the line to another group, so the focus has to be sent after it.
+fn close_dialog(product: Str) {
+  @open_product = none
+  button: HtmlName = "correct-{product}"
+  Window.focus("{button}")
+}
 
 // A line's group doesn't depend on its quantity, so it never moves from under a button being
 // pressed.
@@ -26,6 +37,9 @@ pub view LineList() {
     <Group id="stocked" title="Enough at home" lines={@stocked} has_legend={@needed.is_empty()}/>
     <Group id="unknown" title="Never added on a guess" lines={@unknown}/>
   </div>
+  for line in state.order.lines if @open_product == line.key() key line.key() {
+    <ProductDialog line={line} on.close={close_dialog(line.key())}/>
+  }
 }
 
 view Group(id: HtmlName, title: Str, lines: [Line], has_legend: Bool = false) {
@@ -37,7 +51,9 @@ view Group(id: HtmlName, title: Str, lines: [Line], has_legend: Bool = false) {
       if has_legend { <Legend/> }
     </header>
     <ul class="panel">
-      for line in lines key line.key() { <LineRow line={line}/> }
+      for line in lines key line.key() {
+        <LineRow line={line} on.open={@open_product = line.key()}/>
+      }
     </ul>
   </section>
 }

@@ -32,7 +32,7 @@ h3 { margin: 0; font: 600 1.0625rem var(--font-sans); overflow-wrap: anywhere; }
 .caution { padding: 0.4rem 0.75rem; border-radius: 8px; background: var(--warning-soft); color: var(--warning); }
 select.pack { width: auto; max-width: 100%; min-height: 1.75rem; padding-block: 0; border-color: var(--border); }
 .links { display: flex; flex-wrap: wrap; gap: 0.25rem 1rem; align-items: center; font-size: 0.875rem; }
-.links:empty { display: none; }
+.links button { display: inline-flex; gap: 0.35rem; align-items: center; font-size: inherit; }
 
 .stepper {
   grid-area: stepper;

@@ -6,7 +6,7 @@ import ../state
 import ./supply_bar { SupplyBar }
 import ./wording
 
-pub view LineRow(line: Line) {
+pub view LineRow(line: Line, on.open) {
   live name = Text(line.name())
   live emoji = kinds.guess(@name).emoji
 
@@ -28,6 +28,14 @@ pub view LineRow(line: Line) {
       <Caution line={line}/>
       <SupplyBar line={line}/>
       <div class="links">
+        <button
+          class="link stock"
+          id="correct-{line.key()}"
+          aria-label="Correct {@name}"
+          on.click={on.open()}
+        >
+          <Icon name={icons.pencil}/>{wording.at_home(line) else "Details"}
+        </button>
         if state.choices.has(line.key()) and line.item.outlook is :known(_) {
           <button
             class="link"

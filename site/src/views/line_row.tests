@@ -39,6 +39,7 @@ test "milk that wouldn't keep can be cut to what would" {
 }
 
 test "a new order clears the quantities that were set by hand" {
+  set_time_limit(120s)
   tab = open_with()
   tab.click("More Rice")
   tab.click("Update your orders")

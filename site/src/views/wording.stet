@@ -32,7 +32,7 @@ pub fn unit_name(size: PackSize) -> Text {
   }
 }
 
-table handiest_unit(unit: Unit, is_large: Bool) -> Unit {
+pub table handiest_unit(unit: Unit, is_large: Bool) -> Unit {
   :gram or :kilogram                   | true  => :kilogram
   :gram or :kilogram                   | false => :gram
   :milliliter or :centiliter or :liter | true  => :liter
@@ -63,6 +63,13 @@ pub fn pace(of: Pace, product: Product) -> Text {
   "{amount(of.used_in(30), product)} a month"
 }
 
+// Describes what's at home, or returns none if there is no forecast.
+pub fn at_home(line: Line) -> Text? {
+  :known(found) = line.item.outlook else return none
+  left = if found.supply.left == 0 { "None" } else { amount(found.supply.left, line.item.product) }
+  "{left} left, {if found.is_counted { "by your count" } else { "by estimate" }}"
+}
+
 // Explains a line's quantity, even if that is none.
 pub fn reason(line: Line) -> Text {
   match line.item.outlook {
@@ -80,7 +87,7 @@ fn usage(line: Line, supply: Supply) -> Text {
 }
 
 fn stock(line: Line, supply: Supply) -> Text {
-  if supply.left == 0 { return "There's none left." }
+  if supply.left == 0 { return "There should be none left." }
   if supply.pace.days_from(supply.left) == 0 { return "There's less than a day's worth left." }
   "What's left lasts until {end_with(line, 0)}."
 }

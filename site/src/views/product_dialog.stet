@@ -1,0 +1,106 @@
+// Lets the customer correct what is left of a product, and how long it keeps.
+import widgets/dialog
+import ../reading/kinds
+import ../rules/lines { Line, ShelfLife }
+import ../rules/sizes { PackSize, Unit }
+import ../state
+import ./wording
+
+// An amount as it's typed, in the product's own unit. Its `units` are thousandths of that.
+type Thousandths = Decimal(3)
+type Quantity = Thousandths where 0 <= it <= 1_000_000, "Enter an amount of 0 or more."
+
+table Shortcut | label: Str | quarters: Int {
+  nothing      | "None"     | 0
+  quarter      | "¼ pack"   | 1
+  half         | "½ pack"   | 2
+  one          | "1 pack"   | 4
+  two          | "2 packs"  | 8
+}
+
+fn entry_unit(size: PackSize) -> Unit {
+  wording.handiest_unit(size.unit, size.amount >= Unit.kilogram.amount)
+}
+
+pub view ProductDialog(line: Line, on.close) {
+  // Left blank, this changes nothing, so that saving a shelf life doesn't turn an estimate into a
+  // count.
+  var left: Quantity? = none
+  var shelf_life: ShelfLife? = state.corrected.shelf_lives.get(line.key())
+
+  fn save() {
+    product = line.item.product
+    if @left is some(typed) {
+      state.count(product, typed.units * entry_unit(product.reference).amount / 1_000)
+    }
+
+    if @shelf_life != state.corrected.shelf_lives.get(product.key) {
+      state.set_shelf_life(product.key, @shelf_life)
+    }
+
+    on.close()
+  }
+
+  <dialog.Dialog class="roomy" aria-label={line.name()} on.close={on.close()}>
+    <h2>"{kinds.guess(line.name()).emoji} {line.name()}"</h2>
+    <form on.submit={save()}>
+      <div class="fields">
+        if line.item.outlook is :known(_) | :unknown(:lapsed) {
+          <LeftField line={line} left={edit @left}/>
+        }
+        <label>
+          "Keeps for"
+          <span class="input">
+            <input aria-label="Keeps for" inputmode="numeric" value={edit @shelf_life}/>"days"
+          </span>
+          <small>
+            if kinds.guess(line.name()).shelf_life is some(days) {
+              "Left blank, it's taken to keep for {days} days, going by its name."
+            } else {
+              "Left blank, it's never brought forward, since it might not keep."
+            }
+          </small>
+        </label>
+      </div>
+      <footer>
+        <button type="button" on.click={on.close()}>"Cancel"</button>
+        <button class="primary">"Save"</button>
+      </footer>
+    </form>
+  </dialog.Dialog>
+}
+
+view LeftField(line: Line, edit left: Quantity?) {
+  size = line.item.product.reference
+  unit = entry_unit(size)
+
+  <div class="left">
+    <label>
+      "Left at home today"
+      <span class="input">
+        <input aria-label="Left at home today" inputmode="decimal" value={edit @left}/>
+        {wording.unit_name(PackSize { ..size, unit })}
+      </span>
+    </label>
+    <div class="row">
+      for shortcut in Shortcut.all {
+        <button
+          type="button"
+          class="small"
+          on.click={@left = Thousandths.units(size.amount * shortcut.quarters * 250 / unit.amount)}
+        >
+          {shortcut.label}
+        </button>
+      }
+    </div>
+    <small>
+      if not size.label.is_empty() { "A pack here is {size.label}. " }
+      "{wording.at_home(line) else "Say what's left to start ordering it again"}. "
+      if state.corrected.counts.has(line.key()) {
+        <button type="button" class="link" on.click={state.forget_count(line.key())}>
+          "Forget my count"
+        </button>
+      }
+    </small>
+  </div>
+}

@@ -1,0 +1,66 @@
+import test_tabs { BrowserTab, css, wait }
+import ../visits { open_topped_up, open_with, ordered }
+
+with test_tabs
+
+fn correct(tab: BrowserTab, product: Str, field: Str, text: Str) {
+  tab.click("Correct {product}")
+  tab.type(field, text)
+  tab.click("Save")
+}
+
+fn stocks(tab: BrowserTab) -> List<Text> { tab.texts(css(".stock")) }
+
+test "a count replaces the estimate, runs down by the day, and can be forgotten" {
+  tab = open_with()
+  expect stocks(tab)
+    == ["None left, by estimate", "250 g left, by estimate", "400 ml left, by estimate", "Details"]
+  correct(tab, "Coffee", "Left at home today", "800")
+  expect ordered(tab) == ["6 × Milk"] and tab.is_focused("Correct Coffee")
+
+  wait(48h)
+  tab.reload()
+  expect stocks(tab)[1] == "750 g left, by your count"
+  tab.click("Correct Coffee")
+  tab.click("Forget my count")
+  tab.click("Save")
+  expect stocks(tab)[1] == "200 g left, by estimate"
+}
+
+test "a count is typed in the product's unit, or picked as part of a pack" {
+  tab = open_with()
+  correct(tab, "Milk", "Left at home today", "1.6")
+  tab.click("Correct Soap")
+  tab.click("¼ pack")
+  expect tab.value("Left at home today").to_float() == 125.0
+  tab.click("Save")
+  expect ordered(tab) == ["4 × Milk", "1 × Coffee", "1 × Soap"]
+}
+
+test "a count that's abandoned or impossible changes nothing" {
+  tab = open_with()
+  tab.click("Correct Soap")
+  tab.click("None")
+  tab.press("escape")
+  correct(tab, "Soap", "Left at home today", "-3")
+  tab.click("Cancel")
+  expect stocks(tab)[2] == "400 ml left, by estimate"
+}
+
+test "a shorter shelf life takes back what was brought forward" {
+  // The soap at home and one more bottle last for 90 days.
+  tab = open_topped_up("23")
+  correct(tab, "Soap", "Keeps for", "90")
+  expect ordered(tab).last() == "1 × Soap 1 early"
+  correct(tab, "Soap", "Keeps for", "89")
+  expect ordered(tab) == ["6 × Milk", "2 × Coffee 1 early"]
+  expect stocks(tab)[2] == "400 ml left, by estimate"
+  correct(tab, "Soap", "Keeps for", "")
+  expect ordered(tab).last() == "1 × Soap 1 early"
+}
+
+test "counting a product that had lapsed brings it back" {
+  tab = test_tabs.open_tab("/")
+  correct(tab, "Ginger tea", "Left at home today", "0")
+  expect ordered(tab).has("2 × Ginger tea") and tab.is_focused("Correct Ginger tea")
+}
