@@ -2,3 +2,5 @@
 .left { display: grid; gap: 0.5rem; }
 .row { --gap: 0.25rem; }
 small { color: var(--muted-foreground); }
+.recent { display: flex; flex-wrap: wrap; gap: 0.25rem; margin: 0; padding: 0; list-style: none; }
+.recent li { margin: 0; padding: 0.15rem 0.6rem; border-radius: 99px; background: var(--paper); font-size: 0.8125rem; }

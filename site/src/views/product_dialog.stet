@@ -1,9 +1,12 @@
 // Lets the customer correct what is left of a product, and how long it keeps.
 import widgets/dialog
 import ../reading/kinds
+import ../rules/forecast
 import ../rules/lines { Line, ShelfLife }
+import ../rules/products { Product }
 import ../rules/sizes { PackSize, Unit }
 import ../state
+import ./stock_chart { StockChart }
 import ./wording
 
 // An amount as it's typed, in the product's own unit. Its `units` are thousandths of that.
@@ -44,6 +47,8 @@ pub view ProductDialog(line: Line, on.close) {
   <dialog.Dialog class="roomy" aria-label={line.name()} on.close={on.close()}>
     <h2>"{kinds.guess(line.name()).emoji} {line.name()}"</h2>
     <form on.submit={save()}>
+      <StockChart line={line}/>
+      <RecentOrders product={line.item.product}/>
       <div class="fields">
         if line.item.outlook is :known(_) | :unknown(:lapsed) {
           <LeftField line={line} left={edit @left}/>
@@ -103,4 +108,20 @@ view LeftField(line: Line, edit left: Quantity?) {
       }
     </small>
   </div>
+}
+
+view RecentOrders(product: Product) {
+  <ul class="recent" aria-label="Recent orders">
+    for i, purchase in forecast.recent_purchases(product) key i {
+      <li>
+        <b>{wording.date(purchase.day, state.today)}</b>
+        " {purchase.packs} × {if purchase.size.label.is_empty() { "pack" } else { purchase.size.label[..] }}"
+      </li>
+    }
+  </ul>
+  if product.has_guessed_size() {
+    <p class="alert warning">
+      "Packs whose size can't be compared are counted as {product.reference.label} each."
+    </p>
+  }
 }
