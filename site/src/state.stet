@@ -108,6 +108,10 @@ pub fn set_shelf_life(product: Str, days: ShelfLife?) {
   @saved.change(it => it.corrections.set_shelf_life(product, days))
 }
 
+pub fn set_other_names(product: Str, others: [Text]) {
+  @saved.change(it => it.corrections.set_other_names(product, others))
+}
+
 // Writes a sum in the currency of the history.
 pub fn money(sum: Money) -> Text { "{@past.currency}{sum}" }
 

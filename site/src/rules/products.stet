@@ -92,6 +92,11 @@ pub fn Product.has_guessed_size(self) -> Bool {
   @purchases.any(purchase => purchase.size.measured_like(@reference) is none)
 }
 
+// Returns a name for each product, by its key.
+pub fn names(purchases: [Purchase]) -> Map<Text, Text> {
+  Map.of(purchases, purchase => (purchase.product, purchase.name))
+}
+
 // Returns the days on which something was ordered, oldest first.
 pub fn order_days(purchases: [Purchase]) -> List<Day> {
   var seen = Set<Day>(), days = List<Day>()

@@ -6,6 +6,7 @@ import ../rules/lines { Line, ShelfLife }
 import ../rules/products { Product }
 import ../rules/sizes { PackSize, Unit }
 import ../state
+import ./other_names { OtherNames, names_counted_as }
 import ./stock_chart { StockChart }
 import ./wording
 
@@ -30,15 +31,20 @@ pub view ProductDialog(line: Line, on.close) {
   // count.
   var left: Quantity? = none
   var shelf_life: ShelfLife? = state.corrected.shelf_lives.get(line.key())
+  var others = names_counted_as(line.key())
 
   fn save() {
     product = line.item.product
-    if @left is some(typed) {
-      state.count(product, typed.units * entry_unit(product.reference).amount / 1_000)
-    }
-
     if @shelf_life != state.corrected.shelf_lives.get(product.key) {
       state.set_shelf_life(product.key, @shelf_life)
+    }
+
+    if @others != names_counted_as(product.key) {
+      state.set_other_names(product.key, @others.map(other => other.value))
+    }
+
+    if @left is some(typed) {
+      state.count(product, typed.units * entry_unit(product.reference).amount / 1_000)
     }
 
     on.close()
@@ -67,6 +73,7 @@ pub view ProductDialog(line: Line, on.close) {
           </small>
         </label>
       </div>
+      <OtherNames product={line.key()} chosen={edit @others}/>
       <footer>
         <button type="button" on.click={on.close()}>"Cancel"</button>
         <button class="primary">"Save"</button>

@@ -1,4 +1,4 @@
-import test_tabs { BrowserTab, css, wait }
+import test_tabs { BrowserTab, css, open_tab, role, wait }
 import ../visits { open_topped_up, open_with, ordered }
 
 with test_tabs
@@ -60,7 +60,23 @@ test "a shorter shelf life takes back what was brought forward" {
 }
 
 test "counting a product that had lapsed brings it back" {
-  tab = test_tabs.open_tab("/")
+  tab = open_tab("/")
   correct(tab, "Ginger tea", "Left at home today", "0")
   expect ordered(tab).has("2 × Ginger tea") and tab.is_focused("Correct Ginger tea")
+}
+
+test "two names for one thing can share a supply" {
+  set_time_limit(120s)
+  tab = open_with("2027-01-30,House roast 500 g,9.00\n2027-02-19,Coffee 250 g,5.00")
+  expect ordered(tab) == []
+  tab.click("Correct Coffee")
+  tab.type("Also bought as", "roast")
+  tab.click(role(:option, "House roast"))
+  tab.click("Save")
+  expect tab.texts(css("h3")) == ["Coffee"] and ordered(tab) == ["3 × Coffee"]
+
+  tab.click("Correct Coffee")
+  tab.click(css(".chip-remove"))
+  tab.click("Save")
+  expect tab.texts(css("#unknown h3")) == ["House roast", "Coffee"]
 }
