@@ -7,6 +7,7 @@
   --font-size: 15px;
   --font-heading: "Iowan Old Style", "Palatino Linotype", Charter, "Liberation Serif", serif;
   --paper: light-dark(#f7f2e8, #141210);
+  --well: light-dark(#f5efe3, #2a2622);
 
   /* These colors mean the same on the calendar strip, the supply bars and the delivery meter. */
   --at-home: light-dark(#bfb298, #7d735f);

@@ -17,6 +17,10 @@ header p { margin: 0; color: var(--muted-foreground); }
 
 main, .order { display: grid; grid-template-columns: minmax(0, 1fr); gap: 1.75rem; align-items: start; }
 
+@media (width < 40rem) {
+  #source { flex: 1 1 8rem; font-size: 0.875rem; }
+}
+
 @media (width >= 60rem) {
   .order { grid-template-columns: minmax(0, 1fr) 23rem; }
 }

@@ -28,7 +28,7 @@ p { margin: 0; color: var(--muted-foreground); }
 .pin small { font-size: 0.75rem; font-weight: 600; }
 
 .track { position: relative; }
-.days { display: flex; overflow: hidden; border-radius: 10px; background: var(--paper); }
+.days { display: flex; overflow: hidden; border-radius: 10px; background: var(--well); }
 
 .day {
   flex: 1 1 0;
@@ -42,7 +42,7 @@ p { margin: 0; color: var(--muted-foreground); }
 
 .day:nth-child(7n + 8) { box-shadow: inset 2px 0 var(--card); }
 .day.covered { background: var(--primary); color: var(--primary-foreground); }
-.day.away { background: var(--away); color: var(--foreground); }
+.day.away { background: light-dark(#c9dff3, #33506b); color: var(--foreground); }
 .day.past { opacity: 0.35; }
 
 /* The margins put the middle of the slider's thumb on the middle of each day. */

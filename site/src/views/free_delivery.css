@@ -1,4 +1,4 @@
-section { display: grid; gap: 0.625rem; padding: 0.875rem; border-radius: 12px; background: var(--paper); font-size: 0.875rem; }
+section { display: grid; gap: 0.625rem; padding: 0.875rem; border-radius: 12px; background: var(--well); font-size: 0.875rem; }
 label { font-size: inherit; font-weight: 600; }
 p { margin: 0; }
 .link { justify-self: start; font-size: inherit; }

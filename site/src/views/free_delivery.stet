@@ -5,9 +5,7 @@ import ../rules/products { Money }
 import ../state { money }
 
 fn early_goods(order: Basket) -> Text {
-  locale.list(
-    order.lines.filter(line => line.forward > 0).map(line => "{line.forward} × {line.name()}")
-  )
+  locale.list(order.lines.filter(line => line.forward > 0).map(line => Text(line.name())))
 }
 
 fn advice(order: Basket, topped_up: Basket?) -> Text {

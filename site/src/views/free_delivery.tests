@@ -10,7 +10,7 @@ test "the offer says what it would add, and the switch adds just that" {
   set_terms(tab, "5", "25")
   expect sums(tab) == ["$20.00", "$5.00", "$25.00"]
   expect shown_advice(tab)
-    == "You're $5.00 short of free delivery. Adding 1 × Coffee for $11.00 would get you there."
+    == "You're $5.00 short of free delivery. Adding Coffee for $11.00 would get you there."
 
   tab.click("Bring long-lasting goods forward")
   expect ordered(tab) == ["6 × Milk", "2 × Coffee 1 early"]

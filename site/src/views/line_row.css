@@ -19,7 +19,7 @@
   width: 2em;
   height: 2em;
   border-radius: 30%;
-  background: var(--paper);
+  background: var(--well);
   font-size: 1.5rem;
 }
 
@@ -31,8 +31,9 @@ h3 { margin: 0; font: 600 1.0625rem var(--font-sans); overflow-wrap: anywhere; }
 .reason, .caution { margin: 0; }
 .caution { padding: 0.4rem 0.75rem; border-radius: 8px; background: var(--warning-soft); color: var(--warning); }
 select.pack { width: auto; max-width: 100%; min-height: 1.75rem; padding-block: 0; border-color: var(--border); }
-.links { display: flex; flex-wrap: wrap; gap: 0.25rem 1rem; align-items: center; font-size: 0.875rem; }
-.links button { display: inline-flex; gap: 0.35rem; align-items: center; font-size: inherit; }
+.supply { display: grid; grid-template-columns: 12rem 1fr; gap: 0.25rem 0.75rem; align-items: center; }
+.link { justify-self: start; }
+.stock { display: inline-flex; gap: 0.35rem; align-items: center; font-size: 0.875rem; }
 
 .stepper {
   grid-area: stepper;
@@ -40,7 +41,7 @@ select.pack { width: auto; max-width: 100%; min-height: 1.75rem; padding-block: 
   display: flex;
   align-items: center;
   border-radius: 99px;
-  background: var(--paper);
+  background: var(--well);
 }
 
 .stepper button { border-radius: 99px; }
@@ -56,4 +57,6 @@ select.pack { width: auto; max-width: 100%; min-height: 1.75rem; padding-block: 
     gap: 0.5rem 0.75rem;
     padding: 1rem;
   }
+
+  .supply { grid-template-columns: 1fr; }
 }

@@ -26,25 +26,26 @@ pub view LineRow(line: Line, on.open) {
     <div class="details">
       <p class="reason">{wording.reason(line)}</p>
       <Caution line={line}/>
-      <SupplyBar line={line}/>
-      <div class="links">
+      if state.choices.has(line.key()) and line.item.outlook is :known(_) {
+        <button
+          class="link"
+          aria-label="Use the suggestion for {@name}"
+          on.click={state.use_suggestion(line.key())}
+        >
+          "Use the suggestion"
+        </button>
+      }
+      <div class="supply">
         <button
           class="link stock"
           id="correct-{line.key()}"
           aria-label="Correct {@name}"
+          aria-description={wording.at_home(line)}
           on.click={on.open()}
         >
           <Icon name={icons.pencil}/>{wording.at_home(line) else "Details"}
         </button>
-        if state.choices.has(line.key()) and line.item.outlook is :known(_) {
-          <button
-            class="link"
-            aria-label="Use the suggestion for {@name}"
-            on.click={state.use_suggestion(line.key())}
-          >
-            "Use the suggestion"
-          </button>
-        }
+        <SupplyBar line={line}/>
       </div>
     </div>
   </li>

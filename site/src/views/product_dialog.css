@@ -3,4 +3,4 @@
 .row { --gap: 0.25rem; }
 small { color: var(--muted-foreground); }
 .recent { display: flex; flex-wrap: wrap; gap: 0.25rem; margin: 0; padding: 0; list-style: none; }
-.recent li { margin: 0; padding: 0.15rem 0.6rem; border-radius: 99px; background: var(--paper); font-size: 0.8125rem; }
+.recent li { margin: 0; padding: 0.15rem 0.6rem; border-radius: 99px; background: var(--well); font-size: 0.8125rem; }

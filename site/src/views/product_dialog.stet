@@ -19,7 +19,6 @@ table Shortcut | label: Str | quarters: Int {
   quarter      | "¼ pack"   | 1
   half         | "½ pack"   | 2
   one          | "1 pack"   | 4
-  two          | "2 packs"  | 8
 }
 
 fn entry_unit(size: PackSize) -> Unit {
@@ -62,7 +61,8 @@ pub view ProductDialog(line: Line, on.close) {
         <label>
           "Keeps for"
           <span class="input">
-            <input aria-label="Keeps for" inputmode="numeric" value={edit @shelf_life}/>"days"
+            <input aria-label="Keeps for" inputmode="numeric" value={edit @shelf_life}/>
+            <span>"days"</span>
           </span>
           <small>
             if kinds.guess(line.name()).shelf_life is some(days) {
@@ -91,7 +91,7 @@ view LeftField(line: Line, edit left: Quantity?) {
       "Left at home today"
       <span class="input">
         <input aria-label="Left at home today" inputmode="decimal" value={edit @left}/>
-        {wording.unit_name(PackSize { ..size, unit })}
+        <span>{wording.unit_name(PackSize { ..size, unit })}</span>
       </span>
     </label>
     <div class="row">
@@ -106,8 +106,8 @@ view LeftField(line: Line, edit left: Quantity?) {
       }
     </div>
     <small>
-      if not size.label.is_empty() { "A pack here is {size.label}. " }
       "{wording.at_home(line) else "Say what's left to start ordering it again"}. "
+      if not size.label.is_empty() { "A pack is {size.label}. " }
       if state.corrected.counts.has(line.key()) {
         <button type="button" class="link" on.click={state.forget_count(line.key())}>
           "Forget my count"
@@ -122,7 +122,7 @@ view RecentOrders(product: Product) {
     for i, purchase in forecast.recent_purchases(product) key i {
       <li>
         <b>{wording.date(purchase.day, state.today)}</b>
-        " {purchase.packs} × {if purchase.size.label.is_empty() { "pack" } else { purchase.size.label[..] }}"
+        ": {purchase.packs} × {if purchase.size.label.is_empty() { "pack" } else { purchase.size.label[..] }}"
       </li>
     }
   </ul>

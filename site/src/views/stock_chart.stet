@@ -12,11 +12,8 @@ const days_after = 14
 // Returns the corners of the line from a level to a later day. It bends where a week away begins or
 // ends, and where the supply runs out.
 fn decline(from: Level, to: Day, pace: Pace, calendar: Calendar) -> List<Level> {
-  var days: List<Day> = [
-    from.day,
-    to,
-    calendar.first_day_without(from.day, pace.days_from(from.amount)),
-  ]
+  last_day = calendar.first_day_without(from.day, pace.days_from(from.amount))
+  var days: List<Int> = [from.day, last_day, last_day + 1, to]
   for monday in calendar.away_mondays { days += [monday, monday + 7] }
 
   days

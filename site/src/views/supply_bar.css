@@ -1,4 +1,4 @@
-.bar { position: relative; flex: 1 1 12rem; height: 8px; margin-block: 4px; border-radius: 4px; background: var(--paper); }
+.bar { position: relative; height: 8px; margin-block: 4px; border-radius: 4px; background: var(--well); }
 .bar i { position: absolute; inset-block: 0; }
 .bar .delivery { inset-block: -4px; margin-left: -1px; }
 

@@ -87,7 +87,7 @@ fn usage(line: Line, supply: Supply) -> Text {
 }
 
 fn stock(line: Line, supply: Supply) -> Text {
-  if supply.left == 0 { return "There should be none left." }
+  if supply.left == 0 { return "It seems to have run out." }
   if supply.pace.days_from(supply.left) == 0 { return "There's less than a day's worth left." }
   "What's left lasts until {end_with(line, 0)}."
 }
