@@ -27,6 +27,26 @@ const charge_words = [
   "service", "fee", "charge", "sale", "tax", "vat", "tip", "discount", "saving",
 ]
 
+const size_adjectives = [
+  "family", "value", "economy", "bulk", "jumbo", "big", "large", "small", "travel",
+]
+
+const size_nouns = ["size", "pack", "bag", "box", "bottle", "jar", "tub"]
+
+// Leaves out phrases such as "family size" and "large bag", which describe only the package.
+fn product_key(words: [Text]) -> Text {
+  var kept = List<Text>()
+  for word in words {
+    if size_nouns.has(word) and kept.last() is some(before) and size_adjectives.has(before) {
+      _ = kept.pop()
+    } else if word != "multipack" {
+      kept.push(word)
+    }
+  }
+
+  if kept.is_empty() { words.join(" ") } else { kept.join(" ") }
+}
+
 pub fn Entry.purchase(self, today: Day) -> Purchase {
   label = labels.read(@label) else fail Problem.bad_label
   words = kinds.plain_words(label.name)
@@ -44,5 +64,5 @@ pub fn Entry.purchase(self, today: Day) -> Purchase {
     :total(amount) => amount.div(packs, :half_up)
   }
 
-  Purchase { day, product: words.join(" "), name: label.name, size: label.size, packs, price }
+  Purchase { day, product: product_key(words), name: label.name, size: label.size, packs, price }
 }

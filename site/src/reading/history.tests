@@ -70,6 +70,11 @@ test "any two sizes of a product are one product" (first: u8, second: u8, picks:
   expect read(text, today, false).purchases.map(it => it.product) == ["cat food", "cat food"]
 }
 
+test "words for a package's size don't make another product, but other words do" {
+  text = "1/5/2027\nOats, Family Size 2 kg $4\nSmall box oats $1\nJumbo oats $2"
+  expect read(text, today, false).purchases.map(it => it.product) == ["oat", "oat", "jumbo oat"]
+}
+
 test "no text makes the reader panic" (picks: List<u8>, noise: Text) {
   bits = [
     "\n",

@@ -10,7 +10,17 @@ pub data Label { name: Text, size: PackSize }
 
 // Numbers are in thousandths. A number of containers multiplies the rest of the size, as in
 // "330 ml, 6 cans", and a number of pieces doesn't, as in "250 g, 80 bags".
-type Token = number(Int) | unit(Unit) | containers | pieces | dozen | times | of | fluid | word
+type Token =
+  | number(Int)
+  | unit(Unit)
+  | containers
+  | pieces
+  | dozen
+  | times
+  | of
+  | fluid
+  | grade
+  | word
 
 table token_for(text: Str) -> Token {
   "g" or "gram" or "grams"                   => :unit(:gram)
@@ -35,6 +45,7 @@ table token_for(text: Str) -> Token {
   "x"                                        => :times
   "of"                                       => :of
   "fl"                                       => :fluid
+  "double" or "mega" or "jumbo" or "large"   => :grade
   "half" or "1/2"                            => :number(500)
   else                                       => :word
 }
@@ -84,6 +95,8 @@ fn fact_at(parts: [Part]) -> (Fact, Size)? {
     [:number(n), :unit(unit), ..] => (:measure(try sized(n, unit, unit.symbol)), 2)
     [:unit(:gallon), ..] => (:measure(try sized(1_000, :gallon, "gal")), 1)
     [:number(n), :pieces, ..] => (:count(try sized(n, :item, parts[1].text)), 2)
+    [:number(n), :grade, :pieces, ..] =>
+      (:count(try sized(n, :item, "{parts[1].text} {parts[2].text}")), 3)
     [:number(n), :dozen, ..] => (:count(try sized(12 * n, :item, "ct")), 2)
     [:dozen, ..] => (:count(try sized(12_000, :item, "ct")), 1)
     [:number(n), :containers | :times, ..] | [:times, :number(n), ..] => (:multiplier(n), 2)
@@ -154,7 +167,8 @@ fn combine(facts: [Fact]) -> PackSize? {
     }
   }
 
-  piece = if measure is none { count } else { measure }
+  // "5 oz, 12 ct" may weigh 5 oz in all or 5 oz each, but it's twelve either way.
+  piece = if count is none { measure } else { count }
   times = multiplier else return piece else sizes.unlabeled
   each_one = piece else return sized(times, :item, "ct")
   amount = (try times.checked_mul(each_one.amount)) / one_item

@@ -19,11 +19,16 @@ test "multipacks" {
   for label in labels {
     expect summary("Cat food {label}") == "Cat food|12 × 85 g|1020"
   }
+}
 
-  expect summary("Tea 80 bags 250 g") == "Tea|250 g|250"
+test "a count is trusted over a weight that may be for one piece or for all" {
+  expect summary("Tea 80 bags 250 g") == "Tea|80 bags|80"
+  expect summary("Yogurt 5.3 oz, 12 ct") == "Yogurt|12 ct|12"
+  expect summary("13 gallon Trash bags 40 ct") == "Trash bags|40 ct|40"
 }
 
 test "counts" {
+  expect summary("Toilet paper, 6 Mega Rolls") == "Toilet paper|6 mega rolls|6"
   expect summary("Toilet paper 9 rolls") == "Toilet paper|9 rolls|9"
   expect summary(each("Eggs 12", "12 Eggs", "Eggs, dozen", "Eggs x12", "Eggs 12 pack"))
     == "Eggs|12 ct|12"
