@@ -136,6 +136,15 @@ pub fn Line.packs_that_keep(self) -> Size? {
   at_home.packs_used_up(@pack.amount, @period.fresh_days(try @item.shelf_life))
 }
 
+// Returns the day on which what's at home expires, if the basket counts on it after that. She has
+// seen what she counted, so that isn't doubted.
+pub fn Line.home_expiry(self) -> Day? {
+  :known(found) = @item.outlook else return none
+  expiry = @item.product.latest().day + try @item.shelf_life
+  is_relied_on = found.supply.left > 0 and expiry < min(try @runs_out(0), @period.until)
+  if is_relied_on and not found.is_counted { expiry } else { none }
+}
+
 // Returns how many packs may be brought forward, on top of those that are needed.
 pub fn Line.forward_limit(self) -> Size {
   at_home = @item.supply() else return 0

@@ -112,6 +112,11 @@ view Caution(line: Line) {
       }
     </p>
   }
+  if line.home_expiry() is some(day) {
+    <p class="caution">
+      "What's at home may be good only until {wording.date(day, state.today)}. Check it, and correct what's left."
+    </p>
+  }
   if line.packs() < line.needed {
     <p class="caution">"This will run out before the next delivery."</p>
   }

@@ -38,6 +38,14 @@ test "milk that wouldn't keep can be cut to what would" {
   expect tab.texts(css(".caution")) == ["This will run out before the next delivery."]
 }
 
+test "she is warned when the basket counts on milk that waits out a week away" {
+  tab = open_with("2027-02-16,Milk 1 L,2,1.50\n2027-02-26,Milk 1 L,2,1.50")
+  tab.type("Next delivery date", "10")
+  expect not tab.has_text(css(".line"), "good only until")
+  tab.click("Away in the week of Mar 1")
+  expect tab.has_text(css(".line"), "good only until Mar 8.")
+}
+
 test "a new order clears the quantities that were set by hand" {
   set_time_limit(120s)
   tab = open_with()
