@@ -29,7 +29,14 @@ pub fn Basket.total(self) -> Money { @goods() + @delivery() }
 // Returns none if there is no fee to save, or too little that may be brought forward.
 pub fn Basket.topped_up(self) -> Basket? {
   // She is never made to buy early for nothing.
-  claim if result is some(topped) { @delivery() > 0 and topped.delivery() == 0 }
+  claim if result is some(topped) { @goods() < @terms.free_from <= topped.goods() }
+
+  // Nothing else about the basket changes.
+  claim if result is some(topped) {
+    topped.lines.size == @lines.size and every i, line in topped.lines {
+      (line.pack, line.needed, line.chosen) == (@lines[i].pack, @lines[i].needed, @lines[i].chosen)
+    }
+  }
 
   if @delivery() == 0 { return none }
 
@@ -45,5 +52,5 @@ pub fn Basket.topped_up(self) -> Basket? {
     line.bring_forward(picked.count(offer => offers[offer] == position))
   }
 
-  if topped.delivery() == 0 { topped } else { none }
+  if topped.goods() >= @terms.free_from { topped } else { none }
 }

@@ -53,6 +53,10 @@ pub fn Product.new(key: Str, purchases: [Purchase]) -> Product {
 }
 
 pub fn gather(purchases: [Purchase]) -> List<Product> {
+  claim every product in result {
+    is_permutation(product.purchases, purchases.filter(purchase => purchase.product == product.key))
+  }
+
   group(purchases).map((key, own) => Product(key, own))
 }
 
