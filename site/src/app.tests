@@ -1,4 +1,5 @@
 import test_tabs { css, open_tab }
+import ./rules/calendar { date_of }
 import ./visits { open_with, ordered, sums }
 
 with test_tabs
@@ -48,4 +49,38 @@ test "the page and its dialogs fit a phone, even with a long name" {
     expect not tab.overflows_horizontally(css("dialog"))
     tab.press("escape")
   }
+}
+
+test "three years of weekly orders" {
+  set_time_limit(120s)
+
+  // Each of 200 products is bought every five weeks, and the last order was today.
+  var rows: List<Text> = ["Date,Item,Quantity,Price"]
+  for week in 0..156 {
+    for product in week % 5..200 by 5 {
+      rows.push("{date_of(20_878 - 7 * week)},Brand{product} soap 500 ml,1,{1 + product % 5}.25")
+    }
+  }
+
+  tab = open_with(rows.join("\n"))
+  expect sums(tab)[0] == "$0.00"
+  for days in 8..=21 { tab.type("Next delivery date", "{days}") }
+
+  // By then, 40 products at $5.25 and 40 at $4.25 have run out.
+  expect sums(tab) == ["$380.00", "Free", "$380.00"]
+}
+
+test "what she tried on the sample doesn't carry over to her own orders" {
+  set_time_limit(120s)
+  tab = open_tab("/")
+  tab.click("Away in the week of Mar 8")
+  tab.click("Paste your orders")
+  tab.paste("Order history", visits.orders)
+  tab.click("Use these orders")
+  expect ordered(tab) == ["6 × Milk", "1 × Coffee"]
+}
+
+test "no run of clicks and keys breaks the page" {
+  set_time_limit(180s)
+  open_tab("/").run_random_steps(80)
 }
