@@ -7,10 +7,6 @@
   align-items: center;
   margin: 0;
   padding: 1rem 1.25rem;
-
-  /* Dragging the date rewrites every line, so those that are out of sight aren't laid out. */
-  content-visibility: auto;
-  contain-intrinsic-size: auto 7rem;
 }
 
 .line + .line { border-top: 1px solid var(--border); }

@@ -12,7 +12,3 @@ i.delivery { max-width: 3px; min-width: 3px; background: var(--delivery); }
 .legend { display: flex; flex-wrap: wrap; gap: 0 0.875rem; color: var(--muted-foreground); font-size: 0.8125rem; }
 .legend span { display: flex; gap: 0.35rem; align-items: center; }
 .legend i { width: 0.75rem; height: 0.75rem; }
-
-@media (prefers-reduced-motion: no-preference) {
-  .bar i { transition: left 120ms, width 120ms; }
-}
