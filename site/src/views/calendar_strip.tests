@@ -86,3 +86,16 @@ test "two tabs keep each other's changes" {
     expect tab.texts(css("#span")) == ["29 days, 14 of them away"]
   }
 }
+
+test "a picture stands on the day that it runs out, and is gray until the van passes it" {
+  tab = open_with()
+  tab.type("Next delivery date", "14")
+  tab.click("Correct Coffee")
+  tab.type("Left at home today", "350")
+  tab.click("Save")
+  expect tab.attribute(role(:img, "Out by Mar 15: Coffee"), "style") == "left: 20%;"
+  expect tab.attribute(css(".handle"), "style") == "left: 20%;"
+  expect tab.texts(css(".pin.later")) == ["☕", "🧼"]
+  tab.click("A day later")
+  expect tab.texts(css(".pin.later")) == ["🧼"]
+}

@@ -1,5 +1,5 @@
 import test_tabs { css }
-import ../visits { open_with, ordered, sums }
+import ../visits { open_topped_up, open_with, ordered, sums }
 
 with test_tabs
 
@@ -62,4 +62,29 @@ test "a bar shows 10 of the 70 days from home, 20 from the order, and the delive
     part => tab.attribute(css("#needed li:last-child {part}"), "style") else ""
   )
   expect styles == ["left: 0%; width: 14.3%;", "left: 14.3%; width: 28.6%;", "left: 40%;"]
+}
+
+test "a bar sets apart a week away, and the 20 days that are brought forward" {
+  tab = open_topped_up("25")
+  tab.click("Away in the week of Mar 8")
+
+  // An update reorders the properties in a style, so read a fresh drawing.
+  tab.reload()
+  styles = [".away", ".forward"].map(
+    part => tab.attribute(css("#needed li:last-child {part}"), "style") else ""
+  )
+  expect styles == ["left: 10%; width: 10%;", "left: 52.9%; width: 28.6%;"]
+}
+
+test "something slow with no size is explained in packs a month" {
+  tab = open_with("2026-12-01,Sponge,2.00\n2027-01-30,Sponge,2.00")
+  expect tab.has_text(css(".reason"), "You use about 0.5 packs a month")
+  expect tab.texts(css(".pack, .stock")) == ["$2.00 each", "0.5 packs left, by estimate"]
+}
+
+test "a pack with no size can be picked beside one that has a size" {
+  tab = open_with("2027-01-01,Tea,3.00\n2027-01-29,Tea 80 bags,2.00")
+  expect sums(tab)[0] == "$2.00"
+  tab.type("Size of Tea", "$3.00 each")
+  expect sums(tab)[0] == "$3.00"
 }

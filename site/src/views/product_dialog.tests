@@ -80,3 +80,9 @@ test "two names for one thing can share a supply" {
   tab.click("Save")
   expect tab.texts(css("#unknown h3")) == ["House roast", "Coffee"]
 }
+
+test "a count on the day of an order includes that order" {
+  tab = open_with("2027-02-01,Coffee 500 g,9.00\n2027-03-01,Coffee 500 g,9.00")
+  correct(tab, "Coffee", "Left at home today", "600")
+  expect stocks(tab) == ["600 g left, by your count"]
+}
