@@ -127,3 +127,9 @@ test "items under a date that can't be read don't join the order before" {
   expect purchases(text).size == 1
   expect problems(text) == [(3, :no_date), (4, :no_date)]
 }
+
+test "a heading that ends in the order's total isn't a product" {
+  text = "Jan 5, 2027\nSoap $2\nDelivered Feb 2, 2027 - $54.20\nSoap $2"
+  expect purchases(text) == ["2027-01-05|soap||1|2.00", "2027-02-02|soap||1|2.00"]
+  expect problems(text) == [(3, :not_goods)]
+}

@@ -62,11 +62,16 @@ pub fn read(line: Str, edit day: Day?, is_day_first: Bool) -> Entry? {
   }
 
   is_heading = line.trim().lower_ascii().starts_with("order")
-  if not is_heading and read_item(words, day) is some(entry) { return entry }
+  item = if is_heading { none } else { read_item(words, day) }
   if date is some(found) {
     day = found.day
+
+    // The price is probably the order's total, but the line is reported in case it isn't.
+    if item is not none { fail Problem.not_goods }
     return none
   }
+
+  if item is not none { return item }
 
   // The items under a date that can't be read mustn't join the order before.
   if dates.resembles(words) {
