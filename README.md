@@ -1,12 +1,60 @@
 # Buy It Again Basket
 
-A web page, written in Stet. Its tests and `stet run` need Node 22.15 or later.
+Paste your past grocery orders, and this page works out what you're running out of and fills a basket that lasts until your next delivery. It has no server, and what you paste stays in your browser. It's written in Stet, whose pages are experimental, and has only been tried in Chromium.
 
-    stet run --watch    # serves it at http://127.0.0.1:8080, and shows each change that you save
-    stet test           # checks the code and runs its tests
+    stet run --watch    # serves it at http://127.0.0.1:8080, with Node 22.15 or later
+    stet prove          # proves the claims
+    stet test           # runs the tests, some of them in Chromium
     stet release        # writes the site to site/dist
 
-- site/ is the page. There, src/app.stet is its code, src/app.tests has its tests, index.html has its title and style.css has its styles.
-- `stet new src server` adds a server, if you need one. `stet run --watch` then serves the app at http://127.0.0.1:8081, and the release is out/main.
-- package.stet limits what the page can access.
-- AGENTS.md has instructions for coding agents. `stet doc first page` prints the guide to the language and to pages.
+## Using it
+
+It opens on a sample household, so you can try everything first.
+
+1. **Paste your orders.** A preview shows what was read, and why any line was left out.
+2. **Drag the van** to your next delivery, up to ten calendar weeks ahead. Press a week, coming or past, to mark it as away.
+3. **Check the lines.** Each explains its quantity. Change the quantity or the size, or press the amount that's left to correct it, say how long it keeps, or join two names for one product.
+4. **Bring long-lasting goods forward** to earn free delivery, on your own shop's terms. Then copy the shopping list.
+
+A history can be CSV or spreadsheet rows, where "Price" is for one pack and "Total" is for the line:
+
+    Date,Item,Quantity,Price
+    2026-11-05,Coffee beans 250 g,2,6.80
+
+It can also be copied from emails. There a price is for the whole line, unless it says "each" or follows "@":
+
+    November 5, 2026
+    2 x Coffee beans 250 g  $13.60
+
+## The rules that it keeps
+
+**A product that was bought only once is never added on a guess.** It's proved that if all of a product's purchases are on one day, its line has no packs but those that you set by hand.
+
+**Different package sizes of one product count toward the same supply.** It's proved that a product has all the purchases that were read under its name, whatever their sizes, and that packs which are labeled on its scale (weight and volume, or a count) add what they hold. Telling the name from the size, joining two names, converting units, and sizing a pack whose label can't be compared are only tested.
+
+**Nothing is brought forward if it's expected to expire before you would use it.** It's proved that a line with packs brought forward has a known shelf life of at least 60 days, and that what's at home and the whole line are used up, at the estimated pace, in the days at home before it expires. Guessing a shelf life from a name is only tested. A product with an unfamiliar name isn't brought forward until you say how long it keeps.
+
+**The basket lasts until the date.** It's proved that, for a product with an estimate, the suggested packs last for all the days at home, and that one fewer wouldn't.
+
+**Buying early always earns free delivery.** That's checked on every call. It's proved that bringing goods forward changes no line's size, needed quantity or quantity set by hand. That it picks the cheapest packs on offer is tested against trying every combination.
+
+The proofs are about calls that return, and take the estimates as given. Reading the history, estimating the pace and what's left, which days are away, the totals, saving, and all that the page shows are only tested.
+
+## How it decides
+
+- The basket arrives today, and covers each day before the next delivery. That starts out at your usual gap between orders.
+- The pace is what you bought before a product's latest order, over the days at home from the first order to that one. Only its latest eight orders count, and they have to span a week at home.
+- A product stops being suggested once your orders have gone on without it for 60 days after it ran out, and for over twice as long as it had lasted. Saying what's left brings it back.
+- A count replaces the estimate of what's left from that day on. It doesn't change the pace.
+- A line has one size: the recent one that lasts the period for the least money, at the price that you last paid.
+- A milliliter counts as a gram, and pints and gallons are American. A pack with no comparable size counts as the latest one that has a size.
+- Needed packs that might expire get a warning and aren't removed. Food at home that might have expired also gets a warning, and still counts until you correct it.
+- Only packs that you'd open within 60 days at home after the next delivery are brought forward. If they can't reach free delivery, none is.
+- Quantities set by hand are cleared when the date of the history's latest order changes. What you tried on the sample is cleared at your first paste.
+- A history can be up to 500 KB, in one currency ($, £ or €). An order that's pasted twice counts twice.
+
+## The code
+
+In site/src, rules/ has the estimates, the basket and their claims, and reading/ turns pasted text into purchases. Neither has vars or views. state.stet has what's saved and what follows from it, and views/ draws the page.
+
+It uses Stet's look, icons, dialog, toasts, tooltips, combobox, uploads and data_table. It leaves out widgets/range_slider, which is for two thumbs, so the van is the browser's own slider. The product lines and the receipt are lists and not a data_table, since a line is a paragraph with a drawing, and the receipt is a short sum with nothing to sort or filter.
