@@ -40,6 +40,16 @@ It can also be copied from emails. There a price is for the whole line, unless i
 
 The proofs are about calls that return, and take the estimates as given. Reading the history, estimating the pace and what's left, which days are away, the totals, saving, and all that the page shows are only tested.
 
+## How it reads names
+
+No reading of names is always right, so each of these is a simple rule with a limit. They're tested, and not proved.
+
+**Charges.** A line is a charge if it states neither a pack size nor a quantity, and has one of these whole words, in any capitals: total, subtotal, tax, taxes, VAT, fee, fees, tip, shipping, delivery, discount, savings, coupon, voucher, refund, balance, payment, paid, Visa, Mastercard, Amex, PayPal. It's left out, the preview says why, and the rest of its order is read.
+
+- "(2 items)" is neither a size nor a quantity, and nor are a card's four digits at the end. A name made only of words such as "Service charge" or "Delivery fee" is left out even with a quantity.
+- A date in a charge, as in "Paid on Jan 6, 2027", is ignored. But a heading still starts its order: a line whose date comes before the word, one that begins with "Order", or one that begins with "Delivery" or "Your delivery" and has no price or other such word.
+- The limit: "Colgate Total $4.00" is left out until you write "1 x" before it, and a table's "Estimated tax" with a quantity of 1 is read as a product.
+
 ## How it decides
 
 - The basket arrives today, and covers each day before the next delivery. That starts out at your usual gap between orders.

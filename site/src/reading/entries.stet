@@ -19,10 +19,10 @@ pub table Problem | message: Str {
 
 pub type Price = each(Money) | total(Money)
 
-pub data Entry { day: Day?, label: Text, packs: Int?, price: Price? }
+pub data Entry { day: Day?, label: Text, packs: Int?, price: Price?, is_charge: Bool }
 
-// A name made of these words alone isn't a product, though "Total yogurt" is.
-const charge_words = [
+// A name made of these words alone isn't a product, even if its line has a size or a quantity.
+const billing_words = [
   "total", "subtotal", "sub", "grand", "order", "item", "delivery", "shipping", "handling",
   "service", "fee", "charge", "sale", "tax", "vat", "tip", "discount", "saving",
 ]
@@ -48,10 +48,11 @@ fn product_key(words: [Text]) -> Text {
 }
 
 pub fn Entry.purchase(self, today: Day) -> Purchase {
+  if @is_charge { fail Problem.not_goods }
   label = labels.read(@label) else fail Problem.bad_label
   words = kinds.plain_words(label.name)
   if words.is_empty() { fail Problem.bad_label }
-  if words.all(word => charge_words.has(word)) { fail Problem.not_goods }
+  if words.all(word => billing_words.has(word)) { fail Problem.not_goods }
 
   paid = @price else fail Problem.no_price
   day = @day else fail Problem.no_date

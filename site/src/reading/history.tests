@@ -190,6 +190,7 @@ test "a line with a size or a quantity, or with no whole word for a charge, is a
     Acme {word} 1000 ct $3
     Acme {word} eggs 12 $3
     1 x Acme {word} $3
+    Jan 4, 2027 1 x Acme {word} $3
     Acme {word}ly $3
     Acme Mc{word} $3
     Date,Item,Size,Qty,Price,Note
@@ -198,7 +199,7 @@ test "a line with a size or a quantity, or with no whole word for a charge, is a
     2027-01-04,Acme,,,3,{word}
     """
 
-  expect purchases(text).size == 9 and problems(text) == []
+  expect purchases(text).size == 10 and problems(text) == []
 }
 
 test "a name that has only words for charges is left out even with a quantity" {

@@ -3,6 +3,7 @@
 import unicode
 import ../rules/calendar { Day }
 import ../rules/sizes
+import ./charges
 import ./dates
 import ./entries { Entry, Price, Problem }
 import ./labels
@@ -30,9 +31,9 @@ fn split_price(words: [Str]) -> (List<Text>, Price)? {
 
 // Takes the quantity from the front of "2 x Soap", "2x Soap" or "2 Soap 100 g". The number in
 // "2 kg Rice" or "12 Eggs" is part of the size.
-fn split_quantity(label: Str) -> (Int, Str) {
+fn split_quantity(label: Str) -> (Int?, Str) {
   (digits, after) = unicode.split_prefix_where(label, c => c is '0'..='9')
-  quantity = digits.parse_digits(10) else return (1, label)
+  quantity = digits.parse_digits(10) else return (none, label)
   rest = after.trim()
   for sign in ["x ", "× "] {
     if rest.strip_prefix(sign) is some(name) { return (quantity, name) }
@@ -41,23 +42,37 @@ fn split_quantity(label: Str) -> (Int, Str) {
   size = labels.read(rest)?.size
   is_quantity =
     after.starts_with(" ") and size != sizes.unlabeled and size == labels.read(label)?.size
-  if is_quantity { (quantity, rest) } else { (1, label) }
+  if is_quantity { (quantity, rest) } else { (none, label) }
+}
+
+// A charge needn't have a price that can be read, as in "Discount -$2.00" or "Shipping FREE".
+fn is_charge(words: [Str]) -> Bool {
+  line = words.join(" ")
+  if not charges.has_word(line) { return false }
+  text = split_price(words).map(((rest, _)) => rest.join(" ")) else line
+  (quantity, label) = split_quantity(text)
+  quantity is none and not charges.states_size(label)
 }
 
 fn read_item(words: [Str], day: Day?) -> Entry? {
   (rest, price) = try split_price(words)
   text = rest.join(" ")
-  (packs, label) = split_quantity(text)
-  Entry { day, label, packs, price }
+  (quantity, label) = split_quantity(text)
+  Entry { day, label, packs: quantity else 1, price, is_charge: is_charge(words) }
 }
 
 // Returns none for a line that starts a new order, whose date it stores in `day`.
 pub fn read(line: Str, edit day: Day?, is_day_first: Bool) -> Entry? {
   words = unicode.words(line)
+  if is_charge(words) and not charges.starts_order(words, split_price(words) is not none) {
+    fail Problem.not_goods
+  }
+
   date = dates.find(words, is_day_first)
   if date is some(found) and found.start == 0 {
     day = found.day
     if found.end == words.size { return none }
+    if is_charge(words[found.end..]) { fail Problem.not_goods }
     return read_item(words[found.end..], day) else fail Problem.no_price
   }
 

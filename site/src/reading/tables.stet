@@ -2,6 +2,7 @@
 import csv
 import unicode
 import ../rules/calendar { Day }
+import ./charges
 import ./dates
 import ./entries { Entry, Price, Problem }
 import ./kinds
@@ -84,10 +85,17 @@ pub fn Layout.read(self, line: Str, last_day: Day?, is_day_first: Bool) -> Entry
   (date, quantity) = (@cell(cells, :date), @cell(cells, :quantity))
   price_each = numbers.read_price(@cell(cells, :price)).map(price => Price.each(price))
   total = numbers.read_price(@cell(cells, :total)).map(price => Price.total(price))
+  label = "{@cell(cells, :item)} {@cell(cells, :size)}"
+
+  // A row such as "Total,,,21.00" has its word where the date would be.
+  is_charge =
+    quantity.is_empty() and charges.has_word("{date} {label}") and not charges.states_size(label)
+  keeps_day = date.is_empty() or (is_charge and not charges.starts_order(unicode.words(date), true))
   Entry {
-    day: if date.is_empty() { last_day } else { day_in(date, is_day_first) },
-    label: "{@cell(cells, :item)} {@cell(cells, :size)}",
+    day: if keeps_day { last_day } else { day_in(date, is_day_first) },
+    label,
     packs: if quantity.is_empty() { 1 } else { numbers.read_whole(quantity) },
     price: if price_each is none { total } else { price_each },
+    is_charge,
   }
 }

@@ -1,0 +1,53 @@
+// Tells an order's totals, fees and payments from its goods. A line is a charge if it has one of
+// these words, and states neither a pack size nor a quantity.
+import unicode
+import ../rules/sizes
+import ./dates
+import ./labels
+
+// A plural counts only if it's listed, since "PG Tips" is tea.
+const charge_words = [
+  "total", "subtotal", "tax", "taxes", "vat", "fee", "fees", "tip", "shipping", "delivery",
+  "discount", "savings", "coupon", "voucher", "refund", "balance", "payment", "paid", "visa",
+  "mastercard", "amex", "paypal",
+]
+
+pub fn has_word(text: Str) -> Bool {
+  lower = text.lower_ascii()
+  unicode.split_where(lower, c => not unicode.is_word_char(c)).any(word => charge_words.has(word))
+}
+
+// Neither "(2 items)" nor the card's number in "Visa x1234" is a size, though each can read as one.
+pub fn states_size(label: Str) -> Bool {
+  words = unicode.words(label).map(word => unicode.trim_where(word, c => c is '(' | ')' | ':' | ',').lower_ascii())
+  var kept = List<Text>()
+  for position, word in words {
+    next = words.get(position + 1) else ""
+    counts_items = next is "item" | "items" and word.parse_digits(10) is not none
+    ending = word.strip_prefix("x") else (if next.is_empty() { word[..] } else { "" })
+    is_card = ending.size == 4 and ending.parse_digits(10) is not none
+    if not counts_items and not is_card { kept.push(word) }
+  }
+
+  size = labels.read(kept.join(" "))?.size else return false
+
+  // Nor does a pack hold half an item, as "1/2 price savings" would.
+  if size.unit == :item { size.amount % sizes.one_item == 0 } else { size != sizes.unlabeled }
+}
+
+// Whether a line that reads as a charge is also an order's heading, as "Feb 2, 2027, total $9.00"
+// and "Delivery date: Feb 2, 2027" are. The date in "Paid on Feb 2, 2027" is no order's.
+pub fn starts_order(words: [Str], has_price: Bool) -> Bool {
+  first = words.find_where(has_word) else return true
+  line = words.join(" ").lower_ascii()
+  if line.starts_with("order") { return has_date(words) or dates.resembles(words[..first]) }
+
+  names_delivery = line.starts_with("delivery") or line.starts_with("your delivery")
+  if names_delivery and not has_price and words.count(has_word) == 1 { return has_date(words) }
+  has_date(words[..first])
+}
+
+// A heading that's tried the wrong way round is still a heading.
+fn has_date(words: [Str]) -> Bool {
+  dates.find(words, true) is not none or dates.find(words, false) is not none
+}
