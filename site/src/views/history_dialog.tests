@@ -68,3 +68,11 @@ test "a history that's too long to keep is refused" {
   tab.paste("Order history", visits.orders.pad_end(500_001))
   expect tab.is_visible(too_long) and tab.is_disabled("Use these orders")
 }
+
+test "the preview lists every line that's left out, however many there are" {
+  set_time_limit(120s)
+  fees = List.filled_by(each(1, 51, 600), at => "Bag fee ${at}.10")
+  tab = open_with("Jan 4, 2027\nSoap $2\n{fees.join("\n")}")
+  tab.click("Update your orders")
+  expect tab.texts(css("#skipped code")) == fees
+}
