@@ -11,7 +11,7 @@ Paste your past grocery orders, and this page works out what you're running out 
 
 It opens on a sample household, so you can try everything first.
 
-1. **Paste your orders.** A preview shows what was read, and why any line was left out.
+1. **Paste your orders.** A preview shows what was read, and lists every line that was left out, with the reason.
 2. **Drag the van** to your next delivery, up to ten calendar weeks ahead. Press a week, coming or past, to mark it as away.
 3. **Check the lines.** Each explains its quantity. Change the quantity or the size, or press the amount that's left to correct it, say how long it keeps, or join two names for one product.
 4. **Bring long-lasting goods forward** to earn free delivery, on your own shop's terms. Then copy the shopping list.

@@ -1,4 +1,4 @@
-import test_tabs { css, open_tab, role }
+import test_tabs { becomes_true, css, open_tab, role }
 import ../visits { open_with, ordered }
 
 with test_tabs
@@ -75,4 +75,14 @@ test "the preview lists every line that's left out, however many there are" {
   tab = open_with("Jan 4, 2027\nSoap $2\n{fees.join("\n")}")
   tab.click("Update your orders")
   expect tab.texts(css("#skipped code")) == fees
+}
+
+test "a very long list of lines that were left out scrolls to its last" {
+  set_time_limit(120s)
+  tab = open_with("Jan 4, 2027\nSoap $2\n{"Bag fee $0.10\n".repeat(2_000)}Driver tip $3.00")
+  tab.click("Update your orders")
+  expect becomes_true(10s, () => {
+    tab.scroll_by(css("#skipped"), 0.0, 100_000.0)
+    tab.texts(css("#skipped code")).last() == "Driver tip $3.00"
+  })
 }

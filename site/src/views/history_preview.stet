@@ -3,11 +3,12 @@ import fields
 import locale
 import time
 import extra/data_table { column }
-import ../reading/history { History }
+import ../reading/history { History, Skipped }
 import ../rules/calendar { date_of }
 import ../rules/products { Money }
 
-const max_skipped_shown = 50
+// A longer list is drawn as it's scrolled. That keeps it quick, but hides rows from a phone's Find.
+const max_drawn_at_once = 1_000
 
 data Row { id: Int, date: time.Date, product: Text, size: Text, packs: Int, price: Money }
 pub Row is fields.Fields
@@ -58,12 +59,10 @@ pub view HistoryPreview(found: History) {
     <details open>
       <summary class="warning">"{found.skipped.size.with_noun("line", "lines")} left out"</summary>
       <ul id="skipped" tabindex="0">
-        for skipped in found.skipped[..min(found.skipped.size, max_skipped_shown)] {
-          <li>
-            "Line {skipped.line}: "
-            <code>{skipped.text.first_bytes(80)}</code>
-            " {skipped.problem.message}"
-          </li>
+        if found.skipped.size <= max_drawn_at_once {
+          for skipped in found.skipped { <SkippedLine skipped={skipped}/> }
+        } else {
+          for skipped in found.skipped row_height 22 { <SkippedLine skipped={skipped}/> }
         }
       </ul>
     </details>
@@ -75,4 +74,12 @@ pub view HistoryPreview(found: History) {
       }
     </data_table.Table>
   }
+}
+
+view SkippedLine(skipped: Skipped) {
+  <li>
+    "Line {skipped.line}: "
+    <code>{skipped.text.first_bytes(80)}</code>
+    " {skipped.problem.message}"
+  </li>
 }
