@@ -1,7 +1,7 @@
 // Orders as shops really write them, and the baskets that they make. Today is March 1, 2027, and
 // orders that are four weeks apart put the next delivery on March 29.
-import test_tabs { css }
-import ./visits { open_with, ordered, sums }
+import test_tabs { BrowserTab, css }
+import ./visits { open_with, ordered, set_terms, sums }
 
 with test_tabs
 
@@ -39,4 +39,41 @@ test "a product may have a charge's word in its name" {
   tab = open_with(on_both_days(email))
   expect ordered(tab) == ["1 × Total yogurt", "1 × Colgate Total", "1 × PG Tips"]
   expect sums(tab) == ["$12.00", "$6.95", "$18.95"]
+}
+
+// Four packs at $4.00 last for four weeks, so it takes six more to earn free delivery.
+fn open_short_of_free_delivery(name: Str) -> BrowserTab {
+  tab = open_with(on_both_days("4 x {name} 400 g $4.00 each"))
+  set_terms(tab, "6.95", "40")
+  tab.click("Bring long-lasting goods forward")
+  tab
+}
+
+test "chilled food isn't brought forward" {
+  name = each(
+    "Chicken tikka masala with rice",
+    "Greek yogurt with granola",
+    "Mozzarella in olive oil",
+    "Refrigerated dog food",
+  )
+
+  tab = open_short_of_free_delivery(name)
+  expect ordered(tab) == ["4 × {name}"]
+  expect sums(tab) == ["$16.00", "$6.95", "$22.95"]
+}
+
+test "a meal is brought forward once she says that it keeps" {
+  tab = open_short_of_free_delivery("Chicken tikka masala with rice")
+  tab.click("Correct Chicken tikka masala with rice")
+  tab.type("Keeps for", "180")
+  tab.click("Save")
+  expect ordered(tab) == ["10 × Chicken tikka masala with rice 6 early"]
+  expect sums(tab) == ["$40.00", "Free", "$40.00"]
+}
+
+test "dry food, pet food and household goods are brought forward" {
+  name = each("Basmati rice", "Cat food with tuna", "Head & Shoulders shampoo")
+  tab = open_short_of_free_delivery(name)
+  expect ordered(tab) == ["10 × {name} 6 early"]
+  expect sums(tab) == ["$40.00", "Free", "$40.00"]
 }
