@@ -20,3 +20,30 @@ test "a food that only sounds long-lasting gets no shelf life" {
     is none
   expect days(each("Licorice", "Frozen spinach", "Widget", "")) is none
 }
+
+// These two go through the whole table, so they also cover any kind of goods that's added to it.
+test "no dish for people is guessed to last, whatever its name ends in" {
+  dish = each("Tikka with", "Feta IN", "Peas and", "Peas-and-", "Peas &", "Peas&", "(With tikka)")
+  for entry in Entry.all {
+    for phrase in entry.phrases.split_text(", ") {
+      is_risky = entry.aisle == :food and entry.days >= 60
+      expect days("{dish} {phrase}") == if is_risky { none } else { some(Int(entry.days)) }
+    }
+  }
+}
+
+test "no chilled food is guessed to last, for people or for pets" {
+  chilled = each("Refrigerated", "Acme (REFRIGERATED)", "Ready meal:", "Acme Ready-Meals")
+  for entry in Entry.all {
+    for phrase in entry.phrases.split_text(", ") {
+      is_risky = entry.aisle != :household and entry.days >= 60
+      expect days("{chilled} {phrase}") == if is_risky { none } else { some(Int(entry.days)) }
+    }
+  }
+
+  expect days("Cat food with tuna, {chilled}") is none
+}
+
+test "part of such a word or phrase changes no guess" {
+  expect days("{each("Indian", "Island", "Without salt", "Ready", "Meal ready")} rice") == 180
+}
