@@ -50,6 +50,10 @@ No reading of names is always right, so each of these is a simple rule with a li
 - A date in a charge, as in "Paid on Jan 6, 2027", is ignored. But a heading still starts its order: a line whose date comes before the word, one that begins with "Order", or one that begins with "Delivery" or "Your delivery" and has no price or other such word.
 - The limit: "Colgate Total $4.00" is left out until you write "1 x" before it, and a table's "Estimated tax" with a quantity of 1 is read as a product.
 
+**Dishes and chilled food.** A food for people whose name has "with", "in", "and" or any "&" is never guessed to keep for 60 days or more. Nor is a food for people or pets whose name says "refrigerated" or "ready meal". In place of a long guess, its shelf life is unknown until you give one. Shorter guesses stand, as do those for household goods.
+
+- The limit: "Fruit and nut muesli" and "M&S rice" aren't brought forward until you say how long they keep, and a chilled "Chicken tikka rice" is still taken for rice until you correct it.
+
 ## How it decides
 
 - The basket arrives today, and covers each day before the next delivery. That starts out at your usual gap between orders.

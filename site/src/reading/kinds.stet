@@ -45,7 +45,11 @@ table Entry  | aisle: Aisle | emoji: Str | days: ShelfLife | phrases: Str {
   meat       | :food        | "🍗"       | 3               | "chicken, beef, pork, steak, sausage, salmon"
 }
 
-const perishable_words = ["fresh", "chilled", "cooked", "fried", "iced", "cold", "raw", "stuffed"]
+const perishable_words = [
+  "fresh", "chilled", "cooked", "fried", "iced", "cold", "raw", "stuffed", "refrigerated",
+]
+
+const dish_words = ["with", "in", "and"]
 const preserved_words = ["canned", "tinned", "uht", "frozen", "ice"]
 
 // Returns the words of a name without their case, their accents or the s of a plural.
@@ -78,10 +82,14 @@ pub fn guess(name: Str) -> Kind {
   best = matches.max_by(entry => (entry.aisle != :food, entry.longest_match(padded)))
     else return Kind { emoji: "📦", shelf_life: none }
 
+  // Chicken with rice isn't rice, though cat food with tuna is still cat food.
+  is_dish = best.aisle == :food and (name.has('&') or words.any(word => dish_words.has(word)))
+  is_perishable =
+    is_dish or padded.contains(" ready meal ") or words.any(word => perishable_words.has(word))
+
   // Fresh pasta doesn't keep as pasta does, and frozen spinach doesn't wilt.
-  is_unusual = words.any(
-    word => perishable_words.has(word) and best.days >= lines.long_lasting_days
-  ) or words.any(word => preserved_words.has(word))
+  is_unusual = (is_perishable and best.days >= lines.long_lasting_days)
+    or words.any(word => preserved_words.has(word))
   if is_unusual and best.aisle != :household { return Kind { emoji: best.emoji, shelf_life: none } }
   Kind { emoji: best.emoji, shelf_life: best.days }
 }
