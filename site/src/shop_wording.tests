@@ -77,3 +77,45 @@ test "dry food, pet food and household goods are brought forward" {
   expect ordered(tab) == ["10 × {name} 6 early"]
   expect sums(tab) == ["$40.00", "Free", "$40.00"]
 }
+
+fn two_sizes(first: Str, second: Str) -> Text { emails("{first} $9.00", "{second} $5.00") }
+
+test "a count inside a name is the pack's size, and the rest still tells products apart" {
+  orders = two_sizes("Andrex 16 Toilet Rolls", "Andrex 9 Toilet Rolls")
+  has_kitchen_rolls = each(false, true)
+  tab = open_with(if has_kitchen_rolls { "{orders}\nAndrex 2 Kitchen Rolls $3.00" } else { orders })
+  expect ordered(tab) == ["1 × Andrex Toilet Rolls"]
+  expect tab.value("Size of Andrex Toilet Rolls") == "16 rolls"
+  expect sums(tab) == ["$9.00", "$6.95", "$15.95"]
+
+  reasons = tab.texts(css(".reason"))
+  expect reasons[0].starts_with("You use about 4 rolls a week,")
+  if has_kitchen_rolls {
+    expect tab.texts(css("#unknown h3")) == ["Andrex Kitchen Rolls"]
+    expect reasons[1].starts_with("Bought only once")
+  } else {
+    expect reasons.size == 1
+  }
+}
+
+test "two sizes of one product are one supply" {
+  (first, second) = each(
+    ("Finish 60 Dishwasher Tablets", "Finish 30 Dishwasher Tablets"),
+    ("Yorkshire Tea 160 Tea Bags 500g", "Yorkshire Tea 80 Tea Bags 250g"),
+    ("Milk 2.27L/4 pints", "Milk 1.13L/2 pints"),
+    ("Dish soap 32 Fluid Ounces", "Dish soap 16 fl oz"),
+    ("Olive oil 1 ltr", "Olive oil 500ml"),
+    ("Rice 2 kilograms", "Rice 500 gr"),
+  )
+
+  tab = open_with(two_sizes(first, second))
+  expect tab.texts(css(".packs")) == ["1"]
+  expect sums(tab) == ["$9.00", "$6.95", "$15.95"]
+}
+
+test "rolls are counted, and not their sheets" {
+  tab = open_with(two_sizes("Toilet paper 200 sheets, 24 rolls", "Toilet paper 9 rolls"))
+  expect tab.texts(css(".reason"))[0]
+    .starts_with("You use about 6 rolls a week, which is 24 rolls for 28 days at home.")
+  expect sums(tab) == ["$9.00", "$6.95", "$15.95"]
+}
