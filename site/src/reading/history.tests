@@ -226,3 +226,62 @@ test "such a heading's date may be unreadable, or show which way round the dates
   expect purchases("Delivery 4/1/2027\nSoap $2\nDelivery 25/1/2027\nSoap $2")
     == ["2027-01-04|soap||1|2.00", "2027-01-25|soap||1|2.00"]
 }
+
+// Expects each label to be one pack of this product and amount, and two if its line says so.
+fn expect_packs(labels: [Text], product: Str, amount: Int) {
+  for label in labels {
+    text = "Jan 4, 2027\n{label} $1\n2 x {label.upper_ascii()} $2\n2027-01-04\t{label}\t1"
+    found = read(text, today, false).purchases.map(it => "{it.packs}|{it.product}|{it.size.amount}")
+    expect (label, found) == (label, [1, 2, 1].map(packs => "{packs}|{product}|{amount}"))
+  }
+}
+
+test "a measure is the same supply in any spelling, and with another after a slash" (drawn: u8) {
+  units = [
+    ("g, gr, grams", 1_000),
+    ("kg, kgs, kilogram, kilograms", 1_000_000),
+    ("ml, milliliter, milliliters, millilitre, millilitres", 1_000),
+    ("L, ltr, litres", 1_000_000),
+    ("fl oz, fl. oz., fluid ounce, fluid ounces, fluid-ounce", 29_574),
+  ]
+
+  // No pack holds over 100 kg.
+  n = Int(drawn) % 100 + 1
+  seconds = ["", "/4 pints", "/1.5lb", " / 16 fl oz", "/ 2 kg", "/1/2 gal", "/4 x 85g", "/1L/2pt"]
+  for (spellings, amount) in units {
+    for unit in spellings.split_text(", ") {
+      second = seconds[(n + unit.size) % seconds.size]
+      expect_packs(
+        ["Oil {n} {unit}{second}", "Oil ({n}{unit}{second})", "{n} {unit}{second} Oil"],
+        "oil",
+        n * amount,
+      )
+    }
+  }
+}
+
+test "a count is the same supply inside the name as after it" (drawn: u8) {
+  n = Int(drawn) + 1
+  for noun in ["rolls", "bags", "tablets", "pods", "capsules"] {
+    labels: List<Text> = [
+      "Acme lemon {noun} {n} ct", "Acme {n} lemon {noun}", "Acme ({n} lemon {noun})",
+      "Acme {n} lemon {noun}, 500g", "Acme 1L/2pt {n} lemon {noun}",
+    ]
+    product = "acme lemon {noun[..noun.size - 1]}"
+    expect_packs(labels, product, n * 1_000)
+    expect_packs(["Acme 3 x {n} lemon {noun}"], product, 3 * n * 1_000)
+  }
+}
+
+test "sheets never change a supply of rolls" (drawn: (u8, u8)) {
+  (n, sheets) = (Int(drawn.0) + 1, "{Int(drawn.1) + 1} sheets")
+  wordings = [
+    ("rolls", "acme"), ("roll", "acme"), ("mega rolls", "acme"), ("soft rolls", "acme soft roll"),
+  ]
+  for (rolls, product) in wordings {
+    for joint in [" ", ", ", " x ", "/"] {
+      labels: List<Text> = ["Acme {sheets}{joint}{n} {rolls}", "Acme {n} {rolls}{joint}{sheets}"]
+      expect_packs(labels, product, n * 1_000)
+    }
+  }
+}

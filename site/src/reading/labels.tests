@@ -62,3 +62,41 @@ test "no label makes the reader panic" (picks: List<u8>, noise: Text) {
   ]
   _ = read(picks.map(pick => words[pick % words.size]).join(" "))
 }
+
+test "a number before a word and a noun stays in the name if the label has another count" {
+  expect summary("Acme 3 Fish Capsules {each("60 ct", "60", "x60", "60 pack")}")
+    == "Acme 3 Fish Capsules|60 ct|60"
+}
+
+test "a number before a unit, or one that belongs to the name, isn't a count" {
+  expect summary("Bin {each("30 ltr", "30L")} bags") == "Bin|30 L|30000"
+  name = each(
+    "Vitamin C 500 mg tablets",
+    "Acme 3 1000mg capsules",
+    "Acme 3 ply rolls",
+    "Vacuum size 4 dust bags",
+    "Omega 3 fish capsules",
+    "Finish All in 1 Dishwasher Tablets",
+    "Acme 2.5 strength pods",
+    "Acme 0 calorie tablets",
+  )
+
+  expect summary(name) == "{name}||1"
+}
+
+test "a count may follow the package's size, or come before a word with a number in it" {
+  expect summary("Family Size 24 Toilet Rolls") == "Family Size Toilet Rolls|24 rolls|24"
+  expect summary("Andrex (9 2-ply rolls)") == "Andrex (2-ply rolls)|9 rolls|9"
+}
+
+test "a slash that doesn't join two measures stays in the name" {
+  name = each("Shampoo/conditioner", "Bread 50/50", "Salt / pepper", "Protein 20g/bar")
+  expect summary("{name} 500 g") == "{name}|500 g|500"
+}
+
+test "sheets are counted if no rolls are, and rolls may come in several packs" {
+  expect summary("Kitchen roll 100 sheets") == "Kitchen roll|100 sheets|100"
+  expect summary("Paper 6 rolls, 200 sheets {each("x 2", "(Pack of 2)")}") == "Paper|2 × 6 rolls|12"
+  expect summary("Paper 6 rolls (6 x 200 sheets)") == "Paper|6 rolls|6"
+  expect summary("24 Toilet Paper Rolls, 200 sheets") == "Toilet Paper Rolls|24 ct|24"
+}
