@@ -54,6 +54,15 @@ No reading of names is always right, so each of these is a simple rule with a li
 
 - The limit: "Fruit and nut muesli" and "M&S rice" aren't brought forward until you say how long they keep, and a chilled "Chicken tikka rice" is still taken for rice until you correct it.
 
+**Sizes.** A weight, a volume or a count is taken out of a label, and what's left names the product.
+
+- A number, one word, and then rolls, bags, tablets, pods or capsules is the pack's count, unless the label gives another count or that word is a unit, such as "mg" or "ply". Only the number leaves the name, so "Andrex 16 Toilet Rolls" and "Andrex 2 Kitchen Rolls" stay apart. "2 x 9 Toilet Rolls" is 18, but "(Pack of 2)" is another count.
+- Of two measures joined by a slash, as in "2.27L/4 pints", the first counts, and neither is part of the name.
+- Units may be spelled out, as in "fluid ounces", "kilograms" or "millilitres", or written "kgs", "gr" or "ltr".
+- A label that gives a number of rolls and of sheets is counted in rolls.
+- Numbers that belong to a name stay there, as in "Diapers size 4", "7 Up" and "All in 1 Dishwasher Tablets".
+- The limit: with two words between, as in "Andrex 16 Soft Toilet Rolls", the number stays in the name, and each size is a product until you join them. And the 7 in "Formula 7 Cleaning Tablets" is taken for a count.
+
 ## How it decides
 
 - The basket arrives today, and covers each day before the next delivery. That starts out at your usual gap between orders.

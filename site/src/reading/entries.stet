@@ -27,17 +27,13 @@ const billing_words = [
   "service", "fee", "charge", "sale", "tax", "vat", "tip", "discount", "saving",
 ]
 
-const size_adjectives = [
-  "family", "value", "economy", "bulk", "jumbo", "big", "large", "small", "travel",
-]
-
 const size_nouns = ["size", "pack", "bag", "box", "bottle", "jar", "tub"]
 
 // Leaves out phrases such as "family size" and "large bag", which describe only the package.
 fn product_key(words: [Text]) -> Text {
   var kept = List<Text>()
   for word in words {
-    if size_nouns.has(word) and kept.last() is some(before) and size_adjectives.has(before) {
+    if size_nouns.has(word) and kept.last() is some(before) and labels.size_adjectives.has(before) {
       _ = kept.pop()
     } else if word != "multipack" {
       kept.push(word)

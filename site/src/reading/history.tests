@@ -285,3 +285,8 @@ test "sheets never change a supply of rolls" (drawn: (u8, u8)) {
     }
   }
 }
+
+test "a number that begins a size or a name isn't a quantity" {
+  expect purchases("Jan 4, 2027\n2 kg/2 kilos Rice $3\n7 Up 2 ltr $3\n2 x 7 Up 1 L $3")
+    == ["2027-01-04|rice|2 kg|1|3.00", "2027-01-04|7 up|2 L|1|3.00", "2027-01-04|7 up|1 L|2|1.50"]
+}

@@ -6,6 +6,16 @@ import ./numbers
 // This is 100 kg, 100 liters or 100,000 items.
 const max_amount = 100_000_000
 
+pub const size_adjectives = [
+  "family", "value", "economy", "bulk", "jumbo", "big", "large", "small", "travel",
+]
+
+// These are units too, though no supply is measured in them.
+const other_units = ["mg", "mcg", "µg", "iu", "ply", "sheet", "mm", "cm", "m", "in", "inch", "ft"]
+
+// A number after one of these belongs to the name, as in "size 4" or "All in 1".
+const numbered_words = ["size", "no", "omega", "in"]
+
 pub data Label { name: Text, size: PackSize }
 
 // Numbers are in thousandths. A number of containers multiplies the rest of the size, as in
@@ -23,14 +33,17 @@ type Token =
   | word
 
 table token_for(text: Str) -> Token {
-  "g" or "gram" or "grams"                   => :unit(:gram)
-  "kg" or "kilo" or "kilos"                  => :unit(:kilogram)
+  "g" or "gr" or "gram" or "grams"           => :unit(:gram)
+  "kg" or "kgs" or "kilo" or "kilos"         => :unit(:kilogram)
+  "kilogram" or "kilograms"                  => :unit(:kilogram)
   "oz" or "ounce" or "ounces"                => :unit(:ounce)
   "lb" or "lbs" or "pound" or "pounds"       => :unit(:pound)
-  "ml"                                       => :unit(:milliliter)
+  "ml" or "milliliter" or "milliliters"      => :unit(:milliliter)
+  "millilitre" or "millilitres"              => :unit(:milliliter)
   "cl"                                       => :unit(:centiliter)
-  "l" or "liter" or "liters" or "litre" or "litres" => :unit(:liter)
-  "floz"                                     => :unit(:fluid_ounce)
+  "l" or "ltr" or "liter" or "liters"        => :unit(:liter)
+  "ltrs" or "litre" or "litres"              => :unit(:liter)
+  "floz" or "fluid-ounce" or "fluid-ounces"  => :unit(:fluid_ounce)
   "pt" or "pint" or "pints"                  => :unit(:pint)
   "qt" or "quart" or "quarts"                => :unit(:quart)
   "gal" or "gallon" or "gallons"             => :unit(:gallon)
@@ -44,7 +57,7 @@ table token_for(text: Str) -> Token {
   "dozen"                                    => :dozen
   "x"                                        => :times
   "of"                                       => :of
-  "fl"                                       => :fluid
+  "fl" or "fluid"                            => :fluid
   "double" or "mega" or "jumbo" or "large"   => :grade
   "half" or "1/2"                            => :number(500)
   else                                       => :word
@@ -73,6 +86,13 @@ fn parts_of(word: Str, position: Size) -> List<Part> {
   if rest.is_empty() { parts } else { [Part { token: :word, text: bare, word: position }] }
 }
 
+fn all_parts(words: [Str]) -> List<Part> {
+  var parts = List<Part>()
+  for position, word in words { parts.append(parts_of(word, position)) }
+
+  parts
+}
+
 // One thing that a label says about its size.
 type Fact = measure(PackSize) | count(PackSize) | multiplier(Int)
 
@@ -88,9 +108,11 @@ fn number_text(thousandths: Int) -> Text {
   if fraction.is_empty() { "{thousandths / 1_000}" } else { "{thousandths / 1_000}.{fraction}" }
 }
 
+const longest_fact = 4
+
 // Returns the fact that these parts begin with, and the number of parts that state it.
 fn fact_at(parts: [Part]) -> (Fact, Size)? {
-  match parts.map(part => part.token) {
+  match parts[..min(parts.size, longest_fact)].map(part => part.token) {
     [:number(n), :fluid, :unit(:ounce), ..] => (:measure(try sized(n, :fluid_ounce, "fl oz")), 3)
     [:number(n), :unit(unit), ..] => (:measure(try sized(n, unit, unit.symbol)), 2)
     [:unit(:gallon), ..] => (:measure(try sized(1_000, :gallon, "gal")), 1)
@@ -106,10 +128,43 @@ fn fact_at(parts: [Part]) -> (Fact, Size)? {
   }
 }
 
-// Returns what the words say about the size, and the words that are left for the name.
-fn find_facts(words: [Str]) -> (List<Fact>, List<Text>) {
-  var parts = List<Part>()
-  for position, word in words { parts.append(parts_of(word, position)) }
+// Reads the count from parts that begin as "16 Toilet Rolls" does.
+fn inner_count_at(parts: [Part]) -> PackSize? {
+  [Part { token: :number(n), .. }, middle, noun, ..] = parts else return none
+  if noun.text is not "rolls" | "bags" | "tablets" | "pods" | "capsules" { return none }
+  (_, letters) = unicode.split_prefix_where(middle.text, is_numeric)
+  if middle.token is not :word | :fluid or other_units.has(letters) { return none }
+  if n % one_item == 0 { sized(n, :item, noun.text) } else { none }
+}
+
+// Whether a number after these parts belongs to the name. The one in "Family size 24" doesn't.
+fn names_a_number(before: [Part]) -> Bool {
+  last = before.last() else return false
+  is_pack_size = before.size > 1 and size_adjectives.has(before[before.size - 2].text)
+  numbered_words.has(last.text) and not is_pack_size
+}
+
+// Returns the count that's inside a name, and the position of its number among the words, unless
+// the label gives another count. The 2 in "2 x 9 Toilet Rolls" multiplies it, and isn't another.
+fn find_inner_count(words: [Str], parts: [Part], facts: [Fact]) -> (Fact, Size)? {
+  for at in 0..parts.size {
+    size = inner_count_at(parts[at..]) else continue
+    if names_a_number(parts[..at]) { continue }
+
+    is_multiplied = at >= 2 and parts[at - 2].token is :number(_) and parts[at - 1].token == :times
+    if facts.count(fact => fact is not :measure(_)) > Int(is_multiplied) { return none }
+    last = words.size - 1
+    if bare_number(words[last], words[last - 1]) is not none { return none }
+    return (:count(size), parts[at].word)
+  }
+
+  none
+}
+
+// Returns what a label says about the size, and the words that are left for the name.
+fn find_facts(text: Str) -> (List<Fact>, List<Text>) {
+  words = unicode.words(text)
+  parts = all_parts(words)
 
   var facts = List<Fact>(), size_words = Set<Size>(), at = 0
   while at < parts.size {
@@ -128,11 +183,21 @@ fn find_facts(words: [Str]) -> (List<Fact>, List<Text>) {
     at = end
   }
 
+  // Only the number of "(16 Toilet Rolls)" leaves the name, so its bracket moves to the next word.
+  var spelled = words.map(word => Text(word))
+  if find_inner_count(words, parts, facts) is some((count, position)) {
+    facts.push(count)
+    size_words.add(position)
+    (bracket, _) = unicode.split_prefix_where(words[position], c => c is '(' | '[')
+    spelled[position + 1] = bracket + words[position + 1]
+  }
+
   var name = List<Text>()
-  for position, word in words {
+  for position, word in spelled {
     if not size_words.has(position) { name.push(word) }
   }
 
+  if facts.is_empty() and take_bare_count(edit name) is some(count) { facts.push(count) }
   (facts, name)
 }
 
@@ -141,19 +206,116 @@ fn is_packaging(parts: [Part]) -> Bool {
   first.token is :containers | :pieces and fact_at(parts) is none
 }
 
-// Takes the number out of "12 eggs" or "Eggs 12". It has to go with a plural, since the number in
-// "Diapers size 4" or "7 Up" is part of the name.
+// A number by itself has to go with a plural, since the one in "Diapers size 4" or "7 Up" is part
+// of the name.
+fn bare_number(word: Str, noun: Str) -> Int? {
+  [Part { token: :number(n), .. }] = parts_of(word, 0) else return none
+  if tidy(noun).lower_ascii().ends_with("s") { n } else { none }
+}
+
+// Takes the number out of "12 eggs" or "Eggs 12".
 fn take_bare_count(edit words: List<Text>) -> Fact? {
   if words.size < 2 { return none }
   last = words.size - 1
   for (at, noun) in [(last, last - 1), (0, last)] {
-    [Part { token: :number(n), .. }] = parts_of(words[at], at) else continue
-    if not tidy(words[noun]).lower_ascii().ends_with("s") { continue }
+    n = bare_number(words[at], words[noun]) else continue
     _ = words.remove(at)
     return :count(try sized(n, :item, "ct"))
   }
 
   none
+}
+
+// Returns the number of parts in the measure or count that these begin with.
+fn size_length(parts: [Part]) -> Size? {
+  if fact_at(parts) is some((:measure(_) | :count(_), length)) { return length }
+  if inner_count_at(parts) is none { none } else { 3 }
+}
+
+// Turns "2.27L/4 pints" into "2.27L 4 pints". Any other slash stays, as in "1/2 gal" or "20g/bar".
+fn part_joined_sizes(text: Str) -> Text {
+  pieces = text.split('/').list()
+  var parted = Text(pieces[0])
+  for at in 1..pieces.size {
+    before = all_parts(unicode.words(pieces[at - 1]))
+    ends_in_size = any start in 0..before.size {
+      size_length(before[start..]) == before.size - start
+    }
+
+    // The 4 in "2kg/4 x 500g" belongs to the second size, and mustn't multiply the first.
+    (_, rest) = unicode.split_prefix_where(pieces[at], c => c is '0'..='9' | ' ')
+    second = rest.strip_prefix("x") else rest.strip_prefix("X") else pieces[at]
+
+    // The second size may be a fraction, whose own slash was split too.
+    readings: List<Text> = [second, "{second}/{pieces.get(at + 1) else ""}"]
+    is_joint =
+      ends_in_size and readings.any(it => size_length(all_parts(unicode.words(it))) is not none)
+    parted.add(if is_joint { " {second}" } else { "/{pieces[at]}" })
+  }
+
+  parted
+}
+
+// Takes "200 sheets" out of a label, with any "x" that ties it to the rolls.
+fn without_sheets(text: Str) -> Text {
+  words = unicode.words(text)
+  parts = all_parts(words)
+  var kept = List<Part>(), changed_words = Set<Size>(), at = 0
+  while at < parts.size {
+    length = sheets_length(parts[at..])
+    if length == 0 { kept.push(parts[at]) }
+    for part in parts[at..at + length] { changed_words.add(part.word) }
+    at += max(1, length)
+  }
+
+  var rest = List<Text>()
+  for i, part in kept {
+    if changed_words.has(part.word) {
+      rest.push(part.text)
+    } else if i == 0 or kept[i - 1].word != part.word {
+      rest.push(words[part.word])
+    }
+  }
+
+  rest.join(" ")
+}
+
+// Returns the number of parts in the "6 x 200 sheets" or "200 sheets x" that these begin with.
+fn sheets_length(parts: [Part]) -> Size {
+  noun = match parts[..min(parts.size, 3)].map(part => part.token) {
+    [:number(_), :times, :number(_)] => 3
+    [:times, :number(_), _] => 2
+    [:number(_), ..] => 1
+    else => return 0
+  }
+
+  end = noun + match parts[noun..min(parts.size, noun + 3)].map(part => part.text) {
+    ["sheets", "per", "roll"] => 3
+    ["sheets", "each", ..] => 2
+    ["sheets" | "sheets/roll", ..] => 1
+    else => return 0
+  }
+
+  is_tied = parts.get(end)?.token == :times and size_length(parts[end + 1..]) is not none
+  if is_tied { end + 1 } else { end }
+}
+
+fn Fact.counts(self, noun: Str) -> Bool { self is :count(size) and size.label.contains(noun) }
+
+fn ends_in_rolls(name: [Text]) -> Bool { tidy(name.last() else "").equals_no_case_ascii("rolls") }
+
+// Returns the facts apart from the sheets, if a label gives both rolls and sheets.
+fn find_facts_in_rolls(text: Str) -> (List<Fact>, List<Text>)? {
+  if not text.lower_ascii().contains("sheets") { return none }
+  (facts, name) = find_facts(without_sheets(text))
+  if facts.any(fact => fact.counts("roll") or (ends_in_rolls(name) and fact is :count(_))) {
+    return (facts, name)
+  }
+
+  // In "Kitchen rolls 2 x 100 sheets", the rolls are what multiplies the sheets.
+  (all_facts, words) = find_facts(text)
+  if not ends_in_rolls(words) or not all_facts.any(fact => fact is :multiplier(_)) { return none }
+  (all_facts.filter(fact => not fact.counts("sheets")), words)
 }
 
 // The first fact of each kind counts, so "12 oz (340 g)" is 12 oz.
@@ -183,9 +345,8 @@ fn tidy(name: Str) -> Str {
 
 // Returns none if there is no name, or if no pack could be that size.
 pub fn read(text: Str) -> Label? {
-  spelled = text.replace("×", "x")
-  var (facts, words) = find_facts(unicode.words(spelled))
-  if facts.is_empty() and take_bare_count(edit words) is some(count) { facts.push(count) }
+  spelled = part_joined_sizes(text.replace("×", "x"))
+  (facts, words) = find_facts_in_rolls(spelled) else find_facts(spelled)
 
   joined = words.join(" ")
   name = tidy(joined)

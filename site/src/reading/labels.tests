@@ -55,6 +55,11 @@ test "no label makes the reader panic" (picks: List<u8>, noise: Text) {
     "pack",
     "of",
     "bags",
+    "rolls",
+    "sheets",
+    "/",
+    "1l/",
+    "size",
     "dozen",
     "()",
     "é",
@@ -98,5 +103,8 @@ test "sheets are counted if no rolls are, and rolls may come in several packs" {
   expect summary("Kitchen roll 100 sheets") == "Kitchen roll|100 sheets|100"
   expect summary("Paper 6 rolls, 200 sheets {each("x 2", "(Pack of 2)")}") == "Paper|2 × 6 rolls|12"
   expect summary("Paper 6 rolls (6 x 200 sheets)") == "Paper|6 rolls|6"
+  expect summary("Paper 6 rolls (200 sheets{each(" each", " per roll", "/roll")})")
+    == "Paper|6 rolls|6"
+  expect summary("Kitchen rolls 2 {each("x", "pack,")} 100 sheets") == "Kitchen rolls|2 ct|2"
   expect summary("24 Toilet Paper Rolls, 200 sheets") == "Toilet Paper Rolls|24 ct|24"
 }

@@ -30,7 +30,7 @@ fn split_price(words: [Str]) -> (List<Text>, Price)? {
 }
 
 // Takes the quantity from the front of "2 x Soap", "2x Soap" or "2 Soap 100 g". The number in
-// "2 kg Rice" or "12 Eggs" is part of the size.
+// "2 kg Rice" or "12 Eggs" is part of the size, and the one in "7 Up" is part of the name.
 fn split_quantity(label: Str) -> (Int?, Str) {
   (digits, after) = unicode.split_prefix_where(label, c => c is '0'..='9')
   quantity = digits.parse_digits(10) else return (none, label)
@@ -39,9 +39,12 @@ fn split_quantity(label: Str) -> (Int?, Str) {
     if rest.strip_prefix(sign) is some(name) { return (quantity, name) }
   }
 
+  whole = labels.read(label)
+  is_size = whole is some(it) and not it.name.starts_with(digits)
+  if is_size or label.lower_ascii().starts_with("7 up") { return (none, label) }
+
   size = labels.read(rest)?.size
-  is_quantity =
-    after.starts_with(" ") and size != sizes.unlabeled and size == labels.read(label)?.size
+  is_quantity = after.starts_with(" ") and size != sizes.unlabeled and size == whole?.size
   if is_quantity { (quantity, rest) } else { (none, label) }
 }
 
