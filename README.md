@@ -62,6 +62,7 @@ No reading of names is always right, so each of these is a simple rule with a li
 - A label that gives a number of rolls and of sheets is counted in rolls.
 - Numbers that belong to a name stay there, as in "Diapers size 4", "7 Up" and "All in 1 Dishwasher Tablets".
 - The limit: with two words between, as in "Andrex 16 Soft Toilet Rolls", the number stays in the name, and each size is a product until you join them. And the 7 in "Formula 7 Cleaning Tablets" is taken for a count.
+- A shelf life or a joined name that was saved while a size was part of the name follows its product. What's left and a quantity set by hand don't, and a count that was saved in sheets now reads as rolls, so give those again.
 
 ## How it decides
 

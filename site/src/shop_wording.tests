@@ -119,3 +119,20 @@ test "rolls are counted, and not their sheets" {
     .starts_with("You use about 6 rolls a week, which is 24 rolls for 28 days at home.")
   expect sums(tab) == ["$9.00", "$6.95", "$15.95"]
 }
+
+test "a shelf life that was saved under a name with a size in it still holds, and can be cleared" {
+  tab = open_with(on_both_days("4 x Olive oil 1 ltr $4.00 each"))
+  tab.store(
+    :local,
+    "household",
+    `{"terms": {"free_from": 40}, "brings_forward": true, "corrections": {"shelf_lives": {"olive oil 1 ltr": 30}}}`,
+  )
+  tab.reload()
+  expect ordered(tab) == ["4 × Olive oil"]
+
+  tab.click("Correct Olive oil")
+  expect tab.value("Keeps for") == "30"
+  tab.type("Keeps for", "")
+  tab.click("Save")
+  expect ordered(tab) == ["10 × Olive oil 6 early"]
+}

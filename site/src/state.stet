@@ -67,6 +67,15 @@ task follow_the_date {
   }
 }
 
+live outdated_keys = @corrected.outdated_keys(@past.purchases)
+
+task update_outdated_keys {
+  restart on @outdated_keys
+
+  new_keys = @outdated_keys
+  if not new_keys.is_empty() { @saved.change(it => it.corrections.rekey(new_keys)) }
+}
+
 pub fn use_orders(pasted: Orders) {
   // Whatever she tried out on the sample says nothing about her own household.
   if @is_sample { @saved.set(Household {}) }

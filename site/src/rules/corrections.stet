@@ -53,6 +53,52 @@ pub fn Corrections.set_other_names(edit self, key: Str, others: [Text]) {
   @set_shelf_life(key, given.min())
 }
 
+// An earlier version of the page left some sizes in a product's key, as in "olive oil 1 ltr". Such
+// a key has all the words of today's, and others from the label, in the label's order.
+fn had_key(purchase: Purchase, words: [Str]) -> Bool {
+  if not purchase.product.split(' ').list().all(word => words.has(word)) { return false }
+  var matched = 0
+  for word in kinds.plain_words(purchase.label) {
+    if matched < words.size and words[matched] == word { matched += 1 }
+  }
+
+  matched == words.size
+}
+
+// Returns today's key for each outdated one that has a shelf life or another name.
+pub fn Corrections.outdated_keys(self, purchases: [Purchase]) -> Map<Text, Text> {
+  names = products.names(purchases)
+  var found = Map<Text, Text>()
+  for key in @shelf_lives.keys() + @same_as.keys() + @same_as.values() {
+    if names.has(key) { continue }
+    words = key.split(' ').list()
+    purchase = purchases.first_where(it => had_key(it, words)) else continue
+    found[key] = purchase.product
+  }
+
+  found
+}
+
+// As when names are joined, the shortest shelf life holds, and counts don't carry over.
+pub fn Corrections.rekey(edit self, new_keys: Map<Text, Text>) {
+  for outdated, key in new_keys {
+    days = @shelf_lives.swap_remove(outdated) else continue
+    @shelf_lives[key] = min(days, @shelf_lives.get(key) else days)
+  }
+
+  joined = replace(edit @same_as, Map())
+  for name, product in joined {
+    other = @stands_for(new_keys.get(name) else name)
+    key = @stands_for(new_keys.get(product) else product)
+    if other == key { continue }
+    for follower in @same_as.keys() + [other] {
+      if @stands_for(follower) == other { @same_as[follower] = key }
+    }
+  }
+}
+
+fn Corrections.stands_for(self, name: Str) -> Text { @same_as.get(name) else name }
+
 // A name keeps its own supply if the product that it stood for has left the history.
 fn Corrections.renamed(self, purchases: [Purchase]) -> List<Purchase> {
   names = products.names(purchases)

@@ -25,3 +25,31 @@ test "joined products keep the shorter shelf life" {
   corrections.set_other_names("b", ["a"])
   expect corrections.shelf_lives.get("b") == 5
 }
+
+test "corrections under names that had a size in them go to the product, and no others move" {
+  purchases = [
+    ("rice", "Rice 2 kgs"), ("rice", "Rice 500 gr"), ("basmati", "Basmati"), ("pilau", "Pilau"),
+    ("milk", "Milk 2 L"),
+  ].map(((name, label)) => Purchase { ..bought(0, grams(1), name: name), label })
+
+  var corrections = Corrections {}
+  corrections.set_other_names("basmati", ["rice 2 kgs"])
+  corrections.set_other_names("rice 500 gr", ["pilau"])
+  for (key, days) in [("rice 2 kgs", 20), ("rice 500 gr", 90), ("2 milk", 100)] {
+    corrections.set_shelf_life(key, days)
+  }
+
+  corrections.rekey(corrections.outdated_keys(purchases))
+  expect corrections.shelf_lives.map((key, days) => "{key}: {days}").sorted()
+    == ["2 milk: 100", "rice: 20"]
+  expect corrections.same_as.map((name, key) => "{name}: {key}").sorted()
+    == ["pilau: basmati", "rice: basmati"]
+  expect corrections.outdated_keys(purchases).is_empty()
+}
+
+test "two sizes that were joined by hand need no joining once they're one product" {
+  var corrections = Corrections {}
+  corrections.set_other_names("rice 2 kgs", ["rice 500 gr"])
+  corrections.rekey(Map.of(["rice 2 kgs", "rice 500 gr"], key => (Text(key), Text("rice"))))
+  expect corrections.same_as.is_empty()
+}

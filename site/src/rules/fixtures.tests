@@ -16,7 +16,7 @@ pub fn bought(
   price: Money = 5,
   name: Str = "coffee",
 ) -> Purchase {
-  Purchase { day, product: name, name, size, packs, price }
+  Purchase { day, product: name, name, label: name, size, packs, price }
 }
 
 // This is a Monday.

@@ -10,6 +10,8 @@ pub data Purchase {
   // Identifies the product. It never includes the size.
   product: Text,
   name: Text,
+  // The name and the size, as the shop wrote them.
+  label: Text,
   size: PackSize,
   packs: Size,
   // The price of one pack.
