@@ -6,15 +6,18 @@ import ./dates
 import ./labels
 
 // A plural counts only if it's listed, since "PG Tips" is tea.
-const charge_words = [
-  "total", "subtotal", "tax", "taxes", "vat", "fee", "fees", "tip", "shipping", "delivery",
-  "discount", "savings", "coupon", "voucher", "refund", "balance", "payment", "paid", "visa",
-  "mastercard", "amex", "paypal",
-]
+table is_charge_word(word: Str) -> Bool {
+  "total" or "subtotal" or "tax" or "taxes" or "vat" => true
+  "fee" or "fees" or "tip" or "shipping" or "delivery" => true
+  "discount" or "savings" or "coupon" or "voucher" or "refund" => true
+  "balance" or "payment" or "paid" => true
+  "visa" or "mastercard" or "amex" or "paypal" => true
+  else => false
+}
 
 pub fn has_word(text: Str) -> Bool {
   lower = text.lower_ascii()
-  unicode.split_where(lower, c => not unicode.is_word_char(c)).any(word => charge_words.has(word))
+  unicode.split_where(lower, c => not unicode.is_word_char(c)).any(is_charge_word)
 }
 
 // Neither "(2 items)" nor the card's number in "Visa x1234" is a size, though each can read as one.

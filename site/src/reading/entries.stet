@@ -19,7 +19,7 @@ pub table Problem | message: Str {
 
 pub type Price = each(Money) | total(Money)
 
-pub data Entry { day: Day?, label: Text, packs: Int?, price: Price?, is_charge: Bool }
+pub data Entry { day: Day?, label: Text, packs: Int?, price: Price?, is_charge: Bool = false }
 
 // A name made of these words alone isn't a product, even if its line has a size or a quantity.
 const billing_words = [

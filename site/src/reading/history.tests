@@ -223,7 +223,8 @@ test "a heading starts its order even if it has a word for a charge" {
 
 test "such a heading's date may be unreadable, or show which way round the dates are" {
   expect purchases("Jan 5, 2027\nSoap $2\nOrder of February 2, total $2\nSoap $2").size == 1
-  expect purchases("Delivery 4/1/2027\nSoap $2\nDelivery 25/1/2027\nSoap $2")
+  (before, after) = each(("Delivery ", ""), ("", " Total paid $2"))
+  expect purchases("{before}4/1/2027{after}\nSoap $2\n{before}25/1/2027{after}\nSoap $2")
     == ["2027-01-04|soap||1|2.00", "2027-01-25|soap||1|2.00"]
 }
 

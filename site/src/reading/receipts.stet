@@ -61,13 +61,14 @@ fn read_item(words: [Str], day: Day?) -> Entry? {
   (rest, price) = try split_price(words)
   text = rest.join(" ")
   (quantity, label) = split_quantity(text)
-  Entry { day, label, packs: quantity else 1, price, is_charge: is_charge(words) }
+  Entry { day, label, packs: quantity else 1, price }
 }
 
 // Returns none for a line that starts a new order, whose date it stores in `day`.
 pub fn read(line: Str, edit day: Day?, is_day_first: Bool) -> Entry? {
   words = unicode.words(line)
-  if is_charge(words) and not charges.starts_order(words, split_price(words) is not none) {
+  reads_as_charge = is_charge(words)
+  if reads_as_charge and not charges.starts_order(words, split_price(words) is not none) {
     fail Problem.not_goods
   }
 
@@ -89,7 +90,7 @@ pub fn read(line: Str, edit day: Day?, is_day_first: Bool) -> Entry? {
     return none
   }
 
-  if item is not none { return item }
+  if item is not none and not reads_as_charge { return item }
 
   // The items under a date that can't be read mustn't join the order before.
   if dates.resembles(words) {
