@@ -48,7 +48,8 @@ No reading of names is always right, so each of these is a simple rule with a li
 
 - "(2 items)" is neither a size nor a quantity, and nor are a card's four digits at the end. A name made only of words such as "Service charge" or "Delivery fee" is left out even with a quantity.
 - A date in a charge, as in "Paid on Jan 6, 2027", is ignored. But a heading still starts its order: a line whose date comes before the word, one that begins with "Order", or one that begins with "Delivery" or "Your delivery" and has no price or other such word.
-- The limit: "Colgate Total $4.00" is left out until you write "1 x" before it, and a table's "Estimated tax" with a quantity of 1 is read as a product.
+- The limit: "Colgate Total $4.00" is left out until you write "1 x" before it, and a table's "Estimated tax" with a quantity of 1 is read as a product. So is "2 day shipping fees", whose number reads as a count, as in "12 eggs".
+- An open question for the owner: by the rule alone, a heading such as "Delivery date: Jan 4, 2027" is a charge. Its date is used anyway, since its items would otherwise join the order before.
 
 **Dishes and chilled food.** A food for people whose name has "with", "in", "and" or any "&" is never guessed to keep for 60 days or more. Nor is a food for people or pets whose name says "refrigerated" or "ready meal". In place of a long guess, its shelf life is unknown until you give one. Shorter guesses stand, as do those for household goods.
 
