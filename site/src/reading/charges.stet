@@ -10,9 +10,9 @@ table is_charge_word(word: Str) -> Bool {
   "total" or "subtotal" or "tax" or "taxes" or "vat" => true
   "fee" or "fees" or "tip" or "shipping" or "delivery" => true
   "discount" or "savings" or "coupon" or "voucher" or "refund" => true
-  "balance" or "payment" or "paid" => true
+  "balance" or "payment" or "paid"             => true
   "visa" or "mastercard" or "amex" or "paypal" => true
-  else => false
+  else                                         => false
 }
 
 pub fn has_word(text: Str) -> Bool {
@@ -22,7 +22,8 @@ pub fn has_word(text: Str) -> Bool {
 
 // Neither "(2 items)" nor the card's number in "Visa x1234" is a size, though each can read as one.
 pub fn states_size(label: Str) -> Bool {
-  words = unicode.words(label).map(word => unicode.trim_where(word, c => c is '(' | ')' | ':' | ',').lower_ascii())
+  words = unicode.words(label)
+    .map(word => unicode.trim_where(word, c => c is '(' | ')' | ':' | ',').lower_ascii())
   var kept = List<Text>()
   for position, word in words {
     next = words.get(position + 1) else ""

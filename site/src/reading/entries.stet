@@ -61,5 +61,13 @@ pub fn Entry.purchase(self, today: Day) -> Purchase {
     :total(amount) => amount.div(packs, :half_up)
   }
 
-  Purchase { day, product: product_key(words), name: label.name, label: @label, size: label.size, packs, price }
+  Purchase {
+    day,
+    product: product_key(words),
+    name: label.name,
+    label: @label,
+    size: label.size,
+    packs,
+    price,
+  }
 }
