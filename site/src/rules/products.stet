@@ -21,18 +21,22 @@ pub data Purchase {
 // A size that can go in the basket, at the price that was last paid for it.
 pub data Pack { label: Text, amount: Amount, price: Money } where amount > 0
 
-// The purchases are in order, oldest first.
 pub type Product {
   pub readonly key: Text,
   pub readonly purchases: List<Purchase>,
   // The size that the others are measured against.
   pub readonly reference: PackSize,
 } where purchases.size > 0
+  // The purchases are in order, oldest first.
+  claim every i in 0..@purchases.size {
+    every j in 0..i { @purchases[j].day <= @purchases[i].day }
+  }
 
 // Puts every purchase with the others of its product, whatever their sizes.
 fn group(purchases: [Purchase]) -> Map<Text, List<Purchase>> {
   claim every purchase in purchases { result.has(purchase.product) }
   claim every key, own in result { own == purchases.filter(purchase => purchase.product == key) }
+  claim every _, own in result { own.size > 0 }
 
   var groups = Map<Text, List<Purchase>>()
   for purchase in purchases { groups.get_or_insert(purchase.product, []).push(purchase) }
@@ -42,7 +46,13 @@ fn group(purchases: [Purchase]) -> Map<Text, List<Purchase>> {
 
 pub fn Product.new(key: Str, purchases: [Purchase]) -> Product {
   require purchases.size > 0
-  claim is_permutation(result.purchases, purchases)
+  claim result.key == key and is_permutation(result.purchases, purchases)
+
+  // It's measured by a size that was bought. A weight or volume is preferred, and then a count.
+  claim purchases.any(purchase => purchase.size == result.reference)
+  claim every purchase in purchases {
+    Int(purchase.size.unit.scale) <= Int(result.reference.unit.scale)
+  }
 
   // The latest of the sizes that say the most is the best one to measure by.
   clearest = purchases.max_by(purchase => (Int(purchase.size.unit.scale), purchase.day))
@@ -55,6 +65,9 @@ pub fn Product.new(key: Str, purchases: [Purchase]) -> Product {
 }
 
 pub fn gather(purchases: [Purchase]) -> List<Product> {
+  // Every purchase has a product, no product is there twice, and each has just its own purchases.
+  claim every purchase in purchases { result.any(product => product.key == purchase.product) }
+  claim result.all_distinct(product => product.key)
   claim every product in result {
     is_permutation(product.purchases, purchases.filter(purchase => purchase.product == product.key))
   }
@@ -62,7 +75,11 @@ pub fn gather(purchases: [Purchase]) -> List<Product> {
   group(purchases).map((key, own) => Product(key, own))
 }
 
-pub fn Product.latest(self) -> read Purchase { @purchases[@purchases.size - 1] }
+pub fn Product.latest(self) -> read Purchase {
+  claim @purchases.has(result) and every purchase in @purchases { purchase.day <= result.day }
+
+  @purchases[@purchases.size - 1]
+}
 
 pub fn Product.name(self) -> Str { @latest().name }
 
@@ -100,13 +117,29 @@ pub fn Product.has_guessed_size(self) -> Bool {
 
 // Returns a name for each product, by its key.
 pub fn names(purchases: [Purchase]) -> Map<Text, Text> {
+  claim every key: Text {
+    result.has(key) == purchases.any(purchase => purchase.product == key)
+  }
+
   Map.of(purchases, purchase => (purchase.product, purchase.name))
 }
 
 // Returns the days on which something was ordered, oldest first.
 pub fn order_days(purchases: [Purchase]) -> List<Day> {
+  claim every day: Day {
+    result.has(day) == purchases.any(purchase => purchase.day == day)
+  }
+
+  claim every i in 0..result.size {
+    every j in 0..i { result[j] < result[i] }
+  }
+
   var seen = Set<Day>(), days = List<Day>()
-  for purchase in purchases {
+  for at, purchase in purchases {
+    invariant every day: Day { days.has(day) == purchases[..at].any(it => it.day == day) }
+    invariant every day: Day { seen.has(day) == days.has(day) }
+    invariant days.all_distinct(day => day)
+
     if seen.add(purchase.day) { days.push(purchase.day) }
   }
 
