@@ -10,15 +10,38 @@ Calendar is Json
 
 pub fn date_of(day: Day) -> time.Date { time.Date.from_day_number(day) }
 
+// Day 4 was Monday, January 5, 1970.
+pub spec fn is_monday(day: Int) -> Bool { (day - 4).floor_mod(7) == 0 }
+
 // Day 0 was a Thursday.
-pub fn monday_of(day: Day) -> Day { day - (day + 3).floor_mod(7) }
+pub fn monday_of(day: Day) -> Day {
+  claim is_monday(result) and result <= day <= result + 6
+
+  day - (day + 3).floor_mod(7)
+}
+
+// This is true of a new calendar, and `set_away` keeps it so. It isn't a claim on the type, since
+// then one odd day in what's saved would make the whole household unreadable.
+pub spec fn Calendar.has_whole_weeks(self) -> Bool { @away_mondays.all(day => is_monday(day)) }
 
 pub fn Calendar.is_home(self, day: Day) -> Bool {
+  claim result == every monday in @away_mondays { day < monday or day > monday + 6 }
+
   not @away_mondays.any(monday => monday <= day and day - monday < 7)
 }
 
 // Marks the week that `day` is in, from Monday to Sunday.
 pub fn Calendar.set_away(edit self, day: Day, is_away: Bool) {
+  claim if (old self).has_whole_weeks() { @has_whole_weeks() }
+
+  // All seven days of that week change, and no others do.
+  claim if (old self).has_whole_weeks() {
+    every other: Day {
+      is_that_week = monday_of(day) <= other <= monday_of(day) + 6
+      @is_home(other) == if is_that_week { not is_away } else { (old self).is_home(other) }
+    }
+  }
+
   monday = monday_of(day)
   @away_mondays.retain(other => other != monday)
   if is_away { @away_mondays.push(monday) }

@@ -30,3 +30,18 @@ test "a supply runs out on a day at home, after all of its days" (
   expect calendar.is_home(end)
   expect calendar.home_days(from, end) == days
 }
+
+type DayInFourWeeks = Int where 0 <= it < 28
+
+test "a day is away just if its week was last marked so" (marks: List<(DayInFourWeeks, Bool)>) {
+  // These are the four weeks from Monday, January 5, 1970.
+  var calendar = Calendar {}, is_away = [false; 4]
+  for (day, mark) in marks {
+    calendar.set_away(4 + day, mark)
+    is_away[day / 7] = mark
+  }
+
+  for day in 0..28 { expect calendar.is_home(4 + day) == not is_away[day / 7] }
+
+  expect calendar.home_days(3, 33) == 30 - 7 * is_away.count(mark => mark)
+}
