@@ -5,6 +5,9 @@ import time
 // A date, counted in days from January 1, 1970.
 pub type Day = time.DayNumber
 
+// This is December 31, 9999. There's no later date.
+const last_date = 2_932_896
+
 pub data Calendar { away_mondays: List<Day> = [] }
 Calendar is Json
 
@@ -60,7 +63,12 @@ pub fn Calendar.home_days(self, from: Day, to: Day) -> Size {
 }
 
 // Returns the first day at home that isn't covered by a supply that lasts for `days` days at home.
+// A slip such as "1 g" for "1 kg" can make a supply outlast all dates, and it then gets the last.
 pub fn Calendar.first_day_without(self, from: Day, days: Size) -> Day {
+  claim result >= from
+  claim result == last_date
+    or (@is_home(result) and range_list(from, result).count(day => @is_home(day)) == days)
+
   home_for_good = (@away_mondays.max() else from) + 7
   var day = from, remaining: Int = days
   while day < home_for_good and (remaining > 0 or not @is_home(day)) {
@@ -68,5 +76,5 @@ pub fn Calendar.first_day_without(self, from: Day, days: Size) -> Day {
     day += 1
   }
 
-  day + remaining
+  min(day + remaining, last_date)
 }

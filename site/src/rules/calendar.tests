@@ -45,3 +45,5 @@ test "a day is away just if its week was last marked so" (marks: List<(DayInFour
 
   expect calendar.home_days(3, 33) == 30 - 7 * is_away.count(mark => mark)
 }
+
+expect "{date_of(Calendar {}.first_day_without(0, 9_000_000))}" == "9999-12-31"

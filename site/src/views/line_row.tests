@@ -88,3 +88,10 @@ test "a pack with no size can be picked beside one that has a size" {
   tab.type("Size of Tea", "$3.00 each")
   expect sums(tab)[0] == "$3.00"
 }
+
+test "a slip that makes a supply outlast all dates doesn't break the page" {
+  tab = open_with("2026-10-01,Rice 1 g,1,1.00\n2027-02-01,Rice 25 kg,1,30.00")
+  expect tab.texts(css(".reason"))[0].ends_with("What's left lasts until Dec 31, 9999.")
+  tab.click("Correct Rice")
+  expect tab.texts(css(".recent li")) == ["Oct 1: 1 × 1 g", "Feb 1: 1 × 25 kg"]
+}

@@ -86,3 +86,10 @@ test "a count on the day of an order includes that order" {
   correct(tab, "Coffee", "Left at home today", "600")
   expect stocks(tab) == ["600 g left, by your count"]
 }
+
+test "the largest count that can be typed doesn't break the page" {
+  tab = open_with()
+  correct(tab, "Milk", "Left at home today", "1000000")
+  expect ordered(tab) == ["1 × Coffee"]
+  expect stocks(tab)[2] == "1,000,000 L left, by your count"
+}
