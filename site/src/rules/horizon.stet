@@ -18,10 +18,16 @@ pub fn Horizon.percent_at(self, day: Int) -> F64 {
   F64((day - @first()).clamp(0, days)) * 100.0 / F64(days)
 }
 
+// Whether a day is still to come, and in one of the strip's weeks. Day 4 was a Monday.
+spec fn Horizon.offers(self, day: Int) -> Bool {
+  day > @today and (day - 4).floor_div(7) - (@today - 4).floor_div(7) < weeks
+}
+
 // Returns the date that she picked. If there is none, or it has come, her usual gap is used
 // instead.
 pub fn Horizon.next_delivery(self, picked: Day?, order_days: [Day]) -> Day {
-  claim @today < result <= @last()
+  claim @offers(result)
+  claim if picked is some(day) and @offers(day) { result == day }
 
   if picked is some(day) and @today < day <= @last() { return day }
   @today + 7 * usual_weeks(order_days).clamp(1, weeks - 1)
