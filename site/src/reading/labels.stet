@@ -97,6 +97,12 @@ fn all_parts(words: [Str]) -> List<Part> {
 type Fact = measure(PackSize) | count(PackSize) | multiplier(Int)
 
 fn sized(thousandths: Int, unit: Unit, noun: Str) -> PackSize? {
+  // The number on a label is converted by its unit, and rounded down to a thousandth of a gram.
+  claim match result {
+    some(size) => size.unit == unit and 0 <= thousandths * unit.amount - 1_000 * size.amount < 1_000
+    none => thousandths * unit.amount < 1_000
+  }
+
   amount = thousandths * unit.amount / 1_000
   if amount <= 0 { return none }
   PackSize { label: "{number_text(thousandths)} {noun}", unit, amount }

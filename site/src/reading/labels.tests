@@ -108,3 +108,32 @@ test "sheets are counted if no rolls are, and rolls may come in several packs" {
   expect summary("Kitchen rolls 2 {each("x", "pack,")} 100 sheets") == "Kitchen rolls|2 ct|2"
   expect summary("24 Toilet Paper Rolls, 200 sheets") == "Toilet Paper Rolls|24 ct|24"
 }
+
+test "every word for a unit gives that unit's grams or milliliters" {
+  for (spellings, in_eight) in [
+    ("g, gr, gram, grams, ml, milliliter, milliliters, millilitre, millilitres", 8),
+    ("kg, kgs, kilo, kilos, kilogram, kilograms", 8_000),
+    ("l, ltr, ltrs, liter, liters, litre, litres", 8_000),
+    ("cl", 80),
+    ("oz, ounce, ounces", 226),
+    ("lb, lbs, pound, pounds", 3_628),
+    ("fl oz, floz, fluid ounces, fluid-ounce, fluid-ounces", 236),
+    ("pt, pint, pints", 3_785),
+    ("qt, quart, quarts", 7_570),
+    ("gal, gallon, gallons", 30_283),
+  ] {
+    for unit in spellings.split_text(", ") {
+      label = read("Acme 8 {unit}") else panic("{unit} wasn't read")
+      expect (unit, label.name, label.size.amount / 1_000) == (unit, "Acme", in_eight)
+    }
+  }
+}
+
+test "every word for a container multiplies what one holds" {
+  containers = "pack packs pk box boxes can cans tin tins jar jars bottle bottles carton tub "
+    + "pouch pouches bar bars"
+  for word in containers.split(' ') {
+    expect summary("Acme 330 ml, 6 {word}") == "Acme|6 × 330 ml|1980"
+    expect read("Acme 330 ml, 6 {word}")?.size.piece == 330_000
+  }
+}

@@ -1,6 +1,6 @@
 // Gathers the lines of past orders into products, each of which is one supply at home.
 import ./calendar { Day }
-import ./sizes { Amount, PackSize }
+import ./sizes { Amount, PackSize, held_by }
 
 pub type Money = Decimal(2)
 
@@ -106,6 +106,8 @@ pub fn Product.amount_of(self, purchase: Purchase) -> Amount {
   claim if purchase.size.unit.scale == @reference.unit.scale {
     result == purchase.packs * purchase.size.amount
   }
+
+  claim result == purchase.packs * held_by(purchase.size, @reference)
 
   purchase.packs * purchase.size.amount_like(@reference)
 }

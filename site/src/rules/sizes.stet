@@ -28,6 +28,42 @@ pub table Unit | symbol: Str | amount: Amount | scale: Scale {
   pack         | ""          | 1_000          | :unlabeled
 }
 
+// The legal definition of each weight or volume, in billionths of a gram or of a milliliter. A
+// pound is 453.59237 g, and a gallon is 231 cubic inches.
+spec fn defined_size(unit: Unit) -> Int? {
+  (gram, pound, gallon) = (1_000_000_000, 453_592_370_000, 231 * 254 * 254 * 254 * 1_000)
+  match unit {
+    :gram | :milliliter => gram
+    :centiliter => 10 * gram
+    :kilogram | :liter => 1_000 * gram
+    :pound => pound
+    :ounce => pound / 16
+    :gallon => gallon
+    :quart => gallon / 4
+    :pint => gallon / 8
+    :fluid_ounce => gallon / 128
+    :item | :pack => none
+  }
+}
+
+pub proof fn units_convert(unit: Unit) {
+  // All weights and volumes are on one scale, and are right to within 0.002%.
+  claim if defined_size(unit) is some(exact) {
+    unit.scale == :measured and (unit.amount * 1_000_000 - exact).abs() * 50_000 <= exact
+  } else {
+    unit.scale != :measured and unit.amount == one_item
+  }
+
+  // Their rounding never makes two labels for the same amount differ.
+  claim Unit.kilogram.amount == 1_000 * Unit.gram.amount
+    and Unit.liter.amount == 1_000 * Unit.milliliter.amount
+    and Unit.liter.amount == 100 * Unit.centiliter.amount
+    and Unit.pound.amount == 16 * Unit.ounce.amount
+    and Unit.pint.amount == 16 * Unit.fluid_ounce.amount
+    and Unit.quart.amount == 2 * Unit.pint.amount
+    and Unit.gallon.amount == 4 * Unit.quart.amount
+}
+
 pub data PackSize {
   // The size as it's shown, such as "12 × 85 g". It's empty if the order gave none.
   label: Text,
@@ -38,6 +74,16 @@ pub data PackSize {
 } where amount > 0
 
 pub const unlabeled = PackSize { label: "", unit: :pack, amount: one_item }
+
+// What a pack adds to a supply. On the supply's scale it adds what its label says, and a count of
+// pieces adds what they hold, if that's known. Any other pack counts as the reference does.
+pub spec fn held_by(size: PackSize, reference: PackSize) -> Int {
+  match (size.unit.scale, reference.piece) {
+    (scale, _) if scale == reference.unit.scale => size.amount
+    (:counted, some(piece)) => max(1, piece * size.amount / 1_000)
+    else => reference.amount
+  }
+}
 
 // Returns what this pack holds on the scale of `reference`, or none if the labels don't tell.
 pub fn PackSize.measured_like(self, reference: PackSize) -> Amount? {
@@ -52,6 +98,7 @@ pub fn PackSize.measured_like(self, reference: PackSize) -> Amount? {
 pub fn PackSize.amount_like(self, reference: PackSize) -> Amount {
   claim result > 0
   claim if @unit.scale == reference.unit.scale { result == @amount }
+  claim result == held_by(self, reference)
 
   max(1, @measured_like(reference) else reference.amount)
 }
