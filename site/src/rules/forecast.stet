@@ -41,13 +41,45 @@ pub type Outlook = known(Forecast) | unknown(Doubt)
 pub data Timeline { calendar: Calendar, today: Day, last_order: Day }
 
 pub fn recent_purchases(product: Product) -> List<Purchase> {
+  // A purchase is recent if fewer than eight of the product's orders came after it.
+  claim result == product.purchases.filter(purchase => {
+    products.order_days(product.purchases).count(day => day > purchase.day) < recent_orders
+  })
+
+  claim result.has(product.latest())
+  claim every purchase in result { result[0].day <= purchase.day <= product.latest().day }
+
   days = products.order_days(product.purchases)
   since = days[max(0, days.size - recent_orders)]
+  prove every purchase in product.purchases {
+    (days.count(day => day > purchase.day) < recent_orders) == (purchase.day >= since)
+  } by {
+    if days.find(purchase.day) is some(at) { count_of_later_days(days, at) }
+  }
+
   product.purchases.filter(purchase => purchase.day >= since)
+}
+
+proof fn count_of_later_days(days: [Day], at: Int) {
+  require 0 <= at < days.size
+  require every i in 0..days.size {
+    every j in 0..i { days[j] < days[i] }
+  }
+
+  claim days.count(day => day > days[at]) == days.size - 1 - at
+
+  count_join(days[..at + 1], days[at + 1..], day => day > days[at])
+}
+
+spec fn days_at_home(calendar: Calendar, from: Day, to: Day) -> Int {
+  range_list(from, to).count(day => calendar.is_home(day))
 }
 
 // What was bought before the latest order is taken to have been used by the time of that order.
 fn pace_of(product: Product, recent: [Purchase], calendar: Calendar) -> Pace? {
+  spec observed = days_at_home(calendar, recent[0].day, product.latest().day)
+  claim (result is none) == (observed < min_days_observed)
+  claim if result is some(pace) { pace.days == observed }
   claim if result is some(pace) {
     earlier = recent.filter(purchase => purchase.day < product.latest().day)
     pace.amount == earlier.sum(purchase => product.amount_of(purchase))
