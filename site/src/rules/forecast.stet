@@ -2,7 +2,7 @@
 import json { Json }
 import ./calendar { Calendar, Day }
 import ./products { Product, Purchase }
-import ./sizes { Amount, Scale }
+import ./sizes { Amount, Scale, held_by }
 import ./supply { Pace, Supply }
 
 // Habits change, so only this many of a product's latest orders count.
@@ -46,7 +46,7 @@ pub fn recent_purchases(product: Product) -> List<Purchase> {
     products.order_days(product.purchases).count(day => day > purchase.day) < recent_orders
   })
 
-  claim result.has(product.latest())
+  claim result.last() == product.latest()
   claim every purchase in result { result[0].day <= purchase.day <= product.latest().day }
 
   days = products.order_days(product.purchases)
@@ -57,7 +57,12 @@ pub fn recent_purchases(product: Product) -> List<Purchase> {
     if days.find(purchase.day) is some(at) { count_of_later_days(days, at) }
   }
 
+  proof filter_keeps_last(product.purchases, purchase => purchase.day >= since)
   product.purchases.filter(purchase => purchase.day >= since)
+}
+
+proof fn filter_keeps_last(purchases: [Purchase], keeps: fn(Purchase) -> Bool) {
+  claim if purchases.last() is some(last) and keeps(last) { purchases.filter(keeps).last() == last }
 }
 
 proof fn count_of_later_days(days: [Day], at: Int) {
@@ -82,7 +87,7 @@ fn pace_of(product: Product, recent: [Purchase], calendar: Calendar) -> Pace? {
   claim if result is some(pace) { pace.days == observed }
   claim if result is some(pace) {
     earlier = recent.filter(purchase => purchase.day < product.latest().day)
-    pace.amount == earlier.sum(purchase => product.amount_of(purchase))
+    pace.amount == earlier.sum(it => it.packs * held_by(it.size, product.reference))
   }
 
   last_day = product.latest().day
@@ -92,12 +97,57 @@ fn pace_of(product: Product, recent: [Purchase], calendar: Calendar) -> Pace? {
   Pace { amount: used.sum(purchase => product.amount_of(purchase)), days }
 }
 
+// A Level whose amount has no limit.
+spec data Stock { day: Day, amount: Int }
+
+// A stock goes down at the pace on each day at home, until nothing is left.
+spec fn Stock.left_on(self, day: Day, pace: Pace, calendar: Calendar) -> Int {
+  max(0, @amount - pace.amount * days_at_home(calendar, @day, day) / pace.days)
+}
+
+// The stock just after the last of these purchases, each of which goes on top of what was left.
+spec fn Stock.after(
+  self,
+  purchases: [Purchase],
+  product: Product,
+  pace: Pace,
+  calendar: Calendar,
+) -> Stock {
+  last = purchases.last() else return self
+  before = @after(purchases[..purchases.size - 1], product, pace, calendar)
+  added = last.packs * held_by(last.size, product.reference)
+  Stock { day: last.day, amount: before.left_on(last.day, pace, calendar) + added }
+}
+
+spec fn last_stock(levels: [Level]) -> Stock {
+  last = levels.last() else return Stock { day: 0, amount: 0 }
+  Stock { day: last.day, amount: last.amount }
+}
+
+// The stock after the latest purchase or count. It starts from her count, if there's one, and adds
+// only what she bought after that. Otherwise it starts from nothing.
+spec fn latest_stock(
+  product: Product,
+  recent: [Purchase],
+  count: Count?,
+  pace: Pace,
+  calendar: Calendar,
+) -> Stock {
+  counted = count else return Stock { day: 0, amount: 0 }.after(recent, product, pace, calendar)
+  since = recent.filter(purchase => not counted.includes(purchase))
+  Stock { day: counted.day, amount: counted.amount }.after(since, product, pace, calendar)
+}
+
 // Returns what is left of this level on a later day, if nothing is bought in between.
 pub fn Level.left_on(self, day: Day, pace: Pace, calendar: Calendar) -> Amount {
+  claim result == Stock { day: @day, amount: @amount }.left_on(day, pace, calendar)
+
   max(0, @amount - pace.used_in(calendar.home_days(@day, day)))
 }
 
 fn Count.includes(self, purchase: Purchase) -> Bool {
+  claim result == if purchase.day == @day { @includes_days_order } else { purchase.day < @day }
+
   purchase.day < @day or (purchase.day == @day and @includes_days_order)
 }
 
@@ -115,7 +165,12 @@ fn restock(
   pace: Pace,
   calendar: Calendar,
 ) {
-  for purchase in purchases {
+  claim last_stock(levels) == last_stock(old levels).after(purchases, product, pace, calendar)
+
+  for at, purchase in purchases {
+    invariant last_stock(levels)
+      == last_stock(old levels).after(purchases[..at], product, pace, calendar)
+
     left = levels.last()?.left_on(purchase.day, pace, calendar) else 0
     levels.push(Level { day: purchase.day, amount: left + product.amount_of(purchase) })
   }
@@ -128,12 +183,15 @@ fn levels_of(
   pace: Pace,
   calendar: Calendar,
 ) -> List<Level> {
+  claim last_stock(result) == latest_stock(product, recent, count, pace, calendar)
+
   var levels = List<Level>()
   if count is some(counted) {
-    before = recent.count(purchase => counted.includes(purchase))
-    restock(edit levels, product, recent[..before], pace, calendar)
+    before = recent.filter(purchase => counted.includes(purchase))
+    since = recent.filter(purchase => not counted.includes(purchase))
+    restock(edit levels, product, before, pace, calendar)
     levels.push(Level { day: counted.day, amount: counted.amount })
-    restock(edit levels, product, recent[before..], pace, calendar)
+    restock(edit levels, product, since, pace, calendar)
   } else {
     restock(edit levels, product, recent, pace, calendar)
   }
@@ -150,6 +208,48 @@ fn has_lapsed(latest: Level, pace: Pace, timeline: Timeline) -> Bool {
 pub fn estimate(product: Product, last_count: Count?, timeline: Timeline) -> Outlook {
   claim (result is :unknown(:bought_once)) == product.is_bought_once()
 
+  spec orders = recent_purchases(product)
+  spec observed = days_at_home(timeline.calendar, orders[0].day, product.latest().day)
+  claim (result is :unknown(:too_soon))
+    == (not product.is_bought_once() and observed < min_days_observed)
+
+  // The pace is what was bought before the latest order, over the days at home until that order.
+  claim if result is :known(found) {
+    earlier = orders.filter(purchase => purchase.day < product.latest().day)
+    found.supply.pace.days == observed
+      and found.supply.pace.amount
+        == earlier.sum(it => it.packs * held_by(it.size, product.reference))
+  }
+
+  // What's left follows from her count, the purchases since and the days at home.
+  spec usable = if last_count is some(it)
+      and it.includes(orders[0])
+      and it.scale == product.reference.unit.scale {
+    last_count
+  } else {
+    none
+  }
+
+  claim if result is :known(found) {
+    (rate, weeks) = (found.supply.pace, timeline.calendar)
+    found.supply.left
+      == latest_stock(product, orders, usable, rate, weeks).left_on(timeline.today, rate, weeks)
+  }
+
+  // If she counted today, and has bought none since, what's left is just what she said.
+  claim if result is :known(found)
+      and usable is some(it)
+      and it.day == timeline.today
+      and it.includes(product.latest()) {
+    found.supply.left == it.amount
+  }
+
+  // A product is dropped only after 60 days at home in which she neither bought nor counted it.
+  claim if result is :unknown(:lapsed) {
+    last_seen = max(product.latest().day, usable?.day else product.latest().day)
+    days_at_home(timeline.calendar, last_seen, timeline.last_order) >= min_days_lapsed
+  }
+
   if product.is_bought_once() { return :unknown(:bought_once) }
   recent = recent_purchases(product)
   pace = pace_of(product, recent, timeline.calendar) else return :unknown(:too_soon)
@@ -157,6 +257,19 @@ pub fn estimate(product: Product, last_count: Count?, timeline: Timeline) -> Out
   count = if last_count is some(it) and it.applies_to(product, recent) { last_count } else { none }
   levels = levels_of(product, recent, count, pace, timeline.calendar)
   latest = levels[levels.size - 1]
+  prove if count is some(it) and it.includes(product.latest()) {
+    recent.filter(purchase => not it.includes(purchase)).is_empty()
+  }
+
+  prove if count is some(it) and not it.includes(product.latest()) {
+    recent.filter(purchase => not it.includes(purchase)).last() == product.latest()
+  } by {
+    if count is some(it) {
+      filter_keeps_last(recent, purchase => not it.includes(purchase))
+    }
+  }
+
+  prove latest.day == max(product.latest().day, count?.day else product.latest().day)
   if has_lapsed(latest, pace, timeline) { return :unknown(:lapsed) }
 
   left = latest.left_on(timeline.today, pace, timeline.calendar)
