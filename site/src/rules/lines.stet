@@ -3,7 +3,8 @@
 import json { Json }
 import ./calendar { Calendar, Day }
 import ./forecast { Count, Outlook, Timeline }
-import ./products { Money, Pack, Product }
+import ./products { Money, Pack, Product, Purchase }
+import ./sizes { held_by }
 import ./supply { Supply, is_used_up, lasts }
 
 // Goods count as long-lasting if they keep for at least this many days.
@@ -24,6 +25,15 @@ pub type Item {
   pub readonly packs: List<Pack>,
 }
   claim if @product.is_bought_once() { @outlook is :unknown(_) }
+  claim @packs.size > 0
+
+spec fn is_last_of_its_size(pack: Pack, purchases: [Purchase], product: Product) -> Bool {
+  any at, purchase in purchases {
+    (pack.label, pack.price) == (purchase.size.label, purchase.price)
+      and pack.amount == held_by(purchase.size, product.reference)
+      and every later in at + 1..purchases.size { purchases[later].size.label != pack.label }
+  }
+}
 
 pub fn Item.new(
   product: Product,
@@ -31,6 +41,15 @@ pub fn Item.new(
   shelf_life: ShelfLife?,
   timeline: Timeline,
 ) -> Item {
+  claim result.product == product and result.shelf_life == shelf_life
+  claim result.outlook == forecast.estimate(product, count, timeline)
+
+  // Each recent size is offered once, with what it holds and the price that was last paid for it.
+  spec recent = forecast.recent_purchases(product)
+  claim result.packs.all_distinct(pack => pack.label)
+  claim every purchase in recent { result.packs.any(pack => pack.label == purchase.size.label) }
+  claim every pack in result.packs { is_last_of_its_size(pack, recent, product) }
+
   var packs = List<Pack>()
   for purchase in reverse forecast.recent_purchases(product) {
     if not packs.any(pack => pack.label == purchase.size.label) {
@@ -42,13 +61,22 @@ pub fn Item.new(
 }
 
 pub fn Item.supply(self) -> Supply? {
+  claim match @outlook {
+    :known(found) => result == found.supply
+    :unknown(_) => result is none
+  }
+
   if @outlook is :known(found) { found.supply } else { none }
 }
 
 // The basket arrives `today`, and has to last until the next delivery arrives on `until`.
 pub data Period { calendar: Calendar, today: Day, until: Day }
 
-pub fn Period.home_days(self) -> Size { @calendar.home_days(@today, @until) }
+pub fn Period.home_days(self) -> Size {
+  claim result == range_list(@today, @until).count(day => @calendar.is_home(day))
+
+  @calendar.home_days(@today, @until)
+}
 
 // Counts the days at home before something that arrives today expires. It also ages while nobody is
 // there to use it.
@@ -72,6 +100,7 @@ pub type Line {
   // A quantity that was set by hand, in place of the other two.
   pub readonly chosen: Size?,
 }
+  claim @item.packs.has(@pack)
   // A product that was bought only once is in the basket only if she put it there.
   claim if @item.product.is_bought_once() { @needed == 0 and @forward == 0 }
   // The packs that are needed last until the next delivery, and one fewer wouldn't.
@@ -100,6 +129,13 @@ fn Item.packs_to_last(self, pack: Pack, days: Size) -> Size {
 pub fn Line.new(item: Item, period: Period, choice: Choice) -> Line {
   claim result.item == item and result.period == period
   claim result.chosen is none or result.chosen == choice.packs
+  claim result.forward == 0
+
+  // What she picked is used, for as long as its size is on offer.
+  claim if choice.size is none { result.chosen == choice.packs }
+  claim if item.packs.any(pack => choice.size == pack.label) {
+    choice.size == result.pack.label and result.chosen == choice.packs
+  }
 
   days = period.home_days()
   cheapest = item.packs.min_by(pack => pack.price * item.packs_to_last(pack, days))
@@ -122,7 +158,17 @@ pub fn Line.packs(self) -> Size {
   @chosen else (@needed + @forward)
 }
 
-pub fn Line.cost(self) -> Money { @pack.price * @packs() }
+pub fn Line.cost(self) -> Money {
+  claim result.units == @cents()
+
+  @pack.price * @packs()
+}
+
+pub spec fn Line.quantity(self) -> Int {
+  if @chosen is some(packs) { packs } else { @needed + @forward }
+}
+
+pub spec fn Line.cents(self) -> Int { @quantity() * @pack.price.units }
 
 // Returns the first day at home without the product, if this many packs were bought.
 pub fn Line.runs_out(self, packs: Size) -> Day? {

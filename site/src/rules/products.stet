@@ -93,6 +93,9 @@ pub fn Product.is_bought_once(self) -> Bool {
 }
 
 pub fn Product.pack_of(self, purchase: Purchase) -> Pack {
+  claim result.label == purchase.size.label and result.price == purchase.price
+  claim result.amount == held_by(purchase.size, @reference)
+
   Pack {
     label: purchase.size.label,
     amount: purchase.size.amount_like(@reference),
