@@ -192,8 +192,26 @@ pub fn Line.home_expiry(self) -> Day? {
   if is_relied_on and not found.is_counted { expiry } else { none }
 }
 
+// Whether this many packs may be bought early. They have to be finished before they expire, and the
+// last of them has to be opened soon.
+pub spec fn Line.may_bring_forward(self, packs: Int) -> Bool {
+  if packs == 0 { return true }
+  at_home = @item.supply() else return false
+  shelf_life = @item.shelf_life else return false
+  @chosen is none
+    and shelf_life >= long_lasting_days
+    and is_used_up(at_home, (@needed + packs) * @pack.amount, @period.fresh_days(shelf_life))
+    and not lasts(
+      at_home,
+      (@needed + packs - 1) * @pack.amount,
+      @period.home_days() + look_ahead_days,
+    )
+}
+
 // Returns how many packs may be brought forward, on top of those that are needed.
 pub fn Line.forward_limit(self) -> Size {
+  claim every packs: Size { @may_bring_forward(packs) == (packs <= result) }
+
   at_home = @item.supply() else return 0
   shelf_life = @item.shelf_life else return 0
   if @chosen is not none or shelf_life < long_lasting_days { return 0 }
@@ -204,6 +222,7 @@ pub fn Line.forward_limit(self) -> Size {
 
 pub fn Line.bring_forward(edit self, packs: Size) {
   claim identical(self, Line { ..old self, forward: @forward })
+  claim @forward == min(packs, (old self).forward_limit())
 
   @forward = min(packs, @forward_limit())
 }
