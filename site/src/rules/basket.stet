@@ -13,17 +13,49 @@ Terms is Json
 // Every product has a line, even if it has no packs.
 pub data Basket { lines: List<Line>, terms: Terms }
 
-pub fn Basket.packs(self) -> Int { @lines.sum(line => line.packs()) }
+// What the goods come to, in cents.
+spec fn Basket.cents(self) -> Int { @lines.sum(line => line.cents()) }
 
-pub fn Basket.goods(self) -> Money { @lines.sum(line => line.cost()) }
+// The fee is owed if anything at all is ordered, and the goods fall short of free delivery.
+spec fn Basket.fee_cents(self) -> Int {
+  is_owed = @lines.any(line => line.quantity() > 0) and @cents() < @terms.free_from.units
+  if is_owed { @terms.fee.units } else { 0 }
+}
 
-pub fn Basket.forward_cost(self) -> Money { @lines.sum(line => line.pack.price * line.forward) }
+pub fn Basket.packs(self) -> Int {
+  claim result == @lines.sum(line => line.quantity())
+  claim (result == 0) == @lines.all(line => line.quantity() == 0)
+
+  @lines.sum(line => line.packs())
+}
+
+pub fn Basket.goods(self) -> Money {
+  claim result.units == @cents()
+
+  @lines.sum(line => line.cost())
+}
+
+pub fn Basket.forward_cost(self) -> Money {
+  claim result.units == @lines.sum(line => line.forward * line.pack.price.units)
+
+  @lines.sum(line => line.pack.price * line.forward)
+}
 
 pub fn Basket.delivery(self) -> Money {
+  claim result.units == @fee_cents()
+
   if @packs() == 0 or @goods() >= @terms.free_from { 0 } else { @terms.fee }
 }
 
-pub fn Basket.total(self) -> Money { @goods() + @delivery() }
+pub fn Basket.total(self) -> Money {
+  claim result.units == @cents() + @fee_cents()
+
+  // She never pays for an empty basket, or pays more than the goods once they earn free delivery.
+  claim if @lines.is_empty() { result == 0 }
+  claim if @cents() >= @terms.free_from.units { result.units == @cents() }
+
+  @goods() + @delivery()
+}
 
 // Returns the basket with the cheapest set of packs brought forward that makes delivery free.
 // Returns none if there is no fee to save, or too little that may be brought forward.

@@ -68,3 +68,25 @@ test "living through the days finishes what was brought forward in time" (
 
   expect stocked.forward == 0 or grams_left <= 0
 }
+
+type Cents = Int where 0 <= it <= 900
+type Goods = List<(Cents, Months)> where it.size <= 4
+
+test "a basket is topped up for what the best of all combinations costs" (
+  goods: Goods,
+  wanted: u16,
+) {
+  free_from = Int(wanted) % 4_000
+  needed = goods.sum(((cents, _)) => Int(cents))
+
+  // What's at home and the needed pack last for 30 days, and a fourth early pack isn't due soon.
+  var sums: List<Int> = [needed]
+  for (cents, keeps) in goods {
+    sums = sums.flat_map(sum => List.filled_by(min(3, (keeps - 30) / 20) + 1, n => sum + n * cents))
+  }
+
+  in_basket = goods.map(((cents, keeps)) => line(Money.units(cents), shelf_life: keeps))
+  topped = basket(in_basket, Money.units(free_from)).topped_up()
+  best = if needed >= free_from { none } else { sums.filter(sum => sum >= free_from).min() }
+  expect topped?.total().units == best
+}
