@@ -1,6 +1,6 @@
 // The whole order: its lines, what it costs, and how it can earn free delivery.
 import json { Json }
-import ./cover
+import ./cover { Offer }
 import ./lines { Line }
 import ./products { Money }
 
@@ -72,17 +72,11 @@ pub fn Basket.topped_up(self) -> Basket? {
 
   if @delivery() == 0 { return none }
 
-  // Each pack on offer is listed by the position of its line.
-  var offers = List<Size>()
-  for position, line in @lines { offers.grow_by(line.forward_limit(), position) }
-
-  prices = offers.map(position => Size(@lines[position].pack.price.units))
-  picked = try cover.cheapest(prices, (@terms.free_from - @goods()).units)
+  offers = @lines.map(line => Offer { price: line.pack.price.units, most: line.forward_limit() })
+  counts = try cover.cheapest(offers, (@terms.free_from - @goods()).units)
 
   var topped = self
-  for position, edit line in topped.lines {
-    line.bring_forward(picked.count(offer => offers[offer] == position))
-  }
+  for position, edit line in topped.lines { line.bring_forward(counts[position]) }
 
   if topped.goods() >= @terms.free_from { topped } else { none }
 }

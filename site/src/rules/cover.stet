@@ -1,33 +1,54 @@
 // Finds the cheapest way to spend at least a given sum.
 
-// Returns the positions of the prices that add up to `target` or as little over it as possible, or
-// none if all of them together fall short.
-pub fn cheapest(prices: [Size], target: Size) -> List<Size>? {
-  if target == 0 { return [] }
+// Up to `most` packs may be bought at this price.
+pub data Offer { price: Size, most: Size }
 
-  // Each sum under the target that can be made, with the position of the price that first made it.
-  var last_added = Map<Int, Size>()
-  var best: (Int, Size)? = none
-  for position, price in prices {
-    for sum in [0] + last_added.keys() {
-      total = sum + price
-      if total < target {
-        if not last_added.has(total) { last_added[total] = position }
-      } else if best is not some((least, _)) or total < least {
-        best = (total, position)
-      }
-    }
+// A sum was first made by adding this many packs of the offer at `position` to a smaller sum.
+data Step { position: Size, packs: Size }
 
-    if best is some((least, _)) and least == target { break }
+// The sums that the offers so far can make, and the least of them that reaches the target. Those
+// that are over the target are kept only if they were the least when they were found.
+type Search { target: Size, steps: Map<Int, Step> = Map(), least: Int? = none }
+
+// Returns how many packs of each offer add up to `target` or as little over it as possible, or none
+// if all of them together fall short.
+pub fn cheapest(offers: [Offer], target: Size) -> List<Size>? {
+  if target == 0 { return List.filled(offers.size, Size(0)) }
+
+  var search = Search { target }
+  for position, offer in offers { search.add(position, offer) }
+
+  search.packs_for(try search.least, offers)
+}
+
+fn Search.add(edit self, position: Size, offer: Offer) {
+  if offer.most == 0 or offer.price == 0 or @least == @target { return }
+
+  short_sums = [0] + @steps.keys().filter(sum => sum < @target)
+
+  // Packs beyond those that reach the target by themselves would only cost more.
+  useful = min(offer.most, @target.ceil_div(offer.price))
+  for packs in 1..useful + 1 {
+    for sum in short_sums { @note(sum + packs * offer.price, Step { position, packs }) }
+
+    if @least == @target { return }
   }
+}
 
-  (total, last) = try best
-  var picked: List<Size> = [last], rest = total - prices[last]
+fn Search.note(edit self, sum: Int, step: Step) {
+  if @steps.has(sum) or (@least is some(least) and sum > least) { return }
+  @steps[sum] = step
+  if sum >= @target { @least = sum }
+}
+
+// Retraces the steps that made a sum.
+fn Search.packs_for(self, sum: Int, offers: [Offer]) -> List<Size> {
+  var counts = List.filled(offers.size, Size(0)), rest = sum
   while rest > 0 {
-    position = last_added.get(rest) else panic("each sum was made from a smaller one")
-    picked.push(position)
-    rest -= prices[position]
+    step = @steps.get(rest) else panic("each sum was made from a smaller one")
+    counts[step.position] = step.packs
+    rest -= step.packs * offers[step.position].price
   }
 
-  picked
+  counts
 }
