@@ -3,25 +3,93 @@
 // Up to `most` packs may be bought at this price.
 pub data Offer { price: Size, most: Size }
 
+// What the packs of the first `end` offers cost, given a count for each offer.
+pub spec fn cost(offers: [Offer], counts: [Size], end: Int) -> Int {
+  claim result >= 0
+
+  if end <= 0 or end > offers.size or end > counts.size { return 0 }
+  cost(offers, counts, end - 1) + counts[end - 1] * offers[end - 1].price
+}
+
+pub spec fn are_on_offer(offers: [Offer], counts: [Size]) -> Bool {
+  counts.size == offers.size and every at in 0..offers.size { counts[at] <= offers[at].most }
+}
+
+pub spec fn reach(offers: [Offer], counts: [Size], target: Int) -> Bool {
+  are_on_offer(offers, counts) and cost(offers, counts, offers.size) >= target
+}
+
 // A sum was first made by adding this many packs of the offer at `position` to a smaller sum.
 data Step { position: Size, packs: Size }
 
 // The sums that the offers so far can make, and the least of them that reaches the target. Those
 // that are over the target are kept only if they were the least when they were found.
 type Search { target: Size, steps: Map<Int, Step> = Map(), least: Int? = none }
+  claim @target > 0
+  claim if @least is some(least) { least >= @target and @steps.has(least) }
+  claim every sum, _ in @steps {
+    sum > 0 and (sum < @target or (@least is some(least) and least <= sum))
+  }
+
+// Whether this sum is accounted for: it has been made, or something at least as good has.
+spec fn Search.covers(self, sum: Int) -> Bool {
+  if @least is some(least) and (least == @target or least <= sum) { return true }
+  sum == 0 or (sum < @target and @steps.has(sum))
+}
+
+// Whether this sum is nothing, or was made from the offers before `end`.
+spec fn Search.was_made(self, sum: Int, end: Int) -> Bool {
+  sum == 0 or (@steps.get(sum) is some(step) and step.position < end)
+}
+
+spec fn Search.leads_to(self, sum: Int, step: Step, offers: [Offer]) -> Bool {
+  offer = offers.get(step.position) else return false
+  step.packs <= offer.most and @was_made(sum - step.packs * offer.price, step.position)
+}
+
+spec fn Search.can_be_retraced(self, offers: [Offer], end: Int) -> Bool {
+  every sum, step in @steps { step.position < end and @leads_to(sum, step, offers) }
+}
 
 // Returns how many packs of each offer add up to `target` or as little over it as possible, or none
 // if all of them together fall short.
 pub fn cheapest(offers: [Offer], target: Size) -> List<Size>? {
+  claim if result is some(counts) { reach(offers, counts, target) }
+
+  // If any packs on offer reach the target, there's an answer, and it costs no more than they do.
+  claim every other: List<Size> {
+    if reach(offers, other, target) {
+      result is some(counts)
+        and cost(offers, counts, offers.size) <= cost(offers, other, offers.size)
+    }
+  }
+
+  proof no_packs_cost_nothing(offers, List.filled(offers.size, Size(0)), offers.size)
   if target == 0 { return List.filled(offers.size, Size(0)) }
 
   var search = Search { target }
-  for position, offer in offers { search.add(position, offer) }
+  for position in 0..offers.size {
+    invariant search.target == target and search.can_be_retraced(offers, position)
+    invariant every other: List<Size> {
+      if are_on_offer(offers, other) { search.covers(cost(offers, other, position)) }
+    }
+
+    search.add(offers, position)
+  }
 
   search.packs_for(try search.least, offers)
 }
 
-fn Search.add(edit self, position: Size, offer: Offer) {
+fn Search.add(edit self, offers: [Offer], position: Size) {
+  proved require position < offers.size and @can_be_retraced(offers, position)
+  claim @target == old @target and @can_be_retraced(offers, position + 1)
+  claim every other: List<Size> {
+    if are_on_offer(offers, other) and (old self).covers(cost(offers, other, position)) {
+      @covers(cost(offers, other, position + 1))
+    }
+  }
+
+  offer = offers[position]
   if offer.most == 0 or offer.price == 0 or @least == @target { return }
 
   short_sums = [0] + @steps.keys().filter(sum => sum < @target)
@@ -29,26 +97,91 @@ fn Search.add(edit self, position: Size, offer: Offer) {
   // Packs beyond those that reach the target by themselves would only cost more.
   useful = min(offer.most, @target.ceil_div(offer.price))
   for packs in 1..useful + 1 {
-    for sum in short_sums { @note(sum + packs * offer.price, Step { position, packs }) }
+    invariant @target == old @target and @can_be_retraced(offers, position + 1)
+    invariant every sum in short_sums { @was_made(sum, position) }
+    invariant every fewer in 0..packs {
+      every sum in short_sums { @covers(sum + fewer * offer.price) }
+    }
+
+    invariant if old @least is some(before) { @least is some(least) and least <= before }
+
+    @add_step(short_sums, Step { position, packs }, offers)
 
     if @least == @target { return }
   }
+
+  prove every other: List<Size> {
+    if are_on_offer(offers, other) and (old self).covers(cost(offers, other, position)) {
+      @covers(cost(offers, other, position + 1))
+    }
+  } by {
+    (sum, wanted) = (cost(offers, other, position), other[position])
+    prove cost(offers, other, position + 1) == sum + wanted * offer.price
+    if sum < @target {
+      prove short_sums.has(sum)
+      prove @covers(sum + min(wanted, useful) * offer.price)
+      prove wanted <= useful or @target <= useful * offer.price <= wanted * offer.price
+    }
+  }
 }
 
-fn Search.note(edit self, sum: Int, step: Step) {
-  if @steps.has(sum) or (@least is some(least) and sum > least) { return }
-  @steps[sum] = step
-  if sum >= @target { @least = sum }
+fn Search.add_step(edit self, sums: [Int], step: Step, offers: [Offer]) {
+  proved require step.position < offers.size and 0 < step.packs <= offers[step.position].most
+  proved require offers[step.position].price > 0
+  proved require @can_be_retraced(offers, step.position + 1)
+  proved require every sum in sums { sum >= 0 and @was_made(sum, step.position) }
+  claim @extends(old self) and @can_be_retraced(offers, step.position + 1)
+  claim every sum in sums { @covers(sum + step.packs * offers[step.position].price) }
+
+  added = step.packs * offers[step.position].price
+  for at, sum in sums {
+    invariant @extends(old self) and @can_be_retraced(offers, step.position + 1)
+    invariant every done in sums[..at] { @covers(done + added) }
+
+    total = sum + added
+    if @steps.has(total) or (@least is some(least) and total > least) { continue }
+    @steps[total] = step
+    if total >= @target { @least = total }
+  }
+}
+
+spec fn Search.extends(self, before: Search) -> Bool {
+  @target == before.target
+    and (every sum, step in before.steps { @steps.get(sum) == step })
+    and (before.least is not some(was) or (@least is some(least) and least <= was))
 }
 
 // Retraces the steps that made a sum.
 fn Search.packs_for(self, sum: Int, offers: [Offer]) -> List<Size> {
+  proved require @can_be_retraced(offers, offers.size) and @was_made(sum, offers.size)
+  claim are_on_offer(offers, result) and cost(offers, result, offers.size) == sum
+
   var counts = List.filled(offers.size, Size(0)), rest = sum
+  spec var end = offers.size
+  proof no_packs_cost_nothing(offers, counts, offers.size)
   while rest > 0 {
+    invariant are_on_offer(offers, counts) and cost(offers, counts, offers.size) + rest == sum
+    invariant 0 <= end <= offers.size and @was_made(rest, end)
+    invariant every at in 0..end { counts[at] == 0 }
+
     step = @steps.get(rest) else panic("each sum was made from a smaller one")
+    proof cost_of_change(offers, counts, step.position, step.packs, offers.size)
+    spec end = step.position
     counts[step.position] = step.packs
     rest -= step.packs * offers[step.position].price
   }
 
   counts
+}
+
+proof fn no_packs_cost_nothing(offers: [Offer], counts: [Size], end: Int) {
+  require counts.all(count => count == 0)
+  claim cost(offers, counts, end) == 0
+}
+
+proof fn cost_of_change(offers: [Offer], counts: [Size], at: Size, packs: Size, end: Int) {
+  require counts.size == offers.size and at < offers.size and 0 <= end <= offers.size
+  claim cost(offers, counts.with_item_at(at, packs), end)
+    == cost(offers, counts, end)
+      + if at < end { (packs - counts[at]) * offers[at].price } else { 0 }
 }
