@@ -57,26 +57,78 @@ pub fn Basket.total(self) -> Money {
   @goods() + @delivery()
 }
 
+// A plan has a number of packs to bring forward for each line.
+spec fn Basket.allows(self, plan: [Size]) -> Bool {
+  plan.size == @lines.size and every i, line in @lines { line.may_bring_forward(plan[i]) }
+}
+
+// What a plan's packs cost on the first `end` lines, in cents.
+spec fn plan_cents(lines: [Line], plan: [Size], end: Int) -> Int {
+  if end <= 0 or end > lines.size or end > plan.size { return 0 }
+  plan_cents(lines, plan, end - 1) + plan[end - 1] * lines[end - 1].pack.price.units
+}
+
 // Returns the basket with the cheapest set of packs brought forward that makes delivery free.
 // Returns none if there is no fee to save, or too little that may be brought forward.
 pub fn Basket.topped_up(self) -> Basket? {
+  require @lines.all(line => line.forward == 0)
+
   // She is never made to buy early for nothing.
-  claim if result is some(topped) { @goods() < @terms.free_from <= topped.goods() }
+  claim if result is some(topped) { @cents() < @terms.free_from.units <= topped.cents() }
+  claim if result is some(topped) { @fee_cents() > 0 and topped.fee_cents() == 0 }
+
+  // If there's a fee, and any plan would save it, she's offered one that costs no more.
+  claim every plan: List<Size> {
+    with_plan = @cents() + plan_cents(@lines, plan, @lines.size)
+    if @fee_cents() > 0 and @allows(plan) and with_plan >= @terms.free_from.units {
+      result is some(topped) and topped.cents() <= with_plan
+    }
+  }
 
   // Nothing else about the basket changes.
   claim if result is some(topped) {
-    topped.lines.size == @lines.size and every i, line in topped.lines {
-      (line.pack, line.needed, line.chosen) == (@lines[i].pack, @lines[i].needed, @lines[i].chosen)
+    topped.terms == @terms and topped.lines.size == @lines.size and every i, line in topped.lines {
+      line.is_like(@lines[i]) and @lines[i].may_bring_forward(line.forward)
     }
   }
 
   if @delivery() == 0 { return none }
 
   offers = @lines.map(line => Offer { price: line.pack.price.units, most: line.forward_limit() })
+  prove every plan: List<Size> {
+    if @allows(plan) {
+      cover.are_on_offer(offers, plan)
+        and plan_cents(@lines, plan, @lines.size) == cover.cost(offers, plan, offers.size)
+    }
+  } by {
+    offers_cost_the_same(@lines, offers, plan, @lines.size)
+  }
+
   counts = try cover.cheapest(offers, (@terms.free_from - @goods()).units)
 
   var topped = self
   for position, edit line in topped.lines { line.bring_forward(counts[position]) }
 
-  if topped.goods() >= @terms.free_from { topped } else { none }
+  prove @allows(counts)
+  proof early_packs_add_their_cost(@lines, topped.lines, counts, @lines.size)
+  topped
+}
+
+proof fn offers_cost_the_same(lines: [Line], offers: [Offer], plan: [Size], end: Int) {
+  require offers.size == lines.size
+    and every i, line in lines { offers[i].price == line.pack.price.units }
+
+  claim plan_cents(lines, plan, end) == cover.cost(offers, plan, end)
+}
+
+proof fn early_packs_add_their_cost(plain: [Line], topped: [Line], plan: [Size], end: Int) {
+  require topped.size == plain.size and plan.size == plain.size and 0 <= end <= plain.size
+  require every i, line in topped {
+    line.is_like(plain[i]) and plain[i].forward == 0 and line.forward == plan[i]
+  }
+
+  claim topped[..end].sum(line => line.cents())
+    == plain[..end].sum(line => line.cents()) + plan_cents(plain, plan, end)
+
+  if end > 0 { early_packs_add_their_cost(plain, topped, plan, end - 1) }
 }

@@ -220,6 +220,12 @@ pub fn Line.forward_limit(self) -> Size {
   max(0, min(due_soon, @packs_that_keep() else 0) - @needed)
 }
 
+// Whether two lines differ only in what's brought forward.
+pub spec fn Line.is_like(self, other: Line) -> Bool {
+  (@item, @period, @pack, @needed, @chosen)
+    == (other.item, other.period, other.pack, other.needed, other.chosen)
+}
+
 pub fn Line.bring_forward(edit self, packs: Size) {
   claim identical(self, Line { ..old self, forward: @forward })
   claim @forward == min(packs, (old self).forward_limit())
