@@ -136,3 +136,20 @@ test "a shelf life that was saved under a name with a size in it still holds, an
   tab.click("Save")
   expect ordered(tab) == ["10 × Olive oil 6 early"]
 }
+
+test "a shelf life that she gave still holds once the name that she gave it under has gone" {
+  tab = open_with(on_both_days("4 x Olive oil 1 L $4.00 each"))
+  tab.store(
+    :local,
+    "household",
+    `{"terms": {"free_from": 40}, "brings_forward": true, "corrections": {"shelf_lives": {"evoo": 30}, "same_as": {"olive oil": "evoo"}}}`,
+  )
+  tab.reload()
+  expect ordered(tab) == ["4 × Olive oil"]
+
+  tab.click("Correct Olive oil")
+  expect tab.value("Keeps for") == "30"
+  tab.type("Keeps for", each("", "200"))
+  tab.click("Save")
+  expect ordered(tab) == ["10 × Olive oil 6 early"]
+}

@@ -26,12 +26,45 @@ pub fn Corrections.count(edit self, product: Product, amount: Amount, today: Day
   }
 }
 
+// A name is a product of its own again once the product that it stood for has left the history, but
+// what she said of that product still holds for it.
+pub fn Corrections.given_shelf_life(self, key: Str) -> ShelfLife? {
+  spec own = @shelf_lives.get(key)
+  spec joined = @shelf_lives.get(@stands_for(key))
+  claim result == own or result == joined
+  claim is_within(result, own) and is_within(result, joined)
+
+  days = @shelf_lives.get(@stands_for(key)) else return @shelf_lives.get(key)
+  min(days, @shelf_lives.get(key) else days)
+}
+
+// Whether a shelf life is known and no longer than the limit, if there's a limit.
+spec fn is_within(days: ShelfLife?, limit: ShelfLife?) -> Bool {
+  limit is not some(most) or (days is some(known) and known <= most)
+}
+
 pub fn Corrections.set_shelf_life(edit self, key: Str, days: ShelfLife?) {
-  if days is some(given) { @shelf_lives[key] = given } else { _ = @shelf_lives.swap_remove(key) }
+  claim @given_shelf_life(key) == days
+  claim every other: Text {
+    other == key
+      or other == @stands_for(key)
+      or @shelf_lives.get(other) == (old @shelf_lives).get(other)
+  }
+
+  claim identical(self, Corrections { ..old self, shelf_lives: @shelf_lives })
+
+  product = @stands_for(key)
+  if days is some(given) {
+    @shelf_lives[key] = given
+    @shelf_lives[product] = given
+  } else {
+    _ = @shelf_lives.swap_remove(key)
+    _ = @shelf_lives.swap_remove(product)
+  }
 }
 
 fn Corrections.shelf_life(self, product: Product) -> ShelfLife? {
-  if @shelf_lives.get(product.key) is some(days) {
+  if @given_shelf_life(product.key) is some(days) {
     days
   } else {
     kinds.guess(product.name()).shelf_life
@@ -40,6 +73,8 @@ fn Corrections.shelf_life(self, product: Product) -> ShelfLife? {
 
 // Makes `others` the other names of a product. Any names that those had come along with them.
 pub fn Corrections.set_other_names(edit self, key: Str, others: [Text]) {
+  given = (others + [Text(key)]).filter_map(name => @given_shelf_life(name))
+
   @same_as.retain((name, product) => product != key and name != key)
   for name in @same_as.keys() {
     if @same_as.get(name) is some(product) and others.has(product) { @same_as[name] = key }
@@ -49,7 +84,6 @@ pub fn Corrections.set_other_names(edit self, key: Str, others: [Text]) {
 
   // The counts were of different supplies, but the shortest shelf life that she gave still holds.
   @counts.retain((product, _) => product != key and not others.has(product))
-  given = (others + [Text(key)]).filter_map(name => @shelf_lives.get(name))
   @set_shelf_life(key, given.min())
 }
 
@@ -112,6 +146,19 @@ fn Corrections.renamed(self, purchases: [Purchase]) -> List<Purchase> {
 }
 
 pub fn Corrections.items(self, purchases: [Purchase], timeline: Timeline) -> List<Item> {
+  // Each item keeps for as long as she said. Only if she hasn't said is that guessed.
+  claim every item in result {
+    match @given_shelf_life(item.product.key) {
+      some(days) => item.shelf_life == days
+      none => item.shelf_life == kinds.guess(item.product.name()).shelf_life
+    }
+  }
+
+  // Each is estimated from its own count.
+  claim every item in result {
+    item.outlook == forecast.estimate(item.product, @counts.get(item.product.key), timeline)
+  }
+
   products.gather(@renamed(purchases))
     .map(product => Item(product, @counts.get(product.key), @shelf_life(product), timeline))
 }

@@ -26,6 +26,15 @@ test "joined products keep the shorter shelf life" {
   expect corrections.shelf_lives.get("b") == 5
 }
 
+test "a name takes the shelf life of a product that has gone to the next one that it joins" {
+  var corrections = Corrections {}
+  corrections.set_other_names("gone", ["a"])
+  corrections.set_shelf_life("gone", 30)
+  (key, other) = each(("a", "b"), ("b", "a"))
+  corrections.set_other_names(key, [other])
+  expect corrections.given_shelf_life(key) == 30
+}
+
 test "corrections under names that had a size in them go to the product, and no others move" {
   purchases = [
     ("rice", "Rice 2 kgs"), ("rice", "Rice 500 gr"), ("basmati", "Basmati"), ("pilau", "Pilau"),
@@ -36,7 +45,7 @@ test "corrections under names that had a size in them go to the product, and no 
   corrections.set_other_names("basmati", ["rice 2 kgs"])
   corrections.set_other_names("rice 500 gr", ["pilau"])
   for (key, days) in [("rice 2 kgs", 20), ("rice 500 gr", 90), ("2 milk", 100)] {
-    corrections.set_shelf_life(key, days)
+    corrections.shelf_lives[key] = days
   }
 
   corrections.rekey(corrections.outdated_keys(purchases))

@@ -29,12 +29,12 @@ pub view ProductDialog(line: Line, on.close) {
   // Left blank, this changes nothing, so that saving a shelf life doesn't turn an estimate into a
   // count.
   var left: Quantity? = none
-  var shelf_life: ShelfLife? = state.corrected.shelf_lives.get(line.key())
+  var shelf_life: ShelfLife? = state.corrected.given_shelf_life(line.key())
   var others = names_counted_as(line.key())
 
   fn save() {
     product = line.item.product
-    if @shelf_life != state.corrected.shelf_lives.get(product.key) {
+    if @shelf_life != state.corrected.given_shelf_life(product.key) {
       state.set_shelf_life(product.key, @shelf_life)
     }
 
