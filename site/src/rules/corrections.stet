@@ -71,20 +71,76 @@ fn Corrections.shelf_life(self, product: Product) -> ShelfLife? {
   }
 }
 
+// Whether each joined name leads straight to its product, with no chain to follow.
+spec fn Corrections.has_no_chains(self) -> Bool {
+  every _, product in @same_as { @stands_for(product) == product }
+}
+
 // Makes `others` the other names of a product. Any names that those had come along with them.
 pub fn Corrections.set_other_names(edit self, key: Str, others: [Text]) {
+  // The names that she picked now stand for the product, those that she took off stand for
+  // themselves, and other products keep their names.
+  claim every name: Text {
+    was = (old self).stands_for(name)
+    is_joined = name == key or others.has(name) or (was != key and others.has(was))
+    @stands_for(name) == if is_joined { key } else if was == key { name } else { was }
+  }
+
+  claim if (old self).has_no_chains() { @has_no_chains() }
+
+  // Joining never lengthens a shelf life that she gave, or makes one up.
+  spec names = others + [key]
+  claim every name in names {
+    is_within(@given_shelf_life(key), (old self).given_shelf_life(name))
+  }
+
+  claim any name in names { @given_shelf_life(key) == (old self).given_shelf_life(name) }
+  claim every other: Text {
+    other == key or @shelf_lives.get(other) == (old @shelf_lives).get(other)
+  }
+
+  claim every name: Text {
+    @counts.get(name)
+      == if name == key or others.has(name) { none } else { (old @counts).get(name) }
+  }
+
   given = (others + [Text(key)]).filter_map(name => @given_shelf_life(name))
 
   @same_as.retain((name, product) => product != key and name != key)
-  for name in @same_as.keys() {
-    if @same_as.get(name) is some(product) and others.has(product) { @same_as[name] = key }
-  }
-
-  for other in others { @same_as[other] = key }
+  redirect(edit @same_as, others, key)
 
   // The counts were of different supplies, but the shortest shelf life that she gave still holds.
   @counts.retain((product, _) => product != key and not others.has(product))
   @set_shelf_life(key, given.min())
+}
+
+// Makes these names, and any that stood for them, stand for `key`.
+fn redirect(edit same_as: Map<Text, Text>, names: [Text], key: Str) {
+  claim every name: Text {
+    was = (old same_as).get(name)
+    if names.has(name) or names.has(was else name) {
+      same_as.get(name) == key
+    } else {
+      same_as.get(name) == was
+    }
+  }
+
+  for _, edit product in same_as {
+    if names.has(product) { product = key }
+  }
+
+  spec followed = same_as
+  for at, name in names {
+    invariant every other: Text {
+      if names[..at].has(other) {
+        same_as.get(other) == key
+      } else {
+        same_as.get(other) == followed.get(other)
+      }
+    }
+
+    same_as[name] = key
+  }
 }
 
 // An earlier version of the page left some sizes in a product's key, as in "olive oil 1 ltr". Such
@@ -135,6 +191,14 @@ fn Corrections.stands_for(self, name: Str) -> Text { @same_as.get(name) else nam
 
 // A name keeps its own supply if the product that it stood for has left the history.
 fn Corrections.renamed(self, purchases: [Purchase]) -> List<Purchase> {
+  // Each purchase goes to the product that its name stands for, and nothing else about it changes.
+  claim result.size == purchases.size
+  claim every at, purchase in purchases {
+    product = @stands_for(purchase.product)
+    key = if purchases.any(it => it.product == product) { product } else { purchase.product }
+    result[at] == Purchase { ..purchase, product: key, name: result[at].name }
+  }
+
   names = products.names(purchases)
   purchases.map(purchase => {
     if @same_as.get(purchase.product) is some(product) and names.get(product) is some(name) {
@@ -146,6 +210,14 @@ fn Corrections.renamed(self, purchases: [Purchase]) -> List<Purchase> {
 }
 
 pub fn Corrections.items(self, purchases: [Purchase], timeline: Timeline) -> List<Item> {
+  // Each product is one item, with the purchases of all of its names and no others.
+  spec joined = @renamed(purchases)
+  claim result.all_distinct(item => item.product.key)
+  claim every purchase in joined { result.any(item => item.product.key == purchase.product) }
+  claim every item in result {
+    is_permutation(item.product.purchases, joined.filter(it => it.product == item.product.key))
+  }
+
   // Each item keeps for as long as she said. Only if she hasn't said is that guessed.
   claim every item in result {
     match @given_shelf_life(item.product.key) {
