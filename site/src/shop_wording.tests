@@ -153,3 +153,16 @@ test "a shelf life that she gave still holds once the name that she gave it unde
   tab.click("Save")
   expect ordered(tab) == ["10 × Olive oil 6 early"]
 }
+
+test "a shelf life that was saved for one size holds for the product that another had joined" {
+  tab = open_with(
+    emails("4 x Basmati rice 1 kg $16.00", "2 x Rice 1 kgs $8.00\n2 x Rice 1000 gr $8.00")
+  )
+  tab.store(
+    :local,
+    "household",
+    `{"terms": {"free_from": 40}, "brings_forward": true, "corrections": {"shelf_lives": {"rice 1000 gr": 30}, "same_as": {"rice 1 kgs": "basmati rice"}}}`,
+  )
+  tab.reload()
+  expect ordered(tab) == ["4 × Basmati rice"]
+}

@@ -157,6 +157,11 @@ fn had_key(purchase: Purchase, words: [Str]) -> Bool {
 
 // Returns today's key for each outdated one that has a shelf life or another name.
 pub fn Corrections.outdated_keys(self, purchases: [Purchase]) -> Map<Text, Text> {
+  // Only a key that has left the history is moved, and only to one that's in it.
+  claim every outdated, key in result {
+    not purchases.any(it => it.product == outdated) and purchases.any(it => it.product == key)
+  }
+
   names = products.names(purchases)
   var found = Map<Text, Text>()
   for key in @shelf_lives.keys() + @same_as.keys() + @same_as.values() {
@@ -169,22 +174,63 @@ pub fn Corrections.outdated_keys(self, purchases: [Purchase]) -> Map<Text, Text>
   found
 }
 
+fn key_today(new_keys: Map<Text, Text>, name: Str) -> Text { new_keys.get(name) else name }
+
 // As when names are joined, the shortest shelf life holds, and counts don't carry over.
 pub fn Corrections.rekey(edit self, new_keys: Map<Text, Text>) {
-  for outdated, key in new_keys {
-    days = @shelf_lives.swap_remove(outdated) else continue
-    @shelf_lives[key] = min(days, @shelf_lives.get(key) else days)
+  // Names that she joined are still one product.
+  claim @has_no_chains()
+  claim every name, product in old @same_as {
+    @stands_for(key_today(new_keys, name)) == @stands_for(key_today(new_keys, product))
   }
+
+  // No shelf life is lost or lengthened, whether under its new key or in the product that has that
+  // key among its names. But one that she had overruled, by joining its name, stays overruled.
+  claim every name, days in old @shelf_lives {
+    key = key_today(new_keys, name)
+    is_within(@shelf_lives.get(key), days)
+      and (was_joined(name, @stands_for(key), old @same_as, new_keys)
+        or is_within(@shelf_lives.get(@stands_for(key)), days))
+  }
+
+  // Nor does any product get one that she didn't give for it.
+  claim every key, days in @shelf_lives {
+    any name, given in old @shelf_lives {
+      given == days and @stands_for(key_today(new_keys, name)) == @stands_for(key)
+    }
+  }
+
+  claim identical(@counts, old @counts)
 
   joined = replace(edit @same_as, Map())
   for name, product in joined {
-    other = @stands_for(new_keys.get(name) else name)
-    key = @stands_for(new_keys.get(product) else product)
-    if other == key { continue }
-    for follower in @same_as.keys() + [other] {
-      if @stands_for(follower) == other { @same_as[follower] = key }
+    invariant @has_no_chains()
+    invariant every done, its in joined {
+      _rest.has(done)
+        or @stands_for(key_today(new_keys, done)) == @stands_for(key_today(new_keys, its))
     }
+
+    other = @stands_for(key_today(new_keys, name))
+    key = @stands_for(key_today(new_keys, product))
+    if other != key { redirect(edit @same_as, [other], key) }
   }
+
+  saved = replace(edit @shelf_lives, Map())
+  for name, days in saved {
+    key = key_today(new_keys, name)
+    product = @stands_for(key)
+    shorten(edit @shelf_lives, key, days)
+    if not was_joined(name, product, joined, new_keys) { shorten(edit @shelf_lives, product, days) }
+  }
+}
+
+// Whether she had made this name stand for the product that now has this key.
+fn was_joined(name: Str, key: Str, same_as: Map<Text, Text>, new_keys: Map<Text, Text>) -> Bool {
+  same_as.get(name) is some(product) and key_today(new_keys, product) == key
+}
+
+fn shorten(edit shelf_lives: Map<Text, ShelfLife>, key: Str, days: ShelfLife) {
+  shelf_lives[key] = min(days, shelf_lives.get(key) else days)
 }
 
 fn Corrections.stands_for(self, name: Str) -> Text { @same_as.get(name) else name }

@@ -50,7 +50,7 @@ test "corrections under names that had a size in them go to the product, and no 
 
   corrections.rekey(corrections.outdated_keys(purchases))
   expect corrections.shelf_lives.map((key, days) => "{key}: {days}").sorted()
-    == ["2 milk: 100", "rice: 20"]
+    == ["2 milk: 100", "basmati: 90", "rice: 20"]
   expect corrections.same_as.map((name, key) => "{name}: {key}").sorted()
     == ["pilau: basmati", "rice: basmati"]
   expect corrections.outdated_keys(purchases).is_empty()
@@ -61,4 +61,48 @@ test "two sizes that were joined by hand need no joining once they're one produc
   corrections.set_other_names("rice 2 kgs", ["rice 500 gr"])
   corrections.rekey(Map.of(["rice 2 kgs", "rice 500 gr"], key => (Text(key), Text("rice"))))
   expect corrections.same_as.is_empty()
+}
+
+type Name = Int where 0 <= it < 5
+
+test "new keys join just the names that they link, and never lengthen a shelf life" (
+  joins: List<(Name, Name)>,
+  given: List<(Name, ShelfLife)>,
+  moves: List<(Name, Bool)>,
+) {
+  var before = Corrections {}
+  for (name, other) in joins {
+    if name != other {
+      before.set_other_names(before.stands_for("{name}"), ["{other}"])
+    }
+  }
+
+  for (name, days) in given { before.set_shelf_life(before.stands_for("{name}"), days) }
+
+  new_keys = Map.of(moves, ((name, is_tea)) => ("{name}", Text(if is_tea { "tea" } else { "oil" })))
+  var after = copy before
+  after.rekey(new_keys)
+
+  // Two names are linked if they were one product, or have the same new key, or by way of others.
+  names = List.filled_by(5, name => "{name}")
+  keys = names.map(name => Text(new_keys.get(name) else name))
+  var groups = List.filled_by(5, name => name)
+  for a in 0..5 {
+    for b in 0..5 {
+      if keys[a] == keys[b] or before.stands_for(names[a]) == before.stands_for(names[b]) {
+        groups = groups.map(group => if group == groups[a] { groups[b] } else { group })
+      }
+    }
+  }
+
+  for a in 0..5 {
+    product = after.stands_for(keys[a])
+    for b in 0..5 {
+      expect (after.stands_for(keys[b]) == product) == (groups[a] == groups[b])
+    }
+
+    if before.shelf_lives.get(before.stands_for(names[a])) is some(days) {
+      expect after.given_shelf_life(product) is some(kept) and kept <= days
+    }
+  }
 }
