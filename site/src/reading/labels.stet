@@ -357,5 +357,6 @@ pub fn read(text: Str) -> Label? {
   joined = words.join(" ")
   name = tidy(joined)
   size = try combine(facts)
-  if name.is_empty() or size.amount > max_amount { none } else { Label { name, size } }
+  is_too_large = max(size.amount, size.piece else 0) > max_amount
+  if name.is_empty() or is_too_large { none } else { Label { name, size } }
 }

@@ -42,6 +42,7 @@ test "a number that is part of the name stays there" {
 test "a label needs a name and a possible size" {
   expect summary(each("", "250 g", "Rice 101 kg", "Rice 999999 x 999999 gal", "Rice 0 x 1 kg"))
     == "unread"
+  expect summary("Rice 0.001 x 100000 kg") == "unread"
 }
 
 test "no label makes the reader panic" (picks: List<u8>, noise: Text) {

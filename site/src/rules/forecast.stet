@@ -15,6 +15,11 @@ pub const min_days_observed = 7
 // more than twice as long as it had lasted.
 const min_days_lapsed = 60
 
+// A product's recent orders can't be right if they come to over 1,000 tonnes or a billion items, or
+// to over this many of one of their packs. Sums that were made from them could overflow.
+const max_amount_observed = 1_000_000_000_000
+const max_packs_observed = 100_000
+
 // What the customer said was left, on the day that she said it.
 pub data Count {
   day: Day,
@@ -33,7 +38,7 @@ pub data Level { day: Day, amount: Amount }
 pub data Forecast { supply: Supply, levels: List<Level>, is_counted: Bool }
 
 // The reasons for making no forecast.
-pub type Doubt = bought_once | too_soon | lapsed
+pub type Doubt = bought_once | impossible_amounts | too_soon | lapsed
 
 pub type Outlook = known(Forecast) | unknown(Doubt)
 
@@ -80,6 +85,22 @@ spec fn days_at_home(calendar: Calendar, from: Day, to: Day) -> Int {
   range_list(from, to).count(day => calendar.is_home(day))
 }
 
+spec fn total_held(purchases: [Purchase], product: Product) -> Int {
+  purchases.sum(it => it.packs * held_by(it.size, product.reference))
+}
+
+fn has_possible_amounts(product: Product, recent: [Purchase]) -> Bool {
+  spec held = total_held(recent, product)
+  claim result
+    == (held <= max_amount_observed
+      and recent.all(it => held <= max_packs_observed * held_by(it.size, product.reference)))
+
+  if recent.any(it => product.amount_of(it) > max_amount_observed) { return false }
+  total = recent.sum(it => product.amount_of(it))
+  total <= max_amount_observed
+    and recent.all(it => total <= max_packs_observed * it.size.amount_like(product.reference))
+}
+
 // What was bought before the latest order is taken to have been used by the time of that order.
 fn pace_of(product: Product, recent: [Purchase], calendar: Calendar) -> Pace? {
   spec observed = days_at_home(calendar, recent[0].day, product.latest().day)
@@ -87,7 +108,7 @@ fn pace_of(product: Product, recent: [Purchase], calendar: Calendar) -> Pace? {
   claim if result is some(pace) { pace.days == observed }
   claim if result is some(pace) {
     earlier = recent.filter(purchase => purchase.day < product.latest().day)
-    pace.amount == earlier.sum(it => it.packs * held_by(it.size, product.reference))
+    pace.amount == total_held(earlier, product)
   }
 
   last_day = product.latest().day
@@ -210,15 +231,16 @@ pub fn estimate(product: Product, last_count: Count?, timeline: Timeline) -> Out
 
   spec orders = recent_purchases(product)
   spec observed = days_at_home(timeline.calendar, orders[0].day, product.latest().day)
+  spec is_possible = has_possible_amounts(product, orders)
+  claim (result is :unknown(:impossible_amounts))
+    == (not product.is_bought_once() and not is_possible)
   claim (result is :unknown(:too_soon))
-    == (not product.is_bought_once() and observed < min_days_observed)
+    == (not product.is_bought_once() and is_possible and observed < min_days_observed)
 
   // The pace is what was bought before the latest order, over the days at home until that order.
   claim if result is :known(found) {
     earlier = orders.filter(purchase => purchase.day < product.latest().day)
-    found.supply.pace.days == observed
-      and found.supply.pace.amount
-        == earlier.sum(it => it.packs * held_by(it.size, product.reference))
+    found.supply.pace.days == observed and found.supply.pace.amount == total_held(earlier, product)
   }
 
   // What's left follows from her count, the purchases since and the days at home.
@@ -252,6 +274,7 @@ pub fn estimate(product: Product, last_count: Count?, timeline: Timeline) -> Out
 
   if product.is_bought_once() { return :unknown(:bought_once) }
   recent = recent_purchases(product)
+  if not has_possible_amounts(product, recent) { return :unknown(:impossible_amounts) }
   pace = pace_of(product, recent, timeline.calendar) else return :unknown(:too_soon)
 
   count = if last_count is some(it) and it.applies_to(product, recent) { last_count } else { none }

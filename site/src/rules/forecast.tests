@@ -91,3 +91,13 @@ test "a product lapses when orders go on without it, until it is counted" {
   expect outlook(steady(), 400, last_order: 100) == :unknown(:lapsed)
   expect outlook(steady(), 400, count: Count { day: 400, amount: 0 }, last_order: 100) is :known(_)
 }
+
+test "no pace is guessed from amounts that no household could have bought" {
+  expect outlook([bought(0, grams(99_999)), bought(9, grams(1))], 9) is :known(_)
+  expect outlook([bought(0, grams(100_000)), bought(9, grams(1))], 9)
+    == :unknown(:impossible_amounts)
+
+  sacks = bought(0, grams(100_000), packs: 9_999)
+  expect outlook([sacks, bought(9, grams(100_000))], 9) is :known(_)
+  expect outlook([sacks, bought(9, grams(100_000), packs: 2)], 9) == :unknown(:impossible_amounts)
+}

@@ -95,3 +95,16 @@ test "a slip that makes a supply outlast all dates doesn't break the page" {
   tab.click("Correct Rice")
   expect tab.texts(css(".recent li")) == ["Oct 1: 1 × 1 g", "Feb 1: 1 × 25 kg"]
 }
+
+test "amounts that can't be right are pointed out, and the rest of the basket is filled" {
+  rows = each(
+    "2027-01-30,Tea 100 kg,999,1.00\n2027-02-19,Tea 0.001 g,1,0.00",
+    "2027-01-30,Tea 100 kg,999,1.00\n2027-02-19,Tea 0.001 g,1,999999.00",
+    "2020-01-01,Tea 100000 ct,999,1.00\n2027-02-19,Tea 1 x 100 kg,1,1.00",
+  )
+
+  tab = open_with("{visits.orders}\n{rows}")
+  expect ordered(tab) == ["6 × Milk", "1 × Coffee"]
+  expect tab.texts(css("#unknown .reason")).last()
+    == "Its sizes or quantities can't all be right. Check them in your orders."
+}

@@ -114,6 +114,7 @@ fn doubt(line: Line, why: Doubt) -> Text {
   last_bought = date(line.item.product.latest().day, line.period.today)
   cause = match why {
     :bought_once => "Bought only once, on {last_bought}, so there's no pace to go by."
+    :impossible_amounts => "Its sizes or quantities can't all be right. Check them in your orders."
     :too_soon => "Its orders span less than a week at home, so there's no pace to go by."
     :lapsed => "Not ordered since {last_bought}, so you seem to have stopped using it."
   }
