@@ -8,8 +8,9 @@ import ./rules/calendar { Day }
 import ./rules/forecast { Timeline }
 import ./rules/horizon { Horizon }
 import ./rules/household { Household }
-import ./rules/lines { Choice, Line, Period, ShelfLife }
+import ./rules/lines { Choice, Period, ShelfLife }
 import ./rules/products { Money, Pack, Product }
+import ./rules/promises
 import ./rules/sizes { Amount }
 import ./sample
 
@@ -43,10 +44,7 @@ live timeline = Timeline {
 
 live items = @corrected.items(@past.purchases, @timeline)
 
-// What runs out first comes first, so a later date adds lines at the bottom.
-live all_lines = @items
-  .map(item => Line(item, @period, @choices.get(item.product.key) else Choice {}))
-  .sorted_by(line => line.runs_out(0) else Int.max_value())
+live all_lines = basket.lines_for(@items, @period, @choices)
 
 // What's brought forward is never saved. It's worked out afresh after each change, so a new week
 // away or a correction can't leave something in the basket that would now expire.
@@ -54,6 +52,9 @@ live plain_order = Basket { lines: @all_lines, terms: @saved.value.terms }
 pub live topped_up = @plain_order.topped_up()
 pub live brings_forward = @saved.value.brings_forward
 pub live order = if @brings_forward and @topped_up is some(topped) { topped } else { @plain_order }
+
+// The promises are proved of `basket_for`, so the page has to show just what that gives.
+tested claim @order == promises.basket_for(@past.purchases, @saved.value, @today, @until)
 
 fn local_today() -> Day {
   locale.local_date(Clock.now())?.day_number() else panic("the clock gives no date")

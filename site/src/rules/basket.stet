@@ -1,7 +1,7 @@
 // The whole order: its lines, what it costs, and how it can earn free delivery.
 import json { Json }
 import ./cover { Offer }
-import ./lines { Line }
+import ./lines { Choice, Item, Line, Period }
 import ./products { Money }
 
 pub type Charge = Money where 0 <= it <= 500, "Enter an amount from 0 to 500."
@@ -12,6 +12,25 @@ Terms is Json
 
 // Every product has a line, even if it has no packs.
 pub data Basket { lines: List<Line>, terms: Terms }
+
+// What runs out first comes first, so a later date adds lines at the bottom.
+pub fn lines_for(items: [Item], period: Period, choices: Map<Text, Choice>) -> List<Line> {
+  claim is_permutation(result.map(line => line.item), items)
+  claim every line in result { line.period == period and line.forward == 0 }
+
+  // A quantity is set by hand only if she set it for that product.
+  claim every line in result {
+    line.chosen is none
+      or (choices.get(line.item.product.key) is some(choice) and choice.packs == line.chosen)
+  }
+
+  unsorted = items.map(item => Line(item, period, choices.get(item.product.key) else Choice {}))
+  spec in_order_given = unsorted
+  sorted = unsorted.sorted_by(line => line.runs_out(0) else Int.max_value())
+  prove identical(in_order_given.map(line => line.item), items)
+  proof permutation_map(sorted, in_order_given, line => line.item)
+  sorted
+}
 
 // What the goods come to, in cents.
 spec fn Basket.cents(self) -> Int { @lines.sum(line => line.cents()) }

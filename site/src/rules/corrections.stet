@@ -236,7 +236,7 @@ fn shorten(edit shelf_lives: Map<Text, ShelfLife>, key: Str, days: ShelfLife) {
 fn Corrections.stands_for(self, name: Str) -> Text { @same_as.get(name) else name }
 
 // A name keeps its own supply if the product that it stood for has left the history.
-fn Corrections.renamed(self, purchases: [Purchase]) -> List<Purchase> {
+pub fn Corrections.renamed(self, purchases: [Purchase]) -> List<Purchase> {
   // Each purchase goes to the product that its name stands for, and nothing else about it changes.
   claim result.size == purchases.size
   claim every at, purchase in purchases {

@@ -127,7 +127,7 @@ fn Item.packs_to_last(self, pack: Pack, days: Size) -> Size {
 
 // Unless she has picked a size, the line takes the one that lasts the period for the least money.
 pub fn Line.new(item: Item, period: Period, choice: Choice) -> Line {
-  claim result.item == item and result.period == period
+  claim identical(result.item, item) and result.period == period
   claim result.chosen is none or result.chosen == choice.packs
   claim result.forward == 0
 

@@ -1,0 +1,75 @@
+// The page's promises, from the purchases that were read to the basket that's shown. Each follows
+// from the claims of the steps in between, and is here so that no step can leave a gap.
+import ./basket { Basket }
+import ./calendar { Day }
+import ./forecast { Timeline }
+import ./household { Household }
+import ./lines { Period }
+import ./products { Purchase }
+import ./supply { is_used_up }
+
+// These are the steps that state.stet takes. It keeps each as a live value, so that dragging the
+// date doesn't estimate everything again.
+pub fn basket_for(purchases: [Purchase], household: Household, today: Day, until: Day) -> Basket {
+  spec joined = household.corrections.renamed(purchases)
+
+  // Every purchase counts toward a line, and no product has two.
+  claim every purchase in joined {
+    result.lines.any(line => line.item.product.key == purchase.product)
+  }
+
+  claim result.lines.all_distinct(line => line.item.product.key)
+
+  // A product that was bought on just one day is left out, unless she has chosen some of it.
+  claim every line in result.lines {
+    key = line.item.product.key
+    is_one_day = every a in joined {
+      every b in joined { a.product != key or b.product != key or a.day == b.day }
+    }
+
+    not is_one_day or household.choices.has(key) or line.quantity() == 0
+  }
+
+  // If she has said how long a product keeps, whatever is bought early is finished by then.
+  claim every line in result.lines {
+    if line.forward > 0
+        and household.corrections.given_shelf_life(line.item.product.key) is some(days) {
+      fresh_days = Period { calendar: household.calendar, today, until }.fresh_days(days)
+      line.item.outlook is :known(found)
+        and is_used_up(found.supply, line.quantity() * line.pack.amount, fresh_days)
+    }
+  }
+
+  // The claims on Line are about her own dates and weeks away, and the totals about her own terms.
+  claim result.terms == household.terms and every line in result.lines {
+    line.period == Period { calendar: household.calendar, today, until }
+  }
+
+  claim household.brings_forward or result.lines.all(line => line.forward == 0)
+
+  last_order = products.order_days(purchases).last() else today
+  timeline = Timeline { calendar: household.calendar, today, last_order }
+  period = Period { calendar: household.calendar, today, until }
+  items = household.corrections.items(purchases, timeline)
+  plain = Basket {
+    lines: basket.lines_for(items, period, household.choices),
+    terms: household.terms,
+  }
+
+  prove every line in plain.lines { items.has(line.item) }
+  prove every item in items {
+    every purchase in item.product.purchases {
+      joined.has(purchase) and purchase.product == item.product.key
+    }
+  } by {
+    permutation_has_same_items(
+      item.product.purchases,
+      joined.filter(it => it.product == item.product.key),
+    )
+  }
+
+  proof permutation_distinct(plain.lines.map(line => line.item), items, item => item.product.key)
+  prove plain.lines.all_distinct(line => line.item.product.key)
+
+  if household.brings_forward and plain.topped_up() is some(topped) { topped } else { plain }
+}
