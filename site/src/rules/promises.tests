@@ -1,0 +1,157 @@
+// Whole households, from their pasted text to their baskets.
+import ../reading/history
+import ./basket { Terms }
+import ./calendar { date_of }
+import ./forecast { Count }
+import ./lines { ShelfLife }
+import ./sizes
+
+// This is Monday, March 1, 2027.
+const today = 20_878
+
+// Each of these is a whole number of quarter kilos.
+table Bag | label: Str   | grams: Int | price: Str {
+  small   | "250 g"      | 250        | "3.10"
+  half    | "0.5 kg"     | 500        | "5.75"
+  twin    | "2 x 375g"   | 750        | "8.00"
+  large   | "1 kilogram" | 1_000      | "9.99"
+}
+
+// She has said that pilau is another name for rice.
+type Name = rice | pilau | widget
+type Weeks = Int where 0 <= it < 8
+type Packs = Int where 1 <= it <= 3
+type WeekAway = Int where -16 <= it < 16
+type Keeps = Int where 40 <= it <= 200
+
+// An order was `fortnights` before last Thursday, so none is too old to count.
+data Row { name: Name, bag: Bag, packs: Packs, fortnights: Weeks }
+
+fn Row.day(self) -> Int { today - 4 - 14 * @fortnights }
+
+fn Row.grams(self) -> Int { @packs * @bag.grams }
+
+fn is_home(day: Int, away: [WeekAway]) -> Bool {
+  away.all(week => week != (day - today).floor_div(7))
+}
+
+// A plain model of one product, which lives through each day. Amounts are in grams, multiplied by
+// the days that were observed so that they stay whole.
+data Pantry { daily: Int, scale: Int, left: Int }
+
+fn pantry_of(rows: [Row], away: [WeekAway]) -> Pantry? {
+  days = rows.map(row => row.day())
+  (first, last) = (try days.min(), try days.max())
+  var scale = 0
+  for day in first..last { scale += Int(is_home(day, away)) }
+
+  if scale < 7 { return none }
+  daily = rows.filter(row => row.day() < last).sum(row => row.grams())
+  var left = 0
+  for day in first..today {
+    left += scale * rows.filter(row => row.day() == day).sum(row => row.grams())
+    if is_home(day, away) { left = max(0, left - daily) }
+  }
+
+  Pantry { daily, scale, left }
+}
+
+// What's left after this many days if `grams` arrive today. It's negative if she ran short.
+fn Pantry.left_after(self, days: Int, grams: Int, away: [WeekAway]) -> Int {
+  var left = @left + grams * @scale
+  for day in today..today + days {
+    if is_home(day, away) { left -= @daily }
+  }
+
+  left
+}
+
+test "a basket agrees with living through the days" (
+  rows: List<Row>,
+  away: List<WeekAway>,
+  keeps: Keeps,
+  weeks: Weeks,
+  short_by: u8,
+) {
+  text =
+    rows.map(it => "{date_of(it.day())},{it.name.name} {it.bag.label},{it.packs},{it.bag.price}")
+  purchases = history.read(text.join("\n"), today, false).purchases
+  expect purchases.size == rows.size
+
+  var household = Household {}
+  household.corrections.set_other_names("rice", ["pilau"])
+  household.corrections.set_shelf_life("rice", keeps)
+  for week in away { household.calendar.set_away(today + 7 * week, true) }
+
+  // Free delivery is put within reach, so that goods are often brought forward.
+  days = 7 * weeks + 3
+  goods = basket_for(purchases, household, today, today + days).goods()
+  household.terms.free_from = min(500, goods + products.Money.units(10 * Int(short_by)))
+  household.brings_forward = true
+  order = basket_for(purchases, household, today, today + days)
+
+  has_rice = rows.any(row => row.name == :rice)
+  keys = rows.map(row => if row.name == :pilau and has_rice { "rice" } else { row.name.name })
+  expect order.lines.map(line => Text(line.key())).sorted()
+    == Set.of(keys.map(key => Text(key))).keys().sorted()
+
+  for line in order.lines {
+    own = rows.filter(
+      row => row.name.name == line.key() or (row.name == :pilau and line.key() == "rice")
+    )
+    pantry = pantry_of(own, away) else {
+      expect line.packs() == 0 and line.item.outlook is :unknown(:bought_once | :too_soon)
+      continue
+    }
+
+    if line.item.outlook is :unknown(why) {
+      expect why == :lapsed and pantry.left == 0 and line.packs() == 0
+      continue
+    }
+
+    bag = line.pack.amount / 1_000
+    expect pantry.left_after(days, line.needed * bag, away) >= 0
+    expect line.needed == 0 or pantry.left_after(days, (line.needed - 1) * bag, away) < 0
+    if line.forward > 0 {
+      expect line.key() != "widget" and keeps >= 60 and order.delivery() == 0
+      expect pantry.left_after(keeps, line.packs() * bag, away) <= 0
+    }
+  }
+}
+
+const extreme_sizes = [
+  "", "0.001 g", "1 g", "100 kg", "26 gal", "0.001 ct", "100000 ct", "1 x 100 kg", "999 x 0.001 g",
+]
+
+const extreme_prices = ["0", "0.01", "7", "999999.99"]
+const extreme_dates = ["2000-01-01", "2027-02-15", "2027-02-22", "2027-03-01"]
+
+test "no sizes, prices, dates or counts that can be entered make the basket panic" (
+  picks: List<(u8, u8, u8, Bool)>,
+  counted: Bool?,
+  keeps: ShelfLife,
+) {
+  rows = picks.map(((date, size, price, is_many)) => {
+    label = "Rice {extreme_sizes[size % extreme_sizes.size]}"
+    packs = if is_many { 999 } else { 1 }
+    "{extreme_dates[date % 4]},{label},{packs},{extreme_prices[price % 4]}"
+  })
+
+  soap = "2027-02-01,Soap,1,0.07\n2027-02-08,Soap,1,0.07"
+  purchases = history.read("{soap}\n{rows.join("\n")}", today, false).purchases
+  expect purchases.size == 2 + picks.size
+
+  var household = Household { brings_forward: true, terms: Terms { free_from: 500 } }
+  household.corrections.set_shelf_life("rice", keeps)
+  if counted is some(is_full) {
+    amount = if is_full { 1_000_000 * sizes.Unit.gallon.amount } else { 0 }
+    household.corrections.counts["rice"] = Count { day: today, amount, includes_days_order: true }
+  }
+
+  order = basket_for(purchases, household, today, today + 69)
+  expect order.total() >= 0
+  for line in order.lines {
+    expect (line.runs_out(line.packs()) else today) >= (line.runs_out(0) else today)
+    _ = line.home_expiry()
+  }
+}
