@@ -105,9 +105,12 @@ pub fn choose(product: Str, choice: Choice) { @saved.change(it => it.choices[pro
 
 pub fn use_suggestion(product: Str) { @saved.change(it => _ = it.choices.swap_remove(product)) }
 
-pub fn count(product: Product, amount: Amount) {
+// The amount is on the scale of the product that she was shown. A name that she has joined to it
+// since may have brought an order from today, which the count includes too.
+pub fn count(shown: Product, amount: Amount) {
   day = @today
-  @saved.change(it => it.corrections.count(product, amount, day))
+  product = @items.first_where(item => item.product.key == shown.key)?.product else shown
+  @saved.change(it => it.corrections.count(product, amount, shown.reference.unit.scale, day))
 }
 
 pub fn forget_count(product: Str) {

@@ -5,7 +5,7 @@ import ./calendar { Day }
 import ./forecast { Count, Timeline }
 import ./lines { Item, ShelfLife }
 import ./products { Product, Purchase }
-import ./sizes { Amount }
+import ./sizes { Amount, Scale }
 
 // The maps are keyed by product.
 pub data Corrections {
@@ -17,11 +17,18 @@ pub data Corrections {
 
 Corrections is Json
 
-pub fn Corrections.count(edit self, product: Product, amount: Amount, today: Day) {
+pub fn Corrections.count(edit self, product: Product, amount: Amount, scale: Scale, today: Day) {
+  // The count includes today's order just if the history already has one.
+  claim @counts.get(product.key) is some(it)
+    and (it.day, it.amount, it.scale) == (today, amount, scale)
+    and (product.latest().day > today
+      or it.includes_days_order == product.purchases.any(purchase => purchase.day == today))
+  claim every other: Text { other == product.key or @counts.get(other) == (old @counts).get(other) }
+
   @counts[product.key] = Count {
     day: today,
     amount,
-    scale: product.reference.unit.scale,
+    scale,
     includes_days_order: product.latest().day == today,
   }
 }

@@ -93,3 +93,16 @@ test "the largest count that can be typed doesn't break the page" {
   expect ordered(tab) == ["1 × Coffee"]
   expect stocks(tab)[2] == "1,000,000 L left, by your count"
 }
+
+test "a count includes the day's order under a name that's joined at the same time" {
+  set_time_limit(120s)
+  tab = open_with(
+    "2027-01-04,Coffee 500 g,9.00\n2027-02-01,Coffee 500 g,9.00\n2027-03-01,House roast 500 g,9.00"
+  )
+  tab.click("Correct Coffee")
+  tab.type("Also bought as", "roast")
+  tab.click(role(:option, "House roast"))
+  tab.type("Left at home today", "600")
+  tab.click("Save")
+  expect stocks(tab) == ["600 g left, by your count"]
+}
