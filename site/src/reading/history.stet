@@ -39,6 +39,8 @@ fn currency_of(text: Str) -> Text {
 }
 
 fn read_as(text: Str, today: Day, is_day_first: Bool) -> History {
+  claim every purchase in result.purchases { purchase.day <= today }
+
   var reader = Reader { is_day_first }
   var history = History { currency: currency_of(text), is_day_first }
   for index, line in text.lines() {
@@ -57,6 +59,9 @@ fn read_as(text: Str, today: Day, is_day_first: Bool) -> History {
 // A date such as 25/1/2027 shows which way round they all are. If none does, `is_day_first`
 // decides.
 pub fn read(text: Str, today: Day, is_day_first: Bool) -> History {
+  // The estimates count the days from each purchase to today.
+  claim every purchase in result.purchases { purchase.day <= today }
+
   preferred = read_as(text, today, is_day_first)
   other = read_as(text, today, not is_day_first)
   if other.purchases.size > preferred.purchases.size { return other }

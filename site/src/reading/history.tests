@@ -291,3 +291,13 @@ test "a number that begins a size or a name isn't a quantity" {
   expect purchases("Jan 4, 2027\n2 kg/2 kilos Rice $3\n7 Up 2 ltr $3\n2 x 7 Up 1 L $3")
     == ["2027-01-04|rice|2 kg|1|3.00", "2027-01-04|7 up|2 L|1|3.00", "2027-01-04|7 up|1 L|2|1.50"]
 }
+
+test "a quantity is a whole number from 1 to 999" {
+  expect problems("2027-01-04,Soap,{each("0", "1.5", "two", "1000")},2") == [(1, :bad_quantity)]
+  expect purchases("2027-01-04,Soap,999,2") == ["2027-01-04|soap||999|2.00"]
+}
+
+test "a line's total is shared among its packs, to the nearest cent" {
+  expect purchases("Jan 4, 2027\n3 x Soap $10.00\n3 x Tea $20.00")
+    == ["2027-01-04|soap||3|3.33", "2027-01-04|tea||3|6.67"]
+}
