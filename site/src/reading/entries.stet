@@ -46,9 +46,14 @@ fn product_key(words: [Text]) -> Text {
 pub fn Entry.purchase(self, today: Day) -> Purchase {
   // A purchase has its line's date, quantity and size, and is never a charge or still to come.
   claim if succeeds {
-    not @is_charge and @day == result.day and result.day <= today and @packs == result.packs
-      and labels.read(@label) is some(found) and result.size == found.size
+    not @is_charge
+      and @day == result.day
+      and result.day <= today
+      and @packs == result.packs
+      and labels.read(@label) is some(found)
+      and result.size == found.size
   }
+
   claim if succeeds and @price is some(:each(amount)) { result.price == amount }
 
   if @is_charge { fail Problem.not_goods }

@@ -23,7 +23,9 @@ pub fn Corrections.count(edit self, product: Product, amount: Amount, scale: Sca
     and (it.day, it.amount, it.scale) == (today, amount, scale)
     and (product.latest().day > today
       or it.includes_days_order == product.purchases.any(purchase => purchase.day == today))
-  claim every other: Text { other == product.key or @counts.get(other) == (old @counts).get(other) }
+  claim every other: Text {
+    other == product.key or @counts.get(other) == (old @counts).get(other)
+  }
 
   @counts[product.key] = Count {
     day: today,

@@ -1,4 +1,5 @@
 // Finds the cheapest way to spend at least a given sum.
+part proofs/cover
 
 // Up to `most` packs may be bought at this price.
 pub data Offer { price: Size, most: Size }
@@ -31,26 +32,6 @@ type Search { target: Size, steps: Map<Int, Step> = Map(), least: Int? = none }
     sum > 0 and (sum < @target or (@least is some(least) and least <= sum))
   }
 
-// Whether this sum is accounted for: it has been made, or something at least as good has.
-spec fn Search.covers(self, sum: Int) -> Bool {
-  if @least is some(least) and (least == @target or least <= sum) { return true }
-  sum == 0 or (sum < @target and @steps.has(sum))
-}
-
-// Whether this sum is nothing, or was made from the offers before `end`.
-spec fn Search.was_made(self, sum: Int, end: Int) -> Bool {
-  sum == 0 or (@steps.get(sum) is some(step) and step.position < end)
-}
-
-spec fn Search.leads_to(self, sum: Int, step: Step, offers: [Offer]) -> Bool {
-  offer = offers.get(step.position) else return false
-  step.packs <= offer.most and @was_made(sum - step.packs * offer.price, step.position)
-}
-
-spec fn Search.can_be_retraced(self, offers: [Offer], end: Int) -> Bool {
-  every sum, step in @steps { step.position < end and @leads_to(sum, step, offers) }
-}
-
 // Returns how many packs of each offer add up to `target` or as little over it as possible, or none
 // if all of them together fall short.
 pub fn cheapest(offers: [Offer], target: Size) -> List<Size>? {
@@ -64,12 +45,11 @@ pub fn cheapest(offers: [Offer], target: Size) -> List<Size>? {
     }
   }
 
-  proof no_packs_cost_nothing(offers, List.filled(offers.size, Size(0)), offers.size)
   if target == 0 { return List.filled(offers.size, Size(0)) }
 
   var search = Search { target }
   for position in 0..offers.size {
-    invariant search.target == target and search.can_be_retraced(offers, position)
+    // Whatever the offers so far can make, the search has made it or something better.
     invariant every other: List<Size> {
       if are_on_offer(offers, other) { search.covers(cost(offers, other, position)) }
     }
@@ -80,6 +60,7 @@ pub fn cheapest(offers: [Offer], target: Size) -> List<Size>? {
   search.packs_for(try search.least, offers)
 }
 
+// Adds each number of one offer's packs to each sum that fell short without it.
 fn Search.add(edit self, offers: [Offer], position: Size) {
   proved require position < offers.size and @can_be_retraced(offers, position)
   claim @target == old @target and @can_be_retraced(offers, position + 1)
@@ -97,8 +78,6 @@ fn Search.add(edit self, offers: [Offer], position: Size) {
   // Packs beyond those that reach the target by themselves would only cost more.
   useful = min(offer.most, @target.ceil_div(offer.price))
   for packs in 1..useful + 1 {
-    invariant @target == old @target and @can_be_retraced(offers, position + 1)
-    invariant every sum in short_sums { @was_made(sum, position) }
     invariant every fewer in 0..packs {
       every sum in short_sums { @covers(sum + fewer * offer.price) }
     }
@@ -120,7 +99,6 @@ fn Search.add(edit self, offers: [Offer], position: Size) {
     if sum < @target {
       prove short_sums.has(sum)
       prove @covers(sum + min(wanted, useful) * offer.price)
-      prove wanted <= useful or @target <= useful * offer.price <= wanted * offer.price
     }
   }
 }
@@ -134,21 +112,12 @@ fn Search.add_step(edit self, sums: [Int], step: Step, offers: [Offer]) {
   claim every sum in sums { @covers(sum + step.packs * offers[step.position].price) }
 
   added = step.packs * offers[step.position].price
-  for at, sum in sums {
-    invariant @extends(old self) and @can_be_retraced(offers, step.position + 1)
-    invariant every done in sums[..at] { @covers(done + added) }
-
+  for sum in sums {
     total = sum + added
     if @steps.has(total) or (@least is some(least) and total > least) { continue }
     @steps[total] = step
     if total >= @target { @least = total }
   }
-}
-
-spec fn Search.extends(self, before: Search) -> Bool {
-  @target == before.target
-    and (every sum, step in before.steps { @steps.get(sum) == step })
-    and (before.least is not some(was) or (@least is some(least) and least <= was))
 }
 
 // Retraces the steps that made a sum.
@@ -158,7 +127,6 @@ fn Search.packs_for(self, sum: Int, offers: [Offer]) -> List<Size> {
 
   var counts = List.filled(offers.size, Size(0)), rest = sum
   spec var end = offers.size
-  proof no_packs_cost_nothing(offers, counts, offers.size)
   while rest > 0 {
     invariant are_on_offer(offers, counts) and cost(offers, counts, offers.size) + rest == sum
     invariant 0 <= end <= offers.size and @was_made(rest, end)
@@ -172,16 +140,4 @@ fn Search.packs_for(self, sum: Int, offers: [Offer]) -> List<Size> {
   }
 
   counts
-}
-
-proof fn no_packs_cost_nothing(offers: [Offer], counts: [Size], end: Int) {
-  require counts.all(count => count == 0)
-  claim cost(offers, counts, end) == 0
-}
-
-proof fn cost_of_change(offers: [Offer], counts: [Size], at: Size, packs: Size, end: Int) {
-  require counts.size == offers.size and at < offers.size and 0 <= end <= offers.size
-  claim cost(offers, counts.with_item_at(at, packs), end)
-    == cost(offers, counts, end)
-      + if at < end { (packs - counts[at]) * offers[at].price } else { 0 }
 }

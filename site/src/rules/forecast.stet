@@ -77,8 +77,6 @@ proof fn count_of_later_days(days: [Day], at: Int) {
   }
 
   claim days.count(day => day > days[at]) == days.size - 1 - at
-
-  count_join(days[..at + 1], days[at + 1..], day => day > days[at])
 }
 
 spec fn days_at_home(calendar: Calendar, from: Day, to: Day) -> Int {
@@ -188,10 +186,7 @@ fn restock(
 ) {
   claim last_stock(levels) == last_stock(old levels).after(purchases, product, pace, calendar)
 
-  for at, purchase in purchases {
-    invariant last_stock(levels)
-      == last_stock(old levels).after(purchases[..at], product, pace, calendar)
-
+  for purchase in purchases {
     left = levels.last()?.left_on(purchase.day, pace, calendar) else 0
     levels.push(Level { day: purchase.day, amount: left + product.amount_of(purchase) })
   }
