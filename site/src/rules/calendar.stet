@@ -65,16 +65,23 @@ pub fn Calendar.home_days(self, from: Day, to: Day) -> Size {
 // Returns the first day at home that isn't covered by a supply that lasts for `days` days at home.
 // A slip such as "1 g" for "1 kg" can make a supply outlast all dates, and it then gets the last.
 pub fn Calendar.first_day_without(self, from: Day, days: Size) -> Day {
-  claim result >= from
+  claim result >= from and range_list(from, result).count(day => @is_home(day)) <= days
   claim result == last_date
     or (@is_home(result) and range_list(from, result).count(day => @is_home(day)) == days)
 
   home_for_good = (@away_mondays.max() else from) + 7
   var day = from, remaining: Int = days
   while day < home_for_good and (remaining > 0 or not @is_home(day)) {
+    invariant day >= from and remaining >= 0
+    invariant range_list(from, day).count(passed => @is_home(passed)) + remaining == days
+
     if @is_home(day) { remaining -= 1 }
     day += 1
   }
 
+  // Any days that remain come after the last week away.
+  spec end = min(day + remaining, last_date)
+  prove remaining == 0 or every later in day..=end { @is_home(later) }
+  proof range_list_join(from, min(day, end), max(day, end))
   min(day + remaining, last_date)
 }

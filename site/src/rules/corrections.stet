@@ -183,7 +183,11 @@ pub fn Corrections.outdated_keys(self, purchases: [Purchase]) -> Map<Text, Text>
   found
 }
 
-fn key_today(new_keys: Map<Text, Text>, name: Str) -> Text { new_keys.get(name) else name }
+fn key_today(new_keys: Map<Text, Text>, name: Str) -> Text {
+  claim if new_keys.has(name) { new_keys.get(name) == result } else { result == name }
+
+  new_keys.get(name) else name
+}
 
 // As when names are joined, the shortest shelf life holds, and counts don't carry over.
 pub fn Corrections.rekey(edit self, new_keys: Map<Text, Text>) {
@@ -226,6 +230,19 @@ pub fn Corrections.rekey(edit self, new_keys: Map<Text, Text>) {
 
   saved = replace(edit @shelf_lives, Map())
   for name, days in saved {
+    // Each shelf life that has been moved holds from then on, since the others can only shorten it.
+    invariant every done, given in saved {
+      moved = key_today(new_keys, done)
+      _rest.has(done) or is_within(@shelf_lives.get(moved), given)
+    }
+
+    invariant every done, given in saved {
+      its = @stands_for(key_today(new_keys, done))
+      _rest.has(done)
+        or was_joined(done, its, joined, new_keys)
+        or is_within(@shelf_lives.get(its), given)
+    }
+
     key = key_today(new_keys, name)
     product = @stands_for(key)
     shorten(edit @shelf_lives, key, days)
@@ -235,6 +252,9 @@ pub fn Corrections.rekey(edit self, new_keys: Map<Text, Text>) {
 
 // Whether she had made this name stand for the product that now has this key.
 fn was_joined(name: Str, key: Str, same_as: Map<Text, Text>, new_keys: Map<Text, Text>) -> Bool {
+  claim result
+    == any joined, product in same_as { joined == name and key_today(new_keys, product) == key }
+
   same_as.get(name) is some(product) and key_today(new_keys, product) == key
 }
 

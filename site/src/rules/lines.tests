@@ -51,3 +51,11 @@ test "packs keep only if they are finished after what is at home, and around wee
   expect line_for(ten_grams_a_day(), 5, shelf_life: 30).packs_that_keep() == 1
   expect line_for(ten_grams_a_day(), 5, away: [today + 21], shelf_life: 30).packs_that_keep() == 0
 }
+
+test "a pack is brought forward only if it would be opened within 60 more days at home" {
+  // What's at home lasts for 10 days and each pack for 20, so a fourth is opened on the 71st day.
+  short = line_for(ten_grams_a_day(), 10, shelf_life: 365)
+  expect (short.needed, short.forward_limit()) == (0, 3)
+  long = line_for(ten_grams_a_day(), 11, shelf_life: 365)
+  expect (long.needed, long.forward_limit()) == (1, 3)
+}

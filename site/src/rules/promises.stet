@@ -45,6 +45,19 @@ pub fn basket_for(purchases: [Purchase], household: Household, today: Day, until
     line.period == Period { calendar: household.calendar, today, until }
   }
 
+  // Each line's estimate is from her own count and weeks away.
+  spec her_timeline = Timeline {
+    calendar: household.calendar,
+    today,
+    last_order: products.order_days(purchases).last() else today,
+  }
+
+  claim every line in result.lines {
+    product = line.item.product
+    line.item.outlook
+      == forecast.estimate(product, household.corrections.counts.get(product.key), her_timeline)
+  }
+
   claim household.brings_forward or result.lines.all(line => line.forward == 0)
 
   last_order = products.order_days(purchases).last() else today
