@@ -28,17 +28,39 @@ It can also be copied from emails. There a price is for the whole line, unless i
 
 ## The rules that it keeps
 
-**A product that was bought only once is never added on a guess.** It's proved that if all of a product's purchases are on one day, its line has no packs but those that you set by hand.
+**A product that was bought only once is never added on a guess.** It's proved that if all of a product's purchases, under all of its names, are on one day, its line has no packs but those that you set by hand.
 
-**Different package sizes of one product count toward the same supply.** It's proved that a product has all the purchases that were read under its name, whatever their sizes, and that packs which are labeled on its scale (weight and volume, or a count) add what they hold. Telling the name from the size, joining two names, converting units, and sizing a pack whose label can't be compared are only tested.
+**Different package sizes of one product count toward the same supply.** It's proved that every purchase that was read is in just one product, whatever its size, and that every product has just one line.
 
-**Nothing is brought forward if it's expected to expire before you would use it.** It's proved that a line with packs brought forward has a known shelf life of at least 60 days, and that what's at home and the whole line are used up, at the estimated pace, in the days at home before it expires. Guessing a shelf life from a name is only tested. A product with an unfamiliar name isn't brought forward until you say how long it keeps.
+- Packs that are labeled on the product's scale (weight and volume, or a count) are proved to add what they hold, and a count of pieces to add their weight if the pack that the product is measured by gives it. Any other pack counts as that one does.
+- Each weight and volume is proved to be within 0.002% of its legal definition, and a label's number to be converted by its unit.
+- Joining names is proved to put their purchases in one product, to part the names that you take off, and to leave other products' names alone.
+- Telling the name from the size, which word means which unit, and multiplying out "12 x 85 g" are only tested.
+
+**Nothing is brought forward if it's expected to expire before you would use it.** It's proved that a line with packs brought forward has a known shelf life of at least 60 days, and that what's at home and the whole line are used up, at the estimated pace, in the days at home before it expires.
+
+- That shelf life is proved to be the one that you gave, if you gave one. Joining names is proved to keep the shortest.
+- Moving what was saved to a product's new key is proved to keep joined names together, and to lose or lengthen no shelf life that was in force. Finding the new key, and that the move joins no other names, are only tested.
+- Guessing a shelf life from a name is only tested. A product with an unfamiliar name isn't brought forward until you say how long it keeps.
 
 **The basket lasts until the date.** It's proved that, for a product with an estimate, the suggested packs last for all the days at home, and that one fewer wouldn't.
 
-**Buying early always earns free delivery.** That's checked on every call. It's proved that bringing goods forward changes no line's size, needed quantity or quantity set by hand. That it picks the cheapest packs on offer is tested against trying every combination.
+- The pace and what's left are proved to follow from your purchases, your count and your weeks away, as "How it decides" says.
+- Marking a week is proved to change its seven days and no others, as long as the saved calendar hasn't been edited by hand. A coming date that you pick on the strip is proved to be the one that's used.
+- It's proved just when a product has too few orders for an estimate, or amounts that can't be right. One that stops being suggested is proved to have gone 60 days at home without an order or a count. The rest of that rule is only tested.
 
-The proofs are about calls that return, and take the estimates as given. Reading the history, estimating the pace and what's left, which days are away, the totals, saving, and all that the page shows are only tested.
+**The totals are right.** It's proved that each line is priced at what you last paid for its size, that the goods are the sum of the lines, and that the fee is added just when something is ordered and the goods fall short of free delivery.
+
+**Buying early always earns free delivery, for the least money.** It's proved that if any packs that may be brought forward would save the fee, you're offered some that do, and that no others cost less. Nothing else about the basket changes, and nothing is added until you turn it on.
+
+### Where the proofs stop
+
+- They're about calls that return. That none panics is only tested, on generated histories with the largest and smallest sizes, quantities and prices that can be read.
+- They start from the purchases that were read. It's proved that none of those is in the future, and that turning a line into a purchase keeps its date, quantity and size. The rest of reading a history is only tested.
+- They end at `basket_for` in rules/promises.stet. The page takes the same steps one at a time, and the page tests check after every event that it has the same basket.
+- The claims share the code's constants, such as 60 days and eight orders, so tests pin those.
+- Picking the cheapest size, applying what you set by hand to its line, the usual gap between orders, the warnings, saving, and all that the page shows are only tested. Whole baskets are also tested against a model that lives through each day.
+- Two conditions are checked at run time: a product has a purchase, and a basket isn't topped up twice.
 
 ## How it reads names
 
@@ -70,9 +92,12 @@ No reading of names is always right, so each of these is a simple rule with a li
 - The basket arrives today, and covers each day before the next delivery. That starts out at your usual gap between orders.
 - The pace is what you bought before a product's latest order, over the days at home from the first order to that one. Only its latest eight orders count, and they have to span a week at home.
 - A product stops being suggested once your orders have gone on without it for 60 days after it ran out, and for over twice as long as it had lasted. Saying what's left brings it back.
-- A count replaces the estimate of what's left from that day on. It doesn't change the pace.
+- Each purchase goes on top of what was left, which falls at the pace on each day at home, and stops at nothing.
+- A count replaces the estimate of what's left from that day on. It doesn't change the pace. It's dropped once it's older than those eight orders, or if a new order or a joined name changes what the product is measured in.
+- A product gets no estimate if its recent orders come to over 1,000 tonnes or a billion items, or to over 100,000 of one of their packs. Its line says to check them. A supply that outlasts all dates is shown to last until Dec 31, 9999.
+- If a product leaves the history, each name that you joined to it is a product again, and keeps the shelf life that you gave.
 - A line has one size: the recent one that lasts the period for the least money, at the price that you last paid.
-- A milliliter counts as a gram, and pints and gallons are American. A pack with no comparable size counts as the latest one that has a size.
+- A milliliter counts as a gram, and pints and gallons are American. A pack with no comparable size counts as the latest one with a weight or volume, or else the latest with a count.
 - Needed packs that might expire get a warning and aren't removed. Food at home that might have expired also gets a warning, and still counts until you correct it.
 - Only packs that you'd open within 60 days at home after the next delivery are brought forward. If they can't reach free delivery, none is.
 - Quantities set by hand are cleared when the date of the history's latest order changes. What you tried on the sample is cleared at your first paste.
@@ -80,6 +105,6 @@ No reading of names is always right, so each of these is a simple rule with a li
 
 ## The code
 
-In site/src, rules/ has the estimates, the basket and their claims, and reading/ turns pasted text into purchases. Neither has vars or views. state.stet has what's saved and what follows from it, and views/ draws the page.
+In site/src, rules/ has the estimates, the basket and their claims, and reading/ turns pasted text into purchases. Neither has vars or views, and rules/promises.stet is the place to start reading the claims. proofs/found, at the top, has saved proofs. state.stet has what's saved and what follows from it, and views/ draws the page.
 
 It uses Stet's look, icons, dialog, toasts, tooltips, combobox, uploads and data_table. It leaves out widgets/range_slider, which is for two thumbs, so the van is the browser's own slider. The product lines and the receipt are lists and not a data_table, since a line is a paragraph with a drawing, and the receipt is a short sum with nothing to sort or filter.
