@@ -166,3 +166,15 @@ test "a shelf life that was saved for one size holds for the product that anothe
   tab.reload()
   expect ordered(tab) == ["4 × Basmati rice"]
 }
+
+test "a free sample isn't ordered in place of the size that she pays for" {
+  tab = open_with("{on_both_days("Coffee 500 g $9.00")}\nCoffee 10 g $0.00")
+  expect ordered(tab) == ["1 × Coffee"]
+  expect sums(tab) == ["$9.00", "$6.95", "$15.95"]
+}
+
+test "a free sample doesn't make a second purchase of what was bought once" {
+  tab = open_with(emails("Coffee 500 g $9.00", "Coffee 10 g $0.00"))
+  expect ordered(tab) == []
+  expect tab.texts(css(".reason")) == ["Bought only once, on Jan 4, so there's no pace to go by."]
+}
