@@ -50,6 +50,9 @@ pub fn Item.new(
   claim every purchase in recent { result.packs.any(pack => pack.label == purchase.size.label) }
   claim every pack in result.packs { is_last_of_its_size(pack, recent, product) }
 
+  // She isn't told that she can have for nothing what she has been paying for.
+  claim if recent.any(it => it.price > 0) { result.packs.all(pack => pack.price > 0) }
+
   var packs = List<Pack>()
   for purchase in reverse forecast.recent_purchases(product) {
     if not packs.any(pack => pack.label == purchase.size.label) {

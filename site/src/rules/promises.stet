@@ -30,6 +30,18 @@ pub fn basket_for(purchases: [Purchase], household: Household, today: Day, until
     not is_one_day or household.choices.has(key) or line.quantity() == 0
   }
 
+  // So is one that she paid for on just one day, however often the shop has given her some.
+  claim every line in result.lines {
+    key = line.item.product.key
+    is_paid_once = any a in joined {
+      a.product == key
+        and a.price > 0
+        and every b in joined { b.product != key or b.price <= 0 or a.day == b.day }
+    }
+
+    not is_paid_once or household.choices.has(key) or line.quantity() == 0
+  }
+
   // If she has said how long a product keeps, whatever is bought early is finished by then.
   claim every line in result.lines {
     if line.forward > 0
