@@ -97,6 +97,7 @@ No reading of names is always right, so each of these is a simple rule with a li
 - A product gets no estimate if its recent orders come to over 1,000 tonnes or a billion items, or to over 100,000 of one of their packs. Its line says to check them. A supply that outlasts all dates is shown to last until Dec 31, 9999.
 - If a product leaves the history, each name that you joined to it is a product again, and keeps the shelf life that you gave.
 - A line has one size: the recent one that lasts the period for the least money, at the price that you last paid.
+- What was free adds to the supply. But if you've paid for the product, a free pack isn't a second purchase, and if you've paid in its recent orders, it gives no size or price.
 - A milliliter counts as a gram, and pints and gallons are American. A pack with no comparable size counts as the latest one with a weight or volume, or else the latest with a count.
 - Needed packs that might expire get a warning and aren't removed. Food at home that might have expired also gets a warning, and still counts until you correct it.
 - Only packs that you'd open within 60 days at home after the next delivery are brought forward. If they can't reach free delivery, none is.

@@ -21,7 +21,7 @@ pub type Item {
   pub readonly product: Product,
   pub readonly outlook: Outlook,
   pub readonly shelf_life: ShelfLife?,
-  // The sizes in recent orders, with the latest first.
+  // The sizes that she paid for in recent orders, with the latest first.
   pub readonly packs: List<Pack>,
 }
   claim if @product.is_bought_once() { @outlook is :unknown(_) }
@@ -46,15 +46,16 @@ pub fn Item.new(
 
   // Each recent size is offered once, with what it holds and the price that was last paid for it.
   spec recent = forecast.recent_purchases(product)
+  spec paid = products.without_gifts(recent)
   claim result.packs.all_distinct(pack => pack.label)
-  claim every purchase in recent { result.packs.any(pack => pack.label == purchase.size.label) }
-  claim every pack in result.packs { is_last_of_its_size(pack, recent, product) }
+  claim every purchase in paid { result.packs.any(pack => pack.label == purchase.size.label) }
+  claim every pack in result.packs { is_last_of_its_size(pack, paid, product) }
 
   // She isn't told that she can have for nothing what she has been paying for.
   claim if recent.any(it => it.price > 0) { result.packs.all(pack => pack.price > 0) }
 
   var packs = List<Pack>()
-  for purchase in reverse forecast.recent_purchases(product) {
+  for purchase in reverse products.without_gifts(forecast.recent_purchases(product)) {
     if not packs.any(pack => pack.label == purchase.size.label) {
       packs.push(product.pack_of(purchase))
     }

@@ -59,3 +59,12 @@ test "a pack is brought forward only if it would be opened within 60 more days a
   long = line_for(ten_grams_a_day(), 11, shelf_life: 365)
   expect (long.needed, long.forward_limit()) == (1, 3)
 }
+
+test "a free pack adds to the supply, and leaves its size at the price that she paid" {
+  line = line_for(ten_grams_a_day(price: 4) + [bought(22, grams(200), price: 0)], 31)
+  expect line.runs_out(0) == today + 30 and line.cost() == 4
+}
+
+test "a history with no prices still fills the basket" {
+  expect line_for(ten_grams_a_day(price: 0), 31).packs() == 2
+}

@@ -83,13 +83,31 @@ pub fn Product.latest(self) -> read Purchase {
 
 pub fn Product.name(self) -> Str { @latest().name }
 
-// Several packs or several sizes in one day's order still make a single occasion.
-pub fn Product.is_bought_once(self) -> Bool {
-  claim result == every a in @purchases {
-    every b in @purchases { a.day == b.day }
+// Leaves out free samples and gifts. A history may give no prices, so if all are free, all stay.
+pub fn without_gifts(purchases: [Purchase]) -> List<Purchase> {
+  claim every it in result { purchases.has(it) }
+  claim every it in purchases {
+    result.has(it) == (it.price > 0 or purchases.all(other => other.price <= 0))
   }
 
-  @purchases.all(purchase => purchase.day == @purchases[0].day)
+  claim result.is_empty() == purchases.is_empty()
+
+  paid = purchases.filter(purchase => purchase.price > 0)
+  if paid.is_empty() { purchases } else { paid }
+}
+
+// Several packs or several sizes in one day's order still make a single occasion.
+pub fn Product.is_bought_once(self) -> Bool {
+  claim result
+    == (every a in @purchases {
+      every b in @purchases { a.day == b.day }
+    }
+      or any a in @purchases {
+        a.price > 0 and every b in @purchases { b.price <= 0 or a.day == b.day }
+      })
+
+  bought = without_gifts(@purchases)
+  bought.all(purchase => purchase.day == bought[0].day)
 }
 
 pub fn Product.pack_of(self, purchase: Purchase) -> Pack {

@@ -93,6 +93,27 @@ pub fn basket_for(purchases: [Purchase], household: Household, today: Day, until
     )
   }
 
+  prove every item in items {
+    every purchase in joined {
+      purchase.product != item.product.key or item.product.purchases.has(purchase)
+    }
+  } by {
+    permutation_has_same_items(
+      item.product.purchases,
+      joined.filter(it => it.product == item.product.key),
+    )
+  }
+
+  prove every item in items {
+    every a in joined {
+      is_only_payment = a.product == item.product.key and a.price > 0 and every b in joined {
+        b.product != item.product.key or b.price <= 0 or a.day == b.day
+      }
+
+      not is_only_payment or item.product.is_bought_once()
+    }
+  }
+
   proof permutation_distinct(plain.lines.map(line => line.item), items, item => item.product.key)
   prove plain.lines.all_distinct(line => line.item.product.key)
 

@@ -111,12 +111,14 @@ fn outcome(line: Line) -> Text {
 }
 
 fn doubt(line: Line, why: Doubt) -> Text {
-  last_bought = date(line.item.product.latest().day, line.period.today)
+  product = line.item.product
+  first_bought = date(products.without_gifts(product.purchases)[0].day, line.period.today)
+  last_ordered = date(product.latest().day, line.period.today)
   cause = match why {
-    :bought_once => "Bought only once, on {last_bought}, so there's no pace to go by."
+    :bought_once => "Bought only once, on {first_bought}, so there's no pace to go by."
     :impossible_amounts => "Its sizes or quantities can't all be right. Check them in your orders."
     :too_soon => "Its orders span less than a week at home, so there's no pace to go by."
-    :lapsed => "Not ordered since {last_bought}, so you seem to have stopped using it."
+    :lapsed => "Not ordered since {last_ordered}, so you seem to have stopped using it."
   }
 
   if line.packs() == 0 { cause } else { "{cause} You added {packs_text(line.packs())} yourself." }
