@@ -178,3 +178,18 @@ test "a free sample doesn't make a second purchase of what was bought once" {
   expect ordered(tab) == []
   expect tab.texts(css(".reason")) == ["Bought only once, on Jan 4, so there's no pace to go by."]
 }
+
+test "chilled food isn't brought forward once it's joined to a name that keeps" {
+  tab = open_with(
+    emails("4 x Dog food 400 g $4.00 each", "4 x Refrigerated dog food 400 g $4.00 each")
+  )
+  tab.store(
+    :local,
+    "household",
+    `{"terms": {"free_from": 40}, "brings_forward": true, "corrections": {"same_as": {"refrigerated dog food": "dog food"}}}`,
+  )
+  tab.reload()
+  expect ordered(tab) == ["4 × Dog food"]
+  tab.click("Correct Dog food")
+  expect tab.is_visible("Left blank, it's never brought forward, since it might not keep.")
+}
