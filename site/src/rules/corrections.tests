@@ -106,3 +106,27 @@ test "new keys join just the names that they link, and never lengthen a shelf li
     }
   }
 }
+
+fn guessed_days(name: Str, other: Str) -> Int? {
+  var corrections = Corrections {}
+  corrections.set_other_names(name, [other])
+  timeline = Timeline { calendar: Calendar {}, today: 0, last_order: 0 }
+  items = corrections.items([other, name].map(it => bought(0, grams(1), name: it)), timeline)
+  Int(try items[0].shelf_life)
+}
+
+test "a joined name can shorten a guessed shelf life, and never lengthens one" {
+  goods: List<(Text, Int)> = [("dog food", 180), ("pasta", 365), ("coffee", 90), ("milk", 10)]
+  (name, days) = goods[each(0..goods.size)]
+  for (other, its_days) in goods {
+    expect guessed_days(name, "acme {other}") == min(days, its_days)
+  }
+
+  for chilled in ["refrigerated {name}", "fresh {name}", "acme ready meal", "chicken with rice"] {
+    expect guessed_days(name, chilled) == if days < 60 { some(days) } else { none }
+  }
+
+  // A name that says nothing leaves the guess as it was.
+  expect guessed_days(name, "house blend") == days
+  expect guessed_days("house blend", name) is none
+}
