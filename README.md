@@ -41,7 +41,7 @@ It can also be copied from emails. There a price is for the whole line, unless i
 
 - That shelf life is proved to be the one that you gave, if you gave one. Joining names is proved to keep the shortest.
 - Moving what was saved to a product's new key is proved to keep joined names together, and to lose or lengthen no shelf life that was in force. Finding the new key, and that the move joins no other names, are only tested.
-- Guessing a shelf life from a name is only tested. A product with an unfamiliar name isn't brought forward until you say how long it keeps.
+- Guessing a shelf life from a name is only tested. Joined names get the shortest guess, and no long one if any of them says that it's chilled. A product with an unfamiliar name isn't brought forward until you say how long it keeps.
 
 **The basket lasts until the date.** It's proved that, for a product with an estimate, the suggested packs last for all the days at home, and that one fewer wouldn't.
 

@@ -5,7 +5,8 @@ import text_search
 import unicode
 import ../rules/lines { ShelfLife }
 
-pub data Kind { emoji: Text, shelf_life: ShelfLife? }
+// A name is unusual if it gives a reason to doubt a guess, as "fresh pasta" does.
+pub data Kind { emoji: Text, shelf_life: ShelfLife?, is_unusual: Bool = false }
 
 // A food is known by the end of its name, since rice pudding isn't rice. Other goods are known by a
 // phrase anywhere in it, since lemon soap isn't a lemon, and cat food with tuna isn't tuna.
@@ -78,18 +79,28 @@ fn Entry.longest_match(self, name: Str) -> Size {
 pub fn guess(name: Str) -> Kind {
   words = plain_words(name)
   padded = " {words.join(" ")} "
+  is_chilled = padded.contains(" ready meal ") or words.any(word => perishable_words.has(word))
   matches = Entry.all.filter(entry => entry.longest_match(padded) > 0)
   best = matches.max_by(entry => (entry.aisle != :food, entry.longest_match(padded)))
-    else return Kind { emoji: "📦", shelf_life: none }
+    else return Kind { emoji: "📦", shelf_life: none, is_unusual: is_chilled }
 
   // Chicken with rice isn't rice, though cat food with tuna is still cat food.
   is_dish = best.aisle == :food and (name.has('&') or words.any(word => dish_words.has(word)))
-  is_perishable =
-    is_dish or padded.contains(" ready meal ") or words.any(word => perishable_words.has(word))
 
   // Fresh pasta doesn't keep as pasta does, and frozen spinach doesn't wilt.
-  is_unusual = (is_perishable and best.days >= lines.long_lasting_days)
+  is_unusual = ((is_dish or is_chilled) and best.days >= lines.long_lasting_days)
     or words.any(word => preserved_words.has(word))
-  if is_unusual and best.aisle != :household { return Kind { emoji: best.emoji, shelf_life: none } }
+  if is_unusual and best.aisle != :household {
+    return Kind { emoji: best.emoji, shelf_life: none, is_unusual }
+  }
+
   Kind { emoji: best.emoji, shelf_life: best.days }
+}
+
+// A product's other names can shorten the guess from its own, or put a long one in doubt.
+pub fn shelf_life(name: Str, other_names: [Text]) -> ShelfLife? {
+  own = try guess(name).shelf_life
+  others = other_names.map(other => guess(other))
+  days = min(own, others.filter_map(kind => kind.shelf_life).min() else own)
+  if days >= lines.long_lasting_days and others.any(kind => kind.is_unusual) { none } else { days }
 }

@@ -72,11 +72,21 @@ pub fn Corrections.set_shelf_life(edit self, key: Str, days: ShelfLife?) {
   }
 }
 
-fn Corrections.shelf_life(self, product: Product) -> ShelfLife? {
+// `names` has the name of each product in the history, by its key before any were joined.
+pub fn Corrections.guessed_shelf_life(
+  self,
+  product: Product,
+  names: Map<Text, Text>,
+) -> ShelfLife? {
+  joined = @same_as.keys().filter(key => @stands_for(key) == product.key)
+  kinds.shelf_life(product.name(), joined.filter_map(key => Text(try names.get(key))))
+}
+
+fn Corrections.shelf_life(self, product: Product, names: Map<Text, Text>) -> ShelfLife? {
   if @given_shelf_life(product.key) is some(days) {
     days
   } else {
-    kinds.guess(product.name()).shelf_life
+    @guessed_shelf_life(product, names)
   }
 }
 
@@ -297,7 +307,7 @@ pub fn Corrections.items(self, purchases: [Purchase], timeline: Timeline) -> Lis
   claim every item in result {
     match @given_shelf_life(item.product.key) {
       some(days) => item.shelf_life == days
-      none => item.shelf_life == kinds.guess(item.product.name()).shelf_life
+      none => item.shelf_life == @guessed_shelf_life(item.product, products.names(purchases))
     }
   }
 
@@ -306,6 +316,7 @@ pub fn Corrections.items(self, purchases: [Purchase], timeline: Timeline) -> Lis
     item.outlook == forecast.estimate(item.product, @counts.get(item.product.key), timeline)
   }
 
+  names = products.names(purchases)
   products.gather(@renamed(purchases))
-    .map(product => Item(product, @counts.get(product.key), @shelf_life(product), timeline))
+    .map(product => Item(product, @counts.get(product.key), @shelf_life(product, names), timeline))
 }

@@ -32,6 +32,9 @@ pub view ProductDialog(line: Line, on.close) {
   var shelf_life: ShelfLife? = state.corrected.given_shelf_life(line.key())
   var others = names_counted_as(line.key())
 
+  live guessed =
+    state.corrected.guessed_shelf_life(line.item.product, products.names(state.past.purchases))
+
   fn save() {
     product = line.item.product
     if @shelf_life != state.corrected.given_shelf_life(product.key) {
@@ -65,7 +68,7 @@ pub view ProductDialog(line: Line, on.close) {
             <span>"days"</span>
           </span>
           <small>
-            if kinds.guess(line.name()).shelf_life is some(days) {
+            if @guessed is some(days) {
               "Left blank, it's taken to keep for {days} days, going by its name."
             } else {
               "Left blank, it's never brought forward, since it might not keep."
