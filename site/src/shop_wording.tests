@@ -193,3 +193,11 @@ test "chilled food isn't brought forward once it's joined to a name that keeps" 
   tab.click("Correct Dog food")
   expect tab.is_visible("Left blank, it's never brought forward, since it might not keep.")
 }
+
+test "a date for returns doesn't turn one order into two" {
+  tab = open_with(
+    "Order placed January 4, 2027\nSoap 250 g $4.00\nReturn window closed on Feb 3, 2027\nSoap 100 g $2.00"
+  )
+  expect ordered(tab) == []
+  expect tab.texts(css(".reason")) == ["Bought only once, on Jan 4, so there's no pace to go by."]
+}

@@ -301,3 +301,14 @@ test "a line's total is shared among its packs, to the nearest cent" {
   expect purchases("Jan 4, 2027\n3 x Soap $10.00\n3 x Tea $20.00")
     == ["2027-01-04|soap||3|3.33", "2027-01-04|tea||3|6.67"]
 }
+
+test "a row that's left out still dates the rows under it" {
+  text = "Date,Item,Qty,Price\n2027-01-04,Soap,1,2\n2027-02-01,Coffee, dark,1,6\n,Tea,1,3"
+  expect purchases(text) == ["2027-01-04|soap||1|2.00", "2027-02-01|tea||1|3.00"]
+}
+
+test "a heading with a total and no year is no product, and its items join no other order" {
+  text = "Jan 4, 2027\nSoap $2\nDelivered February 2 - $54.20\nSoap $2"
+  expect purchases(text) == ["2027-01-04|soap||1|2.00"]
+  expect problems(text) == [(3, :no_date), (4, :no_date)]
+}
