@@ -312,3 +312,63 @@ test "a heading with a total and no year is no product, and its items join no ot
   expect purchases(text) == ["2027-01-04|soap||1|2.00"]
   expect problems(text) == [(3, :no_date), (4, :no_date)]
 }
+
+test "a date for using or returning something is reported, and changes no other line" {
+  lines: List<Text> = ["1/4/2027", "2 x Coffee 250 g $12.00", "Soap $2", "2/1/2027", "Soap $2"]
+  without = read(lines.join("\n"), today, false)
+  note = each(
+    "Return window closed on",
+    "Return or replace items: Eligible through",
+    "Free returns until",
+    "Use by",
+    "Milk 1 L (USE BY",
+    "Best before:",
+    "Best by",
+    "Sell by",
+    "Offer valid until",
+    "Your points expire on",
+    "Expires",
+    "Expiry date",
+  )
+
+  for date in ["Feb 3, 2027", "25/1/2027", "2027-12-31", "12 Jan"] {
+    for price in ["", " $2.00"] {
+      for at in 0..=lines.size {
+        text = "{note} {date}{price}"
+        found = read((lines[..at] + [text] + lines[at..]).join("\n"), today, false)
+        expect (text, found.skipped.map(it => it.line)) == (text, [at + 1])
+        expect History { ..found, skipped: [] } == without
+      }
+    }
+  }
+}
+
+test "a heading or a name may have a word for such a date, or for a month" {
+  text = """
+    Order placed Jan 4, 2027, returns until Feb 3, 2027
+    Best coffee by Acme $3
+    Return of the Mac sauce $3
+    Sal de mar 1 kg $3
+    """
+
+  expect purchases(text).map(it => Text(it[..10])) == ["2027-01-04", "2027-01-04", "2027-01-04"]
+}
+
+test "whatever is wrong with the row that starts an order, the next has its date or none" {
+  rest = each("Tea,1,3", "Tea, green,1,3", "Tea,1,3,4,5", ",1,3", "Tea,0,3", "Tea,1,", "Bag fee,,1")
+  start = "Date,Item,Qty,Price\n2027-01-04,Soap,1,2"
+  for (date, rice) in [("2027-02-01", "2027-02-01|rice||1|4.00"), ("2027-02-30", "")] {
+    found = purchases("{start}\n{date},{rest}\n,Rice,1,4")
+    expect found.filter(it => it.contains("rice")).join("") == rice
+  }
+}
+
+test "no item joins the order before a heading that has no year, or an impossible day" {
+  date = each("February 2", "2 Feb", "2nd February", "Feb 30, 2027")
+  for before in ["", "Delivered ", "Order of ", "Tuesday, "] {
+    for after in ["", " $54.20", " - $54.20", " Total $54.20", ", total paid $54.20"] {
+      text = "Jan 4, 2027\nSoap $2\n{before}{date}{after}\nSoap $2"
+      expect (text, purchases(text)) == (text, ["2027-01-04|soap||1|2.00"])
+    }
+  }
+}
