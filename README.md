@@ -73,6 +73,11 @@ No reading of names is always right, so each of these is a simple rule with a li
 - The limit: "Colgate Total $4.00" is left out until you write "1 x" before it, and a table's "Estimated tax" with a quantity of 1 is read as a product. So is "2 day shipping fees", whose number reads as a count, as in "12 eggs".
 - An open question for the owner: by the rule alone, a heading such as "Delivery date: Jan 4, 2027" is a charge. Its date is used anyway, since its items would otherwise join the order before.
 
+**Dates.** In an email, a line with a date starts an order. If the date has no year or is impossible, the items under it are left out and listed.
+
+- A date that follows use by, sell by, best by, best before, return, returns, valid, expire, expires or expiry starts no order. Its line is left out and listed.
+- The limit: any other date does start one, even the "10-10-10" in a fertilizer's name. And "Delivery date: February 2", with no year, is a charge, so its items join the order before.
+
 **Dishes and chilled food.** A food for people whose name has "with", "in", "and" or any "&" is never guessed to keep for 60 days or more. Nor is a food for people or pets whose name says "refrigerated" or "ready meal". In place of a long guess, its shelf life is unknown until you give one. Shorter guesses stand, as do those for household goods.
 
 - The limit: "Fruit and nut muesli" and "M&S rice" aren't brought forward until you say how long they keep, and a chilled "Chicken tikka rice" is still taken for rice until you correct it.

@@ -2,7 +2,7 @@
 // these words, and states neither a pack size nor a quantity.
 import unicode
 import ../rules/sizes
-import ./dates
+import ./dates { has_date }
 import ./labels
 
 // A plural counts only if it's listed, since "PG Tips" is tea.
@@ -48,10 +48,5 @@ pub fn starts_order(words: [Str], has_price: Bool) -> Bool {
 
   names_delivery = line.starts_with("delivery") or line.starts_with("your delivery")
   if names_delivery and not has_price and words.count(has_word) == 1 { return has_date(words) }
-  has_date(words[..first])
-}
-
-// A heading that's tried the wrong way round is still a heading.
-fn has_date(words: [Str]) -> Bool {
-  dates.find(words, true) is not none or dates.find(words, false) is not none
+  dates.mentions_date(words[..first])
 }

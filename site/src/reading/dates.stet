@@ -66,3 +66,43 @@ pub fn resembles(words: [Str]) -> Bool {
       word => word.has('/') and pieces_of(word).all(piece => number_in(piece) is not none)
     )
 }
+
+// Whether these words have a day beside a month's name, as "February 2" and "2nd Feb" do.
+pub fn names_day(words: [Str]) -> Bool {
+  pieces = pieces_of(words.join(" "))
+  any at in 1..pieces.size {
+    is_day_of(pieces[at - 1], pieces[at]) or is_day_of(pieces[at], pieces[at - 1])
+  }
+}
+
+fn is_day_of(day: Str, month: Str) -> Bool {
+  number_in(day) is some(1..=31) and month_named(month) is not none
+}
+
+// A date that's tried the wrong way round is still a date.
+pub fn has_date(words: [Str]) -> Bool {
+  find(words, true) is not none or find(words, false) is not none
+}
+
+// Whether these words have a date, even one with no year.
+pub fn mentions_date(words: [Str]) -> Bool { has_date(words) or names_day(words) }
+
+table starts_deadline(word: Str, next: Str) -> Bool {
+  "use" or "sell" or "best"         | "by"     => true
+  "best"                            | "before" => true
+  "return" or "returns" or "valid"  | _        => true
+  "expire" or "expires" or "expiry" | _        => true
+  _                                 | _        => false
+}
+
+// Whether a line's first date is the last day for something, as in "Use by Feb 3, 2027".
+pub fn is_deadline(words: [Str]) -> Bool {
+  plain = words.map(word => unicode.trim_where(word, c => c is '(' | ':' | ',').lower_ascii())
+  for at, word in plain {
+    if starts_deadline(word, plain.get(at + 1) else "") {
+      return mentions_date(words[at..]) and not mentions_date(words[..at])
+    }
+  }
+
+  false
+}

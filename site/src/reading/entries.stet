@@ -10,6 +10,7 @@ const max_packs = 999
 pub table Problem | message: Str {
   no_date         | "It has no date that can be read. Try 2027-01-31 or Jan 31, 2027."
   future          | "Its date is after today."
+  deadline        | "Its date is for using or returning something, and isn't an order's."
   no_price        | "It has no price that can be read."
   bad_quantity    | "Its quantity isn't a whole number from 1 to 999."
   bad_label       | "It has no name, or a size that no pack could be."

@@ -29,9 +29,7 @@ fn Reader.read(edit self, line: Str) -> Entry? {
 
   found = if @layout?.fits(line) else false { @layout } else { tables.plain_layout(line) }
   layout = found else return receipts.read(line, edit @day, @is_day_first)
-  entry = layout.read(line, @day, @is_day_first)
-  @day = entry.day
-  entry
+  layout.read(line, edit @day, @is_day_first)
 }
 
 fn currency_of(text: Str) -> Text {

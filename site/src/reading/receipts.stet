@@ -64,6 +64,12 @@ fn read_item(words: [Str], day: Day?) -> Entry? {
   Entry { day, label, packs: quantity else 1, price }
 }
 
+// "Delivered February 2" is a heading with no year. The 1 in "Sal de mar 1 kg" is no day.
+fn is_named_by_day(label: Str) -> Bool {
+  dates.names_day(unicode.words(label))
+    and dates.names_day(unicode.words(labels.read(label)?.name else label))
+}
+
 // Returns none for a line that starts a new order, whose date it stores in `day`.
 pub fn read(line: Str, edit day: Day?, is_day_first: Bool) -> Entry? {
   words = unicode.words(line)
@@ -71,6 +77,8 @@ pub fn read(line: Str, edit day: Day?, is_day_first: Bool) -> Entry? {
   if reads_as_charge and not charges.starts_order(words, split_price(words) is not none) {
     fail Problem.not_goods
   }
+
+  if dates.is_deadline(words) { fail Problem.deadline }
 
   date = dates.find(words, is_day_first)
   if date is some(found) and found.start == 0 {
@@ -90,7 +98,7 @@ pub fn read(line: Str, edit day: Day?, is_day_first: Bool) -> Entry? {
     return none
   }
 
-  if item is not none and not reads_as_charge { return item }
+  if item is some(it) and not reads_as_charge and not is_named_by_day(it.label) { return item }
 
   // The items under a date that can't be read mustn't join the order before.
   if dates.resembles(words) {

@@ -75,13 +75,10 @@ fn Layout.cell(self, cells: [Text], column: Column) -> Text {
   cells.get(position) else ""
 }
 
-// A row whose date is blank belongs to the order above it, which was on `last_day`.
-pub fn Layout.read(self, line: Str, last_day: Day?, is_day_first: Bool) -> Entry {
+// A row whose date is blank belongs to the order above it, which was on `day`. Any other row stores
+// its own date there, even if it's then left out.
+pub fn Layout.read(self, line: Str, edit day: Day?, is_day_first: Bool) -> Entry {
   cells = cells_of(line, @separator)
-  if cells[min(cells.size, @columns.size)..].any(cell => not cell.is_empty()) {
-    fail Problem.extra_cells
-  }
-
   (date, quantity) = (@cell(cells, :date), @cell(cells, :quantity))
   price_each = numbers.read_price(@cell(cells, :price)).map(price => Price.each(price))
   total = numbers.read_price(@cell(cells, :total)).map(price => Price.total(price))
@@ -91,8 +88,14 @@ pub fn Layout.read(self, line: Str, last_day: Day?, is_day_first: Bool) -> Entry
   is_charge =
     quantity.is_empty() and charges.has_word("{date} {label}") and not charges.states_size(label)
   keeps_day = date.is_empty() or (is_charge and not charges.starts_order(unicode.words(date), true))
+  if not keeps_day { day = day_in(date, is_day_first) }
+
+  if cells[min(cells.size, @columns.size)..].any(cell => not cell.is_empty()) {
+    fail Problem.extra_cells
+  }
+
   Entry {
-    day: if keeps_day { last_day } else { day_in(date, is_day_first) },
+    day,
     label,
     packs: if quantity.is_empty() { 1 } else { numbers.read_whole(quantity) },
     price: if price_each is none { total } else { price_each },
