@@ -372,3 +372,9 @@ test "no item joins the order before a heading that has no year, or an impossibl
     }
   }
 }
+
+test "tomorrow's order doesn't swap the days and months of the others" {
+  text = "1/4/2027\nSoap $2\n2/1/2027\nSoap $2\n3/2/2027\nSoap $2\nTea $3"
+  expect purchases(text) == ["2027-01-04|soap||1|2.00", "2027-02-01|soap||1|2.00"]
+  expect problems(text) == [(6, :future), (7, :future)]
+}
