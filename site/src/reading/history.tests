@@ -378,3 +378,24 @@ test "tomorrow's order doesn't swap the days and months of the others" {
   expect purchases(text) == ["2027-01-04|soap||1|2.00", "2027-02-01|soap||1|2.00"]
   expect problems(text) == [(6, :future), (7, :future)]
 }
+
+// An order is placed on one of the first twelve days of a month, so its date reads both ways.
+type Month = Int where 1 <= it <= 4
+type DayOfMonth = Int where 1 <= it <= 12
+
+test "dates that make sense as she writes them, past or upcoming, are read that way" (
+  orders: List<(Month, DayOfMonth)>,
+  is_day_first: Bool,
+) {
+  written = orders.map(((month, day)) => {
+    if is_day_first { "{day}/{month}/2027,Soap,2" } else { "{month}/{day}/2027,Soap,2" }
+  })
+
+  plain = orders.map(((month, day)) => "2027-{month}-{day},Soap,2")
+  expect purchases(written.join("\n"), is_day_first: is_day_first) == purchases(plain.join("\n"))
+}
+
+test "she is asked about dates that could be an upcoming order's" {
+  found = read("4/1/2027,Soap,2\n1/2/2027,Soap,2", today, each(true, false))
+  expect found.has_unclear_dates
+}
