@@ -75,6 +75,7 @@ No reading of names is always right, so each of these is a simple rule with a li
 
 **Dates.** In an email, a line with a date starts an order. If the date has no year or is impossible, the items under it are left out and listed.
 
+- Dates such as 4/1/2027 are all read the way round that leaves fewer impossible or over ten weeks ahead. If neither does, a box in the preview lets you choose. An upcoming order is left out until its day.
 - A date that follows use by, sell by, best by, best before, return, returns, valid, expire, expires or expiry starts no order. Its line is left out and listed.
 - The limit: any other date does start one, even the "10-10-10" in a fertilizer's name. And "Delivery date: February 2", with no year, is a charge, so its items join the order before.
 

@@ -1,5 +1,6 @@
 // What one line of a history says, whichever way it is laid out, and how that becomes a purchase.
 import ../rules/calendar { Day }
+import ../rules/horizon
 import ../rules/products { Money, Purchase }
 import ./kinds
 import ./labels
@@ -10,6 +11,7 @@ const max_packs = 999
 pub table Problem | message: Str {
   no_date         | "It has no date that can be read. Try 2027-01-31 or Jan 31, 2027."
   future          | "Its date is after today."
+  far_future      | "Its date is over ten weeks from today."
   deadline        | "Its date is for using or returning something, and isn't an order's."
   no_price        | "It has no price that can be read."
   bad_quantity    | "Its quantity isn't a whole number from 1 to 999."
@@ -65,9 +67,10 @@ pub fn Entry.purchase(self, today: Day) -> Purchase {
 
   paid = @price else fail Problem.no_price
   day = @day else fail Problem.no_date
-  if day > today { fail Problem.future }
   packs = @packs else fail Problem.bad_quantity
   if not 1 <= packs <= max_packs { fail Problem.bad_quantity }
+  if day - today > horizon.days { fail Problem.far_future }
+  if day > today { fail Problem.future }
 
   price = match paid {
     :each(amount) => amount

@@ -54,6 +54,11 @@ fn read_as(text: Str, today: Day, is_day_first: Bool) -> History {
   history
 }
 
+// An order that's due in the coming weeks is left out, but its date is as likely as any.
+fn History.likely_lines(self) -> Int {
+  @purchases.size + @skipped.count(line => line.problem == :future)
+}
+
 // A date such as 25/1/2027 shows which way round they all are. If none does, `is_day_first`
 // decides.
 pub fn read(text: Str, today: Day, is_day_first: Bool) -> History {
@@ -62,8 +67,8 @@ pub fn read(text: Str, today: Day, is_day_first: Bool) -> History {
 
   preferred = read_as(text, today, is_day_first)
   other = read_as(text, today, not is_day_first)
-  if other.purchases.size > preferred.purchases.size { return other }
+  if other.likely_lines() > preferred.likely_lines() { return other }
 
-  is_tied = other.purchases.size == preferred.purchases.size
+  is_tied = other.likely_lines() == preferred.likely_lines()
   History { ..preferred, has_unclear_dates: is_tied and other.purchases != preferred.purchases }
 }
