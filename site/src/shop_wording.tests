@@ -201,3 +201,9 @@ test "a date for returns doesn't turn one order into two" {
   expect ordered(tab) == []
   expect tab.texts(css(".reason")) == ["Bought only once, on Jan 4, so there's no pace to go by."]
 }
+
+test "a pack's price beside the line's total is neither the total nor part of the name" {
+  tab = open_with(emails("3 x Soap $2.00 $6.00", "3 x Soap @ $2.10/ea $6.30"))
+  expect ordered(tab) == ["3 × Soap"]
+  expect sums(tab) == ["$6.30", "$6.95", "$13.25"]
+}

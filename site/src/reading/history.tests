@@ -399,3 +399,12 @@ test "she is asked about dates that could be an upcoming order's" {
   found = read("4/1/2027,Soap,2\n1/2/2027,Soap,2", today, each(true, false))
   expect found.has_unclear_dates
 }
+
+test "the pack's price is the line's total over its quantity" {
+  expect purchases("Jan 4, 2027\n3 x Soap @ $2.00/ea $6.00") == ["2027-01-04|soap||3|2.00"]
+}
+
+test "a capital X follows a quantity too" {
+  expect purchases("Jan 4, 2027\n2 X Cat food 12 x 85 g $16.80")
+    == ["2027-01-04|cat food|12 × 85 g|2|8.40"]
+}
