@@ -408,3 +408,48 @@ test "a capital X follows a quantity too" {
   expect purchases("Jan 4, 2027\n2 X Cat food 12 x 85 g $16.80")
     == ["2027-01-04|cat food|12 × 85 g|2|8.40"]
 }
+
+type Packs = Int where 1 <= it <= 99
+type Cents = Int where 1 <= it <= 99_999
+
+fn price_text(cents: Int, style: Str) -> Text {
+  (whole, rest) = (cents / 100, (cents % 100).zero_pad(2))
+  style.replace("0.00", "{whole}.{rest}").replace("N,NN", "{whole},{rest}")
+}
+
+test "however a line gives its quantity and prices, it's the same purchase" (
+  packs: Packs,
+  cents: Cents,
+  picks: (u8, u8, u8),
+) {
+  style = ["$0.00", "£ 0.00", "N,NN €", "N,NN€"][picks.0 % 4]
+  times = [" x", "x", " X", "X", " ×"][picks.1 % 5]
+  (label, read_as) = [
+    ("Soap", "soap|"),
+    ("Cat food 12 x 85 g", "cat food|12 × 85 g"),
+    ("Eggs 12", "egg|12 ct"),
+  ][picks.2 % 3]
+
+  (one, all) = (price_text(cents, style), price_text(packs * cents, style))
+  endings: List<Text> = [
+    all, "{one} each", "@ {one}", "{one} {all}", "{one} each {all}", "({one} each) {all}",
+    "{one}/ea {all}", "{one} ea {all}", "@ {one} {all}", "@{one} {all}", "@ {one}/ea {all}",
+    "@ {one} each {all}", "{all} {one} each",
+  ]
+  for ending in endings {
+    line = "{packs}{times} {label} {ending}"
+    expect (line, purchases("Jan 4, 2027\n{line}"))
+      == (line, ["2027-01-04|{read_as}|{packs}|{price_text(cents, "0.00")}"])
+  }
+}
+
+test "what's weighed costs the line's total, and not its price by the pound" {
+  rate = each("@ $0.59", "@ $0.59/lb", "$0.59/lb", "($0.59/lb)")
+  expect purchases("Jan 4, 2027\nBananas 2 lb {rate} $1.18") == ["2027-01-04|banana|2 lb|1|1.18"]
+}
+
+test "a number with no currency, or a price before the end of a name, stays in the name" {
+  expect purchases("Jan 4, 2027\nReader 2.50 $9.00\nCrisps £1 special 70 g £1.00")
+      .map(it => Text(it.split('|').list()[1]))
+    == ["reader 2 50", "crisp 1 special"]
+}
