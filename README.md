@@ -21,7 +21,7 @@ A history can be CSV or spreadsheet rows, where "Price" is for one pack and "Tot
     Date,Item,Quantity,Price
     2026-11-05,Coffee beans 250 g,2,6.80
 
-It can also be copied from emails. There a price is for the whole line, unless it says "each" or follows "@":
+It can also be copied from emails. There the last price is for the whole line, unless it says "each" or comes right after "@":
 
     November 5, 2026
     2 x Coffee beans 250 g  $13.60

@@ -207,3 +207,11 @@ test "a pack's price beside the line's total is neither the total nor part of th
   expect ordered(tab) == ["3 × Soap"]
   expect sums(tab) == ["$6.30", "$6.95", "$13.25"]
 }
+
+test "a shelf life that was saved under a name with a price in it still holds" {
+  tab = open_with(on_both_days("4 x Olive oil 1 L $4.00 $16.00"))
+  tab.store(:local, "household", `{"corrections": {"shelf_lives": {"olive oil 4 00": 30}}}`)
+  tab.reload()
+  tab.click("Correct Olive oil")
+  expect tab.value("Keeps for") == "30"
+}

@@ -349,9 +349,30 @@ fn tidy(name: Str) -> Str {
   unicode.trim_where(name, c => c is ' ' | ',' | '-' | '–' | ':')
 }
 
+// Whether this is a price with its currency, as "@$2.00", "(2,00 € each)" and "$9/kg" are.
+fn is_price(text: Str) -> Bool {
+  (amount, per) = unicode.trim_where(text, c => c is '(' | ')' | '@').cut('/')
+  price = amount.strip_suffix(" each") else amount.strip_suffix(" ea") else amount
+  numbers.currencies.any(sign => price.contains(sign))
+    and numbers.read_price(price) is not none
+    and not (per else "").has(' ')
+}
+
+const longest_price = 3
+
+// A line may give the price of one pack before its total, and that is no part of the name.
+fn without_price(text: Str) -> Text {
+  words = unicode.words(text)
+  for start in max(1, words.size - longest_price)..words.size {
+    if is_price(words[start..].join(" ")) { return words[..start].join(" ") }
+  }
+
+  text
+}
+
 // Returns none if there is no name, or if no pack could be that size.
 pub fn read(text: Str) -> Label? {
-  spelled = part_joined_sizes(text.replace("×", "x"))
+  spelled = part_joined_sizes(without_price(text).replace("×", "x"))
   (facts, words) = find_facts_in_rolls(spelled) else find_facts(spelled)
 
   joined = words.join(" ")

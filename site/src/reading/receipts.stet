@@ -10,23 +10,30 @@ import ./labels
 import ./numbers
 
 // Returns the words before the price that ends a line, and that price. As on a till receipt, it is
-// for the whole line, unless it says "each" or follows an "@".
+// for the whole line, unless it says "each" or comes right after an "@".
 fn split_price(words: [Str]) -> (List<Text>, Price)? {
-  var rest = words.filter(word => not numbers.currencies.has(word)).map(word => Text(word))
+  var rest = words.map(word => Text(word))
   says_each = rest.last() == "each"
   if says_each { _ = rest.pop() }
 
   // A bare whole number, as in "Eggs 12", is no price.
+  has_sign_after = take_sign(edit rest)
   last = try rest.pop()
-  has_sign = words.any(word => numbers.currencies.has(word))
+  has_sign = has_sign_after or take_sign(edit rest)
   if last.parse_digits(10) is not none and not has_sign { return none }
   amount = try numbers.read_price(last)
 
-  if rest.find("@") is some(at) {
-    return (rest[..at], :each(numbers.read_price(rest.get(at + 1) else "") else amount))
-  }
+  is_each = says_each or rest.last() == "@"
+  rest.truncate(rest.find("@") else rest.size)
+  (rest, if is_each { :each(amount) } else { :total(amount) })
+}
 
-  (rest, if says_each { :each(amount) } else { :total(amount) })
+// Takes off the last word if it's a currency's sign by itself.
+fn take_sign(edit words: List<Text>) -> Bool {
+  is_sign = numbers.currencies.has(words.last() else "")
+  if is_sign { _ = words.pop() }
+
+  is_sign
 }
 
 // Takes the quantity from the front of "2 x Soap", "2x Soap" or "2 Soap 100 g". The number in
@@ -35,7 +42,7 @@ fn split_quantity(label: Str) -> (Int?, Str) {
   (digits, after) = unicode.split_prefix_where(label, c => c is '0'..='9')
   quantity = digits.parse_digits(10) else return (none, label)
   rest = after.trim()
-  for sign in ["x ", "× "] {
+  for sign in ["x ", "X ", "× "] {
     if rest.strip_prefix(sign) is some(name) { return (quantity, name) }
   }
 
