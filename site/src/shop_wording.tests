@@ -215,3 +215,16 @@ test "a shelf life that was saved under a name with a price in it still holds" {
   tab.click("Correct Olive oil")
   expect tab.value("Keeps for") == "30"
 }
+
+test "a pack holds all that its label says, and no more" {
+  (label, pace) = each(
+    ("Coffee 10 capsules x 5.5g", "2.5 capsules"),
+    ("Cola 2 x 12 x 330 ml", "1.98 L"),
+    ("Oats 2 lb 12 oz", "11 oz"),
+    ("Coffee 32 oz, 1 ct", "8 oz"),
+    ("Diapers size 4 pack of 120", "30"),
+  )
+
+  tab = open_with(on_both_days("{label} $9.00"))
+  expect tab.texts(css(".reason"))[0].starts_with("You use about {pace} a week,")
+}
