@@ -138,3 +138,53 @@ test "every word for a container multiplies what one holds" {
     expect read("Acme 330 ml, 6 {word}")?.size.piece == 330_000
   }
 }
+
+type Few = Int where 2 <= it <= 15
+
+fn expect_holds(labels: [Text], name: Str, amount: Int) {
+  for text in labels {
+    label = read(text) else panic("{text} wasn't read")
+    expect (text, label.name, label.size.amount) == (text, name, amount)
+  }
+}
+
+test "a multipack holds the same whichever way round it's written" (n: Few, m: Few, each_one: Few) {
+  for (unit, amount) in [("g", 1_000), (" g", 1_000), (" fl oz", 29_574)] {
+    one = "{each_one}{unit}"
+    for boxes in ["", " cans", " pouches", " pack"] {
+      labels: List<Text> = ["Acme {n}{boxes} x {one}", "Acme {one} x {n}{boxes}"]
+      expect_holds(labels, "Acme", n * each_one * amount)
+    }
+
+    expect_holds(
+      ["Acme {m} x {n} x {one}", "Acme {m}x{n}x{one}"],
+      "Acme",
+      m * n * each_one * amount,
+    )
+    for pieces in ["capsules", "bags", "ct"] {
+      expect_holds(["Acme {n} {pieces} x {one}"], "Acme", n * 1_000)
+    }
+
+    for single in [", 1 ct", " (1 Count)", ", 1 Count (Pack of 1)"] {
+      expect_holds(["Acme {one}{single}"], "Acme", each_one * amount)
+    }
+  }
+}
+
+test "pounds and ounces add up, unless one is the other again" (pounds: Few, ounces: Few) {
+  all = 16 * pounds + ounces
+  labels: List<Text> = [
+    "Acme {pounds} lb {ounces} oz",
+    "Acme {pounds}lb. {ounces}oz.",
+    "Acme {all} oz ({pounds} lb {ounces} oz)",
+    "Acme {pounds} lbs {ounces} oz ({all} oz)",
+  ]
+  expect_holds(labels, "Acme", all * 28_350)
+  expect_holds(["Acme {pounds} lb ({16 * pounds} oz)"], "Acme", 16 * pounds * 28_350)
+  expect_holds(["Acme 0.5 lb (8 oz)"], "Acme", 8 * 28_350)
+}
+
+test "a diaper's size stays in its name, however the count is written" (size: Few, n: Few) {
+  counts: List<Text> = ["pack of {n}", "box of {n}", "{n} pack", "{n} ct"]
+  expect_holds(counts.map(it => "Diapers size {size} {it}"), "Diapers size {size}", n * 1_000)
+}
