@@ -87,6 +87,8 @@ No reading of names is always right, so each of these is a simple rule with a li
 
 - A number, one word, and then rolls, bags, tablets, pods or capsules is the pack's count, unless the label gives another count or that word is a unit, such as "mg" or "ply". Only the number leaves the name, so "Andrex 16 Toilet Rolls" and "Andrex 2 Kitchen Rolls" stay apart. "2 x 9 Toilet Rolls" is 18, but "(Pack of 2)" is another count.
 - Of two measures joined by a slash, as in "2.27L/4 pints", the first counts, and neither is part of the name.
+- "2 lb 12 oz" is 44 oz, and "2 x 12 x 330 ml" is 24 cans. Otherwise only the first measure, count or number of packs is used, so "12 x 85 g (Pack of 4)" is 12 pouches.
+- A label with both a count and a weight is counted, since the weight may be for one piece or for all, unless the count is "1 ct".
 - Units may be spelled out, as in "fluid ounces", "kilograms" or "millilitres", or written "kgs", "gr" or "ltr".
 - A label that gives a number of rolls and of sheets is counted in rolls.
 - Numbers that belong to a name stay there, as in "Diapers size 4", "7 Up" and "All in 1 Dishwasher Tablets".

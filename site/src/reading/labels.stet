@@ -120,6 +120,9 @@ const longest_fact = 4
 fn fact_at(parts: [Part]) -> (Fact, Size)? {
   match parts[..min(parts.size, longest_fact)].map(part => part.token) {
     [:number(n), :fluid, :unit(:ounce), ..] => (:measure(try sized(n, :fluid_ounce, "fl oz")), 3)
+    [:number(pounds), :unit(:pound), :number(n), :unit(:ounce)]
+      if pounds % 1_000 == 0 and n < 16_000 =>
+        (:measure(try sized(16 * pounds + n, :ounce, "oz")), 4)
     [:number(n), :unit(unit), ..] => (:measure(try sized(n, unit, unit.symbol)), 2)
     [:unit(:gallon), ..] => (:measure(try sized(1_000, :gallon, "gal")), 1)
     [:number(n), :pieces, ..] => (:count(try sized(n, :item, parts[1].text)), 2)
@@ -127,6 +130,11 @@ fn fact_at(parts: [Part]) -> (Fact, Size)? {
       (:count(try sized(n, :item, "{parts[1].text} {parts[2].text}")), 3)
     [:number(n), :dozen, ..] => (:count(try sized(12 * n, :item, "ct")), 2)
     [:dozen, ..] => (:count(try sized(12_000, :item, "ct")), 1)
+    [:number(n), :times, :number(m), :times] => (:multiplier(n * m / 1_000), 4)
+    // In "10 capsules x 5 g", what follows the x is the size of one piece.
+    [:times, :number(_), :unit(_) | :fluid, ..] =>
+      fact_at(parts[1..]).map(((fact, length)) => (fact, Size(length + 1)))
+    [:times, :number(n), :containers, ..] if parts.get(3)?.token != :of => (:multiplier(n), 3)
     [:number(n), :containers | :times, ..] | [:times, :number(n), ..] => (:multiplier(n), 2)
     [:containers, :of, :number(_), :unit(_), ..] => none
     [:containers, :of, :number(n), ..] => (:multiplier(n), 3)
@@ -148,6 +156,13 @@ fn names_a_number(before: [Part]) -> Bool {
   last = before.last() else return false
   is_pack_size = before.size > 1 and size_adjectives.has(before[before.size - 2].text)
   numbered_words.has(last.text) and not is_pack_size
+}
+
+// The 4 in "size 4 pack of 120" is no number of packs.
+fn is_size_before_pack(parts: [Part], at: Size) -> Bool {
+  names_a_number(parts[..at])
+    and parts[at..min(parts.size, at + 3)].map(part => part.token)
+      is [:number(_), :containers, :of | :number(_)]
 }
 
 // Returns the count that's inside a name, and the position of its number among the words, unless
@@ -174,7 +189,8 @@ fn find_facts(text: Str) -> (List<Fact>, List<Text>) {
 
   var facts = List<Fact>(), size_words = Set<Size>(), at = 0
   while at < parts.size {
-    (fact, length) = fact_at(parts[at..]) else {
+    found = if is_size_before_pack(parts, at) { none } else { fact_at(parts[at..]) }
+    (fact, length) = found else {
       at += 1
       continue
     }
@@ -335,8 +351,10 @@ fn combine(facts: [Fact]) -> PackSize? {
     }
   }
 
-  // "5 oz, 12 ct" may weigh 5 oz in all or 5 oz each, but it's twelve either way.
-  piece = if count is none { measure } else { count }
+  // "5 oz, 12 ct" may weigh 5 oz in all or 5 oz each, but it's twelve either way. Only
+  // "1 ct" leaves no doubt about the weight.
+  is_single = count is some(it) and it.label is "1 ct" | "1 count"
+  piece = if count is none or (is_single and measure is not none) { measure } else { count }
   times = multiplier else return piece else sizes.unlabeled
   each_one = piece else return sized(times, :item, "ct")
   amount = (try times.checked_mul(each_one.amount)) / one_item
