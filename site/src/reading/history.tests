@@ -453,3 +453,13 @@ test "a number with no currency, or a price before the end of a name, stays in t
       .map(it => Text(it.split('|').list()[1]))
     == ["reader 2 50", "crisp 1 special"]
 }
+
+test "a customer's name isn't the product, and a pack's count isn't the quantity" {
+  expect purchases("Date,Name,Product,Pack,Qty,Price\n2027-01-04,Ann Lee,Soap,6,2,3.00")
+    == ["2027-01-04|soap||2|3.00"]
+}
+
+test "a quantity isn't lost for having a longer title" {
+  expect purchases("Date,Item,Quantity ordered,Total\n2027-01-04,Soap,3,6.00")
+    == ["2027-01-04|soap||3|2.00"]
+}
