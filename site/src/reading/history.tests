@@ -463,3 +463,24 @@ test "a quantity isn't lost for having a longer title" {
   expect purchases("Date,Item,Quantity ordered,Total\n2027-01-04,Soap,3,6.00")
     == ["2027-01-04|soap||3|2.00"]
 }
+
+test "a plain title is preferred to a vague one, in whatever order the columns come" (
+  places: (u8, u8, u8, u8, u8, u8),
+  picks: (u8, u8),
+) {
+  product = ["Item", "Product", "Item name", "Product name"][picks.0 % 4]
+  quantity = ["Qty", "Quantity", "Quantity ordered", "Qty. ordered", "Item quantity"][picks.1 % 5]
+  columns: List<(u8, Text, Text)> = [
+    (places.0, "Date", "2027-01-04"), (places.1, product, "Soap"), (places.2, quantity, "2"),
+    (places.3, "Price", "3.00"), (places.4, "Name", "Ann Lee"), (places.5, "Pack", "6"),
+  ]
+
+  shuffled = columns.sorted()
+  text = "{shuffled.map(it => it.1).join(",")}\n{shuffled.map(it => it.2).join(",")}"
+  expect purchases(text) == ["2027-01-04|soap||2|3.00"]
+}
+
+test "a vague title is used if there's no other" {
+  expect purchases("Date,{each("Name", "Title", "Description")},Packs,Price\n2027-01-04,Soap,2,3")
+    == ["2027-01-04|soap||2|3.00"]
+}
