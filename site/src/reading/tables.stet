@@ -16,6 +16,7 @@ table column_named(title: Str) -> Column {
   "item name" or "product name"           => :item
   "size" or "pack size" or "package size" => :size
   "qty" or "quantity" or "pack"           => :quantity
+  "qty ordered" or "quantity ordered" or "item quantity" => :quantity
   "price" or "unit price" or "price each" or "each" or "item price" => :price
   "total" or "line total" or "item total" or "total price" or "amount" or "cost" => :total
   else                                    => :other
@@ -34,6 +35,18 @@ fn cells_of(line: Str, separator: csv.Separator) -> List<Text> {
   rows.flat_map(row => row.map(cell => Text(unicode.trim(cell))))
 }
 
+// "Name" may be the customer's, and "Pack" the number in a case, so these give way to other titles.
+const vague_titles = ["name", "pack"]
+
+fn columns_titled(cells: [Text]) -> List<Column> {
+  titles = cells.map(cell => kinds.plain_words(cell).join(" "))
+  plain = titles.filter(title => not vague_titles.has(title)).map(title => column_named(title))
+  titles.map(title => {
+    column = column_named(title)
+    if vague_titles.has(title) and plain.has(column) { Column.other } else { column }
+  })
+}
+
 // Returns the layout that this line announces, if it is a header.
 pub fn header(line: Str) -> Layout? {
   if not line.lower_ascii().contains("date") and not line.lower_ascii().contains("ordered") {
@@ -41,7 +54,7 @@ pub fn header(line: Str) -> Layout? {
   }
 
   for separator in separators {
-    columns = cells_of(line, separator).map(cell => column_named(kinds.plain_words(cell).join(" ")))
+    columns = columns_titled(cells_of(line, separator))
     if columns.has(:date) and columns.has(:item) { return Layout { separator, columns } }
   }
 
