@@ -228,3 +228,9 @@ test "a pack holds all that its label says, and no more" {
   tab = open_with(on_both_days("{label} $9.00"))
   expect tab.texts(css(".reason"))[0].starts_with("You use about {pace} a week,")
 }
+
+test "an email can be added below a table" {
+  rows = "Date,Item,Quantity,Price\n2027-01-04,Coffee 250 g,2,6.00"
+  tab = open_with("{rows}\n\nMonday, February 1, 2027\n2 x Coffee 250 g $12.00")
+  expect ordered(tab) == ["2 × Coffee"]
+}
