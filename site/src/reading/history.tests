@@ -484,3 +484,18 @@ test "a vague title is used if there's no other" {
   expect purchases("Date,{each("Name", "Title", "Description")},Packs,Price\n2027-01-04,Soap,2,3")
     == ["2027-01-04|soap||2|3.00"]
 }
+
+test "tables and emails are read the same together as apart" (picks: List<u8>) {
+  pieces = [
+    "Date,Item,Qty,Price\n2027-01-04,Soap,1,2\n,Tea,2,3",
+    "Order ID,Product,Size,Date,Total\n7,Rice,1 kg,2027-01-11,4.00",
+    "Item;Price;Date\nOats;4,00;2027-01-18",
+    "Monday, February 1, 2027\nSoap $2",
+    "Order 17, placed Tuesday, Feb 9, 2027, total $12.00\n2 x Coffee, dark, whole, 250 g $12.00",
+    "Feb 16, 2027\nYogurt, plain, 500 g $3.00\nSoap $2",
+  ]
+
+  picked = picks.map(pick => pieces[pick % pieces.size])
+  expect purchases(picked.join("\n")) == picked.flat_map(piece => purchases(piece))
+  expect picked.all(piece => problems(piece) == [])
+}
