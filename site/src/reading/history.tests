@@ -499,3 +499,15 @@ test "tables and emails are read the same together as apart" (picks: List<u8>) {
   expect purchases(picked.join("\n")) == picked.flat_map(piece => purchases(piece))
   expect picked.all(piece => problems(piece) == [])
 }
+
+test "a row with a date that can't be read, or with a date in a note, is still a row" {
+  text = """
+    Date, Item, Qty, Price, Note
+    2027-01-04, Soap, 1, 2.00
+    , Tea, 1, 3.00, sent Jan 6 2027
+    unknown, Rice, 1, 4.00
+    """
+
+  expect purchases(text) == ["2027-01-04|soap||1|2.00", "2027-01-04|tea||1|3.00"]
+  expect problems(text) == [(4, :no_date)]
+}

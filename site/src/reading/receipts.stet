@@ -28,6 +28,8 @@ fn split_price(words: [Str]) -> (List<Text>, Price)? {
   (rest, if is_each { :each(amount) } else { :total(amount) })
 }
 
+pub fn ends_in_price(words: [Str]) -> Bool { split_price(words) is not none }
+
 // Takes off the last word if it's a currency's sign by itself.
 fn take_sign(edit words: List<Text>) -> Bool {
   is_sign = numbers.currencies.has(words.last() else "")
@@ -81,7 +83,7 @@ fn is_named_by_day(label: Str) -> Bool {
 pub fn read(line: Str, edit day: Day?, is_day_first: Bool) -> Entry? {
   words = unicode.words(line)
   reads_as_charge = is_charge(words)
-  if reads_as_charge and not charges.starts_order(words, split_price(words) is not none) {
+  if reads_as_charge and not charges.starts_order(words, ends_in_price(words)) {
     fail Problem.not_goods
   }
 

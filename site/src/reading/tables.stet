@@ -7,6 +7,7 @@ import ./dates
 import ./entries { Entry, Price, Problem }
 import ./kinds
 import ./numbers
+import ./receipts
 
 pub type Column = date | item | size | quantity | price | total | other
 
@@ -80,7 +81,21 @@ fn day_in(cell: Str, is_day_first: Bool) -> Day? {
 
 // Whether this line has enough cells to be a row. A row may leave off some at the end.
 pub fn Layout.fits(self, line: Str) -> Bool {
-  cells_of(line, @separator).size >= min(3, @columns.size)
+  cells = cells_of(line, @separator)
+  cells.size >= min(3, @columns.size) and not @is_from_email(line, cells)
+}
+
+// An email's lines have commas too, as "Monday, Feb 1, 2027" and "Tea, green, 50 g $3.00" do. They
+// have a date or a price, but not in the cell for it.
+fn Layout.is_from_email(self, line: Str, cells: [Text]) -> Bool {
+  if @separator != ',' { return false }
+  if @columns.find(:date) is some(at) and cells.get(at) is some(date) {
+    if date.is_empty() or dates.has_date(unicode.words(date)) { return false }
+  }
+
+  words = unicode.words(line)
+  has_price_cell = [Column.price, Column.total].any(it => numbers.read_price(@cell(cells, it)) is not none)
+  dates.has_date(words) or (receipts.ends_in_price(words) and not has_price_cell)
 }
 
 fn Layout.cell(self, cells: [Text], column: Column) -> Text {
