@@ -1,4 +1,4 @@
-import test_tabs { css }
+import test_tabs { css, wait }
 import ../visits { open_topped_up, open_with, ordered, sums }
 
 with test_tabs
@@ -54,6 +54,15 @@ test "a new order clears the quantities that were set by hand" {
   tab.type("Order history", "{visits.orders}\n2027-03-01,Milk 1 L,9,1.50")
   tab.click("Use these orders")
   expect tab.texts(css("#unknown h3")) == ["Rice"]
+}
+
+test "so does an order that was pasted before its day" {
+  tab = open_with("{visits.orders}\n2027-03-02,Soap 500 ml,1,3.00")
+  tab.click("More Soap")
+  expect ordered(tab).has("1 × Soap")
+  wait(24h)
+  tab.reload()
+  expect not ordered(tab).has("1 × Soap")
 }
 
 test "a bar shows 10 of the 70 days from home, 20 from the order, and the delivery after 28" {
