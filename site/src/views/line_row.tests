@@ -107,7 +107,7 @@ test "a slip that makes a supply outlast all dates doesn't break the page" {
 
 test "amounts that can't be right are pointed out, and the rest of the basket is filled" {
   rows = each(
-    "2027-01-30,Tea 100 kg,999,1.00\n2027-02-19,Tea 0.001 g,1,0.00",
+    "2026-12-31,Tea 1 g,1,1.00\n2027-01-30,Tea 100 kg,999,1.00\n2027-02-19,Tea 0.001 g,1,0.00",
     "2027-01-30,Tea 100 kg,999,1.00\n2027-02-19,Tea 0.001 g,1,999999.00",
     "2020-01-01,Tea 100000 ct,999,1.00\n2027-02-19,Tea 1 x 100 kg,1,1.00",
   )
