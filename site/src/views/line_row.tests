@@ -1,3 +1,4 @@
+import json
 import test_tabs { css, wait }
 import ../visits { open_topped_up, open_with, ordered, sums }
 
@@ -63,6 +64,28 @@ test "so does an order that was pasted before its day" {
   wait(24h)
   tab.reload()
   expect not ordered(tab).has("1 × Soap")
+}
+
+test "what's set by hand lasts just until the next order, however that comes" {
+  (days, reloads) = (each(1, 2, 3), each(false, true))
+  tab = open_with()
+  tab.click("More Rice")
+
+  // Another tab adds an order for today, or for one of the coming days.
+  next = "2027-03-0{days},Milk 1 L,1,1.50"
+  tab.store(:local, "orders", json.fill(`{"text": ?}`, "{visits.orders}\n{next}"))
+  for _ in 1..days {
+    expect ordered(tab).has("1 × Rice")
+    wait(24h + 1m)
+    if reloads { tab.reload() }
+  }
+
+  expect not ordered(tab).has("1 × Rice")
+
+  // Setting another quantity doesn't bring the old one back.
+  tab.click("More Soap")
+  wait(24h)
+  expect ordered(tab).has("1 × Soap") and not ordered(tab).has("1 × Rice")
 }
 
 test "a bar shows 10 of the 70 days from home, 20 from the order, and the delivery after 28" {
