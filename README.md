@@ -109,7 +109,7 @@ No reading of names is always right, so each of these is a simple rule with a li
 - A milliliter counts as a gram, and pints and gallons are American. A pack with no comparable size counts as the latest one with a weight or volume, or else the latest with a count.
 - Needed packs that might expire get a warning and aren't removed. Food at home that might have expired also gets a warning, and still counts until you correct it.
 - Only packs that you'd open within 60 days at home after the next delivery are brought forward. If they can't reach free delivery, none is.
-- Quantities set by hand are cleared when the date of the history's latest order changes. What you tried on the sample is cleared at your first paste.
+- Quantities and sizes set by hand are cleared when the date of the history's latest order changes, by a paste or because an upcoming order's day has come. What you tried on the sample is cleared at your first paste.
 - A history can be up to 500 KB, in one currency ($, £ or €). An order that's pasted twice counts twice.
 
 ## The code

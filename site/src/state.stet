@@ -31,16 +31,13 @@ pub live past = history.read(@text, @today, @orders.is_day_first)
 pub live order_days = products.order_days(@past.purchases)
 live absences = @saved.value.calendar
 pub live corrected = @saved.value.corrections
-pub live choices = @saved.value.choices
+live last_order = @order_days.last() else @today
+pub live choices = @saved.value.current_choices(@last_order)
 pub live strip = Horizon { today: @today }
 pub live until = @strip.next_delivery(@saved.value.next_delivery, @order_days)
 pub live period = Period { calendar: @absences, today: @today, until: @until }
 
-live timeline = Timeline {
-  calendar: @absences,
-  today: @today,
-  last_order: @order_days.last() else @today,
-}
+live timeline = Timeline { calendar: @absences, today: @today, last_order: @last_order }
 
 live items = @corrected.items(@past.purchases, @timeline)
 
@@ -81,11 +78,11 @@ pub fn use_orders(pasted: Orders) {
   // Whatever she tried out on the sample says nothing about her own household.
   if @is_sample { @saved.set(Household {}) }
 
-  last_order = @order_days.last()
+  before = @last_order
   @saved_orders.set(pasted)
 
   // Quantities that were set by hand were for the basket that has now been ordered.
-  if @order_days.last() != last_order { @saved.change(it => it.choices.clear()) }
+  if @last_order != before { @saved.change(it => it.choices.clear()) }
 }
 
 pub fn forget_everything() {
@@ -101,7 +98,10 @@ pub fn set_terms(terms: Terms) { @saved.change(it => it.terms = terms) }
 
 pub fn set_brings_forward(is_on: Bool) { @saved.change(it => it.brings_forward = is_on) }
 
-pub fn choose(product: Str, choice: Choice) { @saved.change(it => it.choices[product] = choice) }
+pub fn choose(product: Str, choice: Choice) {
+  day = @last_order
+  @saved.change(it => it.choose(product, choice, day))
+}
 
 pub fn use_suggestion(product: Str) { @saved.change(it => _ = it.choices.swap_remove(product)) }
 

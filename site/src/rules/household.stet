@@ -13,6 +13,26 @@ pub data Household {
   corrections: Corrections = Corrections {},
   // These are keyed by product.
   choices: Map<Text, Choice> = Map(),
+  // The day of the latest order when the choices were made. An earlier version didn't save it.
+  chosen_after: Day? = none,
 }
 
 Household is Json
+
+// What she set by hand was for one basket, so it ends once the history shows that she has ordered.
+pub fn Household.current_choices(self, last_order: Day) -> Map<Text, Choice> {
+  if @chosen_after is some(day) and day != last_order { Map() } else { @choices }
+}
+
+pub fn Household.choose(edit self, product: Str, choice: Choice, last_order: Day) {
+  claim every key: Text {
+    @current_choices(last_order).get(key)
+      == if key == product { some(choice) } else { (old self).current_choices(last_order).get(key) }
+  }
+
+  claim @chosen_after == last_order
+
+  @choices = @current_choices(last_order)
+  @chosen_after = last_order
+  @choices[product] = choice
+}

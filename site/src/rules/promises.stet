@@ -70,6 +70,11 @@ pub fn basket_for(purchases: [Purchase], household: Household, today: Day, until
       == forecast.estimate(product, household.corrections.counts.get(product.key), her_timeline)
   }
 
+  // A quantity that she set by hand isn't ordered again after her next order.
+  claim if household.chosen_after is some(day) and day != her_timeline.last_order {
+    result.lines.all(line => line.chosen is none)
+  }
+
   claim household.brings_forward or result.lines.all(line => line.forward == 0)
 
   last_order = products.order_days(purchases).last() else today
@@ -77,7 +82,7 @@ pub fn basket_for(purchases: [Purchase], household: Household, today: Day, until
   period = Period { calendar: household.calendar, today, until }
   items = household.corrections.items(purchases, timeline)
   plain = Basket {
-    lines: basket.lines_for(items, period, household.choices),
+    lines: basket.lines_for(items, period, household.current_choices(last_order)),
     terms: household.terms,
   }
 

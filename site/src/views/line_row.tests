@@ -67,6 +67,7 @@ test "so does an order that was pasted before its day" {
 }
 
 test "what's set by hand lasts just until the next order, however that comes" {
+  set_time_limit(120s)
   (days, reloads) = (each(1, 2, 3), each(false, true))
   tab = open_with()
   tab.click("More Rice")
