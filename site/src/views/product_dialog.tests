@@ -106,3 +106,36 @@ test "a count includes the day's order under a name that's joined at the same ti
   tab.click("Save")
   expect stocks(tab) == ["600 g left, by your count"]
 }
+
+fn pick_other_name(tab: BrowserTab, name: Str) {
+  tab.type("Also bought as", name)
+  tab.click(role(:option, name))
+}
+
+const unused_count =
+  "Your count of Mar 1 was in other units, so it isn't used. Say what's left again."
+
+const cleared_count = "Changing these names clears your count, so say what's left again."
+
+test "she is told if the name that she joins makes her count unusable" {
+  set_time_limit(120s)
+  tab = open_with("2027-01-04,Tea,3.00\n2027-01-20,Brew 80 bags,3.00\n2027-02-01,Tea,3.00")
+  tab.click("Correct Tea")
+  pick_other_name(tab, "Brew")
+  tab.type("Left at home today", "5")
+  tab.click("Save")
+  expect tab.texts(css(".caution")) == [unused_count]
+
+  correct(tab, "Tea", "Left at home today", "400")
+  expect tab.texts(css(".caution")) == [] and stocks(tab) == ["400 bags left, by your count"]
+}
+
+test "she is told that joining a name will clear her count" {
+  set_time_limit(120s)
+  tab = open_with()
+  correct(tab, "Coffee", "Left at home today", "800")
+  tab.click("Correct Coffee")
+  expect not tab.is_visible(cleared_count)
+  pick_other_name(tab, "Rice")
+  expect tab.is_visible(cleared_count)
+}
