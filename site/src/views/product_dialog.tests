@@ -1,3 +1,4 @@
+import json
 import test_tabs { BrowserTab, css, open_tab, role, wait }
 import ../visits { open_topped_up, open_with, ordered }
 
@@ -138,4 +139,33 @@ test "she is told that joining a name will clear her count" {
   expect not tab.is_visible(cleared_count)
   pick_other_name(tab, "Rice")
   expect tab.is_visible(cleared_count)
+}
+
+test "after an order in any unit, her count is either used or pointed out" {
+  sizes = ["", "80 bags", "250 g"]
+  (counted_in, next) = (sizes[each(0..3)], sizes[each(0..3)])
+  orders = "2027-01-04,Tea {counted_in},3.00\n2027-02-01,Tea {counted_in},3.00"
+  tab = open_with(orders)
+  correct(tab, "Tea", "Left at home today", "5")
+  tab.store(:local, "orders", json.fill(`{"text": ?}`, "{orders}\n2027-02-15,Tea {next},3.00"))
+  expect stocks(tab)[0].ends_with("by your count") != tab.is_visible(unused_count)
+}
+
+test "whichever name was counted, joining or parting warns her until she counts again" {
+  set_time_limit(120s)
+  tab = open_with()
+  (counted, is_parted) = each(("Coffee", false), ("Soap", false), ("Coffee", true))
+  if is_parted {
+    tab.store(:local, "household", `{"corrections": {"same_as": {"soap": "coffee"}}}`)
+  }
+
+  correct(tab, counted, "Left at home today", "800")
+  tab.click("Correct Coffee")
+  if is_parted { tab.click(css(".chip-remove")) } else { pick_other_name(tab, "Soap") }
+
+  expect tab.is_visible(cleared_count)
+  tab.type("Left at home today", "900")
+  expect not tab.is_visible(cleared_count)
+  tab.click("Save")
+  expect stocks(tab).any(it => it.starts_with("900 ") and it.ends_with("by your count"))
 }
