@@ -176,6 +176,11 @@ fn Count.applies_to(self, product: Product, recent: [Purchase]) -> Bool {
   @includes(recent[0]) and @scale == product.reference.unit.scale
 }
 
+// Whether a count is recent enough, but can't be used since the product's scale has changed.
+pub fn Count.is_on_other_scale(self, product: Product) -> Bool {
+  @scale != product.reference.unit.scale and @includes(recent_purchases(product)[0])
+}
+
 // Each purchase goes on top of what was left by then, so that an early order carries over.
 fn restock(
   edit levels: List<Level>,

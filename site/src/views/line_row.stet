@@ -117,6 +117,12 @@ view Caution(line: Line) {
       "What's at home may be good only until {wording.date(day, state.today)}. Check it, and correct what's left."
     </p>
   }
+  if state.corrected.counts.get(line.key()) is some(count)
+      and count.is_on_other_scale(line.item.product) {
+    <p class="caution">
+      "Your count of {wording.date(count.day, state.today)} was in other units, so it isn't used. Say what's left again."
+    </p>
+  }
   if line.packs() < line.needed {
     <p class="caution">"This will run out before the next delivery."</p>
   }

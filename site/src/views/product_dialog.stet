@@ -35,6 +35,12 @@ pub view ProductDialog(line: Line, on.close) {
   live guessed =
     state.corrected.guessed_shelf_life(line.item.product, products.names(state.past.purchases))
 
+  live clears_count = @left is none
+    and @others != names_counted_as(line.key())
+    and (@others.map(other => other.value) + [Text(line.key())]).any(
+      key => state.corrected.counts.has(key)
+    )
+
   fn save() {
     product = line.item.product
     if @shelf_life != state.corrected.given_shelf_life(product.key) {
@@ -77,6 +83,11 @@ pub view ProductDialog(line: Line, on.close) {
         </label>
       </div>
       <OtherNames product={line.key()} chosen={edit @others}/>
+      if @clears_count {
+        <p class="alert warning" role="status">
+          "Changing these names clears your count, so say what's left again."
+        </p>
+      }
       <footer>
         <button type="button" on.click={on.close()}>"Cancel"</button>
         <button class="primary">"Save"</button>

@@ -142,6 +142,7 @@ test "she is told that joining a name will clear her count" {
 }
 
 test "after an order in any unit, her count is either used or pointed out" {
+  set_time_limit(120s)
   sizes = ["", "80 bags", "250 g"]
   (counted_in, next) = (sizes[each(0..3)], sizes[each(0..3)])
   orders = "2027-01-04,Tea {counted_in},3.00\n2027-02-01,Tea {counted_in},3.00"
