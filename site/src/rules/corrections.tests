@@ -26,6 +26,15 @@ test "joined products keep the shorter shelf life" {
   expect corrections.shelf_lives.get("b") == 5
 }
 
+test "a shelf life that she gave after joining stays when she joins another name" {
+  var corrections = Corrections {}
+  corrections.set_shelf_life("a", 30)
+  corrections.set_other_names("b", ["a"])
+  corrections.set_shelf_life("b", 200)
+  corrections.set_other_names("b", ["a", "c"])
+  expect corrections.given_shelf_life("b") == 200
+}
+
 test "a name takes the shelf life of a product that has gone to the next one that it joins" {
   var corrections = Corrections {}
   corrections.set_other_names("gone", ["a"])
