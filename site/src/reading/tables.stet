@@ -94,7 +94,8 @@ fn Layout.is_from_email(self, line: Str, cells: [Text]) -> Bool {
   }
 
   words = unicode.words(line)
-  has_price_cell = [Column.price, Column.total].any(it => numbers.read_price(@cell(cells, it)) is not none)
+  has_price_cell =
+    [Column.price, Column.total].any(it => numbers.read_price(@cell(cells, it)) is not none)
   dates.has_date(words) or (receipts.ends_in_price(words) and not has_price_cell)
 }
 
