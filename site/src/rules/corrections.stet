@@ -113,6 +113,13 @@ pub fn Corrections.set_other_names(edit self, key: Str, others: [Text]) {
     is_within(@given_shelf_life(key), (old self).given_shelf_life(name))
   }
 
+  // What she said of the product stands, unless a name that's new to it has a shelf life too.
+  claim if others.all(
+    name => (old self).stands_for(name) == key or (old self).given_shelf_life(name) is none
+  ) {
+    @given_shelf_life(key) == (old self).given_shelf_life(key)
+  }
+
   claim any name in names { @given_shelf_life(key) == (old self).given_shelf_life(name) }
   claim every other: Text {
     other == key or @shelf_lives.get(other) == (old @shelf_lives).get(other)
