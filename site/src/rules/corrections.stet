@@ -107,8 +107,8 @@ pub fn Corrections.set_other_names(edit self, key: Str, others: [Text]) {
 
   claim if (old self).has_no_chains() { @has_no_chains() }
 
-  // Joining never lengthens a shelf life that she gave, or makes one up.
-  spec names = others + [key]
+  // Joining never lengthens a shelf life that's in force, or makes one up.
+  spec names = others.filter(name => (old self).stands_for(name) != key) + [key]
   claim every name in names {
     is_within(@given_shelf_life(key), (old self).given_shelf_life(name))
   }
@@ -130,7 +130,8 @@ pub fn Corrections.set_other_names(edit self, key: Str, others: [Text]) {
       == if name == key or others.has(name) { none } else { (old @counts).get(name) }
   }
 
-  given = (others + [Text(key)]).filter_map(name => @given_shelf_life(name))
+  new_names = others.filter(name => @stands_for(name) != key)
+  given = (new_names + [Text(key)]).filter_map(name => @given_shelf_life(name))
 
   @same_as.retain((name, product) => product != key and name != key)
   redirect(edit @same_as, others, key)
