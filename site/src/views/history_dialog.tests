@@ -49,6 +49,25 @@ test "Escape keeps an unfinished edit and Cancel drops it, and neither changes t
   expect tab.value("Order history") == visits.orders
 }
 
+const changed_elsewhere = "Your orders were changed in another tab. Using these would undo that. "
+  + "Cancel to start again from the latest."
+
+test "an unfinished edit doesn't replace another tab's orders without a warning" {
+  set_time_limit(120s)
+  tab = open_with()
+  tab.click("Update your orders")
+  tab.type("Order history", "{visits.orders}\n2027-02-25,Milk 1 L,1,1.50")
+  tab.press("escape")
+
+  other = open_tab("/")
+  other.click("Update your orders")
+  other.type("Order history", "{visits.orders}\n2027-03-01,Tea,1,1.50")
+  other.click("Use these orders")
+
+  tab.click("Update your orders")
+  expect tab.is_visible(changed_elsewhere)
+}
+
 test "a file adds to the history, if it is text" {
   set_time_limit(120s)
   tab = open_with()
