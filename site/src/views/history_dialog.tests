@@ -1,3 +1,4 @@
+import json
 import test_tabs { becomes_true, css, open_tab, role }
 import ../visits { open_with, ordered }
 
@@ -66,6 +67,25 @@ test "an unfinished edit doesn't replace another tab's orders without a warning"
 
   tab.click("Update your orders")
   expect tab.is_visible(changed_elsewhere)
+}
+
+test "she is warned just when the saved orders have changed under her edit" {
+  set_time_limit(120s)
+  (saved, is_put_aside) = (each("2027-03-01,Tea,1,1.50", "", visits.orders), each(false, true))
+  tab = open_with()
+  tab.click("Update your orders")
+  tab.type("Order history", "2027-02-25,Milk 1 L,1,1.50")
+  if is_put_aside { tab.press("escape") }
+
+  tab.store(:local, "orders", json.fill(`{"text": ?}`, saved))
+  if is_put_aside { tab.click(css(".page > header button")) }
+
+  expect tab.is_visible(changed_elsewhere) == (saved != visits.orders)
+  expect tab.value("Order history") == "2027-02-25,Milk 1 L,1,1.50"
+
+  tab.click("Cancel")
+  tab.click(css(".page > header button"))
+  expect tab.value("Order history") == saved and not tab.is_visible(changed_elsewhere)
 }
 
 test "a file adds to the history, if it is text" {
