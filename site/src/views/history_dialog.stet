@@ -20,11 +20,14 @@ const example = """
   2 x Coffee beans 250 g  $13.60
   """
 
+// `began_with` is the text that was saved when the edit began.
+data Edit { draft: Orders, began_with: Text }
+
 // An unfinished edit outlasts the dialog, so that a stray Escape doesn't lose it.
-var unfinished: Orders? = none
+var unfinished: Edit? = none
 
 fn first_draft() -> Orders {
-  @unfinished
+  @unfinished?.draft
     else (if state.is_sample {
       Orders { is_day_first: not locale.is_month_first() }
     } else {
@@ -34,6 +37,7 @@ fn first_draft() -> Orders {
 
 pub view HistoryDialog(on.close) {
   var draft = first_draft()
+  var began_with = @unfinished?.began_with else state.orders.text
   var file_problem = ""
 
   live is_too_long = @draft.text.size > max_bytes
@@ -41,7 +45,8 @@ pub view HistoryDialog(on.close) {
     history.read(if @is_too_long { "" } else { @draft.text }, state.today, @draft.is_day_first)
 
   fn close(keeps_draft: Bool = false) {
-    @unfinished = if keeps_draft and @draft.text != state.orders.text { @draft } else { none }
+    is_kept = keeps_draft and @draft.text != @began_with
+    @unfinished = if is_kept { Edit { draft: @draft, began_with: @began_with } } else { none }
     on.close()
   }
 
@@ -110,6 +115,12 @@ pub view HistoryDialog(on.close) {
         </uploads.FileButton>
         <span class="muted">"or drop one here"</span>
       </uploads.DropZone>
+      if state.orders.text != @began_with {
+        <p class="alert warning" role="alert">
+          "Your orders were changed in another tab. Using these would undo that. "
+          "Cancel to start again from the latest."
+        </p>
+      }
       if @is_too_long { <p class="alert danger" role="alert">{too_long}</p> }
       if not @file_problem.is_empty() { <p class="alert danger" role="alert">{@file_problem}</p> }
       if @found.has_unclear_dates {
