@@ -28,7 +28,6 @@ pub fn lines_for(items: [Item], period: Period, choices: Map<Text, Choice>) -> L
   spec in_order_given = unsorted
   sorted = unsorted.sorted_by(line => line.runs_out(0) else Int.max_value())
   prove identical(in_order_given.map(line => line.item), items)
-  proof permutation_map(sorted, in_order_given, line => line.item)
   sorted
 }
 

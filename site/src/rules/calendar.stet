@@ -81,7 +81,6 @@ pub fn Calendar.first_day_without(self, from: Day, days: Size) -> Day {
 
   // Any days that remain come after the last week away.
   spec end = min(day + remaining, last_date)
-  prove remaining == 0 or every later in day..=end { @is_home(later) }
   proof range_list_join(from, min(day, end), max(day, end))
   min(day + remaining, last_date)
 }

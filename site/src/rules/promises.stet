@@ -98,6 +98,7 @@ pub fn basket_for(purchases: [Purchase], household: Household, today: Day, until
     )
   }
 
+  // Each item has all of its product's purchases, so it can tell that only one day's were paid for.
   prove every item in items {
     every purchase in joined {
       purchase.product != item.product.key or item.product.purchases.has(purchase)
