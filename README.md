@@ -7,6 +7,17 @@ Paste your past grocery orders, and this page works out what you're running out 
     stet test           # runs the tests, some of them in Chromium
     stet release        # writes the site to site/dist
 
+## Open questions for the owner
+
+Each of these can put the wrong thing in the basket, and each cure would misread another history or ask more of the customer.
+
+1. **Should a guessed shelf life be enough to bring food forward?** It is today, so chilled "Chicken tikka rice", "Overnight oats" and "Freshpet dog food" are taken to keep for months. The alternative is to ask once for each food.
+2. **Is a number before a name a quantity?** In an email it is if a size follows, as in "2 Soap 100 g". So the brand in "365 Coffee 12 oz" orders 365 packs. The alternative is to need an "x".
+3. **Should more words mark a charge?** "Amount due", "You saved", "Cash", "Debit card" and "Bottle deposit" are read as products, and so is a table's "Estimated tax" with a quantity of 1.
+4. **What should happen when sizes can't be compared?** "Detergent 92 fl oz, 64 loads" beside "Detergent 46 fl oz" counts as 46 fl oz, and only the product's dialog says so. "100 sheets" beside "2 rolls" counts as 100 rolls, and nothing does. The alternative is to ask what the pack holds.
+5. **Should a history in pounds sterling have British pints?** They're American today, so "4 pints" is a sixth too small beside "2.27 L".
+6. **Is "Delivery date: Jan 4, 2027" a heading?** By the rule for charges alone it's a charge. Its date is used anyway, since its items would otherwise join the order before. With no year, it stays a charge, and they do.
+
 ## Using it
 
 It opens on a sample household, so you can try everything first.
@@ -28,30 +39,30 @@ It can also be copied from emails. There the last price is for the whole line, u
 
 ## The rules that it keeps
 
-**A product that was bought only once is never added on a guess.** It's proved that if all of a product's purchases, under all of its names, are on one day, its line has no packs but those that you set by hand.
+**A product that was bought only once is never added on a guess.** It's proved that if all of a product's purchases, under all of its names, are on one day, its line has no packs but those that you set by hand. The same goes if all that you paid for are on one day, and the rest were free.
 
 **Different package sizes of one product count toward the same supply.** It's proved that every purchase that was read is in just one product, whatever its size, and that every product has just one line.
 
-- Packs that are labeled on the product's scale (weight and volume, or a count) are proved to add what they hold, and a count of pieces to add their weight if the pack that the product is measured by gives it. Any other pack counts as that one does.
+- A product is measured by weight or volume if any of its packs is, and otherwise by count. A pack whose size was read in that measure is proved to add what it holds, and a count of pieces to add their weight if the pack that the product is measured by gives it. Any other pack counts as that one does.
 - Each weight and volume is proved to be within 0.002% of its legal definition, and a label's number to be converted by its unit.
 - Joining names is proved to put their purchases in one product, to part the names that you take off, and to leave other products' names alone.
 - Telling the name from the size, which word means which unit, and multiplying out "12 x 85 g" are only tested.
 
 **Nothing is brought forward if it's expected to expire before you would use it.** It's proved that a line with packs brought forward has a known shelf life of at least 60 days, and that what's at home and the whole line are used up, at the estimated pace, in the days at home before it expires.
 
-- That shelf life is proved to be the one that you gave, if you gave one. Joining names is proved to keep the shortest.
+- That shelf life is proved to be the one that you gave, if you gave one. Joining a name is proved to keep the shorter of the two that you gave.
 - Moving what was saved to a product's new key is proved to keep joined names together, and to lose or lengthen no shelf life that was in force. Finding the new key, and that the move joins no other names, are only tested.
 - Guessing a shelf life from a name is only tested. Joined names get the shortest guess, and no long one if any of them says that it's chilled. A product with an unfamiliar name isn't brought forward until you say how long it keeps.
 
-**The basket lasts until the date.** It's proved that, for a product with an estimate, the suggested packs last for all the days at home, and that one fewer wouldn't.
+**The basket lasts until the date.** It's proved that, for a product with an estimate, the suggested packs last for all the days at home, and that one fewer wouldn't. That's at the estimated pace, and if nothing spoils.
 
 - The pace and what's left are proved to follow from your purchases, your count and your weeks away, as "How it decides" says.
 - Marking a week is proved to change its seven days and no others, as long as the saved calendar hasn't been edited by hand. A coming date that you pick on the strip is proved to be the one that's used.
 - It's proved just when a product has too few orders for an estimate, or amounts that can't be right. One that stops being suggested is proved to have gone 60 days at home without an order or a count. The rest of that rule is only tested.
 
-**The totals are right.** It's proved that each line is priced at what you last paid for its size, that the goods are the sum of the lines, and that the fee is added just when something is ordered and the goods fall short of free delivery.
+**The totals are right.** It's proved that each line is priced at what you last paid for its size, and not at nothing if you've recently paid for the product, that the goods are the sum of the lines, and that the fee is added just when something is ordered and the goods fall short of free delivery.
 
-**Buying early always earns free delivery, for the least money.** It's proved that if any packs that may be brought forward would save the fee, you're offered some that do, and that no others cost less. Nothing else about the basket changes, and nothing is added until you turn it on.
+**Buying early always earns free delivery, for the least money.** It's proved that if any packs that may be brought forward would save the fee, you're offered some that do, and that no others, in the size that each line has, cost less. Nothing else about the basket changes, and nothing is added until you turn it on.
 
 ### Where the proofs stop
 
@@ -71,13 +82,16 @@ No reading of names is always right, so each of these is a simple rule with a li
 - "(2 items)" is neither a size nor a quantity, and nor are a card's four digits at the end. A name made only of words such as "Service charge" or "Delivery fee" is left out even with a quantity.
 - A date in a charge, as in "Paid on Jan 6, 2027", is ignored. But a heading still starts its order: a line whose date comes before the word, one that begins with "Order", or one that begins with "Delivery" or "Your delivery" and has no price or other such word.
 - The limit: "Colgate Total $4.00" is left out until you write "1 x" before it, and a table's "Estimated tax" with a quantity of 1 is read as a product. So is "2 day shipping fees", whose number reads as a count, as in "12 eggs".
-- An open question for the owner: by the rule alone, a heading such as "Delivery date: Jan 4, 2027" is a charge. Its date is used anyway, since its items would otherwise join the order before.
 
 **Dates.** In an email, a line with a date starts an order. If the date has no year or is impossible, the items under it are left out and listed.
 
 - Dates such as 4/1/2027 are all read the way round that leaves fewer impossible or over ten weeks ahead. If neither does, a box in the preview lets you choose. An upcoming order is left out until its day.
 - A date that follows use by, sell by, best by, best before, return, returns, valid, expire, expires or expiry starts no order. Its line is left out and listed.
-- The limit: any other date does start one, even the "10-10-10" in a fertilizer's name. And "Delivery date: February 2", with no year, is a charge, so its items join the order before.
+- The limit: any other date does start one, even the "10-10-10" in a fertilizer's name.
+
+**Quantities and prices.** In an email, a quantity comes first on its line. A pack's price before the total is no part of the name, if it has a currency's sign or follows "@". In a table, a column titled "Name" or "Pack" gives the product or the quantity only if no other does.
+
+- The limit: "Soap Qty: 2" is one pack with an odd name, and a quantity under a title that isn't known, such as "Amount", is taken to be 1.
 
 **Dishes and chilled food.** A food for people whose name has "with", "in", "and" or any "&" is never guessed to keep for 60 days or more. Nor is a food for people or pets whose name says "refrigerated" or "ready meal". In place of a long guess, its shelf life is unknown until you give one. Shorter guesses stand, as do those for household goods.
 
@@ -87,7 +101,8 @@ No reading of names is always right, so each of these is a simple rule with a li
 
 - A number, one word, and then rolls, bags, tablets, pods or capsules is the pack's count, unless the label gives another count or that word is a unit, such as "mg" or "ply". Only the number leaves the name, so "Andrex 16 Toilet Rolls" and "Andrex 2 Kitchen Rolls" stay apart. "2 x 9 Toilet Rolls" is 18, but "(Pack of 2)" is another count.
 - Of two measures joined by a slash, as in "2.27L/4 pints", the first counts, and neither is part of the name.
-- "2 lb 12 oz" is 44 oz, and "2 x 12 x 330 ml" is 24 cans. Otherwise only the first measure, count or number of packs is used, so "12 x 85 g (Pack of 4)" is 12 pouches.
+- "2 lb 12 oz" is 44 oz, and "2 x 12 x 330 ml" is 24 cans. Otherwise only the first measure, count or number of packs is used, so "12 x 85 g (Pack of 4)" is 12 pouches. But a count and a number of packs multiply, so "12 pack, 12 rolls" is 144.
+- The only fraction that's read is "1/2" or "half" by itself, so "1 1/2 lb" and "½ gal" are misread.
 - A label with both a count and a weight is counted, since the weight may be for one piece or for all, unless the count is "1 ct".
 - Units may be spelled out, as in "fluid ounces", "kilograms" or "millilitres", or written "kgs", "gr" or "ltr".
 - A label that gives a number of rolls and of sheets is counted in rolls.
@@ -110,7 +125,7 @@ No reading of names is always right, so each of these is a simple rule with a li
 - Needed packs that might expire get a warning and aren't removed. Food at home that might have expired also gets a warning, and still counts until you correct it.
 - Only packs that you'd open within 60 days at home after the next delivery are brought forward. If they can't reach free delivery, none is.
 - Quantities and sizes set by hand are cleared when the date of the history's latest order changes, by a paste or because an upcoming order's day has come. What you tried on the sample is cleared at your first paste.
-- A history can be up to 500 KB, in one currency ($, £ or €). An order that's pasted twice counts twice.
+- A history can be up to 500 KB, in one currency ($, £ or €). It can mix tables and emails. An order that's pasted twice counts twice. If another tab changes the orders while you're editing them, the dialog warns you.
 
 ## The code
 
