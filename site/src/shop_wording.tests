@@ -55,6 +55,9 @@ test "chilled food isn't brought forward" {
     "Greek yogurt with granola",
     "Mozzarella in olive oil",
     "Refrigerated dog food",
+    "Chicken tikka rice",
+    "Overnight oats",
+    "Freshpet dog food",
   )
 
   tab = open_short_of_free_delivery(name)
