@@ -97,6 +97,14 @@ pub fn guess(name: Str) -> Kind {
   Kind { emoji: best.emoji, shelf_life: best.days }
 }
 
+// Whether a name reads as food, for people or pets. "Toothbrush dog treats" does, whichever of its
+// phrases gives the guess.
+pub fn is_food(name: Str) -> Bool {
+  padded = " {plain_words(name).join(" ")} "
+  aisles = Entry.all.filter(entry => entry.longest_match(padded) > 0).map(entry => entry.aisle)
+  aisles.has(:pets) or (aisles.has(:food) and not aisles.has(:household))
+}
+
 // A product's other names can shorten the guess from its own, or put a long one in doubt.
 pub fn shelf_life(name: Str, other_names: [Text]) -> ShelfLife? {
   own = try guess(name).shelf_life

@@ -47,3 +47,14 @@ test "no chilled food is guessed to last, for people or for pets" {
 test "part of such a word or phrase changes no guess" {
   expect days("{each("Indian", "Island", "Without salt", "Ready", "Meal ready")} rice") == 180
 }
+
+test "whatever is guessed to keep is food, unless it's one of the household goods" {
+  for entry in Entry.all {
+    for phrase in entry.phrases.split_text(", ") {
+      expect (phrase, is_food("Acme {phrase}")) == (phrase, entry.aisle != :household)
+    }
+  }
+
+  expect is_food(each("Cat food with tuna", "Toothbrush dog treats", "Fresh pasta"))
+  expect not is_food(each("Dish soap, lemon", "Shampoo with argan oil", "Widget"))
+}

@@ -1,5 +1,6 @@
 // The page's promises, from the purchases that were read to the basket that's shown. Each follows
 // from the claims of the steps in between, and is here so that no step can leave a gap.
+import ../reading/kinds
 import ./basket { Basket }
 import ./calendar { Day }
 import ./forecast { Timeline }
@@ -49,6 +50,16 @@ pub fn basket_for(purchases: [Purchase], household: Household, today: Day, until
       fresh_days = Period { calendar: household.calendar, today, until }.fresh_days(days)
       line.item.outlook is :known(found)
         and is_used_up(found.supply, line.quantity() * line.pack.amount, fresh_days)
+    }
+  }
+
+  // Unless she has said so, nothing is bought early that is food under any of its names.
+  claim every line in result.lines {
+    key = line.item.product.key
+    if line.forward > 0 and household.corrections.given_shelf_life(key) is none {
+      not kinds.is_food(line.name()) and every other, name in products.names(purchases) {
+        household.corrections.same_as.get(other) != key or not kinds.is_food(name)
+      }
     }
   }
 
