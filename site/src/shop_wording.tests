@@ -1,7 +1,8 @@
 // Orders as shops really write them, and the baskets that they make. Today is March 1, 2027, and
 // orders that are four weeks apart put the next delivery on March 29.
+import json
 import test_tabs { BrowserTab, css }
-import ./visits { open_with, ordered, set_terms, sums }
+import ./visits { open_with, ordered, say_it_keeps, set_terms, sums }
 
 with test_tabs
 
@@ -67,18 +68,42 @@ test "chilled food isn't brought forward" {
 
 test "a meal is brought forward once she says that it keeps" {
   tab = open_short_of_free_delivery("Chicken tikka masala with rice")
-  tab.click("Correct Chicken tikka masala with rice")
-  tab.type("Keeps for", "180")
-  tab.click("Save")
+  say_it_keeps(tab, "Chicken tikka masala with rice", "180")
   expect ordered(tab) == ["10 × Chicken tikka masala with rice 6 early"]
   expect sums(tab) == ["$40.00", "Free", "$40.00"]
 }
 
-test "dry food, pet food and household goods are brought forward" {
-  name = each("Basmati rice", "Cat food with tuna", "Head & Shoulders shampoo")
+test "household goods are brought forward on a guess" {
+  tab = open_short_of_free_delivery("Head & Shoulders shampoo")
+  expect ordered(tab) == ["10 × Head & Shoulders shampoo 6 early"]
+  expect sums(tab) == ["$40.00", "Free", "$40.00"]
+}
+
+test "dry food and pet food are brought forward only once she says that they keep" {
+  name = each("Basmati rice", "Cat food with tuna")
   tab = open_short_of_free_delivery(name)
+  expect ordered(tab) == ["4 × {name}"] and sums(tab)[2] == "$22.95"
+
+  say_it_keeps(tab, name, "180")
   expect ordered(tab) == ["10 × {name} 6 early"]
   expect sums(tab) == ["$40.00", "Free", "$40.00"]
+}
+
+test "household goods that are joined to a food aren't brought forward on a guess" {
+  (name, key, other) = each(("Soap", "soap", "olive oil"), ("Olive oil", "olive oil", "soap"))
+  tab = open_with(emails("4 x Soap 400 g $16.00", "4 x Olive oil 400 g $16.00"))
+  tab.store(
+    :local,
+    "household",
+    json.fill(
+      `{"terms": {"free_from": 40}, "brings_forward": true, "corrections": {"same_as": ?}}`,
+      Map.of([other], it => (Text(it), Text(key))),
+    ),
+  )
+  tab.reload()
+  expect ordered(tab) == ["4 × {name}"]
+  tab.click("Correct {name}")
+  expect tab.has_text(css("dialog"), "270 days, going by its name. Food is never brought forward")
 }
 
 fn two_sizes(first: Str, second: Str) -> Text { emails("{first} $9.00", "{second} $5.00") }
@@ -137,6 +162,11 @@ test "a shelf life that was saved under a name with a size in it still holds, an
   expect tab.value("Keeps for") == "30"
   tab.type("Keeps for", "")
   tab.click("Save")
+  tab.reload()
+  tab.click("Correct Olive oil")
+  expect tab.value("Keeps for") == ""
+  tab.type("Keeps for", "270")
+  tab.click("Save")
   expect ordered(tab) == ["10 × Olive oil 6 early"]
 }
 
@@ -152,9 +182,12 @@ test "a shelf life that she gave still holds once the name that she gave it unde
 
   tab.click("Correct Olive oil")
   expect tab.value("Keeps for") == "30"
-  tab.type("Keeps for", each("", "200"))
+  (days, basket) = each(("", "4 × Olive oil"), ("200", "10 × Olive oil 6 early"))
+  tab.type("Keeps for", days)
   tab.click("Save")
-  expect ordered(tab) == ["10 × Olive oil 6 early"]
+  expect ordered(tab) == [basket]
+  tab.click("Correct Olive oil")
+  expect tab.value("Keeps for") == days
 }
 
 test "a shelf life that was saved for one size holds for the product that another had joined" {
@@ -168,6 +201,8 @@ test "a shelf life that was saved for one size holds for the product that anothe
   )
   tab.reload()
   expect ordered(tab) == ["4 × Basmati rice"]
+  tab.click("Correct Basmati rice")
+  expect tab.value("Keeps for") == "30"
 }
 
 test "a free sample isn't ordered in place of the size that she pays for" {

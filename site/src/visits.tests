@@ -35,8 +35,15 @@ pub fn set_terms(tab: BrowserTab, fee: Str, free_from: Str) {
   tab.click("Save the terms")
 }
 
+pub fn say_it_keeps(tab: BrowserTab, product: Str, days: Str) {
+  tab.click("Correct {product}")
+  tab.type("Keeps for", days)
+  tab.click("Save")
+}
+
 pub fn open_topped_up(free_from: Str) -> BrowserTab {
   tab = open_with()
+  say_it_keeps(tab, "Coffee", "90")
   set_terms(tab, "5", free_from)
   tab.click("Bring long-lasting goods forward")
   tab

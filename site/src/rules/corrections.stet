@@ -73,13 +73,26 @@ pub fn Corrections.set_shelf_life(edit self, key: Str, days: ShelfLife?) {
 }
 
 // `names` has the name of each product in the history, by its key before any were joined.
+fn Corrections.other_names(self, product: Product, names: Map<Text, Text>) -> List<Text> {
+  joined = @same_as.keys().filter(key => @stands_for(key) == product.key)
+  joined.filter_map(key => Text(try names.get(key)))
+}
+
 pub fn Corrections.guessed_shelf_life(
   self,
   product: Product,
   names: Map<Text, Text>,
 ) -> ShelfLife? {
-  joined = @same_as.keys().filter(key => @stands_for(key) == product.key)
-  kinds.shelf_life(product.name(), joined.filter_map(key => Text(try names.get(key))))
+  kinds.shelf_life(product.name(), @other_names(product, names))
+}
+
+// Household goods that are joined to a food count as food.
+pub fn Corrections.is_food(self, product: Product, names: Map<Text, Text>) -> Bool {
+  claim result
+    == (kinds.is_food(product.name())
+      or any other, name in names { @same_as.get(other) == product.key and kinds.is_food(name) })
+
+  kinds.is_food(product.name()) or @other_names(product, names).any(name => kinds.is_food(name))
 }
 
 fn Corrections.shelf_life(self, product: Product, names: Map<Text, Text>) -> ShelfLife? {
@@ -319,12 +332,20 @@ pub fn Corrections.items(self, purchases: [Purchase], timeline: Timeline) -> Lis
     }
   }
 
+  claim every item in result {
+    item.is_unconfirmed_food
+      == (@given_shelf_life(item.product.key) is none
+        and @is_food(item.product, products.names(purchases)))
+  }
+
   // Each is estimated from its own count.
   claim every item in result {
     item.outlook == forecast.estimate(item.product, @counts.get(item.product.key), timeline)
   }
 
   names = products.names(purchases)
-  products.gather(@renamed(purchases))
-    .map(product => Item(product, @counts.get(product.key), @shelf_life(product, names), timeline))
+  products.gather(@renamed(purchases)).map(product => {
+    is_unconfirmed = @given_shelf_life(product.key) is none and @is_food(product, names)
+    Item(product, @counts.get(product.key), @shelf_life(product, names), is_unconfirmed, timeline)
+  })
 }

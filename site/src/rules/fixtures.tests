@@ -34,9 +34,11 @@ pub fn line_for(
   away: List<Day> = [],
   shelf_life: ShelfLife? = none,
   choice: Choice = Choice {},
+  is_unconfirmed_food: Bool = false,
 ) -> Line {
   weeks = Calendar { away_mondays: away }
   timeline = Timeline { calendar: weeks, today, last_order: today }
-  item = Item(Product(purchases[0].product, purchases), none, shelf_life, timeline)
+  product = Product(purchases[0].product, purchases)
+  item = Item(product, none, shelf_life, is_unconfirmed_food, timeline)
   Line(item, Period { calendar: weeks, today, until: today + days }, choice)
 }

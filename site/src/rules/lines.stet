@@ -21,6 +21,8 @@ pub type Item {
   pub readonly product: Product,
   pub readonly outlook: Outlook,
   pub readonly shelf_life: ShelfLife?,
+  // Whether it's food, and she hasn't said how long it keeps. A guess is then only for warnings.
+  pub readonly is_unconfirmed_food: Bool,
   // The sizes that she paid for in recent orders, with the latest first.
   pub readonly packs: List<Pack>,
 }
@@ -39,9 +41,11 @@ pub fn Item.new(
   product: Product,
   count: Count?,
   shelf_life: ShelfLife?,
+  is_unconfirmed_food: Bool,
   timeline: Timeline,
 ) -> Item {
   claim result.product == product and result.shelf_life == shelf_life
+  claim result.is_unconfirmed_food == is_unconfirmed_food
   claim result.outlook == forecast.estimate(product, count, timeline)
 
   // Each recent size is offered once, with what it holds and the price that was last paid for it.
@@ -61,7 +65,8 @@ pub fn Item.new(
     }
   }
 
-  Item { product, outlook: forecast.estimate(product, count, timeline), shelf_life, packs }
+  outlook = forecast.estimate(product, count, timeline)
+  Item { product, outlook, shelf_life, is_unconfirmed_food, packs }
 }
 
 pub fn Item.supply(self) -> Supply? {
@@ -123,6 +128,8 @@ pub type Line {
       and shelf_life >= long_lasting_days
       and is_used_up(at_home, (@needed + @forward) * @pack.amount, @period.fresh_days(shelf_life)))
   claim @forward == 0 or @chosen is none
+  // Food is brought forward only on a shelf life that she gave.
+  claim @forward == 0 or not @item.is_unconfirmed_food
 
 fn Item.packs_to_last(self, pack: Pack, days: Size) -> Size {
   at_home = @supply() else return 0
@@ -203,6 +210,7 @@ pub spec fn Line.may_bring_forward(self, packs: Int) -> Bool {
   at_home = @item.supply() else return false
   shelf_life = @item.shelf_life else return false
   @chosen is none
+    and not @item.is_unconfirmed_food
     and shelf_life >= long_lasting_days
     and is_used_up(at_home, (@needed + packs) * @pack.amount, @period.fresh_days(shelf_life))
     and not lasts(
@@ -219,6 +227,7 @@ pub fn Line.forward_limit(self) -> Size {
   at_home = @item.supply() else return 0
   shelf_life = @item.shelf_life else return 0
   if @chosen is not none or shelf_life < long_lasting_days { return 0 }
+  if @item.is_unconfirmed_food { return 0 }
 
   due_soon = at_home.packs_to_last(@pack.amount, @period.home_days() + look_ahead_days)
   max(0, min(due_soon, @packs_that_keep() else 0) - @needed)

@@ -1,5 +1,5 @@
 import test_tabs { BrowserTab, css }
-import ../visits { open_with, open_topped_up, ordered, set_terms, sums }
+import ../visits { open_with, open_topped_up, ordered, say_it_keeps, set_terms, sums }
 
 with test_tabs
 
@@ -7,6 +7,7 @@ fn shown_advice(tab: BrowserTab) -> Text { tab.texts(css("#advice")).join("") }
 
 test "the offer says what it would add, and the switch adds just that" {
   tab = open_with()
+  say_it_keeps(tab, "Coffee", "90")
   set_terms(tab, "5", "25")
   expect sums(tab) == ["$20.00", "$5.00", "$25.00"]
   expect shown_advice(tab)

@@ -32,8 +32,9 @@ pub view ProductDialog(line: Line, on.close) {
   var shelf_life: ShelfLife? = state.corrected.given_shelf_life(line.key())
   var others = names_counted_as(line.key())
 
-  live guessed =
-    state.corrected.guessed_shelf_life(line.item.product, products.names(state.past.purchases))
+  live names = products.names(state.past.purchases)
+  live guessed = state.corrected.guessed_shelf_life(line.item.product, @names)
+  live is_food = state.corrected.is_food(line.item.product, @names)
 
   live clears_count = @left is none
     and @others != names_counted_as(line.key())
@@ -76,6 +77,7 @@ pub view ProductDialog(line: Line, on.close) {
           <small>
             if @guessed is some(days) {
               "Left blank, it's taken to keep for {days} days, going by its name."
+              if @is_food { " Food is never brought forward on that guess." }
             } else {
               "Left blank, it's never brought forward, since it might not keep."
             }
