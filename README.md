@@ -11,12 +11,11 @@ Paste your past grocery orders, and this page works out what you're running out 
 
 Each of these can put the wrong thing in the basket, and each cure would misread another history or ask more of the customer.
 
-1. **Should a guessed shelf life be enough to bring food forward?** It is today, so chilled "Chicken tikka rice", "Overnight oats" and "Freshpet dog food" are taken to keep for months. The alternative is to ask once for each food.
-2. **Is a number before a name a quantity?** In an email it is if a size follows, as in "2 Soap 100 g". So the brand in "365 Coffee 12 oz" orders 365 packs. The alternative is to need an "x".
-3. **Should more words mark a charge?** "Amount due", "You saved", "Cash", "Debit card" and "Bottle deposit" are read as products, and so is a table's "Estimated tax" with a quantity of 1.
-4. **What should happen when sizes can't be compared?** "Detergent 92 fl oz, 64 loads" beside "Detergent 46 fl oz" counts as 46 fl oz, and only the product's dialog says so. "100 sheets" beside "2 rolls" counts as 100 rolls, and nothing does. The alternative is to ask what the pack holds.
-5. **Should a history in pounds sterling have British pints?** They're American today, so "4 pints" is a sixth too small beside "2.27 L".
-6. **Is "Delivery date: Jan 4, 2027" a heading?** By the rule for charges alone it's a charge. Its date is used anyway, since its items would otherwise join the order before. With no year, it stays a charge, and they do.
+1. **Is a number before a name a quantity?** In an email it is if a size follows, as in "2 Soap 100 g". So the brand in "365 Coffee 12 oz" orders 365 packs. The alternative is to need an "x".
+2. **Should more words mark a charge?** "Amount due", "You saved", "Cash", "Debit card" and "Bottle deposit" are read as products, and so is a table's "Estimated tax" with a quantity of 1.
+3. **What should happen when sizes can't be compared?** "Detergent 92 fl oz, 64 loads" beside "Detergent 46 fl oz" counts as 46 fl oz, and only the product's dialog says so. "100 sheets" beside "2 rolls" counts as 100 rolls, and nothing does. The alternative is to ask what the pack holds.
+4. **Should a history in pounds sterling have British pints?** They're American today, so "4 pints" is a sixth too small beside "2.27 L".
+5. **Is "Delivery date: Jan 4, 2027" a heading?** By the rule for charges alone it's a charge. Its date is used anyway, since its items would otherwise join the order before. With no year, it stays a charge, and they do.
 
 ## Using it
 
@@ -25,7 +24,7 @@ It opens on a sample household, so you can try everything first.
 1. **Paste your orders.** A preview shows what was read, and lists every line that was left out, with the reason.
 2. **Drag the van** to your next delivery, up to ten calendar weeks ahead. Press a week, coming or past, to mark it as away.
 3. **Check the lines.** Each explains its quantity. Change the quantity or the size, or press the amount that's left to correct it, say how long it keeps, or join two names for one product.
-4. **Bring long-lasting goods forward** to earn free delivery, on your own shop's terms. Then copy the shopping list.
+4. **Bring long-lasting goods forward** to earn free delivery, on your own shop's terms. If that takes some food, the page first asks how long it keeps. Then copy the shopping list.
 
 A history can be CSV or spreadsheet rows, where "Price" is for one pack and "Total" is for the line:
 
@@ -54,6 +53,12 @@ It can also be copied from emails. There the last price is for the whole line, u
 - Moving what was saved to a product's new key is proved to keep joined names together, and to lose or lengthen no shelf life that was in force. Finding the new key, and that the move joins no other names, are only tested.
 - Guessing a shelf life from a name is only tested. Joined names get the shortest guess, and no long one if any of them says that it's chilled. A product with an unfamiliar name isn't brought forward until you say how long it keeps.
 
+**No food is brought forward unless you've said how long it keeps.** That's food for people or pets, and household goods that are joined to one. It's proved that a product with no shelf life from you has no packs brought forward if any of its names reads as food. Other household goods go by their guess, and all guesses still give the warnings about expiry.
+
+- If the fee can be saved without a guess about food, it's proved that you're asked nothing. Otherwise, if trusting those guesses would save it, it's proved that you're asked about just the guessed foods in the cheapest such top-up, and never about one whose shelf life you gave.
+- Each question shows the guess in days, whether or not bringing goods forward is on. "Yes" saves it as if you'd typed it under "Keeps for", or you give your own number. The offer is then worked out again, and may ask about another food. That's only tested.
+- Telling food from household goods by name is only tested. The limit: food for people whose name has a phrase for household goods, such as "Laundry Day coffee", is taken for those. A food with no guess isn't asked about, so give its days under "Keeps for".
+
 **The basket lasts until the date.** It's proved that, for a product with an estimate, the suggested packs last for all the days at home, and that one fewer wouldn't. That's at the estimated pace, and if nothing spoils.
 
 - The pace and what's left are proved to follow from your purchases, your count and your weeks away, as "How it decides" says.
@@ -62,7 +67,7 @@ It can also be copied from emails. There the last price is for the whole line, u
 
 **The totals are right.** It's proved that each line is priced at what you last paid for its size, and not at nothing if you've recently paid for the product, that the goods are the sum of the lines, and that the fee is added just when something is ordered and the goods fall short of free delivery.
 
-**Buying early always earns free delivery, for the least money.** It's proved that if any packs that may be brought forward would save the fee, you're offered some that do, and that no others, in the size that each line has, cost less. Nothing else about the basket changes, and nothing is added until you turn it on.
+**Buying early always earns free delivery, for the least money.** It's proved that if any packs that may be brought forward would save the fee, without a guess about food, you're offered some that do, and that no others, in the size that each line has, cost less. Nothing else about the basket changes, and nothing is added until you turn it on.
 
 ### Where the proofs stop
 
@@ -95,7 +100,7 @@ No reading of names is always right, so each of these is a simple rule with a li
 
 **Dishes and chilled food.** A food for people whose name has "with", "in", "and" or any "&" is never guessed to keep for 60 days or more. Nor is a food for people or pets whose name says "refrigerated" or "ready meal". In place of a long guess, its shelf life is unknown until you give one. Shorter guesses stand, as do those for household goods.
 
-- The limit: "Fruit and nut muesli" and "M&S rice" aren't brought forward until you say how long they keep, and a chilled "Chicken tikka rice" is still taken for rice until you correct it.
+- The limit: "Fruit and nut muesli" and "M&S rice" aren't brought forward until you say how long they keep, and a chilled "Chicken tikka rice" has the guess for rice, and so no warning about expiry, until you correct it.
 
 **Sizes.** A weight, a volume or a count is taken out of a label, and what's left names the product.
 

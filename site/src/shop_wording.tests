@@ -2,7 +2,7 @@
 // orders that are four weeks apart put the next delivery on March 29.
 import json
 import test_tabs { BrowserTab, css }
-import ./visits { open_with, ordered, say_it_keeps, set_terms, sums }
+import ./visits { open_with, ordered, questions, say_it_keeps, set_terms, sums }
 
 with test_tabs
 
@@ -56,14 +56,24 @@ test "chilled food isn't brought forward" {
     "Greek yogurt with granola",
     "Mozzarella in olive oil",
     "Refrigerated dog food",
-    "Chicken tikka rice",
-    "Overnight oats",
-    "Freshpet dog food",
   )
 
   tab = open_short_of_free_delivery(name)
-  expect ordered(tab) == ["4 × {name}"]
+  expect ordered(tab) == ["4 × {name}"] and questions(tab) == []
   expect sums(tab) == ["$16.00", "$6.95", "$22.95"]
+}
+
+test "nor is chilled food that sounds as if it keeps, before or after she's asked" {
+  (name, days) =
+    each(("Chicken tikka rice", 180), ("Overnight oats", 150), ("Freshpet dog food", 180))
+  tab = open_short_of_free_delivery(name)
+  expect ordered(tab) == ["4 × {name}"] and sums(tab) == ["$16.00", "$6.95", "$22.95"]
+  expect questions(tab) == ["Does {name} keep for {days} days?"]
+
+  tab.type("Days that {name} keeps for", "3")
+  tab.click("Save how long {name} keeps")
+  expect ordered(tab) == ["4 × {name}"] and sums(tab) == ["$16.00", "$6.95", "$22.95"]
+  expect questions(tab) == [] and tab.has_text(css(".line"), "It keeps for about 3 days")
 }
 
 test "a meal is brought forward once she says that it keeps" {
@@ -84,7 +94,7 @@ test "dry food and pet food are brought forward only once she says that they kee
   tab = open_short_of_free_delivery(name)
   expect ordered(tab) == ["4 × {name}"] and sums(tab)[2] == "$22.95"
 
-  say_it_keeps(tab, name, "180")
+  tab.click("Yes, {name} keeps for 180 days")
   expect ordered(tab) == ["10 × {name} 6 early"]
   expect sums(tab) == ["$40.00", "Free", "$40.00"]
 }
@@ -101,7 +111,7 @@ test "household goods that are joined to a food aren't brought forward on a gues
     ),
   )
   tab.reload()
-  expect ordered(tab) == ["4 × {name}"]
+  expect ordered(tab) == ["4 × {name}"] and questions(tab) == ["Does {name} keep for 270 days?"]
   tab.click("Correct {name}")
   expect tab.has_text(css("dialog"), "270 days, going by its name. Food is never brought forward")
 }
@@ -227,7 +237,7 @@ test "chilled food isn't brought forward once it's joined to a name that keeps" 
     `{"terms": {"free_from": 40}, "brings_forward": true, "corrections": {"same_as": {"refrigerated dog food": "dog food"}}}`,
   )
   tab.reload()
-  expect ordered(tab) == ["4 × Dog food"]
+  expect ordered(tab) == ["4 × Dog food"] and questions(tab) == []
   tab.click("Correct Dog food")
   expect tab.is_visible("Left blank, it's never brought forward, since it might not keep.")
 }

@@ -46,9 +46,9 @@ live all_lines = basket.lines_for(@items, @period, @choices)
 // What's brought forward is never saved. It's worked out afresh after each change, so a new week
 // away or a correction can't leave something in the basket that would now expire.
 live plain_order = Basket { lines: @all_lines, terms: @saved.value.terms }
-pub live topped_up = @plain_order.topped_up()
+pub live top_up = @plain_order.top_up()
 pub live brings_forward = @saved.value.brings_forward
-pub live order = if @brings_forward and @topped_up is some(topped) { topped } else { @plain_order }
+pub live order = if @brings_forward and @top_up is :ready(topped) { topped } else { @plain_order }
 
 // The promises are proved of `basket_for`, so the page has to show just what that gives.
 tested claim @order == promises.basket_for(@past.purchases, @saved.value, @today, @until)

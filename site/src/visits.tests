@@ -28,6 +28,8 @@ pub fn ordered(tab: BrowserTab) -> List<Text> { tab.texts(css("#ordered dt")) }
 // Returns the goods, the delivery and the total.
 pub fn sums(tab: BrowserTab) -> List<Text> { tab.texts(css("#sums dd")) }
 
+pub fn questions(tab: BrowserTab) -> List<Text> { tab.texts(css(".question p")) }
+
 pub fn set_terms(tab: BrowserTab, fee: Str, free_from: Str) {
   tab.click("Change the delivery terms")
   tab.type("Delivery fee", fee)

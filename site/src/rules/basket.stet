@@ -1,7 +1,7 @@
 // The whole order: its lines, what it costs, and how it can earn free delivery.
 import json { Json }
 import ./cover { Offer }
-import ./lines { Choice, Item, Line, Period }
+import ./lines { Choice, Item, Line, Period, Trust }
 import ./products { Money }
 
 pub type Charge = Money where 0 <= it <= 500, "Enter an amount from 0 to 500."
@@ -76,14 +76,45 @@ pub fn Basket.total(self) -> Money {
 }
 
 // A plan has a number of packs to bring forward for each line.
-spec fn Basket.allows(self, plan: [Size]) -> Bool {
-  plan.size == @lines.size and every i, line in @lines { line.may_bring_forward(plan[i]) }
+spec fn Basket.allows(self, plan: [Size], trust: Trust) -> Bool {
+  plan.size == @lines.size and every i, line in @lines { line.may_bring_forward(plan[i], trust) }
 }
 
 // What a plan's packs cost on the first `end` lines, in cents.
 spec fn plan_cents(lines: [Line], plan: [Size], end: Int) -> Int {
   if end <= 0 or end > lines.size or end > plan.size { return 0 }
   plan_cents(lines, plan, end - 1) + plan[end - 1] * lines[end - 1].pack.price.units
+}
+
+spec fn Basket.saves_fee(self, plan: [Size], trust: Trust) -> Bool {
+  @fee_cents() > 0
+    and @allows(plan, trust)
+    and @cents() + plan_cents(@lines, plan, @lines.size) >= @terms.free_from.units
+}
+
+fn Basket.cheapest_plan(self, trust: Trust) -> List<Size>? {
+  claim if result is some(plan) { @saves_fee(plan, trust) }
+  claim every other: List<Size> {
+    if @saves_fee(other, trust) {
+      result is some(plan)
+        and plan_cents(@lines, plan, @lines.size) <= plan_cents(@lines, other, @lines.size)
+    }
+  }
+
+  if @delivery() == 0 { return none }
+
+  offers = @lines.map(line => {
+    Offer { price: line.pack.price.units, most: line.forward_limit(trust) }
+  })
+
+  prove every plan: List<Size> {
+    @allows(plan, trust) == cover.are_on_offer(offers, plan)
+      and plan_cents(@lines, plan, @lines.size) == cover.cost(offers, plan, offers.size)
+  } by {
+    offers_cost_the_same(@lines, offers, plan, @lines.size)
+  }
+
+  cover.cheapest(offers, (@terms.free_from - @goods()).units)
 }
 
 // Returns the basket with the cheapest set of packs brought forward that makes delivery free.
@@ -97,39 +128,68 @@ pub fn Basket.topped_up(self) -> Basket? {
 
   // If there's a fee, and any plan would save it, she's offered one that costs no more.
   claim every plan: List<Size> {
-    with_plan = @cents() + plan_cents(@lines, plan, @lines.size)
-    if @fee_cents() > 0 and @allows(plan) and with_plan >= @terms.free_from.units {
-      result is some(topped) and topped.cents() <= with_plan
+    if @saves_fee(plan, :no_food_guesses) {
+      result is some(topped) and topped.cents() <= @cents() + plan_cents(@lines, plan, @lines.size)
     }
   }
 
   // Nothing else about the basket changes.
   claim if result is some(topped) {
     topped.terms == @terms and topped.lines.size == @lines.size and every i, line in topped.lines {
-      line.is_like(@lines[i]) and @lines[i].may_bring_forward(line.forward)
+      line.is_like(@lines[i]) and @lines[i].may_bring_forward(line.forward, :no_food_guesses)
     }
   }
 
-  if @delivery() == 0 { return none }
-
-  offers = @lines.map(line => Offer { price: line.pack.price.units, most: line.forward_limit() })
-  prove every plan: List<Size> {
-    if @allows(plan) {
-      cover.are_on_offer(offers, plan)
-        and plan_cents(@lines, plan, @lines.size) == cover.cost(offers, plan, offers.size)
-    }
-  } by {
-    offers_cost_the_same(@lines, offers, plan, @lines.size)
-  }
-
-  counts = try cover.cheapest(offers, (@terms.free_from - @goods()).units)
+  counts = try @cheapest_plan(:no_food_guesses)
 
   var topped = self
   for position, edit line in topped.lines { line.bring_forward(counts[position]) }
 
-  prove @allows(counts)
+  prove @allows(counts, :no_food_guesses)
   proof early_packs_add_their_cost(@lines, topped.lines, counts, @lines.size)
   topped
+}
+
+// The fee can be saved now, or only if some foods keep as long as they're guessed to, or not at
+// all.
+pub type TopUp = ready(Basket) | ask_about(List<Item>) | nothing
+
+pub fn Basket.top_up(self) -> TopUp {
+  require @lines.all(line => line.forward == 0)
+
+  // She is asked nothing if the fee can be saved without guessing about food.
+  claim if result is :ready(topped) { @topped_up() == topped } else { @topped_up() is none }
+
+  // Otherwise she's asked about just the guessed foods in the cheapest plan that trusts the
+  // guesses.
+  claim if result is :ask_about(foods) {
+    @cheapest_plan(:all_guesses) is some(plan)
+      and (every i, line in @lines {
+        plan[i] == 0 or not line.item.is_unconfirmed_food or foods.has(line.item)
+      })
+      and every food in foods {
+        any i, line in @lines { line.item == food and plan[i] > 0 }
+      }
+  }
+
+  // There is something to ask, and it's never about household goods or what she has answered.
+  claim if result is :ask_about(foods) {
+    foods.size > 0 and foods.all(food => food.is_unconfirmed_food and food.shelf_life is not none)
+  }
+
+  claim if result is :nothing {
+    every plan: List<Size> { not @saves_fee(plan, :all_guesses) }
+  }
+
+  if @topped_up() is some(topped) { return :ready(topped) }
+  plan = @cheapest_plan(:all_guesses) else return :nothing
+
+  var foods = List<Item>()
+  for position, line in @lines {
+    if plan[position] > 0 and line.item.is_unconfirmed_food { foods.push(line.item) }
+  }
+
+  :ask_about(foods)
 }
 
 proof fn offers_cost_the_same(lines: [Line], offers: [Offer], plan: [Size], end: Int) {

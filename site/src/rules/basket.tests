@@ -90,3 +90,32 @@ test "a basket is topped up for what the best of all combinations costs" (
   best = if needed >= free_from { none } else { sums.filter(sum => sum >= free_from).min() }
   expect topped?.total().units == best
 }
+
+type Larder = List<(Cents, Bool)> where it.size <= 4
+
+test "she is asked about food just when only the guesses would save the fee" (
+  goods: Larder,
+  short_by: u16,
+) {
+  in_basket = goods.map(((cents, is_food)) => {
+    purchases = ten_grams_a_day(price: Money.units(cents + 1))
+    line_for(purchases, 20, shelf_life: 365, is_unconfirmed_food: is_food)
+  })
+
+  // One pack of each is needed, and three more may be brought forward.
+  gap = 1 + Int(short_by) % 5_000
+  all = goods.sum(((cents, _)) => cents + 1)
+  sure = goods.sum(((cents, is_food)) => if is_food { 0 } else { cents + 1 })
+  match basket(in_basket, Money.units(all + gap)).top_up() {
+    :ready(topped) => {
+      expect gap <= 3 * sure
+      expect topped.lines.all(it => it.forward == 0 or not it.item.is_unconfirmed_food)
+    }
+    :ask_about(foods) => {
+      expect 3 * sure < gap <= 3 * all
+      expect foods.all(food => food.is_unconfirmed_food)
+      expect gap <= 3 * (sure + foods.sum(food => food.packs[0].price.units))
+    }
+    :nothing => expect 3 * all < gap
+  }
+}

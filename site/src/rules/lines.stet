@@ -203,14 +203,17 @@ pub fn Line.home_expiry(self) -> Day? {
   if is_relied_on and not found.is_counted { expiry } else { none }
 }
 
+// Nothing is bought early on a guess about food. Those are trusted only to find what to ask her.
+pub type Trust = no_food_guesses | all_guesses
+
 // Whether this many packs may be bought early. They have to be finished before they expire, and the
 // last of them has to be opened soon.
-pub spec fn Line.may_bring_forward(self, packs: Int) -> Bool {
+pub spec fn Line.may_bring_forward(self, packs: Int, trust: Trust) -> Bool {
   if packs == 0 { return true }
   at_home = @item.supply() else return false
   shelf_life = @item.shelf_life else return false
   @chosen is none
-    and not @item.is_unconfirmed_food
+    and (trust == :all_guesses or not @item.is_unconfirmed_food)
     and shelf_life >= long_lasting_days
     and is_used_up(at_home, (@needed + packs) * @pack.amount, @period.fresh_days(shelf_life))
     and not lasts(
@@ -221,13 +224,13 @@ pub spec fn Line.may_bring_forward(self, packs: Int) -> Bool {
 }
 
 // Returns how many packs may be brought forward, on top of those that are needed.
-pub fn Line.forward_limit(self) -> Size {
-  claim every packs: Size { @may_bring_forward(packs) == (packs <= result) }
+pub fn Line.forward_limit(self, trust: Trust) -> Size {
+  claim every packs: Size { @may_bring_forward(packs, trust) == (packs <= result) }
 
   at_home = @item.supply() else return 0
   shelf_life = @item.shelf_life else return 0
   if @chosen is not none or shelf_life < long_lasting_days { return 0 }
-  if @item.is_unconfirmed_food { return 0 }
+  if @item.is_unconfirmed_food and trust == :no_food_guesses { return 0 }
 
   due_soon = at_home.packs_to_last(@pack.amount, @period.home_days() + look_ahead_days)
   max(0, min(due_soon, @packs_that_keep() else 0) - @needed)
@@ -241,7 +244,7 @@ pub spec fn Line.is_like(self, other: Line) -> Bool {
 
 pub fn Line.bring_forward(edit self, packs: Size) {
   claim identical(self, Line { ..old self, forward: @forward })
-  claim @forward == min(packs, (old self).forward_limit())
+  claim @forward == min(packs, (old self).forward_limit(:no_food_guesses))
 
-  @forward = min(packs, @forward_limit())
+  @forward = min(packs, @forward_limit(:no_food_guesses))
 }

@@ -117,6 +117,10 @@ test "a basket agrees with living through the days" (
       expect pantry.left_after(keeps, line.packs() * bag, away) <= 0
     }
   }
+
+  // Rice is food, so its guess of 180 days can't stand in for what she said.
+  household.corrections.set_shelf_life("rice", none)
+  expect basket_for(purchases, household, today, today + days).goods() == goods
 }
 
 const extreme_sizes = [

@@ -1,6 +1,7 @@
 // How close the basket is to free delivery, and the offer to close the gap.
 import locale
-import ../rules/basket { Basket, Charge, Terms }
+import ../rules/basket { Basket, Charge, Terms, TopUp }
+import ../rules/lines { Item, ShelfLife }
 import ../rules/products { Money }
 import ../state { money }
 
@@ -8,7 +9,7 @@ fn early_goods(order: Basket) -> Text {
   locale.list(order.lines.filter(line => line.forward > 0).map(line => Text(line.name())))
 }
 
-fn advice(order: Basket, topped_up: Basket?) -> Text {
+fn advice(order: Basket, top_up: TopUp) -> Text {
   (fee, free_from) = (money(order.terms.fee), money(order.terms.free_from))
   if order.packs() == 0 { return "Delivery is free from {free_from}." }
   if order.forward_cost() > 0 {
@@ -20,9 +21,14 @@ fn advice(order: Basket, topped_up: Basket?) -> Text {
   }
 
   gap = "You're {money(order.terms.free_from - order.goods())} short of free delivery"
-  topped = topped_up
-    else return "{gap}. Too little is both needed soon and known to keep, so nothing is brought forward."
-  "{gap}. Adding {early_goods(topped)} for {money(topped.forward_cost())} would get you there."
+  match top_up {
+    :ready(topped) =>
+      "{gap}. Adding {early_goods(topped)} for {money(topped.forward_cost())} would get you there."
+    :ask_about(_) =>
+      "{gap}. Buying some food early would get you there, but its shelf life is a guess."
+    :nothing =>
+      "{gap}. Too little is both needed soon and known to keep, so nothing is brought forward."
+  }
 }
 
 fn percent_of_goal(sum: Money, terms: Terms) -> F64 {
@@ -52,7 +58,10 @@ pub view FreeDelivery() {
       />
       "Bring long-lasting goods forward"
     </label>
-    <p id="advice">{advice(order, state.topped_up)}</p>
+    <p id="advice" tabindex="-1">{advice(order, state.top_up)}</p>
+    if state.top_up is :ask_about(foods) {
+      for food in foods key food.product.key { <Question food={food}/> }
+    }
     <button
       id="edit-terms"
       class="link"
@@ -71,6 +80,37 @@ pub view FreeDelivery() {
       />
     }
   </section>
+}
+
+view Question(food: Item) {
+  var own: ShelfLife? = none
+
+  // The question goes once it's answered, so the focus moves to the reworked offer.
+  fn answer(days: ShelfLife) {
+    state.set_shelf_life(food.product.key, days)
+    Window.focus("advice")
+  }
+
+  name = food.product.name()
+  guess = food.shelf_life else panic("she is asked only about a food that has a guess")
+
+  <form class="question" on.submit={answer(@own else return)}>
+    <p>"Does " <b>{name}</b> " keep for {guess} days?"</p>
+    <button type="button" aria-label="Yes, {name} keeps for {guess} days" on.click={answer(guess)}>
+      "Yes"
+    </button>
+    <span class="input">
+      <input
+        required
+        aria-label="Days that {name} keeps for"
+        placeholder="No, for"
+        inputmode="numeric"
+        value={edit @own}
+      />
+      <span>"days"</span>
+    </span>
+    <button aria-label="Save how long {name} keeps">"Save"</button>
+  </form>
 }
 
 view TermsForm(terms: Terms, on.done) {
