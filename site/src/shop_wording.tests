@@ -282,3 +282,37 @@ test "an email can be added below a table" {
   tab = open_with("{rows}\n\nMonday, February 1, 2027\n2 x Coffee 250 g $12.00")
   expect ordered(tab) == ["2 × Coffee"]
 }
+
+const coffee = "2 x Coffee 250 g $12.00"
+
+test "a delivery's date starts an order, wherever the word stands" {
+  heading = each(
+    "Tesco delivery Feb 1, 2027",
+    "Your order for delivery on Feb 1, 2027",
+    "Delivery date: Feb 1, 2027",
+  )
+
+  tab = open_with("January 4, 2027\n{coffee}\n{heading}\n{coffee}")
+  expect ordered(tab) == ["2 × Coffee"] and sums(tab)[2] == "$18.95"
+}
+
+test "what's under a delivery with no year is left out and listed" {
+  set_time_limit(120s)
+  tab = open_with("January 4, 2027\n{coffee}\nDelivery date: February 1\n{coffee}")
+  expect ordered(tab) == []
+  tab.click("Update your orders")
+  expect tab.texts(css("#found")) == ["Found 1 purchase of 1 product in 1 order."]
+  expect tab.texts(css("#skipped code")) == ["Delivery date: February 1", coffee]
+}
+
+test "a day with no year just under an order's date changes nothing" {
+  set_time_limit(120s)
+  first = "Order placed January 4, 2027\nDelivered January 5\n{coffee}"
+  tab = open_with("{first}\nOrder placed February 1, 2027\nDelivery date: February 2\n{coffee}")
+  expect ordered(tab) == ["2 × Coffee"] and sums(tab)[2] == "$18.95"
+  tab.click("Correct Coffee")
+  expect tab.texts(css(".recent b")) == ["Jan 4", "Feb 1"]
+  tab.press("escape")
+  tab.click("Update your orders")
+  expect tab.texts(css("#found")) == ["Found 2 purchases of 1 product in 2 orders."]
+}
