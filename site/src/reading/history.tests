@@ -511,3 +511,91 @@ test "a row with a date that can't be read, or with a date in a note, is still a
   expect purchases(text) == ["2027-01-04|soap||1|2.00", "2027-01-04|tea||1|3.00"]
   expect problems(text) == [(4, :no_date)]
 }
+
+const headings = [
+  "#",
+  "Order placed #",
+  "Delivered #.",
+  "Delivered # - Total $54.20",
+  "Delivered #, 10 am",
+  "Delivered #, return by Mar 9, 2027",
+  "Delivery date: #",
+  "Tesco delivery #",
+  "# delivery",
+  "Your order is for delivery on #.",
+  "Order for DELIVERY #",
+  "Delivery update: your delivery is #",
+  "Tesco delivery, Monday, #, morning",
+  "Home delivery 9am until 10am on #",
+  "Tesco delivery #, returns until Mar 9, 2027",
+]
+
+// None of these is an item or a heading.
+const notes = [
+  "Thank you", "Items: 3", "Handling $2.00", "Paid on Jan 6, 2027", "Delivery slot 10:00-11:00",
+  "Delivery may take 3 days", "Tesco delivery Feb 9, 2027 $3.95", "Tesco delivery February 9 $3.95",
+  "Tesco delivery $3.95 on Feb 9, 2027", "Delivery fee for Feb 9, 2027", "Delivery/tip Feb 9, 2027",
+  "Delivery pass valid until Feb 9, 2027", "Your free delivery expires 2/9",
+  "Free delivery until Feb 9, 2027", "Free delivery ends 9 February",
+]
+
+// These are items, though they can't be used.
+const unusable_items = ["2 x Tea", "Tea 50 g", "0 x Tea $3.00", "Milk use by Feb 9, 2027 $2.00"]
+
+type EmailLine = dated(u8, DayOfMonth) | yearless(u8, DayOfMonth) | note(u8) | unusable(u8) | item
+type Email = List<EmailLine> where it.size <= 12
+
+test "each item has the date of its own heading, or is listed as left out" (
+  email: Email,
+  is_below_table: Bool,
+) {
+  var lines = List<Text>(), expected = List<Text>(), left_out = List<Int>()
+  var day: Int? = none, follows_date = false
+  if is_below_table {
+    lines = ["Date,Item,Qty,Price", "2027-02-20,Soap,1,2"]
+    expected.push("2027-02-20|soap||1|2.00")
+    day = 20
+  }
+
+  for line in email {
+    match line {
+      :dated(pick, number) => {
+        date = ["Feb {number}, 2027", "{number} February 2027", "2/{number}/2027"][pick % 3]
+        lines.push(headings[pick / 3 % headings.size].replace("#", date))
+        day = Int(number)
+        follows_date = true
+      }
+      :yearless(pick, number) => {
+        date = ["February {number}", "{number} Feb", "2/{number}"][pick % 3]
+        lines.push(headings[pick / 3 % headings.size].replace("#", date))
+        if not follows_date { day = none }
+      }
+      :note(pick) => lines.push(notes[pick % notes.size])
+      :unusable(pick) => {
+        lines.push(unusable_items[pick % unusable_items.size])
+        left_out.push(lines.size)
+        follows_date = false
+      }
+      :item => {
+        lines.push("Soap $2")
+        match day {
+          some(number) => expected.push("2027-02-{number.zero_pad(2)}|soap||1|2.00")
+          none => left_out.push(lines.size)
+        }
+
+        follows_date = false
+      }
+    }
+  }
+
+  text = lines.join("\n")
+  expect (text, purchases(text)) == (text, expected)
+  expect left_out.all(line => problems(text).any(((number, _)) => number == line))
+}
+
+test "a heading with an impossible date loses its items, even just under another" {
+  date = each("Feb 30, 2027", "2/30/2027", "2027-02-30")
+  for heading in ["Delivered {date}", "Tesco delivery {date}"] {
+    expect problems("Jan 4, 2027\n{heading}\nSoap $2") == [(2, :no_date), (3, :no_date)]
+  }
+}
