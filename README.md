@@ -15,7 +15,6 @@ Each of these can put the wrong thing in the basket, and each cure would misread
 2. **Should more words mark a charge?** "Amount due", "You saved", "Cash", "Debit card" and "Bottle deposit" are read as products, and so is a table's "Estimated tax" with a quantity of 1.
 3. **What should happen when sizes can't be compared?** "Detergent 92 fl oz, 64 loads" beside "Detergent 46 fl oz" counts as 46 fl oz, and only the product's dialog says so. "100 sheets" beside "2 rolls" counts as 100 rolls, and nothing does. The alternative is to ask what the pack holds.
 4. **Should a history in pounds sterling have British pints?** They're American today, so "4 pints" is a sixth too small beside "2.27 L".
-5. **Is "Delivery date: Jan 4, 2027" a heading?** By the rule for charges alone it's a charge. Its date is used anyway, since its items would otherwise join the order before. With no year, it stays a charge, and they do.
 
 ## Using it
 
@@ -85,14 +84,16 @@ No reading of names is always right, so each of these is a simple rule with a li
 **Charges.** A line is a charge if it states neither a pack size nor a quantity, and has one of these whole words, in any capitals: total, subtotal, tax, taxes, VAT, fee, fees, tip, shipping, delivery, discount, savings, coupon, voucher, refund, balance, payment, paid, Visa, Mastercard, Amex, PayPal. It's left out, the preview says why, and the rest of its order is read.
 
 - "(2 items)" is neither a size nor a quantity, and nor are a card's four digits at the end. A name made only of words such as "Service charge" or "Delivery fee" is left out even with a quantity.
-- A date in a charge, as in "Paid on Jan 6, 2027", is ignored. But a heading still starts its order: a line whose date comes before the word, one that begins with "Order", or one that begins with "Delivery" or "Your delivery" and has no price or other such word.
+- A date in a charge, as in "Paid on Jan 6, 2027", is ignored. But a heading still starts its order: a line whose date comes before the word, one that begins with "Order", or a delivery's, as below.
 - The limit: "Colgate Total $4.00" is left out until you write "1 x" before it, and a table's "Estimated tax" with a quantity of 1 is read as a product. So is "2 day shipping fees", whose number reads as a count, as in "12 eggs".
 
-**Dates.** In an email, a line with a date starts an order. If the date has no year or is impossible, the items under it are left out and listed.
+**Dates.** In an email, a line with a date starts an order. If the date is impossible, the items under it are left out and listed.
 
+- A line with the word "delivery", a date, no price and no other charge's word is a heading, wherever that word stands. One that begins with "Delivery" or "Your delivery" and has a full date may name a sum too, but not at its end.
+- A heading with a month and day but no year changes nothing if it follows a fully dated heading with no item between them. Otherwise its items are left out and listed. An item counts even if it's left out, so long as it has a price, a quantity, a weight or a volume.
 - Dates such as 4/1/2027 are all read the way round that leaves fewer impossible or over ten weeks ahead. If neither does, a box in the preview lets you choose. An upcoming order is left out until its day.
-- A date that follows use by, sell by, best by, best before, return, returns, valid, expire, expires or expiry starts no order. Its line is left out and listed.
-- The limit: any other date does start one, even the "10-10-10" in a fertilizer's name.
+- A date that follows use by, sell by, best by, best before, return, returns, valid, expire, expires or expiry starts no order. Nor does one right after until, ends or exp in a line about delivery. Its line is left out and listed.
+- The limit: any other date does start one, even the "10-10-10" in a fertilizer's name, or the one in "Book your next delivery for Feb 8, 2027". And "Delivered 2/1 $54.20" is read as a product.
 
 **Quantities and prices.** In an email, a quantity comes first on its line. A pack's price before the total is no part of the name, if it has a currency's sign or follows "@". In a table, a column titled "Name" or "Pack" gives the product or the quantity only if no other does.
 

@@ -4,6 +4,7 @@ import unicode
 import ../rules/sizes
 import ./dates { has_date }
 import ./labels
+import ./numbers
 
 // A plural counts only if it's listed, since "PG Tips" is tea.
 table is_charge_word(word: Str) -> Bool {
@@ -15,10 +16,11 @@ table is_charge_word(word: Str) -> Bool {
   else                                         => false
 }
 
-pub fn has_word(text: Str) -> Bool {
-  lower = text.lower_ascii()
-  unicode.split_where(lower, c => not unicode.is_word_char(c)).any(is_charge_word)
+fn words_in(lower: Str) -> List<Str> {
+  unicode.split_where(lower, c => not unicode.is_word_char(c)).filter(is_charge_word)
 }
+
+pub fn has_word(text: Str) -> Bool { not words_in(text.lower_ascii()).is_empty() }
 
 // Neither "(2 items)" nor the card's number in "Visa x1234" is a size, though each can read as one.
 pub fn states_size(label: Str) -> Bool {
@@ -40,13 +42,23 @@ pub fn states_size(label: Str) -> Bool {
 }
 
 // Whether a line that reads as a charge is also an order's heading, as "Feb 2, 2027, total $9.00"
-// and "Delivery date: Feb 2, 2027" are. The date in "Paid on Feb 2, 2027" is no order's.
-pub fn starts_order(words: [Str], has_price: Bool) -> Bool {
+// is. The date in "Paid on Feb 2, 2027" is no order's.
+pub fn starts_order(words: [Str]) -> Bool {
   first = words.find_where(has_word) else return true
   line = words.join(" ").lower_ascii()
   if line.starts_with("order") { return has_date(words) or dates.resembles(words[..first]) }
+  dates.has_day(words[..first])
+}
 
-  names_delivery = line.starts_with("delivery") or line.starts_with("your delivery")
-  if names_delivery and not has_price and words.count(has_word) == 1 { return has_date(words) }
-  dates.mentions_date(words[..first])
+// Whether a line with no price at its end gives a delivery's day, as in "Tesco delivery Feb 2".
+pub fn dates_delivery(words: [Str]) -> Bool {
+  line = words.join(" ").lower_ascii()
+  found = words_in(line)
+  if found.is_empty() or found.any(word => word != "delivery") { return false }
+
+  own = words[..dates.length_before_deadline(words)]
+  if not numbers.currencies.any(sign => line.contains(sign)) { return dates.has_day(own) }
+
+  // The sum in "Your delivery of $54.20 is on Feb 2, 2027" is the order's, and not a fee.
+  (line.starts_with("delivery") or line.starts_with("your delivery")) and has_date(own)
 }

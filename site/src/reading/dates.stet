@@ -42,11 +42,22 @@ fn read_exactly(text: Str, is_day_first: Bool) -> Day? {
   if is_day_first { day_of(c, try number_in(b), a) } else { day_of(c, try number_in(a), b) }
 }
 
+// The 10 in "Feb 2, 10 am" is no year.
+fn is_hour(words: [Str]) -> Bool {
+  [number, next, ..] = words else return false
+  number.size == 2 and plain(next) is "am" | "pm" | "a.m" | "p.m"
+}
+
+fn plain(word: Str) -> Text {
+  unicode.trim_where(word, c => c is '(' | ':' | ',' | '.').lower_ascii()
+}
+
 // Returns the first date in these words. `is_day_first` says how to read one such as 3/4/2027.
 pub fn find(words: [Str], is_day_first: Bool) -> Found? {
   for start in 0..words.size {
     for end in [start + 1, start + 3] {
       if end > words.size { break }
+      if is_hour(words[end - 1..]) { continue }
       day = read_exactly(words[start..end].join(" "), is_day_first) else continue
       return Found { day, start, end }
     }
@@ -87,6 +98,29 @@ pub fn has_date(words: [Str]) -> Bool {
 // Whether these words have a date, even one with no year.
 pub fn mentions_date(words: [Str]) -> Bool { has_date(words) or names_day(words) }
 
+// Whether these words give a day in any way, even as "2/1" or the impossible "2027-02-30" does.
+pub fn has_day(words: [Str]) -> Bool {
+  mentions_date(words) or any at in 0..words.size { is_day_in_digits(words[at..]) }
+}
+
+fn is_day_in_digits(words: [Str]) -> Bool {
+  pieces = pieces_of(words[0])
+  match pieces.map(piece => number_in(piece)) {
+    [some(a), some(b)] => words[0].has('/')
+      and 1 <= min(a, b) <= 12
+      and max(a, b) <= 31
+      and plain(words.get(1) else "") is not "price" | "off"
+    [some(_), some(_), some(_)] => is_year(pieces[0]) or is_year(pieces[2])
+    else => false
+  }
+}
+
+pub fn is_year(digits: Str) -> Bool { digits.parse_digits(10) is some(1_900..=2_099) }
+
+pub fn lacks_only_year(words: [Str]) -> Bool {
+  has_day(words) and not unicode.split_where(words.join(" "), c => c is not '0'..='9').any(is_year)
+}
+
 table starts_deadline(word: Str, next: Str) -> Bool {
   "use" or "sell" or "best"         | "by"     => true
   "best"                            | "before" => true
@@ -97,12 +131,26 @@ table starts_deadline(word: Str, next: Str) -> Bool {
 
 // Whether a line's first date is the last day for something, as in "Use by Feb 3, 2027".
 pub fn is_deadline(words: [Str]) -> Bool {
-  plain = words.map(word => unicode.trim_where(word, c => c is '(' | ':' | ',').lower_ascii())
-  for at, word in plain {
-    if starts_deadline(word, plain.get(at + 1) else "") {
-      return mentions_date(words[at..]) and not mentions_date(words[..at])
-    }
+  at = deadline_start(words) else return false
+  mentions_date(words[at..]) and not mentions_date(words[..at])
+}
+
+fn deadline_start(words: [Str]) -> Size? {
+  lower = words.map(plain)
+  for at, word in lower {
+    if starts_deadline(word, lower.get(at + 1) else "") { return at }
   }
 
-  false
+  none
+}
+
+// Returns how many words come before a deadline, or before an offer's "until Feb 3".
+pub fn length_before_deadline(words: [Str]) -> Size {
+  end = deadline_start(words) else words.size
+  for at, word in words[..end] {
+    is_ending = plain(word) is "until" | "ends" | "exp"
+    if is_ending and has_day(words[at + 1..min(at + 3, words.size)]) { return at }
+  }
+
+  end
 }

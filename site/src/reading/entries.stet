@@ -30,6 +30,10 @@ const billing_words = [
   "service", "fee", "charge", "sale", "tax", "vat", "tip", "discount", "saving",
 ]
 
+pub fn names_goods(label: Str) -> Bool {
+  kinds.plain_words(label).any(word => not billing_words.has(word))
+}
+
 const size_nouns = ["size", "pack", "bag", "box", "bottle", "jar", "tub"]
 
 // Leaves out phrases such as "family size" and "large bag", which describe only the package.

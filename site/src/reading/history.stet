@@ -3,7 +3,7 @@ import ../rules/calendar { Day }
 import ../rules/products { Purchase }
 import ./entries { Entry, Problem }
 import ./numbers
-import ./receipts
+import ./receipts { Order }
 import ./tables { Layout }
 
 pub data Skipped { key line: Int, text: Text, problem: Problem }
@@ -18,7 +18,7 @@ pub data History {
 }
 
 // What the lines so far say about those that follow.
-type Reader { is_day_first: Bool, layout: Layout? = none, day: Day? = none }
+type Reader { is_day_first: Bool, layout: Layout? = none, order: Order = Order {} }
 
 // Returns none for a table's header, and for the line that starts an order.
 fn Reader.read(edit self, line: Str) -> Entry? {
@@ -28,8 +28,9 @@ fn Reader.read(edit self, line: Str) -> Entry? {
   }
 
   found = if @layout?.fits(line) else false { @layout } else { tables.plain_layout(line) }
-  layout = found else return receipts.read(line, edit @day, @is_day_first)
-  layout.read(line, edit @day, @is_day_first)
+  layout = found else return receipts.read(line, edit @order, @is_day_first)
+  @order.has_items = true
+  layout.read(line, edit @order.day, @is_day_first)
 }
 
 fn currency_of(text: Str) -> Text {

@@ -158,6 +158,11 @@ test "a charge is reported and changes no purchase, wherever it is in an email" 
 
   for charge in charges_with(words_for_charges[each(0..words_for_charges.size)]) {
     for price in [" $5.00", " 1,234.50", " -$5.00", " FREE", ""] {
+      // With a date and no price, these are headings.
+      is_delivery = charge.starts_with("delivery due")
+        or ["Next", "Your last", "Last"].any(it => charge.starts_with("{it} delivery"))
+      if is_delivery and price is " FREE" | "" { continue }
+
       for at in 0..=lines.size {
         text = charge + price
         found = read((lines[..at] + [text] + lines[at..]).join("\n"), today, false)
@@ -598,4 +603,10 @@ test "a heading with an impossible date loses its items, even just under another
   for heading in ["Delivered {date}", "Tesco delivery {date}"] {
     expect problems("Jan 4, 2027\n{heading}\nSoap $2") == [(2, :no_date), (3, :no_date)]
   }
+}
+
+test "a heading that ends in a deadline isn't a row whose price is the year" {
+  table_above = each("", "Date,Item,Price\n")
+  text = "{table_above}Delivered 1 February 2027, return by Mar 9, 2027\nSoap $2"
+  expect purchases(text) == ["2027-02-01|soap||1|2.00"]
 }

@@ -16,11 +16,14 @@ fn split_price(words: [Str]) -> (List<Text>, Price)? {
   says_each = rest.last() == "each"
   if says_each { _ = rest.pop() }
 
-  // A bare whole number, as in "Eggs 12", is no price.
+  // A bare whole number, as in "Eggs 12" or "Delivered on Feb 2, 2027.", is no price.
   has_sign_after = take_sign(edit rest)
   last = try rest.pop()
   has_sign = has_sign_after or take_sign(edit rest)
-  if last.parse_digits(10) is not none and not has_sign { return none }
+  if (last.strip_suffix(".") else last).parse_digits(10) is not none and not has_sign {
+    return none
+  }
+
   amount = try numbers.read_price(last)
 
   is_each = says_each or rest.last() == "@"
@@ -79,41 +82,75 @@ fn is_named_by_day(label: Str) -> Bool {
     and dates.names_day(unicode.words(labels.read(label)?.name else label))
 }
 
-// Returns none for a line that starts a new order, whose date it stores in `day`.
-pub fn read(line: Str, edit day: Day?, is_day_first: Bool) -> Entry? {
+fn states_quantity_or_measure(words: [Str]) -> Bool {
+  (quantity, label) = split_quantity(words.join(" "))
+  quantity is not none or labels.read(label)?.size.unit.scale == :measured
+}
+
+// The order that the next item belongs to.
+pub data Order { day: Day? = none, has_items: Bool = false }
+
+// An item counts even if it's then left out, as one with no price is.
+fn Order.note_any_item(edit self, words: [Str]) {
+  if @has_items { return }
+  @has_items = match read_item(words, @day) {
+    some(item) => entries.names_goods(item.label)
+    none => states_quantity_or_measure(words)
+  }
+}
+
+// "Delivered January 5", just under "Order placed January 4, 2027", is about that same order.
+fn Order.is_continued_by(self, words: [Str]) -> Bool {
+  @day is not none
+    and not @has_items
+    and dates.lacks_only_year(words)
+    and not states_quantity_or_measure(words)
+}
+
+// Returns none for a heading, which may start a new order.
+pub fn read(line: Str, edit order: Order, is_day_first: Bool) -> Entry? {
   words = unicode.words(line)
-  reads_as_charge = is_charge(words)
-  if reads_as_charge and not charges.starts_order(words, ends_in_price(words)) {
-    fail Problem.not_goods
+  is_delivery = charges.dates_delivery(words) and not ends_in_price(words)
+  reads_as_charge = not is_delivery and is_charge(words)
+  if reads_as_charge and not charges.starts_order(words) { fail Problem.not_goods }
+
+  // In "Delivered Feb 2, return by Mar 4, 2027", the heading's own date is the first.
+  own = words[..dates.length_before_deadline(words)]
+  is_dated_first =
+    own.size < words.size and dates.has_day(own) and not states_quantity_or_measure(words)
+  if not is_dated_first and dates.is_deadline(words) {
+    order.note_any_item(words)
+    fail Problem.deadline
   }
 
-  if dates.is_deadline(words) { fail Problem.deadline }
-
-  date = dates.find(words, is_day_first)
+  dated = if is_dated_first { own } else { words[..] }
+  date = dates.find(dated, is_day_first)
   if date is some(found) and found.start == 0 {
-    day = found.day
-    if found.end == words.size { return none }
+    order = Order { day: found.day }
+    if found.end == words.size or is_delivery { return none }
     if is_charge(words[found.end..]) { fail Problem.not_goods }
-    return read_item(words[found.end..], day) else fail Problem.no_price
+    order.note_any_item(words[found.end..])
+    return read_item(words[found.end..], order.day) else fail Problem.no_price
   }
 
   is_heading = line.trim().lower_ascii().starts_with("order")
-  item = if is_heading { none } else { read_item(words, day) }
+  item = if is_heading { none } else { read_item(words, order.day) }
   if date is some(found) {
-    day = found.day
-
-    // The price is probably the order's total, but the line is reported in case it isn't.
-    if item is not none { fail Problem.not_goods }
-    return none
-  }
-
-  if item is some(it) and not reads_as_charge and not is_named_by_day(it.label) { return item }
-
-  // The items under a date that can't be read mustn't join the order before.
-  if dates.resembles(words) {
-    day = none
+    order = Order { day: found.day }
+  } else if item is some(it) and not reads_as_charge and not is_named_by_day(it.label) {
+    order.note_any_item(words)
+    return item
+  } else if not dates.resembles(words) {
+    if is_heading { fail Problem.not_goods }
+    order.note_any_item(words)
+    fail Problem.no_price
+  } else if not order.is_continued_by(dated) {
+    // The items under a date that can't be read mustn't join the order before.
+    order = Order {}
     fail Problem.no_date
   }
 
-  fail if is_heading { Problem.not_goods } else { Problem.no_price }
+  // The price is probably the order's total, but the line is reported in case it isn't.
+  if item is not none { fail Problem.not_goods }
+  none
 }

@@ -68,11 +68,20 @@ pub fn plain_layout(line: Str) -> Layout? {
     cells = cells_of(line, separator)
     if cells.size is not 3 | 4 or numbers.read_price(cells[cells.size - 1]) is none { continue }
     if day_in(cells[0], true) is none and day_in(cells[0], false) is none { continue }
+    if ends_in_split_date(cells) { continue }
     if cells.size == 3 { return Layout { separator, columns: [:date, :item, :price] } }
     return Layout { separator, columns: [:date, :item, :quantity, :price] }
   }
 
   none
+}
+
+// The year in "Delivered 1 Feb 2027, return by Mar 9, 2027" is no cell of its own.
+fn ends_in_split_date(cells: [Text]) -> Bool {
+  [.., before, year] = cells else return false
+  if not dates.is_year(year) { return false }
+  [.., month, day] = unicode.words(before) else return false
+  dates.has_date([month, day, year[..]])
 }
 
 fn day_in(cell: Str, is_day_first: Bool) -> Day? {
@@ -89,6 +98,7 @@ pub fn Layout.fits(self, line: Str) -> Bool {
 // have a date or a price, but not in the cell for it.
 fn Layout.is_from_email(self, line: Str, cells: [Text]) -> Bool {
   if @separator != ',' { return false }
+  if cells.size <= @columns.size and ends_in_split_date(cells) { return true }
   if @columns.find(:date) is some(at) and cells.get(at) is some(date) {
     if date.is_empty() or dates.has_date(unicode.words(date)) { return false }
   }
@@ -96,7 +106,8 @@ fn Layout.is_from_email(self, line: Str, cells: [Text]) -> Bool {
   words = unicode.words(line)
   has_price_cell =
     [Column.price, Column.total].any(it => numbers.read_price(@cell(cells, it)) is not none)
-  dates.has_date(words) or (receipts.ends_in_price(words) and not has_price_cell)
+  dates.has_date(words)
+    or (not has_price_cell and (receipts.ends_in_price(words) or dates.has_day(words)))
 }
 
 fn Layout.cell(self, cells: [Text], column: Column) -> Text {
@@ -116,7 +127,7 @@ pub fn Layout.read(self, line: Str, edit day: Day?, is_day_first: Bool) -> Entry
   // A row such as "Total,,,21.00" has its word where the date would be.
   is_charge =
     quantity.is_empty() and charges.has_word("{date} {label}") and not charges.states_size(label)
-  keeps_day = date.is_empty() or (is_charge and not charges.starts_order(unicode.words(date), true))
+  keeps_day = date.is_empty() or (is_charge and not charges.starts_order(unicode.words(date)))
   if not keeps_day { day = day_in(date, is_day_first) }
 
   if cells[min(cells.size, @columns.size)..].any(cell => not cell.is_empty()) {
