@@ -316,3 +316,19 @@ test "a day with no year just under an order's date changes nothing" {
   tab.click("Update your orders")
   expect tab.texts(css("#found")) == ["Found 2 purchases of 1 product in 2 orders."]
 }
+
+test "a brand's number isn't a quantity" {
+  tab = open_with(emails("365 Coffee 12 oz $9.00", "1 x 365 Coffee 12 oz $9.00"))
+  expect tab.texts(css("h3")) == ["365 Coffee"]
+  expect ordered(tab) == ["1 × 365 Coffee"] and sums(tab)[2] == "$15.95"
+}
+
+test "a small number still is one, and so is a large one with an x" {
+  (line, basket, total) = each(
+    ("30 Cat food 3 oz $24.00", "30 × Cat food", "$30.95"),
+    ("120 x Soap 100 g $120.00", "120 × Soap", "$120.00"),
+  )
+
+  tab = open_with(on_both_days(line))
+  expect ordered(tab) == [basket] and sums(tab)[2] == total
+}
