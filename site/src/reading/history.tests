@@ -610,3 +610,24 @@ test "a heading that ends in a deadline isn't a row whose price is the year" {
   text = "{table_above}Delivered 1 February 2027, return by Mar 9, 2027\nSoap $2"
   expect purchases(text) == ["2027-02-01|soap||1|2.00"]
 }
+
+test "a number before a name is a quantity if it's under 100 or has an x, or else is in the name" {
+  (name, size) = each(("coffee", "12 oz"), ("cat food", "12 × 85 g"), ("total soap", "6 ct"))
+  for n in 1..=1_100 {
+    branded = "2027-01-04|{n} {name}|{size}"
+    many = "2027-01-04|{name}|{size}|{n}|1.00"
+    line = "{name} {size} ${n}.00"
+    expect purchases("Jan 4, 2027\n{n} {line}")
+      == [if n < 100 { many[..] } else { "{branded}|1|{n}.00" }]
+    expect purchases("Jan 4, 2027 1 x {n} {line}") == ["{branded}|1|{n}.00"]
+    if n <= 999 { expect purchases("Jan 4, 2027\n{n} x {line}") == [many] }
+  }
+}
+
+test "a large number that begins a size is still the size" {
+  expect purchases("Jan 4, 2027\n160 Tea Bags $4\n160 Tea Bags 500g $4\n500 g Rice $4") == [
+    "2027-01-04|tea bag|160 bags|1|4.00",
+    "2027-01-04|tea bag|160 bags|1|4.00",
+    "2027-01-04|rice|500 g|1|4.00",
+  ]
+}
