@@ -11,10 +11,9 @@ Paste your past grocery orders, and this page works out what you're running out 
 
 Each of these can put the wrong thing in the basket, and each cure would misread another history or ask more of the customer.
 
-1. **Is a number before a name a quantity?** In an email it is if a size follows, as in "2 Soap 100 g". So the brand in "365 Coffee 12 oz" orders 365 packs. The alternative is to need an "x".
-2. **Should more words mark a charge?** "Amount due", "You saved", "Cash", "Debit card" and "Bottle deposit" are read as products, and so is a table's "Estimated tax" with a quantity of 1.
-3. **What should happen when sizes can't be compared?** "Detergent 92 fl oz, 64 loads" beside "Detergent 46 fl oz" counts as 46 fl oz, and only the product's dialog says so. "100 sheets" beside "2 rolls" counts as 100 rolls, and nothing does. The alternative is to ask what the pack holds.
-4. **Should a history in pounds sterling have British pints?** They're American today, so "4 pints" is a sixth too small beside "2.27 L".
+1. **Should more words mark a charge?** "Amount due", "You saved", "Cash", "Debit card" and "Bottle deposit" are read as products, and so is a table's "Estimated tax" with a quantity of 1.
+2. **What should happen when sizes can't be compared?** "Detergent 92 fl oz, 64 loads" beside "Detergent 46 fl oz" counts as 46 fl oz, and only the product's dialog says so. "100 sheets" beside "2 rolls" counts as 100 rolls, and nothing does. The alternative is to ask what the pack holds.
+3. **Should a history in pounds sterling have British pints?** They're American today, so "4 pints" is a sixth too small beside "2.27 L".
 
 ## Using it
 
@@ -97,7 +96,9 @@ No reading of names is always right, so each of these is a simple rule with a li
 
 **Quantities and prices.** In an email, a quantity comes first on its line. A pack's price before the total is no part of the name, if it has a currency's sign or follows "@". In a table, a column titled "Name" or "Pack" gives the product or the quantity only if no other does.
 
-- The limit: "Soap Qty: 2" is one pack with an odd name, and a quantity under a title that isn't known, such as "Amount", is taken to be 1.
+- A number of 100 or more before a name is a quantity only with an "x", so "365 Coffee 12 oz" is one pack. A smaller one is also a quantity if a size follows, as in "2 Soap 100 g". The 160 in "160 Tea Bags" is a size.
+- The limit: "9 Lives cat food 3 lb" needs "1 x" before it. What was saved for "365 Coffee" while it was read as "Coffee" doesn't follow it, since that may be another product, so give its shelf life and other names again.
+- "Soap Qty: 2" is one pack with an odd name, and a quantity under a title that isn't known, such as "Amount", is taken to be 1.
 
 **Dishes and chilled food.** A food for people whose name has "with", "in", "and" or any "&" is never guessed to keep for 60 days or more. Nor is a food for people or pets whose name says "refrigerated" or "ready meal". In place of a long guess, its shelf life is unknown until you give one. Shorter guesses stand, as do those for household goods.
 

@@ -41,6 +41,9 @@ fn take_sign(edit words: List<Text>) -> Bool {
   is_sign
 }
 
+// With no "x" after it, a larger number is a brand, as in "365 Coffee 12 oz".
+const max_bare_quantity = 99
+
 // Takes the quantity from the front of "2 x Soap", "2x Soap" or "2 Soap 100 g". The number in
 // "2 kg Rice" or "12 Eggs" is part of the size, and the one in "7 Up" is part of the name.
 fn split_quantity(label: Str) -> (Int?, Str) {
@@ -50,6 +53,8 @@ fn split_quantity(label: Str) -> (Int?, Str) {
   for sign in ["x ", "X ", "× "] {
     if rest.strip_prefix(sign) is some(name) { return (quantity, name) }
   }
+
+  if quantity > max_bare_quantity { return (none, label) }
 
   whole = labels.read(label)
   is_size = whole is some(it) and not it.name.starts_with(digits)
