@@ -332,3 +332,18 @@ test "a small number still is one, and so is a large one with an x" {
   tab = open_with(on_both_days(line))
   expect ordered(tab) == [basket] and sums(tab)[2] == total
 }
+
+test "sheets aren't counted as rolls" {
+  (rolls, sheets) = ("Kitchen roll 2 rolls $5.00", "Kitchen roll 100 sheets $6.00")
+  tab = open_with(each(emails(rolls, sheets), emails(sheets, rolls)))
+  expect ordered(tab) == ["1 × Kitchen roll"] and sums(tab)[2] == "$11.95"
+  expect tab.value("Size of Kitchen roll") == "2 rolls"
+  expect tab.has_text(css(".line"), "The pack of 100 sheets was counted as 2 rolls.")
+}
+
+test "a line says which pack was counted as what" {
+  tab = open_with(two_sizes("Detergent 92 fl oz, 64 loads", "Detergent 46 fl oz"))
+  expect ordered(tab) == ["1 × Detergent"] and sums(tab)[2] == "$11.95"
+  expect tab.value("Size of Detergent") == "46 fl oz"
+  expect tab.has_text(css(".line"), "The pack of 64 loads was counted as 46 fl oz.")
+}
