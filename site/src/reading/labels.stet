@@ -1,6 +1,6 @@
 // Splits an item's label, such as "Cat food 12 x 85g", into the product's name and the pack's size.
 import unicode
-import ../rules/sizes { Amount, PackSize, Unit, one_item }
+import ../rules/sizes { Amount, Noun, PackSize, Unit, one_item }
 import ./numbers
 
 // This is 100 kg, 100 liters or 100,000 items.
@@ -363,6 +363,15 @@ fn combine(facts: [Fact]) -> PackSize? {
   PackSize { label, unit: each_one.unit, amount, piece: each_one.amount }
 }
 
+// A plain count is of what the name ends in, as in "Kitchen roll 4 pack".
+fn noun_of(size: PackSize, name: Str) -> Noun {
+  if size.unit != :item { return :other }
+  if size.label.ends_with("sheets") { return :sheets }
+  is_plain = size.label.ends_with(" ct") or size.label.ends_with(" count")
+  last = tidy(unicode.words(if is_plain { name } else { size.label[..] }).last() else "")
+  if last.lower_ascii() is "roll" | "rolls" { :rolls } else { :other }
+}
+
 fn tidy(name: Str) -> Str {
   unicode.trim_where(name, c => c is ' ' | ',' | '-' | '–' | ':')
 }
@@ -397,5 +406,6 @@ pub fn read(text: Str) -> Label? {
   name = tidy(joined)
   size = try combine(facts)
   is_too_large = max(size.amount, size.piece else 0) > max_amount
-  if name.is_empty() or is_too_large { none } else { Label { name, size } }
+  if name.is_empty() or is_too_large { return none }
+  Label { name, size: PackSize { ..size, noun: noun_of(size, name) } }
 }

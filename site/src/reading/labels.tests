@@ -188,3 +188,16 @@ test "a diaper's size stays in its name, however the count is written" (size: Fe
   counts: List<Text> = ["pack of {n}", "box of {n}", "{n} pack", "{n} ct"]
   expect_holds(counts.map(it => "Diapers size {size} {it}"), "Diapers size {size}", n * 1_000)
 }
+
+test "a count is of rolls, of sheets or of something else" {
+  for (noun, labels) in [
+    (Noun.rolls, "Paper 1 roll; Paper 6 Mega Rolls; Paper 2 x 9 rolls; Andrex 16 Toilet Rolls"),
+    (Noun.rolls, "Paper 6 rolls, 200 sheets; Kitchen rolls 2 x 100 sheets; Kitchen roll 4 pack"),
+    (Noun.sheets, "Kitchen roll 100 sheets; Toilet rolls 200 Sheets; Tissues 3 x 80 sheets"),
+    (Noun.other, "Tissues 200 ct; Tea 80 bags; Kitchen roll; Bread rolls 400 g"),
+  ] {
+    for label in labels.split_text("; ") {
+      expect (label, read(label)?.size.noun) == (label, some(noun))
+    }
+  }
+}

@@ -31,6 +31,8 @@ pub type Product {
   claim every i in 0..@purchases.size {
     every j in 0..i { @purchases[j].day <= @purchases[i].day }
   }
+  // Sheets never set what a product in rolls is measured by.
+  claim @reference.noun != :sheets or @purchases.all(it => it.size.noun != :rolls)
 
 // Puts every purchase with the others of its product, whatever their sizes.
 fn group(purchases: [Purchase]) -> Map<Text, List<Purchase>> {
@@ -129,6 +131,11 @@ pub fn Product.amount_of(self, purchase: Purchase) -> Amount {
   }
 
   claim result == purchase.packs * held_by(purchase.size, @reference)
+
+  // However many sheets a pack has, that number adds nothing to a supply that comes in rolls.
+  claim if purchase.size.noun == :sheets and @purchases.any(it => it.size.noun == :rolls) {
+    result == purchase.packs * @reference.amount
+  }
 
   purchase.packs * purchase.size.amount_like(@reference)
 }

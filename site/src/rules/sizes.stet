@@ -64,6 +64,9 @@ pub proof fn units_convert(unit: Unit) {
     and Unit.gallon.amount == 4 * Unit.quart.amount
 }
 
+// What a pack is counted in, as far as that matters: sheets can't be compared with rolls.
+pub type Noun = rolls | sheets | other
+
 pub data PackSize {
   // The size as it's shown, such as "12 × 85 g". It's empty if the order gave none.
   label: Text,
@@ -71,6 +74,7 @@ pub data PackSize {
   amount: Amount,
   // What one piece holds, for a multipack that says so.
   piece: Amount? = none,
+  noun: Noun = :other,
 } where amount > 0
 
 pub const unlabeled = PackSize { label: "", unit: :pack, amount: one_item }

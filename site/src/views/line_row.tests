@@ -141,3 +141,20 @@ test "amounts that can't be right are pointed out, and the rest of the basket is
   expect tab.texts(css("#unknown .reason")).last()
     == "Its sizes or quantities can't all be right. Check them in your orders."
 }
+
+test "a line points out a pack just if its size can't be compared with the other's" {
+  set_time_limit(120s)
+  sizes = ["", "100 sheets", "2 rolls", "50 ct", "250 g"]
+  (first, second) = (each(0..5), each(0..5))
+  tab = open_with("2027-01-04,Wrap {sizes[first]},3.00\n2027-02-01,Wrap {sizes[second]},3.00")
+
+  (vague, clear) = (sizes[min(first, second)], sizes[max(first, second)])
+  is_comparable = vague == clear or (not vague.is_empty() and clear == "50 ct")
+  pack = if vague.is_empty() { "with no size" } else { "of {vague}" }
+  expect tab.texts(css(".assumed"))
+    == if is_comparable {
+      []
+    } else {
+      ["The pack {pack} was counted as {clear}. If that's wrong, correct it in your orders."]
+    }
+}
