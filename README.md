@@ -12,8 +12,7 @@ Paste your past grocery orders, and this page works out what you're running out 
 Each of these can put the wrong thing in the basket, and each cure would misread another history or ask more of the customer.
 
 1. **Should more words mark a charge?** "Amount due", "You saved", "Cash", "Debit card" and "Bottle deposit" are read as products, and so is a table's "Estimated tax" with a quantity of 1.
-2. **What should happen when sizes can't be compared?** "Detergent 92 fl oz, 64 loads" beside "Detergent 46 fl oz" counts as 46 fl oz, and only the product's dialog says so. "100 sheets" beside "2 rolls" counts as 100 rolls, and nothing does. The alternative is to ask what the pack holds.
-3. **Should a history in pounds sterling have British pints?** They're American today, so "4 pints" is a sixth too small beside "2.27 L".
+2. **Should a history in pounds sterling have British pints?** They're American today, so "4 pints" is a sixth too small beside "2.27 L".
 
 ## Using it
 
@@ -41,6 +40,8 @@ It can also be copied from emails. There the last price is for the whole line, u
 **Different package sizes of one product count toward the same supply.** It's proved that every purchase that was read is in just one product, whatever its size, and that every product has just one line.
 
 - A product is measured by weight or volume if any of its packs is, and otherwise by count. A pack whose size was read in that measure is proved to add what it holds, and a count of pieces to add their weight if the pack that the product is measured by gives it. Any other pack counts as that one does.
+- Sheets can't be compared with rolls. If a product has packs in rolls, it's proved that one counted only in sheets is such a pack, and never sets what the product is measured by.
+- Whenever a pack in a product's recent orders has its size assumed in that way, its line says which pack was counted as what. It's proved that the list of those sizes has them all and no others, and showing it is tested. The limit: "Detergent 92 fl oz, 64 loads" beside "46 fl oz" counts as 46 fl oz until you correct your orders, and beside "2 x 46 fl oz" each load is taken for a bottle, with no notice.
 - Each weight and volume is proved to be within 0.002% of its legal definition, and a label's number to be converted by its unit.
 - Joining names is proved to put their purchases in one product, to part the names that you take off, and to leave other products' names alone.
 - Telling the name from the size, which word means which unit, and multiplying out "12 x 85 g" are only tested.
@@ -112,7 +113,7 @@ No reading of names is always right, so each of these is a simple rule with a li
 - The only fraction that's read is "1/2" or "half" by itself, so "1 1/2 lb" and "½ gal" are misread.
 - A label with both a count and a weight is counted, since the weight may be for one piece or for all, unless the count is "1 ct".
 - Units may be spelled out, as in "fluid ounces", "kilograms" or "millilitres", or written "kgs", "gr" or "ltr".
-- A label that gives a number of rolls and of sheets is counted in rolls.
+- A label that gives a number of rolls and of sheets is counted in rolls. So is a plain count of something whose name ends in "roll" or "rolls", as in "Kitchen roll 4 pack".
 - Numbers that belong to a name stay there, as in "Diapers size 4", "7 Up" and "All in 1 Dishwasher Tablets".
 - The limit: with two words between, as in "Andrex 16 Soft Toilet Rolls", the number stays in the name, and each size is a product until you join them. And the 7 in "Formula 7 Cleaning Tablets" is taken for a count.
 - A shelf life or a joined name that was saved while a size was part of the name follows its product. What's left and a quantity set by hand don't, and a count that was saved in sheets now reads as rolls, so give those again.

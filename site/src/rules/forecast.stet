@@ -2,7 +2,7 @@
 import json { Json }
 import ./calendar { Calendar, Day }
 import ./products { Product, Purchase }
-import ./sizes { Amount, Scale, held_by }
+import ./sizes { Amount, Scale }
 import ./supply { Pace, Supply }
 
 // Habits change, so only this many of a product's latest orders count.
@@ -84,19 +84,19 @@ spec fn days_at_home(calendar: Calendar, from: Day, to: Day) -> Int {
 }
 
 spec fn total_held(purchases: [Purchase], product: Product) -> Int {
-  purchases.sum(it => it.packs * held_by(it.size, product.reference))
+  purchases.sum(it => it.packs * product.held_by(it.size))
 }
 
 fn has_possible_amounts(product: Product, recent: [Purchase]) -> Bool {
   spec held = total_held(recent, product)
   claim result
     == (held <= max_amount_observed
-      and recent.all(it => held <= max_packs_observed * held_by(it.size, product.reference)))
+      and recent.all(it => held <= max_packs_observed * product.held_by(it.size)))
 
   if recent.any(it => product.amount_of(it) > max_amount_observed) { return false }
   total = recent.sum(it => product.amount_of(it))
   total <= max_amount_observed
-    and recent.all(it => total <= max_packs_observed * it.size.amount_like(product.reference))
+    and recent.all(it => total <= max_packs_observed * product.amount_in(it.size))
 }
 
 // What was bought before the latest order is taken to have been used by the time of that order.
@@ -134,7 +134,7 @@ spec fn Stock.after(
 ) -> Stock {
   last = purchases.last() else return self
   before = @after(purchases[..purchases.size - 1], product, pace, calendar)
-  added = last.packs * held_by(last.size, product.reference)
+  added = last.packs * product.held_by(last.size)
   Stock { day: last.day, amount: before.left_on(last.day, pace, calendar) + added }
 }
 

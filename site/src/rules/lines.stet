@@ -4,7 +4,6 @@ import json { Json }
 import ./calendar { Calendar, Day }
 import ./forecast { Count, Outlook, Timeline }
 import ./products { Money, Pack, Product, Purchase }
-import ./sizes { held_by }
 import ./supply { Supply, is_used_up, lasts }
 
 // Goods count as long-lasting if they keep for at least this many days.
@@ -32,7 +31,7 @@ pub type Item {
 spec fn is_last_of_its_size(pack: Pack, purchases: [Purchase], product: Product) -> Bool {
   any at, purchase in purchases {
     (pack.label, pack.price) == (purchase.size.label, purchase.price)
-      and pack.amount == held_by(purchase.size, product.reference)
+      and pack.amount == product.held_by(purchase.size)
       and every later in at + 1..purchases.size { purchases[later].size.label != pack.label }
   }
 }
@@ -67,6 +66,30 @@ pub fn Item.new(
 
   outlook = forecast.estimate(product, count, timeline)
   Item { product, outlook, shelf_life, is_unconfirmed_food, packs }
+}
+
+// Returns the label of each recent size that had to be counted as the product's reference.
+pub fn Item.assumed_sizes(self) -> List<Text> {
+  spec recent = forecast.recent_purchases(@product)
+  claim every label: Text {
+    result.has(label) == recent.any(it => it.size.label == label and @product.assumes(it.size))
+  }
+
+  // She is told of any pack that added something other than what its label or its pieces hold.
+  claim every it in recent {
+    result.has(it.size.label)
+      or (it.size.measured_like(@product.reference) is some(amount)
+        and @product.held_by(it.size) == max(1, amount))
+  }
+
+  var labels = List<Text>()
+  for purchase in forecast.recent_purchases(@product) {
+    if @product.assumes(purchase.size) and not labels.has(purchase.size.label) {
+      labels.push(purchase.size.label)
+    }
+  }
+
+  labels
 }
 
 pub fn Item.supply(self) -> Supply? {

@@ -1,6 +1,6 @@
 // Gathers the lines of past orders into products, each of which is one supply at home.
 import ./calendar { Day }
-import ./sizes { Amount, PackSize, held_by }
+import ./sizes { Amount, PackSize }
 
 pub type Money = Decimal(2)
 
@@ -26,13 +26,15 @@ pub type Product {
   pub readonly purchases: List<Purchase>,
   // The size that the others are measured against.
   pub readonly reference: PackSize,
+  pub readonly has_rolls: Bool,
 } where purchases.size > 0
   // The purchases are in order, oldest first.
   claim every i in 0..@purchases.size {
     every j in 0..i { @purchases[j].day <= @purchases[i].day }
   }
+  claim @has_rolls == @purchases.any(it => it.size.noun == :rolls)
   // Sheets never set what a product in rolls is measured by.
-  claim @reference.noun != :sheets or @purchases.all(it => it.size.noun != :rolls)
+  claim not @has_rolls or @reference.noun != :sheets
 
 // Puts every purchase with the others of its product, whatever their sizes.
 fn group(purchases: [Purchase]) -> Map<Text, List<Purchase>> {
@@ -57,12 +59,15 @@ pub fn Product.new(key: Str, purchases: [Purchase]) -> Product {
   }
 
   // The latest of the sizes that say the most is the best one to measure by.
-  clearest = purchases.max_by(purchase => (Int(purchase.size.unit.scale), purchase.day))
-    else panic("a product has a purchase")
+  has_rolls = purchases.any(purchase => purchase.size.noun == :rolls)
+  clearest = purchases.max_by(
+    it => (Int(it.size.unit.scale), not (has_rolls and it.size.noun == :sheets), it.day)
+  ) else panic("a product has a purchase")
   Product {
     key,
     purchases: purchases.sorted_by(purchase => purchase.day),
     reference: clearest.size,
+    has_rolls,
   }
 }
 
@@ -112,38 +117,50 @@ pub fn Product.is_bought_once(self) -> Bool {
   bought.all(purchase => purchase.day == bought[0].day)
 }
 
+// Sheets can't be compared with rolls, so beside those they count as the reference does.
+pub spec fn Product.held_by(self, size: PackSize) -> Int {
+  if size.noun == :sheets and @has_rolls { return @reference.amount }
+  sizes.held_by(size, @reference)
+}
+
+// Whether a pack has to be counted as the reference size, because its own says too little.
+pub fn Product.assumes(self, size: PackSize) -> Bool {
+  (size.noun == :sheets and @has_rolls) or size.measured_like(@reference) is none
+}
+
+// Returns what one pack adds to the supply.
+pub fn Product.amount_in(self, size: PackSize) -> Amount {
+  claim result > 0 and result == @held_by(size)
+
+  if @assumes(size) { @reference.amount } else { size.amount_like(@reference) }
+}
+
 pub fn Product.pack_of(self, purchase: Purchase) -> Pack {
   claim result.label == purchase.size.label and result.price == purchase.price
-  claim result.amount == held_by(purchase.size, @reference)
+  claim result.amount == @held_by(purchase.size)
 
-  Pack {
-    label: purchase.size.label,
-    amount: purchase.size.amount_like(@reference),
-    price: purchase.price,
-  }
+  Pack { label: purchase.size.label, amount: @amount_in(purchase.size), price: purchase.price }
 }
 
 // Returns what a purchase added to the supply.
 pub fn Product.amount_of(self, purchase: Purchase) -> Amount {
   claim result > 0
-  claim if purchase.size.unit.scale == @reference.unit.scale {
+  claim if purchase.size.unit.scale == @reference.unit.scale
+      and (purchase.size.noun != :sheets or not @has_rolls) {
     result == purchase.packs * purchase.size.amount
   }
 
-  claim result == purchase.packs * held_by(purchase.size, @reference)
+  claim result == purchase.packs * @held_by(purchase.size)
 
   // However many sheets a pack has, that number adds nothing to a supply that comes in rolls.
   claim if purchase.size.noun == :sheets and @purchases.any(it => it.size.noun == :rolls) {
     result == purchase.packs * @reference.amount
   }
 
-  purchase.packs * purchase.size.amount_like(@reference)
+  purchase.packs * @amount_in(purchase.size)
 }
 
-// Whether a pack had to be counted as the reference size, because its own says too little.
-pub fn Product.has_guessed_size(self) -> Bool {
-  @purchases.any(purchase => purchase.size.measured_like(@reference) is none)
-}
+pub fn Product.has_guessed_size(self) -> Bool { @purchases.any(it => @assumes(it.size)) }
 
 // Returns a name for each product, by its key.
 pub fn names(purchases: [Purchase]) -> Map<Text, Text> {

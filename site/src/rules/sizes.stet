@@ -75,7 +75,7 @@ pub data PackSize {
   // What one piece holds, for a multipack that says so.
   piece: Amount? = none,
   noun: Noun = :other,
-} where amount > 0
+} where amount > 0 and (noun == :other or unit == :item)
 
 pub const unlabeled = PackSize { label: "", unit: :pack, amount: one_item }
 

@@ -28,8 +28,8 @@ h3 { margin: 0; font: 600 1.0625rem var(--font-sans); overflow-wrap: anywhere; }
 .pack, .reason { color: var(--muted-foreground); }
 .cost { grid-area: cost; min-width: 4rem; font-size: 1.0625rem; text-align: end; }
 .details { grid-area: details; display: grid; gap: 0.5rem; }
-.reason, .caution { margin: 0; }
-.caution { padding: 0.4rem 0.75rem; border-radius: 8px; background: var(--warning-soft); color: var(--warning); }
+.reason, .caution, .assumed { margin: 0; }
+.caution, .assumed { padding: 0.4rem 0.75rem; border-radius: 8px; background: var(--warning-soft); color: var(--warning); }
 select.pack { width: auto; max-width: 100%; min-height: 1.75rem; padding-block: 0; border-color: var(--border); }
 .supply { display: grid; grid-template-columns: 12rem 1fr; gap: 0.25rem 0.75rem; align-items: center; }
 .link { justify-self: start; }

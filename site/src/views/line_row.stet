@@ -1,7 +1,7 @@
 // One product: its quantity, its price and the reason for them.
 import icons { Icon }
 import ../reading/kinds
-import ../rules/lines { Choice, Line }
+import ../rules/lines { Choice, Item, Line }
 import ../state
 import ./supply_bar { SupplyBar }
 import ./wording
@@ -26,6 +26,7 @@ pub view LineRow(line: Line, on.open) {
     <div class="details">
       <p class="reason">{wording.reason(line)}</p>
       <Caution line={line}/>
+      <AssumedSizes item={line.item}/>
       if state.choices.has(line.key()) and line.item.outlook is :known(_) {
         <button
           class="link"
@@ -125,5 +126,16 @@ view Caution(line: Line) {
   }
   if line.packs() < line.needed {
     <p class="caution">"This will run out before the next delivery."</p>
+  }
+}
+
+view AssumedSizes(item: Item) {
+  live labels = item.assumed_sizes()
+
+  for label in @labels {
+    <p class="assumed">
+      "The pack {if label.is_empty() { "with no size" } else { "of {label}" }} "
+      "was counted as {item.product.reference.label}. If that's wrong, correct it in your orders."
+    </p>
   }
 }

@@ -1,5 +1,6 @@
 import json
 import test_tabs { css, wait }
+import ../rules/calendar { date_of }
 import ../visits { open_topped_up, open_with, ordered, sums }
 
 with test_tabs
@@ -157,4 +158,12 @@ test "a line points out a pack just if its size can't be compared with the other
     } else {
       ["The pack {pack} was counted as {clear}. If that's wrong, correct it in your orders."]
     }
+}
+
+test "a line points out each recent size that was assumed, once, and no older one" {
+  rows = ["1 roll", "90 sheets", "100 sheets", "", "100 sheets"][..] + ["2 rolls"; 4] + ["3 ct"]
+  dated = List.filled_by(10, week => "{date_of(20_808 + 7 * week)},Wrap {rows[week]},3.00")
+  tab = open_with(dated.join("\n"))
+  expect tab.texts(css(".assumed")).map(it => Text(it.cut('.').0))
+    == ["The pack of 100 sheets was counted as 3 ct", "The pack with no size was counted as 3 ct"]
 }
