@@ -170,3 +170,11 @@ test "whichever name was counted, joining or parting warns her until she counts 
   tab.click("Save")
   expect stocks(tab).any(it => it.starts_with("900 ") and it.ends_with("by your count"))
 }
+
+test "a count in sheets isn't taken for rolls" {
+  orders = "2027-01-04,Wrap 100 sheets,3.00\n2027-02-01,Wrap 100 sheets,3.00"
+  tab = open_with(orders)
+  correct(tab, "Wrap", "Left at home today", "150")
+  tab.store(:local, "orders", json.fill(`{"text": ?}`, "{orders}\n2027-02-15,Wrap 2 rolls,3.00"))
+  expect stocks(tab) == ["1.3 rolls left, by estimate"] and tab.is_visible(unused_count)
+}
