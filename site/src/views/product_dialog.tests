@@ -178,3 +178,30 @@ test "a count in sheets isn't taken for rolls" {
   tab.store(:local, "orders", json.fill(`{"text": ?}`, "{orders}\n2027-02-15,Wrap 2 rolls,3.00"))
   expect stocks(tab) == ["1.3 rolls left, by estimate"] and tab.is_visible(unused_count)
 }
+
+test "a count is used after her orders change, unless that mixes up sheets and rolls" {
+  set_time_limit(120s)
+  nouns = ["sheets", "rolls", "ct"]
+  (counted_in, next) = (nouns[each(0..3)], nouns[each(0..3)])
+  orders = "2027-01-04,Wrap 4 {counted_in},3.00\n2027-02-01,Wrap 4 {counted_in},3.00"
+  tab = open_with(orders)
+  correct(tab, "Wrap", "Left at home today", "5")
+  tab.store(:local, "orders", json.fill(`{"text": ?}`, orders.replace(counted_in, next)))
+
+  is_used = counted_in == next or counted_in == "ct" or next == "ct"
+  expect stocks(tab)[0].ends_with("by your count") == is_used
+  expect tab.is_visible(unused_count) != is_used
+}
+
+test "a count from before sheets were told from rolls was in the size that she had bought last" {
+  (first, last) = each(("100 sheets", "2 rolls"), ("2 rolls", "100 sheets"))
+  tab = open_with("2027-01-04,Wrap {first},3.00\n2027-02-01,Wrap {last},3.00")
+  tab.store(
+    :local,
+    "household",
+    `{"corrections": {"counts": {"wrap": {"day": 20878, "amount": 5000, "scale": "counted"}}}}`,
+  )
+
+  expect (stocks(tab) == ["5 rolls left, by your count"]) == (last == "2 rolls")
+  expect tab.is_visible(unused_count) == (last == "100 sheets")
+}
