@@ -116,7 +116,7 @@ No reading of names is always right, so each of these is a simple rule with a li
 - A label that gives a number of rolls and of sheets is counted in rolls. So is a plain count of something whose name ends in "roll" or "rolls", as in "Kitchen roll 4 pack".
 - Numbers that belong to a name stay there, as in "Diapers size 4", "7 Up" and "All in 1 Dishwasher Tablets".
 - The limit: with two words between, as in "Andrex 16 Soft Toilet Rolls", the number stays in the name, and each size is a product until you join them. And the 7 in "Formula 7 Cleaning Tablets" is taken for a count.
-- A shelf life or a joined name that was saved while a size was part of the name follows its product. What's left and a quantity set by hand don't, and a count that was saved in sheets now reads as rolls, so give those again.
+- A shelf life or a joined name that was saved while a size was part of the name follows its product. What's left and a quantity set by hand don't, and a count that was saved in sheets, for a label that gives rolls too, now reads as rolls, so give those again.
 
 ## How it decides
 
@@ -124,7 +124,7 @@ No reading of names is always right, so each of these is a simple rule with a li
 - The pace is what you bought before a product's latest order, over the days at home from the first order to that one. Only its latest eight orders count, and they have to span a week at home.
 - A product stops being suggested once your orders have gone on without it for 60 days after it ran out, and for over twice as long as it had lasted. Saying what's left brings it back.
 - Each purchase goes on top of what was left, which falls at the pace on each day at home, and stops at nothing.
-- A count replaces the estimate of what's left from that day on. It doesn't change the pace. It's dropped once it's older than those eight orders. Joining or parting names clears it, and the dialog warns you first. If the product comes to be measured in something else, the count isn't used, and its line says so.
+- A count replaces the estimate of what's left from that day on. It doesn't change the pace. It's dropped once it's older than those eight orders. Joining or parting names clears it, and the dialog warns you first. If the product comes to be measured in something else, such as rolls in place of sheets, the count isn't used, and its line says so.
 - A product gets no estimate if its recent orders come to over 1,000 tonnes or a billion items, or to over 100,000 of one of their packs. Its line says to check them. A supply that outlasts all dates is shown to last until Dec 31, 9999.
 - If a product leaves the history, each name that you joined to it is a product again, and keeps the shelf life that you gave.
 - A line has one size: the recent one that lasts the period for the least money, at the price that you last paid.

@@ -110,7 +110,7 @@ pub fn use_suggestion(product: Str) { @saved.change(it => _ = it.choices.swap_re
 pub fn count(shown: Product, amount: Amount) {
   day = @today
   product = @items.first_where(item => item.product.key == shown.key)?.product else shown
-  @saved.change(it => it.corrections.count(product, amount, shown.reference.unit.scale, day))
+  @saved.change(it => it.corrections.count(product, amount, shown.reference, day))
 }
 
 pub fn forget_count(product: Str) {

@@ -5,7 +5,7 @@ import ./calendar { Day }
 import ./forecast { Count, Timeline }
 import ./lines { Item, ShelfLife }
 import ./products { Product, Purchase }
-import ./sizes { Amount, Scale }
+import ./sizes { Amount, PackSize }
 
 // The maps are keyed by product.
 pub data Corrections {
@@ -17,10 +17,12 @@ pub data Corrections {
 
 Corrections is Json
 
-pub fn Corrections.count(edit self, product: Product, amount: Amount, scale: Scale, today: Day) {
+// The amount is in the units of the size `like`.
+pub fn Corrections.count(edit self, product: Product, amount: Amount, like: PackSize, today: Day) {
   // The count includes today's order just if the history already has one.
   claim @counts.get(product.key) is some(it)
-    and (it.day, it.amount, it.scale) == (today, amount, scale)
+    and (it.day, it.amount, it.scale) == (today, amount, like.unit.scale)
+    and it.noun == like.noun
     and (product.latest().day > today
       or it.includes_days_order == product.purchases.any(purchase => purchase.day == today))
   claim every other: Text {
@@ -30,7 +32,8 @@ pub fn Corrections.count(edit self, product: Product, amount: Amount, scale: Sca
   @counts[product.key] = Count {
     day: today,
     amount,
-    scale,
+    scale: like.unit.scale,
+    noun: like.noun,
     includes_days_order: product.latest().day == today,
   }
 }

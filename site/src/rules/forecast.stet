@@ -2,7 +2,7 @@
 import json { Json }
 import ./calendar { Calendar, Day }
 import ./products { Product, Purchase }
-import ./sizes { Amount, Scale }
+import ./sizes { Amount, Noun, Scale }
 import ./supply { Pace, Supply }
 
 // Habits change, so only this many of a product's latest orders count.
@@ -25,6 +25,8 @@ pub data Count {
   day: Day,
   amount: Amount,
   scale: Scale = :measured,
+  // An earlier version didn't save this.
+  noun: Noun? = none,
   // Whether the history already had an order of the product on that day. If it didn't, one that is
   // pasted later came after the count, and adds to it.
   includes_days_order: Bool = false,
@@ -170,15 +172,43 @@ fn Count.includes(self, purchase: Purchase) -> Bool {
   purchase.day < @day or (purchase.day == @day and @includes_days_order)
 }
 
+// A count that was saved with no noun was in that of the latest pack with a count.
+fn Count.counted_noun(self, product: Product) -> Noun {
+  claim if @noun is some(saved) { result == saved }
+
+  if @noun is some(saved) { return saved }
+  if @scale != :counted { return :other }
+  before = product.purchases.filter(it => it.size.unit.scale == :counted and @includes(it))
+  before.max_by(it => it.day)?.size.noun else Noun.other
+}
+
+fn Count.is_in_units_of(self, product: Product) -> Bool {
+  // Sheets are never taken for rolls, or rolls for sheets.
+  claim if @noun == :sheets and product.has_rolls { not result }
+  claim if @noun == :rolls and product.reference.noun == :sheets { not result }
+
+  // Otherwise it's enough to be on the product's scale.
+  spec is_on_scale = @scale == product.reference.unit.scale
+  claim if result { is_on_scale }
+  claim if @scale != :counted and @noun is none | some(:other) { result == is_on_scale }
+  claim if @noun == :other or @noun == product.reference.noun { result == is_on_scale }
+
+  @scale == product.reference.unit.scale and match @counted_noun(product) {
+    :sheets => not product.has_rolls
+    :rolls => product.reference.noun != :sheets
+    :other => true
+  }
+}
+
 // A count is dropped once it's older than the recent orders, or if new orders have changed what the
 // product is measured in.
 fn Count.applies_to(self, product: Product, recent: [Purchase]) -> Bool {
-  @includes(recent[0]) and @scale == product.reference.unit.scale
+  @includes(recent[0]) and @is_in_units_of(product)
 }
 
-// Whether a count is recent enough, but can't be used since the product's scale has changed.
-pub fn Count.is_on_other_scale(self, product: Product) -> Bool {
-  @scale != product.reference.unit.scale and @includes(recent_purchases(product)[0])
+// Whether a count is recent enough, but can't be used since the product's units have changed.
+pub fn Count.is_in_other_units(self, product: Product) -> Bool {
+  not @is_in_units_of(product) and @includes(recent_purchases(product)[0])
 }
 
 // Each purchase goes on top of what was left by then, so that an early order carries over.
@@ -246,7 +276,7 @@ pub fn estimate(product: Product, last_count: Count?, timeline: Timeline) -> Out
   // What's left follows from her count, the purchases since and the days at home.
   spec usable = if last_count is some(it)
       and it.includes(orders[0])
-      and it.scale == product.reference.unit.scale {
+      and it.is_in_units_of(product) {
     last_count
   } else {
     none

@@ -66,6 +66,7 @@ pub proof fn units_convert(unit: Unit) {
 
 // What a pack is counted in, as far as that matters: sheets can't be compared with rolls.
 pub type Noun = rolls | sheets | other
+pub Noun is Json
 
 pub data PackSize {
   // The size as it's shown, such as "12 × 85 g". It's empty if the order gave none.

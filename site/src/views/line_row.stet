@@ -119,7 +119,7 @@ view Caution(line: Line) {
     </p>
   }
   if state.corrected.counts.get(line.key()) is some(count)
-      and count.is_on_other_scale(line.item.product) {
+      and count.is_in_other_units(line.item.product) {
     <p class="caution">
       "Your count of {wording.date(count.day, state.today)} was in other units, so it isn't used. Say what's left again."
     </p>
