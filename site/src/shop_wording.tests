@@ -347,3 +347,12 @@ test "a line says which pack was counted as what" {
   expect tab.value("Size of Detergent") == "46 fl oz"
   expect tab.has_text(css(".line"), "The pack of 64 loads was counted as 46 fl oz.")
 }
+
+test "a pint is British in a history in pounds, and American in any other" {
+  (sign, basket, size, goods, total) =
+    each(("£", "4 × Milk", "4 pt", "6.40", "13.35"), ("$", "3 × Milk", "2.27 L", "4.50", "11.45"))
+
+  tab = open_with(emails("4 x Milk 4 pints {sign}1.60 each", "4 x Milk 2.27 L {sign}1.50 each"))
+  expect ordered(tab) == [basket] and tab.value("Size of Milk") == size
+  expect sums(tab) == ["{sign}{goods}", "{sign}6.95", "{sign}{total}"]
+}
