@@ -631,3 +631,37 @@ test "a large number that begins a size is still the size" {
     "2027-01-04|rice|500 g|1|4.00",
   ]
 }
+
+type Several = Int where 1 <= it <= 5
+
+test "a volume is its legal size where the history's currency is used" (n: Several, many: Several) {
+  // These are in millionths of a milliliter, for an American measure and then a British one.
+  (pint, british_pint) = (473_176_473, 568_261_250)
+  for (spellings, american, british) in [
+    ("pt, pint, pints", pint, british_pint),
+    ("qt, quart, quarts", 2 * pint, 2 * british_pint),
+    ("gal, gallon, gallons", 8 * pint, 8 * british_pint),
+    ("fl oz", pint / 16, pint / 16),
+    ("L", 1_000_000_000, 1_000_000_000),
+  ] {
+    for unit in spellings.split_text(", ") {
+      // Each label holds this many halves of the unit.
+      var labels: List<(Text, Int)> = [
+        ("Milk {n} {unit}", 2 * n),
+        ("Milk half {unit}", 1),
+        ("Milk {n} {unit}/9 L", 2 * n),
+        ("Milk {many} x {n} {unit}", 2 * many * n),
+      ]
+      if unit == "gallon" { labels.push(("Milk gallon", 2)) }
+      for (label, halves) in labels {
+        for (sign, exact) in [("$", american), ("€", american), ("£", british)] {
+          text = "Jan 4, 2027\n{label} {sign}1\nDate,Item,Price\n2027-01-04,{label},1"
+          wanted = halves * exact / 2
+          is_right = read(text, today, false).purchases
+            .map(it => (1_000 * it.size.amount - wanted).abs() * 50_000 <= wanted)
+          expect (text, is_right) == (text, [true, true])
+        }
+      }
+    }
+  }
+}
