@@ -7,13 +7,6 @@ Paste your past grocery orders, and this page works out what you're running out 
     stet test           # runs the tests, some of them in Chromium
     stet release        # writes the site to site/dist
 
-## Open questions for the owner
-
-Each of these can put the wrong thing in the basket, and each cure would misread another history or ask more of the customer.
-
-1. **Should more words mark a charge?** "Amount due", "You saved", "Cash", "Debit card" and "Bottle deposit" are read as products, and so is a table's "Estimated tax" with a quantity of 1.
-2. **Should a history in pounds sterling have British pints?** They're American today, so "4 pints" is a sixth too small beside "2.27 L".
-
 ## Using it
 
 It opens on a sample household, so you can try everything first.
@@ -85,7 +78,7 @@ No reading of names is always right, so each of these is a simple rule with a li
 
 - "(2 items)" is neither a size nor a quantity, and nor are a card's four digits at the end. A name made only of words such as "Service charge" or "Delivery fee" is left out even with a quantity.
 - A date in a charge, as in "Paid on Jan 6, 2027", is ignored. But a heading still starts its order: a line whose date comes before the word, one that begins with "Order", or a delivery's, as below.
-- The limit: "Colgate Total $4.00" is left out until you write "1 x" before it, and a table's "Estimated tax" with a quantity of 1 is read as a product. So is "2 day shipping fees", whose number reads as a count, as in "12 eggs".
+- The limit: "Colgate Total $4.00" is left out until you write "1 x" before it, and a table's "Estimated tax" with a quantity of 1 is read as a product. So is "2 day shipping fees", whose number reads as a count, as in "12 eggs", and so are "Amount due", "You saved", "Cash" and "Bottle deposit", which have none of the words.
 
 **Dates.** In an email, a line with a date starts an order. If the date is impossible, the items under it are left out and listed.
 
@@ -98,7 +91,7 @@ No reading of names is always right, so each of these is a simple rule with a li
 **Quantities and prices.** In an email, a quantity comes first on its line. A pack's price before the total is no part of the name, if it has a currency's sign or follows "@". In a table, a column titled "Name" or "Pack" gives the product or the quantity only if no other does.
 
 - A number of 100 or more before a name is a quantity only with an "x", so "365 Coffee 12 oz" is one pack. A smaller one is also a quantity if a size follows, as in "2 Soap 100 g". The 160 in "160 Tea Bags" is a size.
-- The limit: "9 Lives cat food 3 lb" needs "1 x" before it. What was saved for "365 Coffee" while it was read as "Coffee" doesn't follow it, since that may be another product, so give its shelf life and other names again.
+- The limit: "9 Lives cat food 3 lb" needs "1 x" before it, and "365 Eggs" is a pack of 365. What was saved for "365 Coffee" while it was read as "Coffee" doesn't follow it, since that may be another product, so give its shelf life and other names again.
 - "Soap Qty: 2" is one pack with an odd name, and a quantity under a title that isn't known, such as "Amount", is taken to be 1.
 
 **Dishes and chilled food.** A food for people whose name has "with", "in", "and" or any "&" is never guessed to keep for 60 days or more. Nor is a food for people or pets whose name says "refrigerated" or "ready meal". In place of a long guess, its shelf life is unknown until you give one. Shorter guesses stand, as do those for household goods.
@@ -113,6 +106,7 @@ No reading of names is always right, so each of these is a simple rule with a li
 - The only fraction that's read is "1/2" or "half" by itself, so "1 1/2 lb" and "½ gal" are misread.
 - A label with both a count and a weight is counted, since the weight may be for one piece or for all, unless the count is "1 ct".
 - Units may be spelled out, as in "fluid ounces", "kilograms" or "millilitres", or written "kgs", "gr" or "ltr".
+- In a history in £, a pint is 568.26125 ml, a quart is two of those, and a gallon is eight. In any other they're American, and a fluid ounce always is. A count that was saved while they were all American keeps its milliliters, so give it again.
 - A label that gives a number of rolls and of sheets is counted in rolls. So is a plain count of something whose name ends in "roll" or "rolls", as in "Kitchen roll 4 pack".
 - Numbers that belong to a name stay there, as in "Diapers size 4", "7 Up" and "All in 1 Dishwasher Tablets".
 - The limit: with two words between, as in "Andrex 16 Soft Toilet Rolls", the number stays in the name, and each size is a product until you join them. And the 7 in "Formula 7 Cleaning Tablets" is taken for a count.
@@ -129,7 +123,7 @@ No reading of names is always right, so each of these is a simple rule with a li
 - If a product leaves the history, each name that you joined to it is a product again, and keeps the shelf life that you gave.
 - A line has one size: the recent one that lasts the period for the least money, at the price that you last paid.
 - What was free adds to the supply. But if you've paid for the product, a free pack isn't a second purchase, and if you've paid in its recent orders, it gives no size or price.
-- A milliliter counts as a gram, and pints and gallons are American. A pack with no comparable size counts as the latest one with a weight or volume, or else the latest with a count.
+- A milliliter counts as a gram. A pack with no comparable size counts as the latest one with a weight or volume, or else the latest with a count.
 - Needed packs that might expire get a warning and aren't removed. Food at home that might have expired also gets a warning, and still counts until you correct it.
 - Only packs that you'd open within 60 days at home after the next delivery are brought forward. If they can't reach free delivery, none is.
 - Quantities and sizes set by hand are cleared when the date of the history's latest order changes, by a paste or because an upcoming order's day has come. What you tried on the sample is cleared at your first paste.

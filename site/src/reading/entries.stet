@@ -2,6 +2,7 @@
 import ../rules/calendar { Day }
 import ../rules/horizon
 import ../rules/products { Money, Purchase }
+import ../rules/sizes { Pints }
 import ./kinds
 import ./labels
 
@@ -50,21 +51,21 @@ fn product_key(words: [Text]) -> Text {
   if kept.is_empty() { words.join(" ") } else { kept.join(" ") }
 }
 
-pub fn Entry.purchase(self, today: Day) -> Purchase {
+pub fn Entry.purchase(self, today: Day, pints: Pints) -> Purchase {
   // A purchase has its line's date, quantity and size, and is never a charge or still to come.
   claim if succeeds {
     not @is_charge
       and @day == result.day
       and result.day <= today
       and @packs == result.packs
-      and labels.read(@label) is some(found)
+      and labels.read(@label, pints: pints) is some(found)
       and result.size == found.size
   }
 
   claim if succeeds and @price is some(:each(amount)) { result.price == amount }
 
   if @is_charge { fail Problem.not_goods }
-  label = labels.read(@label) else fail Problem.bad_label
+  label = labels.read(@label, pints: pints) else fail Problem.bad_label
   words = kinds.plain_words(label.name)
   if words.is_empty() { fail Problem.bad_label }
   if words.all(word => billing_words.has(word)) { fail Problem.not_goods }

@@ -1,6 +1,7 @@
 // Reads a pasted order history. A line that can't be used is reported, and the rest are still read.
 import ../rules/calendar { Day }
 import ../rules/products { Purchase }
+import ../rules/sizes { Pints }
 import ./entries { Entry, Problem }
 import ./numbers
 import ./receipts { Order }
@@ -42,9 +43,10 @@ fn read_as(text: Str, today: Day, is_day_first: Bool) -> History {
 
   var reader = Reader { is_day_first }
   var history = History { currency: currency_of(text), is_day_first }
+  pints: Pints = if history.currency == "£" { :british } else { :american }
   for index, line in text.lines() {
     if line.is_blank() { continue }
-    purchase = (reader.read(line)?.purchase(today)) catch problem {
+    purchase = (reader.read(line)?.purchase(today, pints)) catch problem {
       history.skipped.push(Skipped { line: index + 1, text: line.trim(), problem })
       continue
     }

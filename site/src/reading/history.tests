@@ -659,7 +659,10 @@ test "a volume is its legal size where the history's currency is used" (n: Sever
           wanted = halves * exact / 2
           is_right = read(text, today, false).purchases
             .map(it => (1_000 * it.size.amount - wanted).abs() * 50_000 <= wanted)
-          expect (text, is_right) == (text, [true, true])
+
+          // No pack holds over 100 L.
+          expected: List<Bool> = if wanted > 100_000_000_000 { [] } else { [true, true] }
+          expect (text, is_right) == (text, expected)
         }
       }
     }

@@ -1,6 +1,6 @@
 // Splits an item's label, such as "Cat food 12 x 85g", into the product's name and the pack's size.
 import unicode
-import ../rules/sizes { Amount, Noun, PackSize, Unit, one_item }
+import ../rules/sizes { Amount, Noun, PackSize, Pints, Unit, one_item }
 import ./numbers
 
 // This is 100 kg, 100 liters or 100,000 items.
@@ -124,7 +124,8 @@ fn fact_at(parts: [Part]) -> (Fact, Size)? {
       if pounds % 1_000 == 0 and n < 16_000 =>
         (:measure(try sized(16 * pounds + n, :ounce, "oz")), 4)
     [:number(n), :unit(unit), ..] => (:measure(try sized(n, unit, unit.symbol)), 2)
-    [:unit(:gallon), ..] => (:measure(try sized(1_000, :gallon, "gal")), 1)
+    [:unit(unit), ..] if unit is :gallon | :british_gallon =>
+      (:measure(try sized(1_000, unit, unit.symbol)), 1)
     [:number(n), :pieces, ..] => (:count(try sized(n, :item, parts[1].text)), 2)
     [:number(n), :grade, :pieces, ..] =>
       (:count(try sized(n, :item, "{parts[1].text} {parts[2].text}")), 3)
@@ -183,9 +184,12 @@ fn find_inner_count(words: [Str], parts: [Part], facts: [Fact]) -> (Fact, Size)?
 }
 
 // Returns what a label says about the size, and the words that are left for the name.
-fn find_facts(text: Str) -> (List<Fact>, List<Text>) {
+fn find_facts(text: Str, pints: Pints) -> (List<Fact>, List<Text>) {
   words = unicode.words(text)
-  parts = all_parts(words)
+  var parts = all_parts(words)
+  for edit part in parts {
+    if part.token is :unit(unit) { part.token = :unit(sizes.unit_meant(unit, pints)) }
+  }
 
   var facts = List<Fact>(), size_words = Set<Size>(), at = 0
   while at < parts.size {
@@ -327,15 +331,15 @@ fn Fact.counts(self, noun: Str) -> Bool { self is :count(size) and size.label.co
 fn ends_in_rolls(name: [Text]) -> Bool { tidy(name.last() else "").equals_no_case_ascii("rolls") }
 
 // Returns the facts apart from the sheets, if a label gives both rolls and sheets.
-fn find_facts_in_rolls(text: Str) -> (List<Fact>, List<Text>)? {
+fn find_facts_in_rolls(text: Str, pints: Pints) -> (List<Fact>, List<Text>)? {
   if not text.lower_ascii().contains("sheets") { return none }
-  (facts, name) = find_facts(without_sheets(text))
+  (facts, name) = find_facts(without_sheets(text), pints)
   if facts.any(fact => fact.counts("roll") or (ends_in_rolls(name) and fact is :count(_))) {
     return (facts, name)
   }
 
   // In "Kitchen rolls 2 x 100 sheets", the rolls are what multiplies the sheets.
-  (all_facts, words) = find_facts(text)
+  (all_facts, words) = find_facts(text, pints)
   if not ends_in_rolls(words) or not all_facts.any(fact => fact is :multiplier(_)) { return none }
   (all_facts.filter(fact => not fact.counts("sheets")), words)
 }
@@ -397,10 +401,11 @@ fn without_price(text: Str) -> Text {
   text
 }
 
-// Returns none if there is no name, or if no pack could be that size.
-pub fn read(text: Str) -> Label? {
+// Returns none if there is no name, or if no pack could be that size. `pints` matters only to
+// the amount.
+pub fn read(text: Str, pints: Pints = :american) -> Label? {
   spelled = part_joined_sizes(without_price(text).replace("×", "x"))
-  (facts, words) = find_facts_in_rolls(spelled) else find_facts(spelled)
+  (facts, words) = find_facts_in_rolls(spelled, pints) else find_facts(spelled, pints)
 
   joined = words.join(" ")
   name = tidy(joined)

@@ -11,27 +11,41 @@ pub const one_item = 1_000
 pub type Scale = unlabeled | counted | measured
 pub Scale is Json
 
-// Gallons, quarts, pints and fluid ounces are the American ones.
-pub table Unit | symbol: Str | amount: Amount | scale: Scale {
-  gram         | "g"         | 1_000          | :measured
-  kilogram     | "kg"        | 1_000_000      | :measured
-  ounce        | "oz"        | 28_350         | :measured
-  pound        | "lb"        | 453_600        | :measured
-  milliliter   | "ml"        | 1_000          | :measured
-  centiliter   | "cl"        | 10_000         | :measured
-  liter        | "L"         | 1_000_000      | :measured
-  fluid_ounce  | "fl oz"     | 29_574         | :measured
-  pint         | "pt"        | 473_184        | :measured
-  quart        | "qt"        | 946_368        | :measured
-  gallon       | "gal"       | 3_785_472      | :measured
-  item         | ""          | 1_000          | :counted
-  pack         | ""          | 1_000          | :unlabeled
+// A unit that isn't marked as British is the American one.
+pub table Unit   | symbol: Str | amount: Amount | scale: Scale {
+  gram           | "g"         | 1_000          | :measured
+  kilogram       | "kg"        | 1_000_000      | :measured
+  ounce          | "oz"        | 28_350         | :measured
+  pound          | "lb"        | 453_600        | :measured
+  milliliter     | "ml"        | 1_000          | :measured
+  centiliter     | "cl"        | 10_000         | :measured
+  liter          | "L"         | 1_000_000      | :measured
+  fluid_ounce    | "fl oz"     | 29_574         | :measured
+  pint           | "pt"        | 473_184        | :measured
+  quart          | "qt"        | 946_368        | :measured
+  gallon         | "gal"       | 3_785_472      | :measured
+  british_pint   | "pt"        | 568_261        | :measured
+  british_quart  | "qt"        | 1_136_522      | :measured
+  british_gallon | "gal"       | 4_546_088      | :measured
+  item           | ""          | 1_000          | :counted
+  pack           | ""          | 1_000          | :unlabeled
+}
+
+// Whose pints, quarts and gallons a history means.
+pub type Pints = american | british
+
+pub table unit_meant(unit: Unit, pints: Pints) -> Unit {
+  :pint   | :british => :british_pint
+  :quart  | :british => :british_quart
+  :gallon | :british => :british_gallon
+  _       | _        => unit
 }
 
 // The legal definition of each weight or volume, in billionths of a gram or of a milliliter. A
-// pound is 453.59237 g, and a gallon is 231 cubic inches.
+// pound is 453.59237 g, an American gallon is 231 cubic inches, and a British pint is 568.26125 ml.
 spec fn defined_size(unit: Unit) -> Int? {
   (gram, pound, gallon) = (1_000_000_000, 453_592_370_000, 231 * 254 * 254 * 254 * 1_000)
+  british_pint = 568_261_250_000
   match unit {
     :gram | :milliliter => gram
     :centiliter => 10 * gram
@@ -42,6 +56,9 @@ spec fn defined_size(unit: Unit) -> Int? {
     :quart => gallon / 4
     :pint => gallon / 8
     :fluid_ounce => gallon / 128
+    :british_pint => british_pint
+    :british_quart => 2 * british_pint
+    :british_gallon => 8 * british_pint
     :item | :pack => none
   }
 }
@@ -62,6 +79,8 @@ pub proof fn units_convert(unit: Unit) {
     and Unit.pint.amount == 16 * Unit.fluid_ounce.amount
     and Unit.quart.amount == 2 * Unit.pint.amount
     and Unit.gallon.amount == 4 * Unit.quart.amount
+    and Unit.british_quart.amount == 2 * Unit.british_pint.amount
+    and Unit.british_gallon.amount == 4 * Unit.british_quart.amount
 }
 
 // What a pack is counted in, as far as that matters: sheets can't be compared with rolls.
