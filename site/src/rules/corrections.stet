@@ -76,26 +76,29 @@ pub fn Corrections.set_shelf_life(edit self, key: Str, days: ShelfLife?) {
 }
 
 // `names` has the name of each product in the history, by its key before any were joined.
-fn Corrections.other_names(self, product: Product, names: Map<Text, Text>) -> List<Text> {
-  joined = @same_as.keys().filter(key => @stands_for(key) == product.key)
-  joined.filter_map(key => Text(try names.get(key)))
-}
-
 pub fn Corrections.guessed_shelf_life(
   self,
   product: Product,
   names: Map<Text, Text>,
 ) -> ShelfLife? {
-  kinds.shelf_life(product.name(), @other_names(product, names))
+  joined = @same_as.keys().filter(key => @stands_for(key) == product.key)
+  kinds.shelf_life(product.name(), joined.filter_map(key => Text(try names.get(key))))
 }
 
 // Household goods that are joined to a food count as food.
-pub fn Corrections.is_food(self, product: Product, names: Map<Text, Text>) -> Bool {
-  claim result
-    == (kinds.is_food(product.name())
-      or any other, name in names { @same_as.get(other) == product.key and kinds.is_food(name) })
+pub spec fn Corrections.has_food_name(self, product: Product, names: Map<Text, Text>) -> Bool {
+  opaque
 
-  kinds.is_food(product.name()) or @other_names(product, names).any(name => kinds.is_food(name))
+  kinds.is_food(product.name())
+    or any other, name in names { @same_as.get(other) == product.key and kinds.is_food(name) }
+}
+
+pub fn Corrections.is_food(self, product: Product, names: Map<Text, Text>) -> Bool {
+  claim result == @has_food_name(product, names)
+
+  kinds.is_food(product.name()) or @same_as.any((other, key) => {
+    key == product.key and names.get(other) is some(name) and kinds.is_food(name)
+  })
 }
 
 fn Corrections.shelf_life(self, product: Product, names: Map<Text, Text>) -> ShelfLife? {
@@ -338,7 +341,7 @@ pub fn Corrections.items(self, purchases: [Purchase], timeline: Timeline) -> Lis
   claim every item in result {
     item.is_unconfirmed_food
       == (@given_shelf_life(item.product.key) is none
-        and @is_food(item.product, products.names(purchases)))
+        and @has_food_name(item.product, products.names(purchases)))
   }
 
   // Each is estimated from its own count.

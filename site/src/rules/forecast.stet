@@ -89,6 +89,12 @@ spec fn total_held(purchases: [Purchase], product: Product) -> Int {
   purchases.sum(it => it.packs * product.held_by(it.size))
 }
 
+fn total_amount(purchases: [Purchase], product: Product) -> Int {
+  claim result == total_held(purchases, product)
+
+  purchases.sum(it => product.amount_of(it))
+}
+
 fn has_possible_amounts(product: Product, recent: [Purchase]) -> Bool {
   spec held = total_held(recent, product)
   claim result
@@ -96,7 +102,7 @@ fn has_possible_amounts(product: Product, recent: [Purchase]) -> Bool {
       and recent.all(it => held <= max_packs_observed * product.held_by(it.size)))
 
   if recent.any(it => product.amount_of(it) > max_amount_observed) { return false }
-  total = recent.sum(it => product.amount_of(it))
+  total = total_amount(recent, product)
   total <= max_amount_observed
     and recent.all(it => total <= max_packs_observed * product.amount_in(it.size))
 }
@@ -115,7 +121,7 @@ fn pace_of(product: Product, recent: [Purchase], calendar: Calendar) -> Pace? {
   days = calendar.home_days(recent[0].day, last_day)
   if days < min_days_observed { return none }
   used = recent.filter(purchase => purchase.day < last_day)
-  Pace { amount: used.sum(purchase => product.amount_of(purchase)), days }
+  Pace { amount: total_amount(used, product), days }
 }
 
 // A Level whose amount has no limit.

@@ -119,6 +119,8 @@ pub fn Product.is_bought_once(self) -> Bool {
 
 // Sheets can't be compared with rolls, so beside those they count as the reference does.
 pub spec fn Product.held_by(self, size: PackSize) -> Int {
+  opaque
+
   if size.noun == :sheets and @has_rolls { return @reference.amount }
   sizes.held_by(size, @reference)
 }

@@ -1,6 +1,5 @@
 // The page's promises, from the purchases that were read to the basket that's shown. Each follows
 // from the claims of the steps in between, and is here so that no step can leave a gap.
-import ../reading/kinds
 import ./basket { Basket }
 import ./calendar { Day }
 import ./forecast { Timeline }
@@ -55,11 +54,9 @@ pub fn basket_for(purchases: [Purchase], household: Household, today: Day, until
 
   // Unless she has said so, nothing is bought early that is food under any of its names.
   claim every line in result.lines {
-    key = line.item.product.key
-    if line.forward > 0 and household.corrections.given_shelf_life(key) is none {
-      not kinds.is_food(line.name()) and every other, name in products.names(purchases) {
-        household.corrections.same_as.get(other) != key or not kinds.is_food(name)
-      }
+    product = line.item.product
+    if line.forward > 0 and household.corrections.given_shelf_life(product.key) is none {
+      not household.corrections.has_food_name(product, products.names(purchases))
     }
   }
 
