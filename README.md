@@ -33,11 +33,11 @@ It can also be copied from emails. There the last price is for the whole line, u
 **Different package sizes of one product count toward the same supply.** It's proved that every purchase that was read is in just one product, whatever its size, and that every product has just one line.
 
 - A product is measured by weight or volume if any of its packs is, and otherwise by count. A pack whose size was read in that measure is proved to add what it holds, and a count of pieces to add their weight if the pack that the product is measured by gives it. Any other pack counts as that one does.
-- Sheets can't be compared with rolls. If a product has packs in rolls, it's proved that one counted only in sheets is such a pack, and never sets what the product is measured by.
-- Whenever a pack in a product's recent orders has its size assumed in that way, its line says which pack was counted as what. It's proved that the list of those sizes has them all and no others, and showing it is tested. The limit: "Detergent 92 fl oz, 64 loads" beside "46 fl oz" counts as 46 fl oz until you correct your orders, and beside "2 x 46 fl oz" each load is taken for a bottle, with no notice.
+- Sheets can't be compared with rolls. If a product has packs in rolls, it's proved that one counted only in sheets is like any pack with no comparable size, and never sets what the product is measured by.
+- Whenever a pack in a product's recent orders has its size assumed in that way, its line says which pack was counted as what. It's proved that the list of those sizes misses none, and showing it is tested. The limit: "Detergent 92 fl oz, 64 loads" beside "46 fl oz" counts as 46 fl oz until you correct your orders, and beside "2 x 46 fl oz" each load is taken for a bottle, with no notice.
 - Each weight and volume is proved to be within 0.002% of its legal definition, and a label's number to be converted by its unit.
 - Joining names is proved to put their purchases in one product, to part the names that you take off, and to leave other products' names alone.
-- Telling the name from the size, which word means which unit, and multiplying out "12 x 85 g" are only tested.
+- Telling the name from the size, which word means which unit, whose pints they are, what's in rolls or sheets, and multiplying out "12 x 85 g" are only tested.
 
 **Nothing is brought forward if it's expected to expire before you would use it.** It's proved that a line with packs brought forward has a known shelf life of at least 60 days, and that what's at home and the whole line are used up, at the estimated pace, in the days at home before it expires.
 
@@ -65,7 +65,7 @@ It can also be copied from emails. There the last price is for the whole line, u
 
 - They're about calls that return. That none panics is only tested, on generated histories with the largest and smallest sizes, quantities and prices that can be read.
 - They start from the purchases that were read. It's proved that none of those is in the future, and that turning a line into a purchase keeps its date, quantity and size. The rest of reading a history is only tested.
-- They end at `basket_for` in rules/promises.stet. The page takes the same steps one at a time, and the page tests check after every event that it has the same basket.
+- They end at `basket_for` in rules/promises.stet, and for the questions about food, at `Basket.top_up` in rules/basket.stet. The page takes the same steps one at a time, and the page tests check after every event that it has the same basket.
 - The claims share the code's constants, such as 60 days and eight orders, so tests pin those.
 - Picking the cheapest size, applying what you set by hand to its line, the usual gap between orders, the warnings, saving, and all that the page shows are only tested. Whole baskets are also tested against a model that lives through each day.
 - Two conditions are checked at run time: a product has a purchase, and a basket isn't topped up twice.

@@ -79,7 +79,10 @@ pub fn gather(purchases: [Purchase]) -> List<Product> {
     is_permutation(product.purchases, purchases.filter(purchase => purchase.product == product.key))
   }
 
-  group(purchases).map((key, own) => Product(key, own))
+  var gathered = List<Product>()
+  for key, own in group(purchases) { gathered.push(Product(key, own)) }
+
+  gathered
 }
 
 pub fn Product.latest(self) -> read Purchase {

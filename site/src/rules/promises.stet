@@ -106,6 +106,14 @@ pub fn basket_for(purchases: [Purchase], household: Household, today: Day, until
     )
   }
 
+  // An item has no purchases but its own, so it can tell that they were all on one day.
+  prove every item in items {
+    key = item.product.key
+    item.product.is_bought_once() or any a in joined {
+      any b in joined { a.product == key and b.product == key and a.day != b.day }
+    }
+  }
+
   // Each item has all of its product's purchases, so it can tell that only one day's were paid for.
   prove every item in items {
     every purchase in joined {
