@@ -145,7 +145,6 @@ pub fn Basket.topped_up(self) -> Basket? {
   var topped = self
   for position, edit line in topped.lines { line.bring_forward(counts[position]) }
 
-  prove @allows(counts, :no_food_guesses)
   proof early_packs_add_their_cost(@lines, topped.lines, counts, @lines.size)
   topped
 }

@@ -5,7 +5,7 @@ import ./calendar { Day }
 import ./forecast { Timeline }
 import ./household { Household }
 import ./lines { Period }
-import ./products { Purchase }
+import ./products { Product, Purchase }
 import ./supply { is_used_up }
 
 // These are the steps that state.stet takes. It keeps each as a live value, so that dragging the
@@ -95,49 +95,38 @@ pub fn basket_for(purchases: [Purchase], household: Household, today: Day, until
   }
 
   prove every line in plain.lines { items.has(line.item) }
-  prove every item in items {
-    every purchase in item.product.purchases {
-      joined.has(purchase) and purchase.product == item.product.key
-    }
-  } by {
-    permutation_has_same_items(
-      item.product.purchases,
-      joined.filter(it => it.product == item.product.key),
-    )
-  }
-
-  // An item has no purchases but its own, so it can tell that they were all on one day.
-  prove every item in items {
-    key = item.product.key
-    item.product.is_bought_once() or any a in joined {
-      any b in joined { a.product == key and b.product == key and a.day != b.day }
-    }
-  }
-
-  // Each item has all of its product's purchases, so it can tell that only one day's were paid for.
-  prove every item in items {
-    every purchase in joined {
-      purchase.product != item.product.key or item.product.purchases.has(purchase)
-    }
-  } by {
-    permutation_has_same_items(
-      item.product.purchases,
-      joined.filter(it => it.product == item.product.key),
-    )
-  }
-
-  prove every item in items {
-    every a in joined {
-      is_only_payment = a.product == item.product.key and a.price > 0 and every b in joined {
-        b.product != item.product.key or b.price <= 0 or a.day == b.day
-      }
-
-      not is_only_payment or item.product.is_bought_once()
-    }
+  prove every item in items { knows_its_days(item.product, joined) } by {
+    own_purchases_show_the_days(item.product, joined)
   }
 
   proof permutation_distinct(plain.lines.map(line => line.item), items, item => item.product.key)
   prove plain.lines.all_distinct(line => line.item.product.key)
 
   if household.brings_forward and plain.topped_up() is some(topped) { topped } else { plain }
+}
+
+// Whether a product counts as bought once if all of its purchases, or all that were paid for, are
+// on one day.
+spec fn knows_its_days(product: Product, all: [Purchase]) -> Bool {
+  key = product.key
+  is_one_day = every a in all {
+    every b in all { a.product != key or b.product != key or a.day == b.day }
+  }
+
+  is_paid_once = any a in all {
+    a.product == key
+      and a.price > 0
+      and every b in all { b.product != key or b.price <= 0 or a.day == b.day }
+  }
+
+  product.is_bought_once() or not (is_one_day or is_paid_once)
+}
+
+proof fn own_purchases_show_the_days(product: Product, all: [Purchase]) {
+  require is_permutation(product.purchases, all.filter(it => it.product == product.key))
+  claim knows_its_days(product, all)
+
+  permutation_has_same_items(product.purchases, all.filter(it => it.product == product.key))
+  prove every it in product.purchases { all.has(it) and it.product == product.key }
+  prove every it in all { it.product != product.key or product.purchases.has(it) }
 }
