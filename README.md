@@ -86,7 +86,7 @@ No reading of names is always right, so each of these is a simple rule with a li
 - A heading with a month and day but no year changes nothing if it follows a fully dated heading with no item between them. Otherwise its items are left out and listed. An item counts even if it's left out, so long as it has a price, a quantity, a weight or a volume.
 - Dates such as 4/1/2027 are all read the way round that leaves fewer impossible or over ten weeks ahead. If neither does, a box in the preview lets you choose. An upcoming order is left out until its day.
 - A date that follows use by, sell by, best by, best before, return, returns, valid, expire, expires or expiry starts no order. Nor does one right after until, ends or exp in a line about delivery. Its line is left out and listed.
-- The limit: any other date does start one, even the "10-10-10" in a fertilizer's name, or the one in "Book your next delivery for Feb 8, 2027". And "Delivered 2/1 $54.20" is read as a product.
+- The limit: any other date does start one, even the "10-10-10" in a fertilizer's name, or the one in "Book your next delivery for Feb 8, 2027". "Delivered 2/1 $54.20" is read as a product, and a time such as "10.30" at the end of a line as a price. An order's number such as "112-345-678", on a line of its own under the date, reads as an impossible date.
 
 **Quantities and prices.** In an email, a quantity comes first on its line. A pack's price before the total is no part of the name, if it has a currency's sign or follows "@". In a table, a column titled "Name" or "Pack" gives the product or the quantity only if no other does.
 
