@@ -356,3 +356,47 @@ test "a pint is British in a history in pounds, and American in any other" {
   expect ordered(tab) == [basket] and tab.value("Size of Milk") == size
   expect sums(tab) == ["{sign}{goods}", "{sign}6.95", "{sign}{total}"]
 }
+
+// Returns what the preview found, and then the number of each line that it left out.
+fn preview(tab: BrowserTab) -> (Text, List<Int>) {
+  tab.click("Update your orders")
+  numbers = tab.texts(css("#skipped li")).filter_map(it => it["Line ".size..].cut(':').0.to_int())
+  (tab.texts(css("#found"))[0], numbers)
+}
+
+test "a line that's no date doesn't lose the order under it" {
+  set_time_limit(120s)
+  note = each(
+    "Order # 112-1234567-1234567",
+    "Order number: 3391-7762-45",
+    "112-345-678",
+    "Order ref 5521/8876",
+    "Call 1-800-555-0199",
+    "Ordered at 10:15:32",
+    "Slot 10.00-11.00",
+    "1 item may be substituted",
+  )
+
+  first = "Order placed January 4, 2027\n{note}\n{coffee}"
+  tab = open_with("{first}\nOrder placed February 1, 2027\n{note}\n{coffee}")
+  expect ordered(tab) == ["2 × Coffee"] and sums(tab)[2] == "$18.95"
+  expect preview(tab) == ("Found 2 purchases of 1 product in 2 orders.", [2, 5])
+}
+
+test "a line that's no date doesn't lose the rest of its order" {
+  set_time_limit(120s)
+  note = each("SKU 012-345-678", "March Hare Ale 6 pack")
+  tab = open_with(on_both_days("{coffee}\n{note}\n1 x Soap 100 g $3.00"))
+  expect ordered(tab) == ["2 × Coffee", "1 × Soap"] and sums(tab)[2] == "$21.95"
+  expect preview(tab) == ("Found 4 purchases of 2 products in 2 orders.", [3, 8])
+  expect tab.texts(css("#skipped li"))[0] == "Line 3: {note} It has no price that can be read."
+}
+
+test "an order number doesn't bring back the order before a date that can't be read" {
+  set_time_limit(120s)
+  date =
+    each("2027-02-30", "30/02/27", "February 30, 2027", "February 2027", "2nd of February", "2/1")
+  tab = open_with("January 4, 2027\n{coffee}\n{date}\nOrder # 112-1234567-1234567\n{coffee}")
+  expect ordered(tab) == []
+  expect preview(tab) == ("Found 1 purchase of 1 product in 1 order.", [3, 4, 5])
+}
