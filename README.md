@@ -82,11 +82,14 @@ No reading of names is always right, so each of these is a simple rule with a li
 
 **Dates.** In an email, a line with a date starts an order. If the date is impossible, the items under it are left out and listed.
 
+- Only a line with a date, or with a date's shape, can start or end an order. The shapes are a month's name next to a number, or with only "of" between them; exactly three numbers joined by "-", "/" or ".", where two have one or two digits and the other has at most four; and exactly two numbers of one or two digits, joined by "/". Any other line is an item, or is left out and listed by itself, and its order goes on.
+- A date keeps its shape with a time or a second date tied to it, as in "2/1/2027-10:00" or "2/1-2/3", and with spaces round both slashes, as in "30 / 02 / 2027".
+- The limit on shapes: an order number such as "12-34-5678" has one, and so does "2 may be substituted". "February the 2nd" and "02/2027" have none, so the items under them stay in the order before. Below a table, an email's line is still taken for a row if its commas put a price in the table's column for one.
 - A line with the word "delivery", a date, no price and no other charge's word is a heading, wherever that word stands. One that begins with "Delivery" or "Your delivery" and has a full date may name a sum too, but not at its end.
 - A heading with a month and day but no year changes nothing if it follows a fully dated heading with no item between them. Otherwise its items are left out and listed. An item counts even if it's left out, so long as it has a price, a quantity, a weight or a volume.
 - Dates such as 4/1/2027 are all read the way round that leaves fewer impossible or over ten weeks ahead. If neither does, a box in the preview lets you choose. An upcoming order is left out until its day.
 - A date that follows use by, sell by, best by, best before, return, returns, valid, expire, expires or expiry starts no order. Nor does one right after until, ends or exp in a line about delivery. Its line is left out and listed.
-- The limit: any other date does start one, even the "10-10-10" in a fertilizer's name, or the one in "Book your next delivery for Feb 8, 2027". "Delivered 2/1 $54.20" is read as a product, and a time such as "10.30" at the end of a line as a price. An order's number such as "112-345-678", on a line of its own under the date, reads as an impossible date.
+- The limit: any other date does start one, even the "10-10-10" in a fertilizer's name, or the one in "Book your next delivery for Feb 8, 2027". "Delivered 2/1 $54.20" is read as a product, and a time such as "10.30" at the end of a line as a price.
 
 **Quantities and prices.** In an email, a quantity comes first on its line. A pack's price before the total is no part of the name, if it has a currency's sign or follows "@". In a table, a column titled "Name" or "Pack" gives the product or the quantity only if no other does.
 

@@ -12,10 +12,12 @@ fn month_named(word: Str) -> Int? {
   1 + try time.month_names.find_where(month => month.lower_ascii().starts_with(name))
 }
 
+const ordinal_suffixes = ["st", "nd", "rd", "th"]
+
 // Reads 3, 03 or 3rd.
 fn number_in(word: Str) -> Int? {
   (digits, suffix) = unicode.split_prefix_where(word, c => c is '0'..='9')
-  if suffix is "" | "st" | "nd" | "rd" | "th" { digits.parse_digits(10) } else { none }
+  if suffix.is_empty() or ordinal_suffixes.has(suffix) { digits.parse_digits(10) } else { none }
 }
 
 fn day_of(year: Str, month: Int, day: Str) -> Day? {
@@ -76,6 +78,64 @@ pub fn resembles(words: [Str]) -> Bool {
     or words.any(
       word => word.has('/') and pieces_of(word).all(piece => number_in(piece) is not none)
     )
+}
+
+// Whether these words have something that's shaped like a date. The numbers of an order, a phone
+// or a time may resemble one, but they haven't its shape.
+pub fn has_shape(words: [Str]) -> Bool {
+  text = words.join(" ").lower_ascii()
+  has_month_by_number(text)
+    or joined_numbers(text).any(is_numeric_shape)
+    or has_spaced_slashes(text)
+    or has_date(words)
+}
+
+fn has_month_by_number(text: Str) -> Bool {
+  pieces = unicode
+    .split_where(text, c => not unicode.is_word_char(c))
+    .filter(piece => piece is not "" | "of")
+  any at in 1..pieces.size {
+    is_month_by(pieces[at - 1], pieces[at]) or is_month_by(pieces[at], pieces[at - 1])
+  }
+}
+
+fn is_month_by(number: Str, month: Str) -> Bool {
+  number_in(number) is not none and month_named(month) is not none
+}
+
+fn is_joint(c: Char) -> Bool { c is '-' | '/' | '.' }
+
+// Returns each run of numbers with the marks that join them, such as 30/02/27 for "30th/02/27."
+fn joined_numbers(text: Str) -> List<Text> {
+  var bare = Text(text)
+  for suffix in ordinal_suffixes { bare = bare.replace(suffix, "") }
+
+  unicode
+    .split_where(bare, c => c is not '0'..='9' and not is_joint(c))
+    .map(run => Text(unicode.trim_where(run, is_joint)))
+}
+
+// A date keeps its shape when a time or another date is tied to it, as in "2/1/2027-10:00".
+fn is_numeric_shape(run: Str) -> Bool {
+  by_hyphen = run.split('-').list()
+  is_three_numbers(run)
+    or by_hyphen.any(is_three_numbers)
+    or run.split('/').list().any(is_three_numbers)
+    or by_hyphen.all(is_two_numbers)
+}
+
+// "30 / 02 / 2027" is shaped like a date, but "Page 1 / 2" and "4.5 / 5" aren't.
+fn has_spaced_slashes(text: Str) -> Bool {
+  joined_numbers(text.replace(" / ", "/"))
+    .any(run => run.split('/').list().size == 3 and is_three_numbers(run))
+}
+
+fn is_three_numbers(run: Str) -> Bool {
+  unicode.split_where(run, is_joint).map(digits => digits.size).sorted() is [1 | 2, 1 | 2, 1..=4]
+}
+
+fn is_two_numbers(run: Str) -> Bool {
+  run.has('/') and unicode.split_where(run, is_joint).map(digits => digits.size) is [1 | 2, 1 | 2]
 }
 
 // Whether these words have a day beside a month's name, as "February 2" and "2nd Feb" do.

@@ -25,12 +25,15 @@ type Reader { is_day_first: Bool, layout: Layout? = none, order: Order = Order {
 fn Reader.read(edit self, line: Str) -> Entry? {
   if tables.header(line) is some(announced) {
     @layout = announced
+    @order.is_in_table = true
     return none
   }
 
-  found = if @layout?.fits(line) else false { @layout } else { tables.plain_layout(line) }
+  fits = @layout?.fits(line, @order.is_in_table) else false
+  found = if fits { @layout } else { tables.plain_layout(line) }
   layout = found else return receipts.read(line, edit @order, @is_day_first)
   @order.has_items = true
+  @order.is_in_table = true
   layout.read(line, edit @order.day, @is_day_first)
 }
 

@@ -720,6 +720,8 @@ test "no other line of an email ends its order" {
     "Order #1234 may be late",
     "Ship to: Ann Lee, 12 High St, Springfield",
     "Rated 4.5/5.0 by shoppers",
+    "Rated 4.5 / 5",
+    "Page 1 / 2",
   )
 
   expect_shape(line, false)
@@ -729,6 +731,7 @@ test "a date that can't be read ends its order, whatever is joined to it" {
   date = each(
     "2027-02-30T10:00:00Z",
     "30.02-2027",
+    "30 / 02 / 2027",
     "30th/02/2027",
     "2/1/2027-10:00",
     "2/1-2/3",

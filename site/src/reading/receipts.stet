@@ -93,7 +93,7 @@ fn states_quantity_or_measure(words: [Str]) -> Bool {
 }
 
 // The order that the next item belongs to.
-pub data Order { day: Day? = none, has_items: Bool = false }
+pub data Order { day: Day? = none, has_items: Bool = false, is_in_table: Bool = false }
 
 // An item counts even if it's then left out, as one with no price is.
 fn Order.note_any_item(edit self, words: [Str]) {
@@ -145,8 +145,8 @@ pub fn read(line: Str, edit order: Order, is_day_first: Bool) -> Entry? {
   } else if item is some(it) and not reads_as_charge and not is_named_by_day(it.label) {
     order.note_any_item(words)
     return item
-  } else if not dates.resembles(words) {
-    if is_heading { fail Problem.not_goods }
+  } else if not (dates.resembles(words) and dates.has_shape(words)) {
+    if is_heading or reads_as_charge { fail Problem.not_goods }
     order.note_any_item(words)
     fail Problem.no_price
   } else if not order.is_continued_by(dated) {

@@ -89,9 +89,21 @@ fn day_in(cell: Str, is_day_first: Bool) -> Day? {
 }
 
 // Whether this line has enough cells to be a row. A row may leave off some at the end.
-pub fn Layout.fits(self, line: Str) -> Bool {
+// `is_in_table` is false once an email has begun below the table.
+pub fn Layout.fits(self, line: Str, is_in_table: Bool) -> Bool {
   cells = cells_of(line, @separator)
-  cells.size >= min(3, @columns.size) and not @is_from_email(line, cells)
+  cells.size >= min(3, @columns.size)
+    and not @is_from_email(line, cells)
+    and (is_in_table or @could_resume_table(line, cells))
+}
+
+// An email's "Ann Lee, 12 High St, Bath" would end its order if it were a row with a bad date.
+fn Layout.could_resume_table(self, line: Str, cells: [Text]) -> Bool {
+  @cell(cells, :date).is_empty() or @has_price_cell(cells) or dates.has_shape(unicode.words(line))
+}
+
+fn Layout.has_price_cell(self, cells: [Text]) -> Bool {
+  [Column.price, Column.total].any(it => numbers.read_price(@cell(cells, it)) is not none)
 }
 
 // An email's lines have commas too, as "Monday, Feb 1, 2027" and "Tea, green, 50 g $3.00" do. They
@@ -104,10 +116,8 @@ fn Layout.is_from_email(self, line: Str, cells: [Text]) -> Bool {
   }
 
   words = unicode.words(line)
-  has_price_cell =
-    [Column.price, Column.total].any(it => numbers.read_price(@cell(cells, it)) is not none)
   dates.has_date(words)
-    or (not has_price_cell and (receipts.ends_in_price(words) or dates.has_day(words)))
+    or (not @has_price_cell(cells) and (receipts.ends_in_price(words) or dates.has_day(words)))
 }
 
 fn Layout.cell(self, cells: [Text], column: Column) -> Text {
