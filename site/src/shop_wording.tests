@@ -400,3 +400,79 @@ test "an order number doesn't bring back the order before a date that can't be r
   expect ordered(tab) == []
   expect preview(tab) == ("Found 1 purchase of 1 product in 1 order.", [3, 4, 5])
 }
+
+test "Qty gives the quantity, and is no part of the name" {
+  january = each(
+    "Coffee 250 g Qty 2 $12.00",
+    "Coffee 250 g (Qty: 2) $12.00",
+    "Coffee 250 g, Quantity: 2 $12.00",
+    "QTY. 2 Coffee 250 g $12.00",
+    "Coffee 250 g Qty 2 @ $6.00",
+    "Coffee 250 g Qty 2 $6.00 each",
+    "Coffee 250 g Qty 2 $6.00 $12.00",
+  )
+
+  tab = open_with(emails(january, "Coffee 250 g Qty 1 $6.00"))
+  expect tab.texts(css("h3")) == ["Coffee"] and ordered(tab) == ["2 × Coffee"]
+  expect tab.texts(css("span.pack")) == ["250 g at $6.00"] and sums(tab)[2] == "$18.95"
+}
+
+test "beside Qty, no other number is the quantity, and one that can't be used is listed" {
+  set_time_limit(120s)
+  email = """
+    9 Lives cat food 3 lb Qty 1 $6.00
+    12 x 85 g Dog food Qty 2 $16.80
+    Tea 100 g Qty 1.5 $3.00
+    Rice 1 kg Qty 1 Qty 2 $4.00
+    Colgate Total Qty 1 $4.00
+    Total Qty 4 $26.80
+    """
+
+  tab = open_with(on_both_days(email))
+  expect ordered(tab) == ["1 × 9 Lives cat food", "2 × Dog food", "1 × Colgate Total"]
+  expect tab.texts(css("span.pack")) == ["3 lb at $6.00", "12 × 85 g at $8.40", "$4.00 each"]
+  expect sums(tab) == ["$26.80", "$6.95", "$33.75"]
+  expect preview(tab) == ("Found 6 purchases of 3 products in 2 orders.", [4, 5, 7, 12, 13, 15])
+}
+
+test "two lines with Qty in one order are a product that was bought only once" {
+  set_time_limit(120s)
+  email = """
+    February 1, 2027
+    Truffle oil 100 ml Qty 1 $12.90
+    Order # 112-1234567-1234567
+    Truffle oil 100 ml Qty 2 $25.80
+    """
+
+  tab = open_with(email)
+  expect ordered(tab) == []
+  expect tab.texts(css(".reason")) == ["Bought only once, on Feb 1, so there's no pace to go by."]
+  expect preview(tab) == ("Found 2 purchases of 1 product in 1 order.", [3])
+}
+
+test "a shelf life that was saved under a name with Qty in it still holds" {
+  (saved, basket, total) =
+    each((`{}`, "10 × Soap 6 early", "$40.00"), (`{"soap qty 4": 30}`, "4 × Soap", "$22.95"))
+
+  tab = open_with(on_both_days("Soap 400 g Qty 4 $16.00"))
+  household =
+    `{"terms": {"free_from": 40}, "brings_forward": true, "corrections": {"shelf_lives": ?}}`
+  tab.store(:local, "household", household.replace("?", saved))
+  tab.reload()
+  expect ordered(tab) == [basket] and sums(tab)[2] == total
+  tab.click("Correct Soap")
+  expect tab.value("Keeps for") == if saved == `{}` { "" } else { "30" }
+}
+
+test "what was saved follows a name whose first number had been taken for the quantity" {
+  tab = open_with(emails("9 Lives cat food 3 lb Qty 2 $12.00", "Kibble 3 lb Qty 1 $6.00"))
+  tab.store(
+    :local,
+    "household",
+    `{"corrections": {"shelf_lives": {"live cat food qty 2": 30}, "same_as": {"kibble qty 1": "live cat food qty 2"}}}`,
+  )
+  tab.reload()
+  expect ordered(tab) == ["2 × 9 Lives cat food"]
+  tab.click("Correct 9 Lives cat food")
+  expect tab.value("Keeps for") == "30"
+}
