@@ -1,4 +1,5 @@
 import ../rules/calendar
+import ../rules/corrections { Corrections }
 
 // This is March 1, 2027.
 const today = 20_878
@@ -753,4 +754,141 @@ test "a date with none of those shapes is still read, and is no less a date the 
 test "a row with no date and no price still ends its order, even in a table below an email" {
   start = each("Jan 4, 2027\nDate,Item,Price", "Date,Item,Price\nJan 4, 2027\n2027-01-04,Oats,2")
   expect not purchases("{start}\nunknown,Rice,\n,Tea,3").any(it => it.contains("tea"))
+}
+
+const stated_quantities = [
+  "Qty #", "qty: #", "QTY. #", "Qty:#", "Qty.: #", "Qty : #", "(Qty #)", "(Quantity: #),",
+  "QUANTITY #", "Quantity. #,", "( qty # )", "- Qty # -",
+]
+
+// A quantity can stand before, between or after the two parts of each of these.
+const split_labels = [
+  ("Coffee", "250 g"), ("9 Lives cat food", "3 lb"), ("12 x 85 g", "Dog food"), ("12", "Eggs"),
+  ("2 x Soap", "100 g"), ("Colgate", "Total"), ("Andrex 16", "Toilet Rolls"), ("2% Milk", "1 L"),
+  ("Crème", "brûlée"), ("Sal de", "mar"), ("Quantity surveyor's", "tea"), ("May", "blossom tea"),
+]
+
+fn with_quantity(parts: (Str, Str), stated: Str, place: Int) -> Text {
+  var words: List<Text> = [parts.0, parts.1]
+  words.insert(place, stated)
+  words.join(" ")
+}
+
+type Quantity = Int where 1 <= it <= 999
+
+test "a line with Qty is the purchase that a table's row with that quantity is" (
+  packs: Quantity,
+  cents: Cents,
+  picks: (u8, u8, u8),
+) {
+  stated = stated_quantities[picks.0 % stated_quantities.size].replace("#", "{packs}")
+  parts = split_labels[picks.1 % split_labels.size]
+  style = ["$0.00", "£ 0.00", "N,NN €", "0.00"][picks.2 % 4]
+  (one, all) = (price_text(cents, style), price_text(packs * cents, style))
+  row = read("2027-01-04\t{parts.0} {parts.1}\t{packs}\t{one}", today, false).purchases[0]
+  endings: List<Text> = [all, "{one} each", "@ {one}", "@ {one} {all}"]
+  for ending in endings {
+    for place in 0..=2 {
+      for heading in ["Jan 4, 2027\n", "2027-01-04 "] {
+        text = "{heading}{with_quantity(parts, stated, place)} {ending}"
+        found = read(text, today, false).purchases
+        expect (text, found.map(it => (it.product, it.name, it.size, it.packs, it.price)))
+          == (text, [(row.product, row.name, row.size, row.packs, row.price)])
+      }
+    }
+  }
+}
+
+test "Qty may share its brackets, touch the label, or follow the price of one pack" {
+  line = each(
+    "Coffee (250 g, Qty 2)",
+    "Coffee (Qty 2, 250 g)",
+    "Coffee 250 g(Qty 2)",
+    "Coffee 250 g,Qty2",
+    "Coffee 250 g | Qty 2 |",
+    "Coffee 250 g $6.00, Qty 2",
+    "Coffee 250 g @ $6.00 Qty 2",
+  )
+
+  expect read("Jan 4, 2027\n{line} $12.00", today, false).purchases
+      .map(it => "{it.name}|{it.size.label}|{it.packs}|{it.price}")
+    == ["Coffee|250 g|2|6.00"]
+}
+
+test "a line whose Qty can't be used is listed by itself" {
+  numbers = ["0", "1000", "1,000", "1.5", "1,5", ".5", "1/2", "-1", "2-3", "9".repeat(30)[..]]
+  stated = stated_quantities[each(0..stated_quantities.size)]
+  for number in numbers {
+    for place in 0..=2 {
+      line = with_quantity(("Tea", "100 g"), stated.replace("#", number), place)
+      text = "Jan 4, 2027\n{line} $3.00\nSoap $2"
+      expect (text, problems(text)) == (text, [(2, :bad_quantity)])
+    }
+  }
+
+  twice = "Jan 4, 2027\nTea {stated.replace("#", "2")} 100 g Qty 2 $3.00\nSoap $2"
+  expect purchases(twice) == ["2027-01-04|soap||1|2.00"] and problems(twice).size == 1
+}
+
+test "a quantity after the price or on a line of its own isn't read, and is no price itself" {
+  line = each(
+    "Tea $3.00 Qty 2",
+    "Tea $3.00 Qty 2.0",
+    "Tea Qty 1.5",
+    "Qty 2",
+    "Qty 2 $3.00",
+    "Coupon Qty 1 -$2.00",
+    "Refund on Feb 9, 2027 -$3.00 Qty 1",
+  )
+
+  text = "Jan 4, 2027\n{line}\nSoap $2"
+  expect purchases(text) == ["2027-01-04|soap||1|2.00"] and problems(text).size == 1
+}
+
+test "a line with Qty is an item between two headings, unless it's a total or stands alone" {
+  (line, is_item) = each(
+    ("Tea Qty 2", true),
+    ("Tea Qty 0 $3.00", true),
+    ("Qty 2 $3.00", true),
+    ("Total Qty 4 $26.80", false),
+    ("Total quantity: 4", false),
+    ("Quantity: 4", false),
+    ("Delivered January 5, Qty 4", false),
+  )
+
+  expect purchases("Jan 4, 2027\n{line}\nDelivered January 5\nSoap $2").is_empty() == is_item
+}
+
+test "Qty stays in a table's item, and in a name where no number follows it" {
+  expect purchases("2027-01-04,Soap Qty 2,3\nQuantity tea $3\nEquantity 2 tea $3\nTea qty 50g $3")
+      .map(it => Text(it.split('|').list()[1]))
+    == ["soap qty 2", "quantity tea", "equantity 2 tea", "tea qty"]
+}
+
+test "what was saved under any name with Qty in it goes to that line's product" (
+  picks: List<(u8, u8, Several)>,
+) {
+  lines = picks.map(((label, place, packs)) => {
+    "{with_quantity(split_labels[label % split_labels.size], "Qty {packs}", place % 3)} $6.00"
+  })
+
+  found = read("Jan 4, 2027\n{lines.join("\n")}", today, false).purchases
+  expect found.size == lines.size
+  for at, line in lines {
+    // A word that means nothing is read as Qty used to be.
+    former = read("Jan 4, 2027\n{line.replace("Qty", "Qtz")}", today, false).purchases.first()
+      else continue
+    key = former.product.replace("qtz", "qty")
+    var corrections = Corrections {}
+    corrections.set_shelf_life(key, 30)
+    corrections.rekey(corrections.outdated_keys(found))
+    expect (line, corrections.shelf_lives.keys()) == (line, [found[at].product])
+  }
+}
+
+test "what was saved for a product that has gone doesn't go to one whose Qty looks like its name" {
+  var corrections = Corrections {}
+  corrections.set_shelf_life("2 milk", 30)
+  found = read("Jan 4, 2027\nQty 2 Milk 1 L $3", today, false).purchases
+  expect found.map(it => it.product) == ["milk"] and corrections.outdated_keys(found).is_empty()
 }
