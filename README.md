@@ -91,11 +91,14 @@ No reading of names is always right, so each of these is a simple rule with a li
 - A date that follows use by, sell by, best by, best before, return, returns, valid, expire, expires or expiry starts no order. Nor does one right after until, ends or exp in a line about delivery. Its line is left out and listed.
 - The limit: any other date does start one, even the "10-10-10" in a fertilizer's name, or the one in "Book your next delivery for Feb 8, 2027". "Delivered 2/1 $54.20" is read as a product, and a time such as "10.30" at the end of a line as a price.
 
-**Quantities and prices.** In an email, a quantity comes first on its line. A pack's price before the total is no part of the name, if it has a currency's sign or follows "@". In a table, a column titled "Name" or "Pack" gives the product or the quantity only if no other does.
+**Quantities and prices.** In an email, a quantity comes first on its line, or follows "Qty" or "Quantity". A pack's price before the total is no part of the name, if it has a currency's sign or follows "@". In a table, a column titled "Name" or "Pack" gives the product or the quantity only if no other does.
 
+- "Qty" or "Quantity" and a number may stand anywhere before the price, in any capitals, with a colon or a full stop after the word, and in round brackets. None of that is part of the name, and the rest is read as a table's item is, so "9 Lives cat food 3 lb Qty 1" is one pack. Such a line states a quantity, for the rule on charges. If the number isn't a whole one from 1 to 999, or the line has two of these, it's left out and listed.
+- A shelf life or a joined name that was saved while "Qty 2" was in the name follows its product. What's left and a quantity set by hand don't.
+- The limit on "Qty": a quantity or a price on a line of its own isn't read, and nor is a quantity after the price, or one in a table's item. "Net quantity 500 g" is 500 packs, and "Estimated total Qty 4" is a product.
 - A number of 100 or more before a name is a quantity only with an "x", so "365 Coffee 12 oz" is one pack. A smaller one is also a quantity if a size follows, as in "2 Soap 100 g". The 160 in "160 Tea Bags" is a size.
 - The limit: "9 Lives cat food 3 lb" needs "1 x" before it, and "365 Eggs" is a pack of 365. What was saved for "365 Coffee" while it was read as "Coffee" doesn't follow it, since that may be another product, so give its shelf life and other names again.
-- "Soap Qty: 2" is one pack with an odd name, and a quantity under a title that isn't known, such as "Amount", is taken to be 1.
+- A quantity under a title that isn't known, such as "Amount", is taken to be 1.
 
 **Dishes and chilled food.** A food for people whose name has "with", "in", "and" or any "&" is never guessed to keep for 60 days or more. Nor is a food for people or pets whose name says "refrigerated" or "ready meal". In place of a long guess, its shelf life is unknown until you give one. Shorter guesses stand, as do those for household goods.
 

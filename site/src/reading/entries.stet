@@ -16,6 +16,7 @@ pub table Problem | message: Str {
   deadline        | "Its date is for using or returning something, and isn't an order's."
   no_price        | "It has no price that can be read."
   bad_quantity    | "Its quantity isn't a whole number from 1 to 999."
+  two_quantities  | "It gives more than one quantity."
   bad_label       | "It has no name, or a size that no pack could be."
   extra_cells     | "It has more cells than the header. A name with a comma needs quotes."
   not_goods       | "It looks like a heading, a charge or a total."
@@ -23,7 +24,16 @@ pub table Problem | message: Str {
 
 pub type Price = each(Money) | total(Money)
 
-pub data Entry { day: Day?, label: Text, packs: Int?, price: Price?, is_charge: Bool = false }
+pub data Entry {
+  day: Day?,
+  label: Text,
+  packs: Int?,
+  price: Price?,
+  is_charge: Bool = false,
+  has_two_quantities: Bool = false,
+  // The label with its "Qty 2" left in, which is how an earlier version of the page read it.
+  former_label: Text? = none,
+}
 
 // A name made of these words alone isn't a product, even if its line has a size or a quantity.
 const billing_words = [
@@ -51,10 +61,13 @@ fn product_key(words: [Text]) -> Text {
   if kept.is_empty() { words.join(" ") } else { kept.join(" ") }
 }
 
+fn key_of(label: Str) -> Text? { product_key(kinds.plain_words((try labels.read(label)).name)) }
+
 pub fn Entry.purchase(self, today: Day, pints: Pints) -> Purchase {
   // A purchase has its line's date, quantity and size, and is never a charge or still to come.
   claim if succeeds {
     not @is_charge
+      and not @has_two_quantities
       and @day == result.day
       and result.day <= today
       and @packs == result.packs
@@ -72,6 +85,7 @@ pub fn Entry.purchase(self, today: Day, pints: Pints) -> Purchase {
 
   paid = @price else fail Problem.no_price
   day = @day else fail Problem.no_date
+  if @has_two_quantities { fail Problem.two_quantities }
   packs = @packs else fail Problem.bad_quantity
   if not 1 <= packs <= max_packs { fail Problem.bad_quantity }
   if day - today > horizon.days { fail Problem.far_future }
@@ -86,7 +100,8 @@ pub fn Entry.purchase(self, today: Day, pints: Pints) -> Purchase {
     day,
     product: product_key(words),
     name: label.name,
-    label: @label,
+    label: @former_label else @label,
+    former_product: if @former_label is some(former) { key_of(former) } else { none },
     size: label.size,
     packs,
     price,

@@ -90,6 +90,10 @@ test "no text makes the reader panic" (picks: List<u8>, noise: Text) {
     "2",
     "x",
     "@",
+    "Qty",
+    "(",
+    ")",
+    "-",
     "$1",
     "é",
     noise[..],
@@ -799,6 +803,20 @@ test "a line with Qty is the purchase that a table's row with that quantity is" 
   }
 }
 
+test "a line that starts with its date isn't a row for having commas round Qty or in its prices" {
+  above = each("", "Date,Item,Price\n")
+  for item in ["Tea, Qty 2, $6.00", "Qty 2 Tea @ 3,00 € 6,00 €", "2 x Tea @ 3,00€ 6,00€"] {
+    expect purchases("{above}2027-01-04 {item}") == ["2027-01-04|tea||2|3.00"]
+  }
+
+  expect purchases("{above}2027-01-04 10:30, Tea Qty 2, 3.00") == ["2027-01-04|tea qty 2||1|3.00"]
+}
+
+test "no date is made of a line's Qty and a month in its name" {
+  text = "Jan 4, 2027\nQty 2 May 50 g tea $6.00\nSal de ( qty 2 ) mar 1,02 €"
+  expect purchases(text) == ["2027-01-04|may tea|50 g|2|3.00", "2027-01-04|sal de mar||2|0.51"]
+}
+
 test "Qty may share its brackets, touch the label, or follow the price of one pack" {
   line = each(
     "Coffee (250 g, Qty 2)",
@@ -827,7 +845,8 @@ test "a line whose Qty can't be used is listed by itself" {
   }
 
   twice = "Jan 4, 2027\nTea {stated.replace("#", "2")} 100 g Qty 2 $3.00\nSoap $2"
-  expect purchases(twice) == ["2027-01-04|soap||1|2.00"] and problems(twice).size == 1
+  expect purchases(twice) == ["2027-01-04|soap||1|2.00"]
+  expect problems(twice) == [(2, :two_quantities)]
 }
 
 test "a quantity after the price or on a line of its own isn't read, and is no price itself" {

@@ -8,6 +8,7 @@ import ./dates
 import ./entries { Entry, Price, Problem }
 import ./labels
 import ./numbers
+import ./quantities { Stated }
 
 // Returns the words before the price that ends a line, and that price. As on a till receipt, it is
 // for the whole line, unless it says "each" or comes right after an "@".
@@ -65,10 +66,18 @@ fn split_quantity(label: Str) -> (Int?, Str) {
   if is_quantity { (quantity, rest) } else { (none, label) }
 }
 
+// Returns a line's "Qty 2", unless that comes after the price.
+fn stated_quantity(line: Str) -> Stated? {
+  stated = try quantities.find(line)
+  follows_price = numbers.currencies.any(sign => stated.before.contains(sign))
+    and not ends_in_price(unicode.words(stated.after))
+  if follows_price { none } else { stated }
+}
+
 // A charge needn't have a price that can be read, as in "Discount -$2.00" or "Shipping FREE".
 fn is_charge(words: [Str]) -> Bool {
   line = words.join(" ")
-  if not charges.has_word(line) { return false }
+  if not charges.has_word(line) or stated_quantity(line) is not none { return false }
   text = split_price(words).map(((rest, _)) => rest.join(" ")) else line
   (quantity, label) = split_quantity(text)
   quantity is none and not charges.states_size(label)
@@ -78,7 +87,21 @@ fn read_item(words: [Str], day: Day?) -> Entry? {
   (rest, price) = try split_price(words)
   text = rest.join(" ")
   (quantity, label) = split_quantity(text)
-  Entry { day, label, packs: quantity else 1, price }
+  stated = quantities.find(words.join(" "))
+    else return Entry { day, label, packs: quantity else 1, price }
+
+  // The number in "Tea Qty 1.5" is no price.
+  if not ends_in_price(unicode.words(stated.after)) { return none }
+  line = stated.rest()
+  (name, _) = try split_price(unicode.words(line))
+  Entry {
+    day,
+    label: name.join(" "),
+    packs: stated.packs,
+    price,
+    has_two_quantities: quantities.find(stated.after) is not none,
+    former_label: label,
+  }
 }
 
 // "Delivered February 2" is a heading with no year. The 1 in "Sal de mar 1 kg" is no day.
@@ -87,9 +110,23 @@ fn is_named_by_day(label: Str) -> Bool {
     and dates.names_day(unicode.words(labels.read(label)?.name else label))
 }
 
+// "Tea Qty 2" is an item with no price, but "Total quantity: 4" and "Qty 2" aren't.
+fn states_quantity_of_goods(words: [Str]) -> Bool {
+  line = words.join(" ")
+  stated_quantity(line) is some(stated) and entries.names_goods(stated.rest())
+}
+
 fn states_quantity_or_measure(words: [Str]) -> Bool {
   (quantity, label) = split_quantity(words.join(" "))
   quantity is not none or labels.read(label)?.size.unit.scale == :measured
+}
+
+// "Qty 2 May 20 tea bags" has no date, since the 2 is its quantity.
+fn find_date(words: [Str], is_day_first: Bool) -> dates.Found? {
+  found = try dates.find(words, is_day_first)
+  line = words.join(" ")
+  stated = quantities.find(line) else return found
+  if dates.has_date(unicode.words(stated.rest())) { found } else { none }
 }
 
 // The order that the next item belongs to.
@@ -99,8 +136,10 @@ pub data Order { day: Day? = none, has_items: Bool = false, is_in_table: Bool = 
 fn Order.note_any_item(edit self, words: [Str]) {
   if @has_items { return }
   @has_items = match read_item(words, @day) {
+    // The name for "Qty 2 $12.00" is on another line.
+    some(item) if item.label.is_empty() => item.former_label is not none
     some(item) => entries.names_goods(item.label)
-    none => states_quantity_or_measure(words)
+    none => states_quantity_or_measure(words) or states_quantity_of_goods(words)
   }
 }
 
@@ -129,7 +168,7 @@ pub fn read(line: Str, edit order: Order, is_day_first: Bool) -> Entry? {
   }
 
   dated = if is_dated_first { own } else { words[..] }
-  date = dates.find(dated, is_day_first)
+  date = find_date(dated, is_day_first)
   if date is some(found) and found.start == 0 {
     order = Order { day: found.day }
     if found.end == words.size or is_delivery { return none }

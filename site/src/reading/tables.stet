@@ -7,6 +7,7 @@ import ./dates
 import ./entries { Entry, Price, Problem }
 import ./kinds
 import ./numbers
+import ./quantities
 import ./receipts
 
 pub type Column = date | item | size | quantity | price | total | other
@@ -68,7 +69,7 @@ pub fn plain_layout(line: Str) -> Layout? {
     cells = cells_of(line, separator)
     if cells.size is not 3 | 4 or numbers.read_price(cells[cells.size - 1]) is none { continue }
     if day_in(cells[0], true) is none and day_in(cells[0], false) is none { continue }
-    if ends_in_split_date(cells) { continue }
+    if ends_in_split_date(cells) or (separator == ',' and is_dated_item(line, cells)) { continue }
     if cells.size == 3 { return Layout { separator, columns: [:date, :item, :price] } }
     return Layout { separator, columns: [:date, :item, :quantity, :price] }
   }
@@ -82,6 +83,21 @@ fn ends_in_split_date(cells: [Text]) -> Bool {
   if not dates.is_year(year) { return false }
   [.., month, day] = unicode.words(before) else return false
   dates.has_date([month, day, year[..]])
+}
+
+// "2027-01-04 Tea, Qty 2, $6.00" and "2027-01-04 Tea, green 3,50 €" are lines of an email, though
+// their commas make cells. A row has nothing after its date in that cell, unless it's a time.
+fn is_dated_item(line: Str, cells: [Text]) -> Bool {
+  first = unicode.words(cells[0])
+  if first.size < 2 { return false }
+  date = dates.find(first, true) else dates.find(first, false) else return false
+  next = first.get(date.end) else return false
+  if next.cut(':') is (hour, some(_)) and hour.parse_digits(10) is not none { return false }
+
+  words = unicode.words(line)
+  price = words.last_where(word => not numbers.currencies.has(word)) else ""
+  has_decimal_comma = price.cut(',') is (_, some(cents)) and not cents.has('.')
+  receipts.ends_in_price(words) and (has_decimal_comma or quantities.find(line) is not none)
 }
 
 fn day_in(cell: Str, is_day_first: Bool) -> Day? {
@@ -111,6 +127,7 @@ fn Layout.has_price_cell(self, cells: [Text]) -> Bool {
 fn Layout.is_from_email(self, line: Str, cells: [Text]) -> Bool {
   if @separator != ',' { return false }
   if cells.size <= @columns.size and ends_in_split_date(cells) { return true }
+  if is_dated_item(line, cells) { return true }
   if @columns.find(:date) is some(at) and cells.get(at) is some(date) {
     if date.is_empty() or dates.has_date(unicode.words(date)) { return false }
   }

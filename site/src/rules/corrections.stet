@@ -190,9 +190,10 @@ fn redirect(edit same_as: Map<Text, Text>, names: [Text], key: Str) {
 }
 
 // An earlier version of the page left some sizes in a product's key, as in "olive oil 1 ltr". Such
-// a key has all the words of today's, and others from the label, in the label's order.
+// a key has all the words of the next one, and others from the label, in the label's order.
 fn had_key(purchase: Purchase, words: [Str]) -> Bool {
-  if not purchase.product.split(' ').list().all(word => words.has(word)) { return false }
+  product = purchase.former_product else purchase.product
+  if not product.split(' ').list().all(word => words.has(word)) { return false }
   var matched = 0
   for word in kinds.plain_words(purchase.label) {
     if matched < words.size and words[matched] == word { matched += 1 }
@@ -213,7 +214,9 @@ pub fn Corrections.outdated_keys(self, purchases: [Purchase]) -> Map<Text, Text>
   for key in @shelf_lives.keys() + @same_as.keys() + @same_as.values() {
     if names.has(key) { continue }
     words = key.split(' ').list()
-    purchase = purchases.first_where(it => had_key(it, words)) else continue
+    purchase = purchases.first_where(it => it.former_product == key)
+      else purchases.first_where(it => had_key(it, words))
+      else continue
     found[key] = purchase.product
   }
 

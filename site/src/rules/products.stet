@@ -12,6 +12,8 @@ pub data Purchase {
   name: Text,
   // The name and the size, as the shop wrote them.
   label: Text,
+  // What identified the product while its line's "Qty 2" was taken for part of the name.
+  former_product: Text? = none,
   size: PackSize,
   packs: Size,
   // The price of one pack.
