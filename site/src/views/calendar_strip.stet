@@ -78,7 +78,7 @@ view Days() {
         class.covered={state.today <= day < state.until}
         class.away={not state.period.calendar.is_home(day)}
       >
-        "{date_of(day).day}"
+        <span>"{date_of(day).day}"</span>
       </span>
     }
   </div>

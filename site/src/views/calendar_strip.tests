@@ -1,4 +1,6 @@
-import test_tabs { css, open_tab, role, wait }
+import test_tabs { BoundingBox, BrowserTab, css, open_tab, role, wait }
+import ../reading/kinds
+import ../rules/calendar { date_of }
 import ../visits { open_with, ordered, sums }
 
 with test_tabs
@@ -98,4 +100,70 @@ test "a picture stands on the day that it runs out, and is gray until the van pa
   expect tab.texts(css(".pin.later")) == ["☕", "🧼"]
   tab.click("A day later")
   expect tab.texts(css(".pin.later")) == ["🧼"]
+}
+
+fn overlap(a: BoundingBox, b: BoundingBox) -> Bool {
+  a.x < b.x + b.width and b.x < a.x + a.width and a.y < b.y + b.height and b.y < a.y + a.height
+}
+
+// Expects the pictures and the counts to be inside the panel, with none covering another.
+fn expect_clear_pictures(tab: BrowserTab) {
+  pictures = tab.texts(css(".pin span")).filter(picture => not picture.is_empty())
+  var boxes = pictures.map(picture => tab.bounding_box(css(".pin span", text: picture)))
+  for n in 1..=tab.count(css(".more")) {
+    boxes.push(tab.bounding_box(css(":nth-child({n} of .more)")))
+  }
+
+  expect boxes.size > 1
+  (panel, heading) = (tab.bounding_box(css(".planner")), tab.bounding_box(css(".planner header")))
+  for at, box in boxes {
+    expect panel.x <= box.x and box.x + box.width <= panel.x + panel.width
+    expect box.y >= heading.y + heading.height
+    expect boxes[..at].filter(other => overlap(other, box)) == []
+  }
+}
+
+test "no picture in the sample covers another" {
+  set_time_limit(120s)
+  tab = open_tab("/")
+  tab.resize(each(1280, 390), 800)
+  expect_clear_pictures(tab)
+}
+
+test "the van covers neither of the dates beside it" {
+  set_time_limit(120s)
+  tab = open_tab("/")
+  tab.resize(1280, 800)
+  expect tab.texts(css("#until")) == ["Monday, Mar 22"]
+  van = tab.bounding_box(css(".handle"))
+  for day in [21, 23] {
+    expect not overlap(van, tab.bounding_box(css(".day:nth-child({day}) span")))
+  }
+}
+
+// Each of these has a picture of its own.
+const goods = [
+  "Tissue", "Soap", "Detergent", "Cleaner", "Shampoo", "Toothpaste", "Litter", "Cat food",
+  "Dog food", "Coffee", "Tea", "Pasta", "Rice", "Oil", "Cereal", "Flour", "Milk", "Eggs", "Butter",
+  "Cheese",
+]
+
+// Each product runs out this many days after March 1, since its pack lasts as the one before did.
+fn open_running_out(days: [Int]) -> BrowserTab {
+  last_order = 20_878 - 10
+  var rows: List<Text> = ["Date,Item,Price"]
+  for at, day in days {
+    for ordered_on in [last_order - 10 - day, last_order] {
+      rows.push("{date_of(ordered_on)},{goods[at]},2.00")
+    }
+  }
+
+  open_with(rows.join("\n"))
+}
+
+test "twenty products that run out one a day can be told apart" {
+  set_time_limit(120s)
+  tab = open_running_out(List.filled_by(20, at => at + 1))
+  tab.resize(each(1280, 390), 800)
+  expect_clear_pictures(tab)
 }
