@@ -25,7 +25,7 @@ p { margin: 0; color: var(--muted-foreground); }
 
 .pin::after { content: ""; width: 1px; height: 0.5em; background: var(--muted-foreground); }
 .pin.later { filter: grayscale(1); opacity: 0.55; }
-.pin small { font-size: 0.75rem; font-weight: 600; }
+.more { position: absolute; top: 0; font-size: 0.75rem; font-weight: 600; }
 
 .track { position: relative; }
 .days { display: flex; overflow: hidden; border-radius: 10px; background: var(--well); }

@@ -3,10 +3,10 @@ import icons { Icon }
 import ../reading/kinds
 import ../rules/calendar { Day, date_of, monday_of }
 import ../rules/lines { Line }
+import ../rules/pins { Ending, Picture }
 import ../state
 import ./wording
 
-const max_pins_a_day = 3
 const max_earlier_weeks = 52
 
 pub view CalendarStrip() {
@@ -84,29 +84,52 @@ view Days() {
   </div>
 }
 
-// Returns the names of the products that run out on each day, if nothing is bought.
-fn running_out(all_lines: [Line], last: Day) -> Map<Day, List<Text>> {
-  var names = Map<Day, List<Text>>()
-  for line in all_lines {
-    day = line.runs_out(0) else continue
-    if day <= last { names.get_or_insert(day, []).push(line.name()) }
-  }
+// Returns the products that run out by the last day if nothing is bought, soonest first.
+fn running_out(all_lines: [Line], last: Day) -> List<Ending> {
+  all_lines
+    .filter_map(line => Ending { day: try line.runs_out(0), name: line.name() })
+    .filter(ending => ending.day <= last)
+    .sorted_by(ending => ending.day)
+}
 
-  names
+live endings = running_out(state.order.lines, state.strip.last())
+
+fn days_of(listed: [Ending]) -> List<Day> { Set.of(listed.map(it => it.day)).keys() }
+
+fn names_on(day: Day, listed: [Ending]) -> Text {
+  listed.filter(it => it.day == day).map(it => it.name).join(", ")
+}
+
+// Returns how many days a picture spans, which is more in a small window.
+fn picture_width() -> Size {
+  if Window.matches_media("(max-width: 52rem)") { 4 } else { 2 }
 }
 
 view Pins() {
+  var width = picture_width()
+  live arranged = pins.arrange(@endings, @width)
+
+  task follow_the_window {
+    loop {
+      await Window.wait_for(["resize"])
+      @width = picture_width()
+    }
+  }
+
   <div class="pins">
-    for day, names in running_out(state.order.lines, state.strip.last()) {
-      <Pin day={day} names={names}/>
+    for day in days_of(@arranged.pictures.map(it => it.ending)) {
+      <Pin day={day} pictures={@arranged.pictures.filter(it => it.ending.day == day)}/>
+    }
+    for rest in @arranged.rests {
+      <small class="more" style.left="{state.strip.percent_at(rest.day)}%">
+        "+{rest.endings.size}"
+      </small>
     }
   </div>
 }
 
-view Pin(day: Day, names: List<Text>) {
-  live shown = if names.size > max_pins_a_day { max_pins_a_day - 1 } else { names.size }
-  live pictures = names[..@shown].map(name => kinds.guess(name).emoji)
-  live label = "Out by {wording.date(day, state.today)}: {names.join(", ")}"
+view Pin(day: Day, pictures: List<Picture>) {
+  live label = "Out by {wording.date(day, state.today)}: {names_on(day, @endings)}"
 
   <div
     class="pin"
@@ -116,8 +139,9 @@ view Pin(day: Day, names: List<Text>) {
     data-tip={@label}
     style.left="{state.strip.percent_at(day)}%"
   >
-    if names.size > @shown { <small>"+{names.size - @shown}"</small> }
-    for i, picture in @pictures key i { <span>{picture}</span> }
+    for picture in pictures key picture.lane {
+      <span>{kinds.guess(picture.ending.name).emoji}</span>
+    }
   </div>
 }
 

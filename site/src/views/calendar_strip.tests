@@ -141,6 +141,21 @@ test "the van covers neither of the dates beside it" {
   }
 }
 
+test "wherever the van is, it covers no date but its own, and is big enough to drag" {
+  set_time_limit(120s)
+  tab = open_tab("/")
+  tab.resize(each(1280, 1080), 800)
+  for day in [2, 7, 8, 31, 32, 50, 69, 70] {
+    tab.type("Next delivery date", "{day - 1}")
+    van = tab.bounding_box(css(".handle"))
+    expect van.width >= 32.0 and van.height >= 44.0
+    for other in max(1, day - 2)..=min(70, day + 2) {
+      date = tab.bounding_box(css(".day:nth-child({other}) span"))
+      expect date.width > 0.0 and (other == day or not overlap(van, date))
+    }
+  }
+}
+
 // Each of these has a picture of its own.
 const goods = [
   "Tissue", "Soap", "Detergent", "Cleaner", "Shampoo", "Toothpaste", "Litter", "Cat food",
