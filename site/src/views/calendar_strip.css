@@ -27,22 +27,24 @@ p { margin: 0; color: var(--muted-foreground); }
 .pin.later { filter: grayscale(1); opacity: 0.55; }
 .more { position: absolute; top: 0; font-size: 0.75rem; font-weight: 600; }
 
-.track { position: relative; }
+/* The dates have a row of their own, along the top, and the van drives below it. */
+.track { position: relative; --dates: 1.25rem; --height: calc(var(--dates) + 3rem); }
 .days { display: flex; overflow: hidden; border-radius: 10px; background: var(--well); }
 
 .day {
   flex: 1 1 0;
   min-width: 0;
-  height: 3rem;
+  height: var(--height);
   color: var(--muted-foreground);
   font-size: 0.625rem;
-  line-height: 3rem;
+  line-height: var(--dates);
   text-align: center;
 }
 
 .day:nth-child(7n + 8) { box-shadow: inset 2px 0 var(--card); }
 .day.covered { background: var(--primary); color: var(--primary-foreground); }
 .day.away { background: light-dark(#c9dff3, #33506b); color: var(--foreground); }
+.day.delivery { background: var(--delivery); color: var(--card); font-weight: 700; }
 .day.past { opacity: 0.35; }
 
 /* The margins put the middle of the slider's thumb on the middle of each day. */
@@ -60,12 +62,12 @@ input {
   touch-action: pan-y;
 }
 
-input::-webkit-slider-thumb { appearance: none; width: var(--handle); height: 3rem; }
-input::-moz-range-thumb { width: var(--handle); height: 3rem; border: 0; }
+input::-webkit-slider-thumb { appearance: none; width: var(--handle); height: var(--height); }
+input::-moz-range-thumb { width: var(--handle); height: var(--height); border: 0; }
 
 .handle {
   position: absolute;
-  inset-block: -0.3rem;
+  inset-block: var(--dates) -0.3rem;
   display: grid;
   place-items: center;
   width: 2rem;
@@ -77,6 +79,7 @@ input::-moz-range-thumb { width: var(--handle); height: 3rem; border: 0; }
   color: var(--card);
   font-size: 1.125rem;
   pointer-events: none;
+  transform-origin: top;
 }
 
 input:active + .handle { scale: 1.1; }
@@ -105,6 +108,7 @@ input:focus-visible + .handle { outline: 2px solid var(--ring); outline-offset: 
 .week[aria-pressed="false"] .where { color: var(--muted-foreground); }
 
 @container (width < 60rem) {
+  .track { --dates: 0rem; }
   .day { font-size: 0; }
 }
 

@@ -76,6 +76,7 @@ view Days() {
         class="day"
         class.past={day < state.today}
         class.covered={state.today <= day < state.until}
+        class.delivery={day == state.until}
         class.away={not state.period.calendar.is_home(day)}
       >
         <span>"{date_of(day).day}"</span>
