@@ -12,7 +12,7 @@ Paste your past grocery orders, and this page works out what you're running out 
 It opens on a sample household, so you can try everything first.
 
 1. **Paste your orders.** A preview shows what was read, and lists every line that was left out, with the reason.
-2. **Drag the van** to your next delivery, up to ten calendar weeks ahead. Press a week, coming or past, to mark it as away.
+2. **Drag the van** to your next delivery, up to ten calendar weeks ahead. Press a week, coming or past, to mark it as away. Each picture marks when something runs out. Where they're crowded, press the count for the rest, or "See their names" for all of them.
 3. **Check the lines.** Each explains its quantity. Change the quantity or the size, or press the amount that's left to correct it, say how long it keeps, or join two names for one product.
 4. **Bring long-lasting goods forward** to earn free delivery, on your own shop's terms. If that takes some food, the page first asks how long it keeps. Then copy the shopping list.
 
@@ -60,6 +60,11 @@ It can also be copied from emails. There the last price is for the whole line, u
 **The totals are right.** It's proved that each line is priced at what you last paid for its size, and not at nothing if you've recently paid for the product, that the goods are the sum of the lines, and that the fee is added just when something is ordered and the goods fall short of free delivery.
 
 **Buying early always earns free delivery, for the least money.** It's proved that if any packs that may be brought forward would save the fee, without a guess about food, you're offered some that do, and that no others, in the size that each line has, cost less. Nothing else about the basket changes, and nothing is added until you turn it on.
+
+**No picture on the strip covers another.** Each stands over its own day, at one of three heights. Given the number of days that a picture spans, it's proved that none covers another or the line down to its day, that no count covers another, and that each product in the list for the strip either has one picture or is counted once, and is counted only if there's no room for it.
+
+- Making that list, and drawing the pictures and counts at those sizes, are only tested, in windows from 320 to 1,280 pixels wide. So is the van, which drives below the dates and covers none.
+- A picture spans two days, or four in a window of up to 832 pixels, where one that's a day from another is counted. A count stands over its first product's day, and takes in those of the next three days, or seven in a small window.
 
 ### Where the proofs stop
 
@@ -139,4 +144,4 @@ No reading of names is always right, so each of these is a simple rule with a li
 
 In site/src, rules/ has the estimates, the basket and their claims, and reading/ turns pasted text into purchases. Neither has vars or views, and rules/promises.stet is the place to start reading the claims. proofs/found, at the top, has saved proofs. state.stet has what's saved and what follows from it, and views/ draws the page.
 
-It uses Stet's look, icons, dialog, toasts, tooltips, combobox, uploads and data_table. It leaves out widgets/range_slider, which is for two thumbs, so the van is the browser's own slider. The product lines and the receipt are lists and not a data_table, since a line is a paragraph with a drawing, and the receipt is a short sum with nothing to sort or filter.
+It uses Stet's look, icons, dialog, toasts, tooltips, popovers, combobox, uploads and data_table. It leaves out widgets/range_slider, which is for two thumbs, so the van is the browser's own slider. The product lines and the receipt are lists and not a data_table, since a line is a paragraph with a drawing, and the receipt is a short sum with nothing to sort or filter.

@@ -30,9 +30,18 @@ spec fn clash(a: Picture, day: Int, lane: Int, width: Int) -> Bool {
   }
 }
 
+spec fn is_full(pictures: [Picture], day: Int, width: Int) -> Bool {
+  every lane in 0..lanes { any other in pictures { clash(other, day, lane, width) } }
+}
+
 fn free_lane(pictures: [Picture], day: Day, width: Int) -> Int? {
   for lane in 0..lanes {
-    if pictures.all(it => it.ending.day != day or it.lane != lane) { return lane }
+    is_free = pictures.all(it => {
+      gap = (it.ending.day - day).abs()
+      gap >= width or (it.lane != lane and (gap == 0 or 2 * gap >= width))
+    })
+
+    if is_free { return lane }
   }
 
   none
@@ -50,11 +59,32 @@ pub fn arrange(endings: [Ending], width: Size) -> Pins {
     every b in result.rests[..i] { (a.day - b.day).abs() >= 2 * width }
   }
 
+  // Each product has a picture or is counted, and is counted only if there's no room for one.
+  claim every ending: Ending {
+    endings.count(it => it == ending)
+      == result.pictures.count(it => it.ending == ending)
+        + result.rests.sum(rest => rest.endings.count(it => it == ending))
+  }
+
+  claim every rest in result.rests {
+    every it in rest.endings { is_full(result.pictures, it.day, width) }
+  }
+
   var pins = Pins {}
-  for ending in endings {
+  for done, ending in endings {
+    invariant every one: Ending {
+      endings[..done].count(it => it == one)
+        == pins.pictures.count(it => it.ending == one)
+          + pins.rests.sum(rest => rest.endings.count(it => it == one))
+    }
+
+    invariant every rest in pins.rests {
+      every it in rest.endings { is_full(pins.pictures, it.day, width) }
+    }
+
     if free_lane(pins.pictures, ending.day, width) is some(lane) {
       pins.pictures.push(Picture { ending, lane })
-    } else if pins.rests.find_where(rest => rest.day == ending.day) is some(at) {
+    } else if pins.rests.find_where(rest => (rest.day - ending.day).abs() < 2 * width) is some(at) {
       pins.rests[at].endings.push(ending)
     } else {
       pins.rests.push(Rest { day: ending.day, endings: [ending] })

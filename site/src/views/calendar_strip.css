@@ -9,7 +9,15 @@ p { margin: 0; color: var(--muted-foreground); }
 /* The strip has 70 days, as rules/horizon.stet says. */
 .strip { container-type: inline-size; --day: calc(100cqw / 70); --handle: 2.5rem; }
 
-.pins { position: relative; height: 4.25em; font-size: clamp(0.875rem, 2cqw, 1.25rem); }
+/* rules/pins.stet gives a picture --width days, in one of three lanes. An emoji is about 1.25em wide. */
+.pins {
+  --lane: 1.25em;
+  --foot: 0.5em;
+  --count: 1.5rem;
+  position: relative;
+  height: calc(var(--foot) + 3 * var(--lane) + var(--count));
+  font-size: min(clamp(0.875rem, 2cqw, 1.25rem), var(--width) * var(--day) / 1.35);
+}
 
 .pin {
   position: absolute;
@@ -18,14 +26,42 @@ p { margin: 0; color: var(--muted-foreground); }
   flex-direction: column;
   align-items: center;
   width: var(--day);
-  line-height: 1.2;
+  line-height: var(--lane);
   cursor: default;
   transition: filter 150ms, opacity 150ms;
 }
 
-.pin::after { content: ""; width: 1px; height: 0.5em; background: var(--muted-foreground); }
+.pin::after, .stem { content: ""; width: 1px; height: var(--foot); background: var(--muted-foreground); }
+.pin span, .stem { height: var(--lane); }
 .pin.later { filter: grayscale(1); opacity: 0.55; }
-.more { position: absolute; top: 0; font-size: 0.75rem; font-weight: 600; }
+
+.more {
+  position: absolute;
+  bottom: calc(var(--foot) + var(--lanes) * var(--lane) + 2px);
+  display: flex;
+  justify-content: center;
+  width: var(--day);
+}
+
+.count {
+  flex: none;
+  width: auto;
+  min-width: 1.5rem;
+  max-width: calc(2 * var(--width) * var(--day));
+  height: var(--count);
+  padding: 0 2px;
+  border-radius: 8px;
+  background: var(--well);
+  font-size: 0.6875rem;
+  font-weight: 600;
+  text-align: center;
+}
+
+.title { margin-bottom: 0.5rem; font-size: 0.875rem; font-weight: 600; }
+.names { display: grid; gap: 0.25rem; margin: 0; padding: 0; color: var(--foreground); font-size: 0.875rem; }
+.names li { display: flex; gap: 0.5rem; margin: 0; }
+.name { flex: 1; min-width: 0; overflow-wrap: anywhere; }
+.when { color: var(--muted-foreground); white-space: nowrap; }
 
 /* The dates have a row of their own, along the top, and the van drives below it. */
 .track { position: relative; --dates: 1.25rem; --height: calc(var(--dates) + 3rem); }

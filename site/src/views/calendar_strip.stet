@@ -1,9 +1,10 @@
 // The coming weeks, with the next delivery to drag along them and the weeks away to mark.
 import icons { Icon }
+import widgets/menus
 import ../reading/kinds
 import ../rules/calendar { Day, date_of, monday_of }
 import ../rules/lines { Line }
-import ../rules/pins { Ending, Picture }
+import ../rules/pins { Ending, Picture, Rest }
 import ../state
 import ./wording
 
@@ -117,17 +118,15 @@ view Pins() {
     }
   }
 
-  <div class="pins">
+  <div class="pins" style.--width={@width} style.--lanes={lanes_used(@arranged.pictures)}>
     for day in days_of(@arranged.pictures.map(it => it.ending)) {
       <Pin day={day} pictures={@arranged.pictures.filter(it => it.ending.day == day)}/>
     }
-    for rest in @arranged.rests {
-      <small class="more" style.left="{state.strip.percent_at(rest.day)}%">
-        "+{rest.endings.size}"
-      </small>
-    }
+    for rest in @arranged.rests { <More rest={rest}/> }
   </div>
 }
+
+fn lanes_used(pictures: [Picture]) -> Int { pictures.map(it => it.lane + 1).max() else 0 }
 
 view Pin(day: Day, pictures: List<Picture>) {
   live label = "Out by {wording.date(day, state.today)}: {names_on(day, @endings)}"
@@ -140,10 +139,38 @@ view Pin(day: Day, pictures: List<Picture>) {
     data-tip={@label}
     style.left="{state.strip.percent_at(day)}%"
   >
-    for picture in pictures key picture.lane {
-      <span>{kinds.guess(picture.ending.name).emoji}</span>
+    for lane in reverse 0..lanes_used(pictures) {
+      match pictures.first_where(it => it.lane == lane) {
+        some(picture) => <span>{kinds.guess(picture.ending.name).emoji}</span>
+        none => <div class="stem"></div>
+      }
     }
   </div>
+}
+
+view More(rest: Rest) {
+  live title = "{rest.endings.size} more from {wording.date(rest.day, state.today)}"
+
+  <div class="more" style.left="{state.strip.percent_at(rest.day)}%">
+    <menus.Popover class="plain count" aria-label={@title} popup_label={@title}>
+      view label() { "+{rest.endings.size}" }
+      <Names listed={rest.endings}/>
+    </menus.Popover>
+  </div>
+}
+
+// A touch screen shows no tooltips, so the names are in a list too.
+view Names(listed: List<Ending>) {
+  <p class="title">"When each runs out"</p>
+  <ul class="names">
+    for i, ending in listed key i {
+      <li>
+        <span aria-hidden="true">{kinds.guess(ending.name).emoji}</span>
+        <span class="name">{ending.name}</span>
+        <span class="when">{wording.date(ending.day, state.today)}</span>
+      </li>
+    }
+  </ul>
 }
 
 view WeekButton(monday: Day) {
@@ -175,7 +202,13 @@ view EarlierWeeks() {
 
   <p class="hint">
     "Drag the van to your next delivery. Each picture marks when something runs out. "
-    "Press a week if you'll be away. "
+    if not @endings.is_empty() {
+      <menus.Popover class="link" popup_label="When each runs out">
+        view label() { "See their names." }
+        <Names listed={@endings}/>
+      </menus.Popover>
+    }
+    " Press a week if you'll be away. "
     if since < this_week {
       <button class="link" aria-expanded={@is_open} on.click={@is_open = not @is_open}>
         "Were you away earlier?"

@@ -111,7 +111,7 @@ fn expect_clear_pictures(tab: BrowserTab) {
   pictures = tab.texts(css(".pin span")).filter(picture => not picture.is_empty())
   var boxes = pictures.map(picture => tab.bounding_box(css(".pin span", text: picture)))
   for n in 1..=tab.count(css(".more")) {
-    boxes.push(tab.bounding_box(css(":nth-child({n} of .more)")))
+    boxes.push(tab.bounding_box(css(":nth-child({n} of .more) .count")))
   }
 
   expect boxes.size > 1
@@ -176,9 +176,55 @@ fn open_running_out(days: [Int]) -> BrowserTab {
   open_with(rows.join("\n"))
 }
 
-test "twenty products that run out one a day can be told apart" {
+// Expects each product to have a picture over its own day, or else its name under a count.
+fn expect_all_found(tab: BrowserTab, days: [Int]) {
+  var counted = List<Text>()
+  for n in 1..=tab.count(css(".count")) {
+    count = css(":nth-child({n} of .more) .count")
+    tab.click(count)
+    names = tab.texts(css(".names .name"))
+    expect tab.texts(count) == ["+{names.size}"]
+    counted.append(names)
+    tab.press("escape")
+  }
+
+  pictures = tab.texts(css(".pin span"))
+  expect pictures.size + counted.size == days.size
+  for at, day in days {
+    picture = kinds.guess(goods[at]).emoji
+    expect pictures.has(picture) != counted.has(goods[at])
+    if not pictures.has(picture) { continue }
+    box = tab.bounding_box(css(".pin span", text: picture))
+    date = tab.bounding_box(css(".day:nth-child({day + 1})"))
+    expect date.x < box.x + box.width / 2.0 < date.x + date.width
+  }
+}
+
+test "twenty products that run out one a day can be told apart, and their names found" {
   set_time_limit(120s)
-  tab = open_running_out(List.filled_by(20, at => at + 1))
-  tab.resize(each(1280, 390), 800)
+  days = List.filled_by(20, at => at + 1)
+  tab = open_running_out(days)
+  (width, counts) = each((1280, 0), (390, 3))
+  tab.resize(width, 800)
+  expect tab.count(css(".count")) == counts
   expect_clear_pictures(tab)
+  expect_all_found(tab, days)
+
+  tab.click("See their names.")
+  expect tab.texts(css(".names .name")) == goods.map(name => Text(name))
+  expect tab.texts(css(".names .when")) == days.map(day => "Mar {day + 1}")
+}
+
+test "crowds at the strip's ends fit at any width" {
+  set_time_limit(120s)
+  days = [0, 0, 0, 0, 0, 1, 1, 4, 5, 5, 6, 6, 6, 8, 67, 68, 69, 69, 69, 69]
+  tab = open_running_out(days)
+  tab.resize(each(320, 832, 833, 1280), 800)
+  expect_clear_pictures(tab)
+  expect_all_found(tab, days)
+}
+
+test "a strip with no pictures offers no names" {
+  expect open_running_out([69]).is_visible("See their names.")
+  expect not open_running_out([70]).is_visible("See their names.")
 }
