@@ -78,6 +78,7 @@ pub fn arrange(endings: [Ending], width: Size) -> Pins {
           + pins.rests.sum(rest => rest.endings.count(it => it == one))
     }
 
+    // Pictures are only ever added, so a day that had no room never gains any.
     invariant every rest in pins.rests {
       every it in rest.endings { is_full(pins.pictures, it.day, width) }
     }
