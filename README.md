@@ -89,7 +89,7 @@ No reading of names is always right, so each of these is a simple rule with a li
 
 - Only a line with a date, or with a date's shape, can start or end an order. The shapes are a month's name next to a number, or with only "of" between them; exactly three numbers joined by "-", "/" or ".", where two have one or two digits and the other has at most four; and exactly two numbers of one or two digits, joined by "/". Any other line is an item, or is left out and listed by itself, and its order goes on.
 - A date keeps its shape with a time or a second date tied to it, as in "2/1/2027-10:00" or "2/1-2/3", and with spaces round both slashes, as in "30 / 02 / 2027".
-- The limit on shapes: an order number such as "12-34-5678" has one, and so does "2 may be substituted". "February the 2nd" and "02/2027" have none, so the items under them stay in the order before. Below a table, an email's line is still taken for a row if its commas put a price in the table's column for one.
+- The limit on shapes: an order number such as "12-34-5678" has one, and so does "2 may be substituted". "February the 2nd" and "02/2027" have none, so the items under them stay in the order before. So do those under a date whose numbers touch other marks or letters so that it isn't noticed, as in "February 2!" or "30FEB27". Below a table, an email's line is still taken for a row if its commas put a price in the table's column for one.
 - A line with the word "delivery", a date, no price and no other charge's word is a heading, wherever that word stands. One that begins with "Delivery" or "Your delivery" and has a full date may name a sum too, but not at its end.
 - A heading with a month and day but no year changes nothing if it follows a fully dated heading with no item between them. Otherwise its items are left out and listed. An item counts even if it's left out, so long as it has a price, a quantity, a weight or a volume.
 - Dates such as 4/1/2027 are all read the way round that leaves fewer impossible or over ten weeks ahead. If neither does, a box in the preview lets you choose. An upcoming order is left out until its day.
