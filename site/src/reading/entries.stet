@@ -61,7 +61,9 @@ fn product_key(words: [Text]) -> Text {
   if kept.is_empty() { words.join(" ") } else { kept.join(" ") }
 }
 
-fn key_of(label: Str) -> Text? { product_key(kinds.plain_words((try labels.read(label)).name)) }
+fn key_of(label: Str) -> Text? {
+  product_key(kinds.plain_words((try labels.read(label)).name))
+}
 
 pub fn Entry.purchase(self, today: Day, pints: Pints) -> Purchase {
   // A purchase has its line's date, quantity and size, and is never a charge or still to come.

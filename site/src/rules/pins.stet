@@ -31,7 +31,9 @@ spec fn clash(a: Picture, day: Int, lane: Int, width: Int) -> Bool {
 }
 
 spec fn is_full(pictures: [Picture], day: Int, width: Int) -> Bool {
-  every lane in 0..lanes { any other in pictures { clash(other, day, lane, width) } }
+  every lane in 0..lanes {
+    any other in pictures { clash(other, day, lane, width) }
+  }
 }
 
 fn free_lane(pictures: [Picture], day: Day, width: Int) -> Int? {
