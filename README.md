@@ -15,6 +15,7 @@ It opens on a sample household, so you can try everything first.
 2. **Drag the van** to your next delivery, up to ten calendar weeks ahead. Press a week, coming or past, to mark it as away. Each picture marks when something runs out. Where they're crowded, press the count for the rest, or "See their names" for all of them.
 3. **Check the lines.** Each explains its quantity. Change the quantity or the size, or press the amount that's left to correct it, say how long it keeps, or join two names for one product.
 4. **Bring long-lasting goods forward** to earn free delivery, on your own shop's terms. If that takes some food, the page first asks how long it keeps. Then copy the shopping list.
+5. **Press "I ordered this"** once you have, and the page stops asking for those things. Your recorded orders are listed under the basket. When you paste the shop's own copy of one, it takes that one's place.
 
 A history can be CSV or spreadsheet rows, where "Price" is for one pack and "Total" is for the line:
 
@@ -75,6 +76,24 @@ It can also be copied from emails. There the last price is for the whole line, u
 - Picking the cheapest size, applying what you set by hand to its line, the usual gap between orders, the warnings, saving, and all that the page shows are only tested. Whole baskets are also tested against a model that lives through each day.
 - Two conditions are checked at run time: a product has a purchase, and a basket isn't topped up twice.
 
+## Recorded orders and overlapping pastes
+
+**Recording.** "I ordered this" saves each line's product, size, quantity and price as today's order, and leaves your pasted text alone. It clears what you set by hand, and the van stays on its date. A second press that day adds to the same order, unless that's been replaced.
+
+- The packs go on top of what you last said was left, and what you say afterwards includes them.
+- A product's pace, sizes and prices go by its orders up to its latest pasted one, including any recorded on an earlier day. Its later recorded orders only add to what's left, and never give it a pace. For your usual gap, and for what you've stopped buying, a recorded order counts like any other.
+- Recorded orders follow joined names. "Forget everything" clears them, and your first paste clears those that you tried on the sample.
+
+**The shop's own copy wins.** All that's pasted for one day is one order. Oldest first, each replaces at most one recorded order: the latest that isn't yet replaced, is dated that day or up to six days before, and at least half of whose products it has. Joined names are one product. The whole recorded order then stops counting, for as long as the pasted one is in your history.
+
+- An upcoming order replaces nothing until its day, and one that already counted when you recorded never replaces that record.
+- The preview and the list say which is replaced by which. After "Keep both", that pasted order replaces nothing, until you take that back or remove the recorded order.
+- The limit: a different order that shares half the products is taken for the copy, until you choose "Keep both". A copy that's dated a week later, or before the day that you recorded, or that has under half the products by the same names, counts as well, until you remove the recorded order. So does one that's dated the day that you recorded, if you'd already pasted an order for that day.
+
+**Overlapping pastes.** A new part of your history begins at each table's header, and at each line of an email that starts an order. Purchases are alike if they have the same date, name, size, quantity and price per pack, before any names are joined. They count as many times as they stand in the one part that has most of them. The later extras are left out, and the preview lists them as repeats.
+
+- The limit: two real orders on one day that share a line need one heading. Rows that are pasted again without their header count twice, and so does a purchase that two exports give different dates, names or prices.
+
 ## How it reads names
 
 No reading of names is always right, so each of these is a simple rule with a limit. They're tested, and not proved.
@@ -87,7 +106,7 @@ No reading of names is always right, so each of these is a simple rule with a li
 
 **Dates.** In an email, a line with a date starts an order. If the date is impossible, the items under it are left out and listed.
 
-- Only a line with a date, or with a date's shape, can start or end an order. The shapes are a month's name next to a number, or with only "of" between them; exactly three numbers joined by "-", "/" or ".", where two have one or two digits and the other has at most four; and exactly two numbers of one or two digits, joined by "/". Any other line is an item, or is left out and listed by itself, and its order goes on.
+- That covers only the shapes that are noticed. Only a line with a date, or with a date's shape, can start or end an order. The shapes are a month's name next to a number, or with only "of" between them; exactly three numbers joined by "-", "/" or ".", where two have one or two digits and the other has at most four; and exactly two numbers of one or two digits, joined by "/". Any other line is an item, or is left out and listed by itself, and its order goes on.
 - A date keeps its shape with a time or a second date tied to it, as in "2/1/2027-10:00" or "2/1-2/3", and with spaces round both slashes, as in "30 / 02 / 2027".
 - The limit on shapes: an order number such as "12-34-5678" has one, and so does "2 may be substituted". "February the 2nd" and "02/2027" have none, so the items under them stay in the order before. So do those under a date whose numbers touch other marks or letters so that it isn't noticed, as in "February 2!" or "30FEB27". Below a table, an email's line is still taken for a row if its commas put a price in the table's column for one.
 - A line with the word "delivery", a date, no price and no other charge's word is a heading, wherever that word stands. One that begins with "Delivery" or "Your delivery" and has a full date may name a sum too, but not at its end.
@@ -138,7 +157,7 @@ No reading of names is always right, so each of these is a simple rule with a li
 - Needed packs that might expire get a warning and aren't removed. Food at home that might have expired also gets a warning, and still counts until you correct it.
 - Only packs that you'd open within 60 days at home after the next delivery are brought forward. If they can't reach free delivery, none is.
 - Quantities and sizes set by hand are cleared when the date of the history's latest order changes, by a paste or because an upcoming order's day has come. What you tried on the sample is cleared at your first paste.
-- A history can be up to 500 KB, in one currency ($, £ or €). It can mix tables and emails. An order that's pasted twice counts twice. If another tab changes the orders while you're editing them, the dialog warns you.
+- A history can be up to 500 KB, in one currency ($, £ or €). It can mix tables and emails. If another tab changes the orders while you're editing them, the dialog warns you.
 
 ## The code
 
