@@ -20,6 +20,7 @@ pub table Problem | message: Str {
   bad_label       | "It has no name, or a size that no pack could be."
   extra_cells     | "It has more cells than the header. A name with a comma needs quotes."
   not_goods       | "It looks like a heading, a charge or a total."
+  repeat          | "It's a repeat of a purchase in an earlier table or email."
 }
 
 pub type Price = each(Money) | total(Money)

@@ -200,12 +200,12 @@ test "a line with a size or a quantity, or with no whole word for a charge, is a
     Acme {word} 1000 ct $3
     Acme {word} eggs 12 $3
     1 x Acme {word} $3
-    Jan 4, 2027 1 x Acme {word} $3
+    Jan 4, 2027 1 x Acme {word} $4
     Acme {word}ly $3
     Acme Mc{word} $3
     Date,Item,Size,Qty,Price,Note
-    2027-01-04,Acme {word},500 g,,3
-    2027-01-04,Acme {word},,1,3
+    2027-01-04,Acme {word},500 g,,5
+    2027-01-04,Acme {word},,1,5
     2027-01-04,Acme,,,3,{word}
     """
 
@@ -495,7 +495,7 @@ test "a vague title is used if there's no other" {
     == ["2027-01-04|soap||2|3.00"]
 }
 
-test "tables and emails are read the same together as apart" (picks: List<u8>) {
+test "tables and emails are read the same together as apart, and each just once" (picks: List<u8>) {
   pieces = [
     "Date,Item,Qty,Price\n2027-01-04,Soap,1,2\n,Tea,2,3",
     "Order ID,Product,Size,Date,Total\n7,Rice,1 kg,2027-01-11,4.00",
@@ -506,7 +506,8 @@ test "tables and emails are read the same together as apart" (picks: List<u8>) {
   ]
 
   picked = picks.map(pick => pieces[pick % pieces.size])
-  expect purchases(picked.join("\n")) == picked.flat_map(piece => purchases(piece))
+  once_each = Set.of(picked.map(piece => Text(piece))).keys()
+  expect purchases(picked.join("\n")) == once_each.flat_map(piece => purchases(piece))
   expect picked.all(piece => problems(piece) == [])
 }
 
@@ -588,9 +589,10 @@ test "each item has the date of its own heading, or is listed as left out" (
         follows_date = false
       }
       :item => {
-        lines.push("Soap $2")
+        // Each has its own price, so that none is a repeat.
+        lines.push("Soap ${lines.size + 3}")
         match day {
-          some(number) => expected.push("2027-02-{number.zero_pad(2)}|soap||1|2.00")
+          some(number) => expected.push("2027-02-{number.zero_pad(2)}|soap||1|{lines.size + 2}.00")
           none => left_out.push(lines.size)
         }
 
@@ -661,7 +663,7 @@ test "a volume is its legal size where the history's currency is used" (n: Sever
       if unit == "gallon" { labels.push(("Milk gallon", 2)) }
       for (label, halves) in labels {
         for (sign, exact) in [("$", american), ("€", american), ("£", british)] {
-          text = "Jan 4, 2027\n{label} {sign}1\nDate,Item,Price\n2027-01-04,{label},1"
+          text = "Jan 4, 2027\n{label} {sign}1\nDate,Item,Price\n2027-01-05,{label},1"
           wanted = halves * exact / 2
           is_right = read(text, today, false).purchases
             .map(it => (1_000 * it.size.amount - wanted).abs() * 50_000 <= wanted)
@@ -910,4 +912,91 @@ test "what was saved for a product that has gone doesn't go to one whose Qty loo
   corrections.set_shelf_life("2 milk", 30)
   found = read("Jan 4, 2027\nQty 2 Milk 1 L $3", today, false).purchases
   expect found.map(it => it.product) == ["milk"] and corrections.outdated_keys(found).is_empty()
+}
+
+test "a purchase is a repeat just if its date, name, size, quantity and price are all the same" {
+  (row, is_alike) = each(
+    ("2027-01-04,Coffee 250 g,2,6.00", true),
+    ("Jan 4 2027,COFFEES (0.25 kg),2,$6", true),
+    ("2027-01-05,Coffee 250 g,2,6.00", false),
+    ("2027-01-04,Roast 250 g,2,6.00", false),
+    ("2027-01-04,Coffee 500 g,2,6.00", false),
+    ("2027-01-04,Coffee 2 x 125 g,2,6.00", false),
+    ("2027-01-04,Coffee 250 g,1,6.00", false),
+    ("2027-01-04,Coffee 250 g,2,6.01", false),
+  )
+
+  text = "Jan 4, 2027\n2 x Coffee 250 g $12.00\nDate,Item,Qty,Price\n{row}"
+  expect purchases(text).size == if is_alike { 1 } else { 2 }
+  expect problems(text) == if is_alike { [(4, :repeat)] } else { [] }
+}
+
+test "a part begins at a header, or at a line that starts an order, and nowhere else" {
+  (text, repeated) = each(
+    ("Jan 4, 2027\nTea $3\n\nThank you\nPaid on Jan 4, 2027\nTea $3", false),
+    ("Jan 4, 2027\nTea $3\nOrder placed Jan 4, 2027, total $3.00\nTea $3", true),
+    ("2027-01-04 Tea $3\n2027-01-04 Tea $3", true),
+    ("2027-01-04,Tea,3\n2027-01-05,Soap,2\n2027-01-04,Tea,3", false),
+    ("2027-01-04,Tea,3\nDate,Item,Price\n2027-01-04,Tea,3", true),
+  )
+
+  expect problems(text).any(((_, problem)) => problem == :repeat) == repeated
+}
+
+type Pick = Int where 0 <= it < 4
+type Parts = List<List<Pick>> where it.size <= 5
+
+test "alike purchases count as often as one part has them, and the later extras are listed" (
+  parts: Parts,
+) {
+  var lines = List<Text>()
+  var so_far = List<Pick>()
+  var kept = List<Text>()
+  var extras = List<(Int, Problem)>()
+  for at, part in parts {
+    is_table = at % 2 == 0
+    lines.push(if is_table { "Date,Item,Qty,Price" } else { "Jan 4, 2027" })
+    for pick in part {
+      lines.push(if is_table { "2027-01-04,Tea,2,{pick}" } else { "2 x Tea ${2 * pick}" })
+      so_far.push(pick)
+      if parts.any(other => other.count(it => it == pick) >= so_far.count(it => it == pick)) {
+        kept.push("2027-01-04|tea||2|{pick}.00")
+      } else {
+        extras.push((lines.size, :repeat))
+      }
+    }
+  }
+
+  expect purchases(lines.join("\n")) == kept
+  expect problems(lines.join("\n")) == extras
+}
+
+// Some of these disagree about which way round the dates are, and one begins in mid-order.
+const pastes = [
+  "Date,Item,Qty,Price\n2027-01-04,Soap,1,2\n,Tea,2,3\n2027-01-04,Soap,1,2",
+  "Date,Item,Qty,Price\n,Rice,1,4\n2027-01-11,Tea,2,3",
+  "Date,Item,Price\n25/1/2027,Oats,4\n1/2/2027,Tea,3",
+  "1/25/2027\nOats $4",
+  "15/3/2027\nTea $3",
+  "Order placed January 4, 2027\nDelivered January 5\nSoap $2\n2 x Tea $6\nTotal $8",
+  "2027-02-01 Tea $3\n2027-02-01 Soap $2",
+]
+
+test "pasting a table or an email again changes no purchase" (picks: List<u8>, again: u8) {
+  if picks.is_empty() { return }
+  picked = picks.map(pick => pastes[pick % pastes.size])
+  text = picked.join("\n")
+  is_day_first = each(false, true)
+  expect purchases("{text}\n{picked[again % picked.size]}", is_day_first: is_day_first)
+    == purchases(text, is_day_first: is_day_first)
+}
+
+test "a row with no date still belongs to the order above a repeated header" {
+  text = "Date,Item,Price\n2027-01-04,Soap,2\nDate,Item,Price\n,Tea,3"
+  expect purchases(text) == ["2027-01-04|soap||1|2.00", "2027-01-04|tea||1|3.00"]
+}
+
+test "a repeat is no sign that its date is the other way round" {
+  found = read("2027-01-02,Tea,3\nDate,Item,Price\n1/2/2027,Tea,3", today, false)
+  expect found.purchases.size == 1 and found.has_unclear_dates
 }

@@ -129,8 +129,15 @@ fn find_date(words: [Str], is_day_first: Bool) -> dates.Found? {
   if dates.has_date(unicode.words(stated.rest())) { found } else { none }
 }
 
-// The order that the next item belongs to.
-pub data Order { day: Day? = none, has_items: Bool = false, is_in_table: Bool = false }
+// The order that the next item belongs to. `part` counts the headers and headings so far.
+pub data Order {
+  day: Day? = none,
+  has_items: Bool = false,
+  is_in_table: Bool = false,
+  part: Int = 0,
+}
+
+fn Order.start(edit self, day: Day?) { self = Order { day, part: @part + 1 } }
 
 // An item counts even if it's then left out, as one with no price is.
 fn Order.note_any_item(edit self, words: [Str]) {
@@ -170,7 +177,7 @@ pub fn read(line: Str, edit order: Order, is_day_first: Bool) -> Entry? {
   dated = if is_dated_first { own } else { words[..] }
   date = find_date(dated, is_day_first)
   if date is some(found) and found.start == 0 {
-    order = Order { day: found.day }
+    order.start(found.day)
     if found.end == words.size or is_delivery { return none }
     if is_charge(words[found.end..]) { fail Problem.not_goods }
     order.note_any_item(words[found.end..])
@@ -180,7 +187,7 @@ pub fn read(line: Str, edit order: Order, is_day_first: Bool) -> Entry? {
   is_heading = line.trim().lower_ascii().starts_with("order")
   item = if is_heading { none } else { read_item(words, order.day) }
   if date is some(found) {
-    order = Order { day: found.day }
+    order.start(found.day)
   } else if item is some(it) and not reads_as_charge and not is_named_by_day(it.label) {
     order.note_any_item(words)
     return item
@@ -190,7 +197,7 @@ pub fn read(line: Str, edit order: Order, is_day_first: Bool) -> Entry? {
     fail Problem.no_price
   } else if not order.is_continued_by(dated) {
     // The items under a date that can't be read mustn't join the order before.
-    order = Order {}
+    order.start(none)
     fail Problem.no_date
   }
 
