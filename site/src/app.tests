@@ -1,6 +1,6 @@
 import test_tabs { css, open_tab }
 import ./rules/calendar { date_of }
-import ./visits { open_with, ordered, sums }
+import ./visits { open_topped_up, open_with, ordered, receipt, sums }
 
 with test_tabs
 
@@ -29,6 +29,12 @@ test "each line is priced and explained" {
       + "What's left lasts until Apr 10.",
     "Bought only once, on Jan 30, so there's no pace to go by.",
   ]
+}
+
+test "the receipt shows each line's size, if it has one" {
+  expect receipt(open_topped_up("23"))
+    == ["6 × Milk 1 L", "1 × Coffee 0.5 kg", "1 × Soap 500 ml 1 early"]
+  expect receipt(open_with("2027-01-04,Sponge,2.00\n2027-02-01,Sponge,2.00")) == ["1 × Sponge"]
 }
 
 test "a single order makes an empty basket, with no fee" {

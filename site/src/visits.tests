@@ -23,7 +23,17 @@ pub fn open_with(text: Str = orders) -> BrowserTab {
   tab
 }
 
-pub fn ordered(tab: BrowserTab) -> List<Text> { tab.texts(css("#ordered dt")) }
+pub fn receipt(tab: BrowserTab) -> List<Text> { tab.texts(css("#ordered dt")) }
+
+// Returns the receipt's lines without their sizes.
+pub fn ordered(tab: BrowserTab) -> List<Text> {
+  var lines = List<Text>()
+  for piece in tab.texts(css("#ordered .goods, #ordered .badge")) {
+    if piece.contains(" × ") { lines.push(piece) } else { lines[lines.size - 1].add(" {piece}") }
+  }
+
+  lines
+}
 
 // Returns the goods, the delivery and the total.
 pub fn sums(tab: BrowserTab) -> List<Text> { tab.texts(css("#sums dd")) }

@@ -5,6 +5,7 @@ dl:empty { display: none; }
 dl > div { display: flex; justify-content: space-between; gap: 1rem; }
 dt, dd { margin: 0; color: inherit; font: inherit; }
 dt { overflow-wrap: anywhere; }
+.size { white-space: nowrap; }
 #ordered { padding-bottom: 1rem; border-bottom: 2px dashed var(--border); color: var(--muted-foreground); }
 .total { margin-top: 0.25rem; font: 700 1.5rem var(--font-heading); }
 

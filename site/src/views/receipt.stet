@@ -29,7 +29,8 @@ pub view Receipt() {
         for line in order.lines if line.packs() > 0 key line.key() {
           <div>
             <dt>
-              "{line.packs()} × {line.name()}"
+              <span class="goods">"{line.packs()} × {line.name()}"</span>
+              if not line.pack.label.is_empty() { " " <span class="size">{line.pack.label}</span> }
               if line.forward > 0 {
                 " " <span class="badge warning">"{line.forward} early"</span>
               }
