@@ -19,6 +19,16 @@ pub fn bought(
   Purchase { day, product: name, name, label: name, size, packs, price }
 }
 
+pub fn recorded(
+  day: Day,
+  size: PackSize,
+  packs: Size = 1,
+  price: Money = 5,
+  press: Int = 1,
+) -> Purchase {
+  Purchase { ..bought(day, size, packs: packs, price: price), source: :recorded(press) }
+}
+
 // This is a Monday.
 pub const today = 32
 

@@ -30,6 +30,8 @@ pub data Count {
   // Whether the history already had an order of the product on that day. If it didn't, one that is
   // pasted later came after the count, and adds to it.
   includes_days_order: Bool = false,
+  // How many times she had pressed "I ordered this". The count includes what those recorded.
+  presses: Int = 0,
 }
 
 Count is Json
@@ -40,7 +42,7 @@ pub data Level { day: Day, amount: Amount }
 pub data Forecast { supply: Supply, levels: List<Level>, is_counted: Bool }
 
 // The reasons for making no forecast.
-pub type Doubt = bought_once | impossible_amounts | too_soon | lapsed
+pub type Doubt = bought_once | never_pasted | pasted_once | impossible_amounts | too_soon | lapsed
 
 pub type Outlook = known(Forecast) | unknown(Doubt)
 
@@ -48,24 +50,33 @@ pub type Outlook = known(Forecast) | unknown(Doubt)
 pub data Timeline { calendar: Calendar, today: Day, last_order: Day }
 
 pub fn recent_purchases(product: Product) -> List<Purchase> {
-  // A purchase is recent if fewer than eight of the product's orders came after it.
-  claim result == product.purchases.filter(purchase => {
-    products.order_days(product.purchases).count(day => day > purchase.day) < recent_orders
+  // A purchase in the product's basis is recent if fewer than eight of its orders came after it.
+  claim result == product.basis.filter(purchase => {
+    products.order_days(product.basis).count(day => day > purchase.day) < recent_orders
   })
 
-  claim result.last() == product.latest()
-  claim every purchase in result { result[0].day <= purchase.day <= product.latest().day }
+  claim result.last() == product.latest_in_basis()
+  claim every purchase in result {
+    result[0].day <= purchase.day <= product.latest_in_basis().day
+  }
 
-  days = products.order_days(product.purchases)
+  days = products.order_days(product.basis)
   since = days[max(0, days.size - recent_orders)]
-  prove every purchase in product.purchases {
+  prove every purchase in product.basis {
     (days.count(day => day > purchase.day) < recent_orders) == (purchase.day >= since)
   } by {
     if days.find(purchase.day) is some(at) { count_of_later_days(days, at) }
   }
 
-  proof filter_keeps_last(product.purchases, purchase => purchase.day >= since)
-  product.purchases.filter(purchase => purchase.day >= since)
+  proof filter_keeps_last(product.basis, purchase => purchase.day >= since)
+  product.basis.filter(purchase => purchase.day >= since)
+}
+
+// Returns the purchases that what's left is worked out from.
+pub fn stocked_purchases(product: Product) -> List<Purchase> {
+  claim result == recent_purchases(product) + product.recorded_since
+
+  recent_purchases(product) + product.recorded_since
 }
 
 proof fn filter_keeps_last(purchases: [Purchase], keeps: fn(Purchase) -> Bool) {
@@ -95,29 +106,42 @@ fn total_amount(purchases: [Purchase], product: Product) -> Int {
   purchases.sum(it => product.amount_of(it))
 }
 
+// Returns what these purchases hold, or none if that's too much to be right.
+fn possible_total(purchases: [Purchase], product: Product) -> Int? {
+  spec held = total_held(purchases, product)
+  claim if held <= max_amount_observed { result == held } else { result is none }
+
+  if purchases.any(it => it.packs > max_amount_observed / product.amount_in(it.size)) {
+    return none
+  }
+
+  total = total_amount(purchases, product)
+  if total <= max_amount_observed { total } else { none }
+}
+
 fn has_possible_amounts(product: Product, recent: [Purchase]) -> Bool {
   spec held = total_held(recent, product)
   claim result
     == (held <= max_amount_observed
-      and recent.all(it => held <= max_packs_observed * product.held_by(it.size)))
+      and recent.all(it => held <= max_packs_observed * product.held_by(it.size))
+      and total_held(product.recorded_since, product) <= max_amount_observed)
 
-  if recent.any(it => product.amount_of(it) > max_amount_observed) { return false }
-  total = total_amount(recent, product)
-  total <= max_amount_observed
-    and recent.all(it => total <= max_packs_observed * product.amount_in(it.size))
+  total = possible_total(recent, product) else return false
+  recent.all(it => total <= max_packs_observed * product.amount_in(it.size))
+    and possible_total(product.recorded_since, product) is not none
 }
 
 // What was bought before the latest order is taken to have been used by the time of that order.
 fn pace_of(product: Product, recent: [Purchase], calendar: Calendar) -> Pace? {
-  spec observed = days_at_home(calendar, recent[0].day, product.latest().day)
+  spec observed = days_at_home(calendar, recent[0].day, product.latest_in_basis().day)
   claim (result is none) == (observed < min_days_observed)
   claim if result is some(pace) { pace.days == observed }
   claim if result is some(pace) {
-    earlier = recent.filter(purchase => purchase.day < product.latest().day)
+    earlier = recent.filter(purchase => purchase.day < product.latest_in_basis().day)
     pace.amount == total_held(earlier, product)
   }
 
-  last_day = product.latest().day
+  last_day = product.latest_in_basis().day
   days = calendar.home_days(recent[0].day, last_day)
   if days < min_days_observed { return none }
   used = recent.filter(purchase => purchase.day < last_day)
@@ -173,9 +197,17 @@ pub fn Level.left_on(self, day: Day, pace: Pace, calendar: Calendar) -> Amount {
 }
 
 fn Count.includes(self, purchase: Purchase) -> Bool {
-  claim result == if purchase.day == @day { @includes_days_order } else { purchase.day < @day }
+  claim if purchase.day != @day { result == (purchase.day < @day) }
+  claim if purchase.day == @day and purchase.source == :pasted { result == @includes_days_order }
+  claim if purchase.day == @day and purchase.source is :recorded(press) {
+    result == (press <= @presses)
+  }
 
-  purchase.day < @day or (purchase.day == @day and @includes_days_order)
+  if purchase.day != @day { return purchase.day < @day }
+  match purchase.source {
+    :pasted => @includes_days_order
+    :recorded(press) => press <= @presses
+  }
 }
 
 // A count that was saved with no noun was in that of the latest pack with a count.
@@ -265,17 +297,22 @@ fn has_lapsed(latest: Level, pace: Pace, timeline: Timeline) -> Bool {
 pub fn estimate(product: Product, last_count: Count?, timeline: Timeline) -> Outlook {
   claim (result is :unknown(:bought_once)) == product.is_bought_once()
 
+  // Recording gives no pace to a product that has none from its pasted orders.
+  spec has_two_orders = not product.is_bought_once()
+    and not product.is_never_pasted()
+    and not products.are_one_occasion(product.basis)
+  claim has_two_orders == (result is not :unknown(:bought_once | :never_pasted | :pasted_once))
+
   spec orders = recent_purchases(product)
-  spec observed = days_at_home(timeline.calendar, orders[0].day, product.latest().day)
+  spec observed = days_at_home(timeline.calendar, orders[0].day, product.latest_in_basis().day)
   spec is_possible = has_possible_amounts(product, orders)
-  claim (result is :unknown(:impossible_amounts))
-    == (not product.is_bought_once() and not is_possible)
+  claim (result is :unknown(:impossible_amounts)) == (has_two_orders and not is_possible)
   claim (result is :unknown(:too_soon))
-    == (not product.is_bought_once() and is_possible and observed < min_days_observed)
+    == (has_two_orders and is_possible and observed < min_days_observed)
 
   // The pace is what was bought before the latest order, over the days at home until that order.
   claim if result is :known(found) {
-    earlier = orders.filter(purchase => purchase.day < product.latest().day)
+    earlier = orders.filter(purchase => purchase.day < product.latest_in_basis().day)
     found.supply.pace.days == observed and found.supply.pace.amount == total_held(earlier, product)
   }
 
@@ -291,14 +328,15 @@ pub fn estimate(product: Product, last_count: Count?, timeline: Timeline) -> Out
   claim if result is :known(found) {
     (rate, weeks) = (found.supply.pace, timeline.calendar)
     found.supply.left
-      == latest_stock(product, orders, usable, rate, weeks).left_on(timeline.today, rate, weeks)
+      == latest_stock(product, stocked_purchases(product), usable, rate, weeks)
+        .left_on(timeline.today, rate, weeks)
   }
 
   // If she counted today, and has bought none since, what's left is just what she said.
   claim if result is :known(found)
       and usable is some(it)
       and it.day == timeline.today
-      and it.includes(product.latest()) {
+      and product.purchases.all(purchase => it.includes(purchase)) {
     found.supply.left == it.amount
   }
 
@@ -309,29 +347,19 @@ pub fn estimate(product: Product, last_count: Count?, timeline: Timeline) -> Out
   }
 
   if product.is_bought_once() { return :unknown(:bought_once) }
+  if product.is_never_pasted() { return :unknown(:never_pasted) }
+  if products.are_one_occasion(product.basis) { return :unknown(:pasted_once) }
   recent = recent_purchases(product)
   if not has_possible_amounts(product, recent) { return :unknown(:impossible_amounts) }
   pace = pace_of(product, recent, timeline.calendar) else return :unknown(:too_soon)
 
   count = if last_count is some(it) and it.applies_to(product, recent) { last_count } else { none }
-  levels = levels_of(product, recent, count, pace, timeline.calendar)
+  stocked = stocked_purchases(product)
+  levels = levels_of(product, stocked, count, pace, timeline.calendar)
   latest = levels[levels.size - 1]
-  prove if count is some(it) and it.includes(product.latest()) {
-    recent.filter(purchase => not it.includes(purchase)).is_empty()
-  }
-
-  prove if count is some(it) and not it.includes(product.latest()) {
-    recent.filter(purchase => not it.includes(purchase)).last() == product.latest()
-  } by {
-    if count is some(it) {
-      filter_keeps_last(recent, purchase => not it.includes(purchase))
-    }
-  }
-
-  prove latest.day == max(product.latest().day, count?.day else product.latest().day)
   if has_lapsed(latest, pace, timeline) { return :unknown(:lapsed) }
 
   left = latest.left_on(timeline.today, pace, timeline.calendar)
-  is_counted = count?.includes(product.latest()) else false
+  is_counted = count is some(it) and stocked.all(purchase => it.includes(purchase))
   :known(Forecast { supply: Supply { pace, left }, levels, is_counted })
 }

@@ -1,4 +1,4 @@
-import ./fixtures { bought, grams }
+import ./fixtures { bought, grams, recorded }
 
 fn outlook(
   purchases: [Purchase],
@@ -100,4 +100,51 @@ test "no pace is guessed from amounts that no household could have bought" {
   sacks = bought(0, grams(100_000), packs: 9_999)
   expect outlook([sacks, bought(9, grams(100_000))], 9) is :known(_)
   expect outlook([sacks, bought(9, grams(100_000), packs: 2)], 9) == :unknown(:impossible_amounts)
+}
+
+test "what's recorded since the latest pasted order only adds to what's left" {
+  early = steady() + [recorded(24, grams(500))]
+  expect figures(outlook(early, 26)) == (25, 850)
+
+  // Once a later order is pasted, it's 1,500 g in 30 days.
+  expect figures(outlook(early + [bought(30, grams(500))], 30)) == (50, 1_000)
+}
+
+test "recorded orders don't push pasted ones out of the latest eight" {
+  weekly = List.filled_by(9, i => recorded(21 + i, grams(100)))
+  expect figures(outlook(steady() + weekly, 30)) == (25, 1_150)
+}
+
+test "a recorded size doesn't change what a pack with no size is taken to hold" {
+  pasted = [bought(0, grams(100)), bought(10, sizes.unlabeled), bought(20, grams(500))]
+  expect figures(outlook(pasted, 20)).0 == 30
+  expect figures(outlook(pasted + [recorded(25, grams(100))], 25)).0 == 30
+}
+
+test "recorded orders give no pace to a product that has none without them" {
+  later = [recorded(30, grams(500)), recorded(60, grams(500))]
+  expect outlook(later, 99) == :unknown(:never_pasted)
+  expect outlook([bought(0, grams(500))] + later, 99) == :unknown(:pasted_once)
+  expect outlook([bought(0, grams(5), price: 0), bought(9, grams(5))] + later, 99)
+    == :unknown(:pasted_once)
+  expect outlook([bought(0, grams(5)), bought(6, grams(5))] + later, 99) == :unknown(:too_soon)
+}
+
+test "a count includes just the presses that came before it, even on one day" {
+  twice = steady() + [recorded(30, grams(100), press: 4), recorded(30, grams(20), press: 5)]
+  (presses, left) = each((3, 123), (4, 23), (5, 3))
+  found =
+    outlook(twice, 30, count: Count { day: 30, amount: 3_000, includes_days_order: true, presses })
+  expect figures(found) == (25, left)
+  expect found is :known(it) and it.is_counted == (presses == 5)
+}
+
+test "a recorded order brings back a product that had lapsed" {
+  expect figures(outlook(steady() + [recorded(400, grams(500))], 400, last_order: 400)) == (25, 500)
+}
+
+test "recorded amounts that no household could have bought give no estimate" {
+  heap = recorded(30, grams(100_000), packs: each(10_001, 1_000_000_000))
+  expect outlook(steady() + [heap], 30) == :unknown(:impossible_amounts)
+  expect outlook(steady() + [heap, bought(40, grams(500))], 40) == :unknown(:impossible_amounts)
 }

@@ -70,7 +70,7 @@ pub fn Item.new(
 
 // Returns the label of each recent size that had to be counted as the product's reference.
 pub fn Item.assumed_sizes(self) -> List<Text> {
-  spec recent = forecast.recent_purchases(@product)
+  spec recent = forecast.stocked_purchases(@product)
   claim every label: Text {
     result.has(label) == recent.any(it => it.size.label == label and @product.assumes(it.size))
   }
@@ -83,7 +83,7 @@ pub fn Item.assumed_sizes(self) -> List<Text> {
   }
 
   var labels = List<Text>()
-  for purchase in forecast.recent_purchases(@product) {
+  for purchase in forecast.stocked_purchases(@product) {
     if @product.assumes(purchase.size) and not labels.has(purchase.size.label) {
       labels.push(purchase.size.label)
     }

@@ -68,3 +68,13 @@ test "a free pack adds to the supply, and leaves its size at the price that she 
 test "a history with no prices still fills the basket" {
   expect line_for(ten_grams_a_day(price: 0), 31).packs() == 2
 }
+
+test "sizes and prices go by the orders up to the latest pasted one" {
+  purchases = [
+    bought(2, grams(200), price: 4),
+    fixtures.recorded(12, grams(300), price: 6),
+    bought(22, grams(200)),
+  ]
+  line = line_for(purchases + [fixtures.recorded(30, grams(each(200, 900)), price: 1)], 20)
+  expect line.item.packs.map(pack => "{pack.label} {pack.price}") == ["200 g 5.00", "300 g 6.00"]
+}

@@ -4,6 +4,9 @@ import ./sizes { Amount, PackSize }
 
 pub type Money = Decimal(2)
 
+// The presses of "I ordered this" are numbered from 1, to tell whether a count came after one.
+pub type Source = pasted | recorded(press: Int)
+
 // One line of a past order.
 pub data Purchase {
   day: Day,
@@ -18,7 +21,10 @@ pub data Purchase {
   packs: Size,
   // The price of one pack.
   price: Money,
+  source: Source = :pasted,
 } where packs > 0
+
+pub fn Purchase.is_recorded(self) -> Bool { @source is :recorded(_) }
 
 // A size that can go in the basket, at the price that was last paid for it.
 pub data Pack { label: Text, amount: Amount, price: Money } where amount > 0
@@ -26,17 +32,35 @@ pub data Pack { label: Text, amount: Amount, price: Money } where amount > 0
 pub type Product {
   pub readonly key: Text,
   pub readonly purchases: List<Purchase>,
+  // The purchases up to the latest pasted order, which its pace, sizes and prices go by.
+  pub readonly basis: List<Purchase>,
+  // The other purchases, which only add to what's left.
+  pub readonly recorded_since: List<Purchase>,
   // The size that the others are measured against.
   pub readonly reference: PackSize,
   pub readonly has_rolls: Bool,
-} where purchases.size > 0
+} where purchases.size > 0 and basis.size > 0
   // The purchases are in order, oldest first.
-  claim every i in 0..@purchases.size {
-    every j in 0..i { @purchases[j].day <= @purchases[i].day }
-  }
-  claim @has_rolls == @purchases.any(it => it.size.noun == :rolls)
+  claim are_in_order(@purchases)
+  claim @basis == @purchases.filter(it => not is_recorded_since(it, @purchases))
+  claim @recorded_since == @purchases.filter(it => is_recorded_since(it, @purchases))
+  claim @has_rolls == @basis.any(it => it.size.noun == :rolls)
   // Sheets never set what a product in rolls is measured by.
   claim not @has_rolls or @reference.noun != :sheets
+
+pub spec fn are_in_order(purchases: [Purchase]) -> Bool {
+  every i in 0..purchases.size {
+    every j in 0..i { purchases[j].day <= purchases[i].day }
+  }
+}
+
+// Whether a purchase was recorded on or after the day of its product's latest pasted order. If none
+// was pasted, the recorded ones have to give its sizes and prices.
+pub spec fn is_recorded_since(purchase: Purchase, own: [Purchase]) -> Bool {
+  purchase.is_recorded()
+    and own.any(it => not it.is_recorded())
+    and own.all(it => it.is_recorded() or it.day <= purchase.day)
+}
 
 // Puts every purchase with the others of its product, whatever their sizes.
 fn group(purchases: [Purchase]) -> Map<Text, List<Purchase>> {
@@ -55,19 +79,25 @@ pub fn Product.new(key: Str, purchases: [Purchase]) -> Product {
   claim result.key == key and is_permutation(result.purchases, purchases)
 
   // It's measured by a size that was bought. A weight or volume is preferred, and then a count.
-  claim purchases.any(purchase => purchase.size == result.reference)
-  claim every purchase in purchases {
+  claim result.basis.any(purchase => purchase.size == result.reference)
+  claim every purchase in result.basis {
     Int(purchase.size.unit.scale) <= Int(result.reference.unit.scale)
   }
 
+  in_order = purchases.sorted_by(purchase => purchase.day)
+  last_pasted = in_order.last_where(it => not it.is_recorded())?.day else Int.max_value()
+  basis = in_order.filter(it => not it.is_recorded() or it.day < last_pasted)
+
   // The latest of the sizes that say the most is the best one to measure by.
-  has_rolls = purchases.any(purchase => purchase.size.noun == :rolls)
-  clearest = purchases.max_by(
+  has_rolls = basis.any(purchase => purchase.size.noun == :rolls)
+  clearest = basis.max_by(
     it => (Int(it.size.unit.scale), not (has_rolls and it.size.noun == :sheets), it.day)
   ) else panic("a product has a purchase")
   Product {
     key,
-    purchases: purchases.sorted_by(purchase => purchase.day),
+    purchases: in_order,
+    basis,
+    recorded_since: in_order.filter(it => it.is_recorded() and it.day >= last_pasted),
     reference: clearest.size,
     has_rolls,
   }
@@ -93,6 +123,12 @@ pub fn Product.latest(self) -> read Purchase {
   @purchases[@purchases.size - 1]
 }
 
+pub fn Product.latest_in_basis(self) -> read Purchase {
+  claim @basis.has(result) and every purchase in @basis { purchase.day <= result.day }
+
+  @basis[@basis.size - 1]
+}
+
 pub fn Product.name(self) -> Str { @latest().name }
 
 // Leaves out free samples and gifts. A history may give no prices, so if all are free, all stay.
@@ -109,30 +145,38 @@ pub fn without_gifts(purchases: [Purchase]) -> List<Purchase> {
 }
 
 // Several packs or several sizes in one day's order still make a single occasion.
-pub fn Product.is_bought_once(self) -> Bool {
+pub fn are_one_occasion(purchases: [Purchase]) -> Bool {
   claim result
-    == (every a in @purchases {
-      every b in @purchases { a.day == b.day }
+    == (every a in purchases {
+      every b in purchases { a.day == b.day }
     }
-      or any a in @purchases {
-        a.price > 0 and every b in @purchases { b.price <= 0 or a.day == b.day }
+      or any a in purchases {
+        a.price > 0 and every b in purchases { b.price <= 0 or a.day == b.day }
       })
 
-  bought = without_gifts(@purchases)
+  bought = without_gifts(purchases)
   bought.all(purchase => purchase.day == bought[0].day)
 }
 
-// Sheets can't be compared with rolls, so beside those they count as the reference does.
+pub fn Product.is_bought_once(self) -> Bool { are_one_occasion(@purchases) }
+
+pub fn Product.is_never_pasted(self) -> Bool { @purchases.all(it => it.is_recorded()) }
+
+// Sheets can't be compared with rolls, so beside those they count as the reference does. So do
+// rolls that were recorded for a product whose pasted orders now have only sheets.
 pub spec fn Product.held_by(self, size: PackSize) -> Int {
   opaque
 
   if size.noun == :sheets and @has_rolls { return @reference.amount }
+  if size.noun == :rolls and @reference.noun == :sheets { return @reference.amount }
   sizes.held_by(size, @reference)
 }
 
 // Whether a pack has to be counted as the reference size, because its own says too little.
 pub fn Product.assumes(self, size: PackSize) -> Bool {
-  (size.noun == :sheets and @has_rolls) or size.measured_like(@reference) is none
+  (size.noun == :sheets and @has_rolls)
+    or (size.noun == :rolls and @reference.noun == :sheets)
+    or size.measured_like(@reference) is none
 }
 
 // Returns what one pack adds to the supply.
@@ -153,14 +197,15 @@ pub fn Product.pack_of(self, purchase: Purchase) -> Pack {
 pub fn Product.amount_of(self, purchase: Purchase) -> Amount {
   claim result > 0
   claim if purchase.size.unit.scale == @reference.unit.scale
-      and (purchase.size.noun != :sheets or not @has_rolls) {
+      and (purchase.size.noun != :sheets or not @has_rolls)
+      and (purchase.size.noun != :rolls or @has_rolls or @reference.noun != :sheets) {
     result == purchase.packs * purchase.size.amount
   }
 
   claim result == purchase.packs * @held_by(purchase.size)
 
   // However many sheets a pack has, that number adds nothing to a supply that comes in rolls.
-  claim if purchase.size.noun == :sheets and @purchases.any(it => it.size.noun == :rolls) {
+  claim if purchase.size.noun == :sheets and @basis.any(it => it.size.noun == :rolls) {
     result == purchase.packs * @reference.amount
   }
 

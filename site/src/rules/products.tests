@@ -1,4 +1,4 @@
-import ./fixtures { bought, grams }
+import ./fixtures { bought, grams, recorded }
 
 fn amounts(sizes: [PackSize]) -> List<Amount> {
   product = Product("coffee", sizes.map(size => bought(0, size)))
@@ -35,3 +35,11 @@ test "a count becomes a weight only if a multipack says what a piece weighs" {
 }
 
 expect order_days([bought(9, grams(1)), bought(2, grams(1)), bought(9, grams(2))]) == [2, 9]
+
+test "recorded rolls aren't added to sheets" {
+  sheets = PackSize { label: "100 sheets", unit: :item, amount: 100_000, noun: :sheets }
+  rolls = PackSize { label: "2 rolls", unit: :item, amount: 2_000, noun: :rolls }
+  product = Product("wrap", [bought(0, sheets), recorded(9, rolls)])
+  expect product.purchases.map(it => product.amount_of(it)) == [100_000, 100_000]
+  expect product.has_guessed_size()
+}

@@ -135,10 +135,11 @@ view LeftField(line: Line, edit left: Quantity?) {
 
 view RecentOrders(product: Product) {
   <ul class="recent" aria-label="Recent orders">
-    for i, purchase in forecast.recent_purchases(product) key i {
+    for i, purchase in forecast.stocked_purchases(product) key i {
       <li>
         <b>{wording.date(purchase.day, state.today)}</b>
         ": {purchase.packs} × {if purchase.size.label.is_empty() { "pack" } else { purchase.size.label[..] }}"
+        if purchase.is_recorded() { " (recorded)" }
       </li>
     }
   </ul>

@@ -75,7 +75,7 @@ pub view StockChart(line: Line) {
       <span class="delivery" style.right="{100.0 - axes.x(period.until)}%">"Next delivery"</span>
     </div>
     <figcaption>
-      "From {wording.date(axes.first, period.today)} to {wording.date(product.latest().day, period.today)} "
+      "From {wording.date(axes.first, period.today)} to {wording.date(product.latest_in_basis().day, period.today)} "
       "you got through {wording.amount(pace.amount, product)} in {pace.days} days at home, "
       "or about {wording.pace(pace, product)}."
     </figcaption>

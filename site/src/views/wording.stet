@@ -112,11 +112,16 @@ fn outcome(line: Line) -> Text {
 
 fn doubt(line: Line, why: Doubt) -> Text {
   product = line.item.product
-  first_bought = date(products.without_gifts(product.purchases)[0].day, line.period.today)
+  first_bought = date(products.without_gifts(product.basis)[0].day, line.period.today)
   last_ordered = date(product.latest().day, line.period.today)
+  is_recorded_since = not product.recorded_since.is_empty()
+  nor_since = "and what you've recorded since doesn't set a pace."
   cause = match why {
-    :bought_once => "Bought only once, on {first_bought}, so there's no pace to go by."
+    :bought_once if not is_recorded_since => "Bought only once, on {first_bought}, so there's no pace to go by."
+    :bought_once | :pasted_once => "Its order of {first_bought} is too little to go by, {nor_since}"
+    :never_pasted => "It's only in orders that you recorded, and those don't set a pace."
     :impossible_amounts => "Its sizes or quantities can't all be right. Check them in your orders."
+    :too_soon if is_recorded_since => "Its orders up to {date(product.latest_in_basis().day, line.period.today)} span less than a week at home, {nor_since}"
     :too_soon => "Its orders span less than a week at home, so there's no pace to go by."
     :lapsed => "Not ordered since {last_ordered}, so you seem to have stopped using it."
   }
