@@ -11,6 +11,7 @@ import ./rules/household { Household }
 import ./rules/lines { Choice, Period, ShelfLife }
 import ./rules/products { Money, Pack, Product }
 import ./rules/promises
+import ./rules/records { Records }
 import ./rules/sizes { Amount }
 import ./sample
 
@@ -21,6 +22,9 @@ Orders is Json
 live saved_orders = storage.slot("orders", Orders {})
 live saved = storage.slot("household", Household {})
 
+// These are apart from the household, which is saved at each step of a drag.
+live saved_records = storage.slot("records", Records {})
+
 pub var today = local_today()
 
 pub live orders = @saved_orders.value
@@ -28,18 +32,21 @@ pub live is_sample = @orders.text.is_empty()
 live text = if @is_sample { sample.orders(@today) } else { @orders.text }
 
 pub live past = history.read(@text, @today, @orders.is_day_first)
-pub live order_days = products.order_days(@past.purchases)
+pub live recorded = @saved_records.value
+pub live purchases = @recorded.purchases_with(@past.purchases, @today)
+pub live order_days = products.order_days(@purchases)
 live absences = @saved.value.calendar
 pub live corrected = @saved.value.corrections
 live last_order = @order_days.last() else @today
-pub live choices = @saved.value.current_choices(@last_order)
+live last_pasted = products.last_pasted_day(@purchases) else @today
+pub live choices = @saved.value.current_choices(@last_pasted)
 pub live strip = Horizon { today: @today }
 pub live until = @strip.next_delivery(@saved.value.next_delivery, @order_days)
 pub live period = Period { calendar: @absences, today: @today, until: @until }
 
 live timeline = Timeline { calendar: @absences, today: @today, last_order: @last_order }
 
-live items = @corrected.items(@past.purchases, @timeline)
+live items = @corrected.items(@purchases, @timeline)
 
 live all_lines = basket.lines_for(@items, @period, @choices)
 
@@ -51,7 +58,7 @@ pub live brings_forward = @saved.value.brings_forward
 pub live order = if @brings_forward and @top_up is :ready(topped) { topped } else { @plain_order }
 
 // The promises are proved of `basket_for`, so the page has to show just what that gives.
-tested claim @order == promises.basket_for(@past.purchases, @saved.value, @today, @until)
+tested claim @order == promises.basket_for(@purchases, @saved.value, @today, @until)
 
 fn local_today() -> Day {
   locale.local_date(Clock.now())?.day_number() else panic("the clock gives no date")
@@ -65,7 +72,7 @@ task follow_the_date {
   }
 }
 
-live outdated_keys = @corrected.outdated_keys(@past.purchases)
+live outdated_keys = @corrected.outdated_keys(@purchases)
 
 task update_outdated_keys {
   restart on @outdated_keys
@@ -76,18 +83,29 @@ task update_outdated_keys {
 
 pub fn use_orders(pasted: Orders) {
   // Whatever she tried out on the sample says nothing about her own household.
-  if @is_sample { @saved.set(Household {}) }
+  if @is_sample { forget_all_but_pasted() }
 
-  before = @last_order
+  before = @last_pasted
   @saved_orders.set(pasted)
 
   // Quantities that were set by hand were for the basket that has now been ordered.
-  if @last_order != before { @saved.change(it => it.choices.clear()) }
+  if @last_pasted != before { @saved.change(it => it.choices.clear()) }
 }
 
 pub fn forget_everything() {
   @saved_orders.set(Orders {})
+  forget_all_but_pasted()
+}
+
+fn forget_all_but_pasted() {
   @saved.set(Household {})
+  @saved_records.set(Records {})
+}
+
+pub fn record_order() {
+  (ordered, day, next_delivery) = (@order, @today, @until)
+  @saved_records.change(it => it.add(ordered, day))
+  @saved.change(it => it.close_basket(next_delivery))
 }
 
 pub fn set_next_delivery(day: Day) { @saved.change(it => it.next_delivery = day) }
@@ -99,7 +117,7 @@ pub fn set_terms(terms: Terms) { @saved.change(it => it.terms = terms) }
 pub fn set_brings_forward(is_on: Bool) { @saved.change(it => it.brings_forward = is_on) }
 
 pub fn choose(product: Str, choice: Choice) {
-  day = @last_order
+  day = @last_pasted
   @saved.change(it => it.choose(product, choice, day))
 }
 
@@ -108,9 +126,9 @@ pub fn use_suggestion(product: Str) { @saved.change(it => _ = it.choices.swap_re
 // The amount is on the scale of the product that she was shown. A name that she has joined to it
 // since may have brought an order from today, which the count includes too.
 pub fn count(shown: Product, amount: Amount) {
-  day = @today
+  (day, presses) = (@today, @recorded.presses)
   product = @items.first_where(item => item.product.key == shown.key)?.product else shown
-  @saved.change(it => it.corrections.count(product, amount, shown.reference, day))
+  @saved.change(it => it.corrections.count(product, amount, shown.reference, day, presses))
 }
 
 pub fn forget_count(product: Str) {
@@ -129,9 +147,9 @@ pub fn set_other_names(product: Str, others: [Text]) {
 pub fn money(sum: Money) -> Text { "{@past.currency}{sum}" }
 
 pub fn pack_text(pack: Pack) -> Text {
-  if pack.label.is_empty() {
+  if pack.size.label.is_empty() {
     "{money(pack.price)} each"
   } else {
-    "{pack.label} at {money(pack.price)}"
+    "{pack.size.label} at {money(pack.price)}"
   }
 }

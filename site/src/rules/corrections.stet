@@ -18,13 +18,20 @@ pub data Corrections {
 Corrections is Json
 
 // The amount is in the units of the size `like`.
-pub fn Corrections.count(edit self, product: Product, amount: Amount, like: PackSize, today: Day) {
-  // The count includes today's order just if the history already has one.
+pub fn Corrections.count(
+  edit self,
+  product: Product,
+  amount: Amount,
+  like: PackSize,
+  today: Day,
+  presses: Int,
+) {
+  // The count includes all that's been recorded, and today's order if one is already pasted.
   claim @counts.get(product.key) is some(it)
     and (it.day, it.amount, it.scale) == (today, amount, like.unit.scale)
-    and it.noun == like.noun
-    and (product.latest().day > today
-      or it.includes_days_order == product.purchases.any(purchase => purchase.day == today))
+    and (it.noun, it.presses) == (some(like.noun), presses)
+    and it.includes_days_order
+      == product.purchases.any(purchase => purchase.day == today and not purchase.is_recorded())
   claim every other: Text {
     other == product.key or @counts.get(other) == (old @counts).get(other)
   }
@@ -34,7 +41,8 @@ pub fn Corrections.count(edit self, product: Product, amount: Amount, like: Pack
     amount,
     scale: like.unit.scale,
     noun: like.noun,
-    includes_days_order: product.latest().day == today,
+    includes_days_order: product.purchases.any(it => it.day == today and not it.is_recorded()),
+    presses,
   }
 }
 

@@ -13,7 +13,8 @@ pub data Household {
   corrections: Corrections = Corrections {},
   // These are keyed by product.
   choices: Map<Text, Choice> = Map(),
-  // The day of the latest order when the choices were made. An earlier version didn't save it.
+  // The day of the latest pasted order when the choices were made. An earlier version didn't save
+  // it.
   chosen_after: Day? = none,
 }
 
@@ -35,4 +36,13 @@ pub fn Household.choose(edit self, product: Str, choice: Choice, last_order: Day
   @choices = @current_choices(last_order)
   @chosen_after = last_order
   @choices[product] = choice
+}
+
+// A recorded order may change her usual gap, which mustn't move the date that the basket was for.
+pub fn Household.close_basket(edit self, until: Day) {
+  claim @choices.is_empty() and @next_delivery == until
+  claim identical(self, Household { ..old self, choices: @choices, next_delivery: @next_delivery })
+
+  @choices.clear()
+  @next_delivery = until
 }

@@ -30,9 +30,9 @@ pub type Item {
 
 spec fn is_last_of_its_size(pack: Pack, purchases: [Purchase], product: Product) -> Bool {
   any at, purchase in purchases {
-    (pack.label, pack.price) == (purchase.size.label, purchase.price)
+    (pack.size, pack.price) == (purchase.size, purchase.price)
       and pack.amount == product.held_by(purchase.size)
-      and every later in at + 1..purchases.size { purchases[later].size.label != pack.label }
+      and every later in at + 1..purchases.size { purchases[later].size.label != pack.size.label }
   }
 }
 
@@ -50,8 +50,11 @@ pub fn Item.new(
   // Each recent size is offered once, with what it holds and the price that was last paid for it.
   spec recent = forecast.recent_purchases(product)
   spec paid = products.without_gifts(recent)
-  claim result.packs.all_distinct(pack => pack.label)
-  claim every purchase in paid { result.packs.any(pack => pack.label == purchase.size.label) }
+  claim result.packs.all_distinct(pack => pack.size.label)
+  claim every purchase in paid {
+    result.packs.any(pack => pack.size.label == purchase.size.label)
+  }
+
   claim every pack in result.packs { is_last_of_its_size(pack, paid, product) }
 
   // She isn't told that she can have for nothing what she has been paying for.
@@ -59,7 +62,7 @@ pub fn Item.new(
 
   var packs = List<Pack>()
   for purchase in reverse products.without_gifts(forecast.recent_purchases(product)) {
-    if not packs.any(pack => pack.label == purchase.size.label) {
+    if not packs.any(pack => pack.size.label == purchase.size.label) {
       packs.push(product.pack_of(purchase))
     }
   }
@@ -167,17 +170,17 @@ pub fn Line.new(item: Item, period: Period, choice: Choice) -> Line {
 
   // What she picked is used, for as long as its size is on offer.
   claim if choice.size is none { result.chosen == choice.packs }
-  claim if item.packs.any(pack => choice.size == pack.label) {
-    choice.size == result.pack.label and result.chosen == choice.packs
+  claim if item.packs.any(pack => choice.size == pack.size.label) {
+    choice.size == result.pack.size.label and result.chosen == choice.packs
   }
 
   days = period.home_days()
   cheapest = item.packs.min_by(pack => pack.price * item.packs_to_last(pack, days))
     else panic("a product has been bought in some size")
-  pack = item.packs.first_where(pack => choice.size == pack.label) else cheapest
+  pack = item.packs.first_where(pack => choice.size == pack.size.label) else cheapest
 
   // A quantity means nothing once the size that it was set for has left the history.
-  chosen = if choice.size is none or choice.size == pack.label { choice.packs } else { none }
+  chosen = if choice.size is none or choice.size == pack.size.label { choice.packs } else { none }
   Line { item, period, pack, needed: item.packs_to_last(pack, days), chosen }
 }
 

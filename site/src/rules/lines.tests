@@ -31,14 +31,14 @@ fn two_sizes() -> List<Purchase> {
 
 test "the size is the one that lasts for the least money, at its latest price" {
   short = line_for(two_sizes(), 15)
-  expect (short.pack.label, short.packs(), short.cost()) == ("250 g", 3, 15)
+  expect (short.pack.size.label, short.packs(), short.cost()) == ("250 g", 3, 15)
   long = line_for(two_sizes(), 16)
-  expect (long.pack.label, long.packs(), long.cost()) == ("1000 g", 1, 16)
+  expect (long.pack.size.label, long.packs(), long.cost()) == ("1000 g", 1, 16)
 }
 
 test "a size that she picks is used, for as long as it is in the history" {
   expect line_for(two_sizes(), 16, choice: Choice { size: "250 g" }).packs() == 4
-  expect line_for(two_sizes(), 16, choice: Choice { size: "9 g" }).pack.label == "1000 g"
+  expect line_for(two_sizes(), 16, choice: Choice { size: "9 g" }).pack.size.label == "1000 g"
 }
 
 test "a quantity that was set for a size that has gone isn't applied to another" {
@@ -76,5 +76,6 @@ test "sizes and prices go by the orders up to the latest pasted one" {
     bought(22, grams(200)),
   ]
   line = line_for(purchases + [fixtures.recorded(30, grams(each(200, 900)), price: 1)], 20)
-  expect line.item.packs.map(pack => "{pack.label} {pack.price}") == ["200 g 5.00", "300 g 6.00"]
+  expect line.item.packs.map(pack => "{pack.size.label} {pack.price}")
+    == ["200 g 5.00", "300 g 6.00"]
 }

@@ -27,7 +27,7 @@ pub data Purchase {
 pub fn Purchase.is_recorded(self) -> Bool { @source is :recorded(_) }
 
 // A size that can go in the basket, at the price that was last paid for it.
-pub data Pack { label: Text, amount: Amount, price: Money } where amount > 0
+pub data Pack { size: PackSize, amount: Amount, price: Money } where amount > 0
 
 pub type Product {
   pub readonly key: Text,
@@ -84,7 +84,8 @@ pub fn Product.new(key: Str, purchases: [Purchase]) -> Product {
     Int(purchase.size.unit.scale) <= Int(result.reference.unit.scale)
   }
 
-  in_order = purchases.sorted_by(purchase => purchase.day)
+  // Within a day the shop's own copy comes last, so that its price is the one last paid.
+  in_order = purchases.sorted_by(purchase => (purchase.day, not purchase.is_recorded()))
   last_pasted = in_order.last_where(it => not it.is_recorded())?.day else Int.max_value()
   basis = in_order.filter(it => not it.is_recorded() or it.day < last_pasted)
 
@@ -187,10 +188,10 @@ pub fn Product.amount_in(self, size: PackSize) -> Amount {
 }
 
 pub fn Product.pack_of(self, purchase: Purchase) -> Pack {
-  claim result.label == purchase.size.label and result.price == purchase.price
+  claim result.size == purchase.size and result.price == purchase.price
   claim result.amount == @held_by(purchase.size)
 
-  Pack { label: purchase.size.label, amount: @amount_in(purchase.size), price: purchase.price }
+  Pack { size: purchase.size, amount: @amount_in(purchase.size), price: purchase.price }
 }
 
 // Returns what a purchase added to the supply.
@@ -244,4 +245,10 @@ pub fn order_days(purchases: [Purchase]) -> List<Day> {
 
   days.sort()
   days
+}
+
+pub fn last_pasted_day(purchases: [Purchase]) -> Day? {
+  claim result == order_days(purchases.filter(it => not it.is_recorded())).last()
+
+  order_days(purchases.filter(it => not it.is_recorded())).last()
 }

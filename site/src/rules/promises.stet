@@ -79,7 +79,8 @@ pub fn basket_for(purchases: [Purchase], household: Household, today: Day, until
   }
 
   // A quantity that she set by hand isn't ordered again after her next order.
-  claim if household.chosen_after is some(day) and day != her_timeline.last_order {
+  claim if household.chosen_after is some(day)
+      and day != (products.last_pasted_day(purchases) else today) {
     result.lines.all(line => line.chosen is none)
   }
 
@@ -90,7 +91,11 @@ pub fn basket_for(purchases: [Purchase], household: Household, today: Day, until
   period = Period { calendar: household.calendar, today, until }
   items = household.corrections.items(purchases, timeline)
   plain = Basket {
-    lines: basket.lines_for(items, period, household.current_choices(last_order)),
+    lines: basket.lines_for(
+      items,
+      period,
+      household.current_choices(products.last_pasted_day(purchases) else today),
+    ),
     terms: household.terms,
   }
 

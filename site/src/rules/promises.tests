@@ -4,6 +4,7 @@ import ./basket { Terms }
 import ./calendar { date_of }
 import ./forecast { Count }
 import ./lines { ShelfLife }
+import ./records { Records }
 import ./sizes
 
 // This is Monday, March 1, 2027.
@@ -157,5 +158,53 @@ test "no sizes, prices, dates or counts that can be entered make the basket pani
   for line in order.lines {
     expect (line.runs_out(line.packs()) else today) >= (line.runs_out(0) else today)
     _ = line.home_expiry()
+  }
+}
+
+// What she may do between one recording and the next.
+type Deed = paste(Row) | paste_today(Name, Bag) | count(Name, u8) | stay_away(Weeks) | pass(Weeks)
+type Rounds = List<(List<Deed>, Weeks)> where it.size <= 4
+
+fn row_text(day: Int, name: Name, bag: Bag, packs: Int) -> Text {
+  // A small widget's label gives no size.
+  label = if (name, bag) == (:widget, :small) { "" } else { bag.label }
+  "{date_of(day)},{name.name} {label},{packs},{bag.price}"
+}
+
+fn paces(order: Basket) -> List<(Text, supply.Pace?)> {
+  order.lines.map(line => (Text(line.key()), line.item.supply()?.pace)).sorted_by(it => it.0)
+}
+
+test "recording the basket as suggested empties it, and changes no pace" (
+  rows: List<Row>,
+  rounds: Rounds,
+) {
+  var text = rows.map(it => row_text(it.day(), it.name, it.bag, it.packs))
+  var household = Household { brings_forward: true, terms: Terms { free_from: 30 } }
+  household.corrections.set_other_names("rice", ["pilau"])
+  household.corrections.set_shelf_life("rice", 200)
+  var records = Records {}, now: Day = today
+  for (deeds, weeks) in rounds {
+    for deed in deeds {
+      match deed {
+        :paste(it) => text.push(row_text(it.day(), it.name, it.bag, it.packs))
+        :paste_today(name, bag) => text.push(row_text(now, name, bag, 1))
+        :count(name, left) => household.corrections.counts[name.name] = Count {
+          day: now,
+          amount: 5_000 * Int(left),
+          presses: records.presses,
+        }
+        :stay_away(ahead) => household.calendar.set_away(now + 7 * ahead, true)
+        :pass(days) => now += days
+      }
+    }
+
+    pasted = history.read(text.join("\n"), now, false).purchases
+    until = now + 7 * weeks + 3
+    before = basket_for(records.purchases_with(pasted, now), household, now, until)
+    records.add(before, now)
+    household.close_basket(until)
+    after = basket_for(records.purchases_with(pasted, now), household, now, until)
+    expect after.packs() == 0 and paces(after) == paces(before)
   }
 }

@@ -31,6 +31,8 @@ pub table Unit   | symbol: Str | amount: Amount | scale: Scale {
   pack           | ""          | 1_000          | :unlabeled
 }
 
+pub Unit is Json
+
 // Whose pints, quarts and gallons a history means.
 pub type Pints = american | british
 
@@ -96,6 +98,8 @@ pub data PackSize {
   piece: Amount? = none,
   noun: Noun = :other,
 } where amount > 0 and (noun == :other or unit == :item)
+
+pub PackSize is Json
 
 pub const unlabeled = PackSize { label: "", unit: :pack, amount: one_item }
 

@@ -72,7 +72,7 @@ pub view HistoryDialog(on.close) {
   action forget() {
     skip if running
 
-    detail = "Your orders, corrections and weeks away will be removed from this browser."
+    detail = "Your pasted and recorded orders, corrections and weeks away will be removed from this browser."
     if await dialog.confirm(
       "Forget everything?",
       detail: detail,

@@ -59,11 +59,11 @@ view SizePicker(line: Line) {
     <select
       class="pack"
       aria-label="Size of {line.name()}"
-      value={line.pack.label}
+      value={line.pack.size.label}
       on.change={state.choose(line.key(), Choice { size: value })}
     >
-      for pack in line.item.packs key pack.label {
-        <option value={pack.label}>{state.pack_text(pack)}</option>
+      for pack in line.item.packs key pack.size.label {
+        <option value={pack.size.label}>{state.pack_text(pack)}</option>
       }
     </select>
   }
@@ -71,7 +71,7 @@ view SizePicker(line: Line) {
 
 // The size is fixed along with the quantity, or moving the date could change what she had counted.
 fn set_packs(line: Line, packs: Size) {
-  state.choose(line.key(), Choice { size: line.pack.label, packs })
+  state.choose(line.key(), Choice { size: line.pack.size.label, packs })
 }
 
 view Stepper(line: Line) {

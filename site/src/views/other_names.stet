@@ -5,7 +5,7 @@ import ../rules/products
 import ../state
 
 pub fn names_counted_as(product: Str) -> List<Option> {
-  products.names(state.past.purchases)
+  products.names(state.purchases)
     .map((value, label) => Option { value, label })
     .filter(option => state.corrected.same_as.get(option.value) == product)
 }

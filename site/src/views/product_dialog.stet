@@ -32,7 +32,7 @@ pub view ProductDialog(line: Line, on.close) {
   var shelf_life: ShelfLife? = state.corrected.given_shelf_life(line.key())
   var others = names_counted_as(line.key())
 
-  live names = products.names(state.past.purchases)
+  live names = products.names(state.purchases)
   live guessed = state.corrected.guessed_shelf_life(line.item.product, @names)
   live is_food = state.corrected.is_food(line.item.product, @names)
 

@@ -6,7 +6,9 @@ import ../state { money }
 import ./free_delivery { FreeDelivery }
 import ./wording
 
-fn list_entry(line: Line) -> Text { "{line.packs()} × {line.name()} {line.pack.label}".trim() }
+fn list_entry(line: Line) -> Text {
+  "{line.packs()} × {line.name()} {line.pack.size.label}".trim()
+}
 
 action copy_list() {
   skip if running
@@ -17,6 +19,11 @@ action copy_list() {
   } else {
     toasts.show("This browser wouldn't copy the list.", kind: :error)
   }
+}
+
+fn record() {
+  state.record_order()
+  toasts.show("Order recorded", kind: :success)
 }
 
 pub view Receipt() {
@@ -30,7 +37,9 @@ pub view Receipt() {
           <div>
             <dt>
               <span class="goods">"{line.packs()} × {line.name()}"</span>
-              if not line.pack.label.is_empty() { " " <span class="size">{line.pack.label}</span> }
+              if not line.pack.size.label.is_empty() {
+                " " <span class="size">{line.pack.size.label}</span>
+              }
               if line.forward > 0 {
                 " " <span class="badge warning">"{line.forward} early"</span>
               }
@@ -60,6 +69,9 @@ pub view Receipt() {
         on.click={copy_list()}
       >
         <Icon name={icons.clipboard_list}/>"Copy shopping list"
+      </button>
+      <button disabled={order.packs() == 0} on.click={record()}>
+        <Icon name={icons.check}/>"I ordered this"
       </button>
     </div>
   </aside>

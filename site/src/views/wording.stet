@@ -117,7 +117,8 @@ fn doubt(line: Line, why: Doubt) -> Text {
   is_recorded_since = not product.recorded_since.is_empty()
   nor_since = "and what you've recorded since doesn't set a pace."
   cause = match why {
-    :bought_once if not is_recorded_since => "Bought only once, on {first_bought}, so there's no pace to go by."
+    :bought_once if not is_recorded_since =>
+      "Bought only once, on {first_bought}, so there's no pace to go by."
     :bought_once | :pasted_once => "Its order of {first_bought} is too little to go by, {nor_since}"
     :never_pasted => "It's only in orders that you recorded, and those don't set a pace."
     :impossible_amounts => "Its sizes or quantities can't all be right. Check them in your orders."

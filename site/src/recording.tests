@@ -1,0 +1,190 @@
+// Pressing "I ordered this". Today is March 1, 2027, and the next delivery is on March 29.
+import json
+import test_tabs { BrowserTab, css, open_tab, wait }
+import ./visits { open_with, receipt, set_terms, sums }
+
+with test_tabs
+
+const coffee = """
+  Date,Item,Quantity,Price
+  2027-01-04,Coffee 250 g,2,6.00
+  2027-02-01,Coffee 250 g,2,6.00
+  """
+
+fn record(tab: BrowserTab) { tab.click("I ordered this") }
+
+fn is_empty(tab: BrowserTab) -> Bool {
+  receipt(tab) == [] and sums(tab)[2] == "$0.00" and tab.is_disabled("I ordered this")
+}
+
+// Returns the basket's lines, and then its total.
+fn basket(tab: BrowserTab) -> List<Text> { receipt(tab) + [sums(tab)[2]] }
+
+fn stocks(tab: BrowserTab) -> List<Text> { tab.texts(css(".stock")) }
+
+fn uses(tab: BrowserTab, weekly: Str) -> Bool {
+  tab.texts(css(".reason"))[0].starts_with("You use about {weekly} a week")
+}
+
+fn say_left(tab: BrowserTab, product: Str, amount: Str) {
+  tab.click("Correct {product}")
+  tab.type("Left at home today", amount)
+  tab.click("Save")
+}
+
+fn set_history(tab: BrowserTab, text: Str) {
+  tab.store(:local, "orders", json.fill(`{"text": ?}`, text))
+}
+
+fn come_back(tab: BrowserTab, days: Int) {
+  tab.close()
+  wait(24h * days)
+}
+
+test "a recorded basket is at home, even after a reload, and my pasted text is as it was" {
+  tab = open_with(coffee)
+  saved = tab.stored(:local, "orders")
+  expect basket(tab) == ["2 × Coffee 250 g", "$18.95"]
+  record(tab)
+  if each(false, true) { tab.reload() }
+
+  expect is_empty(tab) and stocks(tab) == ["500 g left, by estimate"]
+  expect tab.stored(:local, "orders") == saved
+
+  tab.type("Next delivery date", "42")
+  expect basket(tab) == ["1 × Coffee 250 g", "$12.95"]
+  record(tab)
+  expect is_empty(tab) and stocks(tab) == ["750 g left, by estimate"]
+}
+
+test "ordering early doesn't mean that I use things faster" {
+  tab = open_with("2027-01-04,Soap 400 g,4,4.00\n2027-02-15,Soap 400 g,4,4.00")
+  expect tab.texts(css("#until")) == ["Monday, Apr 12"]
+  expect uses(tab, "267 g") and basket(tab) == ["2 × Soap 400 g", "$14.95"]
+  record(tab)
+  expect uses(tab, "267 g") and stocks(tab) == ["1.87 kg left, by estimate"] and is_empty(tab)
+}
+
+test "what's brought forward is recorded too" {
+  tab = open_with("2027-01-04,Soap 400 g,4,4.00\n2027-02-01,Soap 400 g,4,4.00")
+  set_terms(tab, "6.95", "40")
+  tab.click("Bring long-lasting goods forward")
+  expect receipt(tab) == ["10 × Soap 400 g 6 early"]
+  record(tab)
+  expect stocks(tab) == ["4 kg left, by estimate"] and is_empty(tab)
+}
+
+test "the packs go on top of what I said was left, and what I say next includes them" {
+  tab = open_with(coffee)
+  say_left(tab, "Coffee", "250")
+  expect receipt(tab) == ["1 × Coffee 250 g"]
+  record(tab)
+  expect stocks(tab) == ["500 g left, by estimate"] and is_empty(tab)
+  say_left(tab, "Coffee", "100")
+  expect stocks(tab) == ["100 g left, by your count"]
+  expect basket(tab) == ["2 × Coffee 250 g", "$18.95"]
+  record(tab)
+  expect stocks(tab) == ["600 g left, by estimate"] and is_empty(tab)
+}
+
+test "what I added by hand is recorded, and is still never added on a guess" {
+  tab = open_with("{coffee}\n2027-01-04,Truffle oil 100 ml,1,12.90")
+  tab.click("More Truffle oil")
+  expect sums(tab)[2] == "$31.85"
+  record(tab)
+  expect is_empty(tab)
+
+  tab.type("Next delivery date", "69")
+  expect basket(tab) == ["3 × Coffee 250 g", "$24.95"]
+  expect tab.texts(css("#unknown .reason")) == [
+    "Its order of Jan 4 is too little to go by, and what you've recorded since doesn't set a pace.",
+  ]
+}
+
+test "a line with no pace says why, whatever was pasted before I recorded it" {
+  tab = open_with("{coffee}\n2027-02-01,Tea,1,3.00\n2027-02-03,Tea,1,3.00")
+  tab.click("More Tea")
+  record(tab)
+  expect tab.texts(css("#unknown .reason")) == [
+    "Its orders up to Feb 3 span less than a week at home, and what you've recorded since doesn't set a pace.",
+  ]
+
+  set_history(tab, "2027-02-01,Tea,1,3.00")
+  expect tab.texts(css("#unknown .reason"))[1]
+    == "Bought only once, on Mar 1, so there's no pace to go by."
+  tab.click("More Coffee")
+  come_back(tab, 14)
+  later = open_tab("/")
+  record(later)
+  expect later.texts(css("#unknown .reason"))[1]
+    == "It's only in orders that you recorded, and those don't set a pace."
+}
+
+test "a size that I picked is recorded, and then no longer picked" {
+  tab = open_with()
+  tab.type("Size of Coffee", "250 g at $6.50")
+  record(tab)
+  expect stocks(tab).has("750 g left, by estimate")
+  expect not tab.is_visible("Use the suggestion for Coffee")
+  tab.click("Correct Coffee")
+  expect tab.texts(css(".recent li")).last() == "Mar 1: 2 × 250 g (recorded)"
+}
+
+test "a recorded order counts for my usual gap, but the van stays until its day" {
+  tab = open_with("2027-01-04,Coffee 250 g,2,6.00\n2027-01-18,Coffee 250 g,2,6.00")
+  record(tab)
+  expect tab.texts(css("#until")) == ["Monday, Mar 15"] and is_empty(tab)
+  come_back(tab, 14)
+  expect open_tab("/").texts(css("#until")) == ["Monday, Apr 26"]
+}
+
+test "a recorded order counts for what I've stopped buying" {
+  tab = open_with("{coffee}\n2026-12-07,Tea,1,3.00\n2026-12-14,Tea,1,3.00")
+  for _ in 0..3 { tab.click("Less Tea") }
+  expect tab.texts(css("#unknown h3")) == []
+  record(tab)
+  expect tab.texts(css("#unknown .reason"))
+    == ["Not ordered since Dec 14, so you seem to have stopped using it."]
+}
+
+test "food that I've just recorded isn't said to be too old" {
+  tab = open_with("2027-01-04,Milk 1 L,1,1.50\n2027-02-01,Milk 1 L,1,1.50")
+  tab.type("Next delivery date", "5")
+  record(tab)
+  expect tab.texts(css(".caution")) == []
+}
+
+test "two tabs record one basket once" {
+  (tab, other) = (open_with(coffee), open_tab("/"))
+  record(tab)
+  expect is_empty(other)
+  other.type("Next delivery date", "42")
+  record(other)
+  expect is_empty(tab) and stocks(tab) == ["750 g left, by estimate"]
+}
+
+test "what I record on the sample is cleared by my first paste, and the rest by forgetting" {
+  set_time_limit(120s)
+  tab = open_tab("/")
+  record(tab)
+  expect is_empty(tab) and tab.texts(css("#until")) == ["Monday, Mar 22"]
+  tab.click("Paste your orders")
+  tab.paste("Order history", coffee)
+  tab.click("Use these orders")
+  expect tab.texts(css(".line h3")) == ["Coffee"] and receipt(tab) == ["2 × Coffee 250 g"]
+
+  record(tab)
+  tab.click("Update your orders")
+  tab.click("Forget everything")
+  tab.click("Forget")
+  expect not tab.texts(css(".line h3")).has("Coffee")
+}
+
+test "if the browser can't save the order, I'm told, and it isn't asked for again" {
+  tab = open_with(coffee)
+  tab.click("More Coffee")
+  tab.set_storage_full(true)
+  record(tab)
+  expect tab.screen().contains("Your changes couldn't be saved on this device.")
+  expect stocks(tab) == ["750 g left, by estimate"] and is_empty(tab)
+}
