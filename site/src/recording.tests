@@ -20,6 +20,9 @@ fn is_empty(tab: BrowserTab) -> Bool {
 // Returns the basket's lines, and then its total.
 fn basket(tab: BrowserTab) -> List<Text> { receipt(tab) + [sums(tab)[2]] }
 
+// Returns each recorded order's date, and then its lines.
+fn listed(tab: BrowserTab) -> List<Text> { tab.texts(css(".record header strong, .record dt")) }
+
 fn stocks(tab: BrowserTab) -> List<Text> { tab.texts(css(".stock")) }
 
 fn uses(tab: BrowserTab, weekly: Str) -> Bool {
@@ -49,12 +52,55 @@ test "a recorded basket is at home, even after a reload, and my pasted text is a
   if each(false, true) { tab.reload() }
 
   expect is_empty(tab) and stocks(tab) == ["500 g left, by estimate"]
+  expect listed(tab) == ["Mar 1", "2 × Coffee 250 g"]
   expect tab.stored(:local, "orders") == saved
 
   tab.type("Next delivery date", "42")
   expect basket(tab) == ["1 × Coffee 250 g", "$12.95"]
   record(tab)
   expect is_empty(tab) and stocks(tab) == ["750 g left, by estimate"]
+  expect listed(tab) == ["Mar 1", "3 × Coffee 250 g"] and tab.texts(css(".record dd")) == ["$18.00"]
+  expect tab.is_focused(css("#recorded"))
+
+  tab.click("Remove the order of Mar 1")
+  expect listed(tab) == [] and basket(tab) == ["3 × Coffee 250 g", "$24.95"]
+}
+
+test "an order that I recorded teaches the pace once I paste a later one" {
+  first = open_with(coffee)
+  record(first)
+  come_back(first, 28)
+  tab = open_tab("/")
+  expect tab.texts(css("#until")) == ["Monday, Apr 26"]
+  expect basket(tab) == ["2 × Coffee 250 g", "$18.95"]
+  set_history(tab, "{coffee}\n2027-03-29,Coffee 250 g,2,6.00")
+  expect uses(tab, "125 g") and is_empty(tab)
+  tab.click("Remove the order of Mar 1")
+  expect uses(tab, "83 g")
+}
+
+test "my orders are listed newest first, and I can remove any" {
+  for weeks in 1..=3 {
+    tab = open_with(coffee)
+    tab.type("Next delivery date", "{14 * weeks}")
+    record(tab)
+    come_back(tab, 1)
+  }
+
+  last = open_tab("/")
+  expect last.texts(css(".record header strong")) == ["Mar 3", "Mar 2", "Mar 1"]
+  last.click("Remove the order of Mar 2")
+  expect listed(last) == ["Mar 3", "1 × Coffee 250 g", "Mar 1", "1 × Coffee 250 g"]
+}
+
+test "a recorded order follows names that I join, and part again" {
+  tab = open_with("{coffee}\n2027-01-04,House roast 250 g,1,6.00")
+  tab.click("More House roast")
+  record(tab)
+  tab.store(:local, "household", `{"corrections": {"same_as": {"house roast": "coffee"}}}`)
+  expect listed(tab) == ["Mar 1", "3 × Coffee 250 g"] and stocks(tab) == ["750 g left, by estimate"]
+  tab.store(:local, "household", `{}`)
+  expect listed(tab) == ["Mar 1", "2 × Coffee 250 g", "1 × House roast 250 g"]
 }
 
 test "ordering early doesn't mean that I use things faster" {
@@ -92,7 +138,7 @@ test "what I added by hand is recorded, and is still never added on a guess" {
   tab.click("More Truffle oil")
   expect sums(tab)[2] == "$31.85"
   record(tab)
-  expect is_empty(tab)
+  expect is_empty(tab) and listed(tab) == ["Mar 1", "2 × Coffee 250 g", "1 × Truffle oil 100 ml"]
 
   tab.type("Next delivery date", "69")
   expect basket(tab) == ["3 × Coffee 250 g", "$24.95"]
@@ -172,12 +218,13 @@ test "what I record on the sample is cleared by my first paste, and the rest by 
   tab.paste("Order history", coffee)
   tab.click("Use these orders")
   expect tab.texts(css(".line h3")) == ["Coffee"] and receipt(tab) == ["2 × Coffee 250 g"]
+  expect listed(tab) == []
 
   record(tab)
   tab.click("Update your orders")
   tab.click("Forget everything")
   tab.click("Forget")
-  expect not tab.texts(css(".line h3")).has("Coffee")
+  expect not tab.texts(css(".line h3")).has("Coffee") and listed(tab) == []
 }
 
 test "if the browser can't save the order, I'm told, and it isn't asked for again" {
@@ -187,4 +234,21 @@ test "if the browser can't save the order, I'm told, and it isn't asked for agai
   record(tab)
   expect tab.screen().contains("Your changes couldn't be saved on this device.")
   expect stocks(tab) == ["750 g left, by estimate"] and is_empty(tab)
+}
+
+test "the button and the list fit a phone, even with a long name" {
+  set_time_limit(120s)
+  tab = open_with("{coffee}\n2027-02-01,{"Long".repeat(30)} 1 kg,1,2.00")
+  tab.resize(390, 800)
+  tab.click("More {"Long".repeat(30)}")
+  record(tab)
+  expect not tab.overflows_horizontally(css("html"))
+  for target in [
+    css("button", text: "I ordered this"),
+    css(".record"),
+    css(".record header button"),
+  ] {
+    box = tab.bounding_box(target)
+    expect box.x >= 0.0 and box.x + box.width <= 390.0
+  }
 }

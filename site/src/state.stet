@@ -108,6 +108,8 @@ pub fn record_order() {
   @saved.change(it => it.close_basket(next_delivery))
 }
 
+pub fn remove_record(id: Int) { @saved_records.change(it => it.remove(id)) }
+
 pub fn set_next_delivery(day: Day) { @saved.change(it => it.next_delivery = day) }
 
 pub fn set_away(day: Day, is_away: Bool) { @saved.change(it => it.calendar.set_away(day, is_away)) }

@@ -310,7 +310,7 @@ fn shorten(edit shelf_lives: Map<Text, ShelfLife>, key: Str, days: ShelfLife) {
   shelf_lives[key] = min(days, shelf_lives.get(key) else days)
 }
 
-fn Corrections.stands_for(self, name: Str) -> Text { @same_as.get(name) else name }
+pub fn Corrections.stands_for(self, name: Str) -> Text { @same_as.get(name) else name }
 
 // A name keeps its own supply if the product that it stood for has left the history.
 pub fn Corrections.renamed(self, purchases: [Purchase]) -> List<Purchase> {

@@ -2,6 +2,7 @@
 import json { Json }
 import ./basket { Basket }
 import ./calendar { Day }
+import ./corrections { Corrections }
 import ./lines { Line }
 import ./products { Money, Purchase }
 import ./sizes { PackSize }
@@ -52,6 +53,21 @@ pub fn Records.add(edit self, basket: Basket, today: Day) {
 }
 
 pub fn Records.remove(edit self, id: Int) { @orders.retain(order => order.id != id) }
+
+// Returns an order's lines as they're shown: under their joined names, and added up where they
+// differ only in their press. `names` has the name of each product in the history, by its key.
+pub fn RecordedOrder.goods(self, corrections: Corrections, names: Map<Text, Text>) -> List<RecordedLine> {
+  var goods = Map<(Text, Text, Money), RecordedLine>()
+  for line in @lines {
+    joined = corrections.stands_for(line.product)
+    product = if names.has(joined) { joined } else { line.product }
+    alike = (product, line.size.label, line.price)
+    packs = line.packs + (goods.get(alike)?.packs else 0)
+    goods[alike] = RecordedLine { ..line, product, name: names.get(product) else line.name, packs }
+  }
+
+  goods.values()
+}
 
 fn RecordedLine.purchase(self, day: Day) -> Purchase {
   Purchase {

@@ -4,6 +4,7 @@ import widgets/toasts
 import ../rules/lines { Line }
 import ../state { money }
 import ./free_delivery { FreeDelivery }
+import ./recorded_orders { RecordedOrders }
 import ./wording
 
 fn list_entry(line: Line) -> Text {
@@ -21,9 +22,10 @@ action copy_list() {
   }
 }
 
+// The button is then disabled, so the focus moves on to where the order has gone.
 fn record() {
   state.record_order()
-  toasts.show("Order recorded", kind: :success)
+  Window.focus("recorded")
 }
 
 pub view Receipt() {
@@ -74,6 +76,7 @@ pub view Receipt() {
         <Icon name={icons.check}/>"I ordered this"
       </button>
     </div>
+    <RecordedOrders/>
   </aside>
 }
 
