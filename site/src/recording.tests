@@ -252,3 +252,96 @@ test "the button and the list fit a phone, even with a long name" {
     expect box.x >= 0.0 and box.x + box.width <= 390.0
   }
 }
+
+const coffee_and_soap = "{coffee}\n2027-01-04,Soap 100 g,1,3.00\n2027-02-01,Soap 100 g,1,3.00"
+
+fn with_email(day: Int, item: Str = "2 x Coffee 250 g $13.00") -> Text {
+  "{coffee_and_soap}\nMarch {day}, 2027\n{item}"
+}
+
+fn copies(tab: BrowserTab) -> List<Text> { tab.texts(css(".copy span")) }
+
+// Records 2 coffees and 1 soap, adds to the history, and comes back on this day in March.
+fn record_and_return(history: Str, day: Int) -> BrowserTab {
+  tab = open_with(coffee_and_soap)
+  expect receipt(tab) == ["2 × Coffee 250 g", "1 × Soap 100 g"]
+  record(tab)
+  set_history(tab, history)
+  come_back(tab, day - 1)
+  open_tab("/")
+}
+
+test "the shop's copy replaces the whole recorded order, unless I keep both or take it out" {
+  day = each(3, 7)
+  tab = record_and_return(with_email(day), day)
+  expect basket(tab) == ["1 × Soap 100 g", "$9.95"]
+  expect copies(tab) == ["Replaced by your pasted order of Mar {day}."]
+
+  tab.click("Keep both")
+  tab.reload()
+  expect is_empty(tab) and copies(tab) == ["Counts as well as your pasted order of Mar {day}."]
+  tab.click("Don't keep both")
+  expect basket(tab) == ["1 × Soap 100 g", "$9.95"] and tab.is_focused("Keep both")
+
+  set_history(tab, coffee_and_soap)
+  expect is_empty(tab) and copies(tab) == []
+}
+
+test "an order that's upcoming, a week later or of other things replaces nothing" {
+  (history, day) =
+    each((with_email(3), 2), (with_email(8), 8), (with_email(3, item: "Tea $3.00"), 3))
+  tab = record_and_return(history, day)
+  expect is_empty(tab) and copies(tab) == []
+}
+
+test "the preview says which order is replaced by which" {
+  set_time_limit(120s)
+  tab = record_and_return(coffee_and_soap, 3)
+  tab.click("Update your orders")
+  expect tab.texts(css("#replacements li")) == []
+  tab.paste("Order history", "\nMarch 3, 2027\n2 x Coffee 250 g $13.00\n")
+  expect tab.texts(css("#replacements li"))
+    == ["The order of Mar 3 replaces the one that you recorded on Mar 1."]
+}
+
+test "my first paste isn't said to replace what I recorded on the sample" {
+  set_time_limit(120s)
+  tab = open_tab("/")
+  record(tab)
+  lines = listed(tab)[1..].map(line => "{line} $1.00")
+  tab.click("Paste your orders")
+  tab.paste("Order history", "March 1, 2027\n{lines.join("\n")}")
+  expect tab.has_text(css("#found"), "in 1 order") and tab.texts(css("#replacements li")) == []
+}
+
+test "an order that already counted doesn't replace what I record" {
+  tab = open_with("{coffee}\n2027-03-01,Coffee 250 g,1,6.00")
+  expect basket(tab) == ["1 × Coffee 250 g", "$12.95"]
+  record(tab)
+  expect copies(tab) == [] and stocks(tab) == ["500 g left, by estimate"] and is_empty(tab)
+}
+
+test "recording again after the day's order is replaced makes another order" {
+  tab = record_and_return(with_email(1), 1)
+  record(tab)
+  expect listed(tab) == ["Mar 1", "1 × Soap 100 g", "Mar 1", "2 × Coffee 250 g", "1 × Soap 100 g"]
+  expect copies(tab) == ["Replaced by your pasted order of Mar 1."] and is_empty(tab)
+}
+
+test "what I said after recording includes the shop's copy of that day, but no other order" {
+  tab = open_with(coffee)
+  record(tab)
+  say_left(tab, "Coffee", "600")
+  set_history(tab, "{coffee}\n2027-03-01,Coffee 250 g,2,6.00")
+  expect stocks(tab) == ["600 g left, by your count"]
+  tab.click("Keep both")
+  expect stocks(tab) == ["1.1 kg left, by estimate"]
+}
+
+test "the shop's copy goes on top of what I said before recording" {
+  tab = open_with(coffee)
+  say_left(tab, "Coffee", "100")
+  record(tab)
+  set_history(tab, "{coffee}\n2027-03-01,Coffee 250 g,2,6.00")
+  expect stocks(tab) == ["600 g left, by estimate"] and copies(tab).size == 1
+}

@@ -33,7 +33,7 @@ live text = if @is_sample { sample.orders(@today) } else { @orders.text }
 
 pub live past = history.read(@text, @today, @orders.is_day_first)
 pub live recorded = @saved_records.value
-pub live purchases = @recorded.purchases_with(@past.purchases, @today)
+pub live purchases = @recorded.purchases_with(@past.purchases, @corrected, @today)
 pub live order_days = products.order_days(@purchases)
 live absences = @saved.value.calendar
 pub live corrected = @saved.value.corrections
@@ -104,11 +104,16 @@ fn forget_all_but_pasted() {
 
 pub fn record_order() {
   (ordered, day, next_delivery) = (@order, @today, @until)
-  @saved_records.change(it => it.add(ordered, day))
+  (pasted, corrections) = (@past.purchases, @corrected)
+  @saved_records.change(it => it.add(ordered, pasted, corrections, day))
   @saved.change(it => it.close_basket(next_delivery))
 }
 
 pub fn remove_record(id: Int) { @saved_records.change(it => it.remove(id)) }
+
+pub fn keep_both(id: Int, pasted_day: Day, is_kept: Bool) {
+  @saved_records.change(it => it.set_kept(id, pasted_day, is_kept))
+}
 
 pub fn set_next_delivery(day: Day) { @saved.change(it => it.next_delivery = day) }
 

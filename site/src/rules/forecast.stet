@@ -207,6 +207,7 @@ fn Count.includes(self, purchase: Purchase) -> Bool {
   match purchase.source {
     :pasted => @includes_days_order
     :recorded(press) => press <= @presses
+    :confirming(press) => @includes_days_order or press <= @presses
   }
 }
 

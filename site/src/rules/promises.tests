@@ -162,7 +162,14 @@ test "no sizes, prices, dates or counts that can be entered make the basket pani
 }
 
 // What she may do between one recording and the next.
-type Deed = paste(Row) | paste_today(Name, Bag) | count(Name, u8) | stay_away(Weeks) | pass(Weeks)
+type Deed =
+  | paste(Row)
+  | paste_today(Name, Bag)
+  | count(Name, u8)
+  | stay_away(Weeks)
+  | pass(Weeks)
+  | keep_both
+
 type Rounds = List<(List<Deed>, Weeks)> where it.size <= 4
 
 fn row_text(day: Int, name: Name, bag: Bag, packs: Int) -> Text {
@@ -196,15 +203,18 @@ test "recording the basket as suggested empties it, and changes no pace" (
         }
         :stay_away(ahead) => household.calendar.set_away(now + 7 * ahead, true)
         :pass(days) => now += days
+        :keep_both => records.set_kept(records.presses, now, true)
       }
     }
 
     pasted = history.read(text.join("\n"), now, false).purchases
     until = now + 7 * weeks + 3
-    before = basket_for(records.purchases_with(pasted, now), household, now, until)
-    records.add(before, now)
+    before =
+      basket_for(records.purchases_with(pasted, household.corrections, now), household, now, until)
+    records.add(before, pasted, household.corrections, now)
     household.close_basket(until)
-    after = basket_for(records.purchases_with(pasted, now), household, now, until)
+    after =
+      basket_for(records.purchases_with(pasted, household.corrections, now), household, now, until)
     expect after.packs() == 0 and paces(after) == paces(before)
   }
 }

@@ -6,6 +6,8 @@ import extra/data_table { column }
 import ../reading/history { History, Skipped }
 import ../rules/calendar { date_of }
 import ../rules/products { Money }
+import ../state
+import ./wording
 
 // A longer list is drawn as it's scrolled. That keeps it quick, but hides rows from a phone's Find.
 const max_drawn_at_once = 1_000
@@ -38,7 +40,21 @@ fn summary(found: History) -> Text {
   "Found {purchases} of {goods} in {orders}."
 }
 
+// Those that she recorded on the sample go at her first paste, so nothing replaces them.
+fn replacements(found: History) -> List<Text> {
+  if state.is_sample { return [] }
+  var notes = List<Text>()
+  for at, replaced_on in state.recorded.replaced_on(found.purchases, state.corrected) {
+    pasted = wording.date(replaced_on else continue, state.today)
+    recorded = wording.date(state.recorded.orders[at].day, state.today)
+    notes.push("The order of {pasted} replaces the one that you recorded on {recorded}.")
+  }
+
+  notes.reversed()
+}
+
 pub view HistoryPreview(found: History) {
+  live notes = replacements(found)
   live columns = [
     column("product", "Product"),
     column("date", "Date"),
@@ -55,6 +71,11 @@ pub view HistoryPreview(found: History) {
   )
 
   <p id="found" role="status"><strong>{summary(found)}</strong></p>
+  if not @notes.is_empty() {
+    <ul id="replacements" tabindex="0" aria-label="Recorded orders that are replaced">
+      for at, note in @notes key at { <li>{note}</li> }
+    </ul>
+  }
   if not found.skipped.is_empty() {
     <details open>
       <summary class="warning">"{found.skipped.size.with_noun("line", "lines")} left out"</summary>

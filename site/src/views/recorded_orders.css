@@ -8,3 +8,6 @@ dl { display: grid; grid-template-columns: 100%; gap: 0.25rem; margin: 0; color:
 dl > div { display: flex; justify-content: space-between; gap: 1rem; }
 dt, dd { margin: 0; color: inherit; font: inherit; }
 dt { overflow-wrap: anywhere; }
+.replaced dl { text-decoration: line-through; }
+.copy { display: flex; flex-wrap: wrap; gap: 0 0.5rem; margin: 0; padding: 0.5rem 0.75rem; border-radius: 8px; background: var(--well); font-size: 0.875rem; }
+.link { font-size: inherit; }
