@@ -76,6 +76,11 @@ pub fn recent_purchases(product: Product) -> List<Purchase> {
 pub fn stocked_purchases(product: Product) -> List<Purchase> {
   claim result == recent_purchases(product) + product.recorded_since
 
+  // They're the product's own, in order, and end on the day of its latest.
+  claim every purchase in result { product.purchases.has(purchase) }
+  claim products.are_in_order(result)
+  claim result.last()?.day == product.latest().day
+
   recent_purchases(product) + product.recorded_since
 }
 
@@ -203,6 +208,11 @@ fn Count.includes(self, purchase: Purchase) -> Bool {
     result == (press <= @presses)
   }
 
+  // The shop's copy is never added to a count that included the order which it replaces.
+  claim if purchase.day == @day and purchase.source is :confirming(press) {
+    result == (@includes_days_order or press <= @presses)
+  }
+
   if purchase.day != @day { return purchase.day < @day }
   match purchase.source {
     :pasted => @includes_days_order
@@ -274,11 +284,15 @@ fn levels_of(
   calendar: Calendar,
 ) -> List<Level> {
   claim last_stock(result) == latest_stock(product, recent, count, pace, calendar)
+  claim if products.are_in_order(recent) and recent.last() is some(last) {
+    last_stock(result).day == max(last.day, count?.day else last.day)
+  }
 
   var levels = List<Level>()
   if count is some(counted) {
     before = recent.filter(purchase => counted.includes(purchase))
     since = recent.filter(purchase => not counted.includes(purchase))
+    proof filter_keeps_last(recent, purchase => not counted.includes(purchase))
     restock(edit levels, product, before, pace, calendar)
     levels.push(Level { day: counted.day, amount: counted.amount })
     restock(edit levels, product, since, pace, calendar)
@@ -358,9 +372,101 @@ pub fn estimate(product: Product, last_count: Count?, timeline: Timeline) -> Out
   stocked = stocked_purchases(product)
   levels = levels_of(product, stocked, count, pace, timeline.calendar)
   latest = levels[levels.size - 1]
+  prove if count is some(it) and stocked.all(purchase => it.includes(purchase)) {
+    stocked.filter(purchase => not it.includes(purchase)).is_empty()
+  }
+
+  prove latest.day == max(product.latest().day, count?.day else product.latest().day)
   if has_lapsed(latest, pace, timeline) { return :unknown(:lapsed) }
 
   left = latest.left_on(timeline.today, pace, timeline.calendar)
   is_counted = count is some(it) and stocked.all(purchase => it.includes(purchase))
   :known(Forecast { supply: Supply { pace, left }, levels, is_counted })
+}
+
+// Recording some packs today leaves the pace as it was, and adds just what they hold.
+pub proof fn recording_only_adds(
+  before: Product,
+  after: Product,
+  added: Purchase,
+  count: Count?,
+  timeline: Timeline,
+  last_order: Day,
+) {
+  require identical(after.basis, before.basis) and after.reference == before.reference
+  require after.recorded_since == before.recorded_since + [added] and added.day == timeline.today
+  require count is not some(it)
+    or (not it.includes(added) and it.is_in_units_of(after) == it.is_in_units_of(before))
+
+  claim if estimate(before, count, timeline) returns :known(was)
+      and estimate(after, count, Timeline { ..timeline, last_order }) returns :known(now) {
+    now.supply.pace == was.supply.pace
+      and now.supply.left == was.supply.left + added.packs * before.held_by(added.size)
+  }
+
+  recent = recent_purchases(before)
+  prove every size: sizes.PackSize { after.held_by(size) == before.held_by(size) }
+  prove identical(recent_purchases(after), recent)
+  prove after.latest_in_basis().day == before.latest_in_basis().day
+  earlier = recent.filter(purchase => purchase.day < before.latest_in_basis().day)
+  prove total_held(earlier, after) == total_held(earlier, before)
+  if estimate(before, count, timeline) returns :known(was)
+      and estimate(after, count, Timeline { ..timeline, last_order }) returns :known(now) {
+    (pace, calendar) = (was.supply.pace, timeline.calendar)
+    prove now.supply.pace == pace
+    usable = if count is some(it) and it.applies_to(before, recent) { count } else { none }
+    prove identical(stocked_purchases(after), stocked_purchases(before) + [added])
+    one_more_goes_on_top(before, after, stocked_purchases(before), added, usable, pace, calendar)
+    prove was.supply.left
+      == latest_stock(before, stocked_purchases(before), usable, pace, calendar)
+        .left_on(added.day, pace, calendar)
+    prove now.supply.left
+      == latest_stock(after, stocked_purchases(after), usable, pace, calendar)
+        .left_on(added.day, pace, calendar)
+  }
+}
+
+proof fn one_more_goes_on_top(
+  before: Product,
+  after: Product,
+  stocked: [Purchase],
+  added: Purchase,
+  count: Count?,
+  pace: Pace,
+  calendar: Calendar,
+) {
+  require every size: sizes.PackSize { after.held_by(size) == before.held_by(size) }
+  require count is not some(it) or not it.includes(added)
+  claim latest_stock(after, stocked + [added], count, pace, calendar)
+      .left_on(added.day, pace, calendar)
+    == latest_stock(before, stocked, count, pace, calendar).left_on(added.day, pace, calendar)
+      + added.packs * before.held_by(added.size)
+
+  if count is some(it) {
+    since = stocked.filter(purchase => not it.includes(purchase))
+    prove identical(
+      (stocked + [added]).filter(purchase => not it.includes(purchase)),
+      since + [added],
+    )
+    stocks_agree(Stock { day: it.day, amount: it.amount }, since, before, after, pace, calendar)
+  } else {
+    stocks_agree(Stock { day: 0, amount: 0 }, stocked, before, after, pace, calendar)
+  }
+}
+
+proof fn stocks_agree(
+  start: Stock,
+  purchases: [Purchase],
+  before: Product,
+  after: Product,
+  pace: Pace,
+  calendar: Calendar,
+) {
+  require every size: sizes.PackSize { after.held_by(size) == before.held_by(size) }
+  claim start.after(purchases, after, pace, calendar)
+    == start.after(purchases, before, pace, calendar)
+
+  if purchases.size > 0 {
+    stocks_agree(start, purchases[..purchases.size - 1], before, after, pace, calendar)
+  }
 }

@@ -42,7 +42,7 @@ pub type Product {
   pub readonly has_rolls: Bool,
 } where purchases.size > 0 and basis.size > 0
   // The purchases are in order, oldest first.
-  claim are_in_order(@purchases)
+  claim are_in_order(@purchases) and are_in_order(@basis) and are_in_order(@recorded_since)
   claim @basis == @purchases.filter(it => not is_recorded_since(it, @purchases))
   claim @recorded_since == @purchases.filter(it => is_recorded_since(it, @purchases))
   claim @has_rolls == @basis.any(it => it.size.noun == :rolls)
@@ -53,6 +53,13 @@ pub spec fn are_in_order(purchases: [Purchase]) -> Bool {
   every i in 0..purchases.size {
     every j in 0..i { purchases[j].day <= purchases[i].day }
   }
+}
+
+proof fn filter_keeps_order(purchases: [Purchase], keeps: fn(Purchase) -> Bool) {
+  require are_in_order(purchases)
+  claim are_in_order(purchases.filter(keeps))
+
+  if purchases.size > 0 { filter_keeps_order(purchases[..purchases.size - 1], keeps) }
 }
 
 // Whether a purchase was recorded on or after the day of its product's latest pasted order. If none
@@ -89,6 +96,8 @@ pub fn Product.new(key: Str, purchases: [Purchase]) -> Product {
   in_order = purchases.sorted_by(purchase => (purchase.day, not purchase.is_recorded()))
   last_pasted = in_order.last_where(it => not it.is_recorded())?.day else Int.max_value()
   basis = in_order.filter(it => not it.is_recorded() or it.day < last_pasted)
+  proof filter_keeps_order(in_order, it => not it.is_recorded() or it.day < last_pasted)
+  proof filter_keeps_order(in_order, it => it.is_recorded() and it.day >= last_pasted)
 
   // The latest of the sizes that say the most is the best one to measure by.
   has_rolls = basis.any(purchase => purchase.size.noun == :rolls)
@@ -249,7 +258,8 @@ pub fn order_days(purchases: [Purchase]) -> List<Day> {
 }
 
 pub fn last_pasted_day(purchases: [Purchase]) -> Day? {
-  claim result == order_days(purchases.filter(it => not it.is_recorded())).last()
+  claim every it in purchases { it.is_recorded() or (result is some(day) and it.day <= day) }
+  claim if result is some(day) { purchases.any(it => it.day == day and not it.is_recorded()) }
 
-  order_days(purchases.filter(it => not it.is_recorded())).last()
+  purchases.filter(it => not it.is_recorded()).max_by(it => it.day)?.day
 }

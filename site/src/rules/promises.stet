@@ -42,6 +42,12 @@ pub fn basket_for(purchases: [Purchase], household: Household, today: Day, until
     not is_paid_once or household.choices.has(key) or line.quantity() == 0
   }
 
+  // Nor does recording it again change that, until a later order of it is pasted.
+  claim every line in result.lines {
+    key = line.item.product.key
+    household.choices.has(key) or line.quantity() == 0 or has_two_days(key, joined)
+  }
+
   // If she has said how long a product keeps, whatever is bought early is finished by then.
   claim every line in result.lines {
     if line.forward > 0
@@ -110,6 +116,15 @@ pub fn basket_for(purchases: [Purchase], household: Household, today: Day, until
   if household.brings_forward and plain.topped_up() is some(topped) { topped } else { plain }
 }
 
+// Whether a product has a pasted purchase that came on a later day than some other.
+spec fn has_two_days(key: Str, all: [Purchase]) -> Bool {
+  any later in all {
+    later.product == key
+      and not later.is_recorded()
+      and all.any(it => it.product == key and it.day < later.day)
+  }
+}
+
 // Whether a product counts as bought once if all of its purchases, or all that were paid for, are
 // on one day.
 spec fn knows_its_days(product: Product, all: [Purchase]) -> Bool {
@@ -124,7 +139,10 @@ spec fn knows_its_days(product: Product, all: [Purchase]) -> Bool {
       and every b in all { b.product != key or b.price <= 0 or a.day == b.day }
   }
 
-  product.is_bought_once() or not (is_one_day or is_paid_once)
+  (product.is_bought_once() or not (is_one_day or is_paid_once))
+    and (product.is_never_pasted()
+      or products.are_one_occasion(product.basis)
+      or has_two_days(key, all))
 }
 
 proof fn own_purchases_show_the_days(product: Product, all: [Purchase]) {
@@ -134,4 +152,9 @@ proof fn own_purchases_show_the_days(product: Product, all: [Purchase]) {
   permutation_has_same_items(product.purchases, all.filter(it => it.product == product.key))
   prove every it in product.purchases { all.has(it) and it.product == product.key }
   prove every it in all { it.product != product.key or product.purchases.has(it) }
+  if not product.is_never_pasted() and not products.are_one_occasion(product.basis) {
+    (first, last) = (product.basis[0], product.latest_in_basis())
+    prove first.day < last.day and all.has(first) and first.product == product.key
+    prove any it in product.purchases { not it.is_recorded() and it.day >= last.day }
+  }
 }

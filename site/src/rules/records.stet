@@ -38,8 +38,14 @@ RecordedOrder is Json
 pub data Records { orders: List<RecordedOrder> = [], presses: Int = 0 }
 Records is Json
 
+spec fn RecordedLine.is_of(self, line: Line) -> Bool {
+  (@product, @size, @price) == (line.item.product.key, line.pack.size, line.pack.price)
+    and @packs == line.quantity()
+}
+
 fn recorded_line(line: Line, press: Int) -> RecordedLine {
   require line.packs() > 0
+  claim result.is_of(line) and result.press == press
 
   RecordedLine {
     product: line.key(),
@@ -58,6 +64,21 @@ pub fn Records.add(
   corrections: Corrections,
   today: Day,
 ) {
+  // The basket's lines, and no others, are added to one order of today. No other order changes.
+  spec wanted = basket.lines.filter(line => line.packs() > 0)
+  claim if wanted.is_empty() {
+    identical(self, old self)
+  } else {
+    @presses == old @presses + 1 and any at, order in @orders {
+      before = (old @orders).get(at)?.lines else []
+      order.day == today
+        and order.lines == before + wanted.map(line => recorded_line(line, @presses))
+        and (order.follows_days_order or not pasted.any(it => it.day == today))
+        and @orders.size == max((old @orders).size, at + 1)
+        and every other, was in old @orders { other == at or @orders[other] == was }
+    }
+  }
+
   press = @presses + 1
   lines = basket.lines.filter(line => line.packs() > 0).map(line => recorded_line(line, press))
   if lines.is_empty() { return }
@@ -84,8 +105,17 @@ pub fn Records.set_kept(edit self, id: Int, pasted_day: Day, is_kept: Bool) {
   }
 }
 
+fn Records.is_kept(self, pasted_day: Day) -> Bool {
+  @orders.any(order => order.kept_with.has(pasted_day))
+}
+
 // Returns each product that was pasted, under its joined name, with each day that it was bought on.
 fn products_by_day(pasted: [Purchase], corrections: Corrections) -> Set<(Day, Text)> {
+  claim every pair: (Day, Text) {
+    result.has(pair)
+      == pasted.any(it => it.day == pair.0 and corrections.stands_for(it.product) == pair.1)
+  }
+
   Set.of(pasted.map(it => (it.day, corrections.stands_for(it.product))))
 }
 
@@ -96,6 +126,10 @@ fn RecordedOrder.matches(
   bought: Set<(Day, Text)>,
   corrections: Corrections,
 ) -> Bool {
+  claim if result {
+    @day <= day <= @day + 6 and (day > @day or not @follows_days_order)
+  }
+
   if not 0 <= day - @day <= max_days_to_copy or (day == @day and @follows_days_order) {
     return false
   }
@@ -106,14 +140,79 @@ fn RecordedOrder.matches(
 
 // Returns, for each recorded order, the day of the pasted one that replaces it.
 pub fn Records.replaced_on(self, pasted: [Purchase], corrections: Corrections) -> List<Day?> {
+  claim result.size == @orders.size
+
+  // Only a pasted order that matches replaces one, and it replaces no other.
+  spec has = products_by_day(pasted, corrections)
+  claim every at, order in @orders {
+    result[at] is not some(day)
+      or (pasted.any(it => it.day == day)
+        and not @is_kept(day)
+        and order.matches(day, has, corrections))
+  }
+
+  claim every at in 0..result.size {
+    every other in 0..at { result[at] is none or result[at] != result[other] }
+  }
+
+  // If it matches one that no older pasted order replaced, it replaces that or a later one.
+  claim every it in pasted {
+    every at, order in @orders {
+      if not @is_kept(it.day)
+          and order.matches(it.day, has, corrections)
+          and (result[at] else it.day) >= it.day {
+        any other, later in @orders {
+          result[other] == it.day and (later.day, other) >= (order.day, at)
+        }
+      }
+    }
+  }
+
   var replaced = List<Day?>.filled(@orders.size, none)
   if @orders.is_empty() { return replaced }
 
   bought = products_by_day(pasted, corrections)
-  for day in products.order_days(pasted) {
-    if @orders.any(order => order.kept_with.has(day)) { continue }
+  days = products.order_days(pasted)
+  for done, day in days {
+    invariant replaced.size == @orders.size
+    invariant every at, order in @orders {
+      replaced[at] is not some(earlier)
+        or (days[..done].has(earlier)
+          and not @is_kept(earlier)
+          and order.matches(earlier, bought, corrections))
+    }
+
+    invariant every at in 0..replaced.size {
+      every other in 0..at { replaced[at] is none or replaced[at] != replaced[other] }
+    }
+
+    invariant every earlier in days[..done] {
+      every at, order in @orders {
+        if not @is_kept(earlier)
+            and order.matches(earlier, bought, corrections)
+            and (replaced[at] else earlier) >= earlier {
+          any other, later in @orders {
+            replaced[other] == earlier and (later.day, other) >= (order.day, at)
+          }
+        }
+      }
+    }
+
+    if @is_kept(day) { continue }
     var latest: Int? = none
     for at, order in @orders {
+      invariant if latest is some(best) {
+        0 <= best < at
+          and replaced[best] is none
+          and @orders[best].matches(day, bought, corrections)
+      }
+
+      invariant every other in 0..at {
+        if replaced[other] is none and @orders[other].matches(day, bought, corrections) {
+          latest is some(best) and (@orders[best].day, best) >= (@orders[other].day, other)
+        }
+      }
+
       if replaced[at] is not none or not order.matches(day, bought, corrections) { continue }
       if latest is not some(best) or @orders[best].day <= order.day { latest = at }
     }
@@ -144,6 +243,10 @@ pub fn RecordedOrder.goods(
 }
 
 fn RecordedLine.purchase(self, day: Day) -> Purchase {
+  claim result.day == day and result.source == :recorded(@press)
+  claim (result.product, result.size, result.packs, result.price)
+    == (@product, @size, @packs, @price)
+
   Purchase {
     day,
     product: @product,
@@ -156,6 +259,14 @@ fn RecordedLine.purchase(self, day: Day) -> Purchase {
   }
 }
 
+// The lines of those of the first `end` orders that aren't replaced.
+spec fn Records.standing_lines(self, replaced: [Day?], today: Day, end: Int) -> [Purchase] {
+  order = @orders.get(end - 1) else return []
+  before = @standing_lines(replaced, today, end - 1)
+  if replaced.get(end - 1) is some(some(_)) or order.day > today { return before }
+  before + order.lines.map(line => line.purchase(order.day))
+}
+
 // Returns all the purchases that count. If the clock has gone back, an order waits for its day.
 pub fn Records.purchases_with(
   self,
@@ -163,9 +274,22 @@ pub fn Records.purchases_with(
   corrections: Corrections,
   today: Day,
 ) -> List<Purchase> {
+  // Every pasted purchase counts.
+  claim result.size >= pasted.size
+  claim every at, it in pasted {
+    result[at] == Purchase { ..it, source: result[at].source }
+      and (it.is_recorded() or not result[at].is_recorded())
+  }
+
+  // So does each line of each order that isn't replaced, once, and nothing else.
+  claim result[pasted.size..]
+    == @standing_lines(@replaced_on(pasted, corrections), today, @orders.size)
+
   replaced = @replaced_on(pasted, corrections)
   var counted = List<Purchase>(), presses = Map<(Day, Text), Int>()
   for at, order in @orders {
+    invariant counted == @standing_lines(replaced, today, at)
+
     if replaced[at] is none and order.day <= today {
       counted += order.lines.map(line => line.purchase(order.day))
     } else if replaced[at] == order.day {
