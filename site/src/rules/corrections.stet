@@ -361,8 +361,15 @@ pub fn Corrections.items(self, purchases: [Purchase], timeline: Timeline) -> Lis
   }
 
   names = products.names(purchases)
-  products.gather(@renamed(purchases)).map(product => {
+  gathered = products.gather(@renamed(purchases))
+  var items = List<Item>()
+  for at, product in gathered {
+    invariant items.size == at and every i in 0..at { items[i].product == gathered[i] }
+
     is_unconfirmed = @given_shelf_life(product.key) is none and @is_food(product, names)
-    Item(product, @counts.get(product.key), @shelf_life(product, names), is_unconfirmed, timeline)
-  })
+    count = @counts.get(product.key)
+    items.push(Item(product, count, @shelf_life(product, names), is_unconfirmed, timeline))
+  }
+
+  items
 }
