@@ -292,7 +292,6 @@ fn levels_of(
   if count is some(counted) {
     before = recent.filter(purchase => counted.includes(purchase))
     since = recent.filter(purchase => not counted.includes(purchase))
-    proof filter_keeps_last(recent, purchase => not counted.includes(purchase))
     restock(edit levels, product, before, pace, calendar)
     levels.push(Level { day: counted.day, amount: counted.amount })
     restock(edit levels, product, since, pace, calendar)
@@ -405,11 +404,6 @@ pub proof fn recording_only_adds(
   }
 
   recent = recent_purchases(before)
-  prove every size: sizes.PackSize { after.held_by(size) == before.held_by(size) }
-  prove identical(recent_purchases(after), recent)
-  prove after.latest_in_basis().day == before.latest_in_basis().day
-  earlier = recent.filter(purchase => purchase.day < before.latest_in_basis().day)
-  prove total_held(earlier, after) == total_held(earlier, before)
   if estimate(before, count, timeline) returns :known(was)
       and estimate(after, count, Timeline { ..timeline, last_order }) returns :known(now) {
     (pace, calendar) = (was.supply.pace, timeline.calendar)
@@ -417,15 +411,10 @@ pub proof fn recording_only_adds(
     usable = if count is some(it) and it.applies_to(before, recent) { count } else { none }
     prove identical(stocked_purchases(after), stocked_purchases(before) + [added])
     one_more_goes_on_top(before, after, stocked_purchases(before), added, usable, pace, calendar)
-    prove was.supply.left
-      == latest_stock(before, stocked_purchases(before), usable, pace, calendar)
-        .left_on(added.day, pace, calendar)
-    prove now.supply.left
-      == latest_stock(after, stocked_purchases(after), usable, pace, calendar)
-        .left_on(added.day, pace, calendar)
   }
 }
 
+// A purchase that no count includes is added to what's left on its day.
 proof fn one_more_goes_on_top(
   before: Product,
   after: Product,
@@ -444,16 +433,13 @@ proof fn one_more_goes_on_top(
 
   if count is some(it) {
     since = stocked.filter(purchase => not it.includes(purchase))
-    prove identical(
-      (stocked + [added]).filter(purchase => not it.includes(purchase)),
-      since + [added],
-    )
     stocks_agree(Stock { day: it.day, amount: it.amount }, since, before, after, pace, calendar)
   } else {
     stocks_agree(Stock { day: 0, amount: 0 }, stocked, before, after, pace, calendar)
   }
 }
 
+// A stock depends on its product only through what each size holds.
 proof fn stocks_agree(
   start: Stock,
   purchases: [Purchase],

@@ -174,16 +174,11 @@ pub fn Records.replaced_on(self, pasted: [Purchase], corrections: Corrections) -
   bought = products_by_day(pasted, corrections)
   days = products.order_days(pasted)
   for done, day in days {
-    invariant replaced.size == @orders.size
     invariant every at, order in @orders {
       replaced[at] is not some(earlier)
         or (days[..done].has(earlier)
           and not @is_kept(earlier)
           and order.matches(earlier, bought, corrections))
-    }
-
-    invariant every at in 0..replaced.size {
-      every other in 0..at { replaced[at] is none or replaced[at] != replaced[other] }
     }
 
     invariant every earlier in days[..done] {
