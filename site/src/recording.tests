@@ -1,6 +1,7 @@
 // Pressing "I ordered this". Today is March 1, 2027, and the next delivery is on March 29.
 import json
 import test_tabs { BrowserTab, css, open_tab, wait }
+import ./rules/calendar { date_of }
 import ./visits { open_with, receipt, set_terms, sums }
 
 with test_tabs
@@ -344,4 +345,35 @@ test "the shop's copy goes on top of what I said before recording" {
   record(tab)
   set_history(tab, "{coffee}\n2027-03-01,Coffee 250 g,2,6.00")
   expect stocks(tab) == ["600 g left, by estimate"] and copies(tab).size == 1
+}
+
+test "three years of weekly orders, each recorded and then pasted twice" {
+  set_time_limit(180s)
+
+  // Each of 200 products is bought every five weeks, and the last order was today.
+  var rows: List<Text> = ["Date,Item,Quantity,Price"], orders = List<Text>()
+  size = `{"label": "500 ml", "unit": "milliliter", "amount": 500000}`
+  for week in reverse 0..156 {
+    (day, press) = (20_878 - 7 * week, 156 - week)
+    var lines = List<Text>()
+    for product in week % 5..200 by 5 {
+      (name, price) = ("brand{product} soap", "{1 + product % 5}.25")
+      rows.push("{date_of(day)},{name} 500 ml,1,{price}")
+      lines.push(
+        "\{\"product\":\"{name}\",\"name\":\"{name}\",\"size\":{size},\"packs\":1,\"price\":{price},\"press\":{press}}"
+      )
+    }
+
+    orders.push("\{\"id\":{press},\"day\":{day - 1},\"lines\":[{lines.join(",")}]}")
+  }
+
+  tab = open_with((rows + rows).join("\n"))
+  tab.store(:local, "records", "\{\"presses\":156,\"orders\":[{orders.join(",")}]}")
+  expect tab.count(css(".replaced")) == 156
+  tab.type("Next delivery date", "21")
+
+  // By then, 40 products at $5.25 and 40 at $4.25 have run out.
+  expect sums(tab) == ["$380.00", "Free", "$380.00"]
+  record(tab)
+  expect is_empty(tab) and tab.count(css(".record")) == 157
 }

@@ -131,17 +131,20 @@ const extreme_sizes = [
 const extreme_prices = ["0", "0.01", "7", "999999.99"]
 const extreme_dates = ["2000-01-01", "2027-02-15", "2027-02-22", "2027-03-01"]
 
+fn extreme_rows(picks: [(u8, u8, u8, Bool)]) -> List<Text> {
+  picks.map(((date, size, price, is_many)) => {
+    label = "Rice {extreme_sizes[size % extreme_sizes.size]}"
+    packs = if is_many { 999 } else { 1 }
+    "{extreme_dates[date % 4]},{label},{packs},{extreme_prices[price % 4]}"
+  })
+}
+
 test "no sizes, prices, dates or counts that can be entered make the basket panic" (
   picks: List<(u8, u8, u8, Bool)>,
   counted: Bool?,
   keeps: ShelfLife,
 ) {
-  rows = picks.map(((date, size, price, is_many)) => {
-    label = "Rice {extreme_sizes[size % extreme_sizes.size]}"
-    packs = if is_many { 999 } else { 1 }
-    "{extreme_dates[date % 4]},{label},{packs},{extreme_prices[price % 4]}"
-  })
-
+  rows = extreme_rows(picks)
   soap = "2027-02-01,Soap,1,0.07\n2027-02-08,Soap,1,0.07"
   purchases = history.read("{soap}\n{rows.join("\n")}", today, false).purchases
   expect purchases.size == 2 + picks.size
@@ -158,6 +161,24 @@ test "no sizes, prices, dates or counts that can be entered make the basket pani
   for line in order.lines {
     expect (line.runs_out(line.packs()) else today) >= (line.runs_out(0) else today)
     _ = line.home_expiry()
+  }
+}
+
+test "nor does recording any basket, whatever the history then becomes" (
+  histories: (List<(u8, u8, u8, Bool)>, List<(u8, u8, u8, Bool)>),
+) {
+  var records = Records {}, household = Household {}
+  for round, picks in [histories.0, histories.1, histories.0] {
+    now = today + 10 * round
+    pasted = history.read(extreme_rows(picks).join("\n"), now, false).purchases
+    purchases = records.purchases_with(pasted, household.corrections, now)
+    order = basket_for(purchases, household, now, now + 69)
+    for line in order.lines {
+      expect (line.runs_out(line.packs()) else now) >= (line.runs_out(0) else now)
+      _ = line.home_expiry()
+    }
+
+    records.add(order, pasted, household.corrections, now)
   }
 }
 
