@@ -29,12 +29,12 @@ It can also be copied from emails. There the last price is for the whole line, u
 
 ## The rules that it keeps
 
-**A product that was bought only once is never added on a guess.** It's proved that if all of a product's purchases, under all of its names, are on one day, its line has no packs but those that you set by hand. The same goes if all that you paid for are on one day, and the rest were free.
+**A product that was bought only once is never added on a guess.** It's proved that if all of a product's purchases, under all of its names, are on one day, its line has no packs but those that you set by hand. The same goes if all that you paid for are on one day, and the rest were free. Recording it again changes nothing: it's proved that a line has other packs only if one of its purchases was pasted, and is from a later day than another.
 
 **Different package sizes of one product count toward the same supply.** It's proved that every purchase that was read is in just one product, whatever its size, and that every product has just one line.
 
-- A product is measured by weight or volume if any of its packs is, and otherwise by count. A pack whose size was read in that measure is proved to add what it holds, and a count of pieces to add their weight if the pack that the product is measured by gives it. Any other pack counts as that one does.
-- Sheets can't be compared with rolls. If a product has packs in rolls, it's proved that one counted only in sheets is like any pack with no comparable size, and never sets what the product is measured by.
+- A product is measured by weight or volume if any of its packs is, up to its latest pasted order, and otherwise by count. A pack whose size was read in that measure is proved to add what it holds, and a count of pieces to add their weight if the pack that the product is measured by gives it. Any other pack counts as that one does.
+- Sheets can't be compared with rolls. If a product has packs in rolls, up to that order, it's proved that one counted only in sheets is like any pack with no comparable size, and never sets what the product is measured by. Rolls that you've recorded since are treated the same way if it's measured in sheets.
 - Whenever a pack in a product's recent orders has its size assumed in that way, its line says which pack was counted as what. It's proved that the list of those sizes misses none, and showing it is tested. The limit: "Detergent 92 fl oz, 64 loads" beside "46 fl oz" counts as 46 fl oz until you correct your orders, and beside "2 x 46 fl oz" each load is taken for a bottle, with no notice.
 - Each weight and volume is proved to be within 0.002% of its legal definition, and a label's number to be converted by its unit.
 - Joining names is proved to put their purchases in one product, to part the names that you take off, and to leave other products' names alone.
@@ -62,6 +62,17 @@ It can also be copied from emails. There the last price is for the whole line, u
 
 **Buying early always earns free delivery, for the least money.** It's proved that if any packs that may be brought forward would save the fee, without a guess about food, you're offered some that do, and that no others, in the size that each line has, cost less. Nothing else about the basket changes, and nothing is added until you turn it on.
 
+**Recording the basket as suggested empties it, and changes no pace.** That's tested on generated households, over several recordings with pastes, counts and weeks away between them. These parts of it are proved:
+
+- Recording adds just the basket's lines, with their products, sizes, quantities and prices, to one order of today, and changes no other. Which of today's orders that is, is only tested.
+- Every pasted purchase counts, and so does each line of each recorded order that isn't replaced or dated after today, once. Nothing else does.
+- A product's pace, sizes and prices go by its orders up to its latest pasted one. If those stay the same, and it has an estimate before and after, a purchase that's recorded today leaves its pace as it was, and adds just what it holds to what's left, unless your count already includes it.
+- The limit: recording over 1,000 tonnes of a product takes away its estimate, as pasting that much does.
+
+**A pasted order replaces at most one recorded order.** It's proved that it's one that it matches, from that day or the six before, and the latest such that no older pasted order has replaced, and that it does replace one if there is one. It's proved that it replaces none after "Keep both", and never one that's marked as recorded after it, as recording is proved to mark it. Counting half of the products is only tested.
+
+**Pasting a table again with its header, or an email again with its date, changes no quantity.** That's tested on generated mixes of both. It's proved that a line is marked as a repeat just if as many like it came before it as any one part has, so the first never is. Finding the parts, telling which lines are alike and leaving out the marked ones are only tested.
+
 **No picture on the strip covers another.** Each stands over its own day, at one of three heights. Given the number of days that a picture spans, it's proved that none covers another or the line down to its day, that no count covers another, and that each product in the list for the strip either has one picture or is counted once, and is counted only if there's no room for it.
 
 - Making that list, and drawing the pictures and counts at those sizes, are only tested, in windows from 320 to 1,280 pixels wide. So is the van, which drives below the dates and covers none.
@@ -70,7 +81,8 @@ It can also be copied from emails. There the last price is for the whole line, u
 ### Where the proofs stop
 
 - They're about calls that return. That none panics is only tested, on generated histories with the largest and smallest sizes, quantities and prices that can be read.
-- They start from the purchases that were read. It's proved that none of those is in the future, and that turning a line into a purchase keeps its date, quantity and size. The rest of reading a history is only tested.
+- They start from the purchases that were read or recorded. It's proved that none of those is in the future, and that turning a line into a purchase keeps its date, quantity and size. The rest of reading a history is only tested.
+- `Records.purchases_with`, in rules/records.stet, puts those two together, and that the page passes on its answer is only tested.
 - They end at `basket_for` in rules/promises.stet, and for the questions about food, at `Basket.top_up` in rules/basket.stet. The page takes the same steps one at a time, and the page tests check after every event that it has the same basket.
 - The claims share the code's constants, such as 60 days and eight orders, so tests pin those.
 - Picking the cheapest size, applying what you set by hand to its line, the usual gap between orders, the warnings, saving, and all that the page shows are only tested. Whole baskets are also tested against a model that lives through each day.
@@ -82,17 +94,21 @@ It can also be copied from emails. There the last price is for the whole line, u
 
 - The packs go on top of what you last said was left, and what you say afterwards includes them.
 - A product's pace, sizes and prices go by its orders up to its latest pasted one, including any recorded on an earlier day. Its later recorded orders only add to what's left, and never give it a pace. For your usual gap, and for what you've stopped buying, a recorded order counts like any other.
-- Recorded orders follow joined names. "Forget everything" clears them, and your first paste clears those that you tried on the sample.
+- A product that's left only in recorded orders keeps its line, with their sizes and prices and no pace. One that you'd stopped buying comes back when you record it.
+- Recorded orders follow joined names, and a line stays with the name that it was recorded under if you part them. "Forget everything" clears them, and your first paste clears those that you tried on the sample.
 
 **The shop's own copy wins.** All that's pasted for one day is one order. Oldest first, each replaces at most one recorded order: the latest that isn't yet replaced, is dated that day or up to six days before, and at least half of whose products it has. Joined names are one product. The whole recorded order then stops counting, for as long as the pasted one is in your history.
 
 - An upcoming order replaces nothing until its day, and one that already counted when you recorded never replaces that record.
 - The preview and the list say which is replaced by which. After "Keep both", that pasted order replaces nothing, until you take that back or remove the recorded order.
-- The limit: a different order that shares half the products is taken for the copy, until you choose "Keep both". A copy that's dated a week later, or before the day that you recorded, or that has under half the products by the same names, counts as well, until you remove the recorded order. So does one that's dated the day that you recorded, if you'd already pasted an order for that day.
+- The limit: a different order that shares half the products is taken for the copy, until you choose "Keep both". A copy that's dated a week later, or before the day that you recorded, or that has under half the products by the same names, counts as well, until you remove the recorded order. So does one that's dated the day that you recorded, if you'd already pasted an order for that day. The sample's dates move with today's, so after two weeks one of its orders may replace what you recorded on it.
+- The limit on counts: what you say after recording includes a copy that's dated that same day, unless you then recorded more of the product. A copy that's dated after your count goes on top of it, like any other order, so say what's left again.
 
 **Overlapping pastes.** A new part of your history begins at each table's header, and at each line of an email that starts an order. Purchases are alike if they have the same date, name, size, quantity and price per pack, before any names are joined. They count as many times as they stand in the one part that has most of them. The later extras are left out, and the preview lists them as repeats.
 
-- The limit: two real orders on one day that share a line need one heading. Rows that are pasted again without their header count twice, and so does a purchase that two exports give different dates, names or prices.
+- Sizes are compared by what they hold, so "0.5 kg" is "500 g", but "2 x 250 g" isn't.
+- Text that's pasted again has no second say in which way round the dates are. A row with no date, just under a header, belongs to the order above, unless the same row has already come just under a header.
+- The limit: two real orders on one day that share a line need one heading. So do two alike lines of an email that each begin with their date. Rows that are pasted again without their header count twice, and so does a purchase that two exports give different dates, names or prices. An item above its email's date joins the order before, each time that it's pasted.
 
 ## How it reads names
 
@@ -145,22 +161,22 @@ No reading of names is always right, so each of these is a simple rule with a li
 ## How it decides
 
 - The basket arrives today, and covers each day before the next delivery. That starts out at your usual gap between orders.
-- The pace is what you bought before a product's latest order, over the days at home from the first order to that one. Only its latest eight orders count, and they have to span a week at home.
+- The pace is what you bought before a product's latest pasted order, over the days at home from the first order to that one. Only the latest eight orders up to then count, and they have to span a week at home.
 - A product stops being suggested once your orders have gone on without it for 60 days after it ran out, and for over twice as long as it had lasted. Saying what's left brings it back.
 - Each purchase goes on top of what was left, which falls at the pace on each day at home, and stops at nothing.
 - A count replaces the estimate of what's left from that day on. It doesn't change the pace. It's dropped once it's older than those eight orders. Joining or parting names clears it, and the dialog warns you first. If the product comes to be measured in something else, such as rolls in place of sheets, the count isn't used, and its line says so.
-- A product gets no estimate if its recent orders come to over 1,000 tonnes or a billion items, or to over 100,000 of one of their packs. Its line says to check them. A supply that outlasts all dates is shown to last until Dec 31, 9999.
+- A product gets no estimate if its recent orders come to over 1,000 tonnes or a billion items, or to over 100,000 of one of their packs. The first two limits also hold for what's been recorded since. Its line says to check them. A supply that outlasts all dates is shown to last until Dec 31, 9999.
 - If a product leaves the history, each name that you joined to it is a product again, and keeps the shelf life that you gave.
 - A line has one size: the recent one that lasts the period for the least money, at the price that you last paid.
 - What was free adds to the supply. But if you've paid for the product, a free pack isn't a second purchase, and if you've paid in its recent orders, it gives no size or price.
 - A milliliter counts as a gram. A pack with no comparable size counts as the latest one with a weight or volume, or else the latest with a count.
 - Needed packs that might expire get a warning and aren't removed. Food at home that might have expired also gets a warning, and still counts until you correct it.
 - Only packs that you'd open within 60 days at home after the next delivery are brought forward. If they can't reach free delivery, none is.
-- Quantities and sizes set by hand are cleared when the date of the history's latest order changes, by a paste or because an upcoming order's day has come. What you tried on the sample is cleared at your first paste.
+- Quantities and sizes set by hand are cleared when you record an order, and when the date of the latest pasted order changes, by a paste or because an upcoming order's day has come. What you tried on the sample is cleared at your first paste.
 - A history can be up to 500 KB, in one currency ($, £ or €). It can mix tables and emails. If another tab changes the orders while you're editing them, the dialog warns you.
 
 ## The code
 
 In site/src, rules/ has the estimates, the basket and their claims, and reading/ turns pasted text into purchases. Neither has vars or views, and rules/promises.stet is the place to start reading the claims. proofs/found, at the top, has saved proofs. state.stet has what's saved and what follows from it, and views/ draws the page.
 
-It uses Stet's look, icons, dialog, toasts, tooltips, popovers, combobox, uploads and data_table. It leaves out widgets/range_slider, which is for two thumbs, so the van is the browser's own slider. The product lines and the receipt are lists and not a data_table, since a line is a paragraph with a drawing, and the receipt is a short sum with nothing to sort or filter.
+It uses Stet's look, icons, dialog, toasts, tooltips, popovers, combobox, uploads and data_table. It leaves out widgets/range_slider, which is for two thumbs, so the van is the browser's own slider. The product lines, the receipt and the recorded orders are lists and not a data_table, since a line is a paragraph with a drawing, and the others are short sums with nothing to sort or filter.
