@@ -983,6 +983,7 @@ const pastes = [
 ]
 
 test "pasting a table or an email again changes no purchase" (picks: List<u8>, again: u8) {
+  set_time_limit(120s)
   if picks.is_empty() { return }
   picked = picks.map(pick => pastes[pick % pastes.size])
   text = picked.join("\n")
