@@ -12,7 +12,7 @@ Paste your past grocery orders, and this page works out what you're running out 
 It opens on a sample household, so you can try everything first.
 
 1. **Paste your orders.** A preview shows what was read, and lists every line that was left out, with the reason.
-2. **Drag the van** to your next delivery, up to ten calendar weeks ahead. Press a week, coming or past, to mark it as away. Each picture marks when something runs out. Where they're crowded, press the count for the rest, or "See their names" for all of them.
+2. **Drag the van** to your next delivery, up to ten calendar weeks ahead. For a margin beyond it, give some "Spare days". Press a week, coming or past, to mark it as away. Each picture marks when something runs out. Where they're crowded, press the count for the rest, or "See their names" for all of them.
 3. **Check the lines.** Each explains its quantity. Change the quantity or the size, or press the amount that's left to correct it, say how long it keeps, or join two names for one product.
 4. **Bring long-lasting goods forward** to earn free delivery, on your own shop's terms. If that takes some food, the page first asks how long it keeps. Then copy the shopping list.
 5. **Press "I ordered this"** once you have, and the page stops asking for those things. Your recorded orders are listed under the basket. When you paste the shop's own copy of one, it takes that one's place.
@@ -88,6 +88,18 @@ It can also be copied from emails. There the last price is for the whole line, u
 - Picking the cheapest size, applying what you set by hand to its line, the usual gap between orders, the warnings, saving, and all that the page shows are only tested. Whole baskets are also tested against a model that lives through each day.
 - Two conditions are checked at run time: a product has a purchase, and a basket isn't topped up twice.
 
+## Spare days
+
+"Spare days" takes a whole number from 0 to 14, and is saved when you press Enter or leave the field. Anything else is refused with a message. "Forget everything" sets it back to 0, and so does your first paste if you set it on the sample.
+
+- On top of what's needed, each line gets the fewest packs that make it last that many more days at home after the next delivery. Weeks away use up none. They go in whether or not bringing goods forward is on, and even if nothing else is needed.
+- A line keeps the size that it has with no spare days, and a quantity that you set by hand stands as it is.
+- They're marked "spare", are priced, copied and recorded like other packs, and count toward free delivery. Packs that are bought early to save the fee go on top, and only those are marked "early".
+- **Spare packs are brought forward, so the rules on expiry and on food come first.** A line gets only as many as you'd finish before they expire. It gets none if nobody knows how long it keeps, or if it's food and you haven't said. The line then says why it's short of your spare days.
+- Unlike early packs, they needn't keep for 60 days, so long as you'd finish them in time.
+- Recording the basket still empties it. So on the day that you record a product, if no more of it is needed, and another pack of the size that you recorded wouldn't be finished in time, it gets no spare packs in a smaller size either.
+- The warning that food at home might have expired covers the spare days too.
+
 ## Recorded orders and overlapping pastes
 
 **Recording.** "I ordered this" saves each line's product, size, quantity and price as today's order, and leaves your pasted text alone. It clears what you set by hand, and the van stays on its date. A second press that day adds to the same order, unless that's been replaced.
@@ -102,7 +114,7 @@ It can also be copied from emails. There the last price is for the whole line, u
 - An upcoming order replaces nothing until its day, and one that already counted when you recorded never replaces that record.
 - The preview and the list say which is replaced by which. After "Keep both", that pasted order replaces nothing, until you take that back or remove the recorded order.
 - The limit: a different order that shares half the products is taken for the copy, until you choose "Keep both". A copy that's dated a week later, or before the day that you recorded, or that has under half the products by the same names, counts as well, until you remove the recorded order. So does one that's dated the day that you recorded, if you'd already pasted an order for that day. The sample's dates move with today's, so after two weeks one of its orders may replace what you recorded on it.
-- The limit on counts: what you say after recording includes a copy that's dated that same day, unless you then recorded more of the product. A copy that's dated after your count goes on top of it, like any other order, so say what's left again.
+- The limit on counts: what you say after recording includes a copy that's dated that same day, unless you then recorded more of the product. A copy that's dated after your count goes on top of it, like any other order, since those packs may not have come when you counted. If they had, say what's left again.
 
 **Overlapping pastes.** A new part of your history begins at each table's header, and at each line of an email that starts an order. Purchases are alike if they have the same date, name, size, quantity and price per pack, before any names are joined. They count as many times as they stand in the one part that has most of them. The later extras are left out, and the preview lists them as repeats.
 
@@ -171,7 +183,7 @@ No reading of names is always right, so each of these is a simple rule with a li
 - What was free adds to the supply. But if you've paid for the product, a free pack isn't a second purchase, and if you've paid in its recent orders, it gives no size or price.
 - A milliliter counts as a gram. A pack with no comparable size counts as the latest one with a weight or volume, or else the latest with a count.
 - Needed packs that might expire get a warning and aren't removed. Food at home that might have expired also gets a warning, and still counts until you correct it.
-- Only packs that you'd open within 60 days at home after the next delivery are brought forward. If they can't reach free delivery, none is.
+- Only packs that you'd open within 60 days at home after the next delivery are bought early, whatever your spare days. If they can't reach free delivery, none is.
 - Quantities and sizes set by hand are cleared when you record an order, and when the date of the latest pasted order changes, by a paste or because an upcoming order's day has come. What you tried on the sample is cleared at your first paste.
 - A history can be up to 500 KB, in one currency ($, £ or €). It can mix tables and emails. If another tab changes the orders while you're editing them, the dialog warns you.
 
