@@ -1,7 +1,7 @@
 // Short ways to write the values that the rules' tests need.
 import ./calendar { Calendar, Day }
 import ./forecast { Timeline }
-import ./lines { Choice, Item, Line, Period, ShelfLife }
+import ./lines { Choice, Item, Line, Period, ShelfLife, SpareDays }
 import ./products { Money, Product, Purchase }
 import ./sizes { PackSize }
 
@@ -45,10 +45,11 @@ pub fn line_for(
   shelf_life: ShelfLife? = none,
   choice: Choice = Choice {},
   is_unconfirmed_food: Bool = false,
+  spare_days: SpareDays = 0,
 ) -> Line {
   weeks = Calendar { away_mondays: away }
   timeline = Timeline { calendar: weeks, today, last_order: today }
   product = Product(purchases[0].product, purchases)
   item = Item(product, none, shelf_life, is_unconfirmed_food, timeline)
-  Line(item, Period { calendar: weeks, today, until: today + days }, choice)
+  Line(item, Period { calendar: weeks, today, until: today + days, spare_days }, choice)
 }

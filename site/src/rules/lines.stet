@@ -9,11 +9,14 @@ import ./supply { Supply, is_used_up, lasts }
 // Goods count as long-lasting if they keep for at least this many days.
 pub const long_lasting_days = 60
 
-// A pack is brought forward only if it would be opened within this many more days at home.
+// A pack is bought early only if it would be opened within this many more days at home.
 const look_ahead_days = 60
 
 // The number of days for which a product keeps once it is delivered.
 pub type ShelfLife = Int where 1 <= it <= 3_650, "Enter from 1 to 3,650 days."
+
+// The number of days at home that the basket should last beyond the next delivery.
+pub type SpareDays = Int where 0 <= it <= 14, "Enter a whole number from 0 to 14."
 
 // All that is known about a product, whichever date the basket is for.
 pub type Item {
@@ -105,13 +108,16 @@ pub fn Item.supply(self) -> Supply? {
 }
 
 // The basket arrives `today`, and has to last until the next delivery arrives on `until`.
-pub data Period { calendar: Calendar, today: Day, until: Day }
+pub data Period { calendar: Calendar, today: Day, until: Day, spare_days: SpareDays = 0 }
 
 pub fn Period.home_days(self) -> Size {
   claim result == range_list(@today, @until).count(day => @calendar.is_home(day))
 
   @calendar.home_days(@today, @until)
 }
+
+// Spare days are days at home, so a week away after the next delivery uses up none.
+pub fn Period.days_with_spare(self) -> Size { @home_days() + @spare_days }
 
 // Counts the days at home before something that arrives today expires. It also ages while nobody is
 // there to use it.
@@ -130,14 +136,16 @@ pub type Line {
   pub readonly period: Period,
   pub readonly pack: Pack,
   pub readonly needed: Size,
+  // Packs that are brought forward to last through the spare days.
+  pub readonly spare: Size = 0,
   // Packs that are bought early to earn free delivery.
   pub readonly forward: Size = 0,
-  // A quantity that was set by hand, in place of the other two.
+  // A quantity that was set by hand, in place of the other three.
   pub readonly chosen: Size?,
 }
   claim @item.packs.has(@pack)
   // A product that was bought only once is in the basket only if she put it there.
-  claim if @item.product.is_bought_once() { @needed == 0 and @forward == 0 }
+  claim if @item.product.is_bought_once() { @needed == 0 and @spare == 0 and @forward == 0 }
   // The packs that are needed last until the next delivery, and one fewer wouldn't.
   claim if @item.supply() is some(at_home) {
     days = @period.home_days()
@@ -146,16 +154,20 @@ pub type Line {
   } else {
     @needed == 0
   }
-  // Only long-lasting goods are brought forward, and then what is at home and the whole line are
-  // expected to be finished before the line expires.
-  claim @forward == 0
+  // If anything is brought forward, spare or early, what is at home and the whole line are expected
+  // to be finished before the line expires. Only long-lasting goods are bought early.
+  claim @spare + @forward == 0
     or (@item.supply() is some(at_home)
       and @item.shelf_life is some(shelf_life)
-      and shelf_life >= long_lasting_days
-      and is_used_up(at_home, (@needed + @forward) * @pack.amount, @period.fresh_days(shelf_life)))
-  claim @forward == 0 or @chosen is none
+      and (@forward == 0 or shelf_life >= long_lasting_days)
+      and is_used_up(
+        at_home,
+        (@needed + @spare + @forward) * @pack.amount,
+        @period.fresh_days(shelf_life),
+      ))
+  claim @spare + @forward == 0 or @chosen is none
   // Food is brought forward only on a shelf life that she gave.
-  claim @forward == 0 or not @item.is_unconfirmed_food
+  claim @spare + @forward == 0 or not @item.is_unconfirmed_food
 
 fn Item.packs_to_last(self, pack: Pack, days: Size) -> Size {
   at_home = @supply() else return 0
@@ -181,7 +193,22 @@ pub fn Line.new(item: Item, period: Period, choice: Choice) -> Line {
 
   // A quantity means nothing once the size that it was set for has left the history.
   chosen = if choice.size is none or choice.size == pack.size.label { choice.packs } else { none }
-  Line { item, period, pack, needed: item.packs_to_last(pack, days), chosen }
+  var line = Line { item, period, pack, needed: item.packs_to_last(pack, days), chosen }
+  line.spare = line.spare_allowed()
+  line
+}
+
+// Returns how many packs it takes, on top of those that are needed, to last through the spare days.
+pub fn Line.spare_wanted(self) -> Size {
+  @item.packs_to_last(@pack, @period.days_with_spare()) - @needed
+}
+
+// Spare packs are brought forward, so she gets only those that are known to keep.
+fn Line.spare_allowed(self) -> Size {
+  wanted = @spare_wanted()
+  if wanted == 0 or @chosen is not none or @item.is_unconfirmed_food { return 0 }
+  keep = @packs_that_keep() else return 0
+  min(wanted, max(0, keep - @needed))
 }
 
 pub fn Line.key(self) -> Str { @item.product.key }
@@ -190,9 +217,9 @@ pub fn Line.name(self) -> Str { @item.product.name() }
 
 pub fn Line.packs(self) -> Size {
   claim if @item.product.is_bought_once() { result == (@chosen else 0) }
-  claim if @chosen is some(packs) { result == packs } else { result == @needed + @forward }
+  claim if @chosen is some(packs) { result == packs } else { result == @needed + @spare + @forward }
 
-  @chosen else (@needed + @forward)
+  @chosen else (@needed + @spare + @forward)
 }
 
 pub fn Line.cost(self) -> Money {
@@ -202,7 +229,7 @@ pub fn Line.cost(self) -> Money {
 }
 
 pub spec fn Line.quantity(self) -> Int {
-  if @chosen is some(packs) { packs } else { @needed + @forward }
+  if @chosen is some(packs) { packs } else { @needed + @spare + @forward }
 }
 
 pub spec fn Line.cents(self) -> Int { @quantity() * @pack.price.units }
@@ -241,15 +268,19 @@ pub spec fn Line.may_bring_forward(self, packs: Int, trust: Trust) -> Bool {
   @chosen is none
     and (trust == :all_guesses or not @item.is_unconfirmed_food)
     and shelf_life >= long_lasting_days
-    and is_used_up(at_home, (@needed + packs) * @pack.amount, @period.fresh_days(shelf_life))
+    and is_used_up(
+      at_home,
+      (@needed + @spare + packs) * @pack.amount,
+      @period.fresh_days(shelf_life),
+    )
     and not lasts(
       at_home,
-      (@needed + packs - 1) * @pack.amount,
+      (@needed + @spare + packs - 1) * @pack.amount,
       @period.home_days() + look_ahead_days,
     )
 }
 
-// Returns how many packs may be brought forward, on top of those that are needed.
+// Returns how many packs may be bought early, on top of those that are needed or spare.
 pub fn Line.forward_limit(self, trust: Trust) -> Size {
   claim every packs: Size { @may_bring_forward(packs, trust) == (packs <= result) }
 
@@ -259,13 +290,13 @@ pub fn Line.forward_limit(self, trust: Trust) -> Size {
   if @item.is_unconfirmed_food and trust == :no_food_guesses { return 0 }
 
   due_soon = at_home.packs_to_last(@pack.amount, @period.home_days() + look_ahead_days)
-  max(0, min(due_soon, @packs_that_keep() else 0) - @needed)
+  max(0, min(due_soon, @packs_that_keep() else 0) - @needed - @spare)
 }
 
-// Whether two lines differ only in what's brought forward.
+// Whether two lines differ only in what's bought early.
 pub spec fn Line.is_like(self, other: Line) -> Bool {
-  (@item, @period, @pack, @needed, @chosen)
-    == (other.item, other.period, other.pack, other.needed, other.chosen)
+  (@item, @period, @pack, @needed, @spare, @chosen)
+    == (other.item, other.period, other.pack, other.needed, other.spare, other.chosen)
 }
 
 pub fn Line.bring_forward(edit self, packs: Size) {

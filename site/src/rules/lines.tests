@@ -1,3 +1,4 @@
+import ./calendar { Day }
 import ./fixtures { bought, grams, line_for, ten_grams_a_day, today }
 import ./products { Purchase }
 
@@ -78,4 +79,50 @@ test "sizes and prices go by the orders up to the latest pasted one" {
   line = line_for(purchases + [fixtures.recorded(30, grams(each(200, 900)), price: 1)], 20)
   expect line.item.packs.map(pack => "{pack.size.label} {pack.price}")
     == ["200 g 5.00", "300 g 6.00"]
+}
+
+// Returns the spare packs for a basket of 30 days, which is just what one needed pack reaches.
+fn spare_for(spare_days: SpareDays, shelf_life: ShelfLife?, away: List<Day> = []) -> Size {
+  line_for(ten_grams_a_day(), 30, away: away, shelf_life: shelf_life, spare_days: spare_days).spare
+}
+
+test "a spare pack is added for the first spare day that the needed ones wouldn't cover" {
+  expect spare_for(0, 365) == 0 and spare_for(each(1, 14), 365) == 1
+
+  // A week away before the delivery leaves seven days' worth over, and one after it changes
+  // nothing.
+  expect spare_for(7, 365, away: [today + 7]) == 0 and spare_for(8, 365, away: [today + 7]) == 1
+  expect spare_for(1, 365, away: [today + 35]) == 1
+}
+
+test "a spare pack has to be finished before it expires, but needn't keep for 60 days" {
+  expect spare_for(1, 49) == 0 and spare_for(1, 50) == 1
+  expect spare_for(1, 56, away: [today + 35]) == 0 and spare_for(1, 57, away: [today + 35]) == 1
+}
+
+test "there are no spare packs on a guess, or beside a quantity that she set" {
+  expect spare_for(14, none) == 0
+
+  food = line_for(ten_grams_a_day(), 30, shelf_life: 365, is_unconfirmed_food: true, spare_days: 14)
+  expect (food.packs(), food.spare, food.spare_wanted()) == (1, 0, 1)
+  expect line_for([bought(0, grams(10))], 30, shelf_life: 365, spare_days: 14).packs() == 0
+
+  by_hand = Choice { packs: 1 }
+  chosen = line_for(ten_grams_a_day(), 30, shelf_life: 365, choice: by_hand, spare_days: 14)
+  expect (chosen.packs(), chosen.spare) == (1, 0)
+}
+
+test "spare packs are in the size that the line has without them, and as many go in as keep" {
+  for (keeps, spare) in [(19, 0), (20, 1), (25, 2), (30, 3), (365, 3)] {
+    line = line_for(two_sizes(), 15, shelf_life: keeps, spare_days: 14)
+    expect (line.pack.size.label, line.needed, line.spare) == ("250 g", 3, spare)
+  }
+
+  small = Choice { size: "250 g" }
+  expect line_for(two_sizes(), 16, shelf_life: 365, choice: small, spare_days: 5).packs() == 5
+}
+
+test "spare packs come out of the 60 days in which early ones have to be opened" {
+  line = line_for(ten_grams_a_day(), 10, shelf_life: 365, spare_days: 14)
+  expect (line.needed, line.spare, line.forward_limit(:no_food_guesses)) == (0, 1, 2)
 }
