@@ -42,7 +42,8 @@ live last_pasted = products.last_pasted_day(@purchases) else @today
 pub live choices = @saved.value.current_choices(@last_pasted)
 pub live strip = Horizon { today: @today }
 pub live until = @strip.next_delivery(@saved.value.next_delivery, @order_days)
-pub live period = Period { calendar: @absences, today: @today, until: @until }
+live spare_days = @saved.value.spare_days
+pub live period = Period { calendar: @absences, today: @today, until: @until, spare_days: @spare_days }
 
 live timeline = Timeline { calendar: @absences, today: @today, last_order: @last_order }
 

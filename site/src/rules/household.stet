@@ -3,10 +3,11 @@ import json { Json }
 import ./basket { Terms }
 import ./calendar { Calendar, Day }
 import ./corrections { Corrections }
-import ./lines { Choice }
+import ./lines { Choice, SpareDays }
 
 pub data Household {
   next_delivery: Day? = none,
+  spare_days: SpareDays = 0,
   calendar: Calendar = Calendar {},
   terms: Terms = Terms {},
   brings_forward: Bool = false,

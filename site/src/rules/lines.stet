@@ -208,7 +208,21 @@ fn Line.spare_allowed(self) -> Size {
   wanted = @spare_wanted()
   if wanted == 0 or @chosen is not none or @item.is_unconfirmed_food { return 0 }
   keep = @packs_that_keep() else return 0
+  if @has_ordered_all_that_keeps() { return 0 }
   min(wanted, max(0, keep - @needed))
+}
+
+// Whether no more is needed, and another pack of a size that she recorded today wouldn't keep. The
+// line may have a smaller size by now, and asking for that would refill the basket that she
+// ordered.
+pub fn Line.has_ordered_all_that_keeps(self) -> Bool {
+  at_home = @item.supply() else return false
+  shelf_life = @item.shelf_life else return false
+  product = @item.product
+  @needed == 0 and product.recorded_since.any(it => {
+    it.day == @period.today
+      and at_home.packs_used_up(product.amount_in(it.size), @period.fresh_days(shelf_life)) == 0
+  })
 }
 
 pub fn Line.key(self) -> Str { @item.product.key }

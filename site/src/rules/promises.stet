@@ -48,9 +48,9 @@ pub fn basket_for(purchases: [Purchase], household: Household, today: Day, until
     household.choices.has(key) or line.quantity() == 0 or has_two_days(key, joined)
   }
 
-  // If she has said how long a product keeps, whatever is bought early is finished by then.
+  // If she has said how long a product keeps, whatever is brought forward is finished by then.
   claim every line in result.lines {
-    if line.forward > 0
+    if line.spare + line.forward > 0
         and household.corrections.given_shelf_life(line.item.product.key) is some(days) {
       fresh_days = Period { calendar: household.calendar, today, until }.fresh_days(days)
       line.item.outlook is :known(found)
@@ -58,17 +58,20 @@ pub fn basket_for(purchases: [Purchase], household: Household, today: Day, until
     }
   }
 
-  // Unless she has said so, nothing is bought early that is food under any of its names.
+  // Unless she has said so, nothing is brought forward that is food under any of its names.
   claim every line in result.lines {
     product = line.item.product
-    if line.forward > 0 and household.corrections.given_shelf_life(product.key) is none {
+    if line.spare + line.forward > 0
+        and household.corrections.given_shelf_life(product.key) is none {
       not household.corrections.has_food_name(product, products.names(purchases))
     }
   }
 
-  // The claims on Line are about her own dates and weeks away, and the totals about her own terms.
+  // The claims on Line are about her own dates, weeks away and spare days, and the totals about her
+  // own terms.
   claim result.terms == household.terms and every line in result.lines {
-    line.period == Period { calendar: household.calendar, today, until }
+    line.period
+      == Period { calendar: household.calendar, today, until, spare_days: household.spare_days }
   }
 
   // Each line's estimate is from her own count and weeks away.
@@ -94,7 +97,7 @@ pub fn basket_for(purchases: [Purchase], household: Household, today: Day, until
 
   last_order = products.order_days(purchases).last() else today
   timeline = Timeline { calendar: household.calendar, today, last_order }
-  period = Period { calendar: household.calendar, today, until }
+  period = Period { calendar: household.calendar, today, until, spare_days: household.spare_days }
   items = household.corrections.items(purchases, timeline)
   plain = Basket {
     lines: basket.lines_for(

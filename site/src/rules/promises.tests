@@ -3,7 +3,7 @@ import ../reading/history
 import ./basket { Terms }
 import ./calendar { date_of }
 import ./forecast { Count }
-import ./lines { ShelfLife }
+import ./lines { ShelfLife, SpareDays }
 import ./records { Records }
 import ./sizes
 
@@ -67,19 +67,32 @@ fn Pantry.left_after(self, days: Int, grams: Int, away: [WeekAway]) -> Int {
   left
 }
 
+// Returns the number of days from today until that many days at home have followed the first
+// `days`.
+fn days_through(days: Int, spare_days: Int, away: [WeekAway]) -> Int {
+  var end = days, remaining = spare_days
+  while remaining > 0 {
+    if is_home(today + end, away) { remaining -= 1 }
+    end += 1
+  }
+
+  end
+}
+
 test "a basket agrees with living through the days" (
   rows: List<Row>,
   away: List<WeekAway>,
   keeps: Keeps,
   weeks: Weeks,
   short_by: u8,
+  spare_days: SpareDays,
 ) {
   text =
     rows.map(it => "{date_of(it.day())},{it.name.name} {it.bag.label},{it.packs},{it.bag.price}")
   purchases = history.read(text.join("\n"), today, false).purchases
   expect purchases.size == rows.size
 
-  var household = Household {}
+  var household = Household { spare_days }
   household.corrections.set_other_names("rice", ["pilau"])
   household.corrections.set_shelf_life("rice", keeps)
   for week in away { household.calendar.set_away(today + 7 * week, true) }
@@ -113,6 +126,21 @@ test "a basket agrees with living through the days" (
     bag = line.pack.amount / 1_000
     expect pantry.left_after(days, line.needed * bag, away) >= 0
     expect line.needed == 0 or pantry.left_after(days, (line.needed - 1) * bag, away) < 0
+
+    // Spare packs are added one by one, while she'd run short and one more would be finished in
+    // time.
+    var spare = 0
+    while line.key() != "widget"
+        and pantry.left_after(
+          days_through(days, spare_days, away),
+          (line.needed + spare) * bag,
+          away,
+        ) < 0
+        and pantry.left_after(keeps, (line.needed + spare + 1) * bag, away) <= 0 {
+      spare += 1
+    }
+
+    expect line.spare == spare and line.packs() == line.needed + spare + line.forward
     if line.forward > 0 {
       expect line.key() != "widget" and keeps >= 60 and order.delivery() == 0
       expect pantry.left_after(keeps, line.packs() * bag, away) <= 0
@@ -121,7 +149,27 @@ test "a basket agrees with living through the days" (
 
   // Rice is food, so its guess of 180 days can't stand in for what she said.
   household.corrections.set_shelf_life("rice", none)
-  expect basket_for(purchases, household, today, today + days).goods() == goods
+  needed = order.lines.sum(line => line.pack.price * line.needed)
+  expect basket_for(purchases, household, today, today + days).goods() == needed
+}
+
+test "spare days change no size, no needed pack and no pace" (
+  rows: List<Row>,
+  keeps: Keeps,
+  weeks: Weeks,
+  spare_days: SpareDays,
+) {
+  text = rows.map(it => row_text(it.day(), it.name, it.bag, it.packs))
+  purchases = history.read(text.join("\n"), today, false).purchases
+  var household = Household {}
+  for name in Name.all { household.corrections.set_shelf_life(name.name, keeps) }
+
+  until = today + 7 * weeks + 3
+  without = basket_for(purchases, household, today, until)
+  order = basket_for(purchases, Household { ..household, spare_days }, today, until)
+  expect paces(order) == paces(without)
+  expect order.lines.map(line => (line.pack, line.packs() - line.spare))
+    == without.lines.map(line => (line.pack, Int(line.packs())))
 }
 
 const extreme_sizes = [
@@ -143,13 +191,14 @@ test "no sizes, prices, dates or counts that can be entered make the basket pani
   picks: List<(u8, u8, u8, Bool)>,
   counted: Bool?,
   keeps: ShelfLife,
+  spare_days: SpareDays,
 ) {
   rows = extreme_rows(picks)
   soap = "2027-02-01,Soap,1,0.07\n2027-02-08,Soap,1,0.07"
   purchases = history.read("{soap}\n{rows.join("\n")}", today, false).purchases
   expect purchases.size == 2 + picks.size
 
-  var household = Household { brings_forward: true, terms: Terms { free_from: 500 } }
+  var household = Household { spare_days, brings_forward: true, terms: Terms { free_from: 500 } }
   household.corrections.set_shelf_life("rice", keeps)
   if counted is some(is_full) {
     amount = if is_full { 1_000_000 * sizes.Unit.gallon.amount } else { 0 }
@@ -190,6 +239,8 @@ type Deed =
   | stay_away(Weeks)
   | pass(Weeks)
   | keep_both
+  | spare(SpareDays)
+  | say_it_keeps(Name, Keeps)
 
 type Rounds = List<(List<Deed>, Weeks)> where it.size <= 4
 
@@ -225,6 +276,8 @@ test "recording the basket as suggested empties it, and changes no pace" (
         :stay_away(ahead) => household.calendar.set_away(now + 7 * ahead, true)
         :pass(days) => now += days
         :keep_both => records.set_kept(records.presses, now, true)
+        :spare(days) => household.spare_days = days
+        :say_it_keeps(name, days) => household.corrections.set_shelf_life(name.name, days)
       }
     }
 
@@ -237,5 +290,26 @@ test "recording the basket as suggested empties it, and changes no pace" (
     after =
       basket_for(records.purchases_with(pasted, household.corrections, now), household, now, until)
     expect after.packs() == 0 and paces(after) == paces(before)
+  }
+}
+
+// She uses 500 g a week and has run out. For four weeks one large bag is cheapest, and a second
+// would take until the 56th day. Once nothing is needed, the line has the small bag.
+test "recording a size that's too large to have a spare doesn't then ask for a smaller one" {
+  text = "2027-01-04,Rice 2 kg,1,9.00\n2027-02-01,Rice 400 g,5,4.00"
+  pasted = history.read(text, today, false).purchases
+  var household = Household { spare_days: 7 }, records = Records {}
+  household.corrections.set_shelf_life("rice", 45)
+  before = basket_for(pasted, household, today, today + 28)
+  expect before.lines.map(line => (line.pack.size.label, line.packs())) == [("2 kg", 1)]
+
+  records.add(before, pasted, household.corrections, today)
+  purchases = records.purchases_with(pasted, household.corrections, today)
+  expect basket_for(purchases, household, today, today + 28).packs() == 0
+
+  // It has its spare packs again once it's another day, or more is needed.
+  for (now, until) in [(today + 1, today + 28), (today, today + 29)] {
+    line = basket_for(purchases, household, now, until).lines[0]
+    expect (line.pack.size.label, line.packs()) == ("400 g", 2) and line.spare > 0
   }
 }
