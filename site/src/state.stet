@@ -8,7 +8,7 @@ import ./rules/calendar { Day }
 import ./rules/forecast { Timeline }
 import ./rules/horizon { Horizon }
 import ./rules/household { Household }
-import ./rules/lines { Choice, Period, ShelfLife }
+import ./rules/lines { Choice, Period, ShelfLife, SpareDays }
 import ./rules/products { Money, Pack, Product }
 import ./rules/promises
 import ./rules/records { Records }
@@ -42,8 +42,14 @@ live last_pasted = products.last_pasted_day(@purchases) else @today
 pub live choices = @saved.value.current_choices(@last_pasted)
 pub live strip = Horizon { today: @today }
 pub live until = @strip.next_delivery(@saved.value.next_delivery, @order_days)
-live spare_days = @saved.value.spare_days
-pub live period = Period { calendar: @absences, today: @today, until: @until, spare_days: @spare_days }
+pub live spare_days = @saved.value.spare_days
+
+pub live period = Period {
+  calendar: @absences,
+  today: @today,
+  until: @until,
+  spare_days: @spare_days,
+}
 
 live timeline = Timeline { calendar: @absences, today: @today, last_order: @last_order }
 
@@ -117,6 +123,8 @@ pub fn keep_both(id: Int, pasted_day: Day, is_kept: Bool) {
 }
 
 pub fn set_next_delivery(day: Day) { @saved.change(it => it.next_delivery = day) }
+
+pub fn set_spare_days(days: SpareDays) { @saved.change(it => it.spare_days = days) }
 
 pub fn set_away(day: Day, is_away: Bool) { @saved.change(it => it.calendar.set_away(day, is_away)) }
 

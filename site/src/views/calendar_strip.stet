@@ -6,6 +6,7 @@ import ../rules/calendar { Day, date_of, monday_of }
 import ../rules/lines { Line }
 import ../rules/pins { Ending, Picture, Rest }
 import ../state
+import ./spare_days { SpareDaysField }
 import ./wording
 
 const max_earlier_weeks = 52
@@ -15,6 +16,7 @@ pub view CalendarStrip() {
 
   <section class="panel planner" aria-label="Next delivery">
     <Heading/>
+    <SpareDaysField/>
     <div class="strip">
       <Pins/>
       <div class="track">

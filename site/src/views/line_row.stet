@@ -15,6 +15,7 @@ pub view LineRow(line: Line, on.open) {
     <div class="title">
       <h3>{@name}</h3>
       <SizePicker line={line}/>
+      if line.spare > 0 { <span class="badge success">"{line.spare} spare"</span> }
       if line.forward > 0 {
         <span class="badge warning">"{line.forward} brought forward"</span>
       }

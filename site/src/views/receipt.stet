@@ -42,6 +42,9 @@ pub view Receipt() {
               if not line.pack.size.label.is_empty() {
                 " " <span class="size">{line.pack.size.label}</span>
               }
+              if line.spare > 0 {
+                " " <span class="badge success">"{line.spare} spare"</span>
+              }
               if line.forward > 0 {
                 " " <span class="badge warning">"{line.forward} early"</span>
               }

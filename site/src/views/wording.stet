@@ -102,12 +102,29 @@ fn outcome(line: Line) -> Text {
     return "You chose {packs_text(packs)}, which gets you {reach}."
   }
 
-  if line.forward == 0 { return "Buying {packs_text(packs)} gets you {reach}." }
+  if packs == line.needed { return "Buying {packs_text(packs)} gets you {reach}." }
+
+  var reasons = List<Text>()
+  if line.spare > 0 {
+    reasons.push("{added(line.spare, line.needed)} for your {spare_days_text(line)}")
+  }
+
+  if line.forward > 0 {
+    reasons.push("{added(line.forward, line.needed + line.spare)} early")
+  }
 
   shelf_life = line.item.shelf_life else panic("what's brought forward has a shelf life")
-  benefit = "early gets you {reach}. It should keep until {date(line.period.today + shelf_life, line.period.today)}."
-  if line.needed == 0 { return "Buying {packs_text(packs)} {benefit}" }
-  "You need {packs_text(line.needed)}, and buying {line.forward} more {benefit}"
+  benefit = "{reasons.join(" and ")} gets you {reach}. It should keep until {date(line.period.today + shelf_life, line.period.today)}."
+  if line.needed == 0 { return "Buying {benefit}" }
+  "You need {packs_text(line.needed)}, and buying {benefit}"
+}
+
+fn added(packs: Int, on_top_of: Int) -> Text {
+  if on_top_of == 0 { packs_text(packs) } else { "{packs} more" }
+}
+
+fn spare_days_text(line: Line) -> Text {
+  line.period.spare_days.with_noun("spare day", "spare days")
 }
 
 fn doubt(line: Line, why: Doubt) -> Text {
