@@ -119,6 +119,11 @@ pub fn Period.home_days(self) -> Size {
 // Spare days are days at home, so a week away after the next delivery uses up none.
 pub fn Period.days_with_spare(self) -> Size { @home_days() + @spare_days }
 
+// Returns the day after the last that the basket has to last for.
+fn Period.end(self) -> Int {
+  if @spare_days == 0 { @until } else { @calendar.first_day_without(@until, @spare_days - 1) + 1 }
+}
+
 // Counts the days at home before something that arrives today expires. It also ages while nobody is
 // there to use it.
 pub fn Period.fresh_days(self, shelf_life: ShelfLife) -> Size {
@@ -215,7 +220,7 @@ fn Line.spare_allowed(self) -> Size {
 // Whether no more is needed, and another pack of a size that she recorded today wouldn't keep. The
 // line may have a smaller size by now, and asking for that would refill the basket that she
 // ordered.
-pub fn Line.has_ordered_all_that_keeps(self) -> Bool {
+fn Line.has_ordered_all_that_keeps(self) -> Bool {
   at_home = @item.supply() else return false
   shelf_life = @item.shelf_life else return false
   product = @item.product
@@ -266,7 +271,7 @@ pub fn Line.packs_that_keep(self) -> Size? {
 pub fn Line.home_expiry(self) -> Day? {
   :known(found) = @item.outlook else return none
   expiry = @item.product.latest().day + try @item.shelf_life
-  is_relied_on = found.supply.left > 0 and expiry < min(try @runs_out(0), @period.until)
+  is_relied_on = found.supply.left > 0 and expiry < min(try @runs_out(0), @period.end())
   if is_relied_on and not found.is_counted { expiry } else { none }
 }
 

@@ -126,3 +126,17 @@ test "spare packs come out of the 60 days in which early ones have to be opened"
   line = line_for(ten_grams_a_day(), 10, shelf_life: 365, spare_days: 14)
   expect (line.needed, line.spare, line.forward_limit(:no_food_guesses)) == (0, 1, 2)
 }
+
+test "what's at home is doubted if it would have expired on a spare day" {
+  // It lasts for 10 more days at home, and expires in 8. The next delivery is in 5.
+  for (spare_days, expiry) in [(0, none), (3, none), (4, some(today + 8))] {
+    line = line_for(ten_grams_a_day(), 5, shelf_life: 18, spare_days: spare_days)
+    expect line.home_expiry() == expiry
+  }
+
+  // The third spare day now comes after a week away.
+  for (spare_days, expiry) in [(2, none), (3, some(today + 8))] {
+    line = line_for(ten_grams_a_day(), 5, away: [today + 7], shelf_life: 18, spare_days: spare_days)
+    expect line.home_expiry() == expiry
+  }
+}

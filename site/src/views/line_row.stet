@@ -27,6 +27,7 @@ pub view LineRow(line: Line, on.open) {
     <div class="details">
       <p class="reason">{wording.reason(line)}</p>
       <Caution line={line}/>
+      <SpareShortfall line={line} on.open={on.open()}/>
       <AssumedSizes item={line.item}/>
       if state.choices.has(line.key()) and line.item.outlook is :known(_) {
         <button
@@ -128,6 +129,25 @@ view Caution(line: Line) {
   if line.packs() < line.needed {
     <p class="caution">"This will run out before the next delivery."</p>
   }
+}
+
+// She asked for a margin, so she's told where she hasn't got one.
+view SpareShortfall(line: Line, on.open) {
+  if line.chosen is not none or line.packs() >= line.needed + line.spare_wanted() { return }
+
+  <p class="caution">
+    "This won't last all your spare days. "
+    if line.packs_that_keep() is some(keep) and keep <= line.packs() {
+      "Another pack might expire before you use it."
+    } else if line.item.shelf_life is none or line.item.is_unconfirmed_food {
+      "It gets no spare packs on a guess. "
+      <button class="link" aria-label="Say how long {line.name()} keeps" on.click={on.open()}>
+        "Say how long it keeps"
+      </button>
+    } else {
+      "You ordered it today, and another pack of that size might expire before you use it."
+    }
+  </p>
 }
 
 view AssumedSizes(item: Item) {

@@ -1,6 +1,6 @@
 // Today is March 1, 2027, and the next delivery is on March 29.
 import test_tabs { BrowserTab, css, open_tab, role }
-import ../visits { open_with, receipt, set_terms, sums }
+import ../visits { open_with, receipt, say_it_keeps, set_terms, sums }
 
 with test_tabs
 
@@ -117,6 +117,51 @@ test "a line keeps its size, though a larger one would now cost less" {
   expect basket(tab) == ["4 × Soap 400 g", "$22.95"]
   set_spare_days(tab, "7")
   expect basket(tab) == one_spare
+}
+
+fn cautions(tab: BrowserTab) -> List<Text> { tab.texts(css(".caution")) }
+
+const short = "This won't last all your spare days."
+
+test "food and unfamiliar goods get no spare packs until I say how long they keep" {
+  name = each("Rice", "Widget")
+  tab = open_with(soap.replace("Soap", name))
+  expect cautions(tab) == []
+  set_spare_days(tab, "7")
+  expect basket(tab) == ["4 × {name} 400 g", "$22.95"]
+  expect cautions(tab) == ["{short} It gets no spare packs on a guess. Say how long it keeps"]
+
+  tab.click("Say how long {name} keeps")
+  tab.type("Keeps for", "180")
+  tab.click("Save")
+  expect basket(tab) == ["5 × {name} 400 g 1 spare", "$26.95"] and cautions(tab) == []
+}
+
+test "I get only the spare packs that I'd finish in time, and am told so" {
+  tab = open_with_spare("14")
+  for (keeps, line) in [("34", "4 × Soap 400 g"), ("35", "5 × Soap 400 g 1 spare")] {
+    say_it_keeps(tab, "Soap", keeps)
+    expect receipt(tab) == [line]
+    expect cautions(tab) == ["{short} Another pack might expire before you use it."]
+  }
+
+  say_it_keeps(tab, "Soap", "42")
+  expect receipt(tab) == ["6 × Soap 400 g 2 spare"] and cautions(tab) == []
+  tab.click("Away in the week of Apr 5")
+  expect receipt(tab) == ["5 × Soap 400 g 1 spare"]
+  tab.click("Less Soap")
+  expect receipt(tab) == ["4 × Soap 400 g"] and cautions(tab) == []
+}
+
+test "recording empties the basket, even if a smaller size would have kept" {
+  tab = open_with_spare("7", history: "2027-01-04,Soap 2 kg,1,9.00\n2027-02-01,Soap 400 g,5,4.00")
+  say_it_keeps(tab, "Soap", "45")
+  expect receipt(tab) == ["1 × Soap 2 kg"]
+  tab.click("I ordered this")
+  expect basket(tab) == ["$0.00"]
+  expect cautions(tab) == [
+    "{short} You ordered it today, and another pack of that size might expire before you use it.",
+  ]
 }
 
 test "anything but a whole number from 0 to 14 is refused, and the saved number stays" {
