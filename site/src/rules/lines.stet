@@ -159,6 +159,26 @@ pub type Line {
   } else {
     @needed == 0
   }
+  // Spare packs are added only for spare days, and one fewer wouldn't last through those.
+  claim if @period.spare_days == 0 { @spare == 0 }
+  claim @spare == 0
+    or (@item.supply() is some(at_home)
+      and not lasts(
+        at_home,
+        (@needed + @spare - 1) * @pack.amount,
+        @period.home_days() + @period.spare_days,
+      ))
+  // What she has just ordered isn't asked for again in a smaller size.
+  claim if @needed == 0
+      and @item.supply() is some(at_home)
+      and @item.shelf_life is some(shelf_life) {
+        @spare == 0
+          or not @item.has_recorded_too_large(
+            at_home,
+            @period.today,
+            @period.fresh_days(shelf_life),
+          )
+      }
   // If anything is brought forward, spare or early, what is at home and the whole line are expected
   // to be finished before the line expires. Only long-lasting goods are bought early.
   claim @spare + @forward == 0
@@ -191,6 +211,8 @@ pub fn Line.new(item: Item, period: Period, choice: Choice) -> Line {
     choice.size == result.pack.size.label and result.chosen == choice.packs
   }
 
+  claim if item.supply() is some(at_home) { result.has_its_spare(at_home) }
+
   days = period.home_days()
   cheapest = item.packs.min_by(pack => pack.price * item.packs_to_last(pack, days))
     else panic("a product has been bought in some size")
@@ -201,6 +223,34 @@ pub fn Line.new(item: Item, period: Period, choice: Choice) -> Line {
   var line = Line { item, period, pack, needed: item.packs_to_last(pack, days), chosen }
   line.spare = line.spare_allowed()
   line
+}
+
+// Whether another pack of a size that she recorded today wouldn't be finished in time.
+spec fn Item.has_recorded_too_large(self, at_home: Supply, today: Day, fresh_days: Int) -> Bool {
+  any it in @product.recorded_since {
+    it.day == today and not is_used_up(at_home, @product.held_by(it.size), fresh_days)
+  }
+}
+
+// Whether a line lasts through the spare days, or else a rule keeps its next spare pack out.
+spec fn Line.has_its_spare(self, at_home: Supply) -> Bool {
+  days = @period.home_days() + @period.spare_days
+  if lasts(at_home, (@needed + @spare) * @pack.amount, days) { return true }
+  shelf_life = @item.shelf_life else return true
+  fresh_days = @period.fresh_days(shelf_life)
+  @chosen is not none
+    or @item.is_unconfirmed_food
+    or not is_used_up(at_home, (@needed + @spare + 1) * @pack.amount, fresh_days)
+    or (@needed == 0 and @item.has_recorded_too_large(at_home, @period.today, fresh_days))
+}
+
+// Spare days only add spare packs. The size, what's needed and what she set by hand stay the same.
+pub proof fn spare_days_only_add(item: Item, period: Period, choice: Choice) {
+  claim if Line(item, period, choice) returns line
+      and Line(item, Period { ..period, spare_days: 0 }, choice) returns plain {
+    (line.pack, line.needed, line.chosen) == (plain.pack, plain.needed, plain.chosen)
+      and line.quantity() == plain.quantity() + line.spare
+  }
 }
 
 // Returns how many packs it takes, on top of those that are needed, to last through the spare days.
@@ -221,6 +271,12 @@ fn Line.spare_allowed(self) -> Size {
 // line may have a smaller size by now, and asking for that would refill the basket that she
 // ordered.
 fn Line.has_ordered_all_that_keeps(self) -> Bool {
+  claim if @item.supply() is some(at_home) and @item.shelf_life is some(shelf_life) {
+    result
+      == (@needed == 0
+        and @item.has_recorded_too_large(at_home, @period.today, @period.fresh_days(shelf_life)))
+  }
+
   at_home = @item.supply() else return false
   shelf_life = @item.shelf_life else return false
   product = @item.product
@@ -262,6 +318,16 @@ pub fn Line.runs_out(self, packs: Size) -> Day? {
 
 // Returns the most packs that would be finished before they expire, or none if that isn't known.
 pub fn Line.packs_that_keep(self) -> Size? {
+  claim if @item.supply() is some(at_home) and @item.shelf_life is some(shelf_life) {
+    result is some(keep) and every packs: Size {
+      packs == 0
+        or (packs <= keep)
+          == is_used_up(at_home, packs * @pack.amount, @period.fresh_days(shelf_life))
+    }
+  } else {
+    result is none
+  }
+
   at_home = try @item.supply()
   at_home.packs_used_up(@pack.amount, @period.fresh_days(try @item.shelf_life))
 }
@@ -309,6 +375,11 @@ pub fn Line.forward_limit(self, trust: Trust) -> Size {
   if @item.is_unconfirmed_food and trust == :no_food_guesses { return 0 }
 
   due_soon = at_home.packs_to_last(@pack.amount, @period.home_days() + look_ahead_days)
+  prove every packs: Size {
+    lasts(at_home, packs * @pack.amount, @period.home_days() + look_ahead_days)
+      == (packs >= due_soon)
+  }
+
   max(0, min(due_soon, @packs_that_keep() else 0) - @needed - @spare)
 }
 
@@ -323,4 +394,43 @@ pub fn Line.bring_forward(edit self, packs: Size) {
   claim @forward == min(packs, (old self).forward_limit(:no_food_guesses))
 
   @forward = min(packs, @forward_limit(:no_food_guesses))
+}
+
+// Once a suggested line is recorded and at home, its product asks for no more, in whichever size.
+pub proof fn recording_leaves_no_spare(ordered: Line, was: Supply, line: Line, now: Supply) {
+  require ordered.chosen is none and ordered.item.supply() == was and ordered.has_its_spare(was)
+  require line.period == ordered.period and line.item.supply() == now
+  require line.item.shelf_life == ordered.item.shelf_life
+  require line.item.is_unconfirmed_food == ordered.item.is_unconfirmed_food
+  require now.pace == was.pace and now.left == was.left + ordered.quantity() * ordered.pack.amount
+
+  // What was recorded before is still there, and so is this line's size.
+  require every it in ordered.item.product.recorded_since {
+    line.item.product.recorded_since.has(it)
+      and line.item.product.held_by(it.size) == ordered.item.product.held_by(it.size)
+  }
+
+  require any it in line.item.product.recorded_since {
+    it.day == line.period.today and line.item.product.held_by(it.size) == ordered.pack.amount
+  }
+
+  claim line.needed == 0 and line.spare == 0
+
+  prove lasts(now, 0, line.period.home_days())
+  prove line.needed == 0
+
+  if line.spare > 0 and line.item.shelf_life is some(shelf_life) {
+    (period, amount) = (line.period, ordered.pack.amount)
+    (days, fresh_days) = (period.home_days() + period.spare_days, period.fresh_days(shelf_life))
+    prove not lasts(now, 0, days)
+    prove not lasts(was, (ordered.needed + ordered.spare) * amount, days)
+    prove not line.item.has_recorded_too_large(now, period.today, fresh_days)
+    prove is_used_up(now, amount, fresh_days)
+    prove is_used_up(was, (ordered.needed + ordered.spare + 1) * amount, fresh_days)
+    prove every held: Int {
+      is_used_up(was, held, fresh_days) or not is_used_up(now, held, fresh_days)
+    }
+
+    prove not ordered.item.has_recorded_too_large(was, period.today, fresh_days)
+  }
 }
