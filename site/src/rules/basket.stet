@@ -110,8 +110,6 @@ fn Basket.cheapest_plan(self, trust: Trust) -> List<Size>? {
   prove every plan: List<Size> {
     @allows(plan, trust) == cover.are_on_offer(offers, plan)
       and plan_cents(@lines, plan, @lines.size) == cover.cost(offers, plan, offers.size)
-  } by {
-    offers_cost_the_same(@lines, offers, plan, @lines.size)
   }
 
   cover.cheapest(offers, (@terms.free_from - @goods()).units)
@@ -189,13 +187,6 @@ pub fn Basket.top_up(self) -> TopUp {
   }
 
   :ask_about(foods)
-}
-
-proof fn offers_cost_the_same(lines: [Line], offers: [Offer], plan: [Size], end: Int) {
-  require offers.size == lines.size
-    and every i, line in lines { offers[i].price == line.pack.price.units }
-
-  claim plan_cents(lines, plan, end) == cover.cost(offers, plan, end)
 }
 
 proof fn early_packs_add_their_cost(plain: [Line], topped: [Line], plan: [Size], end: Int) {

@@ -427,9 +427,6 @@ pub proof fn recording_leaves_no_spare(ordered: Line, was: Supply, line: Line, n
     prove not line.item.has_recorded_too_large(now, period.today, fresh_days)
     prove is_used_up(now, amount, fresh_days)
     prove is_used_up(was, (ordered.needed + ordered.spare + 1) * amount, fresh_days)
-    prove every held: Int {
-      is_used_up(was, held, fresh_days) or not is_used_up(now, held, fresh_days)
-    }
 
     prove not ordered.item.has_recorded_too_large(was, period.today, fresh_days)
   }
