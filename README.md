@@ -90,7 +90,7 @@ It can also be copied from emails. There the last price is for the whole line, u
 
 ## Spare days
 
-"Spare days" takes a whole number from 0 to 14, and is saved when you press Enter or leave the field. Anything else is refused with a message. "Forget everything" sets it back to 0, and so does your first paste if you set it on the sample.
+"Spare days" takes a whole number from 0 to 14, which the basket follows as you type. It's saved when you press Enter or leave the field. Anything else is refused with a message, and the saved number stays. "Forget everything" sets it back to 0, and so does your first paste if you set it on the sample.
 
 - On top of what's needed, each line gets the fewest packs that make it last that many more days at home after the next delivery. Weeks away use up none. They go in whether or not bringing goods forward is on, and even if nothing else is needed.
 - A line keeps the size that it has with no spare days, and a quantity that you set by hand stands as it is.

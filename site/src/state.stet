@@ -27,6 +27,9 @@ live saved_records = storage.slot("records", Records {})
 
 pub var today = local_today()
 
+// The basket follows this number while she types it, before it's saved.
+var typed_spare_days: SpareDays? = none
+
 pub live orders = @saved_orders.value
 pub live is_sample = @orders.text.is_empty()
 live text = if @is_sample { sample.orders(@today) } else { @orders.text }
@@ -42,7 +45,8 @@ live last_pasted = products.last_pasted_day(@purchases) else @today
 pub live choices = @saved.value.current_choices(@last_pasted)
 pub live strip = Horizon { today: @today }
 pub live until = @strip.next_delivery(@saved.value.next_delivery, @order_days)
-pub live spare_days = @saved.value.spare_days
+pub live saved_spare_days = @saved.value.spare_days
+live spare_days = @typed_spare_days else @saved_spare_days
 
 pub live period = Period {
   calendar: @absences,
@@ -65,7 +69,7 @@ pub live brings_forward = @saved.value.brings_forward
 pub live order = if @brings_forward and @top_up is :ready(topped) { topped } else { @plain_order }
 
 // The promises are proved of `basket_for`, so the page has to show just what that gives.
-tested claim @order == promises.basket_for(@purchases, @saved.value, @today, @until)
+tested claim @order == promises.basket_for(@purchases, Household { ..@saved.value, spare_days: @spare_days }, @today, @until)
 
 fn local_today() -> Day {
   locale.local_date(Clock.now())?.day_number() else panic("the clock gives no date")
@@ -124,7 +128,12 @@ pub fn keep_both(id: Int, pasted_day: Day, is_kept: Bool) {
 
 pub fn set_next_delivery(day: Day) { @saved.change(it => it.next_delivery = day) }
 
-pub fn set_spare_days(days: SpareDays) { @saved.change(it => it.spare_days = days) }
+pub fn try_spare_days(days: SpareDays?) { @typed_spare_days = days }
+
+pub fn save_spare_days() {
+  days = @typed_spare_days.take() else return
+  @saved.change(it => it.spare_days = days)
+}
 
 pub fn set_away(day: Day, is_away: Bool) { @saved.change(it => it.calendar.set_away(day, is_away)) }
 

@@ -179,6 +179,35 @@ test "anything but a whole number from 0 to 14 is refused, and the saved number 
   expect tab.texts(role(:alert)) == [] and tab.value("Spare days") == "8"
 }
 
+test "the basket follows my typing, but the 1 of 15 is never saved" {
+  tab = open_with_spare("8")
+  other = open_tab("/")
+  tab.type("Spare days", "1")
+  expect basket(tab) == one_spare and other.value("Spare days") == "8"
+  tab.press("5")
+  expect tab.value("Spare days") == "15"
+  tab.press("enter")
+  for it in [tab, other] {
+    expect it.value("Spare days") == "8" and basket(it) == ["6 × Soap 400 g 2 spare", "$30.95"]
+  }
+}
+
+test "leaving the field saves it, and moves nothing from under my click" {
+  set_time_limit(120s)
+  tab = open_with("{soap}\n{soap.replace("Soap", "Rice")}")
+  tab.resize(390, 2000)
+  tab.type("Spare days", "7")
+  before = tab.bounding_box("I ordered this")
+  tab.press("tab")
+  expect tab.bounding_box("I ordered this") == before
+
+  tab.type("Spare days", "8")
+  tab.click("I ordered this")
+  tab.reload()
+  expect tab.value("Spare days") == "8"
+  expect tab.texts(css(".record dt")) == ["6 × Soap 400 g", "4 × Rice 400 g"]
+}
+
 test "forgetting everything resets the spare days, and a later paste doesn't" {
   tab = open_with_spare("7")
   tab.click("Update your orders")
