@@ -74,6 +74,11 @@ test "three years of weekly orders" {
 
   // By then, 40 products at $5.25 and 40 at $4.25 have run out.
   expect sums(tab) == ["$380.00", "Free", "$380.00"]
+
+  // Those at $3.25 and $2.25 run out in the next two weeks.
+  tab.type("Spare days", "14")
+  tab.press("enter")
+  expect sums(tab)[2] == "$600.00" and tab.count(css("#ordered .badge", text: "1 spare")) == 80
 }
 
 test "what she tried on the sample doesn't carry over to her own orders" {

@@ -69,7 +69,12 @@ pub live brings_forward = @saved.value.brings_forward
 pub live order = if @brings_forward and @top_up is :ready(topped) { topped } else { @plain_order }
 
 // The promises are proved of `basket_for`, so the page has to show just what that gives.
-tested claim @order == promises.basket_for(@purchases, Household { ..@saved.value, spare_days: @spare_days }, @today, @until)
+tested claim @order == promises.basket_for(
+  @purchases,
+  Household { ..@saved.value, spare_days: @spare_days },
+  @today,
+  @until,
+)
 
 fn local_today() -> Day {
   locale.local_date(Clock.now())?.day_number() else panic("the clock gives no date")

@@ -215,8 +215,11 @@ test "no sizes, prices, dates or counts that can be entered make the basket pani
 
 test "nor does recording any basket, whatever the history then becomes" (
   histories: (List<(u8, u8, u8, Bool)>, List<(u8, u8, u8, Bool)>),
+  spare_days: SpareDays,
+  keeps: ShelfLife?,
 ) {
-  var records = Records {}, household = Household {}
+  var records = Records {}, household = Household { spare_days }
+  household.corrections.set_shelf_life("rice", keeps)
   for round, picks in [histories.0, histories.1, histories.0] {
     now = today + 10 * round
     pasted = history.read(extreme_rows(picks).join("\n"), now, false).purchases
