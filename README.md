@@ -7,6 +7,11 @@ Paste your past grocery orders, and this page works out what you're running out 
     stet test           # runs the tests, some of them in Chromium
     stet release        # writes the site to site/dist
 
+## Open questions
+
+- The ticket on spare days asks for spare packs of "each product". They're brought forward, so the rules on expiry and on food were kept where they clash: food gets none until you say how long it keeps. Should a guess be enough for a few days' margin?
+- The 60 days that make goods "long-lasting" were taken to be for free delivery alone, so yogurt that you'd finish in time can have a spare pack. Should they hold for spare packs too?
+
 ## Using it
 
 It opens on a sample household, so you can try everything first.
@@ -40,33 +45,39 @@ It can also be copied from emails. There the last price is for the whole line, u
 - Joining names is proved to put their purchases in one product, to part the names that you take off, and to leave other products' names alone.
 - Telling the name from the size, which word means which unit, whose pints they are, what's in rolls or sheets, and multiplying out "12 x 85 g" are only tested.
 
-**Nothing is brought forward if it's expected to expire before you would use it.** It's proved that a line with packs brought forward has a known shelf life of at least 60 days, and that what's at home and the whole line are used up, at the estimated pace, in the days at home before it expires.
+**Nothing is brought forward if it's expected to expire before you would use it.** That goes for spare packs, and for those that are bought early to save the fee. It's proved that a line with either has a known shelf life, and that what's at home and the whole line are used up, at the estimated pace, in the days at home before it expires. For early packs, that shelf life is proved to be at least 60 days.
 
 - That shelf life is proved to be the one that you gave, if you gave one. Joining a name is proved to keep the shorter of the two that you gave.
 - Moving what was saved to a product's new key is proved to keep joined names together, and to lose or lengthen no shelf life that was in force. Finding the new key, and that the move joins no other names, are only tested.
 - Guessing a shelf life from a name is only tested. Joined names get the shortest guess, and no long one if any of them says that it's chilled. A product with an unfamiliar name isn't brought forward until you say how long it keeps.
 
-**No food is brought forward unless you've said how long it keeps.** That's food for people or pets, and household goods that are joined to one. It's proved that a product with no shelf life from you has no packs brought forward if any of its names reads as food. Other household goods go by their guess, and all guesses still give the warnings about expiry.
+**No food is brought forward unless you've said how long it keeps.** That's food for people or pets, and household goods that are joined to one. It's proved that a product with no shelf life from you has no spare or early packs if any of its names reads as food. Other household goods go by their guess, and all guesses still give the warnings about expiry.
 
 - If the fee can be saved without a guess about food, it's proved that you're asked nothing. Otherwise, if trusting those guesses would save it, it's proved that you're asked about just the guessed foods in the cheapest such top-up, and never about one whose shelf life you gave.
 - Each question shows the guess in days, whether or not bringing goods forward is on. "Yes" saves it as if you'd typed it under "Keeps for", or you give your own number. The offer is then worked out again, and may ask about another food. That's only tested.
 - Telling food from household goods by name is only tested. The limit: food for people whose name has a phrase for household goods, such as "Laundry Day coffee", is taken for those. A food with no guess isn't asked about, so give its days under "Keeps for".
 
-**The basket lasts until the date.** It's proved that, for a product with an estimate, the suggested packs last for all the days at home, and that one fewer wouldn't. That's at the estimated pace, and if nothing spoils.
+**The basket lasts until the date.** It's proved that, for a product with an estimate, the needed packs last for all the days at home, and that one fewer wouldn't. That's at the estimated pace, and if nothing spoils.
 
 - The pace and what's left are proved to follow from your purchases, your count and your weeks away, as "How it decides" says.
 - Marking a week is proved to change its seven days and no others, as long as the saved calendar hasn't been edited by hand. A coming date that you pick on the strip is proved to be the one that's used.
 - It's proved just when a product has too few orders for an estimate, or amounts that can't be right. One that stops being suggested is proved to have gone 60 days at home without an order or a count. The rest of that rule is only tested.
 
+**Spare days only add packs, and the fewest that last.** It's proved that a line has no spare packs with no spare days, or beside a quantity that you set, and that one spare pack fewer wouldn't last through your spare days at home. It's proved that a product with an estimate does last through them, unless you set its quantity, or one of the rules under "Spare days" keeps its next pack out.
+
+- It's proved that, before anything is bought early, a line has the same size, needed packs and quantity set by hand as with no spare days, and that its pace is worked out without them.
+- That the van doesn't move, that baskets with no spare days are as they were before there were any, and the field itself are only tested.
+
 **The totals are right.** It's proved that each line is priced at what you last paid for its size, and not at nothing if you've recently paid for the product, that the goods are the sum of the lines, and that the fee is added just when something is ordered and the goods fall short of free delivery.
 
-**Buying early always earns free delivery, for the least money.** It's proved that if any packs that may be brought forward would save the fee, without a guess about food, you're offered some that do, and that no others, in the size that each line has, cost less. Nothing else about the basket changes, and nothing is added until you turn it on.
+**Buying early always earns free delivery, for the least money.** It's proved that if any packs that may be bought early, on top of the needed and spare ones, would save the fee, without a guess about food, you're offered some that do, and that no others, in the size that each line has, cost less. Nothing else about the basket changes, and nothing is added until you turn it on.
 
-**Recording the basket as suggested empties it, and changes no pace.** That's tested on generated households, over several recordings with pastes, counts and weeks away between them. These parts of it are proved:
+**Recording the basket as suggested empties it, and changes no pace.** That's tested on generated households, over several recordings with pastes, counts, spare days and weeks away between them. These parts of it are proved:
 
 - Recording adds just the basket's lines, with their products, sizes, quantities and prices, to one order of today, and changes no other. Which of today's orders that is, is only tested.
 - Every pasted purchase counts, and so does each line of each recorded order that isn't replaced or dated after today, once. Nothing else does.
 - A product's pace, sizes and prices go by its orders up to its latest pasted one. If those stay the same, and it has an estimate before and after, a purchase that's recorded today leaves its pace as it was, and adds just what it holds to what's left, unless your count already includes it.
+- If a suggested line's packs are added to what's left in that way, and its size is among those recorded today, the product has no needed or spare packs for that date, in any size.
 - The limit: recording over 1,000 tonnes of a product takes away its estimate, as pasting that much does.
 
 **A pasted order replaces at most one recorded order.** It's proved that it's one that it matches, from that day or the six before, and the latest such that no older pasted order has replaced, and that it does replace one if there is one. It's proved that it replaces none after "Keep both", and never one that's marked as recorded after it, as recording is proved to mark it. Counting half of the products is only tested.
@@ -84,7 +95,7 @@ It can also be copied from emails. There the last price is for the whole line, u
 - They start from the purchases that were read or recorded. It's proved that none of those is in the future, and that turning a line into a purchase keeps its date, quantity and size. The rest of reading a history is only tested.
 - `Records.purchases_with`, in rules/records.stet, puts those two together, and that the page passes on its answer is only tested.
 - They end at `basket_for` in rules/promises.stet, and for the questions about food, at `Basket.top_up` in rules/basket.stet. The page takes the same steps one at a time, and the page tests check after every event that it has the same basket.
-- The claims share the code's constants, such as 60 days and eight orders, so tests pin those.
+- The claims share the code's constants, such as 60 days, 14 spare days and eight orders, so tests pin those.
 - Picking the cheapest size, applying what you set by hand to its line, the usual gap between orders, the warnings, saving, and all that the page shows are only tested. Whole baskets are also tested against a model that lives through each day.
 - Two conditions are checked at run time: a product has a purchase, and a basket isn't topped up twice.
 
