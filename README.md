@@ -34,34 +34,37 @@ It can also be copied from emails. There the last price is for the whole line, u
 
 ## The rules that it keeps
 
-**A product that was bought only once is never added on a guess.** It's proved that if all of a product's purchases, under all of its names, are on one day, its line has no packs but those that you set by hand. The same goes if all that you paid for are on one day, and the rest were free. Recording it again changes nothing: it's proved that a line has other packs only if one of its purchases was pasted, and is from a later day than another.
+The proofs take your orders as they were read. Reading them, and so telling which lines are one product, is only tested, and a misread label can defeat any rule here. REVIEWS.md lists the bugs that are known.
+
+**A product that was bought only once is never added on a guess.** It's proved that if all of a product's purchases, under all of its names, are on one day, its line has no packs but those that you set by hand. The same goes if all that you paid for are on one day, and the rest were free. Recording it again changes nothing: it's proved that nothing is suggested until you paste another order of it.
 
 **Different package sizes of one product count toward the same supply.** It's proved that every purchase that was read is in just one product, whatever its size, and that every product has just one line.
 
-- A product is measured by weight or volume if any of its packs is, up to its latest pasted order, and otherwise by count. A pack whose size was read in that measure is proved to add what it holds, and a count of pieces to add their weight if the pack that the product is measured by gives it. Any other pack counts as that one does.
-- Sheets can't be compared with rolls. If a product has packs in rolls, up to that order, it's proved that one counted only in sheets is like any pack with no comparable size, and never sets what the product is measured by. Rolls that you've recorded since are treated the same way if it's measured in sheets.
+- Each product is measured by one of the packs that you bought, up to its latest pasted order: one with a weight or volume if there is one, and otherwise one with a count. It's proved that a pack in the same kind of measure adds what it holds, and that a count of pieces adds their weight if the measuring pack gives a weight per piece. Any other pack counts as the measuring pack does.
+- Sheets can't be compared with rolls. If a product has packs in rolls, it's proved that a pack counted only in sheets is never its measuring pack, and counts as that one does. So do rolls that you record for a product that's measured in sheets.
 - Whenever a pack in a product's recent orders has its size assumed in that way, its line says which pack was counted as what. It's proved that the list of those sizes misses none, and showing it is tested. The limit: "Detergent 92 fl oz, 64 loads" beside "46 fl oz" counts as 46 fl oz until you correct your orders, and beside "2 x 46 fl oz" each load is taken for a bottle, with no notice.
 - Each weight and volume is proved to be within 0.002% of its legal definition, and a label's number to be converted by its unit.
 - Joining names is proved to put their purchases in one product, to part the names that you take off, and to leave other products' names alone.
 - Telling the name from the size, which word means which unit, whose pints they are, what's in rolls or sheets, and multiplying out "12 x 85 g" are only tested.
 
-**Nothing is brought forward if it's expected to expire before you would use it.** That goes for spare packs, and for those that are bought early to save the fee. It's proved that a line with either has a known shelf life, and that what's at home and the whole line are used up, at the estimated pace, in the days at home before it expires. For early packs, that shelf life is proved to be at least 60 days.
+**Nothing is brought forward if it's expected to expire before you would use it.** That goes for spare packs, and for those that are bought early to save the fee. It's proved that a line with either has a shelf life, yours or a guess, and that you'd finish what's at home and the whole line before the new packs expire, at the estimated pace. For early packs, that shelf life is proved to be at least 60 days.
 
-- That shelf life is proved to be the one that you gave, if you gave one. Joining a name is proved to keep the shorter of the two that you gave.
-- Moving what was saved to a product's new key is proved to keep joined names together, and to lose or lengthen no shelf life that was in force. Finding the new key, and that the move joins no other names, are only tested.
+- That shelf life is proved to be the one that's saved under "Keeps for", if there is one. Joining names is proved to keep the shortest that you gave for any of them.
+- The limit: that may be a number that you gave for another name. If you join UHT milk, with your 180 days, to fresh milk with none, the fresh milk gets the 180 days, and still has them after you part the two. So check "Keeps for" when you join or part names.
+- If a name leaves your history, and a label seems to be the same product under a shorter name, its shelf life and joined names move to that product. It's proved that the move keeps joined names together, and that the shelf life arrives no longer than it was. That it picks the right product, and joins no other names, is only tested. Nothing moves back if the old name returns.
 - Guessing a shelf life from a name is only tested. Joined names get the shortest guess, and no long one if any of them says that it's chilled. A product with an unfamiliar name isn't brought forward until you say how long it keeps.
 
-**No food is brought forward unless you've said how long it keeps.** That's food for people or pets, and household goods that are joined to one. It's proved that a product with no shelf life from you has no spare or early packs if any of its names reads as food. Other household goods go by their guess, and all guesses still give the warnings about expiry.
+**No food is brought forward unless you've said how long it keeps.** That's food for people or pets, and household goods that are joined to one. It's proved that a product with nothing under "Keeps for" has no spare or early packs if any of its names reads as food. Other household goods go by their guess, and all guesses still give the warnings about expiry.
 
-- If the fee can be saved without a guess about food, it's proved that you're asked nothing. Otherwise, if trusting those guesses would save it, it's proved that you're asked about just the guessed foods in the cheapest such top-up, and never about one whose shelf life you gave.
+- If the fee can be saved without a guess about food, it's proved that you're asked nothing. If it can be saved only by trusting such guesses, it's proved that you're asked about just the foods that the cheapest way would need, and never about one whose shelf life you gave.
 - Each question shows the guess in days, whether or not bringing goods forward is on. "Yes" saves it as if you'd typed it under "Keeps for", or you give your own number. The offer is then worked out again, and may ask about another food. That's only tested.
 - Telling food from household goods by name is only tested. The limit: food for people whose name has a phrase for household goods, such as "Laundry Day coffee", is taken for those. A food with no guess isn't asked about, so give its days under "Keeps for".
 
 **The basket lasts until the date.** It's proved that, for a product with an estimate, the needed packs last for all the days at home, and that one fewer wouldn't. That's at the estimated pace, and if nothing spoils.
 
-- The pace and what's left are proved to follow from your purchases, your count and your weeks away, as "How it decides" says.
+- The pace and what's left are proved to follow from your purchases, your count and your weeks away, as "How it decides" says. Whether a count already includes the shop's copy of a recorded order is only tested, and it can be wrong: see "The limit on counts".
 - Marking a week is proved to change its seven days and no others, as long as the saved calendar hasn't been edited by hand. A coming date that you pick on the strip is proved to be the one that's used.
-- It's proved just when a product has too few orders for an estimate, or amounts that can't be right. One that stops being suggested is proved to have gone 60 days at home without an order or a count. The rest of that rule is only tested.
+- It's proved that a product has an estimate unless its orders are too few or too close together, its amounts can't be right, or you seem to have stopped buying it. That last is proved to take at least 60 days at home without an order or a count. The rest of the rule on stopping is only tested.
 
 **Spare days only add packs, and the fewest that last.** It's proved that a line has no spare packs with no spare days, or beside a quantity that you set, and that one spare pack fewer wouldn't last through your spare days at home. It's proved that a product with an estimate does last through them, unless you set its quantity, or one of the rules under "Spare days" keeps its next pack out.
 
@@ -70,23 +73,27 @@ It can also be copied from emails. There the last price is for the whole line, u
 
 **The totals are right.** It's proved that each line is priced at what you last paid for its size, and not at nothing if you've recently paid for the product, that the goods are the sum of the lines, and that the fee is added just when something is ordered and the goods fall short of free delivery.
 
-**Buying early always earns free delivery, for the least money.** It's proved that if any packs that may be bought early, on top of the needed and spare ones, would save the fee, without a guess about food, you're offered some that do, and that no others, in the size that each line has, cost less. Nothing else about the basket changes, and nothing is added until you turn it on.
+- Sizes go by how they're shown, so "1 L 12 ct" and "250 ml 12 ct" are both "12 ct", at the later price. Working out a pack's price from a line's total, to the nearest cent, is only tested.
 
-**Recording the basket as suggested empties it, and changes no pace.** That's tested on generated households, over several recordings with pastes, counts, spare days and weeks away between them. These parts of it are proved:
+**Buying early always earns free delivery, for the least money.** It's proved that if buying packs early can save the fee, without a guess about food, you're offered the cheapest set that does. They go on top of the needed and spare packs, in the size that each line has, and may cost far more than the fee. Nothing else about the basket changes, and nothing is added until you turn it on.
+
+**Recording the basket as suggested empties it, and changes no pace.** That's tested on generated households, over several recordings with pastes, counts, spare days and weeks away between them. These steps of it are proved one by one, but not that they add up to the whole rule:
 
 - Recording adds just the basket's lines, with their products, sizes, quantities and prices, to one order of today, and changes no other. Which of today's orders that is, is only tested.
 - Every pasted purchase counts, and so does each line of each recorded order that isn't replaced or dated after today, once. Nothing else does.
 - A product's pace, sizes and prices go by its orders up to its latest pasted one. If those stay the same, and it has an estimate before and after, a purchase that's recorded today leaves its pace as it was, and adds just what it holds to what's left, unless your count already includes it.
-- If a suggested line's packs are added to what's left in that way, and its size is among those recorded today, the product has no needed or spare packs for that date, in any size.
+- Once a suggested line is recorded and added to what's left in that way, its product needs no more packs that day, spare or not, in any size. That's with the same van, spare days, weeks away and shelf life.
 - The limit: recording over 1,000 tonnes of a product takes away its estimate, as pasting that much does.
 
-**A pasted order replaces at most one recorded order.** It's proved that it's one that it matches, from that day or the six before, and the latest such that no older pasted order has replaced, and that it does replace one if there is one. It's proved that it replaces none after "Keep both", and never one that's marked as recorded after it, as recording is proved to mark it. Counting half of the products is only tested.
+**A pasted order replaces at most one recorded order.** That's proved, and so is that the recorded order is from that day or the six before, and wasn't recorded after the pasted one already counted. If several match, it's proved to replace the latest that no older pasted order has replaced.
 
-**Pasting a table again with its header, or an email again with its date, changes no quantity.** That's tested on generated mixes of both. It's proved that a line is marked as a repeat just if as many like it came before it as any one part has, so the first never is. Finding the parts, telling which lines are alike and leaving out the marked ones are only tested.
+- That the shop's copy is recognized as a match at all, by its date and half of the products, is only tested. So is that pressing "Keep both" stops it from replacing anything.
 
-**No picture on the strip covers another.** Each stands over its own day, at one of three heights. Given the number of days that a picture spans, it's proved that none covers another or the line down to its day, that no count covers another, and that each product in the list for the strip either has one picture or is counted once, and is counted only if there's no room for it.
+**Pasting a table again with its header, or an email again with its date, changes no quantity.** That's tested on generated mixes of both. It's proved that of lines that are alike, as many are kept as stand in the one table or email that has most of them, and the rest are marked as repeats. Finding where each table or email begins, telling which lines are alike and leaving out the marked ones are only tested.
 
-- Making that list, and drawing the pictures and counts at those sizes, are only tested, in windows from 320 to 1,280 pixels wide. So is the van, which drives below the dates and covers none.
+**No picture on the strip covers another.** Each stands over its own day, at one of three heights. Given the number of days that a picture spans, it's proved that none covers another or the line down to its day, that no count covers another, and that each product that's listed as running out has one picture, or is counted once if there's no room for one.
+
+- Listing what runs out, and drawing the pictures and counts at those sizes, are only tested, in windows from 320 to 1,280 pixels wide. So is the van, which drives below the dates and covers none.
 - A picture spans two days, or four in a window of up to 832 pixels, where one that's a day from another is counted. A count stands over its first product's day, and takes in those of the next three days, or seven in a small window.
 
 ### Where the proofs stop
@@ -96,7 +103,7 @@ It can also be copied from emails. There the last price is for the whole line, u
 - `Records.purchases_with`, in rules/records.stet, puts those two together, and that the page passes on its answer is only tested.
 - They end at `basket_for` in rules/promises.stet, and for the questions about food, at `Basket.top_up` in rules/basket.stet. The page takes the same steps one at a time, and the page tests check after every event that it has the same basket.
 - The claims share the code's constants, such as 60 days, 14 spare days and eight orders, so tests pin those.
-- Picking the cheapest size, applying what you set by hand to its line, the usual gap between orders, the warnings, saving, and all that the page shows are only tested. Whole baskets are also tested against a model that lives through each day.
+- Picking the cheapest size, applying what you set by hand to its line, the usual gap between orders, the warnings, reading what you type, saving, and all that the page shows are only tested. Whole baskets are also tested against a model that lives through each day.
 - Two conditions are checked at run time: a product has a purchase, and a basket isn't topped up twice.
 
 ## Spare days
@@ -125,7 +132,7 @@ It can also be copied from emails. There the last price is for the whole line, u
 - An upcoming order replaces nothing until its day, and one that already counted when you recorded never replaces that record.
 - The preview and the list say which is replaced by which. After "Keep both", that pasted order replaces nothing, until you take that back or remove the recorded order.
 - The limit: a different order that shares half the products is taken for the copy, until you choose "Keep both". A copy that's dated a week later, or before the day that you recorded, or that has under half the products by the same names, counts as well, until you remove the recorded order. So does one that's dated the day that you recorded, if you'd already pasted an order for that day. The sample's dates move with today's, so after two weeks one of its orders may replace what you recorded on it.
-- The limit on counts: what you say after recording includes a copy that's dated that same day, unless you then recorded more of the product. A copy that's dated after your count goes on top of it, like any other order, since those packs may not have come when you counted. If they had, say what's left again.
+- The limit on counts: what you say after recording should include a copy that's dated the day of your count, unless you then recorded more of the product. If you paste the copy after counting, that works only if you also recorded on that day (bug 1 in REVIEWS.md). A copy that's dated after your count goes on top of it, like any other order, since those packs may not have come when you counted. If they had, say what's left again.
 
 **Overlapping pastes.** A new part of your history begins at each table's header, and at each line of an email that starts an order. Purchases are alike if they have the same date, name, size, quantity and price per pack, before any names are joined. They count as many times as they stand in the one part that has most of them. The later extras are left out, and the preview lists them as repeats.
 
