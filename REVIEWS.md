@@ -63,3 +63,83 @@ These follow README.md's rules or are among its limits, but each can hurt.
 - **Some sizes are far out, with no notice.** "12 pack 12 rolls" gives 36 rolls a week in place of 3. "Milk ½ gal" counts as a gallon. "12 x 85 g (Pack of 4)" before four single boxes leaves the cat food out of the basket when it has run out. "92 fl oz 64 loads" beside "2 x 46 fl oz" gives 736 fl oz a week.
 - **Some quantities and prices are too.** "9 Lives cat food 3 lb $9.00" orders 9 bags at $1.00. "Flour Net quantity 500 g $2.00" orders 500 packs at $0.00. A quantity of 4 under the title "Amount" orders a quarter of what's needed.
 - **A quantity that's written another way splits a product.** In an email, "2 Coffee $12.00" and "3 Coffee $18.00" are two products, each bought once. So are lines with the quantity between the name and the price.
+
+## January 8, 2027, a second review, of bca4d61
+
+This one looked where the first didn't, and its bugs are numbered on from that one's. The code is the same, so bugs 1 to 7 stand. Everything below was seen on the page, in page tests that aren't committed. Today is March 1, 2027, and the van and the terms are as the page starts them, unless a case says otherwise. Rows are date, item, quantity and price.
+
+**What was tried:** names that are nearly alike, or that have a number in them; delivery slots, bullets and forwarded emails; other shops' column titles; files with a byte order mark or odd line ends; dialogs left open in two tabs; a joined product leaving the history; full storage; typing a count in English and German; being away for the whole period; and coming back after a day, three weeks and three months. Nothing panicked on 10,500 lines of jumbled sizes, dates and prices. A 375 KB history of emails, with 2,783 products, took 26 seconds in all to load, move the van ten times and record. Topping up 150 products to a sum that their prices can't make exactly took a second or two for each change.
+
+### Bugs, worst first
+
+**8. A delivery's hour is read as its year.**
+
+- Input: the five lines "Order placed January 4, 2027", "Arriving January 5, 10 to 11 am", "2 x Coffee 250 g $12.00", "February 1, 2027" and "2 x Coffee 250 g $12.00".
+- Right: 2 packs, $18.95, as with "Arriving January 5, 10 am". README.md says that a heading with no year, just under a dated one, changes nothing.
+- Seen: the first order is dated January 5, 2010, and no line is left out. She uses "2.41 g a month", the coffee lasts until 2044, and the basket is empty. "Delivery slot: Tuesday 5 January, 10 - 11am" does the same, and "Delivered January 5, 12 items" gives 2012. Even a full date can lose: "Order 7, January 15, 2027" is January 7, 2015.
+
+**9. Two things that differ by an "s" or an accent are one product, and it's added on a guess.**
+
+- Input: `2027-01-04,Peppers 500 g,1,2.50` and `2027-02-01,Pepper 50 g,1,3.00`.
+- Right: an empty basket, as with "Bell peppers". The vegetable and the spice were each bought once, and SPEC.md rules out adding either.
+- Seen: "1 × Pepper 500 g", $9.45, with no warning, and the dialog has no name to take off. Likewise "Mints 200 g" and then "Mint 30 g" give "1 × Mint 200 g", "Pâtes 500 g" and "Pâté 200 g" give "1 × Pâté 500 g", and "Rosé 750 ml" and "Roses" give "1 × Roses 750 ml".
+
+**10. A number in a name is taken for the pack's count, in place of the real one.**
+
+- Input: `2027-01-04,Ariel All in 1 Pods 15 ct,2,5.00` and `2027-02-01,Ariel All in 1 Pods 120 ct,1,30.00`.
+- Right: 90 pods are left and the basket is empty, as with "Ariel Pods". README.md says that such numbers stay in the name, and gives "All in 1" and "size 4" as its examples.
+- Seen: both packs are "1 pods", and the basket is "2 × Ariel All in 1 pods", $66.95, with no warning. "Tide 3 in 1 Pods 112 ct" and "Omega 3 Capsules 240 ct" are misread in the same way. "Nappies Size 4 x 44" and "Nappies Size 4 x 176" are two products of "4 ct", so neither is suggested. "Nappies Size 4 x44" and "Nappies Size 5 x39", each bought once, are one product, and give "1 × Nappies Size 5 ct".
+
+**11. A bullet before an email's quantity wipes out the multipack.**
+
+- Input: "January 4, 2027", "- 2 x Cat food 12 x 85 g $16.80", "February 1, 2027" and "- 1 x Cat food 40 x 85 g $24.90".
+- Right: 510 g a week, 1.36 kg left, and 1 pack of 12 for $15.35, as without the dashes. Or else the lines are left out and listed.
+- Seen: 43 g a week, none left, and "1 × Cat food 2 × 85 g" for $23.75, a size that was never sold, with no warning. "•" and a forwarded email's ">" are misread too, and they stay in the name.
+
+**12. Fresh food gets the shelf life that she gave for tins, and is brought forward.**
+
+- Input: paste `2026-12-07,Salmon 200 g tin,4,3.00` and `2027-01-04,Salmon 200 g tin,4,3.00`, and say that it keeps for 700 days. Add `2027-02-01,Salmon 400 g,1,5.00`, which is fresh, and set 14 spare days.
+- Right: no spare pack of the fresh salmon. She bought it once, joined no names and never said how long it keeps, and the page's own guess for it is 3 days.
+- Seen: "3 × Salmon 400 g", 1 spare, and "It should keep until Jan 29, 2029", with no warning. The word "tin" is shown nowhere on the line.
+
+**13. Saving a product's dialog undoes what another tab saved, in fields that she didn't touch.**
+
+- Input: paste `2027-01-04,Milk 1 L,4,1.50` and `2027-02-01,Milk 1 L,4,1.50`. Say that it keeps for 180 days, put the van on March 8, and set 14 spare days. Open Milk's dialog. In a second tab, correct "Keeps for" to 7. In the first, press "None" for what's left, and save.
+- Right: it keeps for 7 days, and the basket is 1 pack, $8.45. Or else she's warned, as she is in the dialog for orders.
+- Seen: it's back at 180 days, and the basket is 3 packs, 2 of them spare, with no warning. A name that the second tab joined is parted again in the same way, even by a "Save" with nothing changed.
+
+**14. Two separate products can share one "Keeps for".**
+
+- Input: paste `2026-12-07,Milk 1 L,4,1.50`, `2027-01-04,Fresh milk 1 L,4,1.50`, `2027-02-01,Fresh milk 1 L,4,1.50` and `2027-01-04,UHT milk 1 L,1,1.50`. Join both other names to Milk, and then delete the December row, so that each has its own line again. Put the van on March 8, set 14 spare days, and say that UHT milk keeps for 180 days.
+- Right: 1 × Fresh milk, $8.45. README.md says that each name is a product again, and she gave no shelf life for this one. Unlike in bug 3, the number was given while the two were apart.
+- Seen: 3 × Fresh milk, 2 spare, and "It should keep until Aug 28". It works the other way too: 7 days for Fresh milk shows up in UHT milk's dialog.
+
+**15. A column of item numbers is taken for the products' names.**
+
+- Input: `Date,Item #,Description,Qty,Price`, `2027-01-04,1041,Coffee 1 kg,1,20.00` and `2027-02-01,2210,Coffee 250 g,1,6.00`.
+- Right: 1 × Coffee 1 kg, $26.95, as when that column is titled "SKU".
+- Seen: two products named "1041" and "2210", with no sizes, and an empty basket. If an item is bought twice, the basket says "2 × 1041".
+
+**16. Two ways of writing a price for each pack aren't read.**
+
+- Input: "2 x Coffee 250 g $6.00 Each" or "2 x Tea 80 bags @$3.00", under a date.
+- Right: 2 packs at that price. README.md says that a price may say "each" or come right after "@".
+- Seen: each line is left out, with "It has no price that can be read."
+
+Bug 4 has a twin, which its fix should cover: in a history with decimal commas, `04.01.2027;Äpfel 1,254 kg;1;3,75 €` is left out as a size that no pack could be, though "0,980 kg" is read.
+
+### For the owner to decide
+
+These follow README.md's rules, or no rule covers them, but each can hurt.
+
+- **A small order just after stocking up multiplies the pace.** Buy 2 packs of coffee on January 4, 8 on February 1 and 1 on February 3. The page takes all 8 to have gone in two days, says that none is left, and asks for 10 more. Without the last order, her pace is 2 packs in four weeks.
+- **An old free sample divides it.** A free 10 g of coffee on June 1, before paid orders of 500 g on January 4 and February 1, gives 15 g a week in place of 125 g. The basket is empty when she has run out.
+- **Goods that never came count as being at home.** A row whose "Status" is "Cancelled" is a purchase. So is "2 x Coffee 250 g $0.00" under "Out of stock". Either one empties the basket of coffee.
+- **A size in a column that isn't known is dropped, with no notice.** Under "Weight", 2 packs of 250 g and then 1 of 2 kg give 2 packs at $40.00, where "Size" gives an empty basket. With "Size" and "Unit" apart, 500 g and 1 kg of coffee beans are "500 ct" and "1 ct".
+- **The first measure in a label may not be its size.** "Greek yogurt 15g protein 5.3 oz" and "Greek yogurt 15g protein 32 oz" are both 15 g. Six small pots and then one tub give an order for six tubs.
+- **Counted food is never doubted again.** Count 8 L of milk, and say that it keeps for 7 days. Three weeks later the page says that it "lasts until Apr 26", with no warning, and orders none. README.md says that food at home that might have expired gets a warning.
+- **After a break, one order of anything ends every product.** With coffee and soap last pasted in November, the basket has both. Add candles from February 26, and it's empty, since she seems to have stopped using them. Each has to be brought back by its own count.
+- **The list can name something that isn't sold, or give an old price.** "Store coffee 500 g" joined to "Lavazza coffee 250 g" is copied as "1 × Lavazza coffee 500 g", and priced as the store's. "Rice 1 kg" at $2.00 and then "Rice 1000 g" at $4.00 is priced at $2.00.
+- **More ways of writing an email go wrong, with no notice.** In a numbered list, "1. Coffee" and "2. Coffee" are two products. "Cat food 12 x 85 g x 4 $33.60" is one box at $33.60. "2 x Coffee 250 g $12.00 Save $2.00" is priced at $1.00 a pack.
+- **Some files aren't read.** A CSV row with a line break inside a quoted cell is left out, and listed. A file whose lines end in a carriage return alone gives no purchases, and lists nothing.
+- **"Remove" deletes a recorded order at one press.** It doesn't ask, and there's no undo.
