@@ -347,6 +347,57 @@ test "the shop's copy goes on top of what I said before recording" {
   expect stocks(tab) == ["600 g left, by estimate"] and copies(tab).size == 1
 }
 
+fn copy_of(day: Int, items: Str = "2 x Coffee 250 g $12.00") -> Text {
+  "{coffee}\nMarch {day}, 2027\n{items}"
+}
+
+// Records the basket, if she did, and comes back on March 3.
+fn two_days_later(has_recorded: Bool = true) -> BrowserTab {
+  tab = open_with(coffee)
+  if has_recorded {
+    record(tab)
+  } else {
+    tab.type("Next delivery date", "27")
+    tab.type("Next delivery date", "28")
+  }
+
+  come_back(tab, 2)
+  open_tab("/")
+}
+
+test "my count includes the copy that's dated its day, though I recorded on an earlier one" {
+  set_time_limit(120s)
+  tab = two_days_later()
+  history = copy_of(3, items: each("2 x Coffee 250 g $12.00", "3 x Coffee 250 g $18.00"))
+  if each(false, true) { set_history(tab, history) }
+  say_left(tab, "Coffee", "250")
+  set_history(tab, history)
+  for _ in 0..2 {
+    expect copies(tab) == ["Replaced by your pasted order of Mar 3."]
+    expect stocks(tab) == ["250 g left, by your count"]
+    expect basket(tab) == ["1 × Coffee 250 g", "$12.95"]
+    tab.reload()
+  }
+}
+
+test "an order of the count's day goes on top if I keep both, or never recorded it" {
+  has_recorded = each(true, false)
+  tab = two_days_later(has_recorded: has_recorded)
+  say_left(tab, "Coffee", "250")
+  set_history(tab, copy_of(3))
+  if has_recorded { tab.click("Keep both") }
+
+  expect stocks(tab) == ["750 g left, by estimate"] and is_empty(tab)
+}
+
+test "a copy that's dated after my count goes on top" {
+  first = two_days_later()
+  say_left(first, "Coffee", "250")
+  come_back(first, 1)
+  tab = open_with(copy_of(4))
+  expect stocks(tab) == ["733 g left, by estimate"] and is_empty(tab)
+}
+
 test "three years of weekly orders, each recorded and then pasted twice" {
   set_time_limit(180s)
 
