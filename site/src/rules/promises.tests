@@ -2,6 +2,8 @@
 import ../reading/history
 import ./basket { Terms }
 import ./calendar { date_of }
+import ./corrections { Corrections }
+import ./fixtures { grams }
 import ./forecast { Count }
 import ./lines { ShelfLife, SpareDays }
 import ./records { Records }
@@ -293,6 +295,47 @@ test "recording the basket as suggested empties it, and changes no pace" (
     after =
       basket_for(records.purchases_with(pasted, household.corrections, now), household, now, until)
     expect after.packs() == 0 and paces(after) == paces(before)
+  }
+}
+
+type DaysToCopy = Int where 0 <= it <= 6
+
+test "what's left is what she counted, before or after pasting that day's copy" (
+  rows: List<Row>,
+  delay: DaysToCopy,
+  extras: List<(Name, Bag)>,
+  counted: Name,
+  left: u8,
+) {
+  // Rice and widgets always have a pace, so there's nearly always something to record.
+  var text = rows.map(it => row_text(it.day(), it.name, it.bag, it.packs))
+  for name in [Name.rice, :widget] {
+    for weeks in [3, 4] { text.push(row_text(today - 7 * weeks, name, :half, 1)) }
+  }
+
+  var pasted = history.read(text.join("\n"), today, false).purchases
+  var records = Records {}
+  records.add(basket_for(pasted, Household {}, today, today + 69), pasted, Corrections {}, today)
+  order = records.orders.first() else return
+
+  // The shop may have sent other things too.
+  now = today + delay
+  for line in order.lines { text.push("{date_of(now)},{line.name} 1 kg,1,9.99") }
+  for (name, bag) in extras { text.push(row_text(now, name, bag, 1)) }
+  with_copy = history.read(text.join("\n"), now, false).purchases
+
+  for seen in [pasted, with_copy] {
+    var household = Household {}
+    shown = basket_for(records.purchases_with(seen, Corrections {}, now), household, now, now + 7)
+    product = shown.lines.first_where(line => line.key() == counted.name)?.item.product else return
+    household.corrections.count(product, 5_000 * Int(left), grams(1), now, records.presses)
+
+    purchases = records.purchases_with(with_copy, household.corrections, now)
+    for line in basket_for(purchases, household, now, now + 7).lines {
+      if line.key() == counted.name and line.item.supply() is some(at_home) {
+        expect at_home.left == 5_000 * Int(left)
+      }
+    }
   }
 }
 

@@ -262,6 +262,10 @@ spec fn Records.standing_lines(self, replaced: [Day?], today: Day, end: Int) -> 
   before + order.lines.map(line => line.purchase(order.day))
 }
 
+spec fn RecordedOrder.has_press(self, press: Int) -> Bool {
+  press == @id or @lines.any(line => line.press == press)
+}
+
 // Returns all the purchases that count. If the clock has gone back, an order waits for its day.
 pub fn Records.purchases_with(
   self,
@@ -277,8 +281,19 @@ pub fn Records.purchases_with(
   }
 
   // So does each line of each order that isn't replaced, once, and nothing else.
-  claim result[pasted.size..]
-    == @standing_lines(@replaced_on(pasted, corrections), today, @orders.size)
+  spec copy_days = @replaced_on(pasted, corrections)
+  claim result[pasted.size..] == @standing_lines(copy_days, today, @orders.size)
+
+  // All of the shop's copy stands for presses of the order that it replaces, whatever its date, so
+  // a count that came after those includes it. No other pasted purchase stands for a press.
+  claim every at, it in pasted {
+    every position, order in @orders {
+      copy_days[position] != it.day
+        or (result[at].source is :confirming(press) and order.has_press(press))
+    }
+  }
+
+  claim every at, it in pasted { copy_days.has(it.day) or result[at] == it }
 
   replaced = @replaced_on(pasted, corrections)
   var counted = List<Purchase>(), presses = Map<(Day, Text), Int>()
