@@ -62,7 +62,7 @@ The proofs take your orders as they were read. Reading them, and so telling whic
 
 **The basket lasts until the date.** It's proved that, for a product with an estimate, the needed packs last for all the days at home, and that one fewer wouldn't. That's at the estimated pace, and if nothing spoils.
 
-- The pace and what's left are proved to follow from your purchases, your count and your weeks away, as "How it decides" says. Whether a count already includes the shop's copy of a recorded order is only tested, and it can be wrong: see "The limit on counts".
+- The pace and what's left are proved to follow from your purchases, your count and your weeks away, as "How it decides" says. It's proved that all of the shop's copy stands for presses of the order that it replaces, and that a count on the copy's day includes what stands for an earlier press. Which press a product goes with, and that counting before or after pasting comes to the same, are only tested. See "The limit on counts".
 - Marking a week is proved to change its seven days and no others, as long as the saved calendar hasn't been edited by hand. A coming date that you pick on the strip is proved to be the one that's used.
 - It's proved that a product has an estimate unless its orders are too few or too close together, its amounts can't be right, or you seem to have stopped buying it. That last is proved to take at least 60 days at home without an order or a count. The rest of the rule on stopping is only tested.
 
@@ -132,7 +132,8 @@ The proofs take your orders as they were read. Reading them, and so telling whic
 - An upcoming order replaces nothing until its day, and one that already counted when you recorded never replaces that record.
 - The preview and the list say which is replaced by which. After "Keep both", that pasted order replaces nothing, until you take that back or remove the recorded order.
 - The limit: a different order that shares half the products is taken for the copy, until you choose "Keep both". A copy that's dated a week later, or before the day that you recorded, or that has under half the products by the same names, counts as well, until you remove the recorded order. So does one that's dated the day that you recorded, if you'd already pasted an order for that day. The sample's dates move with today's, so after two weeks one of its orders may replace what you recorded on it.
-- The limit on counts: what you say after recording should include a copy that's dated the day of your count, unless you then recorded more of the product. If you paste the copy after counting, that works only if you also recorded on that day (bug 1 in REVIEWS.md). A copy that's dated after your count goes on top of it, like any other order, since those packs may not have come when you counted. If they had, say what's left again.
+- If you count after recording, your count includes that record's copy when it's dated the day of the count, whichever day you recorded on. That's all of the copy, even a product that you didn't record. So what's left is the same whether you count before or after pasting it.
+- The limit on counts: a copy that's dated after your count goes on top of it, like any other order, since those packs may not have come when you counted. So does all that a copy has of a product, if between counting and pasting you recorded more of it, or a new order that the copy replaces instead. And so does an order of the count's day that you paste afterwards, if it replaces no record. If those packs had come, say what's left again.
 
 **Overlapping pastes.** A new part of your history begins at each table's header, and at each line of an email that starts an order. Purchases are alike if they have the same date, name, size, quantity and price per pack, before any names are joined. They count as many times as they stand in the one part that has most of them. The later extras are left out, and the preview lists them as repeats.
 

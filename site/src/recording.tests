@@ -380,6 +380,21 @@ test "my count includes the copy that's dated its day, though I recorded on an e
   }
 }
 
+test "my count includes what only the copy has, but not what I record after counting" {
+  set_time_limit(120s)
+  tab = open_with(coffee_and_soap)
+  tab.click("Less Soap")
+  record(tab)
+  say_left(tab, "Soap", "30")
+  records_soap = each(false, true)
+  if records_soap { record(tab) }
+
+  set_history(tab, with_email(1, item: "2 x Coffee 250 g $12.00\nSoap 100 g $3.00"))
+  expect copies(tab) == ["Replaced by your pasted order of Mar 1."]
+  expect stocks(tab)
+    .has(if records_soap { "130 g left, by estimate" } else { "30 g left, by your count" })
+}
+
 test "an order of the count's day goes on top if I keep both, or never recorded it" {
   has_recorded = each(true, false)
   tab = two_days_later(has_recorded: has_recorded)

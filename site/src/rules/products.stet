@@ -5,7 +5,7 @@ import ./sizes { Amount, PackSize }
 pub type Money = Decimal(2)
 
 // The presses of "I ordered this" are numbered from 1, to tell whether a count came after one.
-// A pasted purchase is `confirming` if it has replaced a recorded one of the same day.
+// A pasted purchase is `confirming` if its order has replaced a recorded one.
 pub type Source = pasted | recorded(press: Int) | confirming(press: Int)
 
 // One line of a past order.

@@ -266,6 +266,14 @@ spec fn RecordedOrder.has_press(self, press: Int) -> Bool {
   press == @id or @lines.any(line => line.press == press)
 }
 
+// Returns the last press that recorded a product, or the order's first if only the copy has it.
+fn RecordedOrder.press_for(self, product: Str, corrections: Corrections) -> Int {
+  claim @has_press(result)
+
+  key = corrections.stands_for(product)
+  @lines.last_where(line => corrections.stands_for(line.product) == key)?.press else @id
+}
+
 // Returns all the purchases that count. If the clock has gone back, an order waits for its day.
 pub fn Records.purchases_with(
   self,
@@ -296,23 +304,25 @@ pub fn Records.purchases_with(
   claim every at, it in pasted { copy_days.has(it.day) or result[at] == it }
 
   replaced = @replaced_on(pasted, corrections)
-  var counted = List<Purchase>(), presses = Map<(Day, Text), Int>()
+  var counted = List<Purchase>(), copied = Map<Day, Int>()
   for at, order in @orders {
     invariant counted == @standing_lines(replaced, today, at)
+    invariant every day, position in copied { 0 <= position < at and replaced[position] == day }
+    invariant every position in 0..at {
+      replaced[position] is not some(day) or copied.get(day) == position
+    }
 
-    if replaced[at] is none and order.day <= today {
+    if replaced[at] is some(day) {
+      copied[day] = at
+    } else if order.day <= today {
       counted += order.lines.map(line => line.purchase(order.day))
-    } else if replaced[at] == order.day {
-      for line in order.lines {
-        presses[(order.day, corrections.stands_for(line.product))] = line.press
-      }
     }
   }
 
-  // What she counted after recording includes the shop's copy from that same day.
+  // What she counted after recording includes the shop's copy from the day of the count.
   marked = pasted.map(it => {
-    press = presses.get((it.day, corrections.stands_for(it.product))) else return it
-    Purchase { ..it, source: :confirming(press) }
+    at = copied.get(it.day) else return it
+    Purchase { ..it, source: :confirming(@orders[at].press_for(it.product, corrections)) }
   })
 
   marked + counted
