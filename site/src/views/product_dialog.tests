@@ -1,6 +1,6 @@
 import json
 import test_tabs { BrowserTab, css, open_tab, role, wait }
-import ../visits { open_topped_up, open_with, ordered }
+import ../visits { open_topped_up, open_with, ordered, say_it_keeps, set_terms, sums }
 
 with test_tabs
 
@@ -204,4 +204,93 @@ test "a count from before sheets were told from rolls was in the size that she h
 
   expect (stocks(tab) == ["5 rolls left, by your count"]) == (last == "2 rolls")
   expect tab.is_visible(unused_count) == (last == "100 sheets")
+}
+
+const milks = """
+  2027-01-04,Milk 1 L,4,1.50
+  2027-02-01,Milk 1 L,4,1.50
+  2027-01-04,UHT milk 1 L,1,1.50
+  """
+
+// Returns the basket's lines, and then its total.
+fn basket(tab: BrowserTab) -> List<Text> { ordered(tab) + [sums(tab)[2]] }
+
+// One liter lasts until the van, and it takes eight to earn free delivery.
+fn open_milks() -> BrowserTab {
+  tab = open_with(milks)
+  tab.type("Next delivery date", "7")
+  set_terms(tab, "6.95", "12")
+  tab.click("Bring long-lasting goods forward")
+  say_it_keeps(tab, "UHT milk", "180")
+  expect basket(tab) == ["1 × Milk", "$8.45"]
+  tab
+}
+
+fn join(tab: BrowserTab, product: Str, other: Str, typed: Str? = none) {
+  tab.click("Correct {product}")
+  pick_other_name(tab, other)
+  if typed is some(days) { tab.type("Keeps for", days) }
+  tab.click("Save")
+}
+
+// Takes off the product's only other name.
+fn part(tab: BrowserTab, product: Str, typed: Str? = none) {
+  tab.click("Correct {product}")
+  tab.click(css(".chip-remove"))
+  if typed is some(days) { tab.type("Keeps for", days) }
+  tab.click("Save")
+}
+
+fn keeps_for(tab: BrowserTab, product: Str) -> Text {
+  tab.click("Correct {product}")
+  days = tab.value("Keeps for")
+  tab.click("Cancel")
+  days
+}
+
+fn both_keep_for(tab: BrowserTab) -> List<Text> {
+  [keeps_for(tab, "Milk"), keeps_for(tab, "UHT milk")]
+}
+
+test "undoing a join doesn't stock up on fresh milk" {
+  set_time_limit(120s)
+  tab = open_milks()
+  join(tab, "Milk", "UHT milk")
+  expect basket(tab) == ["8 × Milk 6 early", "$12.00"]
+  tab.reload()
+  part(tab, "Milk")
+  expect basket(tab) == ["1 × Milk", "$8.45"] and both_keep_for(tab) == ["", "180"]
+}
+
+type Step = joining | joined | parting
+
+test "a number that she types while names are joined, or as she joins or parts them, stays" {
+  set_time_limit(120s)
+  tab = open_milks()
+  when = each(Step.joining, :joined, :parting)
+  join(tab, "Milk", "UHT milk", typed: if when == :joining { "90" } else { none })
+  if when == :joined { say_it_keeps(tab, "Milk", "90") }
+  part(tab, "Milk", typed: if when == :parting { "90" } else { none })
+  expect basket(tab) == ["8 × Milk 7 early", "$12.00"] and both_keep_for(tab) == ["90", "180"]
+}
+
+test "the product that's left gets back its longer shelf life" {
+  set_time_limit(120s)
+  tab = open_milks()
+  say_it_keeps(tab, "Milk", "7")
+  join(tab, "UHT milk", "Milk")
+  expect keeps_for(tab, "UHT milk") == "7"
+  part(tab, "UHT milk")
+  expect basket(tab) == ["1 × Milk", "$8.45"] and both_keep_for(tab) == ["7", "180"]
+}
+
+test "a shelf life that an earlier version saved for joined names stands" {
+  set_time_limit(120s)
+  tab = open_with(milks)
+  days = each("90", "200")
+  saved = `{"shelf_lives": {"uht milk": 180, "milk": ?}, "same_as": {"uht milk": "milk"}}`
+  tab.store(:local, "household", "\{\"corrections\": {saved.replace("?", days)}}")
+  expect keeps_for(tab, "Milk") == days
+  part(tab, "Milk")
+  expect both_keep_for(tab) == [days, "180"]
 }
