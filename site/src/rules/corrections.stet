@@ -168,6 +168,24 @@ pub fn Corrections.set_other_names(edit self, key: Str, others: [Text]) {
   @set_shelf_life(key, given.min())
 }
 
+// Merely joining a product to another and parting them changes neither's shelf life, whatever other
+// names the first has. Nothing calls this, since it's here for its claim.
+pub fn Corrections.parting_undoes_joining(self, key: Str, other: Str) -> Bool {
+  claim if @has_no_chains()
+      and other != key
+      and @stands_for(other) != key
+      and @same_as.all((_, product) => product != other) {
+    result
+  }
+
+  names = @same_as.keys().filter(name => name != key and @stands_for(name) == key)
+  var after = copy self
+  after.set_other_names(key, names + [Text(other)])
+  after.set_other_names(key, names)
+  after.given_shelf_life(key) == @given_shelf_life(key)
+    and after.given_shelf_life(other) == @given_shelf_life(other)
+}
+
 // Makes these names, and any that stood for them, stand for `key`.
 fn redirect(edit same_as: Map<Text, Text>, names: [Text], key: Str) {
   claim every name: Text {

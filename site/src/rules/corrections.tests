@@ -116,6 +116,65 @@ test "new keys join just the names that they link, and never lengthen a shelf li
   }
 }
 
+// What she may do in the dialog of the product that has the first name.
+type Edit = join(Name, Name) | take_off(Name) | type_days(Name, ShelfLife?)
+
+// A name in a plain model. `in_force` is what it says for its product, which changes only when she
+// types over it.
+data Named { product: Name, given: ShelfLife? = none, in_force: ShelfLife? = none }
+
+test "each product goes by the shelf lives that she gave for the names that it has now" (
+  edits: List<Edit>,
+) {
+  var corrections = Corrections {}
+  var model = List.filled_by(5, name => Named { product: name })
+  for step in edits {
+    match step {
+      :join(name, other) => {
+        (key, joined) = (model[name].product, model[other].product)
+        if key == joined { continue }
+        corrections.set_other_names("{key}", other_names(model, key) + ["{joined}"])
+        typed = model[joined].given
+        for edit it in model {
+          if it.product != joined { continue }
+          it.product = key
+
+          // A number that she typed over comes along as the one that she typed.
+          if it.given is not none and it.in_force is none { it.in_force = typed }
+        }
+      }
+      :take_off(name) => {
+        key = model[name].product
+        if key == name { continue }
+        given = model[name].given
+        model[name] = Named { product: name, given, in_force: given }
+        corrections.set_other_names("{key}", other_names(model, key))
+      }
+      :type_days(name, days) => {
+        key = model[name].product
+        corrections.set_shelf_life("{key}", days)
+        for edit it in model {
+          if it.product == key { it.in_force = none }
+        }
+
+        model[key] = Named { product: key, given: days, in_force: days }
+      }
+    }
+
+    for key in model.map(it => it.product) {
+      shortest = model.filter(it => it.product == key).filter_map(it => it.in_force).min()
+      expect (key, corrections.given_shelf_life("{key}")) == (key, shortest)
+    }
+  }
+}
+
+fn other_names(model: [Named], key: Name) -> List<Text> {
+  List
+    .filled_by(5, name => name)
+    .filter(name => name != key and model[name].product == key)
+    .map(name => "{name}")
+}
+
 fn guessed_days(name: Str, other: Str) -> Int? {
   var corrections = Corrections {}
   corrections.set_other_names(name, [other])
