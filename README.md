@@ -49,8 +49,10 @@ The proofs take your orders as they were read. Reading them, and so telling whic
 
 **Nothing is brought forward if it's expected to expire before you would use it.** That goes for spare packs, and for those that are bought early to save the fee. It's proved that a line with either has a shelf life, yours or a guess, and that you'd finish what's at home and the whole line before the new packs expire, at the estimated pace. For early packs, that shelf life is proved to be at least 60 days.
 
-- That shelf life is proved to be the one that's saved under "Keeps for", if there is one. Joining names is proved to keep the shortest that you gave for any of them.
-- The limit: that may be a number that you gave for another name. If you join UHT milk, with your 180 days, to fresh milk with none, the fresh milk gets the 180 days, and still has them after you part the two. So check "Keeps for" when you join or part names.
+- That shelf life is proved to be the one that "Keeps for" has, if there is one. Joining names is proved to keep the shortest that you gave for any of them. A number that you then type, or a blank, overrules theirs while they stay joined.
+- A name that you take off gets back the shelf life that you gave it, or none. So does the product that's left, unless you typed a new number for it while they were joined, or as you joined or parted them. Leaving the field as it's filled in isn't typing one, but emptying it leaves the product with none. Any names that stay joined still go by the shortest.
+- It's proved that merely joining a product to another and parting them changes neither's shelf life, unless the one that you join brings other names with it. Longer runs of joining, typing and parting are tested against a model, and telling whether you typed is only tested.
+- The limit: while they're joined, a name with no shelf life goes by another's. If you join UHT milk, with your 180 days, to fresh milk with none, the fresh milk has the 180 days until you part the two. What was saved for joined names before this rule stands as the product's own, so check "Keeps for" when you part those. And if you join a product whose number overruled one of its names, that name goes by the same number until you take it off too.
 - If a name leaves your history, and a label seems to be the same product under a shorter name, its shelf life and joined names move to that product. It's proved that the move keeps joined names together, and that the shelf life arrives no longer than it was. That it picks the right product, and joins no other names, is only tested. Nothing moves back if the old name returns.
 - Guessing a shelf life from a name is only tested. Joined names get the shortest guess, and no long one if any of them says that it's chilled. A product with an unfamiliar name isn't brought forward until you say how long it keeps.
 
@@ -197,7 +199,7 @@ No reading of names is always right, so each of these is a simple rule with a li
 - Each purchase goes on top of what was left, which falls at the pace on each day at home, and stops at nothing.
 - A count replaces the estimate of what's left from that day on. It doesn't change the pace. It's dropped once it's older than those eight orders. Joining or parting names clears it, and the dialog warns you first. If the product comes to be measured in something else, such as rolls in place of sheets, the count isn't used, and its line says so.
 - A product gets no estimate if its recent orders come to over 1,000 tonnes or a billion items, or to over 100,000 of one of their packs. The first two limits also hold for what's been recorded since. Its line says to check them. A supply that outlasts all dates is shown to last until Dec 31, 9999.
-- If a product leaves the history, each name that you joined to it is a product again, and keeps the shelf life that you gave.
+- If a product leaves the history, each name that you joined to it is a product again, and keeps the shorter of the shelf lives that you gave for the two. A joined name that leaves the history stays joined, and its shelf life still counts until you type over it.
 - A line has one size: the recent one that lasts the period for the least money, at the price that you last paid.
 - What was free adds to the supply. But if you've paid for the product, a free pack isn't a second purchase, and if you've paid in its recent orders, it gives no size or price.
 - A milliliter counts as a gram. A pack with no comparable size counts as the latest one with a weight or volume, or else the latest with a count.

@@ -169,8 +169,12 @@ pub fn set_shelf_life(product: Str, days: ShelfLife?) {
   @saved.change(it => it.corrections.set_shelf_life(product, days))
 }
 
+// A joined name that has left the history isn't shown, so she can't have taken it off.
 pub fn set_other_names(product: Str, others: [Text]) {
-  @saved.change(it => it.corrections.set_other_names(product, others))
+  names = products.names(@purchases)
+  unseen = @corrected.same_as.keys()
+    .filter(name => @corrected.same_as.get(name) == product and not names.has(name))
+  @saved.change(it => it.corrections.set_other_names(product, others + unseen))
 }
 
 // Writes a sum in the currency of the history.

@@ -13,6 +13,9 @@ pub data Corrections {
   shelf_lives: Map<Text, ShelfLife> = Map(),
   // The product that each of these is another name for.
   same_as: Map<Text, Text> = Map(),
+  // The shelf life that each joined name lends its product, until she takes the name off or types
+  // over that. An earlier version saved the shortest as the product's own, and that stands.
+  lent_shelf_lives: Map<Text, ShelfLife> = Map(),
 }
 
 Corrections is Json
@@ -48,14 +51,41 @@ pub fn Corrections.count(
 
 // A name is a product of its own again once the product that it stood for has left the history, but
 // what she said of that product still holds for it.
-pub fn Corrections.given_shelf_life(self, key: Str) -> ShelfLife? {
+fn Corrections.own_shelf_life(self, key: Str) -> ShelfLife? {
   spec own = @shelf_lives.get(key)
   spec joined = @shelf_lives.get(@stands_for(key))
-  claim result == own or result == joined
-  claim is_within(result, own) and is_within(result, joined)
+  spec lent = @lent_shelf_lives.get(key)
+  claim result == own or result == joined or result == lent
+  claim is_within(result, own) and is_within(result, joined) and is_within(result, lent)
 
-  days = @shelf_lives.get(@stands_for(key)) else return @shelf_lives.get(key)
-  min(days, @shelf_lives.get(key) else days)
+  given = shorter(@shelf_lives.get(key), @shelf_lives.get(@stands_for(key)))
+  shorter(given, @lent_shelf_lives.get(key))
+}
+
+// A product goes by the shortest of its own shelf life and those that its other names lend it.
+pub fn Corrections.given_shelf_life(self, key: Str) -> ShelfLife? {
+  claim is_within(result, @own_shelf_life(key))
+  claim every name, days in @lent_shelf_lives {
+    @same_as.get(name) != key or is_within(result, days)
+  }
+
+  claim result == @own_shelf_life(key)
+    or any name, days in @lent_shelf_lives { @same_as.get(name) == key and result == days }
+
+  var shortest = @own_shelf_life(key)
+  for name, days in @lent_shelf_lives {
+    invariant shortest == @own_shelf_life(key)
+      or any other, lent in @lent_shelf_lives { @same_as.get(other) == key and shortest == lent }
+
+    if @same_as.get(name) == key { shortest = shorter(shortest, days) }
+  }
+
+  shortest
+}
+
+fn shorter(first: ShelfLife?, second: ShelfLife?) -> ShelfLife? {
+  days = first else return second
+  min(days, second else days)
 }
 
 // Whether a shelf life is known and no longer than the limit, if there's a limit.
@@ -71,8 +101,14 @@ pub fn Corrections.set_shelf_life(edit self, key: Str, days: ShelfLife?) {
       or @shelf_lives.get(other) == (old @shelf_lives).get(other)
   }
 
-  claim identical(self, Corrections { ..old self, shelf_lives: @shelf_lives })
+  claim identical(@counts, old @counts) and identical(@same_as, old @same_as)
+  claim every name: Text {
+    name == key
+      or @same_as.get(name) == key
+      or @lent_shelf_lives.get(name) == (old @lent_shelf_lives).get(name)
+  }
 
+  @lent_shelf_lives.retain((name, _) => name != key and @same_as.get(name) != key)
   product = @stands_for(key)
   if days is some(given) {
     @shelf_lives[key] = given
@@ -135,22 +171,43 @@ pub fn Corrections.set_other_names(edit self, key: Str, others: [Text]) {
   claim if (old self).has_no_chains() { @has_no_chains() }
 
   // Joining never lengthens a shelf life that's in force, or makes one up.
-  spec names = others.filter(name => (old self).stands_for(name) != key) + [key]
+  spec joining = others.filter(name => (old self).stands_for(name) != key)
+  spec names = joining + [key]
+  spec takes_none_off = every name, product in old @same_as { product != key or others.has(name) }
   claim every name in names {
-    is_within(@given_shelf_life(key), (old self).given_shelf_life(name))
+    (name == key and not takes_none_off)
+      or is_within(@given_shelf_life(key), (old self).given_shelf_life(name))
+  }
+
+  spec only_joins = takes_none_off and (old self).has_no_chains()
+  claim if only_joins {
+    any name in names { @given_shelf_life(key) == (old self).given_shelf_life(name) }
   }
 
   // What she said of the product stands, unless a name that's new to it has a shelf life too.
-  claim if others.all(
-    name => (old self).stands_for(name) == key or (old self).given_shelf_life(name) is none
-  ) {
+  claim if only_joins
+      and others.all(
+        name => (old self).stands_for(name) == key or (old self).given_shelf_life(name) is none
+      ) {
     @given_shelf_life(key) == (old self).given_shelf_life(key)
   }
 
-  claim any name in names { @given_shelf_life(key) == (old self).given_shelf_life(name) }
-  claim every other: Text {
-    other == key or @shelf_lives.get(other) == (old @shelf_lives).get(other)
+  // Each name keeps its own shelf life, and has just that once it's by itself.
+  claim every name: Text {
+    @shelf_lives.get(name)
+      == if names.has(name) {
+        (old self).own_shelf_life(name)
+      } else {
+        (old @shelf_lives).get(name)
+      }
   }
+
+  claim every name: Text {
+    @lent_shelf_lives.get(name)
+      == if @same_as.has(name) { (old self).would_lend(name, joining) } else { none }
+  }
+
+  claim if others.is_empty() { @given_shelf_life(key) == (old self).own_shelf_life(key) }
 
   claim every name: Text {
     @counts.get(name)
@@ -158,32 +215,159 @@ pub fn Corrections.set_other_names(edit self, key: Str, others: [Text]) {
   }
 
   new_names = others.filter(name => @stands_for(name) != key)
-  given = (new_names + [Text(key)]).filter_map(name => @given_shelf_life(name))
+  var same_as = copy @same_as
+  same_as.retain((name, product) => product != key and name != key)
+  redirect(edit same_as, others, key)
 
-  @same_as.retain((name, product) => product != key and name != key)
-  redirect(edit @same_as, others, key)
+  lent = @lent_once_joined(same_as, new_names)
+  @shelf_lives = @shelf_lives_with_own(new_names + [Text(key)])
+  @lent_shelf_lives = lent
+  @same_as = same_as
 
-  // The counts were of different supplies, but the shortest shelf life that she gave still holds.
+  // The counts were of different supplies.
   @counts.retain((product, _) => product != key and not others.has(product))
-  @set_shelf_life(key, given.min())
+
+  prove @own_shelf_life(key) == (old self).own_shelf_life(key)
+  prove every name, days in @lent_shelf_lives {
+    if only_joins and @same_as.get(name) == key {
+      lender = if joining.has(name) { name } else { (old self).stands_for(name) }
+      names.has(lender) and is_within((old self).given_shelf_life(lender), days)
+    }
+  }
+}
+
+// These names may stop standing for a product that has left the history, but keep its shelf life.
+fn Corrections.shelf_lives_with_own(self, names: [Text]) -> Map<Text, ShelfLife> {
+  claim every name: Text {
+    result.get(name) == if names.has(name) { @own_shelf_life(name) } else { @shelf_lives.get(name) }
+  }
+
+  var shelf_lives = copy @shelf_lives
+  for at, name in names {
+    invariant every other: Text {
+      shelf_lives.get(other)
+        == if names[..at].has(other) { @own_shelf_life(other) } else { @shelf_lives.get(other) }
+    }
+
+    if @own_shelf_life(name) is some(days) { shelf_lives[name] = days }
+  }
+
+  shelf_lives
+}
+
+// Only the names that are still joined, in `same_as`, lend anything.
+fn Corrections.lent_once_joined(
+  self,
+  same_as: Map<Text, Text>,
+  new_names: [Text],
+) -> Map<Text, ShelfLife> {
+  claim every name: Text {
+    result.get(name) == if same_as.has(name) { @would_lend(name, new_names) } else { none }
+  }
+
+  var lent = Map<Text, ShelfLife>()
+  for name, _ in same_as {
+    invariant every other: Text {
+      is_done = same_as.has(other) and not _rest.has(other)
+      lent.get(other) == if is_done { @would_lend(other, new_names) } else { none }
+    }
+
+    if @would_lend(name, new_names) is some(days) { lent[name] = days }
+  }
+
+  lent
+}
+
+// Returns what a name lends once `new_names` are joined to another product. If it comes along with
+// one of them, and she had typed over its number, it lends the one that she typed.
+fn Corrections.would_lend(self, name: Str, new_names: [Text]) -> ShelfLife? {
+  if new_names.has(name) { return @own_shelf_life(name) }
+  product = try @same_as.get(name)
+  is_typed_over = @shelf_lives.has(name) and not @lent_shelf_lives.has(name)
+  if is_typed_over and new_names.has(product) { return @shelf_lives.get(product) }
+  @lent_shelf_lives.get(name)
 }
 
 // Merely joining a product to another and parting them changes neither's shelf life, whatever other
 // names the first has. Nothing calls this, since it's here for its claim.
 pub fn Corrections.parting_undoes_joining(self, key: Str, other: Str) -> Bool {
-  claim if @has_no_chains()
-      and other != key
-      and @stands_for(other) != key
-      and @same_as.all((_, product) => product != other) {
-    result
-  }
+  spec are_apart = @has_no_chains()
+    and other != key
+    and @stands_for(other) != key
+    and @same_as.all((_, product) => product != other)
+  claim if are_apart { result }
 
-  names = @same_as.keys().filter(name => name != key and @stands_for(name) == key)
+  names = @same_as.keys().filter(name => @stands_for(name) == key)
   var after = copy self
   after.set_other_names(key, names + [Text(other)])
+  spec joined = after
+  prove every name: Text { names.has(name) == (@same_as.get(name) == key) }
+  prove if are_apart {
+    joined.own_shelf_life(key) == @own_shelf_life(key)
+      and joined.shelf_lives.get(other) == @own_shelf_life(other)
+      and every name in names {
+        joined.stands_for(name) == key
+          and (name == key or joined.lent_shelf_lives.get(name) == @lent_shelf_lives.get(name))
+      }
+  }
+
+  prove if are_apart { joined.lent_shelf_lives.get(other) == @own_shelf_life(other) }
   after.set_other_names(key, names)
+  prove if are_apart {
+    names.filter(name => joined.stands_for(name) != key).is_empty()
+  }
+
+  prove if are_apart {
+    every name: Text {
+      after.lent_shelf_lives.get(name)
+        == if after.same_as.has(name) { joined.lent_shelf_lives.get(name) } else { none }
+    }
+  }
+
+  prove if are_apart {
+    after.stands_for(other) == other and after.shelf_lives.get(other) == @own_shelf_life(other)
+  }
+
+  prove if are_apart {
+    after.own_shelf_life(key) == @own_shelf_life(key)
+      and after.own_shelf_life(other) == @own_shelf_life(other)
+  }
+
+  prove if are_apart {
+    every name: Text {
+      name == key or (after.stands_for(name) == key) == names.has(name)
+    }
+  }
+
+  prove if are_apart {
+    every name in names {
+      name == key or after.lent_shelf_lives.get(name) == @lent_shelf_lives.get(name)
+    }
+  }
+
+  prove if are_apart {
+    every name: Text { name == other or after.stands_for(name) != other }
+  }
+
+  prove if are_apart { after.given_shelf_life(other) == @given_shelf_life(other) }
+  proof if are_apart {
+    no_longer_with_same_loans(self, after, key)
+    no_longer_with_same_loans(after, self, key)
+  }
+
   after.given_shelf_life(key) == @given_shelf_life(key)
     and after.given_shelf_life(other) == @given_shelf_life(other)
+}
+
+proof fn no_longer_with_same_loans(first: Corrections, second: Corrections, key: Str) {
+  require first.own_shelf_life(key) == second.own_shelf_life(key)
+  require every name, days in second.lent_shelf_lives {
+    name == key
+      or second.same_as.get(name) != key
+      or (first.same_as.get(name) == key and first.lent_shelf_lives.get(name) == days)
+  }
+
+  claim is_within(first.given_shelf_life(key), second.given_shelf_life(key))
 }
 
 // Makes these names, and any that stood for them, stand for `key`.
@@ -279,6 +463,11 @@ pub fn Corrections.rekey(edit self, new_keys: Map<Text, Text>) {
     }
   }
 
+  // What a name lent its product is still lent.
+  claim every name, days in old @lent_shelf_lives {
+    is_within(@lent_shelf_lives.get(key_today(new_keys, name)), days)
+  }
+
   claim identical(@counts, old @counts)
 
   joined = replace(edit @same_as, Map())
@@ -313,6 +502,11 @@ pub fn Corrections.rekey(edit self, new_keys: Map<Text, Text>) {
     product = @stands_for(key)
     shorten(edit @shelf_lives, key, days)
     if not was_joined(name, product, joined, new_keys) { shorten(edit @shelf_lives, product, days) }
+  }
+
+  lent = replace(edit @lent_shelf_lives, Map())
+  for name, days in lent {
+    shorten(edit @lent_shelf_lives, key_today(new_keys, name), days)
   }
 }
 

@@ -23,7 +23,26 @@ test "joined products keep the shorter shelf life" {
   corrections.set_shelf_life("a", 5)
   corrections.set_shelf_life("b", 500)
   corrections.set_other_names("b", ["a"])
-  expect corrections.shelf_lives.get("b") == 5
+  expect corrections.given_shelf_life("b") == 5
+}
+
+test "a name gets no shelf life from another once the product that they were joined to has gone" {
+  var corrections = Corrections {}
+  corrections.set_shelf_life("uht", 180)
+  corrections.set_other_names("gone", ["uht", "fresh"])
+  expect corrections.given_shelf_life("fresh") is none
+    and corrections.given_shelf_life("uht") == 180
+}
+
+test "a joined name that gets a new key still lends its shelf life, until it's taken off" {
+  var corrections = Corrections {}
+  corrections.set_shelf_life("fresh 1 ltr", 7)
+  corrections.set_shelf_life("uht", 180)
+  corrections.set_other_names("uht", ["fresh 1 ltr"])
+  corrections.rekey(Map.of(["fresh 1 ltr"], key => (Text(key), Text("fresh"))))
+  expect corrections.given_shelf_life("uht") == 7
+  corrections.set_other_names("uht", [])
+  expect corrections.given_shelf_life("uht") == 180 and corrections.given_shelf_life("fresh") == 7
 }
 
 test "a shelf life that she gave after joining stays when she joins another name" {
@@ -75,11 +94,14 @@ test "two sizes that were joined by hand need no joining once they're one produc
 type Name = Int where 0 <= it < 5
 
 test "new keys join just the names that they link, and never lengthen a shelf life" (
+  given_apart: List<(Name, ShelfLife)>,
   joins: List<(Name, Name)>,
   given: List<(Name, ShelfLife)>,
   moves: List<(Name, Bool)>,
 ) {
   var before = Corrections {}
+  for (name, days) in given_apart { before.set_shelf_life("{name}", days) }
+
   for (name, other) in joins {
     if name != other {
       before.set_other_names(before.stands_for("{name}"), ["{other}"])
@@ -110,7 +132,7 @@ test "new keys join just the names that they link, and never lengthen a shelf li
       expect (after.stands_for(keys[b]) == product) == (groups[a] == groups[b])
     }
 
-    if before.shelf_lives.get(before.stands_for(names[a])) is some(days) {
+    if before.given_shelf_life(before.stands_for(names[a])) is some(days) {
       expect after.given_shelf_life(product) is some(kept) and kept <= days
     }
   }

@@ -29,7 +29,10 @@ pub view ProductDialog(line: Line, on.close) {
   // Left blank, this changes nothing, so that saving a shelf life doesn't turn an estimate into a
   // count.
   var left: Quantity? = none
-  var shelf_life: ShelfLife? = state.corrected.given_shelf_life(line.key())
+
+  // Nor does a shelf life that's left as it was filled in, which may be another name's.
+  var filled_in: ShelfLife? = state.corrected.given_shelf_life(line.key())
+  var shelf_life: ShelfLife? = @filled_in
   var others = names_counted_as(line.key())
 
   live names = products.names(state.purchases)
@@ -44,9 +47,7 @@ pub view ProductDialog(line: Line, on.close) {
 
   fn save() {
     product = line.item.product
-    if @shelf_life != state.corrected.given_shelf_life(product.key) {
-      state.set_shelf_life(product.key, @shelf_life)
-    }
+    if @shelf_life != @filled_in { state.set_shelf_life(product.key, @shelf_life) }
 
     if @others != names_counted_as(product.key) {
       state.set_other_names(product.key, @others.map(other => other.value))

@@ -294,3 +294,26 @@ test "a shelf life that an earlier version saved for joined names stands" {
   part(tab, "Milk")
   expect both_keep_for(tab) == [days, "180"]
 }
+
+test "leaving the field as it's filled in isn't typing, even if another tab has parted the names" {
+  set_time_limit(120s)
+  tab = open_milks()
+  join(tab, "Milk", "UHT milk")
+  tab.click("Correct Milk")
+  part(open_tab("/"), "Milk")
+  tab.click(css(".chip-remove"))
+  tab.click("Save")
+  expect basket(tab) == ["1 × Milk", "$8.45"] and both_keep_for(tab) == ["", "180"]
+}
+
+test "joining and parting keeps the shelf life of a joined name that has left the history" {
+  set_time_limit(120s)
+  tab = open_with("{milks}\n2026-12-07,Raw milk 1 L,4,1.50")
+  say_it_keeps(tab, "Raw milk", "5")
+  join(tab, "Milk", "Raw milk")
+  tab.store(:local, "orders", json.fill(`{"text": ?}`, milks))
+  join(tab, "Milk", "UHT milk")
+  expect keeps_for(tab, "Milk") == "5"
+  part(tab, "Milk")
+  expect both_keep_for(tab) == ["5", ""]
+}
