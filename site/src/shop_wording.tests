@@ -2,7 +2,7 @@
 // orders that are four weeks apart put the next delivery on March 29.
 import json
 import test_tabs { BrowserTab, css }
-import ./visits { open_with, ordered, questions, say_it_keeps, set_terms, sums }
+import ./visits { open_with, ordered, questions, receipt, say_it_keeps, set_terms, sums }
 
 with test_tabs
 
@@ -507,4 +507,49 @@ test "a line that's twice in one table, or at another price, counts twice" {
   tab = open_with(text)
   expect ordered(tab) == ["3 × Coffee"] and sums(tab)[2] == "$24.95"
   expect preview(tab) == ("Found 4 purchases of 1 product in 3 orders.", repeats)
+}
+
+// Returns the basket's lines, and then its total.
+fn priced(tab: BrowserTab) -> List<Text> { receipt(tab) + [sums(tab)[2]] }
+
+fn open_under(heading: Str) -> BrowserTab {
+  open_with("{heading}\n{coffee}\nFebruary 1, 2027\n{coffee}")
+}
+
+test "a delivery's hour isn't its year" {
+  set_time_limit(120s)
+  slot = each(
+    "Arriving January 5, 10 to 11 am",
+    "Delivery slot: Tuesday 5 January, 10 - 11am",
+    "Tue 5 Jan 10 to 11 am",
+    "Delivered January 5, 12 items",
+  )
+
+  tab = open_under("Order placed January 4, 2027\n{slot}")
+  expect priced(tab) == ["2 × Coffee 250 g", "$18.95"]
+  tab.click("Correct Coffee")
+  expect tab.texts(css(".recent b")) == ["Jan 4", "Feb 1"]
+  tab.press("escape")
+  expect preview(tab) == ("Found 2 purchases of 1 product in 2 orders.", [])
+}
+
+test "two digits are a year if they're tied on or end the line" {
+  (heading, day, line, total) = each(
+    ("Order 7, January 15, 2027", "Jan 15", "4 × Coffee 250 g", "$30.95"),
+    ("4 Jan 27", "Jan 4", "2 × Coffee 250 g", "$18.95"),
+    ("January 4, 27", "Jan 4", "2 × Coffee 250 g", "$18.95"),
+    ("Ordered 04-Jan-27 at noon", "Jan 4", "2 × Coffee 250 g", "$18.95"),
+  )
+
+  tab = open_under(heading)
+  expect priced(tab) == [line, total]
+  tab.click("Correct Coffee")
+  expect tab.texts(css(".recent b")) == [day, "Feb 1"]
+}
+
+test "what's under two digits that words follow is left out and listed" {
+  set_time_limit(120s)
+  tab = open_under("Ordered 4 Jan 27 at noon")
+  expect ordered(tab) == []
+  expect preview(tab) == ("Found 1 purchase of 1 product in 1 order.", [1, 2])
 }
