@@ -606,6 +606,54 @@ test "each item has the date of its own heading, or is listed as left out" (
   expect left_out.all(line => problems(text).any(((number, _)) => number == line))
 }
 
+const odd_headings = [
+  "Your delivery of $54.20 is on #",
+  "Order total $5.00, sent #",
+  "#, front door, Ann Lee",
+]
+
+type TwoDigits = Int where 10 <= it <= 27
+
+test "two digits that a word or a number follows change no more than a word would" (
+  day: DayOfMonth,
+  number: TwoDigits,
+  picks: (u8, u8),
+) {
+  date = ["February {day}, N", "{day} Feb N", "{day}-Feb,N", "Tue {day} Feb. (N"][picks.0 % 4]
+  rest = ["to 11 am", "- 11am", "items", "o'clock", "– 130", "return by Mar 9, 2027"][picks.1 % 6]
+  for heading in headings[..] + odd_headings {
+    for above in ["", "Date,Item,Qty,Price\n"] {
+      for before in ["Jan 4, 2027", "Jan 4, 2027\nTea $3"] {
+        text = "{above}{before}\n{heading.replace("#", "{date} {rest}")}\nSoap $2"
+        (digits, word) = (text.replace("N ", "{number} "), text.replace("N ", "ten "))
+        expect (digits, purchases(digits), problems(digits))
+          == (digits, purchases(word), problems(word))
+      }
+    }
+  }
+}
+
+test "two digits are a year if they're tied on, end the line, or are in a table" (
+  day: DayOfMonth,
+  year: TwoDigits,
+) {
+  texts: List<Text> = [
+    "Sent {day}-Feb-{year} at noon\nSoap $2",
+    "{day}/Feb/{year} Soap $2",
+    "Feb.{day}.{year} 10 to 11\nSoap $2",
+    "Sent 2/{day}/{year} at noon\nSoap $2",
+    "Sent {day} Feb {year}\nSoap $2",
+    "Order 7, February {day}, {year}. ---\nSoap $2",
+    "{day} Feb {year} 10:30,Soap,2",
+    "Date,Item,Price\n{day} Feb {year} at noon,Tea,\n,Soap,2",
+    "Date,Item,Price\nJan 4, 2027\n{day} Feb {year} at noon,Soap,2",
+  ]
+
+  for text in texts {
+    expect (text, purchases(text)) == (text, ["20{year}-02-{day.zero_pad(2)}|soap||1|2.00"])
+  }
+}
+
 test "a heading with an impossible date loses its items, even just under another" {
   date = each("Feb 30, 2027", "2/30/2027", "2027-02-30")
   for heading in ["Delivered {date}", "Tesco delivery {date}"] {
