@@ -160,6 +160,8 @@ No reading of names is always right, so each of these is a simple rule with a li
 - The limit on shapes: an order number such as "12-34-5678" has one, and so does "2 may be substituted". "February the 2nd" and "02/2027" have none, so the items under them stay in the order before. So do those under a date whose numbers touch other marks or letters so that it isn't noticed, as in "February 2!" or "30FEB27". Below a table, an email's line is still taken for a row if its commas put a price in the table's column for one.
 - A line with the word "delivery", a date, no price and no other charge's word is a heading, wherever that word stands. One that begins with "Delivery" or "Your delivery" and has a full date may name a sum too, but not at its end.
 - A heading with a month and day but no year changes nothing if it follows a fully dated heading with no item between them. Otherwise its items are left out and listed. An item counts even if it's left out, so long as it has a price, a quantity, a weight or a volume.
+- In an email, two digits are the year of a date with a month's name only if they're tied on by "-", "/" or ".", as in "04-Jan-27 at noon", or if no word or number follows them on the line. Otherwise the date has no year, so the 10 in "January 5, 10 to 11 am" is none. That doesn't go for tables, or for dates that are all numbers.
+- The limit on years: "4 Jan 27 at noon" has no year, and nor has "4 Jan 27 Coffee $6.00". A line that ends in "January 5, 10" is dated 2010.
 - Dates such as 4/1/2027 are all read the way round that leaves fewer impossible or over ten weeks ahead. If neither does, a box in the preview lets you choose. An upcoming order is left out until its day.
 - A date that follows use by, sell by, best by, best before, return, returns, valid, expire, expires or expiry starts no order. Nor does one right after until, ends or exp in a line about delivery. Its line is left out and listed.
 - The limit: any other date does start one, even the "10-10-10" in a fertilizer's name, or the one in "Book your next delivery for Feb 8, 2027". "Delivered 2/1 $54.20" is read as a product, and a time such as "10.30" at the end of a line as a price.

@@ -542,6 +542,7 @@ test "two digits are a year if they're tied on or end the line" {
   )
 
   tab = open_under(heading)
+  tab.type("Next delivery date", "28")
   expect priced(tab) == [line, total]
   tab.click("Correct Coffee")
   expect tab.texts(css(".recent b")) == [day, "Feb 1"]

@@ -54,18 +54,50 @@ fn plain(word: Str) -> Text {
   unicode.trim_where(word, c => c is '(' | ':' | ',' | '.').lower_ascii()
 }
 
-// Returns the first date in these words. `is_day_first` says how to read one such as 3/4/2027.
-pub fn find(words: [Str], is_day_first: Bool) -> Found? {
+// Whether a date has a month's name, and ends in two digits that aren't tied on as in "4-Jan-27".
+fn has_loose_year(date: Str) -> Bool {
+  [a, b, year] = pieces_of(date) else return false
+  if year.size != 2 or (month_named(a) is none and month_named(b) is none) { return false }
+  (to_year, _) = unicode.split_suffix_where(date, c => c is not '0'..='9')
+  (_, marks) = unicode.split_suffix_where(to_year[..to_year.size - 2], c => not is_alphanumeric(c))
+  not unicode.trim_where(marks, is_joint).is_empty()
+}
+
+fn is_alphanumeric(c: Char) -> Bool { unicode.is_letter(c) or c is '0'..='9' }
+
+fn find_where(words: [Str], is_day_first: Bool, accepts: fn(Found) -> Bool) -> Found? {
   for start in 0..words.size {
     for end in [start + 1, start + 3] {
       if end > words.size { break }
       if is_hour(words[end - 1..]) { continue }
       day = read_exactly(words[start..end].join(" "), is_day_first) else continue
-      return Found { day, start, end }
+      found = Found { day, start, end }
+      if accepts(found) { return found }
     }
   }
 
   none
+}
+
+// Returns the first date in these words. `is_day_first` says how to read one such as 3/4/2027.
+pub fn find(words: [Str], is_day_first: Bool) -> Found? {
+  find_where(words, is_day_first, _ => true)
+}
+
+// Returns the first date in the whole of an email's line. There the 10 in "January 5, 10 to 11 am"
+// is no year, since more follows it.
+pub fn find_in_email(line: [Str], is_day_first: Bool) -> Found? {
+  last = line.find_last_where(word => word.chars.any(is_alphanumeric)) else return none
+  find_where(line, is_day_first, it => {
+    it.end > last or not has_loose_year(line[it.start..it.end].join(" "))
+  })
+}
+
+// Whether an email's line has a date in its first `length` words, either way round.
+pub fn has_date_in_email(line: [Str], length: Size) -> Bool {
+  [true, false].any(
+    is_day_first => find_in_email(line, is_day_first) is some(it) and it.end <= length
+  )
 }
 
 // Whether these words seem to be meant as a date, even an impossible one or one with no year.

@@ -121,10 +121,12 @@ fn states_quantity_or_measure(words: [Str]) -> Bool {
   quantity is not none or labels.read(label)?.size.unit.scale == :measured
 }
 
-// "Qty 2 May 20 tea bags" has no date, since the 2 is its quantity.
-fn find_date(words: [Str], is_day_first: Bool) -> dates.Found? {
-  found = try dates.find(words, is_day_first)
-  line = words.join(" ")
+// Returns the date in a line's first `length` words. "Qty 2 May 2027 calendar" has none, since the
+// 2 is its quantity.
+fn find_date(words: [Str], length: Size, is_day_first: Bool) -> dates.Found? {
+  found = try dates.find_in_email(words, is_day_first)
+  if found.end > length { return none }
+  line = words[..length].join(" ")
   stated = quantities.find(line) else return found
   if dates.has_date(unicode.words(stated.rest())) { found } else { none }
 }
@@ -175,7 +177,7 @@ pub fn read(line: Str, edit order: Order, is_day_first: Bool) -> Entry? {
   }
 
   dated = if is_dated_first { own } else { words[..] }
-  date = find_date(dated, is_day_first)
+  date = find_date(words, dated.size, is_day_first)
   if date is some(found) and found.start == 0 {
     order.start(found.day)
     if found.end == words.size or is_delivery { return none }

@@ -113,9 +113,12 @@ pub fn Layout.fits(self, line: Str, is_in_table: Bool) -> Bool {
     and (is_in_table or @could_resume_table(line, cells))
 }
 
-// An email's "Ann Lee, 12 High St, Bath" would end its order if it were a row with a bad date.
+// An email's "Ann Lee, 12 High St, Bath" would end its order if it were a row with a bad date, and
+// its "5 Jan 10 to 11 am, front door, Ann Lee" would move it to 2010.
 fn Layout.could_resume_table(self, line: Str, cells: [Text]) -> Bool {
-  @cell(cells, :date).is_empty() or @has_price_cell(cells) or dates.has_shape(unicode.words(line))
+  if @cell(cells, :date).is_empty() or @has_price_cell(cells) { return true }
+  words = unicode.words(line)
+  dates.has_shape(words) and dates.find(words, true) == dates.find_in_email(words, true)
 }
 
 fn Layout.has_price_cell(self, cells: [Text]) -> Bool {
