@@ -554,3 +554,28 @@ test "what's under two digits that words follow is left out and listed" {
   expect ordered(tab) == []
   expect preview(tab) == ("Found 1 purchase of 1 product in 1 order.", [1, 2])
 }
+
+// Each of these is a row's item, quantity and price.
+fn open_rows(january: Str, february: Str) -> BrowserTab {
+  open_with("2027-01-04,{january}\n2027-02-01,{february}")
+}
+
+test "a number in a name isn't taken for the count" {
+  name = each("Ariel All in 1 Pods", "Tide 3 in 1 Pods", "Omega 3 Capsules")
+  tab = open_rows("{name} 15 ct,2,5.00", "{name} 120 ct,1,30.00")
+  expect tab.texts(css("h3")) == [name] and ordered(tab) == []
+  expect tab.texts(css(".stock")) == ["90 left, by estimate"]
+}
+
+test "a nappy's size isn't taken for the count" {
+  tab = open_rows("Nappies Size 4 x 44,4,8.00", "Nappies Size 4 x 176,1,28.00")
+  expect tab.texts(css("h3")) == ["Nappies Size 4"]
+  expect priced(tab) == ["1 × Nappies Size 4 176 ct", "$34.95"]
+}
+
+test "two sizes of nappies are two products" {
+  tab = open_rows("Nappies Size 4 x44,1,8.00", "Nappies Size 5 x39,1,8.00")
+  expect tab.texts(css("#unknown h3")) == ["Nappies Size 4", "Nappies Size 5"]
+    and ordered(tab) == []
+  expect tab.texts(css(".reason")).all(reason => reason.starts_with("Bought only once"))
+}

@@ -189,6 +189,12 @@ test "a diaper's size stays in its name, however the count is written" (size: Fe
   expect_holds(counts.map(it => "Diapers size {size} {it}"), "Diapers size {size}", n * 1_000)
 }
 
+test "a package's size after \"size\" or \"in\" is still its size" {
+  expect summary("Crisps family size 2 x 12 ct") == "Crisps family size|2 × 12 ct|24"
+  expect summary("Raisins snack size 12 ct") == "Raisins snack size|12 ct|12"
+  expect summary("Tomatoes in 400 g tin") == "Tomatoes in|400 g|400"
+}
+
 test "a count is of rolls, of sheets or of something else" {
   for (noun, labels) in [
     (Noun.rolls, "Paper 1 roll; Paper 6 Mega Rolls; Paper 2 x 9 rolls; Andrex 16 Toilet Rolls"),
