@@ -189,6 +189,69 @@ test "a diaper's size stays in its name, however the count is written" (size: Fe
   expect_holds(counts.map(it => "Diapers size {size} {it}"), "Diapers size {size}", n * 1_000)
 }
 
+// In each of these, N is the pack's count.
+const count_wordings = [
+  "N ct", "(N count)", "x N", "xN", "x N ct", "× N capsules", "x N pack", "pack of N", "N pack",
+  "500 g, N tablets",
+]
+
+fn expect_read(text: Str, name: Str, amount: Int) { expect_holds([Text(text)], name, amount) }
+
+test "a name keeps its number, and the pack has the label's other count" (number: Few, n: Few) {
+  for start in ["Acme All in", "Acme 3 IN", "Omega", "Nappies size", "Nappies Jumbo Pack Size"] {
+    for noun in ["", " Pods", " Capsules", " Bars", " Rolls", " Large Bags", " Fish Tablets"] {
+      for count in count_wordings {
+        name = "{start} {number}{noun}"
+        expect_read("{name} {count.replace("N", "{n}")}", name, n * 1_000)
+      }
+    }
+
+    name = "{start} {number}"
+    expect_read("{name}x{n}", name, n * 1_000)
+    expect_read("{name} Pods {n}", "{name} Pods", n * 1_000)
+    expect_read("{n} ct {name} Pods", "{name} Pods", n * 1_000)
+    expect read("{name} x {n} Lemon Tablets")?.size.amount == n * 1_000
+  }
+}
+
+test "with no other count, only a number after \"size\" is the pack's" (number: Few) {
+  for noun in ["Pods", "Capsules", "Bars"] {
+    for name in ["All in {number} {noun}", "Omega {number} {noun}"] {
+      expect summary(name) == "{name}||1"
+      expect_read("{name} 500 g", name, 500_000)
+    }
+
+    expect_read("Acme size {number} {noun}", "Acme size", number * 1_000)
+  }
+}
+
+test "a weight or a package's size is read whichever word it follows" (number: Few, n: Few) {
+  for start in ["Tomatoes in", "Omega", "Acme size"] {
+    expect_read("{start} {number} g", start, number * 1_000)
+    expect_read("{start} {number} fl oz", start, number * 29_574)
+    expect_read("{start} {number}g, {n} ct", start, n * 1_000)
+  }
+
+  for start in ["Tomatoes in", "Acme size"] {
+    expect_read("{start} {number} x 400 g", start, number * 400_000)
+  }
+
+  for start in ["Shampoo 2 in 1", "Omega {number}"] {
+    expect_read("{start} x 400 g", start, 400_000)
+  }
+
+  for kind in ["family", "value", "travel", "snack", "party"] {
+    expect_read("Acme {kind} size {number} x {n} ct", "Acme {kind} size", number * n * 1_000)
+  }
+
+  // A mark sets the number off from the word.
+  for label in ["Plates 9 in, {n} ct", "Plates 9 in. {n} ct", "Plates 9 in ({n} ct)"] {
+    expect read(label)?.size.amount == n * 1_000
+  }
+
+  expect_read("Wipes 2 in 1 sheets {n} rolls", "Wipes 2 in 1 sheets", n * 1_000)
+}
+
 test "a package's size after \"size\" or \"in\" is still its size" {
   expect summary("Crisps family size 2 x 12 ct") == "Crisps family size|2 × 12 ct|24"
   expect summary("Raisins snack size 12 ct") == "Raisins snack size|12 ct|12"
