@@ -189,7 +189,8 @@ No reading of names is always right, so each of these is a simple rule with a li
 - Units may be spelled out, as in "fluid ounces", "kilograms" or "millilitres", or written "kgs", "gr" or "ltr".
 - In a history in £, a pint is 568.26125 ml, a quart is two of those, and a gallon is eight. In any other they're American, and a fluid ounce always is. A count that was saved while they were all American keeps its milliliters, so give it again.
 - A label that gives a number of rolls and of sheets is counted in rolls. So is a plain count of something whose name ends in "roll" or "rolls", as in "Kitchen roll 4 pack".
-- Numbers that belong to a name stay there, as in "Diapers size 4", "7 Up" and "All in 1 Dishwasher Tablets".
+- Numbers that belong to a name stay there, as in "Diapers size 4" and "7 Up". A number right after "in" or "omega" does, as in "All in 1 Pods 120 ct", unless it's a weight or volume, as in "Tomatoes in 400 g tin" or "in 4 x 400 g tins". So does one right after "size", if the label gives another count, as the 44 in "Size 4 x 44" is. But after family, value, economy, bulk, jumbo, big, large, small, travel, snack, party, fun, bite or king, "size" is the package's, so "Family size 2 x 12 ct" is 24.
+- The limit on those numbers: the 50 in "Plates 9 in 50 ct" stays in the name, unless a comma or a bracket sets it off. "Pack size 2 x 12 ct" is 12, and "Nappies Jumbo Size 4 x 44" and "Vacuum Size 4 Bags" are 4. What was saved while such a number was taken for the count doesn't follow its product, so give it again.
 - The limit: with two words between, as in "Andrex 16 Soft Toilet Rolls", the number stays in the name, and each size is a product until you join them. And the 7 in "Formula 7 Cleaning Tablets" is taken for a count.
 - A shelf life or a joined name that was saved while a size was part of the name follows its product. What's left and a quantity set by hand don't, and a count that was saved in sheets, for a label that gives rolls too, now reads as rolls, so give those again.
 

@@ -16,6 +16,9 @@ const other_units = ["mg", "mcg", "µg", "iu", "ply", "sheet", "mm", "cm", "m", 
 // A number after one of these belongs to the name, as in "size 4" or "All in 1".
 const numbered_words = ["size", "no", "omega", "in"]
 
+// Like the size adjectives, these make "size" the package's, as in "Snack size 6 x 12 ct".
+const portion_words = ["snack", "party", "fun", "bite", "king"]
+
 pub data Label { name: Text, size: PackSize }
 
 // Numbers are in thousandths. A number of containers multiplies the rest of the size, as in
@@ -166,6 +169,54 @@ fn is_size_before_pack(parts: [Part], at: Size) -> Bool {
       is [:number(_), :containers, :of | :number(_)]
 }
 
+// Returns the parts of a label, where a number that belongs to the name, right after one of the
+// `leading` words, is a word too.
+fn parts_naming_numbers(words: [Str], leading: [Str]) -> List<Part> {
+  var parts = all_parts(words)
+  for at in 1..parts.size {
+    if follows_one_of(leading, words, parts[at].word)
+        and parts[at - 1].word != parts[at].word
+        and parts[at].token is :number(_)
+        and not is_package_size(parts, at) {
+      parts[at].token = :word
+    }
+  }
+
+  parts
+}
+
+// The 50 in "Plates 9 in, 50 ct" or "9 in (50 ct)" isn't right after the word.
+fn follows_one_of(leading: [Str], words: [Str], position: Size) -> Bool {
+  if position == 0 or not words[position][0].is_digit() { return false }
+  (_, before) = unicode.split_prefix_where(words[position - 1], c => c is '(' | '[')
+  leading.any(word => before.equals_no_case_ascii(word))
+}
+
+// Whether the number after "in", "omega" or "size" begins the size, as those in "in 400 g tin",
+// "in 4 x 400 g tins" and "Family size 2 x 12 ct" do. The one in "2 in 1 x 400 ml" doesn't.
+fn is_package_size(parts: [Part], at: Size) -> Bool {
+  if fact_at(parts[at..]) is some((:measure(_), _)) { return true }
+  next = parts.get(at + 1)?.token
+  match parts[at - 1].text {
+    "in" => parts[at].token != :number(1_000)
+      and next == :times
+      and fact_at(parts[at + 1..]) is some((:measure(_), _))
+    "size" => next == :dozen
+      or (at >= 2
+        and (size_adjectives.has(parts[at - 2].text) or portion_words.has(parts[at - 2].text)))
+    else => false
+  }
+}
+
+// Whether an "x" only sets a count off from the name's number, as in "Size 4 x 44 ct".
+fn is_x_before_count(parts: [Part], at: Size) -> Bool {
+  at > 0
+    and parts[at].token == :times
+    and parts[at - 1].token == :word
+    and numbers.read_thousandths(parts[at - 1].text) is not none
+    and fact_at(parts[at + 1..]) is some((:count(_), _))
+}
+
 // Returns the count that's inside a name, and the position of its number among the words, unless
 // the label gives another count. The 2 in "2 x 9 Toilet Rolls" multiplies it, and isn't another.
 fn find_inner_count(words: [Str], parts: [Part], facts: [Fact]) -> (Fact, Size)? {
@@ -183,16 +234,30 @@ fn find_inner_count(words: [Str], parts: [Part], facts: [Fact]) -> (Fact, Size)?
   none
 }
 
-// Returns what a label says about the size, and the words that are left for the name.
+// Returns what a label says about the size, and the words that are left for the name. The number
+// after "size" is the pack's count, as in "Snack size 12 ct", unless the label gives another.
 fn find_facts(text: Str, pints: Pints) -> (List<Fact>, List<Text>) {
   words = unicode.words(text)
-  var parts = all_parts(words)
+  if text.lower_ascii().contains("size") {
+    found = facts_among(words, parts_naming_numbers(words, ["in", "omega", "size"]), pints)
+    if found.0.any(fact => fact is not :measure(_)) { return found }
+  }
+
+  facts_among(words, parts_naming_numbers(words, ["in", "omega"]), pints)
+}
+
+fn facts_among(words: [Str], take parts: List<Part>, pints: Pints) -> (List<Fact>, List<Text>) {
   for edit part in parts {
     if part.token is :unit(unit) { part.token = :unit(sizes.unit_meant(unit, pints)) }
   }
 
   var facts = List<Fact>(), size_words = Set<Size>(), at = 0
   while at < parts.size {
+    if is_x_before_count(parts, at) {
+      size_words.add(parts[at].word)
+      at += 1
+    }
+
     found = if is_size_before_pack(parts, at) { none } else { fact_at(parts[at..]) }
     (fact, length) = found else {
       at += 1
@@ -216,6 +281,11 @@ fn find_facts(text: Str, pints: Pints) -> (List<Fact>, List<Text>) {
     size_words.add(position)
     (bracket, _) = unicode.split_prefix_where(words[position], c => c is '(' | '[')
     spelled[position + 1] = bracket + words[position + 1]
+  }
+
+  // The name's number may share its word with the count, as in "Size 4x44".
+  for part in parts {
+    if part.token == :word and size_words.swap_remove(part.word) { spelled[part.word] = part.text }
   }
 
   var name = List<Text>()
@@ -285,7 +355,7 @@ fn part_joined_sizes(text: Str) -> Text {
 // Takes "200 sheets" out of a label, with any "x" that ties it to the rolls.
 fn without_sheets(text: Str) -> Text {
   words = unicode.words(text)
-  parts = all_parts(words)
+  parts = parts_naming_numbers(words, ["in", "omega"])
   var kept = List<Part>(), changed_words = Set<Size>(), at = 0
   while at < parts.size {
     length = sheets_length(parts[at..])

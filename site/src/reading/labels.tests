@@ -191,7 +191,7 @@ test "a diaper's size stays in its name, however the count is written" (size: Fe
 
 // In each of these, N is the pack's count.
 const count_wordings = [
-  "N ct", "(N count)", "x N", "xN", "x N ct", "× N capsules", "x N pack", "pack of N", "N pack",
+  "N ct", "(N count)", "x N", "xN", "x N pack", "pack of N", "N pack",
   "500 g, N tablets",
 ]
 
@@ -207,7 +207,10 @@ test "a name keeps its number, and the pack has the label's other count" (number
     }
 
     name = "{start} {number}"
-    expect_read("{name}x{n}", name, n * 1_000)
+    for count in ["x{n}", " x {n} ct", " × {n} capsules"] {
+      expect_read("{name}{count}", name, n * 1_000)
+    }
+
     expect_read("{name} Pods {n}", "{name} Pods", n * 1_000)
     expect_read("{n} ct {name} Pods", "{name} Pods", n * 1_000)
     expect read("{name} x {n} Lemon Tablets")?.size.amount == n * 1_000
@@ -223,6 +226,8 @@ test "with no other count, only a number after \"size\" is the pack's" (number: 
 
     expect_read("Acme size {number} {noun}", "Acme size", number * 1_000)
   }
+
+  expect_read("Acme size {number} dozen", "Acme size", number * 12_000)
 }
 
 test "a weight or a package's size is read whichever word it follows" (number: Few, n: Few) {
