@@ -579,3 +579,16 @@ test "two sizes of nappies are two products" {
     and ordered(tab) == []
   expect tab.texts(css(".reason")).all(reason => reason.starts_with("Bought only once"))
 }
+
+test "a multipack that gives its total isn't multiplied twice" {
+  tab = open_rows("Coffee 250 g,2,6.00", "Coffee 500 g (2 x 250 g),1,11.00")
+  expect tab.texts(css(".stock")) == ["None left, by estimate"]
+  expect priced(tab) == ["1 × Coffee 2 × 250 g", "$17.95"]
+}
+
+test "a multipack that gives its total is the same supply as its pieces" {
+  size = each("500 g (4 x 125 g)", "500 g (125 g x 4)", "500g 4x125g")
+  tab = open_rows("Yogurt {size},4,2.00", "Yogurt 125 g,16,0.60")
+  expect tab.texts(css(".reason"))[0].starts_with("You use about 500 g a week,")
+  expect priced(tab) == ["4 × Yogurt 4 × 125 g", "$14.95"]
+}

@@ -263,6 +263,12 @@ test "a package's size after \"size\" or \"in\" is still its size" {
   expect summary("Tomatoes in 400 g tin") == "Tomatoes in|400 g|400"
 }
 
+test "a measure that's given again, or that a number of cans follows, is no total" {
+  expect summary("Coffee 12 oz (340 g) x 2") == "Coffee|2 × 12 oz|680"
+  expect summary("Coffee 2kg/4 x 500g") == "Coffee|2 kg|2000"
+  expect summary("Cola 330 ml 6 cans") == "Cola|6 × 330 ml|1980"
+}
+
 test "a count is of rolls, of sheets or of something else" {
   for (noun, labels) in [
     (Noun.rolls, "Paper 1 roll; Paper 6 Mega Rolls; Paper 2 x 9 rolls; Andrex 16 Toilet Rolls"),
