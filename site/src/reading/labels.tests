@@ -263,6 +263,60 @@ test "a package's size after \"size\" or \"in\" is still its size" {
   expect summary("Tomatoes in 400 g tin") == "Tomatoes in|400 g|400"
 }
 
+test "giving a multipack's total too never changes the pack" (n: Few, each_one: Few) {
+  (grams, ounces) = (10 * each_one, n * each_one)
+  in_grams: List<Text> = [
+    "{n * grams} g",
+    "{n * grams}g bag",
+    "{n * grams}g/{ounces}oz",
+    "{n * grams} g ({ounces} oz)",
+  ]
+  in_pounds: List<Text> = ["{ounces} oz", "{ounces / 16 + 1} lb"]
+  for (totals, one) in [(in_grams, "{grams} g"), (in_pounds, "{each_one} oz")] {
+    wordings: List<Text> = [
+      "{n} x {one}",
+      "{n}x{one}",
+      "{one} x {n}",
+      "{one} ×{n}",
+      "{n} cans x {one}",
+      "{one} cans x {n}",
+      "{one} x {n} cans",
+      "{one}/99 ml x {n}",
+      "{one} (99 ml) x {n}",
+      "{n} x {one}/99 ml",
+    ]
+
+    for pieces in wordings {
+      alone = read("Acme {n} x {one}")
+      for total in totals {
+        labels: List<Text> = [
+          "Acme {total} ({pieces})", "{total} Acme, {pieces}", "Acme {total} [{pieces}], {n} ct",
+          "Acme {n} pack, {total} ({pieces})", "Acme {pieces} ({total})",
+        ]
+
+        for label in labels { expect (label, read(label)) == (label, alone) }
+      }
+    }
+  }
+}
+
+test "a piece's measure may be given again in other units" (n: Few) {
+  for one in [
+    "12 oz (340 g)", "12 oz bag (340g),", "12oz/340g", "12 oz / 340 g", "(12 oz, 340 g)",
+  ] {
+    expect_holds(["Acme {one} x {n}", "Acme {n} x {one}"], "Acme", n * 12 * 28_350)
+  }
+
+  labels: List<Text> = ["Acme {n} x 12 oz ({n} x 340 g)", "Acme 12 oz x {n} (340 g x {n})"]
+  expect_holds(labels, "Acme", n * 12 * 28_350)
+  expect_holds(["Acme 2 lb 12 oz x {n}", "Acme (2 lb 12 oz x {n})"], "Acme", n * 44 * 28_350)
+}
+
+test "a count of something other than a multipack's pieces is for the whole pack" {
+  expect summary("Tea 160 bags 500 g (2 x 250 g)") == "Tea|160 bags|160"
+  expect summary("Tea 500 g (2 x 250 g), 2 x 80 bags") == "Tea|2 × 80 bags|160"
+}
+
 test "a measure that's given again, or that a number of cans follows, is no total" {
   expect summary("Coffee 12 oz (340 g) x 2") == "Coffee|2 × 12 oz|680"
   expect summary("Coffee 2kg/4 x 500g") == "Coffee|2 kg|2000"
