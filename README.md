@@ -183,6 +183,8 @@ No reading of names is always right, so each of these is a simple rule with a li
 
 - A number, one word, and then rolls, bags, tablets, pods or capsules is the pack's count, unless the label gives another count or that word is a unit, such as "mg" or "ply". Only the number leaves the name, so "Andrex 16 Toilet Rolls" and "Andrex 2 Kitchen Rolls" stay apart. "2 x 9 Toilet Rolls" is 18, but "(Pack of 2)" is another count.
 - Of two measures joined by a slash, as in "2.27L/4 pints", the first counts, and neither is part of the name.
+- If a label gives a weight or volume and then pieces, as "2 x 250 g" or "250 g x 2", the first is their total, and the pack is the pieces. So "500 g (2 x 250 g)" is 2 × 250 g. A measure after a slash, or by itself in brackets, is only the one before it again, so "12 oz (340 g) x 2" is 2 × 12 oz. A count of something other than the pieces is for the whole pack, so "160 bags 500 g (2 x 250 g)" is 160 bags.
+- The limit on totals: pieces need their "x", so "1.98 L (6 cans of 330 ml)" is 6 × 1.98 L. "2kg/500g x 4" is 4 × 2 kg, and "2 lb, 8 oz x 4" is 4 × 40 oz unless the pieces are in brackets. An order that you recorded while such a label was misread keeps that size until it's replaced or you remove it.
 - "2 lb 12 oz" is 44 oz, and "2 x 12 x 330 ml" is 24 cans. Otherwise only the first measure, count or number of packs is used, so "12 x 85 g (Pack of 4)" is 12 pouches. But a count and a number of packs multiply, so "12 pack, 12 rolls" is 144.
 - The only fraction that's read is "1/2" or "half" by itself, so "1 1/2 lb" and "½ gal" are misread.
 - A label with both a count and a weight is counted, since the weight may be for one piece or for all, unless the count is "1 ct".

@@ -66,15 +66,23 @@ table token_for(text: Str) -> Token {
   else                                       => :word
 }
 
-// A token, with its text and the position of the word that it came from.
-data Part { token: Token, text: Text, word: Size }
+// While a label is read, this stands for a slash before a second measure. It counts as a closing
+// bracket, since "12 oz/340 g" means what "12 oz (340 g)" does. No font has a letter for it.
+const joint = '\u{e000}'
+
+// A token, with its text, the position of the word that it came from, and whether that word opens
+// or closes a bracket.
+data Part { token: Token, text: Text, word: Size, opens: Bool = false, closes: Bool = false }
 
 fn is_numeric(c: Char) -> Bool { c is '0'..='9' | '.' | ',' | '/' }
 
 // Splits "12x85g" into four parts. A word such as "B12" or "2%", which isn't all size, stays whole.
 fn parts_of(word: Str, position: Size) -> List<Part> {
-  bare = unicode.lower(unicode.trim_where(word, c => c is '(' | ')' | '[' | ']' | ','))
+  bare =
+    unicode.lower(unicode.trim_where(word, c => c == joint or c is '(' | ')' | '[' | ']' | ','))
   var rest = bare.strip_suffix(".") else bare[..]
+  opens = word.chars.any(c => c is '(' | '[')
+  closes = word.chars.any(c => c == joint or c is ')' | ']')
   var parts = List<Part>()
   while not rest.is_empty() {
     starts_numeric = is_numeric(Char(rest[0]))
@@ -82,7 +90,7 @@ fn parts_of(word: Str, position: Size) -> List<Part> {
     text = run.strip_prefix("-") else run
     token = numbers.read_thousandths(text).map(n => Token.number(n)) else token_for(text)
     if token == :word { break }
-    parts.push(Part { token, text, word: position })
+    parts.push(Part { token, text, word: position, opens, closes })
     rest = after
   }
 
@@ -123,8 +131,9 @@ const longest_fact = 4
 fn fact_at(parts: [Part]) -> (Fact, Size)? {
   match parts[..min(parts.size, longest_fact)].map(part => part.token) {
     [:number(n), :fluid, :unit(:ounce), ..] => (:measure(try sized(n, :fluid_ounce, "fl oz")), 3)
+    // The ounces in "2 lb (8 oz x 4)" are a piece's.
     [:number(pounds), :unit(:pound), :number(n), :unit(:ounce)]
-      if pounds % 1_000 == 0 and n < 16_000 =>
+      if pounds % 1_000 == 0 and n < 16_000 and (parts[3].closes or not parts[2].opens) =>
         (:measure(try sized(16 * pounds + n, :ounce, "oz")), 4)
     [:number(n), :unit(unit), ..] => (:measure(try sized(n, unit, unit.symbol)), 2)
     [:unit(unit), ..] if unit is :gallon | :british_gallon =>
@@ -251,7 +260,7 @@ fn facts_among(words: [Str], take parts: List<Part>, pints: Pints) -> (List<Fact
     if part.token is :unit(unit) { part.token = :unit(sizes.unit_meant(unit, pints)) }
   }
 
-  var facts = List<Fact>(), size_words = Set<Size>(), at = 0
+  var stated = List<Stated>(), size_words = Set<Size>(), at = 0
   while at < parts.size {
     if is_x_before_count(parts, at) {
       size_words.add(parts[at].word)
@@ -269,10 +278,12 @@ fn facts_among(words: [Str], take parts: List<Part>, pints: Pints) -> (List<Fact
     if fact is :measure(_) and is_packaging(parts[end..]) { end += 1 }
     if parts.get(end)?.token == :of { end += 1 }
 
-    facts.push(fact)
+    stated.push(Stated { fact, start: at, end })
     for part in parts[at..end] { size_words.add(part.word) }
     at = end
   }
+
+  var facts = without_total(without_restated(stated, parts), parts)
 
   // Only the number of "(16 Toilet Rolls)" leaves the name, so its bracket moves to the next word.
   var spelled = words.map(word => Text(word))
@@ -295,6 +306,63 @@ fn facts_among(words: [Str], take parts: List<Part>, pints: Pints) -> (List<Fact
 
   if facts.is_empty() and take_bare_count(edit name) is some(count) { facts.push(count) }
   (facts, name)
+}
+
+// A fact, the position of its first part, and the position after its last.
+data Stated { fact: Fact, start: Size, end: Size }
+
+// The second measure in "12 oz (340 g) x 2" is the first again, so the x goes with both.
+fn without_restated(stated: [Stated], parts: [Part]) -> List<Stated> {
+  var kept = List<Stated>(), has_measure = false
+  for it in stated {
+    is_aside = it.fact is :measure(_) and parts[it.start..it.end].any(part => part.closes)
+    if is_aside and has_measure and kept[kept.size - 1].fact is not :multiplier(_) {
+      kept[kept.size - 1].end = it.end
+    } else {
+      kept.push(it)
+    }
+
+    if it.fact is :measure(_) { has_measure = true }
+  }
+
+  kept
+}
+
+// Returns the position and the number of the multiplier that an "x" ties to this measure, as in
+// "2 x 250 g" or "250 g x 2".
+fn multiplier_of(at: Size, stated: [Stated], parts: [Part]) -> (Int, Int)? {
+  if stated[at].fact is not :measure(_) { return none }
+  for other in [at - 1, at + 1] {
+    some(:multiplier(n)) = stated.get(other)?.fact else continue
+    (end, start) = (stated[min(at, other)].end, stated[max(at, other)].start)
+    if end == start and parts[end - 1..end + 1].any(part => part.token == :times) {
+      return (other, n)
+    }
+  }
+
+  none
+}
+
+// A measure that pieces follow, as in "500 g (2 x 250 g)", is their total, and the pack is the
+// pieces. A count of something else, such as tea bags, is still trusted, and is for all of them.
+fn without_total(stated: [Stated], parts: [Part]) -> List<Fact> {
+  var facts = stated.map(it => it.fact)
+  total = facts.find_where(fact => fact is :measure(_)) else return facts
+  if multiplier_of(total, stated, parts) is not none { return facts }
+
+  for at in total + 1..facts.size {
+    (position, pieces) = multiplier_of(at, stated, parts) else continue
+    if not facts.any(
+      it => it is :count(size) and size.amount != pieces and size.amount != one_item
+    ) {
+      return [facts[position], facts[at]]
+    }
+
+    _ = facts.remove(position)
+    break
+  }
+
+  facts
 }
 
 fn is_packaging(parts: [Part]) -> Bool {
@@ -328,7 +396,7 @@ fn size_length(parts: [Part]) -> Size? {
   if inner_count_at(parts) is none { none } else { 3 }
 }
 
-// Turns "2.27L/4 pints" into "2.27L 4 pints". Any other slash stays, as in "1/2 gal" or "20g/bar".
+// Parts "2.27L/4 pints" into two sizes. Any other slash stays, as in "1/2 gal" or "20g/bar".
 fn part_joined_sizes(text: Str) -> Text {
   pieces = text.split('/').list()
   var parted = Text(pieces[0])
@@ -344,9 +412,15 @@ fn part_joined_sizes(text: Str) -> Text {
 
     // The second size may be a fraction, whose own slash was split too.
     readings: List<Text> = [second, "{second}/{pieces.get(at + 1) else ""}"]
-    is_joint =
-      ends_in_size and readings.any(it => size_length(all_parts(unicode.words(it))) is not none)
-    parted.add(if is_joint { " {second}" } else { "/{pieces[at]}" })
+    seconds = readings.map(it => all_parts(unicode.words(it)))
+    if not ends_in_size or seconds.all(it => size_length(it) is none) {
+      parted.add("/{pieces[at]}")
+    } else if seconds.any(it => fact_at(it) is some((:measure(_), _))) {
+      (_, measure) = unicode.split_prefix_where(second, c => unicode.trim("{c}").is_empty())
+      parted.add(" {joint}{measure}")
+    } else {
+      parted.add(" {second}")
+    }
   }
 
   parted
@@ -477,7 +551,7 @@ pub fn read(text: Str, pints: Pints = :american) -> Label? {
   spelled = part_joined_sizes(without_price(text).replace("×", "x"))
   (facts, words) = find_facts_in_rolls(spelled, pints) else find_facts(spelled, pints)
 
-  joined = words.join(" ")
+  joined = words.join(" ").replace("{joint}", "")
   name = tidy(joined)
   size = try combine(facts)
   is_too_large = max(size.amount, size.piece else 0) > max_amount

@@ -321,6 +321,8 @@ test "a measure that's given again, or that a number of cans follows, is no tota
   expect summary("Coffee 12 oz (340 g) x 2") == "Coffee|2 × 12 oz|680"
   expect summary("Coffee 2kg/4 x 500g") == "Coffee|2 kg|2000"
   expect summary("Cola 330 ml 6 cans") == "Cola|6 × 330 ml|1980"
+  expect summary("Wipes 250 g, 80 ct (8.8 oz) x 2") == "Wipes|2 × 80 ct|160"
+  expect summary("Tea 12 ct/250g/tin") == "Tea 250g/tin|12 ct|12"
 }
 
 test "a count is of rolls, of sheets or of something else" {
