@@ -46,7 +46,10 @@ pub fn states_size(label: Str) -> Bool {
 pub fn starts_order(words: [Str]) -> Bool {
   first = words.find_where(has_word) else return true
   line = words.join(" ").lower_ascii()
-  if line.starts_with("order") { return has_date_in_email(words, words.size) or dates.resembles(words[..first]) }
+  if line.starts_with("order") {
+    return has_date_in_email(words, words.size) or dates.resembles(words[..first])
+  }
+
   dates.has_day(words[..first])
 }
 
@@ -60,5 +63,6 @@ pub fn dates_delivery(words: [Str]) -> Bool {
   if not numbers.currencies.any(sign => line.contains(sign)) { return dates.has_day(own) }
 
   // The sum in "Your delivery of $54.20 is on Feb 2, 2027" is the order's, and not a fee.
-  (line.starts_with("delivery") or line.starts_with("your delivery")) and has_date_in_email(words, own.size)
+  (line.starts_with("delivery") or line.starts_with("your delivery"))
+    and has_date_in_email(words, own.size)
 }

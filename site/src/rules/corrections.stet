@@ -291,69 +291,42 @@ fn Corrections.would_lend(self, name: Str, new_names: [Text]) -> ShelfLife? {
 // Merely joining a product to another and parting them changes neither's shelf life, whatever other
 // names the first has. Nothing calls this, since it's here for its claim.
 pub fn Corrections.parting_undoes_joining(self, key: Str, other: Str) -> Bool {
-  spec are_apart = @has_no_chains()
-    and other != key
-    and @stands_for(other) != key
-    and @same_as.all((_, product) => product != other)
-  claim if are_apart { result }
+  proved require @has_no_chains() and other != key and @stands_for(other) != key
+  proved require @same_as.all((_, product) => product != other)
+  claim result
 
   names = @same_as.keys().filter(name => @stands_for(name) == key)
+  prove every name: Text { names.has(name) == (@same_as.get(name) == key) }
+
   var after = copy self
   after.set_other_names(key, names + [Text(other)])
   spec joined = after
-  prove every name: Text { names.has(name) == (@same_as.get(name) == key) }
-  prove if are_apart {
-    joined.own_shelf_life(key) == @own_shelf_life(key)
-      and joined.shelf_lives.get(other) == @own_shelf_life(other)
-      and every name in names {
-        joined.stands_for(name) == key
-          and (name == key or joined.lent_shelf_lives.get(name) == @lent_shelf_lives.get(name))
-      }
+  prove joined.own_shelf_life(key) == @own_shelf_life(key)
+  prove joined.shelf_lives.get(other) == @own_shelf_life(other)
+  prove joined.lent_shelf_lives.get(other) == @own_shelf_life(other)
+  prove every name in names {
+    joined.stands_for(name) == key
+      and (name == key or joined.lent_shelf_lives.get(name) == @lent_shelf_lives.get(name))
   }
 
-  prove if are_apart { joined.lent_shelf_lives.get(other) == @own_shelf_life(other) }
   after.set_other_names(key, names)
-  prove if are_apart {
-    names.filter(name => joined.stands_for(name) != key).is_empty()
+  prove names.filter(name => joined.stands_for(name) != key).is_empty()
+  prove every name: Text {
+    after.lent_shelf_lives.get(name)
+      == if after.same_as.has(name) { joined.lent_shelf_lives.get(name) } else { none }
   }
 
-  prove if are_apart {
-    every name: Text {
-      after.lent_shelf_lives.get(name)
-        == if after.same_as.has(name) { joined.lent_shelf_lives.get(name) } else { none }
-    }
+  prove after.stands_for(other) == other and after.shelf_lives.get(other) == @own_shelf_life(other)
+  prove after.own_shelf_life(key) == @own_shelf_life(key)
+  prove after.own_shelf_life(other) == @own_shelf_life(other)
+  prove every name: Text {
+    name == key or (after.stands_for(name) == key) == names.has(name)
   }
 
-  prove if are_apart {
-    after.stands_for(other) == other and after.shelf_lives.get(other) == @own_shelf_life(other)
-  }
-
-  prove if are_apart {
-    after.own_shelf_life(key) == @own_shelf_life(key)
-      and after.own_shelf_life(other) == @own_shelf_life(other)
-  }
-
-  prove if are_apart {
-    every name: Text {
-      name == key or (after.stands_for(name) == key) == names.has(name)
-    }
-  }
-
-  prove if are_apart {
-    every name in names {
-      name == key or after.lent_shelf_lives.get(name) == @lent_shelf_lives.get(name)
-    }
-  }
-
-  prove if are_apart {
-    every name: Text { name == other or after.stands_for(name) != other }
-  }
-
-  prove if are_apart { after.given_shelf_life(other) == @given_shelf_life(other) }
-  proof if are_apart {
-    no_longer_with_same_loans(self, after, key)
-    no_longer_with_same_loans(after, self, key)
-  }
+  prove every name: Text { name == other or after.stands_for(name) != other }
+  prove after.given_shelf_life(other) == @given_shelf_life(other)
+  proof no_longer_with_same_loans(self, after, key)
+  proof no_longer_with_same_loans(after, self, key)
 
   after.given_shelf_life(key) == @given_shelf_life(key)
     and after.given_shelf_life(other) == @given_shelf_life(other)
