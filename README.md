@@ -7,11 +7,6 @@ Paste your past grocery orders, and this page works out what you're running out 
     stet test           # runs the tests, some of them in Chromium
     stet release        # writes the site to site/dist
 
-## Open questions
-
-- The ticket on spare days asks for spare packs of "each product". They're brought forward, so the rules on expiry and on food were kept where they clash: food gets none until you say how long it keeps. Should a guess be enough for a few days' margin?
-- The 60 days that make goods "long-lasting" were taken to be for free delivery alone, so yogurt that you'd finish in time can have a spare pack. Should they hold for spare packs too?
-
 ## Using it
 
 It opens on a sample household, so you can try everything first.
@@ -34,9 +29,11 @@ It can also be copied from emails. There the last price is for the whole line, u
 
 ## The rules that it keeps
 
-The proofs take your orders as they were read. Reading them, and so telling which lines are one product, is only tested, and a misread label can defeat any rule here. REVIEWS.md lists the bugs that are known.
+The proofs take your orders as they were read. Reading them, and so telling which lines are one product, is only tested, and a misread label can defeat any rule here. REVIEWS.md has the bugs that are known, and says which are fixed.
 
 **A product that was bought only once is never added on a guess.** It's proved that if all of a product's purchases, under all of its names, are on one day, its line has no packs but those that you set by hand. The same goes if all that you paid for are on one day, and the rest were free. Recording it again changes nothing: it's proved that nothing is suggested until you paste another order of it.
+
+- The limit: two things are one product, which you can't part, if their names differ only by a final "s" or an accent, as "Peppers" and "Pepper" do, or only in a measure beside a count, as 13 and 55 gallon trash bags do. And one purchase that's in two emails with different dates counts as two.
 
 **Different package sizes of one product count toward the same supply.** It's proved that every purchase that was read is in just one product, whatever its size, and that every product has just one line.
 
@@ -61,6 +58,7 @@ The proofs take your orders as they were read. Reading them, and so telling whic
 - If the fee can be saved without a guess about food, it's proved that you're asked nothing. If it can be saved only by trusting such guesses, it's proved that you're asked about just the foods that the cheapest way would need, and never about one whose shelf life you gave.
 - Each question shows the guess in days, whether or not bringing goods forward is on. "Yes" saves it as if you'd typed it under "Keeps for", or you give your own number. The offer is then worked out again, and may ask about another food. That's only tested.
 - Telling food from household goods by name is only tested. The limit: food for people whose name has a phrase for household goods, such as "Laundry Day coffee", is taken for those. A food with no guess isn't asked about, so give its days under "Keeps for".
+- The limit on packaging: it's no part of a name, so fresh "Salmon 400 g" goes by the shelf life that you gave for "Salmon 200 g tin".
 
 **The basket lasts until the date.** It's proved that, for a product with an estimate, the needed packs last for all the days at home, and that one fewer wouldn't. That's at the estimated pace, and if nothing spoils.
 
@@ -115,8 +113,8 @@ The proofs take your orders as they were read. Reading them, and so telling whic
 - On top of what's needed, each line gets the fewest packs that make it last that many more days at home after the next delivery. Weeks away use up none. They go in whether or not bringing goods forward is on, and even if nothing else is needed.
 - A line keeps the size that it has with no spare days, and a quantity that you set by hand stands as it is.
 - They're marked "spare", are priced, copied and recorded like other packs, and count toward free delivery. Packs that are bought early to save the fee go on top, and only those are marked "early".
-- **Spare packs are brought forward, so the rules on expiry and on food come first.** A line gets only as many as you'd finish before they expire. It gets none if nobody knows how long it keeps, or if it's food and you haven't said. The line then says why it's short of your spare days.
-- Unlike early packs, they needn't keep for 60 days, so long as you'd finish them in time.
+- **Spare packs are brought forward, so the rules on expiry and on food come first.** A line gets only as many as you'd finish before they expire. It gets none if nobody knows how long it keeps, or if it's food and you haven't said, since a guess about food isn't enough. The line then says why it's short of your spare days.
+- The 60 days are for early packs alone, so spare packs need only be finished in time.
 - Recording the basket still empties it. So on the day that you record a product, if no more of it is needed, and another pack of the size that you recorded wouldn't be finished in time, it gets no spare packs in a smaller size either.
 - The warning that food at home might have expired covers the spare days too.
 
@@ -173,7 +171,9 @@ No reading of names is always right, so each of these is a simple rule with a li
 - The limit on "Qty": a quantity or a price on a line of its own isn't read, and nor is a quantity after the price, or one in a table's item. "Net quantity 500 g" is 500 packs, and "Estimated total Qty 4" is a product.
 - A number of 100 or more before a name is a quantity only with an "x", so "365 Coffee 12 oz" is one pack. A smaller one is also a quantity if a size follows, as in "2 Soap 100 g". The 160 in "160 Tea Bags" is a size.
 - The limit: "9 Lives cat food 3 lb" needs "1 x" before it, and "365 Eggs" is a pack of 365. What was saved for "365 Coffee" while it was read as "Coffee" doesn't follow it, since that may be another product, so give its shelf life and other names again.
-- A quantity under a title that isn't known, such as "Amount", is taken to be 1.
+- The limit on bullets: a "-", "•" or ">" before the quantity stays in the name, and the quantity is taken for the pack's, so "- 2 x Cat food 12 x 85 g" is one pack of 2 × 85 g. A numbered list's "1." stays in the name too.
+- The limit on prices: "each" has to be in small letters, and "@" needs a space after it if its price ends the line. Otherwise the line is left out and listed, as is a row whose price has a no-break space before its "€".
+- A quantity under a title that isn't known, such as "Amount", is taken to be 1, and a size under one, such as "Weight", is dropped. A column titled "Item #" is taken for the names, even beside "Description". A row counts even if its status is "Cancelled".
 
 **Dishes and chilled food.** A food for people whose name has "with", "in", "and" or any "&" is never guessed to keep for 60 days or more. Nor is a food for people or pets whose name says "refrigerated" or "ready meal". In place of a long guess, its shelf life is unknown until you give one. Shorter guesses stand, as do those for household goods.
 
@@ -186,6 +186,8 @@ No reading of names is always right, so each of these is a simple rule with a li
 - If a label gives a weight or volume and then pieces, as "2 x 250 g" or "250 g x 2", the first is their total, and the pack is the pieces. So "500 g (2 x 250 g)" is 2 × 250 g. A measure after a slash, or by itself in brackets, is only the one before it again, so "12 oz (340 g) x 2" is 2 × 12 oz. A count of something other than the pieces is for the whole pack, so "160 bags 500 g (2 x 250 g)" is 160 bags.
 - The limit on totals: pieces need their "x", so "1.98 L (6 cans of 330 ml)" is 6 × 1.98 L. "2kg/500g x 4" is 4 × 2 kg, and "2 lb, 8 oz x 4" is 4 × 40 oz unless the pieces are in brackets. An order that you recorded while such a label was misread keeps that size until it's replaced or you remove it.
 - "2 lb 12 oz" is 44 oz, and "2 x 12 x 330 ml" is 24 cans. Otherwise only the first measure, count or number of packs is used, so "12 x 85 g (Pack of 4)" is 12 pouches. But a count and a number of packs multiply, so "12 pack, 12 rolls" is 144.
+- A full stop is always a decimal point, and a comma before three digits sets off thousands unless it follows a lone 0. So even among decimal commas, "1.000 g" is one gram, and "1,254 kg" is 1,254 kg.
+- A pack of over 100 kg, 100 L or 100,000 items is left out and listed. That takes in "Bin bags 10 L 20 pack", which reads as 200 L, so write "20 ct".
 - The only fraction that's read is "1/2" or "half" by itself, so "1 1/2 lb" and "½ gal" are misread.
 - A label with both a count and a weight is counted, since the weight may be for one piece or for all, unless the count is "1 ct".
 - Units may be spelled out, as in "fluid ounces", "kilograms" or "millilitres", or written "kgs", "gr" or "ltr".
@@ -204,14 +206,15 @@ No reading of names is always right, so each of these is a simple rule with a li
 - Each purchase goes on top of what was left, which falls at the pace on each day at home, and stops at nothing.
 - A count replaces the estimate of what's left from that day on. It doesn't change the pace. It's dropped once it's older than those eight orders. Joining or parting names clears it, and the dialog warns you first. If the product comes to be measured in something else, such as rolls in place of sheets, the count isn't used, and its line says so.
 - A product gets no estimate if its recent orders come to over 1,000 tonnes or a billion items, or to over 100,000 of one of their packs. The first two limits also hold for what's been recorded since. Its line says to check them. A supply that outlasts all dates is shown to last until Dec 31, 9999.
-- If a product leaves the history, each name that you joined to it is a product again, and keeps the shorter of the shelf lives that you gave for the two. A joined name that leaves the history stays joined, and its shelf life still counts until you type over it.
+- If a product leaves the history, each name that you joined to it is a product again, and keeps the shorter of the shelf lives that you gave for the two. The limit: those names still share that product's number, so one that you then give for one of them can hold for the others. A joined name that leaves the history stays joined, and its shelf life still counts until you type over it.
 - A line has one size: the recent one that lasts the period for the least money, at the price that you last paid.
 - What was free adds to the supply. But if you've paid for the product, a free pack isn't a second purchase, and if you've paid in its recent orders, it gives no size or price.
 - A milliliter counts as a gram. A pack with no comparable size counts as the latest one with a weight or volume, or else the latest with a count.
-- Needed packs that might expire get a warning and aren't removed. Food at home that might have expired also gets a warning, and still counts until you correct it.
+- Needed packs that might expire get a warning and aren't removed. Food at home that might have expired also gets a warning, and still counts until you correct it. The limit: food that you've counted gets no such warning until you buy more, however old the count.
 - Only packs that you'd open within 60 days at home after the next delivery are bought early, whatever your spare days. If they can't reach free delivery, none is.
 - Quantities and sizes set by hand are cleared when you record an order, and when the date of the latest pasted order changes, by a paste or because an upcoming order's day has come. What you tried on the sample is cleared at your first paste.
-- A history can be up to 500 KB, in one currency ($, £ or €). It can mix tables and emails. If another tab changes the orders while you're editing them, the dialog warns you.
+- A history can be up to 500 KB, in one currency ($, £ or €). It can mix tables and emails. A file whose lines end in a carriage return alone gives no purchases, and lists nothing.
+- If another tab changes the orders while you're editing them, the dialog warns you. A product's dialog doesn't, and saving it undoes any joining or parting of its names in another tab.
 
 ## The code
 

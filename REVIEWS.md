@@ -1,5 +1,7 @@
 # Reviews
 
+Bugs 1, 2, 3, 8 and 10 have been fixed, and so has the half of 13 that's about a shelf life. The others stand, and README.md gives their limits.
+
 ## January 8, 2027, of 4fffd33
 
 Everything below was seen on the page, in page tests that aren't committed. Today is March 1, 2027 unless a case says otherwise, and the van and the delivery terms are as the page starts them. Rows are date, item, quantity and price.
