@@ -29,7 +29,7 @@ It can also be copied from emails. There the last price is for the whole line, u
 
 ## The rules that it keeps
 
-The proofs take your orders as they were read. Reading them, and so telling which lines are one product, is only tested, and a misread label can defeat any rule here. REVIEWS.md has the bugs that are known, and says which are fixed.
+The proofs take your orders as they were read. Reading them, and so telling which lines are one product, is only tested, and a misread label can defeat any rule here.
 
 **A product that was bought only once is never added on a guess.** It's proved that if all of a product's purchases, under all of its names, are on one day, its line has no packs but those that you set by hand. The same goes if all that you paid for are on one day, and the rest were free. Recording it again changes nothing: it's proved that nothing is suggested until you paste another order of it.
 
@@ -126,6 +126,7 @@ The proofs take your orders as they were read. Reading them, and so telling whic
 - A product's pace, sizes and prices go by its orders up to its latest pasted one, including any recorded on an earlier day. Its later recorded orders only add to what's left, and never give it a pace. For your usual gap, and for what you've stopped buying, a recorded order counts like any other.
 - A product that's left only in recorded orders keeps its line, with their sizes and prices and no pace. One that you'd stopped buying comes back when you record it.
 - Recorded orders follow joined names, and a line stays with the name that it was recorded under if you part them. "Forget everything" clears them, and your first paste clears those that you tried on the sample.
+- The limit: "Remove" deletes a recorded order at one press, and has no undo.
 
 **The shop's own copy wins.** All that's pasted for one day is one order. Oldest first, each replaces at most one recorded order: the latest that isn't yet replaced, is dated that day or up to six days before, and at least half of whose products it has. Joined names are one product. The whole recorded order then stops counting, for as long as the pasted one is in your history.
 
@@ -172,8 +173,10 @@ No reading of names is always right, so each of these is a simple rule with a li
 - A number of 100 or more before a name is a quantity only with an "x", so "365 Coffee 12 oz" is one pack. A smaller one is also a quantity if a size follows, as in "2 Soap 100 g". The 160 in "160 Tea Bags" is a size.
 - The limit: "9 Lives cat food 3 lb" needs "1 x" before it, and "365 Eggs" is a pack of 365. What was saved for "365 Coffee" while it was read as "Coffee" doesn't follow it, since that may be another product, so give its shelf life and other names again.
 - The limit on bullets: a "-", "•" or ">" before the quantity stays in the name, and the quantity is taken for the pack's, so "- 2 x Cat food 12 x 85 g" is one pack of 2 × 85 g. A numbered list's "1." stays in the name too.
+- The limit on other ways of writing an email: "2 Coffee" and "3 Coffee", with no size, are two products, and so are lines with a bare quantity between the name and the price. "Cat food 12 x 85 g x 4" is one box, and a line that ends in "Save $2.00" costs $2.00. What's listed under "Out of stock" counts as bought.
 - The limit on prices: "each" has to be in small letters, and "@" needs a space after it if its price ends the line. Otherwise the line is left out and listed, as is a row whose price has a no-break space before its "€".
 - A quantity under a title that isn't known, such as "Amount", is taken to be 1, and a size under one, such as "Weight", is dropped. A column titled "Item #" is taken for the names, even beside "Description". A row counts even if its status is "Cancelled".
+- The limit on cells: a unit in a column of its own is dropped, so 500 beside "g" is a count of 500. A row with a line break inside a quoted cell is left out and listed.
 
 **Dishes and chilled food.** A food for people whose name has "with", "in", "and" or any "&" is never guessed to keep for 60 days or more. Nor is a food for people or pets whose name says "refrigerated" or "ready meal". In place of a long guess, its shelf life is unknown until you give one. Shorter guesses stand, as do those for household goods.
 
@@ -195,6 +198,8 @@ No reading of names is always right, so each of these is a simple rule with a li
 - A label that gives a number of rolls and of sheets is counted in rolls. So is a plain count of something whose name ends in "roll" or "rolls", as in "Kitchen roll 4 pack".
 - Numbers that belong to a name stay there, as in "Diapers size 4" and "7 Up". A number right after "in" or "omega" does, as in "All in 1 Pods 120 ct", unless it's a weight or volume, as in "Tomatoes in 400 g tin" or "in 4 x 400 g tins". So does one right after "size", if the label gives another count, as the 44 in "Size 4 x 44" is. But after family, value, economy, bulk, jumbo, big, large, small, travel, snack, party, fun, bite or king, "size" is the package's, so "Family size 2 x 12 ct" is 24.
 - The limit on those numbers: the 50 in "Plates 9 in 50 ct" stays in the name, unless a comma or a bracket sets it off. "Pack size 2 x 12 ct" is 12, and "Nappies Jumbo Size 4 x 44" and "Vacuum Size 4 Bags" are 4. What was saved while such a number was taken for the count doesn't follow its product, so give it again.
+- The limit on "king size": "King Size 24 Toilet Rolls" gets no count, though "Family Size 24 Toilet Rolls" does. The same goes for snack, party, fun and bite size.
+- The limit on the first measure: it may not be the size, so "Greek yogurt 15g protein 32 oz" is 15 g.
 - The limit: with two words between, as in "Andrex 16 Soft Toilet Rolls", the number stays in the name, and each size is a product until you join them. And the 7 in "Formula 7 Cleaning Tablets" is taken for a count.
 - A shelf life or a joined name that was saved while a size was part of the name follows its product. What's left and a quantity set by hand don't, and a count that was saved in sheets, for a label that gives rolls too, now reads as rolls, so give those again.
 
@@ -202,12 +207,15 @@ No reading of names is always right, so each of these is a simple rule with a li
 
 - The basket arrives today, and covers each day before the next delivery. That starts out at your usual gap between orders.
 - The pace is what you bought before a product's latest pasted order, over the days at home from the first order to that one. Only the latest eight orders up to then count, and they have to span a week at home.
+- The limit on the pace: a small order just after a large one multiplies it, since all of the large one is taken to have gone by then. An old free sample divides it, since the days are counted from the sample.
 - A product stops being suggested once your orders have gone on without it for 60 days after it ran out, and for over twice as long as it had lasted. Saying what's left brings it back.
+- The limit on stopping: after a long break, one order of anything can end every other product.
 - Each purchase goes on top of what was left, which falls at the pace on each day at home, and stops at nothing.
 - A count replaces the estimate of what's left from that day on. It doesn't change the pace. It's dropped once it's older than those eight orders. Joining or parting names clears it, and the dialog warns you first. If the product comes to be measured in something else, such as rolls in place of sheets, the count isn't used, and its line says so.
 - A product gets no estimate if its recent orders come to over 1,000 tonnes or a billion items, or to over 100,000 of one of their packs. The first two limits also hold for what's been recorded since. Its line says to check them. A supply that outlasts all dates is shown to last until Dec 31, 9999.
 - If a product leaves the history, each name that you joined to it is a product again, and keeps the shorter of the shelf lives that you gave for the two. The limit: those names still share that product's number, so one that you then give for one of them can hold for the others. A joined name that leaves the history stays joined, and its shelf life still counts until you type over it.
 - A line has one size: the recent one that lasts the period for the least money, at the price that you last paid.
+- The limit on sizes: a joined product may be listed in a size that its name isn't sold in, at the other name's price. "1 kg" and "1000 g" are two sizes, so a line may take the older price.
 - What was free adds to the supply. But if you've paid for the product, a free pack isn't a second purchase, and if you've paid in its recent orders, it gives no size or price.
 - A milliliter counts as a gram. A pack with no comparable size counts as the latest one with a weight or volume, or else the latest with a count.
 - Needed packs that might expire get a warning and aren't removed. Food at home that might have expired also gets a warning, and still counts until you correct it. The limit: food that you've counted gets no such warning until you buy more, however old the count.
