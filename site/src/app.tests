@@ -10,6 +10,32 @@ test "the first visit shows a sample household's basket" {
   expect tab.texts(css("#unknown h3")) == ["Ginger tea", "Birthday candles", "Truffle oil"]
 }
 
+const example_rows = """
+  Date,Item,Quantity,Price
+  2026-11-05,Coffee beans 250 g,2,6.80
+  2026-12-03,Coffee beans 250 g,2,6.80
+  """
+
+const example_emails = """
+  November 5, 2026
+  2 x Coffee beans 250 g $13.60
+
+  December 3, 2026
+  2 x Coffee beans 250 g $13.60
+  """
+
+test "pasting two orders makes a basket, as rows or as emails" {
+  set_time_limit(120s)
+  tab = open_tab("/")
+  tab.click("Paste your orders")
+  tab.paste("Order history", each(example_rows, example_emails))
+  tab.click("Use these orders")
+  expect tab.texts(css("#span")) == ["28 days"]
+  expect tab.texts(css(".reason"))[0].starts_with("You use about 125 g a week,")
+  expect tab.texts(css(".stock")) == ["None left, by estimate"]
+  expect receipt(tab) == ["2 × Coffee beans 250 g"] and sums(tab) == ["$13.60", "$6.95", "$20.55"]
+}
+
 test "each line is priced and explained" {
   tab = open_with()
   expect ordered(tab) == ["6 × Milk", "1 × Coffee"]

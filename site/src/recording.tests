@@ -2,7 +2,7 @@
 import json
 import test_tabs { BrowserTab, css, open_tab, wait }
 import ./rules/calendar { date_of }
-import ./visits { open_with, receipt, set_terms, sums }
+import ./visits { join, open_with, receipt, set_terms, sums }
 
 with test_tabs
 
@@ -175,6 +175,21 @@ test "a size that I picked is recorded, and then no longer picked" {
   expect not tab.is_visible("Use the suggestion for Coffee")
   tab.click("Correct Coffee")
   expect tab.texts(css(".recent li")).last() == "Mar 1: 2 × 250 g (recorded)"
+}
+
+test "a quantity that I set outlasts removing a recorded order, but not pasting a later one" {
+  set_time_limit(120s)
+  tab = open_with(coffee)
+  record(tab)
+  tab.click("More Coffee")
+  tab.click("Remove the order of Mar 1")
+  expect basket(tab) == ["1 × Coffee 250 g", "$12.95"]
+  expect tab.texts(css(".caution")) == ["This will run out before the next delivery."]
+
+  tab.click("Update your orders")
+  tab.type("Order history", "{coffee}\n2027-02-22,Tea 50 g,1,3.00")
+  tab.click("Use these orders")
+  expect basket(tab) == ["2 × Coffee 250 g", "$18.95"]
 }
 
 test "a recorded order counts for my usual gap, but the van stays until its day" {
@@ -378,6 +393,22 @@ test "my count includes the copy that's dated its day, though I recorded on an e
     expect basket(tab) == ["1 × Coffee 250 g", "$12.95"]
     tab.reload()
   }
+}
+
+test "my count includes a copy that has the product under a joined name" {
+  set_time_limit(120s)
+  rows = "2027-01-04,House roast 250 g,2,6.00\n2027-02-01,Coffee 250 g,2,6.00"
+  first = open_with(rows)
+  join(first, "Coffee", "House roast")
+  record(first)
+  come_back(first, 2)
+
+  tab = open_tab("/")
+  say_left(tab, "Coffee", "250")
+  set_history(tab, "{rows}\nMarch 3, 2027\n2 x House roast 250 g $12.00")
+  expect copies(tab) == ["Replaced by your pasted order of Mar 3."]
+  expect stocks(tab) == ["250 g left, by your count"]
+  expect basket(tab) == ["1 × Coffee 250 g", "$12.95"]
 }
 
 test "my count includes what only the copy has, but not what I record after counting" {

@@ -533,6 +533,22 @@ test "a delivery's hour isn't its year" {
   expect preview(tab) == ("Found 2 purchases of 1 product in 2 orders.", [])
 }
 
+test "nor is a time in any form, under the date that an email was sent" {
+  slot =
+    each("Arriving January 5, 10:00 - 11:00", "Arriving 5 Jan 10.30am", "Delivered 5 Jan 12 noon")
+  tab = open_under("Mon, 4 Jan 2027 10:15:32 +0000\n{slot}")
+  expect tab.texts(css(".reason"))[0].starts_with("You use about 125 g a week,")
+  expect priced(tab) == ["2 × Coffee 250 g", "$18.95"]
+}
+
+test "a row whose date has an hour and no year is no purchase" {
+  set_time_limit(120s)
+  tab = open_with("{header}\n{later_rows}\n15 Feb 10 am,Coffee 250 g,2,6.00")
+  expect tab.texts(css(".reason"))[0].starts_with("You use about 125 g a week,")
+  expect priced(tab) == ["2 × Coffee 250 g", "$18.95"]
+  expect preview(tab) == ("Found 2 purchases of 1 product in 2 orders.", [4])
+}
+
 test "two digits are a year if they're tied on or end the line" {
   (heading, day, line, total) = each(
     ("Order 7, January 15, 2027", "Jan 15", "4 × Coffee 250 g", "$30.95"),
@@ -578,6 +594,23 @@ test "two sizes of nappies are two products" {
   expect tab.texts(css("#unknown h3")) == ["Nappies Size 4", "Nappies Size 5"]
     and ordered(tab) == []
   expect tab.texts(css(".reason")).all(reason => reason.starts_with("Bought only once"))
+}
+
+test "each of a label's numbers goes to the name or to the size" {
+  set_time_limit(120s)
+  (label, name, size) = each(
+    ("Finish All in 1 60 Dishwasher Tablets", "Finish All in 1 Dishwasher Tablets", "60 tablets"),
+    ("Nescafe 3 in 1 16 x 17 g", "Nescafe 3 in 1", "16 × 17 g"),
+    ("Eggs medium size 12 pack", "Eggs medium size", "12 ct"),
+    ("Hoover No 5 pack of 8", "Hoover No 5", "8 ct"),
+    ("Coffee 3 x 500 g (2 x 250 g)", "Coffee", "3 × 500 g"),
+    ("Hoover No 5 Dust Bags", "Hoover No 5 Dust Bags", ""),
+    ("Andrex King Size 24 Toilet Rolls", "Andrex King Size 24 Toilet Rolls", ""),
+  )
+
+  tab = open_rows("{label},1,5.00", "{label},1,5.00")
+  expect tab.texts(css("h3")) == [name]
+  expect priced(tab) == ["1 × {name} {size}".trim(), "$11.95"]
 }
 
 test "a multipack that gives its total isn't multiplied twice" {

@@ -1,7 +1,7 @@
 // A household whose figures are easy to work out by hand. In a test, today is Monday, March 1,
 // 2027.
 import json
-import test_tabs { BrowserTab, css, open_tab }
+import test_tabs { BrowserTab, css, open_tab, role }
 
 // Coffee goes at 25 g a day, and 250 g is left. Milk goes at 200 ml a day, and none is left. Soap
 // goes at 10 ml a day, and 400 ml is left. Orders come about 4 weeks apart.
@@ -59,4 +59,16 @@ pub fn open_topped_up(free_from: Str) -> BrowserTab {
   set_terms(tab, "5", free_from)
   tab.click("Bring long-lasting goods forward")
   tab
+}
+
+pub fn pick_other_name(tab: BrowserTab, name: Str) {
+  tab.type("Also bought as", name)
+  tab.click(role(:option, name))
+}
+
+pub fn join(tab: BrowserTab, product: Str, other: Str, typed: Str? = none) {
+  tab.click("Correct {product}")
+  pick_other_name(tab, other)
+  if typed is some(days) { tab.type("Keeps for", days) }
+  tab.click("Save")
 }

@@ -1,6 +1,8 @@
 import json
 import test_tabs { BrowserTab, css, open_tab, role, wait }
-import ../visits { open_topped_up, open_with, ordered, say_it_keeps, set_terms, sums }
+import ../visits {
+  join, open_topped_up, open_with, ordered, pick_other_name, say_it_keeps, set_terms, sums,
+}
 
 with test_tabs
 
@@ -106,11 +108,6 @@ test "a count includes the day's order under a name that's joined at the same ti
   tab.type("Left at home today", "600")
   tab.click("Save")
   expect stocks(tab) == ["600 g left, by your count"]
-}
-
-fn pick_other_name(tab: BrowserTab, name: Str) {
-  tab.type("Also bought as", name)
-  tab.click(role(:option, name))
 }
 
 const unused_count =
@@ -226,13 +223,6 @@ fn open_milks() -> BrowserTab {
   tab
 }
 
-fn join(tab: BrowserTab, product: Str, other: Str, typed: Str? = none) {
-  tab.click("Correct {product}")
-  pick_other_name(tab, other)
-  if typed is some(days) { tab.type("Keeps for", days) }
-  tab.click("Save")
-}
-
 // Takes off the product's only other name.
 fn part(tab: BrowserTab, product: Str, typed: Str? = none) {
   tab.click("Correct {product}")
@@ -282,6 +272,24 @@ test "the product that's left gets back its longer shelf life" {
   expect keeps_for(tab, "UHT milk") == "7"
   part(tab, "UHT milk")
   expect basket(tab) == ["1 × Milk", "$8.45"] and both_keep_for(tab) == ["7", "180"]
+}
+
+test "one save can take a name off and join another" {
+  set_time_limit(120s)
+  tab = open_with("{milks}\n2027-01-04,Raw milk 1 L,1,1.50")
+  say_it_keeps(tab, "UHT milk", "180")
+  say_it_keeps(tab, "Raw milk", "5")
+  join(tab, "Milk", "UHT milk")
+
+  tab.click("Correct Milk")
+  tab.click(css(".chip-remove"))
+  pick_other_name(tab, "Raw milk")
+  tab.click("Save")
+  expect both_keep_for(tab) == ["5", "180"] and basket(tab) == ["5 × Milk", "$14.45"]
+
+  part(tab, "Milk")
+  expect keeps_for(tab, "Milk") == "" and keeps_for(tab, "Raw milk") == "5"
+  expect basket(tab) == ["4 × Milk", "$12.95"]
 }
 
 test "a shelf life that an earlier version saved for joined names stands" {

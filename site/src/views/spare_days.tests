@@ -96,6 +96,16 @@ test "spare packs count toward free delivery, and early ones go on top" {
   expect basket(tab) == one_spare
 }
 
+test "a line can have needed, spare and early packs around a week away" {
+  tab = open_with_spare("7")
+  tab.click("Away in the week of Mar 8")
+  set_terms(tab, "6.95", "40")
+  tab.click("Bring long-lasting goods forward")
+  expect reason(tab).contains("You need 3 packs,")
+  expect basket(tab) == ["10 × Soap 400 g 1 spare 6 early", "$40.00"]
+  expect tab.texts(css(".line .badge")) == ["1 spare", "6 brought forward"]
+}
+
 test "a line explains its spare packs" {
   tab = open_with_spare("1")
   expect tab.texts(css(".line .badge")) == ["1 spare"]
