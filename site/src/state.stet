@@ -9,6 +9,7 @@ import ./rules/forecast { Timeline }
 import ./rules/horizon { Horizon }
 import ./rules/household { Household }
 import ./rules/lines { Choice, Period, ShelfLife, SpareDays }
+import ./rules/old_keys
 import ./rules/products { Money, Pack, Product }
 import ./rules/promises
 import ./rules/records { Records }
@@ -88,13 +89,15 @@ task follow_the_date {
   }
 }
 
-live outdated_keys = @corrected.outdated_keys(@purchases)
+live outdated_keys = old_keys.outdated_keys(@corrected, @purchases)
 
 task update_outdated_keys {
   restart on @outdated_keys
 
   new_keys = @outdated_keys
-  if not new_keys.is_empty() { @saved.change(it => it.corrections.rekey(new_keys)) }
+  if not new_keys.is_empty() {
+    @saved.change(it => old_keys.rekey(edit it.corrections, new_keys))
+  }
 }
 
 pub fn use_orders(pasted: Orders) {

@@ -1,6 +1,7 @@
 // What one line of a history says, whichever way it is laid out, and how that becomes a purchase.
 import ../rules/calendar { Day }
 import ../rules/horizon
+import ../rules/old_keys { Clues }
 import ../rules/products { Money, Purchase }
 import ../rules/sizes { Pints }
 import ./kinds
@@ -32,8 +33,8 @@ pub data Entry {
   price: Price?,
   is_charge: Bool = false,
   has_two_quantities: Bool = false,
-  // The label with its "Qty 2" left in, which is how an earlier version of the page read it.
-  former_label: Text? = none,
+  // The label with its "Qty 2" left in. It's only passed on to old_keys.stet.
+  label_with_quantity: Text? = none,
 }
 
 // A name made of these words alone isn't a product, even if its line has a size or a quantity.
@@ -49,7 +50,7 @@ pub fn names_goods(label: Str) -> Bool {
 const size_nouns = ["size", "pack", "bag", "box", "bottle", "jar", "tub"]
 
 // Leaves out phrases such as "family size" and "large bag", which describe only the package.
-fn product_key(words: [Text]) -> Text {
+pub fn product_key(words: [Text]) -> Text {
   var kept = List<Text>()
   for word in words {
     if size_nouns.has(word) and kept.last() is some(before) and labels.size_adjectives.has(before) {
@@ -60,10 +61,6 @@ fn product_key(words: [Text]) -> Text {
   }
 
   if kept.is_empty() { words.join(" ") } else { kept.join(" ") }
-}
-
-fn key_of(label: Str) -> Text? {
-  product_key(kinds.plain_words((try labels.read(label)).name))
 }
 
 pub fn Entry.purchase(self, today: Day, pints: Pints) -> Purchase {
@@ -103,10 +100,9 @@ pub fn Entry.purchase(self, today: Day, pints: Pints) -> Purchase {
     day,
     product: product_key(words),
     name: label.name,
-    label: @former_label else @label,
-    former_product: if @former_label is some(former) { key_of(former) } else { none },
     size: label.size,
     packs,
     price,
+    old_key_clues: Clues(@label, with_quantity: @label_with_quantity),
   }
 }

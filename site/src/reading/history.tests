@@ -1,5 +1,6 @@
 import ../rules/calendar
 import ../rules/corrections { Corrections }
+import ../rules/old_keys
 
 // This is March 1, 2027.
 const today = 20_878
@@ -950,16 +951,9 @@ test "what was saved under any name with Qty in it goes to that line's product" 
     key = former.product.replace("qtz", "qty")
     var corrections = Corrections {}
     corrections.set_shelf_life(key, 30)
-    corrections.rekey(corrections.outdated_keys(found))
+    old_keys.rekey(edit corrections, old_keys.outdated_keys(corrections, found))
     expect (line, corrections.shelf_lives.keys()) == (line, [found[at].product])
   }
-}
-
-test "what was saved for a product that has gone doesn't go to one whose Qty looks like its name" {
-  var corrections = Corrections {}
-  corrections.set_shelf_life("2 milk", 30)
-  found = read("Jan 4, 2027\nQty 2 Milk 1 L $3", today, false).purchases
-  expect found.map(it => it.product) == ["milk"] and corrections.outdated_keys(found).is_empty()
 }
 
 test "a purchase is a repeat just if its date, name, size, quantity and price are all the same" {

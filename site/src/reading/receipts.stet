@@ -100,7 +100,7 @@ fn read_item(words: [Str], day: Day?) -> Entry? {
     packs: stated.packs,
     price,
     has_two_quantities: quantities.find(stated.after) is not none,
-    former_label: label,
+    label_with_quantity: label,
   }
 }
 
@@ -146,7 +146,7 @@ fn Order.note_any_item(edit self, words: [Str]) {
   if @has_items { return }
   @has_items = match read_item(words, @day) {
     // The name for "Qty 2 $12.00" is on another line.
-    some(item) if item.label.is_empty() => item.former_label is not none
+    some(item) if item.label.is_empty() => quantities.find(words.join(" ")) is not none
     some(item) => entries.names_goods(item.label)
     none => states_quantity_or_measure(words) or states_quantity_of_goods(words)
   }

@@ -2,6 +2,7 @@
 import ./calendar { Calendar, Day }
 import ./forecast { Timeline }
 import ./lines { Choice, Item, Line, Period, ShelfLife, SpareDays }
+import ./old_keys { Clues }
 import ./products { Money, Product, Purchase }
 import ./sizes { PackSize }
 
@@ -16,7 +17,7 @@ pub fn bought(
   price: Money = 5,
   name: Str = "coffee",
 ) -> Purchase {
-  Purchase { day, product: name, name, label: name, size, packs, price }
+  Purchase { day, product: name, name, size, packs, price, old_key_clues: Clues(name) }
 }
 
 pub fn recorded(

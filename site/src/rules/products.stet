@@ -1,5 +1,6 @@
 // Gathers the lines of past orders into products, each of which is one supply at home.
 import ./calendar { Day }
+import ./old_keys { Clues }
 import ./sizes { Amount, PackSize }
 
 pub type Money = Decimal(2)
@@ -14,15 +15,12 @@ pub data Purchase {
   // Identifies the product. It never includes the size.
   product: Text,
   name: Text,
-  // The name and the size, as the shop wrote them.
-  label: Text,
-  // What identified the product while its line's "Qty 2" was taken for part of the name.
-  former_product: Text? = none,
   size: PackSize,
   packs: Size,
   // The price of one pack.
   price: Money,
   source: Source = :pasted,
+  old_key_clues: Clues,
 } where packs > 0
 
 pub fn Purchase.is_recorded(self) -> Bool { @source is :recorded(_) }

@@ -4,6 +4,7 @@ import ./basket { Basket }
 import ./calendar { Day }
 import ./corrections { Corrections }
 import ./lines { Line }
+import ./old_keys { Clues }
 import ./products { Money, Purchase }
 import ./sizes { PackSize }
 
@@ -246,11 +247,11 @@ fn RecordedLine.purchase(self, day: Day) -> Purchase {
     day,
     product: @product,
     name: @name,
-    label: "{@name} {@size.label}",
     size: @size,
     packs: @packs,
     price: @price,
     source: :recorded(@press),
+    old_key_clues: Clues("{@name} {@size.label}"),
   }
 }
 

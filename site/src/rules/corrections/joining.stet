@@ -24,7 +24,7 @@ pub fn Corrections.renamed(self, purchases: [Purchase]) -> List<Purchase> {
 }
 
 // Whether each joined name leads straight to its product, with no chain to follow.
-spec fn Corrections.has_no_chains(self) -> Bool {
+internal spec fn Corrections.has_no_chains(self) -> Bool {
   every _, product in @same_as { @stands_for(product) == product }
 }
 
@@ -214,7 +214,7 @@ proof fn no_longer_with_same_loans(first: Corrections, second: Corrections, key:
 }
 
 // Makes these names, and any that stood for them, stand for `key`.
-fn redirect(edit same_as: Map<Text, Text>, names: [Text], key: Str) {
+internal fn redirect(edit same_as: Map<Text, Text>, names: [Text], key: Str) {
   claim every name: Text {
     was = (old same_as).get(name)
     if names.has(name) or names.has(was else name) {

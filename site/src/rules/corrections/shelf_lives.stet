@@ -41,10 +41,10 @@ pub fn Corrections.given_shelf_life(self, key: Str) -> ShelfLife? {
   shortest
 }
 
-fn shorter(days: ShelfLife, other: ShelfLife?) -> ShelfLife { min(days, other else days) }
+internal fn shorter(days: ShelfLife, other: ShelfLife?) -> ShelfLife { min(days, other else days) }
 
 // Whether a shelf life is known and no longer than the limit, if there's a limit.
-spec fn is_within(days: ShelfLife?, limit: ShelfLife?) -> Bool {
+internal spec fn is_within(days: ShelfLife?, limit: ShelfLife?) -> Bool {
   limit is not some(most) or (days is some(known) and known <= most)
 }
 
