@@ -2,7 +2,7 @@
 // these words, and states neither a pack size nor a quantity.
 import unicode
 import ../rules/sizes
-import ./dates { has_date_in_email }
+import ./dates
 import ./labels
 import ./numbers
 
@@ -47,10 +47,10 @@ pub fn starts_order(words: [Str]) -> Bool {
   first = words.find_where(has_word) else return true
   line = words.join(" ").lower_ascii()
   if line.starts_with("order") {
-    return has_date_in_email(words, words.size) or dates.resembles(words[..first])
+    return is_dated_within(words, words.size) or dates.has_loose_date_pieces(words[..first])
   }
 
-  dates.has_day(words[..first])
+  dates.has_day_and_month(words[..first])
 }
 
 // Whether a line with no price at its end gives a delivery's day, as in "Tesco delivery Feb 2".
@@ -60,9 +60,16 @@ pub fn dates_delivery(words: [Str]) -> Bool {
   if found.is_empty() or found.any(word => word != "delivery") { return false }
 
   own = words[..dates.length_before_deadline(words)]
-  if not numbers.currencies.any(sign => line.contains(sign)) { return dates.has_day(own) }
+  if not numbers.currencies.any(sign => line.contains(sign)) { return dates.has_day_and_month(own) }
 
   // The sum in "Your delivery of $54.20 is on Feb 2, 2027" is the order's, and not a fee.
   (line.starts_with("delivery") or line.starts_with("your delivery"))
-    and has_date_in_email(words, own.size)
+    and is_dated_within(words, own.size)
+}
+
+// Whether an email's line has a full date in its first `length` words, either way round.
+fn is_dated_within(line: [Str], length: Size) -> Bool {
+  [true, false].any(
+    is_day_first => dates.find_in_email(line, is_day_first) is some(it) and it.end <= length
+  )
 }

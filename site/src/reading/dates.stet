@@ -1,4 +1,12 @@
-// Finds dates as people and shops write them.
+// Finds dates as people and shops write them. `find` and `find_in_email` read one. Where there may
+// be only part of a date, these say how much of one there is:
+//
+//                           "Feb 2, 2027"  "Feb 2"  "2/1"  "Feb 2027"  "112-345-678"
+//   has_full_date           yes
+//   has_day_by_month_name   yes            yes
+//   has_day_and_month       yes            yes      yes
+//   has_date_shape          yes            yes      yes    yes
+//   has_loose_date_pieces   yes            yes      yes    yes         yes
 import time
 import unicode
 import ../rules/calendar { Day }
@@ -44,14 +52,38 @@ fn read_exactly(text: Str, is_day_first: Bool) -> Day? {
   if is_day_first { day_of(c, try number_in(b), a) } else { day_of(c, try number_in(a), b) }
 }
 
-// The 10 in "Feb 2, 10 am" is no year.
-fn is_hour(words: [Str]) -> Bool {
-  [number, next, ..] = words else return false
-  number.size == 2 and plain(next) is "am" | "pm" | "a.m" | "p.m"
+// Returns the first date in these words. `is_day_first` says how to read one such as 3/4/2027.
+pub fn find(words: [Str], is_day_first: Bool) -> Found? {
+  first_date(words, is_day_first, is_email: false)
 }
 
-fn plain(word: Str) -> Text {
-  unicode.trim_where(word, c => c is '(' | ':' | ',' | '.').lower_ascii()
+// Returns the first date in the whole of an email's line, where fewer numbers count as years.
+pub fn find_in_email(line: [Str], is_day_first: Bool) -> Found? {
+  first_date(line, is_day_first, is_email: true)
+}
+
+fn first_date(words: [Str], is_day_first: Bool, is_email: Bool) -> Found? {
+  for start in 0..words.size {
+    for end in [start + 1, start + 3] {
+      if end > words.size { break }
+      day = read_exactly(words[start..end].join(" "), is_day_first) else continue
+      if not may_end_in_hour(words[start..end], words[end..], is_email) {
+        return Found { day, start, end }
+      }
+    }
+  }
+
+  none
+}
+
+// Whether the two digits that were read as a date's year may be an hour. It takes two rules, since
+// tables and emails differ. In a table a time often follows the year, as in "4 Jan 27 10:30", so
+// only "am" or "pm" can show that it's an hour. An email has too many ways to go on after an hour,
+// as in "January 5, 10 to 11" or "5 Jan 12 noon", so there any word or number casts doubt on it.
+fn may_end_in_hour(date: [Str], after: [Str], is_email: Bool) -> Bool {
+  next = after.first() else return false
+  if date[date.size - 1].size == 2 and plain(next) is "am" | "pm" | "a.m" | "p.m" { return true }
+  is_email and after.any(word => word.chars.any(is_alphanumeric)) and has_loose_year(date.join(" "))
 }
 
 // Whether a date has a month's name, and ends in two digits that aren't tied on as in "4-Jan-27".
@@ -63,63 +95,66 @@ fn has_loose_year(date: Str) -> Bool {
   not unicode.trim_where(marks, is_joint).is_empty()
 }
 
+fn plain(word: Str) -> Text {
+  unicode.trim_where(word, c => c is '(' | ':' | ',' | '.').lower_ascii()
+}
+
 fn is_alphanumeric(c: Char) -> Bool { unicode.is_letter(c) or c is '0'..='9' }
 
-fn find_where(words: [Str], is_day_first: Bool, accepts: fn(Found) -> Bool) -> Found? {
-  for start in 0..words.size {
-    for end in [start + 1, start + 3] {
-      if end > words.size { break }
-      if is_hour(words[end - 1..]) { continue }
-      day = read_exactly(words[start..end].join(" "), is_day_first) else continue
-      found = Found { day, start, end }
-      if accepts(found) { return found }
-    }
+fn is_joint(c: Char) -> Bool { c is '-' | '/' | '.' }
+
+pub fn is_year(digits: Str) -> Bool { digits.parse_digits(10) is some(1_900..=2_099) }
+
+pub fn has_year(words: [Str]) -> Bool {
+  unicode.split_where(words.join(" "), c => c is not '0'..='9').any(is_year)
+}
+
+// Whether a date can be read from these words, either way round.
+pub fn has_full_date(words: [Str]) -> Bool {
+  find(words, true) is not none or find(words, false) is not none
+}
+
+// Whether these words have a day beside a month's name, as "February 2" and "2nd Feb" do.
+pub fn has_day_by_month_name(words: [Str]) -> Bool {
+  pieces = pieces_of(words.join(" "))
+  any at in 1..pieces.size {
+    is_day_of(pieces[at - 1], pieces[at]) or is_day_of(pieces[at], pieces[at - 1])
   }
-
-  none
 }
 
-// Returns the first date in these words. `is_day_first` says how to read one such as 3/4/2027.
-pub fn find(words: [Str], is_day_first: Bool) -> Found? {
-  find_where(words, is_day_first, _ => true)
+fn is_day_of(day: Str, month: Str) -> Bool {
+  number_in(day) is some(1..=31) and month_named(month) is not none
 }
 
-// Returns the first date in the whole of an email's line. There the 10 in "January 5, 10 to 11 am"
-// is no year, since more follows it.
-pub fn find_in_email(line: [Str], is_day_first: Bool) -> Found? {
-  last = line.find_last_where(word => word.chars.any(is_alphanumeric)) else return none
-  find_where(line, is_day_first, it => {
-    it.end > last or not has_loose_year(line[it.start..it.end].join(" "))
-  })
+fn has_full_or_named_day(words: [Str]) -> Bool {
+  has_full_date(words) or has_day_by_month_name(words)
 }
 
-// Whether an email's line has a date in its first `length` words, either way round.
-pub fn has_date_in_email(line: [Str], length: Size) -> Bool {
-  [true, false].any(
-    is_day_first => find_in_email(line, is_day_first) is some(it) and it.end <= length
-  )
+// Whether these words give a day in any way, even as "2/1" or the impossible "2027-02-30" does.
+pub fn has_day_and_month(words: [Str]) -> Bool {
+  has_full_or_named_day(words) or any at in 0..words.size { is_day_in_digits(words[at..]) }
 }
 
-// Whether these words seem to be meant as a date, even an impossible one or one with no year.
-pub fn resembles(words: [Str]) -> Bool {
-  text = words.join(" ")
-  pieces = pieces_of(text)
-  names_month = pieces.any(piece => month_named(piece) is not none)
-  (names_month and pieces.any(piece => number_in(piece) is not none))
-    or words.any(word => pieces_of(word).count(piece => number_in(piece) is not none) >= 3)
-    or words.any(
-      word => word.has('/') and pieces_of(word).all(piece => number_in(piece) is not none)
-    )
+fn is_day_in_digits(words: [Str]) -> Bool {
+  pieces = pieces_of(words[0])
+  match pieces.map(piece => number_in(piece)) {
+    [some(a), some(b)] => words[0].has('/')
+      and 1 <= min(a, b) <= 12
+      and max(a, b) <= 31
+      and plain(words.get(1) else "") is not "price" | "off"
+    [some(_), some(_), some(_)] => is_year(pieces[0]) or is_year(pieces[2])
+    else => false
+  }
 }
 
-// Whether these words have something that's shaped like a date. The numbers of an order, a phone
-// or a time may resemble one, but they haven't its shape.
-pub fn has_shape(words: [Str]) -> Bool {
+// Whether these words have something that's shaped like a date, even an impossible one. The numbers
+// of an order, a phone or a time haven't that shape.
+pub fn has_date_shape(words: [Str]) -> Bool {
   text = words.join(" ").lower_ascii()
   has_month_by_number(text)
     or joined_numbers(text).any(is_numeric_shape)
     or has_spaced_slashes(text)
-    or has_date(words)
+    or has_full_date(words)
 }
 
 fn has_month_by_number(text: Str) -> Bool {
@@ -134,8 +169,6 @@ fn has_month_by_number(text: Str) -> Bool {
 fn is_month_by(number: Str, month: Str) -> Bool {
   number_in(number) is not none and month_named(month) is not none
 }
-
-fn is_joint(c: Char) -> Bool { c is '-' | '/' | '.' }
 
 // Returns each run of numbers with the marks that join them, such as 30/02/27 for "30th/02/27."
 fn joined_numbers(text: Str) -> List<Text> {
@@ -170,47 +203,17 @@ fn is_two_numbers(run: Str) -> Bool {
   run.has('/') and unicode.split_where(run, is_joint).map(digits => digits.size) is [1 | 2, 1 | 2]
 }
 
-// Whether these words have a day beside a month's name, as "February 2" and "2nd Feb" do.
-pub fn names_day(words: [Str]) -> Bool {
-  pieces = pieces_of(words.join(" "))
-  any at in 1..pieces.size {
-    is_day_of(pieces[at - 1], pieces[at]) or is_day_of(pieces[at], pieces[at - 1])
-  }
-}
-
-fn is_day_of(day: Str, month: Str) -> Bool {
-  number_in(day) is some(1..=31) and month_named(month) is not none
-}
-
-// A date that's tried the wrong way round is still a date.
-pub fn has_date(words: [Str]) -> Bool {
-  find(words, true) is not none or find(words, false) is not none
-}
-
-// Whether these words have a date, even one with no year.
-pub fn mentions_date(words: [Str]) -> Bool { has_date(words) or names_day(words) }
-
-// Whether these words give a day in any way, even as "2/1" or the impossible "2027-02-30" does.
-pub fn has_day(words: [Str]) -> Bool {
-  mentions_date(words) or any at in 0..words.size { is_day_in_digits(words[at..]) }
-}
-
-fn is_day_in_digits(words: [Str]) -> Bool {
-  pieces = pieces_of(words[0])
-  match pieces.map(piece => number_in(piece)) {
-    [some(a), some(b)] => words[0].has('/')
-      and 1 <= min(a, b) <= 12
-      and max(a, b) <= 31
-      and plain(words.get(1) else "") is not "price" | "off"
-    [some(_), some(_), some(_)] => is_year(pieces[0]) or is_year(pieces[2])
-    else => false
-  }
-}
-
-pub fn is_year(digits: Str) -> Bool { digits.parse_digits(10) is some(1_900..=2_099) }
-
-pub fn lacks_only_year(words: [Str]) -> Bool {
-  has_day(words) and not unicode.split_where(words.join(" "), c => c is not '0'..='9').any(is_year)
+// Whether these words have the makings of a date, however they're arranged: a month's name and a
+// number anywhere, or a word of several numbers.
+pub fn has_loose_date_pieces(words: [Str]) -> Bool {
+  text = words.join(" ")
+  pieces = pieces_of(text)
+  names_month = pieces.any(piece => month_named(piece) is not none)
+  (names_month and pieces.any(piece => number_in(piece) is not none))
+    or words.any(word => pieces_of(word).count(piece => number_in(piece) is not none) >= 3)
+    or words.any(
+      word => word.has('/') and pieces_of(word).all(piece => number_in(piece) is not none)
+    )
 }
 
 table starts_deadline(word: Str, next: Str) -> Bool {
@@ -224,7 +227,7 @@ table starts_deadline(word: Str, next: Str) -> Bool {
 // Whether a line's first date is the last day for something, as in "Use by Feb 3, 2027".
 pub fn is_deadline(words: [Str]) -> Bool {
   at = deadline_start(words) else return false
-  mentions_date(words[at..]) and not mentions_date(words[..at])
+  has_full_or_named_day(words[at..]) and not has_full_or_named_day(words[..at])
 }
 
 fn deadline_start(words: [Str]) -> Size? {
@@ -241,7 +244,7 @@ pub fn length_before_deadline(words: [Str]) -> Size {
   end = deadline_start(words) else words.size
   for at, word in words[..end] {
     is_ending = plain(word) is "until" | "ends" | "exp"
-    if is_ending and has_day(words[at + 1..min(at + 3, words.size)]) { return at }
+    if is_ending and has_day_and_month(words[at + 1..min(at + 3, words.size)]) { return at }
   }
 
   end

@@ -106,8 +106,8 @@ fn read_item(words: [Str], day: Day?) -> Entry? {
 
 // "Delivered February 2" is a heading with no year. The 1 in "Sal de mar 1 kg" is no day.
 fn is_named_by_day(label: Str) -> Bool {
-  dates.names_day(unicode.words(label))
-    and dates.names_day(unicode.words(labels.read(label)?.name else label))
+  dates.has_day_by_month_name(unicode.words(label))
+    and dates.has_day_by_month_name(unicode.words(labels.read(label)?.name else label))
 }
 
 // "Tea Qty 2" is an item with no price, but "Total quantity: 4" and "Qty 2" aren't.
@@ -128,7 +128,7 @@ fn find_date(words: [Str], length: Size, is_day_first: Bool) -> dates.Found? {
   if found.end > length { return none }
   line = words[..length].join(" ")
   stated = quantities.find(line) else return found
-  if dates.has_date(unicode.words(stated.rest())) { found } else { none }
+  if dates.has_full_date(unicode.words(stated.rest())) { found } else { none }
 }
 
 // The order that the next item belongs to. `part` counts the headers and headings so far.
@@ -156,7 +156,8 @@ fn Order.note_any_item(edit self, words: [Str]) {
 fn Order.is_continued_by(self, words: [Str]) -> Bool {
   @day is not none
     and not @has_items
-    and dates.lacks_only_year(words)
+    and dates.has_day_and_month(words)
+    and not dates.has_year(words)
     and not states_quantity_or_measure(words)
 }
 
@@ -170,7 +171,7 @@ pub fn read(line: Str, edit order: Order, is_day_first: Bool) -> Entry? {
   // In "Delivered Feb 2, return by Mar 4, 2027", the heading's own date is the first.
   own = words[..dates.length_before_deadline(words)]
   is_dated_first =
-    own.size < words.size and dates.has_day(own) and not states_quantity_or_measure(words)
+    own.size < words.size and dates.has_day_and_month(own) and not states_quantity_or_measure(words)
   if not is_dated_first and dates.is_deadline(words) {
     order.note_any_item(words)
     fail Problem.deadline
@@ -193,7 +194,7 @@ pub fn read(line: Str, edit order: Order, is_day_first: Bool) -> Entry? {
   } else if item is some(it) and not reads_as_charge and not is_named_by_day(it.label) {
     order.note_any_item(words)
     return item
-  } else if not (dates.resembles(words) and dates.has_shape(words)) {
+  } else if not (dates.has_loose_date_pieces(words) and dates.has_date_shape(words)) {
     if is_heading or reads_as_charge { fail Problem.not_goods }
     order.note_any_item(words)
     fail Problem.no_price

@@ -82,7 +82,7 @@ fn ends_in_split_date(cells: [Text]) -> Bool {
   [.., before, year] = cells else return false
   if not dates.is_year(year) { return false }
   [.., month, day] = unicode.words(before) else return false
-  dates.has_date([month, day, year[..]])
+  dates.has_full_date([month, day, year[..]])
 }
 
 // "2027-01-04 Tea, Qty 2, $6.00" and "2027-01-04 Tea, green 3,50 €" are lines of an email, though
@@ -118,7 +118,7 @@ pub fn Layout.fits(self, line: Str, is_in_table: Bool) -> Bool {
 fn Layout.could_resume_table(self, line: Str, cells: [Text]) -> Bool {
   if @cell(cells, :date).is_empty() or @has_price_cell(cells) { return true }
   words = unicode.words(line)
-  dates.has_shape(words) and dates.find(words, true) == dates.find_in_email(words, true)
+  dates.has_date_shape(words) and dates.find(words, true) == dates.find_in_email(words, true)
 }
 
 fn Layout.has_price_cell(self, cells: [Text]) -> Bool {
@@ -132,12 +132,12 @@ fn Layout.is_from_email(self, line: Str, cells: [Text]) -> Bool {
   if cells.size <= @columns.size and ends_in_split_date(cells) { return true }
   if is_dated_item(line, cells) { return true }
   if @columns.find(:date) is some(at) and cells.get(at) is some(date) {
-    if date.is_empty() or dates.has_date(unicode.words(date)) { return false }
+    if date.is_empty() or dates.has_full_date(unicode.words(date)) { return false }
   }
 
   words = unicode.words(line)
-  dates.has_date(words)
-    or (not @has_price_cell(cells) and (receipts.ends_in_price(words) or dates.has_day(words)))
+  dates.has_full_date(words)
+    or (not @has_price_cell(cells) and (receipts.ends_in_price(words) or dates.has_day_and_month(words)))
 }
 
 fn Layout.cell(self, cells: [Text], column: Column) -> Text {
