@@ -161,50 +161,117 @@ fn Order.is_continued_by(self, words: [Str]) -> Bool {
     and not states_quantity_or_measure(words)
 }
 
-// Returns none for a heading, which may start a new order.
+// The kinds of line in an email. If a line could be several, it's the first of them here.
+type Kind =
+  // "Delivery fee $3.95", or "Paid on Feb 2, 2027".
+  | charge
+  // "Return by Mar 4, 2027".
+  | deadline
+  // "Feb 2, 2027 Tea $3.00", where the item begins at this word.
+  | dated_item(day: Day, start: Size)
+  // "Order placed Feb 2, 2027", which may give the order's total too.
+  | heading(day: Day, has_total: Bool)
+  // "2 x Tea $6.00".
+  | item(Entry)
+  // "Delivered February 3", just under a heading.
+  | subheading(has_total: Bool)
+  // "February 30, 2027", or a day with no year anywhere else.
+  | unreadable_heading
+  // "Order #1234".
+  | order_note
+  // "Thank you", or an item with no price.
+  | other
+
+// What a line's words say that it's about, whatever its date. "Delivery" is a charge's word, so a
+// line that gives a delivery's day is told apart first.
+type Topic = delivery | charge | anything
+
+fn topic_of(words: [Str]) -> Topic {
+  if charges.dates_delivery(words) and not ends_in_price(words) { return :delivery }
+  if is_charge(words) { :charge } else { :anything }
+}
+
+// Returns how many of a line's words may have its own date, or none if its date is a deadline. In
+// "Delivered Feb 2, return by Mar 4, 2027", the heading's own date is the first.
+fn own_length(words: [Str]) -> Size? {
+  length = dates.length_before_deadline(words)
+  is_dated_first = length < words.size
+    and dates.has_day_and_month(words[..length])
+    and not states_quantity_or_measure(words)
+  if is_dated_first { length } else if dates.is_deadline(words) { none } else { words.size }
+}
+
+fn kind_of(line: Str, words: [Str], order: Order, is_day_first: Bool) -> Kind {
+  topic = topic_of(words)
+  if topic == :charge and not charges.starts_order(words) { return :charge }
+  length = own_length(words) else return :deadline
+  match find_date(words, length, is_day_first) {
+    some(date) => dated_kind(line, words, topic, date)
+    none => undated_kind(line, words, length, topic, order)
+  }
+}
+
+fn dated_kind(line: Str, words: [Str], topic: Topic, date: dates.Found) -> Kind {
+  if date.start > 0 {
+    return :heading(date.day, item_in(line, words, date.day) is not none)
+  }
+
+  if date.end == words.size or topic == :delivery { return :heading(date.day, false) }
+  if is_charge(words[date.end..]) { return :heading(date.day, true) }
+  :dated_item(date.day, date.end)
+}
+
+fn undated_kind(line: Str, words: [Str], own: Size, topic: Topic, order: Order) -> Kind {
+  item = item_in(line, words, order.day)
+  if item is some(it) and topic != :charge and not is_named_by_day(it.label) { return :item(it) }
+
+  // The pieces alone would take in a phone's number, and the shape alone "February 2!".
+  if dates.has_loose_date_pieces(words) and dates.has_date_shape(words) {
+    if not order.is_continued_by(words[..own]) { return :unreadable_heading }
+    return :subheading(item is not none)
+  }
+
+  if begins_with_order(line) or topic == :charge { :order_note } else { :other }
+}
+
+fn begins_with_order(line: Str) -> Bool { line.trim().lower_ascii().starts_with("order") }
+
+fn item_in(line: Str, words: [Str], day: Day?) -> Entry? {
+  if begins_with_order(line) { none } else { read_item(words, day) }
+}
+
+// Returns none for a heading, which may start a new order. One that seems to give a total is
+// reported, in case that's really an item's price.
 pub fn read(line: Str, edit order: Order, is_day_first: Bool) -> Entry? {
   words = unicode.words(line)
-  is_delivery = charges.dates_delivery(words) and not ends_in_price(words)
-  reads_as_charge = not is_delivery and is_charge(words)
-  if reads_as_charge and not charges.starts_order(words) { fail Problem.not_goods }
-
-  // In "Delivered Feb 2, return by Mar 4, 2027", the heading's own date is the first.
-  own = words[..dates.length_before_deadline(words)]
-  is_dated_first =
-    own.size < words.size and dates.has_day_and_month(own) and not states_quantity_or_measure(words)
-  if not is_dated_first and dates.is_deadline(words) {
-    order.note_any_item(words)
-    fail Problem.deadline
+  match take kind_of(line, words, order, is_day_first) {
+    :charge | :order_note => fail Problem.not_goods
+    :deadline => {
+      order.note_any_item(words)
+      fail Problem.deadline
+    }
+    :dated_item(day, start) => {
+      order.start(day)
+      order.note_any_item(words[start..])
+      read_item(words[start..], day) else fail Problem.no_price
+    }
+    :heading(day, has_total) => {
+      order.start(day)
+      if has_total { fail Problem.not_goods } else { none }
+    }
+    :item(entry) => {
+      order.note_any_item(words)
+      entry
+    }
+    :subheading(has_total) => if has_total { fail Problem.not_goods } else { none }
+    :unreadable_heading => {
+      // The items under it mustn't join the order before.
+      order.start(none)
+      fail Problem.no_date
+    }
+    :other => {
+      order.note_any_item(words)
+      fail Problem.no_price
+    }
   }
-
-  dated = if is_dated_first { own } else { words[..] }
-  date = find_date(words, dated.size, is_day_first)
-  if date is some(found) and found.start == 0 {
-    order.start(found.day)
-    if found.end == words.size or is_delivery { return none }
-    if is_charge(words[found.end..]) { fail Problem.not_goods }
-    order.note_any_item(words[found.end..])
-    return read_item(words[found.end..], order.day) else fail Problem.no_price
-  }
-
-  is_heading = line.trim().lower_ascii().starts_with("order")
-  item = if is_heading { none } else { read_item(words, order.day) }
-  if date is some(found) {
-    order.start(found.day)
-  } else if item is some(it) and not reads_as_charge and not is_named_by_day(it.label) {
-    order.note_any_item(words)
-    return item
-  } else if not (dates.has_loose_date_pieces(words) and dates.has_date_shape(words)) {
-    if is_heading or reads_as_charge { fail Problem.not_goods }
-    order.note_any_item(words)
-    fail Problem.no_price
-  } else if not order.is_continued_by(dated) {
-    // The items under a date that can't be read mustn't join the order before.
-    order.start(none)
-    fail Problem.no_date
-  }
-
-  // The price is probably the order's total, but the line is reported in case it isn't.
-  if item is not none { fail Problem.not_goods }
-  none
 }

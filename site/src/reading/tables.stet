@@ -137,7 +137,8 @@ fn Layout.is_from_email(self, line: Str, cells: [Text]) -> Bool {
 
   words = unicode.words(line)
   dates.has_full_date(words)
-    or (not @has_price_cell(cells) and (receipts.ends_in_price(words) or dates.has_day_and_month(words)))
+    or (not @has_price_cell(cells)
+      and (receipts.ends_in_price(words) or dates.has_day_and_month(words)))
 }
 
 fn Layout.cell(self, cells: [Text], column: Column) -> Text {
