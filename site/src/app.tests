@@ -1,6 +1,6 @@
 import test_tabs { css, open_tab }
 import ./rules/calendar { date_of }
-import ./visits { open_topped_up, open_with, ordered, receipt, sums }
+import ./visits { open_topped_up, open_with, ordered, reasons, receipt, stocks, sums }
 
 with test_tabs
 
@@ -31,8 +31,8 @@ test "pasting two orders makes a basket, as rows or as emails" {
   tab.paste("Order history", each(example_rows, example_emails))
   tab.click("Use these orders")
   expect tab.texts(css("#span")) == ["28 days"]
-  expect tab.texts(css(".reason"))[0].starts_with("You use about 125 g a week,")
-  expect tab.texts(css(".stock")) == ["None left, by estimate"]
+  expect reasons(tab)[0].starts_with("You use about 125 g a week,")
+  expect stocks(tab) == ["None left, by estimate"]
   expect receipt(tab) == ["2 × Coffee beans 250 g"] and sums(tab) == ["$13.60", "$6.95", "$20.55"]
 }
 
@@ -46,7 +46,7 @@ test "each line is priced and explained" {
   expect tab.texts(css(each("#needed .cost", "#ordered dd"))) == ["$9.00", "$11.00"]
   expect sums(tab) == ["$20.00", "$6.95", "$26.95"]
   expect tab.texts(css("#stocked h3")) == ["Soap"]
-  expect tab.texts(css(".reason")) == [
+  expect reasons(tab) == [
     "You use about 1.4 L a week, which is 5.6 L for 28 days at home. It seems to have run out. "
       + "Buying 6 packs gets you to Mar 31.",
     "You use about 175 g a week, which is 700 g for 28 days at home. "

@@ -1,8 +1,10 @@
 // Pressing "I ordered this". Today is March 1, 2027, and the next delivery is on March 29.
-import json
 import test_tabs { BrowserTab, css, open_tab, wait }
 import ./rules/calendar { date_of }
-import ./visits { join, open_with, receipt, set_terms, sums }
+import ./visits {
+  basket, cautions, correct, join, open_with, reasons, receipt, set_history, set_terms, stocks,
+  sums,
+}
 
 with test_tabs
 
@@ -18,26 +20,11 @@ fn is_empty(tab: BrowserTab) -> Bool {
   receipt(tab) == [] and sums(tab)[2] == "$0.00" and tab.is_disabled("I ordered this")
 }
 
-// Returns the basket's lines, and then its total.
-fn basket(tab: BrowserTab) -> List<Text> { receipt(tab) + [sums(tab)[2]] }
-
 // Returns each recorded order's date, and then its lines.
 fn listed(tab: BrowserTab) -> List<Text> { tab.texts(css(".record header strong, .record dt")) }
 
-fn stocks(tab: BrowserTab) -> List<Text> { tab.texts(css(".stock")) }
-
 fn uses(tab: BrowserTab, weekly: Str) -> Bool {
-  tab.texts(css(".reason"))[0].starts_with("You use about {weekly} a week")
-}
-
-fn say_left(tab: BrowserTab, product: Str, amount: Str) {
-  tab.click("Correct {product}")
-  tab.type("Left at home today", amount)
-  tab.click("Save")
-}
-
-fn set_history(tab: BrowserTab, text: Str) {
-  tab.store(:local, "orders", json.fill(`{"text": ?}`, text))
+  reasons(tab)[0].starts_with("You use about {weekly} a week")
 }
 
 fn come_back(tab: BrowserTab, days: Int) {
@@ -123,11 +110,11 @@ test "what's brought forward is recorded too" {
 
 test "the packs go on top of what I said was left, and what I say next includes them" {
   tab = open_with(coffee)
-  say_left(tab, "Coffee", "250")
+  correct(tab, "Coffee", "Left at home today", "250")
   expect receipt(tab) == ["1 × Coffee 250 g"]
   record(tab)
   expect stocks(tab) == ["500 g left, by estimate"] and is_empty(tab)
-  say_left(tab, "Coffee", "100")
+  correct(tab, "Coffee", "Left at home today", "100")
   expect stocks(tab) == ["100 g left, by your count"]
   expect basket(tab) == ["2 × Coffee 250 g", "$18.95"]
   record(tab)
@@ -184,7 +171,7 @@ test "a quantity that I set outlasts removing a recorded order, but not pasting 
   tab.click("More Coffee")
   tab.click("Remove the order of Mar 1")
   expect basket(tab) == ["1 × Coffee 250 g", "$12.95"]
-  expect tab.texts(css(".caution")) == ["This will run out before the next delivery."]
+  expect cautions(tab) == ["This will run out before the next delivery."]
 
   tab.click("Update your orders")
   tab.type("Order history", "{coffee}\n2027-02-22,Tea 50 g,1,3.00")
@@ -213,7 +200,7 @@ test "food that I've just recorded isn't said to be too old" {
   tab = open_with("2027-01-04,Milk 1 L,1,1.50\n2027-02-01,Milk 1 L,1,1.50")
   tab.type("Next delivery date", "5")
   record(tab)
-  expect tab.texts(css(".caution")) == []
+  expect cautions(tab) == []
 }
 
 test "two tabs record one basket once" {
@@ -347,7 +334,7 @@ test "recording again after the day's order is replaced makes another order" {
 test "what I said after recording includes the shop's copy of that day, but no other order" {
   tab = open_with(coffee)
   record(tab)
-  say_left(tab, "Coffee", "600")
+  correct(tab, "Coffee", "Left at home today", "600")
   set_history(tab, "{coffee}\n2027-03-01,Coffee 250 g,2,6.00")
   expect stocks(tab) == ["600 g left, by your count"]
   tab.click("Keep both")
@@ -356,7 +343,7 @@ test "what I said after recording includes the shop's copy of that day, but no o
 
 test "the shop's copy goes on top of what I said before recording" {
   tab = open_with(coffee)
-  say_left(tab, "Coffee", "100")
+  correct(tab, "Coffee", "Left at home today", "100")
   record(tab)
   set_history(tab, "{coffee}\n2027-03-01,Coffee 250 g,2,6.00")
   expect stocks(tab) == ["600 g left, by estimate"] and copies(tab).size == 1
@@ -385,7 +372,7 @@ test "my count includes the copy that's dated its day, though I recorded on an e
   tab = two_days_later()
   history = copy_of(3, items: each("2 x Coffee 250 g $12.00", "3 x Coffee 250 g $18.00"))
   if each(false, true) { set_history(tab, history) }
-  say_left(tab, "Coffee", "250")
+  correct(tab, "Coffee", "Left at home today", "250")
   set_history(tab, history)
   for _ in 0..2 {
     expect copies(tab) == ["Replaced by your pasted order of Mar 3."]
@@ -404,7 +391,7 @@ test "my count includes a copy that has the product under a joined name" {
   come_back(first, 2)
 
   tab = open_tab("/")
-  say_left(tab, "Coffee", "250")
+  correct(tab, "Coffee", "Left at home today", "250")
   set_history(tab, "{rows}\nMarch 3, 2027\n2 x House roast 250 g $12.00")
   expect copies(tab) == ["Replaced by your pasted order of Mar 3."]
   expect stocks(tab) == ["250 g left, by your count"]
@@ -416,7 +403,7 @@ test "my count includes what only the copy has, but not what I record after coun
   tab = open_with(coffee_and_soap)
   tab.click("Less Soap")
   record(tab)
-  say_left(tab, "Soap", "30")
+  correct(tab, "Soap", "Left at home today", "30")
   records_soap = each(false, true)
   if records_soap { record(tab) }
 
@@ -429,7 +416,7 @@ test "my count includes what only the copy has, but not what I record after coun
 test "an order of the count's day goes on top if I keep both, or never recorded it" {
   has_recorded = each(true, false)
   tab = two_days_later(has_recorded: has_recorded)
-  say_left(tab, "Coffee", "250")
+  correct(tab, "Coffee", "Left at home today", "250")
   set_history(tab, copy_of(3))
   if has_recorded { tab.click("Keep both") }
 
@@ -438,7 +425,7 @@ test "an order of the count's day goes on top if I keep both, or never recorded 
 
 test "a copy that's dated after my count goes on top" {
   first = two_days_later()
-  say_left(first, "Coffee", "250")
+  correct(first, "Coffee", "Left at home today", "250")
   come_back(first, 1)
   tab = open_with(copy_of(4))
   expect stocks(tab) == ["733 g left, by estimate"] and is_empty(tab)

@@ -2,7 +2,7 @@
 // orders that are four weeks apart put the next delivery on March 29.
 import json
 import test_tabs { BrowserTab, css }
-import ./visits { open_with, ordered, questions, receipt, say_it_keeps, set_terms, sums }
+import ./visits { basket, correct, open_with, ordered, questions, reasons, set_terms, stocks, sums }
 
 with test_tabs
 
@@ -78,7 +78,7 @@ test "nor is chilled food that sounds as if it keeps, before or after she's aske
 
 test "a meal is brought forward once she says that it keeps" {
   tab = open_short_of_free_delivery("Chicken tikka masala with rice")
-  say_it_keeps(tab, "Chicken tikka masala with rice", "180")
+  correct(tab, "Chicken tikka masala with rice", "Keeps for", "180")
   expect ordered(tab) == ["10 × Chicken tikka masala with rice 6 early"]
   expect sums(tab) == ["$40.00", "Free", "$40.00"]
 }
@@ -126,13 +126,12 @@ test "a count inside a name is the pack's size, and the rest still tells product
   expect tab.value("Size of Andrex Toilet Rolls") == "16 rolls"
   expect sums(tab) == ["$9.00", "$6.95", "$15.95"]
 
-  reasons = tab.texts(css(".reason"))
-  expect reasons[0].starts_with("You use about 4 rolls a week,")
+  expect reasons(tab)[0].starts_with("You use about 4 rolls a week,")
   if has_kitchen_rolls {
     expect tab.texts(css("#unknown h3")) == ["Andrex Kitchen Rolls"]
-    expect reasons[1].starts_with("Bought only once")
+    expect reasons(tab)[1].starts_with("Bought only once")
   } else {
-    expect reasons.size == 1
+    expect reasons(tab).size == 1
   }
 }
 
@@ -153,7 +152,7 @@ test "two sizes of one product are one supply" {
 
 test "rolls are counted, and not their sheets" {
   tab = open_with(two_sizes("Toilet paper 200 sheets, 24 rolls", "Toilet paper 9 rolls"))
-  expect tab.texts(css(".reason"))[0]
+  expect reasons(tab)[0]
     .starts_with("You use about 6 rolls a week, which is 24 rolls for 28 days at home.")
   expect sums(tab) == ["$9.00", "$6.95", "$15.95"]
 }
@@ -224,7 +223,7 @@ test "a free sample isn't ordered in place of the size that she pays for" {
 test "a free sample doesn't make a second purchase of what was bought once" {
   tab = open_with(emails("Coffee 500 g $9.00", "Coffee 10 g $0.00"))
   expect ordered(tab) == []
-  expect tab.texts(css(".reason")) == ["Bought only once, on Jan 4, so there's no pace to go by."]
+  expect reasons(tab) == ["Bought only once, on Jan 4, so there's no pace to go by."]
 }
 
 test "chilled food isn't brought forward once it's joined to a name that keeps" {
@@ -247,7 +246,7 @@ test "a date for returns doesn't turn one order into two" {
     "Order placed January 4, 2027\nSoap 250 g $4.00\nReturn window closed on Feb 3, 2027\nSoap 100 g $2.00"
   )
   expect ordered(tab) == []
-  expect tab.texts(css(".reason")) == ["Bought only once, on Jan 4, so there's no pace to go by."]
+  expect reasons(tab) == ["Bought only once, on Jan 4, so there's no pace to go by."]
 }
 
 test "a pack's price beside the line's total is neither the total nor part of the name" {
@@ -274,7 +273,7 @@ test "a pack holds all that its label says, and no more" {
   )
 
   tab = open_with(on_both_days("{label} $9.00"))
-  expect tab.texts(css(".reason"))[0].starts_with("You use about {pace} a week,")
+  expect reasons(tab)[0].starts_with("You use about {pace} a week,")
 }
 
 test "an email can be added below a table" {
@@ -446,7 +445,7 @@ test "two lines with Qty in one order are a product that was bought only once" {
 
   tab = open_with(email)
   expect ordered(tab) == []
-  expect tab.texts(css(".reason")) == ["Bought only once, on Feb 1, so there's no pace to go by."]
+  expect reasons(tab) == ["Bought only once, on Feb 1, so there's no pace to go by."]
   expect preview(tab) == ("Found 2 purchases of 1 product in 1 order.", [3])
 }
 
@@ -509,9 +508,6 @@ test "a line that's twice in one table, or at another price, counts twice" {
   expect preview(tab) == ("Found 4 purchases of 1 product in 3 orders.", repeats)
 }
 
-// Returns the basket's lines, and then its total.
-fn priced(tab: BrowserTab) -> List<Text> { receipt(tab) + [sums(tab)[2]] }
-
 fn open_under(heading: Str) -> BrowserTab {
   open_with("{heading}\n{coffee}\nFebruary 1, 2027\n{coffee}")
 }
@@ -526,7 +522,7 @@ test "a delivery's hour isn't its year" {
   )
 
   tab = open_under("Order placed January 4, 2027\n{slot}")
-  expect priced(tab) == ["2 × Coffee 250 g", "$18.95"]
+  expect basket(tab) == ["2 × Coffee 250 g", "$18.95"]
   tab.click("Correct Coffee")
   expect tab.texts(css(".recent b")) == ["Jan 4", "Feb 1"]
   tab.press("escape")
@@ -537,15 +533,15 @@ test "nor is a time in any form, under the date that an email was sent" {
   slot =
     each("Arriving January 5, 10:00 - 11:00", "Arriving 5 Jan 10.30am", "Delivered 5 Jan 12 noon")
   tab = open_under("Mon, 4 Jan 2027 10:15:32 +0000\n{slot}")
-  expect tab.texts(css(".reason"))[0].starts_with("You use about 125 g a week,")
-  expect priced(tab) == ["2 × Coffee 250 g", "$18.95"]
+  expect reasons(tab)[0].starts_with("You use about 125 g a week,")
+  expect basket(tab) == ["2 × Coffee 250 g", "$18.95"]
 }
 
 test "a row whose date has an hour and no year is no purchase" {
   set_time_limit(120s)
   tab = open_with("{header}\n{later_rows}\n15 Feb 10 am,Coffee 250 g,2,6.00")
-  expect tab.texts(css(".reason"))[0].starts_with("You use about 125 g a week,")
-  expect priced(tab) == ["2 × Coffee 250 g", "$18.95"]
+  expect reasons(tab)[0].starts_with("You use about 125 g a week,")
+  expect basket(tab) == ["2 × Coffee 250 g", "$18.95"]
   expect preview(tab) == ("Found 2 purchases of 1 product in 2 orders.", [4])
 }
 
@@ -559,7 +555,7 @@ test "two digits are a year if they're tied on or end the line" {
 
   tab = open_under(heading)
   tab.type("Next delivery date", "28")
-  expect priced(tab) == [line, total]
+  expect basket(tab) == [line, total]
   tab.click("Correct Coffee")
   expect tab.texts(css(".recent b")) == [day, "Feb 1"]
 }
@@ -580,20 +576,20 @@ test "a number in a name isn't taken for the count" {
   name = each("Ariel All in 1 Pods", "Tide 3 in 1 Pods", "Omega 3 Capsules")
   tab = open_rows("{name} 15 ct,2,5.00", "{name} 120 ct,1,30.00")
   expect tab.texts(css("h3")) == [name] and ordered(tab) == []
-  expect tab.texts(css(".stock")) == ["90 left, by estimate"]
+  expect stocks(tab) == ["90 left, by estimate"]
 }
 
 test "a nappy's size isn't taken for the count" {
   tab = open_rows("Nappies Size 4 x 44,4,8.00", "Nappies Size 4 x 176,1,28.00")
   expect tab.texts(css("h3")) == ["Nappies Size 4"]
-  expect priced(tab) == ["1 × Nappies Size 4 176 ct", "$34.95"]
+  expect basket(tab) == ["1 × Nappies Size 4 176 ct", "$34.95"]
 }
 
 test "two sizes of nappies are two products" {
   tab = open_rows("Nappies Size 4 x44,1,8.00", "Nappies Size 5 x39,1,8.00")
   expect tab.texts(css("#unknown h3")) == ["Nappies Size 4", "Nappies Size 5"]
     and ordered(tab) == []
-  expect tab.texts(css(".reason")).all(reason => reason.starts_with("Bought only once"))
+  expect reasons(tab).all(reason => reason.starts_with("Bought only once"))
 }
 
 test "each of a label's numbers goes to the name or to the size" {
@@ -610,18 +606,18 @@ test "each of a label's numbers goes to the name or to the size" {
 
   tab = open_rows("{label},1,5.00", "{label},1,5.00")
   expect tab.texts(css("h3")) == [name]
-  expect priced(tab) == ["1 × {name} {size}".trim(), "$11.95"]
+  expect basket(tab) == ["1 × {name} {size}".trim(), "$11.95"]
 }
 
 test "a multipack that gives its total isn't multiplied twice" {
   tab = open_rows("Coffee 250 g,2,6.00", "Coffee 500 g (2 x 250 g),1,11.00")
-  expect tab.texts(css(".stock")) == ["None left, by estimate"]
-  expect priced(tab) == ["1 × Coffee 2 × 250 g", "$17.95"]
+  expect stocks(tab) == ["None left, by estimate"]
+  expect basket(tab) == ["1 × Coffee 2 × 250 g", "$17.95"]
 }
 
 test "a multipack that gives its total is the same supply as its pieces" {
   size = each("500 g (4 x 125 g)", "500 g (125 g x 4)", "500g 4x125g")
   tab = open_rows("Yogurt {size},4,2.00", "Yogurt 125 g,16,0.60")
-  expect tab.texts(css(".reason"))[0].starts_with("You use about 500 g a week,")
-  expect priced(tab) == ["4 × Yogurt 4 × 125 g", "$14.95"]
+  expect reasons(tab)[0].starts_with("You use about 500 g a week,")
+  expect basket(tab) == ["4 × Yogurt 4 × 125 g", "$14.95"]
 }

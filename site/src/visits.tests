@@ -17,9 +17,14 @@ pub const orders = """
   2027-02-19,Soap 500 ml,1,3.00
   """
 
+// Saves a history as another tab would, without the dialog.
+pub fn set_history(tab: BrowserTab, text: Str) {
+  tab.store(:local, "orders", json.fill(`{"text": ?}`, text))
+}
+
 pub fn open_with(text: Str = orders) -> BrowserTab {
   tab = open_tab("/")
-  tab.store(:local, "orders", json.fill(`{"text": ?}`, text))
+  set_history(tab, text)
   tab
 }
 
@@ -38,6 +43,15 @@ pub fn ordered(tab: BrowserTab) -> List<Text> {
 // Returns the goods, the delivery and the total.
 pub fn sums(tab: BrowserTab) -> List<Text> { tab.texts(css("#sums dd")) }
 
+// Returns the receipt's lines, and then its total.
+pub fn basket(tab: BrowserTab) -> List<Text> { receipt(tab) + [sums(tab)[2]] }
+
+pub fn stocks(tab: BrowserTab) -> List<Text> { tab.texts(css(".stock")) }
+
+pub fn reasons(tab: BrowserTab) -> List<Text> { tab.texts(css(".reason")) }
+
+pub fn cautions(tab: BrowserTab) -> List<Text> { tab.texts(css(".caution")) }
+
 pub fn questions(tab: BrowserTab) -> List<Text> { tab.texts(css(".question p")) }
 
 pub fn set_terms(tab: BrowserTab, fee: Str, free_from: Str) {
@@ -47,15 +61,16 @@ pub fn set_terms(tab: BrowserTab, fee: Str, free_from: Str) {
   tab.click("Save the terms")
 }
 
-pub fn say_it_keeps(tab: BrowserTab, product: Str, days: Str) {
+// Types in one field of a product's dialog, and saves it.
+pub fn correct(tab: BrowserTab, product: Str, field: Str, text: Str) {
   tab.click("Correct {product}")
-  tab.type("Keeps for", days)
+  tab.type(field, text)
   tab.click("Save")
 }
 
 pub fn open_topped_up(free_from: Str) -> BrowserTab {
   tab = open_with()
-  say_it_keeps(tab, "Coffee", "90")
+  correct(tab, "Coffee", "Keeps for", "90")
   set_terms(tab, "5", free_from)
   tab.click("Bring long-lasting goods forward")
   tab
@@ -71,4 +86,12 @@ pub fn join(tab: BrowserTab, product: Str, other: Str, typed: Str? = none) {
   pick_other_name(tab, other)
   if typed is some(days) { tab.type("Keeps for", days) }
   tab.click("Save")
+}
+
+// Returns what "Keeps for" is filled in with.
+pub fn keeps_for(tab: BrowserTab, product: Str) -> Text {
+  tab.click("Correct {product}")
+  days = tab.value("Keeps for")
+  tab.click("Cancel")
+  days
 }

@@ -1,7 +1,7 @@
 import test_tabs { BoundingBox, BrowserTab, css, open_tab, role, wait }
 import ../reading/kinds
 import ../rules/calendar { date_of }
-import ../visits { open_with, ordered, sums }
+import ../visits { correct, open_with, ordered, sums }
 
 with test_tabs
 
@@ -92,9 +92,7 @@ test "two tabs keep each other's changes" {
 test "a picture stands on the day that it runs out, and is gray until the van passes it" {
   tab = open_with()
   tab.type("Next delivery date", "14")
-  tab.click("Correct Coffee")
-  tab.type("Left at home today", "350")
-  tab.click("Save")
+  correct(tab, "Coffee", "Left at home today", "350")
   expect tab.attribute(role(:img, "Out by Mar 15: Coffee"), "style") == "left: 20%;"
   expect tab.attribute(css(".handle"), "style") == "left: 20%;"
   expect tab.texts(css(".pin.later")) == ["☕", "🧼"]

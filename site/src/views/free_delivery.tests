@@ -1,5 +1,7 @@
 import test_tabs { BrowserTab, css, open_tab }
-import ../visits { open_with, open_topped_up, ordered, questions, say_it_keeps, set_terms, sums }
+import ../visits {
+  correct, open_topped_up, open_with, ordered, questions, reasons, set_terms, sums,
+}
 
 with test_tabs
 
@@ -7,7 +9,7 @@ fn shown_advice(tab: BrowserTab) -> Text { tab.texts(css("#advice")).join("") }
 
 test "the offer says what it would add, and the switch adds just that" {
   tab = open_with()
-  say_it_keeps(tab, "Coffee", "90")
+  correct(tab, "Coffee", "Keeps for", "90")
   set_terms(tab, "5", "25")
   expect sums(tab) == ["$20.00", "$5.00", "$25.00"]
   expect shown_advice(tab)
@@ -18,7 +20,7 @@ test "the offer says what it would add, and the switch adds just that" {
   expect sums(tab) == ["$31.00", "Free", "$31.00"]
   expect shown_advice(tab) == "Buying $11.00 of goods early saves the $5.00 fee."
   expect tab.attribute(css(".meter .bought"), "style") == "width: 80%;"
-  expect tab.texts(css(".reason"))[1].ends_with(
+  expect reasons(tab)[1].ends_with(
     "You need 1 pack, and buying 1 more early gets you to Apr 20. It should keep until May 30."
   )
 
@@ -101,7 +103,7 @@ test "she isn't asked if the fee can be saved without a guess about food, even f
   expect ordered(tab) == ["4 × Basmati rice", "3 × Soap 2 early"]
   expect sums(tab)[2] == "$25.00" and questions(tab) == []
 
-  say_it_keeps(tab, "Basmati rice", "180")
+  correct(tab, "Basmati rice", "Keeps for", "180")
   expect ordered(tab) == ["5 × Basmati rice 1 early", "1 × Soap"] and sums(tab)[2] == "$23.00"
 }
 

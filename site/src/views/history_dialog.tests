@@ -1,6 +1,5 @@
-import json
-import test_tabs { becomes_true, css, open_tab, role }
-import ../visits { open_with, ordered }
+import test_tabs { becomes_true, css, open_tab }
+import ../visits { open_with, ordered, set_history }
 
 with test_tabs
 
@@ -77,7 +76,7 @@ test "she is warned just when the saved orders have changed under her edit" {
   tab.type("Order history", "2027-02-25,Milk 1 L,1,1.50")
   if is_put_aside { tab.press("escape") }
 
-  tab.store(:local, "orders", json.fill(`{"text": ?}`, saved))
+  set_history(tab, saved)
   if is_put_aside { tab.click(css(".page > header button")) }
 
   expect tab.is_visible(changed_elsewhere) == (saved != visits.orders)

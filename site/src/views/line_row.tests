@@ -1,7 +1,6 @@
-import json
 import test_tabs { css, wait }
 import ../rules/calendar { date_of }
-import ../visits { open_topped_up, open_with, ordered, sums }
+import ../visits { cautions, open_topped_up, open_with, ordered, reasons, set_history, sums }
 
 with test_tabs
 
@@ -10,7 +9,7 @@ test "a quantity set by hand stays as the date moves, until she takes the sugges
   tab.click("More Coffee")
   tab.type("Next delivery date", "11")
   expect ordered(tab) == ["3 × Milk", "2 × Coffee"] and sums(tab)[0] == "$26.50"
-  expect tab.texts(css(".reason"))[1].ends_with("You chose 2 packs, which gets you to Apr 20.")
+  expect reasons(tab)[1].ends_with("You chose 2 packs, which gets you to Apr 20.")
 
   tab.click("Use the suggestion for Coffee")
   expect ordered(tab) == ["3 × Milk", "1 × Coffee"] and sums(tab)[0] == "$11.00"
@@ -37,7 +36,7 @@ test "milk that wouldn't keep can be cut to what would" {
   tab = open_with()
   tab.click("Buy just 2 of Milk")
   expect ordered(tab)[0] == "2 × Milk"
-  expect tab.texts(css(".caution")) == ["This will run out before the next delivery."]
+  expect cautions(tab) == ["This will run out before the next delivery."]
 }
 
 test "she is warned when the basket counts on milk that waits out a week away" {
@@ -75,7 +74,7 @@ test "what's set by hand lasts just until the next order, however that comes" {
 
   // Another tab adds an order for today, or for one of the coming days.
   next = "2027-03-0{days},Milk 1 L,1,1.50"
-  tab.store(:local, "orders", json.fill(`{"text": ?}`, "{visits.orders}\n{next}"))
+  set_history(tab, "{visits.orders}\n{next}")
   for _ in 1..days {
     expect ordered(tab).has("1 × Rice")
     wait(24h + 1m)
@@ -125,7 +124,7 @@ test "a pack with no size can be picked beside one that has a size" {
 
 test "a slip that makes a supply outlast all dates doesn't break the page" {
   tab = open_with("2026-10-01,Rice 1 g,1,1.00\n2027-02-01,Rice 25 kg,1,30.00")
-  expect tab.texts(css(".reason"))[0].ends_with("What's left lasts until Dec 31, 9999.")
+  expect reasons(tab)[0].ends_with("What's left lasts until Dec 31, 9999.")
   tab.click("Correct Rice")
   expect tab.texts(css(".recent li")) == ["Oct 1: 1 × 1 g", "Feb 1: 1 × 25 kg"]
 }

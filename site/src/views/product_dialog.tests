@@ -1,18 +1,10 @@
-import json
 import test_tabs { BrowserTab, css, open_tab, role, wait }
 import ../visits {
-  join, open_topped_up, open_with, ordered, pick_other_name, say_it_keeps, set_terms, sums,
+  basket, cautions, correct, join, keeps_for, open_topped_up, open_with, ordered, pick_other_name,
+  set_history, set_terms, stocks,
 }
 
 with test_tabs
-
-fn correct(tab: BrowserTab, product: Str, field: Str, text: Str) {
-  tab.click("Correct {product}")
-  tab.type(field, text)
-  tab.click("Save")
-}
-
-fn stocks(tab: BrowserTab) -> List<Text> { tab.texts(css(".stock")) }
 
 test "a count replaces the estimate, runs down by the day, and can be forgotten" {
   tab = open_with()
@@ -122,10 +114,10 @@ test "she is told if the name that she joins makes her count unusable" {
   pick_other_name(tab, "Brew")
   tab.type("Left at home today", "5")
   tab.click("Save")
-  expect tab.texts(css(".caution")) == [unused_count]
+  expect cautions(tab) == [unused_count]
 
   correct(tab, "Tea", "Left at home today", "400")
-  expect tab.texts(css(".caution")) == [] and stocks(tab) == ["400 bags left, by your count"]
+  expect cautions(tab) == [] and stocks(tab) == ["400 bags left, by your count"]
 }
 
 test "she is told that joining a name will clear her count" {
@@ -145,7 +137,7 @@ test "after an order in any unit, her count is either used or pointed out" {
   orders = "2027-01-04,Tea {counted_in},3.00\n2027-02-01,Tea {counted_in},3.00"
   tab = open_with(orders)
   correct(tab, "Tea", "Left at home today", "5")
-  tab.store(:local, "orders", json.fill(`{"text": ?}`, "{orders}\n2027-02-15,Tea {next},3.00"))
+  set_history(tab, "{orders}\n2027-02-15,Tea {next},3.00")
   expect stocks(tab)[0].ends_with("by your count") != tab.is_visible(unused_count)
 }
 
@@ -172,7 +164,7 @@ test "a count in sheets isn't taken for rolls" {
   orders = "2027-01-04,Wrap 100 sheets,3.00\n2027-02-01,Wrap 100 sheets,3.00"
   tab = open_with(orders)
   correct(tab, "Wrap", "Left at home today", "150")
-  tab.store(:local, "orders", json.fill(`{"text": ?}`, "{orders}\n2027-02-15,Wrap 2 rolls,3.00"))
+  set_history(tab, "{orders}\n2027-02-15,Wrap 2 rolls,3.00")
   expect stocks(tab) == ["1.3 rolls left, by estimate"] and tab.is_visible(unused_count)
 }
 
@@ -183,7 +175,7 @@ test "a count is used after her orders change, unless that mixes up sheets and r
   orders = "2027-01-04,Wrap 4 {counted_in},3.00\n2027-02-01,Wrap 4 {counted_in},3.00"
   tab = open_with(orders)
   correct(tab, "Wrap", "Left at home today", "5")
-  tab.store(:local, "orders", json.fill(`{"text": ?}`, orders.replace(counted_in, next)))
+  set_history(tab, orders.replace(counted_in, next))
 
   is_used = counted_in == next or counted_in == "ct" or next == "ct"
   expect stocks(tab)[0].ends_with("by your count") == is_used
@@ -209,17 +201,14 @@ const milks = """
   2027-01-04,UHT milk 1 L,1,1.50
   """
 
-// Returns the basket's lines, and then its total.
-fn basket(tab: BrowserTab) -> List<Text> { ordered(tab) + [sums(tab)[2]] }
-
 // One liter lasts until the van, and it takes eight to earn free delivery.
 fn open_milks() -> BrowserTab {
   tab = open_with(milks)
   tab.type("Next delivery date", "7")
   set_terms(tab, "6.95", "12")
   tab.click("Bring long-lasting goods forward")
-  say_it_keeps(tab, "UHT milk", "180")
-  expect basket(tab) == ["1 × Milk", "$8.45"]
+  correct(tab, "UHT milk", "Keeps for", "180")
+  expect basket(tab) == ["1 × Milk 1 L", "$8.45"]
   tab
 }
 
@@ -231,13 +220,6 @@ fn part(tab: BrowserTab, product: Str, typed: Str? = none) {
   tab.click("Save")
 }
 
-fn keeps_for(tab: BrowserTab, product: Str) -> Text {
-  tab.click("Correct {product}")
-  days = tab.value("Keeps for")
-  tab.click("Cancel")
-  days
-}
-
 fn both_keep_for(tab: BrowserTab) -> List<Text> {
   [keeps_for(tab, "Milk"), keeps_for(tab, "UHT milk")]
 }
@@ -246,10 +228,10 @@ test "undoing a join doesn't stock up on fresh milk" {
   set_time_limit(120s)
   tab = open_milks()
   join(tab, "Milk", "UHT milk")
-  expect basket(tab) == ["8 × Milk 6 early", "$12.00"]
+  expect basket(tab) == ["8 × Milk 1 L 6 early", "$12.00"]
   tab.reload()
   part(tab, "Milk")
-  expect basket(tab) == ["1 × Milk", "$8.45"] and both_keep_for(tab) == ["", "180"]
+  expect basket(tab) == ["1 × Milk 1 L", "$8.45"] and both_keep_for(tab) == ["", "180"]
 }
 
 type Step = joining | joined | parting
@@ -259,37 +241,37 @@ test "a number that she types while names are joined, or as she joins or parts t
   tab = open_milks()
   when = each(Step.joining, :joined, :parting)
   join(tab, "Milk", "UHT milk", typed: if when == :joining { "90" } else { none })
-  if when == :joined { say_it_keeps(tab, "Milk", "90") }
+  if when == :joined { correct(tab, "Milk", "Keeps for", "90") }
   part(tab, "Milk", typed: if when == :parting { "90" } else { none })
-  expect basket(tab) == ["8 × Milk 7 early", "$12.00"] and both_keep_for(tab) == ["90", "180"]
+  expect basket(tab) == ["8 × Milk 1 L 7 early", "$12.00"] and both_keep_for(tab) == ["90", "180"]
 }
 
 test "the product that's left gets back its longer shelf life" {
   set_time_limit(120s)
   tab = open_milks()
-  say_it_keeps(tab, "Milk", "7")
+  correct(tab, "Milk", "Keeps for", "7")
   join(tab, "UHT milk", "Milk")
   expect keeps_for(tab, "UHT milk") == "7"
   part(tab, "UHT milk")
-  expect basket(tab) == ["1 × Milk", "$8.45"] and both_keep_for(tab) == ["7", "180"]
+  expect basket(tab) == ["1 × Milk 1 L", "$8.45"] and both_keep_for(tab) == ["7", "180"]
 }
 
 test "one save can take a name off and join another" {
   set_time_limit(120s)
   tab = open_with("{milks}\n2027-01-04,Raw milk 1 L,1,1.50")
-  say_it_keeps(tab, "UHT milk", "180")
-  say_it_keeps(tab, "Raw milk", "5")
+  correct(tab, "UHT milk", "Keeps for", "180")
+  correct(tab, "Raw milk", "Keeps for", "5")
   join(tab, "Milk", "UHT milk")
 
   tab.click("Correct Milk")
   tab.click(css(".chip-remove"))
   pick_other_name(tab, "Raw milk")
   tab.click("Save")
-  expect both_keep_for(tab) == ["5", "180"] and basket(tab) == ["5 × Milk", "$14.45"]
+  expect both_keep_for(tab) == ["5", "180"] and basket(tab) == ["5 × Milk 1 L", "$14.45"]
 
   part(tab, "Milk")
   expect keeps_for(tab, "Milk") == "" and keeps_for(tab, "Raw milk") == "5"
-  expect basket(tab) == ["4 × Milk", "$12.95"]
+  expect basket(tab) == ["4 × Milk 1 L", "$12.95"]
 }
 
 test "a shelf life that an earlier version saved for joined names stands" {
@@ -311,15 +293,15 @@ test "leaving the field as it's filled in isn't typing, even if another tab has 
   part(open_tab("/"), "Milk")
   tab.click(css(".chip-remove"))
   tab.click("Save")
-  expect basket(tab) == ["1 × Milk", "$8.45"] and both_keep_for(tab) == ["", "180"]
+  expect basket(tab) == ["1 × Milk 1 L", "$8.45"] and both_keep_for(tab) == ["", "180"]
 }
 
 test "joining and parting keeps the shelf life of a joined name that has left the history" {
   set_time_limit(120s)
   tab = open_with("{milks}\n2026-12-07,Raw milk 1 L,4,1.50")
-  say_it_keeps(tab, "Raw milk", "5")
+  correct(tab, "Raw milk", "Keeps for", "5")
   join(tab, "Milk", "Raw milk")
-  tab.store(:local, "orders", json.fill(`{"text": ?}`, milks))
+  set_history(tab, milks)
   join(tab, "Milk", "UHT milk")
   expect keeps_for(tab, "Milk") == "5"
   part(tab, "Milk")

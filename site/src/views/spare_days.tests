@@ -1,6 +1,6 @@
 // Today is March 1, 2027, and the next delivery is on March 29.
 import test_tabs { BrowserTab, css, open_tab, role }
-import ../visits { open_with, receipt, say_it_keeps, set_terms, sums }
+import ../visits { basket, cautions, correct, open_with, reasons, receipt, set_terms, stocks }
 
 with test_tabs
 
@@ -18,11 +18,6 @@ fn open_with_spare(days: Str, history: Str = soap) -> BrowserTab {
   tab
 }
 
-// Returns the basket's lines, and then its total.
-fn basket(tab: BrowserTab) -> List<Text> { receipt(tab) + [sums(tab)[2]] }
-
-fn reason(tab: BrowserTab) -> Text { tab.texts(css(".reason"))[0] }
-
 test "spare days add packs, move neither the van nor the pace, and are kept" {
   tab = open_with(soap)
   expect tab.value("Spare days") == "0" and basket(tab) == ["4 × Soap 400 g", "$22.95"]
@@ -38,7 +33,7 @@ test "spare days add packs, move neither the van nor the pace, and are kept" {
     tab.reload()
     expect basket(tab) == [line, total] and tab.value("Spare days") == days
     expect tab.texts(css("#until, #span")) == ["Monday, Mar 29", "28 days"]
-    expect reason(tab)
+    expect reasons(tab)[0]
       .starts_with("You use about 400 g a week, which is 1.6 kg for 28 days at home.")
   }
 }
@@ -56,19 +51,17 @@ test "what the needed packs have over counts first, and a quantity that I set st
 
 test "a spare pack goes in though nothing else is needed, and is copied and recorded" {
   tab = open_with(soap)
-  tab.click("Correct Soap")
-  tab.type("Left at home today", "1600")
-  tab.click("Save")
+  correct(tab, "Soap", "Left at home today", "1600")
   expect basket(tab) == ["$0.00"]
 
   set_spare_days(tab, "3")
   expect basket(tab) == ["1 × Soap 400 g 1 spare", "$10.95"]
-  expect reason(tab).contains("Mar 29. Buying 1 pack for your 3 spare days gets you to Apr 5.")
+  expect reasons(tab)[0].contains("Mar 29. Buying 1 pack for your 3 spare days gets you to Apr 5.")
   tab.click("Copy shopping list")
   expect tab.copied() == "1 × Soap 400 g"
 
   tab.click("I ordered this")
-  expect tab.texts(css(".stock")) == ["2 kg left, by estimate"]
+  expect stocks(tab) == ["2 kg left, by estimate"]
   expect basket(tab) == ["$0.00"] and tab.value("Spare days") == "3"
 }
 
@@ -101,7 +94,7 @@ test "a line can have needed, spare and early packs around a week away" {
   tab.click("Away in the week of Mar 8")
   set_terms(tab, "6.95", "40")
   tab.click("Bring long-lasting goods forward")
-  expect reason(tab).contains("You need 3 packs,")
+  expect reasons(tab)[0].contains("You need 3 packs,")
   expect basket(tab) == ["10 × Soap 400 g 1 spare 6 early", "$40.00"]
   expect tab.texts(css(".line .badge")) == ["1 spare", "6 brought forward"]
 }
@@ -109,14 +102,14 @@ test "a line can have needed, spare and early packs around a week away" {
 test "a line explains its spare packs" {
   tab = open_with_spare("1")
   expect tab.texts(css(".line .badge")) == ["1 spare"]
-  expect reason(tab).ends_with(
+  expect reasons(tab)[0].ends_with(
     "You need 4 packs, and buying 1 more for your 1 spare day gets you to Apr 5. It should keep until Feb 28, 2029."
   )
 
   tab.click("Bring long-lasting goods forward")
   set_terms(tab, "6.95", "40")
   expect tab.texts(css(".line .badge")) == ["1 spare", "5 brought forward"]
-  expect reason(tab).contains(
+  expect reasons(tab)[0].contains(
     "You need 4 packs, and buying 1 more for your 1 spare day and 5 more early gets you to May 10."
   )
 }
@@ -128,8 +121,6 @@ test "a line keeps its size, though a larger one would now cost less" {
   set_spare_days(tab, "7")
   expect basket(tab) == one_spare
 }
-
-fn cautions(tab: BrowserTab) -> List<Text> { tab.texts(css(".caution")) }
 
 const short = "This won't last all your spare days."
 
@@ -150,12 +141,12 @@ test "food and unfamiliar goods get no spare packs until I say how long they kee
 test "I get only the spare packs that I'd finish in time, and am told so" {
   tab = open_with_spare("14")
   for (keeps, line) in [("34", "4 × Soap 400 g"), ("35", "5 × Soap 400 g 1 spare")] {
-    say_it_keeps(tab, "Soap", keeps)
+    correct(tab, "Soap", "Keeps for", keeps)
     expect receipt(tab) == [line]
     expect cautions(tab) == ["{short} Another pack might expire before you use it."]
   }
 
-  say_it_keeps(tab, "Soap", "42")
+  correct(tab, "Soap", "Keeps for", "42")
   expect receipt(tab) == ["6 × Soap 400 g 2 spare"] and cautions(tab) == []
   tab.click("Away in the week of Apr 5")
   expect receipt(tab) == ["5 × Soap 400 g 1 spare"]
@@ -165,7 +156,7 @@ test "I get only the spare packs that I'd finish in time, and am told so" {
 
 test "recording empties the basket, even if a smaller size would have kept" {
   tab = open_with_spare("7", history: "2027-01-04,Soap 2 kg,1,9.00\n2027-02-01,Soap 400 g,5,4.00")
-  say_it_keeps(tab, "Soap", "45")
+  correct(tab, "Soap", "Keeps for", "45")
   expect receipt(tab) == ["1 × Soap 2 kg"]
   tab.click("I ordered this")
   expect basket(tab) == ["$0.00"]
