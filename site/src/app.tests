@@ -1,6 +1,8 @@
 import test_tabs { css, open_tab }
 import ./rules/calendar { date_of }
-import ./visits { open_topped_up, open_with, ordered, reasons, receipt, stocks, sums }
+import ./visits {
+  emails, on_both_days, open_topped_up, open_with, ordered, reasons, receipt, stocks, sums,
+}
 
 with test_tabs
 
@@ -67,6 +69,18 @@ test "a single order makes an empty basket, with no fee" {
   tab = open_with("Jan 5, 2026\n2 x Coffee 250 g £12.00\nCoffee 1 kg £20.00")
   expect tab.texts(css("#unknown h3")) == ["Coffee"]
   expect sums(tab) == ["£0.00", "£0.00", "£0.00"]
+}
+
+test "a free sample isn't ordered in place of the size that she pays for" {
+  tab = open_with("{on_both_days("Coffee 500 g $9.00")}\nCoffee 10 g $0.00")
+  expect ordered(tab) == ["1 × Coffee"]
+  expect sums(tab) == ["$9.00", "$6.95", "$15.95"]
+}
+
+test "a free sample doesn't make a second purchase of what was bought once" {
+  tab = open_with(emails("Coffee 500 g $9.00", "Coffee 10 g $0.00"))
+  expect ordered(tab) == []
+  expect reasons(tab) == ["Bought only once, on Jan 4, so there's no pace to go by."]
 }
 
 test "the page and its dialogs fit a phone, even with a long name" {

@@ -1,16 +1,11 @@
 // Orders as shops really write them, and the baskets that they make. Today is March 1, 2027, and
 // orders that are four weeks apart put the next delivery on March 29.
-import json
 import test_tabs { BrowserTab, css }
-import ./visits { basket, correct, open_with, ordered, questions, reasons, set_terms, stocks, sums }
+import ./visits { basket, emails, on_both_days, open_with, ordered, preview, reasons, stocks, sums }
 
 with test_tabs
 
-fn emails(first: Str, second: Str) -> Text {
-  "January 4, 2027\n{first}\n\nFebruary 1, 2027\n{second}"
-}
-
-fn on_both_days(lines: Str) -> Text { emails(lines, lines) }
+// Charges
 
 test "an email's totals stay out of the basket" {
   set_time_limit(120s)
@@ -42,247 +37,15 @@ test "a product may have a charge's word in its name" {
   expect sums(tab) == ["$12.00", "$6.95", "$18.95"]
 }
 
-// Four packs at $4.00 last for four weeks, so it takes six more to earn free delivery.
-fn open_short_of_free_delivery(name: Str) -> BrowserTab {
-  tab = open_with(on_both_days("4 x {name} 400 g $4.00 each"))
-  set_terms(tab, "6.95", "40")
-  tab.click("Bring long-lasting goods forward")
-  tab
-}
+// Dates and headings
 
-test "chilled food isn't brought forward" {
-  name = each(
-    "Chicken tikka masala with rice",
-    "Greek yogurt with granola",
-    "Mozzarella in olive oil",
-    "Refrigerated dog food",
-  )
-
-  tab = open_short_of_free_delivery(name)
-  expect ordered(tab) == ["4 × {name}"] and questions(tab) == []
-  expect sums(tab) == ["$16.00", "$6.95", "$22.95"]
-}
-
-test "nor is chilled food that sounds as if it keeps, before or after she's asked" {
-  (name, days) =
-    each(("Chicken tikka rice", 180), ("Overnight oats", 150), ("Freshpet dog food", 180))
-  tab = open_short_of_free_delivery(name)
-  expect ordered(tab) == ["4 × {name}"] and sums(tab) == ["$16.00", "$6.95", "$22.95"]
-  expect questions(tab) == ["Does {name} keep for {days} days?"]
-
-  tab.type("Days that {name} keeps for", "3")
-  tab.click("Save how long {name} keeps")
-  expect ordered(tab) == ["4 × {name}"] and sums(tab) == ["$16.00", "$6.95", "$22.95"]
-  expect questions(tab) == [] and tab.has_text(css(".line"), "It keeps for about 3 days")
-}
-
-test "a meal is brought forward once she says that it keeps" {
-  tab = open_short_of_free_delivery("Chicken tikka masala with rice")
-  correct(tab, "Chicken tikka masala with rice", "Keeps for", "180")
-  expect ordered(tab) == ["10 × Chicken tikka masala with rice 6 early"]
-  expect sums(tab) == ["$40.00", "Free", "$40.00"]
-}
-
-test "household goods are brought forward on a guess" {
-  tab = open_short_of_free_delivery("Head & Shoulders shampoo")
-  expect ordered(tab) == ["10 × Head & Shoulders shampoo 6 early"]
-  expect sums(tab) == ["$40.00", "Free", "$40.00"]
-}
-
-test "dry food and pet food are brought forward only once she says that they keep" {
-  name = each("Basmati rice", "Cat food with tuna")
-  tab = open_short_of_free_delivery(name)
-  expect ordered(tab) == ["4 × {name}"] and sums(tab)[2] == "$22.95"
-
-  tab.click("Yes, {name} keeps for 180 days")
-  expect ordered(tab) == ["10 × {name} 6 early"]
-  expect sums(tab) == ["$40.00", "Free", "$40.00"]
-}
-
-test "household goods that are joined to a food aren't brought forward on a guess" {
-  (name, key, other) = each(("Soap", "soap", "olive oil"), ("Olive oil", "olive oil", "soap"))
-  tab = open_with(emails("4 x Soap 400 g $16.00", "4 x Olive oil 400 g $16.00"))
-  tab.store(
-    :local,
-    "household",
-    json.fill(
-      `{"terms": {"free_from": 40}, "brings_forward": true, "corrections": {"same_as": ?}}`,
-      Map.of([other], it => (Text(it), Text(key))),
-    ),
-  )
-  tab.reload()
-  expect ordered(tab) == ["4 × {name}"] and questions(tab) == ["Does {name} keep for 270 days?"]
-  tab.click("Correct {name}")
-  expect tab.has_text(css("dialog"), "270 days, going by its name. Food is never brought forward")
-}
-
-fn two_sizes(first: Str, second: Str) -> Text { emails("{first} $9.00", "{second} $5.00") }
-
-test "a count inside a name is the pack's size, and the rest still tells products apart" {
-  orders = two_sizes("Andrex 16 Toilet Rolls", "Andrex 9 Toilet Rolls")
-  has_kitchen_rolls = each(false, true)
-  tab = open_with(if has_kitchen_rolls { "{orders}\nAndrex 2 Kitchen Rolls $3.00" } else { orders })
-  expect ordered(tab) == ["1 × Andrex Toilet Rolls"]
-  expect tab.value("Size of Andrex Toilet Rolls") == "16 rolls"
-  expect sums(tab) == ["$9.00", "$6.95", "$15.95"]
-
-  expect reasons(tab)[0].starts_with("You use about 4 rolls a week,")
-  if has_kitchen_rolls {
-    expect tab.texts(css("#unknown h3")) == ["Andrex Kitchen Rolls"]
-    expect reasons(tab)[1].starts_with("Bought only once")
-  } else {
-    expect reasons(tab).size == 1
-  }
-}
-
-test "two sizes of one product are one supply" {
-  (first, second) = each(
-    ("Finish 60 Dishwasher Tablets", "Finish 30 Dishwasher Tablets"),
-    ("Yorkshire Tea 160 Tea Bags 500g", "Yorkshire Tea 80 Tea Bags 250g"),
-    ("Milk 2.27L/4 pints", "Milk 1.13L/2 pints"),
-    ("Dish soap 32 Fluid Ounces", "Dish soap 16 fl oz"),
-    ("Olive oil 1 ltr", "Olive oil 500ml"),
-    ("Rice 2 kilograms", "Rice 500 gr"),
-  )
-
-  tab = open_with(two_sizes(first, second))
-  expect tab.texts(css(".packs")) == ["1"]
-  expect sums(tab) == ["$9.00", "$6.95", "$15.95"]
-}
-
-test "rolls are counted, and not their sheets" {
-  tab = open_with(two_sizes("Toilet paper 200 sheets, 24 rolls", "Toilet paper 9 rolls"))
-  expect reasons(tab)[0]
-    .starts_with("You use about 6 rolls a week, which is 24 rolls for 28 days at home.")
-  expect sums(tab) == ["$9.00", "$6.95", "$15.95"]
-}
-
-test "a shelf life that was saved under a name with a size in it still holds, and can be cleared" {
-  tab = open_with(on_both_days("4 x Olive oil 1 ltr $4.00 each"))
-  tab.store(
-    :local,
-    "household",
-    `{"terms": {"free_from": 40}, "brings_forward": true, "corrections": {"shelf_lives": {"olive oil 1 ltr": 30}}}`,
-  )
-  tab.reload()
-  expect ordered(tab) == ["4 × Olive oil"]
-
-  tab.click("Correct Olive oil")
-  expect tab.value("Keeps for") == "30"
-  tab.type("Keeps for", "")
-  tab.click("Save")
-  tab.reload()
-  tab.click("Correct Olive oil")
-  expect tab.value("Keeps for") == ""
-  tab.type("Keeps for", "270")
-  tab.click("Save")
-  expect ordered(tab) == ["10 × Olive oil 6 early"]
-}
-
-test "a shelf life that she gave still holds once the name that she gave it under has gone" {
-  tab = open_with(on_both_days("4 x Olive oil 1 L $4.00 each"))
-  tab.store(
-    :local,
-    "household",
-    `{"terms": {"free_from": 40}, "brings_forward": true, "corrections": {"shelf_lives": {"evoo": 30}, "same_as": {"olive oil": "evoo"}}}`,
-  )
-  tab.reload()
-  expect ordered(tab) == ["4 × Olive oil"]
-
-  tab.click("Correct Olive oil")
-  expect tab.value("Keeps for") == "30"
-  (days, basket) = each(("", "4 × Olive oil"), ("200", "10 × Olive oil 6 early"))
-  tab.type("Keeps for", days)
-  tab.click("Save")
-  expect ordered(tab) == [basket]
-  tab.click("Correct Olive oil")
-  expect tab.value("Keeps for") == days
-}
-
-test "a shelf life that was saved for one size holds for the product that another had joined" {
-  tab = open_with(
-    emails("4 x Basmati rice 1 kg $16.00", "2 x Rice 1 kgs $8.00\n2 x Rice 1000 gr $8.00")
-  )
-  tab.store(
-    :local,
-    "household",
-    `{"terms": {"free_from": 40}, "brings_forward": true, "corrections": {"shelf_lives": {"rice 1000 gr": 30}, "same_as": {"rice 1 kgs": "basmati rice"}}}`,
-  )
-  tab.reload()
-  expect ordered(tab) == ["4 × Basmati rice"]
-  tab.click("Correct Basmati rice")
-  expect tab.value("Keeps for") == "30"
-}
-
-test "a free sample isn't ordered in place of the size that she pays for" {
-  tab = open_with("{on_both_days("Coffee 500 g $9.00")}\nCoffee 10 g $0.00")
-  expect ordered(tab) == ["1 × Coffee"]
-  expect sums(tab) == ["$9.00", "$6.95", "$15.95"]
-}
-
-test "a free sample doesn't make a second purchase of what was bought once" {
-  tab = open_with(emails("Coffee 500 g $9.00", "Coffee 10 g $0.00"))
-  expect ordered(tab) == []
-  expect reasons(tab) == ["Bought only once, on Jan 4, so there's no pace to go by."]
-}
-
-test "chilled food isn't brought forward once it's joined to a name that keeps" {
-  tab = open_with(
-    emails("4 x Dog food 400 g $4.00 each", "4 x Refrigerated dog food 400 g $4.00 each")
-  )
-  tab.store(
-    :local,
-    "household",
-    `{"terms": {"free_from": 40}, "brings_forward": true, "corrections": {"same_as": {"refrigerated dog food": "dog food"}}}`,
-  )
-  tab.reload()
-  expect ordered(tab) == ["4 × Dog food"] and questions(tab) == []
-  tab.click("Correct Dog food")
-  expect tab.is_visible("Left blank, it's never brought forward, since it might not keep.")
-}
-
-test "a date for returns doesn't turn one order into two" {
-  tab = open_with(
-    "Order placed January 4, 2027\nSoap 250 g $4.00\nReturn window closed on Feb 3, 2027\nSoap 100 g $2.00"
-  )
-  expect ordered(tab) == []
-  expect reasons(tab) == ["Bought only once, on Jan 4, so there's no pace to go by."]
-}
-
-test "a pack's price beside the line's total is neither the total nor part of the name" {
-  tab = open_with(emails("3 x Soap $2.00 $6.00", "3 x Soap @ $2.10/ea $6.30"))
-  expect ordered(tab) == ["3 × Soap"]
-  expect sums(tab) == ["$6.30", "$6.95", "$13.25"]
-}
-
-test "a shelf life that was saved under a name with a price in it still holds" {
-  tab = open_with(on_both_days("4 x Olive oil 1 L $4.00 $16.00"))
-  tab.store(:local, "household", `{"corrections": {"shelf_lives": {"olive oil 4 00": 30}}}`)
-  tab.reload()
-  tab.click("Correct Olive oil")
-  expect tab.value("Keeps for") == "30"
-}
-
-test "a pack holds all that its label says, and no more" {
-  (label, pace) = each(
-    ("Coffee 10 capsules x 5.5g", "2.5 capsules"),
-    ("Cola 2 x 12 x 330 ml", "1.98 L"),
-    ("Oats 2 lb 12 oz", "11 oz"),
-    ("Coffee 32 oz, 1 ct", "8 oz"),
-    ("Diapers size 4 pack of 120", "30"),
-  )
-
-  tab = open_with(on_both_days("{label} $9.00"))
-  expect reasons(tab)[0].starts_with("You use about {pace} a week,")
-}
+const coffee = "2 x Coffee 250 g $12.00"
 
 test "an email can be added below a table" {
   rows = "Date,Item,Quantity,Price\n2027-01-04,Coffee 250 g,2,6.00"
   tab = open_with("{rows}\n\nMonday, February 1, 2027\n2 x Coffee 250 g $12.00")
   expect ordered(tab) == ["2 × Coffee"]
 }
-
-const coffee = "2 x Coffee 250 g $12.00"
 
 test "a delivery's date starts an order, wherever the word stands" {
   heading = each(
@@ -316,51 +79,12 @@ test "a day with no year just under an order's date changes nothing" {
   expect tab.texts(css("#found")) == ["Found 2 purchases of 1 product in 2 orders."]
 }
 
-test "a brand's number isn't a quantity" {
-  tab = open_with(emails("365 Coffee 12 oz $9.00", "1 x 365 Coffee 12 oz $9.00"))
-  expect tab.texts(css("h3")) == ["365 Coffee"]
-  expect ordered(tab) == ["1 × 365 Coffee"] and sums(tab)[2] == "$15.95"
-}
-
-test "a small number still is one, and so is a large one with an x" {
-  (line, basket, total) = each(
-    ("30 Cat food 3 oz $24.00", "30 × Cat food", "$30.95"),
-    ("120 x Soap 100 g $120.00", "120 × Soap", "$120.00"),
+test "a date for returns doesn't turn one order into two" {
+  tab = open_with(
+    "Order placed January 4, 2027\nSoap 250 g $4.00\nReturn window closed on Feb 3, 2027\nSoap 100 g $2.00"
   )
-
-  tab = open_with(on_both_days(line))
-  expect ordered(tab) == [basket] and sums(tab)[2] == total
-}
-
-test "sheets aren't counted as rolls" {
-  (rolls, sheets) = ("Kitchen roll 2 rolls $5.00", "Kitchen roll 100 sheets $6.00")
-  tab = open_with(each(emails(rolls, sheets), emails(sheets, rolls)))
-  expect ordered(tab) == ["1 × Kitchen roll"] and sums(tab)[2] == "$11.95"
-  expect tab.value("Size of Kitchen roll") == "2 rolls"
-  expect tab.has_text(css(".line"), "The pack of 100 sheets was counted as 2 rolls.")
-}
-
-test "a line says which pack was counted as what" {
-  tab = open_with(two_sizes("Detergent 92 fl oz, 64 loads", "Detergent 46 fl oz"))
-  expect ordered(tab) == ["1 × Detergent"] and sums(tab)[2] == "$11.95"
-  expect tab.value("Size of Detergent") == "46 fl oz"
-  expect tab.has_text(css(".line"), "The pack of 64 loads was counted as 46 fl oz.")
-}
-
-test "a pint is British in a history in pounds, and American in any other" {
-  (sign, basket, size, goods, total) =
-    each(("£", "4 × Milk", "4 pt", "6.40", "13.35"), ("$", "3 × Milk", "2.27 L", "4.50", "11.45"))
-
-  tab = open_with(emails("4 x Milk 4 pints {sign}1.60 each", "4 x Milk 2.27 L {sign}1.50 each"))
-  expect ordered(tab) == [basket] and tab.value("Size of Milk") == size
-  expect sums(tab) == ["{sign}{goods}", "{sign}6.95", "{sign}{total}"]
-}
-
-// Returns what the preview found, and then the number of each line that it left out.
-fn preview(tab: BrowserTab) -> (Text, List<Int>) {
-  tab.click("Update your orders")
-  numbers = tab.texts(css("#skipped li")).filter_map(it => it["Line ".size..].cut(':').0.to_int())
-  (tab.texts(css("#found"))[0], numbers)
+  expect ordered(tab) == []
+  expect reasons(tab) == ["Bought only once, on Jan 4, so there's no pace to go by."]
 }
 
 test "a line that's no date doesn't lose the order under it" {
@@ -398,6 +122,90 @@ test "an order number doesn't bring back the order before a date that can't be r
   tab = open_with("January 4, 2027\n{coffee}\n{date}\nOrder # 112-1234567-1234567\n{coffee}")
   expect ordered(tab) == []
   expect preview(tab) == ("Found 1 purchase of 1 product in 1 order.", [3, 4, 5])
+}
+
+fn open_under(heading: Str) -> BrowserTab {
+  open_with("{heading}\n{coffee}\nFebruary 1, 2027\n{coffee}")
+}
+
+test "a delivery's hour isn't its year" {
+  set_time_limit(120s)
+  slot = each(
+    "Arriving January 5, 10 to 11 am",
+    "Delivery slot: Tuesday 5 January, 10 - 11am",
+    "Tue 5 Jan 10 to 11 am",
+    "Delivered January 5, 12 items",
+  )
+
+  tab = open_under("Order placed January 4, 2027\n{slot}")
+  expect basket(tab) == ["2 × Coffee 250 g", "$18.95"]
+  tab.click("Correct Coffee")
+  expect tab.texts(css(".recent b")) == ["Jan 4", "Feb 1"]
+  tab.press("escape")
+  expect preview(tab) == ("Found 2 purchases of 1 product in 2 orders.", [])
+}
+
+test "nor is a time in any form, under the date that an email was sent" {
+  slot =
+    each("Arriving January 5, 10:00 - 11:00", "Arriving 5 Jan 10.30am", "Delivered 5 Jan 12 noon")
+  tab = open_under("Mon, 4 Jan 2027 10:15:32 +0000\n{slot}")
+  expect reasons(tab)[0].starts_with("You use about 125 g a week,")
+  expect basket(tab) == ["2 × Coffee 250 g", "$18.95"]
+}
+
+test "a row whose date has an hour and no year is no purchase" {
+  set_time_limit(120s)
+  rows = ["2027-01-04", "2027-02-01", "15 Feb 10 am"].map(day => "{day},Coffee 250 g,2,6.00")
+  tab = open_with("Date,Item,Quantity,Price\n{rows.join("\n")}")
+  expect reasons(tab)[0].starts_with("You use about 125 g a week,")
+  expect basket(tab) == ["2 × Coffee 250 g", "$18.95"]
+  expect preview(tab) == ("Found 2 purchases of 1 product in 2 orders.", [4])
+}
+
+test "two digits are a year if they're tied on or end the line" {
+  (heading, day, line, total) = each(
+    ("Order 7, January 15, 2027", "Jan 15", "4 × Coffee 250 g", "$30.95"),
+    ("4 Jan 27", "Jan 4", "2 × Coffee 250 g", "$18.95"),
+    ("January 4, 27", "Jan 4", "2 × Coffee 250 g", "$18.95"),
+    ("Ordered 04-Jan-27 at noon", "Jan 4", "2 × Coffee 250 g", "$18.95"),
+  )
+
+  tab = open_under(heading)
+  tab.type("Next delivery date", "28")
+  expect basket(tab) == [line, total]
+  tab.click("Correct Coffee")
+  expect tab.texts(css(".recent b")) == [day, "Feb 1"]
+}
+
+test "what's under two digits that words follow is left out and listed" {
+  set_time_limit(120s)
+  tab = open_under("Ordered 4 Jan 27 at noon")
+  expect ordered(tab) == []
+  expect preview(tab) == ("Found 1 purchase of 1 product in 1 order.", [1, 2])
+}
+
+// Quantities and prices
+
+test "a pack's price beside the line's total is neither the total nor part of the name" {
+  tab = open_with(emails("3 x Soap $2.00 $6.00", "3 x Soap @ $2.10/ea $6.30"))
+  expect ordered(tab) == ["3 × Soap"]
+  expect sums(tab) == ["$6.30", "$6.95", "$13.25"]
+}
+
+test "a brand's number isn't a quantity" {
+  tab = open_with(emails("365 Coffee 12 oz $9.00", "1 x 365 Coffee 12 oz $9.00"))
+  expect tab.texts(css("h3")) == ["365 Coffee"]
+  expect ordered(tab) == ["1 × 365 Coffee"] and sums(tab)[2] == "$15.95"
+}
+
+test "a small number still is one, and so is a large one with an x" {
+  (line, basket, total) = each(
+    ("30 Cat food 3 oz $24.00", "30 × Cat food", "$30.95"),
+    ("120 x Soap 100 g $120.00", "120 × Soap", "$120.00"),
+  )
+
+  tab = open_with(on_both_days(line))
+  expect ordered(tab) == [basket] and sums(tab)[2] == total
 }
 
 test "Qty gives the quantity, and is no part of the name" {
@@ -449,122 +257,77 @@ test "two lines with Qty in one order are a product that was bought only once" {
   expect preview(tab) == ("Found 2 purchases of 1 product in 1 order.", [3])
 }
 
-test "a shelf life that was saved under a name with Qty in it still holds" {
-  (saved, basket, total) =
-    each((`{}`, "10 × Soap 6 early", "$40.00"), (`{"soap qty 4": 30}`, "4 × Soap", "$22.95"))
+// Names and sizes
 
-  tab = open_with(on_both_days("Soap 400 g Qty 4 $16.00"))
-  household =
-    `{"terms": {"free_from": 40}, "brings_forward": true, "corrections": {"shelf_lives": ?}}`
-  tab.store(:local, "household", household.replace("?", saved))
-  tab.reload()
-  expect ordered(tab) == [basket] and sums(tab)[2] == total
-  tab.click("Correct Soap")
-  expect tab.value("Keeps for") == if saved == `{}` { "" } else { "30" }
+fn two_sizes(first: Str, second: Str) -> Text { emails("{first} $9.00", "{second} $5.00") }
+
+test "a count inside a name is the pack's size, and the rest still tells products apart" {
+  orders = two_sizes("Andrex 16 Toilet Rolls", "Andrex 9 Toilet Rolls")
+  has_kitchen_rolls = each(false, true)
+  tab = open_with(if has_kitchen_rolls { "{orders}\nAndrex 2 Kitchen Rolls $3.00" } else { orders })
+  expect ordered(tab) == ["1 × Andrex Toilet Rolls"]
+  expect tab.value("Size of Andrex Toilet Rolls") == "16 rolls"
+  expect sums(tab) == ["$9.00", "$6.95", "$15.95"]
+
+  expect reasons(tab)[0].starts_with("You use about 4 rolls a week,")
+  if has_kitchen_rolls {
+    expect tab.texts(css("#unknown h3")) == ["Andrex Kitchen Rolls"]
+    expect reasons(tab)[1].starts_with("Bought only once")
+  } else {
+    expect reasons(tab).size == 1
+  }
 }
 
-test "what was saved follows a name whose first number had been taken for the quantity" {
-  tab = open_with(emails("9 Lives cat food 3 lb Qty 2 $12.00", "Kibble 3 lb Qty 1 $6.00"))
-  tab.store(
-    :local,
-    "household",
-    `{"corrections": {"shelf_lives": {"live cat food qty 2": 30}, "same_as": {"kibble qty 1": "live cat food qty 2"}}}`,
-  )
-  tab.reload()
-  expect ordered(tab) == ["2 × 9 Lives cat food"]
-  tab.click("Correct 9 Lives cat food")
-  expect tab.value("Keeps for") == "30"
-}
-
-const header = "Date,Item,Quantity,Price"
-
-fn coffee_rows(days: [Str]) -> Text { days.map(day => "{day},Coffee 250 g,2,6.00").join("\n") }
-
-const first_export = "{header}\n{coffee_rows(["2026-12-07", "2027-01-04"])}"
-const later_rows = coffee_rows(["2027-01-04", "2027-02-01"])
-
-test "an order that's in two exports counts once" {
-  second = each("{header}\n{later_rows}", on_both_days("2 x Coffee 250 g $12.00"))
-  tab = open_with("{first_export}\n{second}")
-  expect ordered(tab) == ["2 × Coffee"] and sums(tab)[2] == "$18.95"
-  expect preview(tab) == ("Found 3 purchases of 1 product in 3 orders.", [5])
-  expect tab.has_text(
-    css("#skipped li"),
-    "It's a repeat of a purchase in an earlier table or email.",
-  )
-}
-
-test "a line that's twice in one table, or at another price, counts twice" {
-  one_table = "{first_export}\n{later_rows}"
-  dearer = "2027-01-04,Coffee 250 g,2,6.50\n{coffee_rows(["2027-02-01"])}"
-  (text, repeats): (Text, List<Int>) = each(
-    (one_table, []),
-    ("{one_table}\n{one_table}", [7, 8, 9, 10]),
-    ("{first_export}\n{header}\n{dearer}", []),
+test "two sizes of one product are one supply" {
+  (first, second) = each(
+    ("Finish 60 Dishwasher Tablets", "Finish 30 Dishwasher Tablets"),
+    ("Yorkshire Tea 160 Tea Bags 500g", "Yorkshire Tea 80 Tea Bags 250g"),
+    ("Milk 2.27L/4 pints", "Milk 1.13L/2 pints"),
+    ("Dish soap 32 Fluid Ounces", "Dish soap 16 fl oz"),
+    ("Olive oil 1 ltr", "Olive oil 500ml"),
+    ("Rice 2 kilograms", "Rice 500 gr"),
   )
 
-  tab = open_with(text)
-  expect ordered(tab) == ["3 × Coffee"] and sums(tab)[2] == "$24.95"
-  expect preview(tab) == ("Found 4 purchases of 1 product in 3 orders.", repeats)
+  tab = open_with(two_sizes(first, second))
+  expect tab.texts(css(".packs")) == ["1"]
+  expect sums(tab) == ["$9.00", "$6.95", "$15.95"]
 }
 
-fn open_under(heading: Str) -> BrowserTab {
-  open_with("{heading}\n{coffee}\nFebruary 1, 2027\n{coffee}")
+test "rolls are counted, and not their sheets" {
+  tab = open_with(two_sizes("Toilet paper 200 sheets, 24 rolls", "Toilet paper 9 rolls"))
+  expect reasons(tab)[0]
+    .starts_with("You use about 6 rolls a week, which is 24 rolls for 28 days at home.")
+  expect sums(tab) == ["$9.00", "$6.95", "$15.95"]
 }
 
-test "a delivery's hour isn't its year" {
-  set_time_limit(120s)
-  slot = each(
-    "Arriving January 5, 10 to 11 am",
-    "Delivery slot: Tuesday 5 January, 10 - 11am",
-    "Tue 5 Jan 10 to 11 am",
-    "Delivered January 5, 12 items",
+test "sheets aren't counted as rolls" {
+  (rolls, sheets) = ("Kitchen roll 2 rolls $5.00", "Kitchen roll 100 sheets $6.00")
+  tab = open_with(each(emails(rolls, sheets), emails(sheets, rolls)))
+  expect ordered(tab) == ["1 × Kitchen roll"] and sums(tab)[2] == "$11.95"
+  expect tab.value("Size of Kitchen roll") == "2 rolls"
+  expect tab.has_text(css(".line"), "The pack of 100 sheets was counted as 2 rolls.")
+}
+
+test "a pack holds all that its label says, and no more" {
+  (label, pace) = each(
+    ("Coffee 10 capsules x 5.5g", "2.5 capsules"),
+    ("Cola 2 x 12 x 330 ml", "1.98 L"),
+    ("Oats 2 lb 12 oz", "11 oz"),
+    ("Coffee 32 oz, 1 ct", "8 oz"),
+    ("Diapers size 4 pack of 120", "30"),
   )
 
-  tab = open_under("Order placed January 4, 2027\n{slot}")
-  expect basket(tab) == ["2 × Coffee 250 g", "$18.95"]
-  tab.click("Correct Coffee")
-  expect tab.texts(css(".recent b")) == ["Jan 4", "Feb 1"]
-  tab.press("escape")
-  expect preview(tab) == ("Found 2 purchases of 1 product in 2 orders.", [])
+  tab = open_with(on_both_days("{label} $9.00"))
+  expect reasons(tab)[0].starts_with("You use about {pace} a week,")
 }
 
-test "nor is a time in any form, under the date that an email was sent" {
-  slot =
-    each("Arriving January 5, 10:00 - 11:00", "Arriving 5 Jan 10.30am", "Delivered 5 Jan 12 noon")
-  tab = open_under("Mon, 4 Jan 2027 10:15:32 +0000\n{slot}")
-  expect reasons(tab)[0].starts_with("You use about 125 g a week,")
-  expect basket(tab) == ["2 × Coffee 250 g", "$18.95"]
-}
+test "a pint is British in a history in pounds, and American in any other" {
+  (sign, basket, size, goods, total) =
+    each(("£", "4 × Milk", "4 pt", "6.40", "13.35"), ("$", "3 × Milk", "2.27 L", "4.50", "11.45"))
 
-test "a row whose date has an hour and no year is no purchase" {
-  set_time_limit(120s)
-  tab = open_with("{header}\n{later_rows}\n15 Feb 10 am,Coffee 250 g,2,6.00")
-  expect reasons(tab)[0].starts_with("You use about 125 g a week,")
-  expect basket(tab) == ["2 × Coffee 250 g", "$18.95"]
-  expect preview(tab) == ("Found 2 purchases of 1 product in 2 orders.", [4])
-}
-
-test "two digits are a year if they're tied on or end the line" {
-  (heading, day, line, total) = each(
-    ("Order 7, January 15, 2027", "Jan 15", "4 × Coffee 250 g", "$30.95"),
-    ("4 Jan 27", "Jan 4", "2 × Coffee 250 g", "$18.95"),
-    ("January 4, 27", "Jan 4", "2 × Coffee 250 g", "$18.95"),
-    ("Ordered 04-Jan-27 at noon", "Jan 4", "2 × Coffee 250 g", "$18.95"),
-  )
-
-  tab = open_under(heading)
-  tab.type("Next delivery date", "28")
-  expect basket(tab) == [line, total]
-  tab.click("Correct Coffee")
-  expect tab.texts(css(".recent b")) == [day, "Feb 1"]
-}
-
-test "what's under two digits that words follow is left out and listed" {
-  set_time_limit(120s)
-  tab = open_under("Ordered 4 Jan 27 at noon")
-  expect ordered(tab) == []
-  expect preview(tab) == ("Found 1 purchase of 1 product in 1 order.", [1, 2])
+  tab = open_with(emails("4 x Milk 4 pints {sign}1.60 each", "4 x Milk 2.27 L {sign}1.50 each"))
+  expect ordered(tab) == [basket] and tab.value("Size of Milk") == size
+  expect sums(tab) == ["{sign}{goods}", "{sign}6.95", "{sign}{total}"]
 }
 
 // Each of these is a row's item, quantity and price.

@@ -1,5 +1,5 @@
-// A household whose figures are easy to work out by hand. In a test, today is Monday, March 1,
-// 2027.
+// What the page tests share: some histories, and ways to work and read the page. In a test, today
+// is Monday, March 1, 2027.
 import json
 import test_tabs { BrowserTab, css, open_tab, role }
 
@@ -16,6 +16,13 @@ pub const orders = """
   2027-02-19,Milk 1 L,2,1.50
   2027-02-19,Soap 500 ml,1,3.00
   """
+
+// These two orders are four weeks apart, which puts the next delivery on March 29.
+pub fn emails(first: Str, second: Str) -> Text {
+  "January 4, 2027\n{first}\n\nFebruary 1, 2027\n{second}"
+}
+
+pub fn on_both_days(lines: Str) -> Text { emails(lines, lines) }
 
 // Saves a history as another tab would, without the dialog.
 pub fn set_history(tab: BrowserTab, text: Str) {
@@ -88,6 +95,14 @@ pub fn join(tab: BrowserTab, product: Str, other: Str, typed: Str? = none) {
   tab.click("Save")
 }
 
+// Takes off the product's only other name.
+pub fn part(tab: BrowserTab, product: Str, typed: Str? = none) {
+  tab.click("Correct {product}")
+  tab.click(css(".chip-remove"))
+  if typed is some(days) { tab.type("Keeps for", days) }
+  tab.click("Save")
+}
+
 // Returns what "Keeps for" is filled in with.
 pub fn keeps_for(tab: BrowserTab, product: Str) -> Text {
   tab.click("Correct {product}")
@@ -95,3 +110,13 @@ pub fn keeps_for(tab: BrowserTab, product: Str) -> Text {
   tab.click("Cancel")
   days
 }
+
+// Returns what the preview found, and then the number of each line that it left out.
+pub fn preview(tab: BrowserTab) -> (Text, List<Int>) {
+  tab.click("Update your orders")
+  numbers = tab.texts(css("#skipped li")).filter_map(it => it["Line ".size..].cut(':').0.to_int())
+  (tab.texts(css("#found"))[0], numbers)
+}
+
+pub const unused_count =
+  "Your count of Mar 1 was in other units, so it isn't used. Say what's left again."

@@ -1,6 +1,8 @@
 import test_tabs { css, wait }
 import ../rules/calendar { date_of }
-import ../visits { cautions, open_topped_up, open_with, ordered, reasons, set_history, sums }
+import ../visits {
+  cautions, emails, open_topped_up, open_with, ordered, reasons, set_history, sums,
+}
 
 with test_tabs
 
@@ -140,6 +142,13 @@ test "amounts that can't be right are pointed out, and the rest of the basket is
   expect ordered(tab) == ["6 × Milk", "1 × Coffee"]
   expect tab.texts(css("#unknown .reason")).last()
     == "Its sizes or quantities can't all be right. Check them in your orders."
+}
+
+test "a line says which pack was counted as what" {
+  tab = open_with(emails("Detergent 92 fl oz, 64 loads $9.00", "Detergent 46 fl oz $5.00"))
+  expect ordered(tab) == ["1 × Detergent"] and sums(tab)[2] == "$11.95"
+  expect tab.value("Size of Detergent") == "46 fl oz"
+  expect tab.has_text(css(".line"), "The pack of 64 loads was counted as 46 fl oz.")
 }
 
 test "a line points out a pack just if its size can't be compared with the other's" {

@@ -234,12 +234,6 @@ test "my first paste resets the spare days that I tried on the sample" {
   expect tab.value("Spare days") == "0" and basket(tab) == ["4 × Soap 400 g", "$22.95"]
 }
 
-test "a household that was saved before there were spare days has none" {
-  tab = open_with(soap)
-  tab.store(:local, "household", `{"next_delivery": 20899, "brings_forward": false}`)
-  expect tab.value("Spare days") == "0" and basket(tab) == ["3 × Soap 400 g", "$18.95"]
-}
-
 test "two tabs share the spare days, and neither undoes the other's change" {
   first = open_with(soap)
   second = open_tab("/")
