@@ -1,3 +1,6 @@
+import ./fixtures { Several, today }
+import ./history
+
 // Returns the name, the size as it's shown, and the whole grams, milliliters or items.
 fn summary(text: Str) -> Text {
   label = read(text) else return "unread"
@@ -334,6 +337,118 @@ test "a count is of rolls, of sheets or of something else" {
   ] {
     for label in labels.split_text("; ") {
       expect (label, read(label)?.size.noun) == (label, some(noun))
+    }
+  }
+}
+
+test "any two sizes of a product are one product" (first: u8, second: u8, picks: (u8, u8)) {
+  units = ["g", " oz", " ml", " fl oz", " x 85 g", " pack", "-pack", " rolls", "cl bottle"]
+  text = "2027-01-05,Cat food {Int(first) + 1}{units[picks.0 % units.size]},1\n"
+    + "2027-02-05,cat food ({Int(second) + 1}{units[picks.1 % units.size]}),1"
+  expect history.read(text, today, false).purchases.map(it => it.product)
+    == ["cat food", "cat food"]
+}
+
+test "words for a package's size don't make another product, but other words do" {
+  text = "1/5/2027\nOats, Family Size 2 kg $4\nSmall box oats $1\nJumbo oats $2"
+  expect history.read(text, today, false).purchases.map(it => it.product)
+    == ["oat", "oat", "jumbo oat"]
+}
+
+// Expects each label to be one pack of this product and amount, and two if its line says so.
+fn expect_packs(labels: [Text], product: Str, amount: Int) {
+  for label in labels {
+    text = "Jan 4, 2027\n{label} $1\n2 x {label.upper_ascii()} $2\n2027-01-04\t{label}\t1"
+    found = history.read(text, today, false).purchases
+      .map(it => "{it.packs}|{it.product}|{it.size.amount}")
+    expect (label, found) == (label, [1, 2, 1].map(packs => "{packs}|{product}|{amount}"))
+  }
+}
+
+test "a measure is the same supply in any spelling, and with another after a slash" (drawn: u8) {
+  units = [
+    ("g, gr, grams", 1_000),
+    ("kg, kgs, kilogram, kilograms", 1_000_000),
+    ("ml, milliliter, milliliters, millilitre, millilitres", 1_000),
+    ("L, ltr, litres", 1_000_000),
+    ("fl oz, fl. oz., fluid ounce, fluid ounces, fluid-ounce", 29_574),
+  ]
+
+  // No pack holds over 100 kg.
+  n = Int(drawn) % 100 + 1
+  seconds = ["", "/4 pints", "/1.5lb", " / 16 fl oz", "/ 2 kg", "/1/2 gal", "/4 x 85g", "/1L/2pt"]
+  for (spellings, amount) in units {
+    for unit in spellings.split_text(", ") {
+      second = seconds[(n + unit.size) % seconds.size]
+      expect_packs(
+        ["Oil {n} {unit}{second}", "Oil ({n}{unit}{second})", "{n} {unit}{second} Oil"],
+        "oil",
+        n * amount,
+      )
+    }
+  }
+}
+
+test "a count is the same supply inside the name as after it" (drawn: u8) {
+  n = Int(drawn) + 1
+  for noun in ["rolls", "bags", "tablets", "pods", "capsules"] {
+    labels: List<Text> = [
+      "Acme lemon {noun} {n} ct", "Acme {n} lemon {noun}", "Acme ({n} lemon {noun})",
+      "Acme {n} lemon {noun}, 500g", "Acme 1L/2pt {n} lemon {noun}",
+    ]
+    product = "acme lemon {noun[..noun.size - 1]}"
+    expect_packs(labels, product, n * 1_000)
+    expect_packs(["Acme 3 x {n} lemon {noun}"], product, 3 * n * 1_000)
+  }
+}
+
+test "sheets never change a supply of rolls" (drawn: (u8, u8)) {
+  (n, sheets) = (Int(drawn.0) + 1, "{Int(drawn.1) + 1} sheets")
+  wordings = [
+    ("rolls", "acme"), ("roll", "acme"), ("mega rolls", "acme"), ("soft rolls", "acme soft roll"),
+  ]
+  for (rolls, product) in wordings {
+    for between in [" ", ", ", " x ", "/"] {
+      labels: List<Text> = [
+        "Acme {sheets}{between}{n} {rolls}",
+        "Acme {n} {rolls}{between}{sheets}",
+      ]
+      expect_packs(labels, product, n * 1_000)
+    }
+  }
+}
+
+test "a volume is its legal size where the history's currency is used" (n: Several, many: Several) {
+  // These are in millionths of a milliliter, for an American measure and then a British one.
+  (pint, british_pint) = (473_176_473, 568_261_250)
+  for (spellings, american, british) in [
+    ("pt, pint, pints", pint, british_pint),
+    ("qt, quart, quarts", 2 * pint, 2 * british_pint),
+    ("gal, gallon, gallons", 8 * pint, 8 * british_pint),
+    ("fl oz", pint / 16, pint / 16),
+    ("L", 1_000_000_000, 1_000_000_000),
+  ] {
+    for unit in spellings.split_text(", ") {
+      // Each label holds this many halves of the unit.
+      var labels: List<(Text, Int)> = [
+        ("Milk {n} {unit}", 2 * n),
+        ("Milk half {unit}", 1),
+        ("Milk {n} {unit}/9 L", 2 * n),
+        ("Milk {many} x {n} {unit}", 2 * many * n),
+      ]
+      if unit == "gallon" { labels.push(("Milk gallon", 2)) }
+      for (label, halves) in labels {
+        for (sign, exact) in [("$", american), ("€", american), ("£", british)] {
+          text = "Jan 4, 2027\n{label} {sign}1\nDate,Item,Price\n2027-01-05,{label},1"
+          wanted = halves * exact / 2
+          is_right = history.read(text, today, false).purchases
+            .map(it => (1_000 * it.size.amount - wanted).abs() * 50_000 <= wanted)
+
+          // No pack holds over 100 L.
+          expected: List<Bool> = if wanted > 100_000_000_000 { [] } else { [true, true] }
+          expect (text, is_right) == (text, expected)
+        }
+      }
     }
   }
 }

@@ -1,3 +1,4 @@
+import ../reading/fixtures as reading_fixtures { Several, split_labels, today, with_quantity }
 import ../reading/history
 import ./fixtures { bought, grams }
 import ./lines { ShelfLife }
@@ -94,6 +95,28 @@ test "new keys join just the names that they link, and never lengthen a shelf li
 test "what was saved for a product that has gone doesn't go to one whose Qty looks like its name" {
   var corrections = Corrections {}
   corrections.set_shelf_life("2 milk", 30)
-  found = history.read("Jan 4, 2027\nQty 2 Milk 1 L $3", 20_878, false).purchases
+  found = history.read("Jan 4, 2027\nQty 2 Milk 1 L $3", today, false).purchases
   expect found.map(it => it.product) == ["milk"] and outdated_keys(corrections, found).is_empty()
+}
+
+test "what was saved under any name with Qty in it goes to that line's product" (
+  picks: List<(u8, u8, Several)>,
+) {
+  lines = picks.map(((label, place, packs)) => {
+    "{with_quantity(split_labels[label % split_labels.size], "Qty {packs}", place % 3)} $6.00"
+  })
+
+  found = history.read("Jan 4, 2027\n{lines.join("\n")}", today, false).purchases
+  expect found.size == lines.size
+  for at, line in lines {
+    // A word that means nothing is read as Qty used to be.
+    former = history.read("Jan 4, 2027\n{line.replace("Qty", "Qtz")}", today, false).purchases
+        .first()
+      else continue
+    key = former.product.replace("qtz", "qty")
+    var corrections = Corrections {}
+    corrections.set_shelf_life(key, 30)
+    rekey(edit corrections, outdated_keys(corrections, found))
+    expect (line, corrections.shelf_lives.keys()) == (line, [found[at].product])
+  }
 }
