@@ -16,7 +16,7 @@ pub data Basket { lines: List<Line>, terms: Terms }
 // What runs out first comes first, so a later date adds lines at the bottom.
 pub fn lines_for(items: [Item], period: Period, choices: Map<Text, Choice>) -> List<Line> {
   claim is_permutation(result.map(line => line.item), items)
-  claim every line in result { line.period == period and line.forward == 0 }
+  claim every line in result { line.period == period and line.early == 0 }
 
   // A quantity is set by hand only if she set it for that product.
   claim every line in result {
@@ -53,10 +53,10 @@ pub fn Basket.goods(self) -> Money {
   @lines.sum(line => line.cost())
 }
 
-pub fn Basket.forward_cost(self) -> Money {
-  claim result.units == @lines.sum(line => line.forward * line.pack.price.units)
+pub fn Basket.early_cost(self) -> Money {
+  claim result.units == @lines.sum(line => line.early * line.pack.price.units)
 
-  @lines.sum(line => line.pack.price * line.forward)
+  @lines.sum(line => line.pack.price * line.early)
 }
 
 pub fn Basket.delivery(self) -> Money {
@@ -75,9 +75,9 @@ pub fn Basket.total(self) -> Money {
   @goods() + @delivery()
 }
 
-// A plan has a number of packs to bring forward for each line.
+// A plan has a number of packs to buy early for each line.
 spec fn Basket.allows(self, plan: [Size], trust: Trust) -> Bool {
-  plan.size == @lines.size and every i, line in @lines { line.may_bring_forward(plan[i], trust) }
+  plan.size == @lines.size and every i, line in @lines { line.may_buy_early(plan[i], trust) }
 }
 
 // What a plan's packs cost on the first `end` lines, in cents.
@@ -104,7 +104,7 @@ fn Basket.cheapest_plan(self, trust: Trust) -> List<Size>? {
   if @delivery() == 0 { return none }
 
   offers = @lines.map(line => {
-    Offer { price: line.pack.price.units, most: line.forward_limit(trust) }
+    Offer { price: line.pack.price.units, most: line.early_limit(trust) }
   })
 
   prove every plan: List<Size> {
@@ -115,10 +115,10 @@ fn Basket.cheapest_plan(self, trust: Trust) -> List<Size>? {
   cover.cheapest(offers, (@terms.free_from - @goods()).units)
 }
 
-// Returns the basket with the cheapest set of packs brought forward that makes delivery free.
-// Returns none if there is no fee to save, or too little that may be brought forward.
+// Returns the basket with the cheapest set of early packs that makes delivery free.
+// Returns none if there is no fee to save, or too little that may be bought early.
 pub fn Basket.topped_up(self) -> Basket? {
-  require @lines.all(line => line.forward == 0)
+  require @lines.all(line => line.early == 0)
 
   // She is never made to buy early for nothing.
   claim if result is some(topped) { @cents() < @terms.free_from.units <= topped.cents() }
@@ -134,14 +134,14 @@ pub fn Basket.topped_up(self) -> Basket? {
   // Nothing else about the basket changes.
   claim if result is some(topped) {
     topped.terms == @terms and topped.lines.size == @lines.size and every i, line in topped.lines {
-      line.is_like(@lines[i]) and @lines[i].may_bring_forward(line.forward, :no_food_guesses)
+      line.is_like(@lines[i]) and @lines[i].may_buy_early(line.early, :no_food_guesses)
     }
   }
 
   counts = try @cheapest_plan(:no_food_guesses)
 
   var topped = self
-  for position, edit line in topped.lines { line.bring_forward(counts[position]) }
+  for position, edit line in topped.lines { line.buy_early(counts[position]) }
 
   proof early_packs_add_their_cost(@lines, topped.lines, counts, @lines.size)
   topped
@@ -152,7 +152,7 @@ pub fn Basket.topped_up(self) -> Basket? {
 pub type TopUp = ready(Basket) | ask_about(List<Item>) | nothing
 
 pub fn Basket.top_up(self) -> TopUp {
-  require @lines.all(line => line.forward == 0)
+  require @lines.all(line => line.early == 0)
 
   // She is asked nothing if the fee can be saved without guessing about food.
   claim if result is :ready(topped) { @topped_up() == topped } else { @topped_up() is none }
@@ -192,7 +192,7 @@ pub fn Basket.top_up(self) -> TopUp {
 proof fn early_packs_add_their_cost(plain: [Line], topped: [Line], plan: [Size], end: Int) {
   require topped.size == plain.size and plan.size == plain.size and 0 <= end <= plain.size
   require every i, line in topped {
-    line.is_like(plain[i]) and plain[i].forward == 0 and line.forward == plan[i]
+    line.is_like(plain[i]) and plain[i].early == 0 and line.early == plan[i]
   }
 
   claim topped[..end].sum(line => line.cents())

@@ -11,9 +11,9 @@ fn basket(lines: List<Line>, free_from: Charge) -> Basket {
   Basket { lines, terms: Terms { fee: 4, free_from } }
 }
 
-fn forward(lines: List<Line>, free_from: Charge) -> List<Size>? {
+fn early(lines: List<Line>, free_from: Charge) -> List<Size>? {
   topped = try basket(lines, free_from).topped_up()
-  topped.lines.map(each => each.forward)
+  topped.lines.map(each => each.early)
 }
 
 test "delivery is free from the threshold on, and an empty basket costs nothing" {
@@ -24,29 +24,29 @@ test "delivery is free from the threshold on, and an empty basket costs nothing"
 
 test "the cheapest packs that reach free delivery are brought forward" {
   goods = [line(9, shelf_life: 365), line(4, shelf_life: 365)]
-  expect forward(goods, 20) == [0, 2]
-  expect forward(goods, 22) == [1, 0]
-  expect forward(goods, 26) == [1, 1]
+  expect early(goods, 20) == [0, 2]
+  expect early(goods, 22) == [1, 0]
+  expect early(goods, 26) == [1, 1]
 }
 
 test "nothing is brought forward unless that saves the fee" {
-  expect forward([line(9, shelf_life: 365)], 9) is none
-  expect forward([line(9, shelf_life: 365)], 36) == [3]
-  expect forward([line(9, shelf_life: 365)], 37) is none
-  expect forward([line_for(ten_grams_a_day(), 1, shelf_life: 365)], 5) is none
+  expect early([line(9, shelf_life: 365)], 9) is none
+  expect early([line(9, shelf_life: 365)], 36) == [3]
+  expect early([line(9, shelf_life: 365)], 37) is none
+  expect early([line_for(ten_grams_a_day(), 1, shelf_life: 365)], 5) is none
 }
 
 test "only goods that are known to keep are brought forward" {
-  expect forward([line(5)], 10) is none
-  expect forward([line(5, shelf_life: 59)], 10) is none
-  expect forward([line(5, shelf_life: 60)], 10) == [1]
-  expect forward([line(5, shelf_life: 69)], 15) is none
-  expect forward([line(5, shelf_life: 70)], 15) == [2]
+  expect early([line(5)], 10) is none
+  expect early([line(5, shelf_life: 59)], 10) is none
+  expect early([line(5, shelf_life: 60)], 10) == [1]
+  expect early([line(5, shelf_life: 69)], 15) is none
+  expect early([line(5, shelf_life: 70)], 15) == [2]
 }
 
 test "a product that was bought once or set by hand is left alone" {
-  expect forward([line(5), line_for([bought(0, grams(9))], 20, shelf_life: 365)], 10) is none
-  expect forward([line(5, shelf_life: 365, choice: Choice { packs: 1 })], 10) is none
+  expect early([line(5), line_for([bought(0, grams(9))], 20, shelf_life: 365)], 10) is none
+  expect early([line(5, shelf_life: 365, choice: Choice { packs: 1 })], 10) is none
 }
 
 type Week = Int where 0 <= it < 20
@@ -59,14 +59,14 @@ test "living through the days finishes what was brought forward in time" (
 ) {
   away = weeks_away.map(week => calendar.Day(today + 7 * week))
   var stocked = line_for(ten_grams_a_day(), 7 * weeks, away: away, shelf_life: shelf_life)
-  stocked.bring_forward(99)
+  stocked.buy_early(99)
 
   var grams_left = 100 + 200 * stocked.packs()
   for day in 0..shelf_life {
     if not weeks_away.has(day / 7) { grams_left -= 10 }
   }
 
-  expect stocked.forward == 0 or grams_left <= 0
+  expect stocked.early == 0 or grams_left <= 0
 }
 
 type Cents = Int where 0 <= it <= 900
@@ -109,7 +109,7 @@ test "she is asked about food just when only the guesses would save the fee" (
   match basket(in_basket, Money.units(all + gap)).top_up() {
     :ready(topped) => {
       expect gap <= 3 * sure
-      expect topped.lines.all(it => it.forward == 0 or not it.item.is_unconfirmed_food)
+      expect topped.lines.all(it => it.early == 0 or not it.item.is_unconfirmed_food)
     }
     :ask_about(foods) => {
       expect 3 * sure < gap <= 3 * all

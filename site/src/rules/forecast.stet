@@ -46,7 +46,7 @@ pub type Doubt = bought_once | never_pasted | pasted_once | impossible_amounts |
 
 pub type Outlook = known(Forecast) | unknown(Doubt)
 
-// `last_order` is the day of the latest order of anything.
+// `last_order` is the day of the latest order of anything, whether it was pasted or recorded.
 pub data Timeline { calendar: Calendar, today: Day, last_order: Day }
 
 pub fn recent_purchases(product: Product) -> List<Purchase> {
@@ -184,13 +184,13 @@ spec fn last_stock(levels: [Level]) -> Stock {
 // only what she bought after that. Otherwise it starts from nothing.
 spec fn latest_stock(
   product: Product,
-  recent: [Purchase],
+  stocked: [Purchase],
   count: Count?,
   pace: Pace,
   calendar: Calendar,
 ) -> Stock {
-  counted = count else return Stock { day: 0, amount: 0 }.after(recent, product, pace, calendar)
-  since = recent.filter(purchase => not counted.includes(purchase))
+  counted = count else return Stock { day: 0, amount: 0 }.after(stocked, product, pace, calendar)
+  since = stocked.filter(purchase => not counted.includes(purchase))
   Stock { day: counted.day, amount: counted.amount }.after(since, product, pace, calendar)
 }
 
@@ -278,25 +278,25 @@ fn restock(
 
 fn levels_of(
   product: Product,
-  recent: [Purchase],
+  stocked: [Purchase],
   count: Count?,
   pace: Pace,
   calendar: Calendar,
 ) -> List<Level> {
-  claim last_stock(result) == latest_stock(product, recent, count, pace, calendar)
-  claim if products.are_in_order(recent) and recent.last() is some(last) {
+  claim last_stock(result) == latest_stock(product, stocked, count, pace, calendar)
+  claim if products.are_in_order(stocked) and stocked.last() is some(last) {
     last_stock(result).day == max(last.day, count?.day else last.day)
   }
 
   var levels = List<Level>()
   if count is some(counted) {
-    before = recent.filter(purchase => counted.includes(purchase))
-    since = recent.filter(purchase => not counted.includes(purchase))
+    before = stocked.filter(purchase => counted.includes(purchase))
+    since = stocked.filter(purchase => not counted.includes(purchase))
     restock(edit levels, product, before, pace, calendar)
     levels.push(Level { day: counted.day, amount: counted.amount })
     restock(edit levels, product, since, pace, calendar)
   } else {
-    restock(edit levels, product, recent, pace, calendar)
+    restock(edit levels, product, stocked, pace, calendar)
   }
 
   levels

@@ -10,6 +10,7 @@ pub data Household {
   spare_days: SpareDays = 0,
   calendar: Calendar = Calendar {},
   terms: Terms = Terms {},
+  // Whether packs are bought early to earn free delivery. Spare packs don't depend on this.
   brings_forward: Bool = false,
   corrections: Corrections = Corrections {},
   // These are keyed by product.
@@ -21,21 +22,26 @@ pub data Household {
 
 Household is Json
 
-// What she set by hand was for one basket, so it ends once the history shows that she has ordered.
-pub fn Household.current_choices(self, last_order: Day) -> Map<Text, Choice> {
-  if @chosen_after is some(day) and day != last_order { Map() } else { @choices }
+// What she set by hand was for one basket, so it ends once the day of the latest pasted order
+// moves.
+pub fn Household.current_choices(self, last_pasted: Day) -> Map<Text, Choice> {
+  if @chosen_after is some(day) and day != last_pasted { Map() } else { @choices }
 }
 
-pub fn Household.choose(edit self, product: Str, choice: Choice, last_order: Day) {
+pub fn Household.choose(edit self, product: Str, choice: Choice, last_pasted: Day) {
   claim every key: Text {
-    @current_choices(last_order).get(key)
-      == if key == product { some(choice) } else { (old self).current_choices(last_order).get(key) }
+    @current_choices(last_pasted).get(key)
+      == if key == product {
+        some(choice)
+      } else {
+        (old self).current_choices(last_pasted).get(key)
+      }
   }
 
-  claim @chosen_after == last_order
+  claim @chosen_after == last_pasted
 
-  @choices = @current_choices(last_order)
-  @chosen_after = last_order
+  @choices = @current_choices(last_pasted)
+  @chosen_after = last_pasted
   @choices[product] = choice
 }
 

@@ -143,14 +143,14 @@ pub type Line {
   pub readonly needed: Size,
   // Packs that are brought forward to last through the spare days.
   pub readonly spare: Size = 0,
-  // Packs that are bought early to earn free delivery.
-  pub readonly forward: Size = 0,
+  // Packs that are brought forward to earn free delivery.
+  pub readonly early: Size = 0,
   // A quantity that was set by hand, in place of the other three.
   pub readonly chosen: Size?,
 }
   claim @item.packs.has(@pack)
   // A product that was bought only once is in the basket only if she put it there.
-  claim if @item.product.is_bought_once() { @needed == 0 and @spare == 0 and @forward == 0 }
+  claim if @item.product.is_bought_once() { @needed == 0 and @spare == 0 and @early == 0 }
   // The packs that are needed last until the next delivery, and one fewer wouldn't.
   claim if @item.supply() is some(at_home) {
     days = @period.home_days()
@@ -181,18 +181,18 @@ pub type Line {
       }
   // If anything is brought forward, spare or early, what is at home and the whole line are expected
   // to be finished before the line expires. Only long-lasting goods are bought early.
-  claim @spare + @forward == 0
+  claim @spare + @early == 0
     or (@item.supply() is some(at_home)
       and @item.shelf_life is some(shelf_life)
-      and (@forward == 0 or shelf_life >= long_lasting_days)
+      and (@early == 0 or shelf_life >= long_lasting_days)
       and is_used_up(
         at_home,
-        (@needed + @spare + @forward) * @pack.amount,
+        (@needed + @spare + @early) * @pack.amount,
         @period.fresh_days(shelf_life),
       ))
-  claim @spare + @forward == 0 or @chosen is none
+  claim @spare + @early == 0 or @chosen is none
   // Food is brought forward only on a shelf life that she gave.
-  claim @spare + @forward == 0 or not @item.is_unconfirmed_food
+  claim @spare + @early == 0 or not @item.is_unconfirmed_food
 
 fn Item.packs_to_last(self, pack: Pack, days: Size) -> Size {
   at_home = @supply() else return 0
@@ -203,7 +203,7 @@ fn Item.packs_to_last(self, pack: Pack, days: Size) -> Size {
 pub fn Line.new(item: Item, period: Period, choice: Choice) -> Line {
   claim identical(result.item, item) and result.period == period
   claim result.chosen is none or result.chosen == choice.packs
-  claim result.forward == 0
+  claim result.early == 0
 
   // What she picked is used, for as long as its size is on offer.
   claim if choice.size is none { result.chosen == choice.packs }
@@ -292,9 +292,9 @@ pub fn Line.name(self) -> Str { @item.product.name() }
 
 pub fn Line.packs(self) -> Size {
   claim if @item.product.is_bought_once() { result == (@chosen else 0) }
-  claim if @chosen is some(packs) { result == packs } else { result == @needed + @spare + @forward }
+  claim if @chosen is some(packs) { result == packs } else { result == @needed + @spare + @early }
 
-  @chosen else (@needed + @spare + @forward)
+  @chosen else (@needed + @spare + @early)
 }
 
 pub fn Line.cost(self) -> Money {
@@ -304,7 +304,7 @@ pub fn Line.cost(self) -> Money {
 }
 
 pub spec fn Line.quantity(self) -> Int {
-  if @chosen is some(packs) { packs } else { @needed + @spare + @forward }
+  if @chosen is some(packs) { packs } else { @needed + @spare + @early }
 }
 
 pub spec fn Line.cents(self) -> Int { @quantity() * @pack.price.units }
@@ -346,7 +346,7 @@ pub type Trust = no_food_guesses | all_guesses
 
 // Whether this many packs may be bought early. They have to be finished before they expire, and the
 // last of them has to be opened soon.
-pub spec fn Line.may_bring_forward(self, packs: Int, trust: Trust) -> Bool {
+pub spec fn Line.may_buy_early(self, packs: Int, trust: Trust) -> Bool {
   if packs == 0 { return true }
   at_home = @item.supply() else return false
   shelf_life = @item.shelf_life else return false
@@ -366,8 +366,8 @@ pub spec fn Line.may_bring_forward(self, packs: Int, trust: Trust) -> Bool {
 }
 
 // Returns how many packs may be bought early, on top of those that are needed or spare.
-pub fn Line.forward_limit(self, trust: Trust) -> Size {
-  claim every packs: Size { @may_bring_forward(packs, trust) == (packs <= result) }
+pub fn Line.early_limit(self, trust: Trust) -> Size {
+  claim every packs: Size { @may_buy_early(packs, trust) == (packs <= result) }
 
   at_home = @item.supply() else return 0
   shelf_life = @item.shelf_life else return 0
@@ -389,11 +389,11 @@ pub spec fn Line.is_like(self, other: Line) -> Bool {
     == (other.item, other.period, other.pack, other.needed, other.spare, other.chosen)
 }
 
-pub fn Line.bring_forward(edit self, packs: Size) {
-  claim identical(self, Line { ..old self, forward: @forward })
-  claim @forward == min(packs, (old self).forward_limit(:no_food_guesses))
+pub fn Line.buy_early(edit self, packs: Size) {
+  claim identical(self, Line { ..old self, early: @early })
+  claim @early == min(packs, (old self).early_limit(:no_food_guesses))
 
-  @forward = min(packs, @forward_limit(:no_food_guesses))
+  @early = min(packs, @early_limit(:no_food_guesses))
 }
 
 // Once a suggested line is recorded and at home, its product asks for no more, in whichever size.

@@ -56,9 +56,9 @@ test "packs keep only if they are finished after what is at home, and around wee
 test "a pack is brought forward only if it would be opened within 60 more days at home" {
   // What's at home lasts for 10 days and each pack for 20, so a fourth is opened on the 71st day.
   short = line_for(ten_grams_a_day(), 10, shelf_life: 365)
-  expect (short.needed, short.forward_limit(:no_food_guesses)) == (0, 3)
+  expect (short.needed, short.early_limit(:no_food_guesses)) == (0, 3)
   long = line_for(ten_grams_a_day(), 11, shelf_life: 365)
-  expect (long.needed, long.forward_limit(:no_food_guesses)) == (1, 3)
+  expect (long.needed, long.early_limit(:no_food_guesses)) == (1, 3)
 }
 
 test "a free pack adds to the supply, and leaves its size at the price that she paid" {
@@ -124,7 +124,7 @@ test "spare packs are in the size that the line has without them, and as many go
 
 test "spare packs come out of the 60 days in which early ones have to be opened" {
   line = line_for(ten_grams_a_day(), 10, shelf_life: 365, spare_days: 14)
-  expect (line.needed, line.spare, line.forward_limit(:no_food_guesses)) == (0, 1, 2)
+  expect (line.needed, line.spare, line.early_limit(:no_food_guesses)) == (0, 1, 2)
 }
 
 test "what's at home is doubted if it would have expired on a spare day" {

@@ -221,7 +221,7 @@ pub fn Product.amount_of(self, purchase: Purchase) -> Amount {
   purchase.packs * @amount_in(purchase.size)
 }
 
-pub fn Product.has_guessed_size(self) -> Bool { @purchases.any(it => @assumes(it.size)) }
+pub fn Product.has_assumed_size(self) -> Bool { @purchases.any(it => @assumes(it.size)) }
 
 // Returns a name for each product, by its key.
 pub fn names(purchases: [Purchase]) -> Map<Text, Text> {

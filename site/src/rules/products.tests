@@ -23,8 +23,8 @@ test "two sizes in one order are still a product that was bought once" {
 
 test "a pack with no size counts as a labeled one" {
   expect amounts([grams(250), sizes.unlabeled]) == [250_000, 250_000]
-  expect Product("coffee", [bought(0, grams(250)), bought(9, sizes.unlabeled)]).has_guessed_size()
-  expect not Product("coffee", [bought(0, grams(250)), bought(9, grams(9))]).has_guessed_size()
+  expect Product("coffee", [bought(0, grams(250)), bought(9, sizes.unlabeled)]).has_assumed_size()
+  expect not Product("coffee", [bought(0, grams(250)), bought(9, grams(9))]).has_assumed_size()
 }
 
 test "a count becomes a weight only if a multipack says what a piece weighs" {
@@ -41,5 +41,5 @@ test "recorded rolls aren't added to sheets" {
   rolls = PackSize { label: "2 rolls", unit: :item, amount: 2_000, noun: :rolls }
   product = Product("wrap", [bought(0, sheets), recorded(9, rolls)])
   expect product.purchases.map(it => product.amount_of(it)) == [100_000, 100_000]
-  expect product.has_guessed_size()
+  expect product.has_assumed_size()
 }

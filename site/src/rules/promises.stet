@@ -50,7 +50,7 @@ pub fn basket_for(purchases: [Purchase], household: Household, today: Day, until
 
   // If she has said how long a product keeps, whatever is brought forward is finished by then.
   claim every line in result.lines {
-    if line.spare + line.forward > 0
+    if line.spare + line.early > 0
         and household.corrections.given_shelf_life(line.item.product.key) is some(days) {
       fresh_days = Period { calendar: household.calendar, today, until }.fresh_days(days)
       line.item.outlook is :known(found)
@@ -61,8 +61,7 @@ pub fn basket_for(purchases: [Purchase], household: Household, today: Day, until
   // Unless she has said so, nothing is brought forward that is food under any of its names.
   claim every line in result.lines {
     product = line.item.product
-    if line.spare + line.forward > 0
-        and household.corrections.given_shelf_life(product.key) is none {
+    if line.spare + line.early > 0 and household.corrections.given_shelf_life(product.key) is none {
       not household.corrections.has_food_name(product, products.names(purchases))
     }
   }
@@ -93,7 +92,7 @@ pub fn basket_for(purchases: [Purchase], household: Household, today: Day, until
     result.lines.all(line => line.chosen is none)
   }
 
-  claim household.brings_forward or result.lines.all(line => line.forward == 0)
+  claim household.brings_forward or result.lines.all(line => line.early == 0)
 
   last_order = products.order_days(purchases).last() else today
   timeline = Timeline { calendar: household.calendar, today, last_order }

@@ -142,8 +142,8 @@ test "a basket agrees with living through the days" (
       spare += 1
     }
 
-    expect line.spare == spare and line.packs() == line.needed + spare + line.forward
-    if line.forward > 0 {
+    expect line.spare == spare and line.packs() == line.needed + spare + line.early
+    if line.early > 0 {
       expect line.key() != "widget" and keeps >= 60 and order.delivery() == 0
       expect pantry.left_after(keeps, line.packs() * bag, away) <= 0
     }

@@ -6,14 +6,14 @@ import ../rules/products { Money }
 import ../state { money }
 
 fn early_goods(order: Basket) -> Text {
-  locale.list(order.lines.filter(line => line.forward > 0).map(line => Text(line.name())))
+  locale.list(order.lines.filter(line => line.early > 0).map(line => Text(line.name())))
 }
 
 fn advice(order: Basket, top_up: TopUp) -> Text {
   (fee, free_from) = (money(order.terms.fee), money(order.terms.free_from))
   if order.packs() == 0 { return "Delivery is free from {free_from}." }
-  if order.forward_cost() > 0 {
-    return "Buying {money(order.forward_cost())} of goods early saves the {fee} fee."
+  if order.early_cost() > 0 {
+    return "Buying {money(order.early_cost())} of goods early saves the {fee} fee."
   }
 
   if order.delivery() == 0 {
@@ -23,7 +23,7 @@ fn advice(order: Basket, top_up: TopUp) -> Text {
   gap = "You're {money(order.terms.free_from - order.goods())} short of free delivery"
   match top_up {
     :ready(topped) =>
-      "{gap}. Adding {early_goods(topped)} for {money(topped.forward_cost())} would get you there."
+      "{gap}. Adding {early_goods(topped)} for {money(topped.early_cost())} would get you there."
     :ask_about(_) =>
       "{gap}. Buying some food early would get you there, but its shelf life is a guess."
     :nothing =>
@@ -46,7 +46,7 @@ pub view FreeDelivery() {
       <i class="forward" style.width="{percent_of_goal(order.goods(), order.terms)}%"></i>
       <i
         class="bought"
-        style.width="{percent_of_goal(order.goods() - order.forward_cost(), order.terms)}%"
+        style.width="{percent_of_goal(order.goods() - order.early_cost(), order.terms)}%"
       ></i>
     </div>
     <label>

@@ -16,8 +16,8 @@ pub view LineRow(line: Line, on.open) {
       <h3>{@name}</h3>
       <SizePicker line={line}/>
       if line.spare > 0 { <span class="badge success">"{line.spare} spare"</span> }
-      if line.forward > 0 {
-        <span class="badge warning">"{line.forward} brought forward"</span>
+      if line.early > 0 {
+        <span class="badge warning">"{line.early} brought forward"</span>
       }
     </div>
     <Stepper line={line}/>

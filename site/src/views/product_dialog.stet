@@ -144,7 +144,7 @@ view RecentOrders(product: Product) {
       </li>
     }
   </ul>
-  if product.has_guessed_size() {
+  if product.has_assumed_size() {
     <p class="alert warning">
       "Packs whose size can't be compared are counted as {product.reference.label} each."
     </p>

@@ -45,8 +45,8 @@ pub view Receipt() {
               if line.spare > 0 {
                 " " <span class="badge success">"{line.spare} spare"</span>
               }
-              if line.forward > 0 {
-                " " <span class="badge warning">"{line.forward} early"</span>
+              if line.early > 0 {
+                " " <span class="badge warning">"{line.early} early"</span>
               }
             </dt>
             <dd>{money(line.cost())}</dd>

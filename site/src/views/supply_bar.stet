@@ -4,7 +4,7 @@ import ../state
 
 pub view SupplyBar(line: Line) {
   home_ends = line.runs_out(0) else return
-  bought_ends = line.runs_out(line.packs() - line.forward) else return
+  bought_ends = line.runs_out(line.packs() - line.early) else return
   all_ends = line.runs_out(line.packs()) else return
 
   <div class="bar" aria-hidden="true">

@@ -109,8 +109,8 @@ fn outcome(line: Line) -> Text {
     reasons.push("{added(line.spare, line.needed)} for your {spare_days_text(line)}")
   }
 
-  if line.forward > 0 {
-    reasons.push("{added(line.forward, line.needed + line.spare)} early")
+  if line.early > 0 {
+    reasons.push("{added(line.early, line.needed + line.spare)} early")
   }
 
   shelf_life = line.item.shelf_life else panic("what's brought forward has a shelf life")
