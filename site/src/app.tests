@@ -38,6 +38,13 @@ test "pasting two orders makes a basket, as rows or as emails" {
   expect receipt(tab) == ["2 × Coffee beans 250 g"] and sums(tab) == ["$13.60", "$6.95", "$20.55"]
 }
 
+const readme: Str = embed "../../README.md"
+
+test "README.md gives those orders, and that basket" {
+  for line in each(example_rows, example_emails).lines() { expect readme.contains(line) }
+  expect readme.contains("**2 × Coffee beans 250 g**") and readme.contains("**$20.55**")
+}
+
 test "each line is priced and explained" {
   tab = open_with()
   expect ordered(tab) == ["6 × Milk", "1 × Coffee"]
