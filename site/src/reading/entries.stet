@@ -103,6 +103,6 @@ pub fn Entry.purchase(self, today: Day, pints: Pints) -> Purchase {
     size: label.size,
     packs,
     price,
-    old_key_clues: Clues(@label, with_quantity: @label_with_quantity),
+    old_key_clues: Clues.of_line(@label, @label_with_quantity),
   }
 }

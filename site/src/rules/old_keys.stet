@@ -15,8 +15,11 @@ pub type Clues {
   key_with_quantity: Text?,
 }
 
-pub fn Clues.new(label: Str, with_quantity: Str? = none) -> Clues {
-  whole = with_quantity else return Clues { label, key_with_quantity: none }
+pub fn Clues.new(label: Str) -> Clues { Clues { label, key_with_quantity: none } }
+
+// A pasted line may have had a "Qty 2" in its label.
+pub fn Clues.of_line(label: Str, label_with_quantity: Str?) -> Clues {
+  whole = label_with_quantity else return Clues(label)
   key = labels.read(whole).map(it => entries.product_key(kinds.plain_words(it.name)))
   Clues { label: whole, key_with_quantity: key }
 }
