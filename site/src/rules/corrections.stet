@@ -16,7 +16,8 @@ pub data Corrections {
   shelf_lives: Map<Text, ShelfLife> = Map(),
   // The product that each of these is another name for.
   same_as: Map<Text, Text> = Map(),
-  // An earlier version had no loans. It saved the shortest as the product's own, and that stands.
+  // What each joined name lends its product, as corrections/shelf_lives.stet explains. An earlier
+  // version saved the shortest as the product's own, and that stands.
   lent_shelf_lives: Map<Text, ShelfLife> = Map(),
 }
 
